@@ -1,4 +1,5 @@
-// The towns that walkers pass through. A form shows the message that follows each `where`.
+// The towns that walkers pass through, and the paths between them. A form shows the message that
+// follows each `where`.
 import json { Json }
 
 pub type TownId = Int
@@ -20,3 +21,23 @@ pub data Town { name: TownName, latitude: Latitude? = none, longitude: Longitude
 
 // All of a town is for everyone to read, and for volunteers to set.
 pub Town is Json
+
+pub type Km = Decimal(1)
+pub type Length = Km where 0.1 <= it <= 200, "Enter a length from 0.1 to 200 km, such as 22.4."
+pub type WayName = Text where it.char_count() <= 60, "Keep the name to 60 characters."
+
+// `way` is the named route that the path belongs to, such as the Camino Francés.
+pub data Path { length: Length, way: WayName = "" }
+
+// So is all of a path.
+pub Path is Json
+
+// The two towns that a path joins, with the lower id first.
+pub type Stretch = (TownId, TownId)
+
+// A stretch is the same whichever way it's walked.
+pub fn stretch(from: TownId, to: TownId) -> Stretch {
+  claim result.0 <= result.1 and (result == (from, to) or result == (to, from))
+
+  (min(from, to), max(from, to))
+}

@@ -1,13 +1,19 @@
-// The towns, which everyone reads and volunteers keep up to date.
-import calls { Edit }
+// The towns and paths, which everyone reads and volunteers keep up to date.
+import calls { Edit, Seen }
 import unicode
 import server/backend { Staff, User }
-import ../share/geography { Town, TownId, TownName }
+import ../share/geography { Length, Path, Stretch, Town, TownId, TownName, WayName, stretch }
 import ./state { State }
 
-pub data Atlas { towns: Map<TownId, Town> }
+pub data ListedPath { key ends: Stretch, path: Path }
+pub data Atlas { towns: Map<TownId, Town>, paths: List<ListedPath> }
 
-export query whole(_: User, db: State) -> Atlas { Atlas { towns: db.towns.all().to_map() } }
+export query whole(_: User, db: State) -> Atlas {
+  paths = db.paths.all().map(row => ListedPath { ends: row.key(), path: row.value() })
+  Atlas { towns: db.towns.all().to_map(), paths }
+}
+
+// ## Towns
 
 // allow(mass-assignment): a volunteer sets all of a town.
 export mutation add_town(_: Staff, edit db: State, town: Town) -> TownId {
@@ -37,4 +43,43 @@ fn checked(db: State, id: TownId, town: Town) -> Town {
   }
 
   Town { ..town, name }
+}
+
+// ## Paths
+
+export mutation add_path(
+  _: Staff,
+  edit db: State,
+  from: TownId,
+  to: TownId,
+  length: Length,
+  way: WayName,
+) {
+  (start, end) = (find_town(db, from, field: "from"), find_town(db, to, field: "to"))
+  if from == to {
+    fail calls.invalid("Choose two different towns.", field: "to")
+  }
+
+  if db.paths.has(stretch(from, to)) {
+    fail calls.invalid(
+      "A path already joins {start.name} and {end.name}. Enter a variant through a town of its own."
+    )
+  }
+
+  db.paths.insert(stretch(from, to), Path { length, way })
+}
+
+// allow(mass-assignment): a volunteer sets all of a path.
+export mutation change_path(_: Staff, edit db: State, ends: Stretch, change: Edit<Path>) -> Path {
+  path = change.over(db.paths.get(ends) else fail calls.not_found("That path has been removed."))
+  db.paths.put(ends, path)
+  path
+}
+
+// allow(mass-assignment): the path that was seen is only compared.
+export mutation remove_path(_: Staff, edit db: State, seen: Seen<ListedPath>) {
+  ends = seen.value.ends
+  path = db.paths.get(ends) else return
+  seen.check_unchanged(ListedPath { ends, path })
+  db.paths.remove(ends)
 }

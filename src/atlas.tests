@@ -1,5 +1,5 @@
 import test_tabs { css }
-import server/scenarios
+import server/scenarios { TestClient }
 import ./account { joined, signed_in }
 import ./main { play }
 
@@ -8,6 +8,7 @@ with scenarios
 test "a volunteer adds a town and corrects it" with test_tabs {
   play(() => {
     tab = signed_in("admin").open_tab("/paths")
+    tab.click("Towns")
     tab.click("Add a town")
     tab.type("Name", " Saria ")
     tab.type("Latitude", "42.78")
@@ -41,7 +42,65 @@ test "a walker reads the towns, and can't change them" with test_tabs {
     _ = signed_in("admin").send(Server.atlas.add_town(Town { name: "León" }))
     ana = joined("ana")
     tab = ana.open_tab("/paths")
+    expect not tab.is_visible("Add a path")
+    tab.click("Towns")
     expect tab.is_visible("León") and not tab.is_visible("Add a town")
     expect ana.send(Server.atlas.add_town(Town { name: "Burgos" })) fails e and e.kind is :forbidden
   })
+}
+
+test "a volunteer adds a path, corrects its length and removes it" with test_tabs {
+  play(() => {
+    admin = signed_in("admin")
+    add_towns(admin, ["Sarria", "Portomarín"])
+    tab = admin.open_tab("/paths")
+    tab.click("Add a path")
+    tab.type("From", "Sarria")
+    tab.type("To", "portomarin")
+    tab.press("enter")
+    tab.type("Length in km", "0")
+    tab.click("Save")
+    expect tab.is_visible("Enter a length from 0.1 to 200 km, such as 22.4.")
+    tab.type("Length in km", "2.2")
+    tab.type("Part of", "Francés")
+    tab.click("Save")
+
+    tab.click("Edit Sarria to Portomarín")
+    tab.type("Length in km", "22.2")
+    tab.click("Save")
+    expect tab.texts(css(".paths tbody td"))[..4] == ["Sarria", "Portomarín", "Francés", "22.2 km"]
+    tab.click("Remove Sarria to Portomarín")
+    tab.click("Remove")
+    expect admin.send(Server.atlas.whole()).paths.is_empty()
+  })
+}
+
+test "a path joins two listed towns that no other path does" {
+  play(() => {
+    admin = signed_in("admin")
+    add_towns(admin, ["Sarria", "Portomarín"])
+    admin.send(Server.atlas.add_path(1, 2, 22.2, ""))
+    for (from, to, reason) in [(2, 1, "already joins"), (1, 1, "different"), (1, 7, "listed")] {
+      expect admin.send(Server.atlas.add_path(from, to, 5, "")) fails e
+        and e.message.contains(reason)
+    }
+  })
+}
+
+test "a path that has changed since it was shown isn't overwritten or removed" {
+  play(() => {
+    admin = signed_in("admin")
+    add_towns(admin, ["Sarria", "Portomarín"])
+    admin.send(Server.atlas.add_path(1, 2, 22.2, ""))
+    stale = ListedPath { ends: (1, 2), path: Path { length: 20 } }
+    changing = Server.atlas.change_path((1, 2), Edit.of(stale.path, Path { length: 21 }))
+    expect admin.send(changing) fails _
+    expect admin.send(Server.atlas.remove_path(Seen.of(stale))) fails e
+      and e.code == "changed_elsewhere"
+    expect admin.send(Server.atlas.whole()).paths[0].path.length == 22.2
+  })
+}
+
+fn add_towns(volunteer: TestClient, names: [Str]) {
+  for name in names { _ = volunteer.send(Server.atlas.add_town(Town { name })) }
 }

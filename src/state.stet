@@ -5,7 +5,7 @@ import unicode
 import server/members
 import server/saved_state
 import server/store
-import ../share/geography { Town, TownId }
+import ../share/geography { Path, Stretch, Town, TownId }
 import ./roles { Role }
 
 // A form shows the message that follows each `where`.
@@ -25,6 +25,7 @@ pub type State {
   // By user id. Show these to others, and not email addresses.
   pub names: store.Table<Text, UserName> = store.Table(),
   pub towns: store.Table<TownId, Town, store.InMemory, TownIndexes> = store.Table(),
+  pub paths: store.Table<Stretch, Path> = store.Table(),
 }
 
 pub State is store.Tables
@@ -50,7 +51,7 @@ pub State is saved_state.Stored {
   // This runs after every change, whichever mutation, job or sign-up made it. If a rule is broken,
   // nothing is saved.
   fn rules(before: State, after: State, edit tx: saved_state.Tx) {
-    State { names, towns } = after
+    State { names, towns, paths } = after
 
     only_own_name = names.all_changes(before.names, (member_id, _, _) => member_id == tx.user_id)
     tx.guard_rule(
@@ -59,7 +60,18 @@ pub State is saved_state.Stored {
     )
 
     is_volunteer = tx.role >= Role.volunteer.rank()
-    same_towns = towns.all_changes(before.towns, (_, _, _) => false)
-    tx.guard_rule("only a volunteer changes the towns", is_volunteer or same_towns)
+    same_atlas = towns.all_changes(before.towns, (_, _, _) => false)
+      and paths.all_changes(before.paths, (_, _, _) => false)
+    tx.guard_rule("only a volunteer changes the towns and paths", is_volunteer or same_atlas)
+
+    // A path that was also saved the other way round could count twice.
+    joins_towns = paths.all_changes(before.paths, ((low, high), old_path, _) => {
+      old_path is not none or (low < high and towns.has(low) and towns.has(high))
+    })
+
+    tx.guard_rule("a path joins two towns, and is saved once", joins_towns)
+
+    towns_stay = towns.all_changes(before.towns, (_, _, town) => town is not none)
+    tx.guard_rule("a town is never removed", towns_stay)
   }
 }

@@ -1,0 +1,129 @@
+// The list of paths, and the forms that add and correct one.
+import calls
+import editing { Draft }
+import fields
+import icons { Icon }
+import extra/data_table { DataTable }
+import widgets/dialog
+import ../../share/geography { Km }
+import ../../src/atlas { Atlas, ListedPath }
+import ./layout { Field, FormButtons }
+import ./town_picker { TownPicker }
+import ./wording { km, town_name }
+
+data PathRow { id: Text, from: Text, to: Text, way: Text, length: Km }
+
+PathRow is fields.Fields
+
+fn PathRow.new(known: Atlas, listed: ListedPath) -> PathRow {
+  (from, to) = (town_name(known, listed.ends.0), town_name(known, listed.ends.1))
+  PathRow { id: id_of(listed), from, to, way: listed.path.way, length: listed.path.length }
+}
+
+fn id_of(listed: ListedPath) -> Text { "{listed.ends.0}-{listed.ends.1}" }
+
+pub view PathsTable(known: Atlas, may_edit: Bool) {
+  var is_adding = false
+  live rows = known.paths.map(listed => PathRow(known, listed))
+  live columns = [
+    data_table.column("from", "From"),
+    data_table.column("to", "To"),
+    data_table.column("way", "Part of", filter: true),
+    data_table.column("length", "Length"),
+    data_table.actions_column("Change", width: 96),
+  ]
+  live table = data_table.table(@rows, row => row.id, @columns)
+
+  <DataTable table={@table} label="Paths" class="paths" empty="No paths have been entered yet.">
+    view buttons() {
+      if may_edit {
+        <button class="primary" on.click={@is_adding = true}>"Add a path"</button>
+      }
+    }
+    view cell(row, field) {
+      match field {
+        "length" => "{km(row.length)}"
+        "actions" => if may_edit
+            and known.paths.first_where(it => id_of(it) == row.id) is some(listed) {
+          <PathButtons listed={listed} title="{row.from} to {row.to}"/>
+        }
+        else => "{@table.cell_text(row, field)}"
+      }
+    }
+  </DataTable>
+  if @is_adding { <NewPath known={known} on.close={@is_adding = false}/> }
+}
+
+view PathButtons(listed: ListedPath, title: Str) {
+  var is_editing = false
+  live decision = calls.deciding_on(listed)
+
+  <button class="ghost icon small" aria-label="Edit {title}" on.click={@is_editing = true}>
+    <Icon name={icons.pencil}/>
+  </button>
+  <button
+    class="ghost icon small"
+    aria-label="Remove {title}"
+    on.click={
+      detail = "Walks that use it are worked out again. Certificates stay as they are."
+      if await dialog.confirm(
+        "Remove {title}?",
+        detail: detail,
+        accept: "Remove",
+        is_destructive: true,
+      ) {
+        await Server.atlas.remove_path(@decision.seen)
+      }
+    }
+  >
+    <Icon name={icons.trash_2}/>
+  </button>
+  if @is_editing {
+    <PathEditor listed={listed} title={title} on.close={@is_editing = false}/>
+  }
+}
+
+view NewPath(known: Atlas, on.close) {
+  <dialog.Dialog aria-label="New path" on.close={on.close()}>
+    <form
+      on.submit={
+        await Server.atlas.add_path(form)
+        on.close()
+      }
+    >
+      <h2>"New path"</h2>
+      <p class="muted">
+        "Join each town only to the next. A path that skips a listed town is taken for another way round."
+      </p>
+      <div class="pair">
+        <TownPicker label="From" name="from" known={known}/>
+        <TownPicker label="To" name="to" known={known}/>
+        <Field label="Length in km" name="length" inputmode="decimal" required/>
+        <Field label="Part of" name="way" placeholder="Camino Francés"/>
+      </div>
+      <FormButtons on.cancel={on.close()}/>
+    </form>
+  </dialog.Dialog>
+}
+
+view PathEditor(listed: ListedPath, title: Str, on.close) {
+  var draft = Draft.of(listed.path)
+
+  <dialog.Dialog aria-label="Edit a path" on.close={on.close()}>
+    <form
+      edits={edit @draft}
+      key={id_of(listed)}
+      on.submit={
+        await Server.atlas.change_path(listed.ends, form)
+        on.close()
+      }
+    >
+      <h2>{title}</h2>
+      <div class="pair">
+        <Field label="Length in km" value={edit @draft.length} inputmode="decimal" required/>
+        <Field label="Part of" value={edit @draft.way}/>
+      </div>
+      <FormButtons on.cancel={on.close()}/>
+    </form>
+  </dialog.Dialog>
+}
