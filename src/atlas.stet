@@ -3,6 +3,7 @@ import calls { Edit, Seen }
 import unicode
 import server/backend { Staff, User }
 import ../share/geography { Length, Path, Stretch, Town, TownId, TownName, WayName, stretch }
+import ./main_caminos
 import ./state { State }
 
 pub data ListedPath { key ends: Stretch, path: Path }
@@ -13,13 +14,16 @@ export query whole(_: User, db: State) -> Atlas {
   Atlas { towns: db.towns.all().to_map(), paths }
 }
 
+export mutation load_main_caminos(_: Staff, edit db: State) {
+  if db.towns.size() > 0 { fail calls.invalid("Some towns have already been entered.") }
+  main_caminos.add_to(edit db)
+}
+
 // ## Towns
 
 // allow(mass-assignment): a volunteer sets all of a town.
 export mutation add_town(_: Staff, edit db: State, town: Town) -> TownId {
-  id = db.towns.size() + 1  // Towns are never removed, so this is new.
-  db.towns.insert(id, checked(db, id, town))
-  id
+  db.add_town(checked(db, none, town))
 }
 
 // allow(mass-assignment): a volunteer sets all of a town.
@@ -34,12 +38,11 @@ pub fn find_town(db: State, id: TownId, field: Str) -> Town {
 }
 
 // Trims the town's name, and refuses one that another town has.
-fn checked(db: State, id: TownId, town: Town) -> Town {
+fn checked(db: State, id: TownId?, town: Town) -> Town {
   name =
     TownName.of(unicode.trim(town.name)) else fail calls.invalid("Enter a name.", field: "name")
-  if db.towns.find(it => it.name, state.name_key(name)) is some((other_id, other))
-      and other_id != id {
-    fail calls.invalid("{other.name} is already listed.", field: "name")
+  if db.town_named(name) is some(other) and id != other {
+    fail calls.invalid("{db.town_name(other)} is already listed.", field: "name")
   }
 
   Town { ..town, name }

@@ -104,3 +104,13 @@ test "a path that has changed since it was shown isn't overwritten or removed" {
 fn add_towns(volunteer: TestClient, names: [Str]) {
   for name in names { _ = volunteer.send(Server.atlas.add_town(Town { name })) }
 }
+
+test "a volunteer can fill an empty map with the main Caminos, once" with test_tabs {
+  play(() => {
+    admin = signed_in("admin")
+    tab = admin.open_tab("/paths")
+    tab.click("Load the main Caminos")
+    expect tab.count(css(".map circle")) == 63 and tab.count(css(".map line")) == 65
+    expect admin.send(Server.atlas.load_main_caminos()) fails e and e.message.contains("already")
+  })
+}

@@ -19,7 +19,7 @@ pub TownIndexes is store.Indexes<TownId, Town> {
 }
 
 // Visitors often leave out the accents, so "Leon" and "León" are one town.
-pub fn name_key(name: Str) -> Text { unicode.name_key(text_search.fold(name)) }
+fn name_key(name: Str) -> Text { unicode.name_key(text_search.fold(name)) }
 
 pub type State {
   // By user id. Show these to others, and not email addresses.
@@ -29,6 +29,20 @@ pub type State {
 }
 
 pub State is store.Tables
+
+pub fn State.town_named(self, name: Str) -> TownId? {
+  @towns.find(it => it.name, name_key(name))?.0
+}
+
+pub fn State.town_name(self, id: TownId) -> Text {
+  @towns.get(id)?.name else panic("towns are never removed")
+}
+
+pub fn State.add_town(edit self, take town: Town) -> TownId {
+  id = @towns.size() + 1  // Towns are never removed, so this is new.
+  @towns.insert(id, town)
+  id
+}
 
 pub const database = saved_state.Database<State>.new()
 

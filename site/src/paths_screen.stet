@@ -3,6 +3,7 @@ import widgets/tabs
 import ../../src/account
 import ../../src/atlas
 import ./paths_table { PathsTable }
+import ./route_map { RouteMap }
 import ./shell { Shell }
 import ./towns_table { TownsTable }
 
@@ -22,6 +23,18 @@ view PathsScreen(edit list: Listing = :paths) at "/paths" in Shell {
       <p>"Every walk is measured along these, in either direction."</p>
     </hgroup>
   </header>
+  if @me.is_volunteer and @known.towns.is_empty() {
+    <div class="card stack">
+      <h2>"Start with the main Caminos"</h2>
+      <p>
+        "Load the usual stages of the Francés, Primitivo, Salvador, Inglés and Fisterra ways, or enter your own below. Their lengths are approximate, so check them before you certify anyone."
+      </p>
+      <div>
+        <button on.click={await Server.atlas.load_main_caminos()}>"Load the main Caminos"</button>
+      </div>
+    </div>
+  }
+  <RouteMap known={@known}/>
   <tabs.Tabs
     id="lists"
     aria-label="Lists"

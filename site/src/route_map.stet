@@ -1,0 +1,58 @@
+// A map of the paths, on which a walk can be picked out.
+import extra/zoomable { Zoomable }
+import ../../share/geography { Stretch, TownId }
+import ../../src/atlas { Atlas }
+import ./map_layout { Chart }
+
+pub type Tone = unwalked | credited | doubtful | uncredited
+
+// With no `stamped` towns, it shows all the paths.
+pub view RouteMap(known: Atlas, stamped: List<TownId> = [], tones: Map<Stretch, Tone> = Map()) {
+  var width = if Window.size().0 < 700 { 400.0 } else { 1100.0 }
+  live named = if stamped.is_empty() { landmarks_first(known) } else { ends_first(stamped) }
+  live passed = tones.keys().flat_map(ends => [ends.0, ends.1])
+
+  chart = map_layout.chart(known, @named + @passed, @width) else return
+
+  <Zoomable label="Map" class="map">
+    <svg viewBox="0 0 {chart.width} {chart.height}" role="img" aria-label="Map of the paths">
+      for listed in known.paths {
+        <PathLine chart={chart} ends={listed.ends} tone={tones.get(listed.ends) else :unwalked}/>
+      }
+      for id, point in chart.points key id {
+        is_stamped = stamped.has(id)
+        <circle
+          cx={point.x}
+          cy={point.y}
+          r={if is_stamped { 5.5 } else { 3.0 }}
+          class.stamped={is_stamped}
+        >
+          <title>{known.towns.get(id)?.name else ""}</title>
+        </circle>
+      }
+      for label in chart.labels(known, @named + @passed) {
+        <text x={label.at.x} y={label.at.y}>{label.text}</text>
+      }
+    </svg>
+  </Zoomable>
+}
+
+view PathLine(chart: Chart, ends: Stretch, tone: Tone) {
+  (some(from), some(to)) = (chart.points.get(ends.0), chart.points.get(ends.1)) else return
+
+  <line class={tone.name} x1={from.x} y1={from.y} x2={to.x} y2={to.y}/>
+}
+
+fn ends_first(stamped: [TownId]) -> List<TownId> {
+  [stamped.first(), stamped.last()].filter_map(id => id) + stamped
+}
+
+// The towns where ways meet or end are the ones that people know.
+fn landmarks_first(known: Atlas) -> List<TownId> {
+  var paths_at = Map.of(known.towns.keys(), id => (id, 0))
+  for listed in known.paths {
+    for id in [listed.ends.0, listed.ends.1] { paths_at.get_or_insert(id, 0) += 1 }
+  }
+
+  known.towns.keys().sorted_by(id => paths_at[id] == 2)
+}
