@@ -1,0 +1,66 @@
+// A walk's days, and what makes one doubtful.
+import time { Date }
+import ./geography { Km, TownId }
+import ./route { Step, length_of }
+
+// The most that's taken on trust for one day on foot.
+pub const day_limit: Km = 40
+
+// The furthest that's taken on trust from one stamp to the next, however long it took.
+pub const unstamped_limit: Km = 60
+
+// What a stamp shows: that the walker was in this town on this date.
+pub data Visit { town: TownId, date: Date }
+
+// The way from one stamp to the next. `route` is none if no paths join them. The first stamp's leg
+// starts and ends at that stamp.
+pub data Leg { from: Visit, to: Visit, route: List<Step>? }
+
+pub fn Leg.steps(self) -> List<Step> { @route else [] }
+pub fn Leg.length(self) -> Km { length_of(@steps()) }
+
+// A date that has stamps, with the leg that leads to each of them.
+pub data Day { key date: Date, legs: List<Leg> } where legs.size > 0
+
+pub fn Day.start(self) -> Visit { @legs[0].from }
+pub fn Day.end(self) -> Visit { @legs[@legs.size - 1].to }
+pub fn Day.steps(self) -> List<Step> { @legs.flat_map(leg => leg.steps()) }
+
+// This includes stretches that aren't credited again, since they still take time.
+pub fn Day.walked(self) -> Km { @legs.sum(leg => leg.length()) }
+
+// Dates with no stamps were walking time too, so this may be more than 1.
+pub fn Day.days_taken(self) -> Int { max(1, time.days_between(@start().date, @date)) }
+
+// What lies between two of this date's own stamps was certainly walked on it.
+pub fn Day.walked_on_the_day(self) -> Km {
+  @legs.filter(leg => leg.from.date == @date).sum(leg => leg.length())
+}
+
+pub type Doubt = too_fast | no_path | few_stamps
+
+pub fn Day.has(self, doubt: Doubt) -> Bool {
+  match doubt {
+    :too_fast => @walked() > day_limit * @days_taken() or @walked_on_the_day() > day_limit
+    :no_path => @legs.any(leg => leg.route is none)
+    :few_stamps => @days_taken() > 1 and @legs[0].length() > unstamped_limit
+  }
+}
+
+pub fn Day.is_doubtful(self) -> Bool {
+  // Nobody passes unquestioned with over 40 km since the day before, or with a jump of unknown
+  // length.
+  claim if time.days_between(@start().date, @date) <= 1 and @walked() > 40 { result }
+  claim every leg in @legs { if leg.route is none { result } }
+
+  // An ordinary day's walk troubles nobody.
+  claim if @days_taken() == 1 and @walked() <= 40 and @walked_on_the_day() <= 40 and not @has(:no_path) { not result }
+
+  @has(:too_fast) or @has(:no_path) or @has(:few_stamps)
+}
+
+// The stays that keepers are asked about, which are at each end of a doubtful day.
+pub fn Day.doubtful_stays(self) -> List<Visit> {
+  if not @is_doubtful() { return [] }
+  if @start() == @end() { [@end()] } else { [@start(), @end()] }
+}
