@@ -51,10 +51,17 @@ pub fn Day.is_doubtful(self) -> Bool {
   // Nobody passes unquestioned with over 40 km since the day before, or with a jump of unknown
   // length.
   claim if time.days_between(@start().date, @date) <= 1 and @walked() > 40 { result }
-  claim every leg in @legs { if leg.route is none { result } }
+  claim every leg in @legs {
+    if leg.route is none { result }
+  }
 
   // An ordinary day's walk troubles nobody.
-  claim if @days_taken() == 1 and @walked() <= 40 and @walked_on_the_day() <= 40 and not @has(:no_path) { not result }
+  claim if @days_taken() == 1
+      and @walked() <= 40
+      and @walked_on_the_day() <= 40
+      and not @has(:no_path) {
+    not result
+  }
 
   @has(:too_fast) or @has(:no_path) or @has(:few_stamps)
 }

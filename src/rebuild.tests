@@ -1,6 +1,7 @@
 import time { Date }
 import ../share/days { Doubt }
 import ../share/geography { Km, TownId }
+import ../share/walk { Ruling, Verdict, Walk }
 import ./network { network_of }
 
 // Towns 1 to 6 lie along one way, and nothing leads to town 9.
@@ -59,4 +60,40 @@ test "coming back round a loop with equal sides is taken to retrace the way out"
   network = network_of([(1, 2, 5), (2, 4, 15), (1, 3, 15), (3, 4, 5)])
   visits = [1, 4, 1].map(town => Visit { town, date: february(1) })
   expect Set.of(days_of(network, visits)[0].steps().map(step => step.stretch())).size == 2
+}
+
+// ## Adding up
+
+pub fn ruled(day: Day, verdict: Verdict) -> Ruling { Ruling { day, verdict, note: "", by: "Vera" } }
+
+test "a stretch that's walked again counts once, for the first day" {
+  walk = Walk { days: days_from([(1, 1), (3, 1), (2, 2), (4, 3)]) }
+  expect walk.distance() == 40.1
+  expect walk.credits().map(credit => credit.date.day) == [1, 1, 3]
+}
+
+test "a stretch from a day that's left out still counts if it's walked on another" {
+  days = days_from([(1, 1), (5, 2), (4, 3)])
+  expect Walk { days }.distance() == 60 and Walk { days }.open_days() == [days[1]]
+  expect Walk { days, rulings: [ruled(days[1], :counted)] }.distance() == 60
+  expect Walk { days, rulings: [ruled(days[1], :left_out)] }.distance() == 19.9
+}
+
+test "a ruling lapses if its own day changes, and not if another does" {
+  rulings = [ruled(days_from([(1, 1), (5, 2)])[1], :counted)]
+  expect Walk { days: days_from([(1, 1), (5, 2), (6, 3)]), rulings }.open_days().is_empty()
+  expect Walk { days: days_from([(1, 1), (6, 2)]), rulings }.open_days().size == 1
+}
+
+type Town = Int where 1 <= it <= 6
+type DayOfMonth = Int where 1 <= it <= 9
+
+test "along one way, the distance is that between the furthest stamps" (
+  stamps: List<(Town, DayOfMonth)>,
+) {
+  milestones = stamps.map(((town, _)) => [0, 200, 400, 401, 600, 850][town - 1])
+  expected = (milestones.max() else 0) - (milestones.min() else 0)
+  expect Walk {
+    days: days_from(stamps.map(((town, day)) => (Int(town), Int(day)))),
+  }.distance().units == expected
 }

@@ -85,6 +85,7 @@ view PathButtons(listed: ListedPath, title: Str) {
 
 view NewPath(known: Atlas, on.close) {
   <dialog.Dialog aria-label="New path" on.close={on.close()}>
+    // allow(unchecked-edit): this form only adds.
     <form
       on.submit={
         await Server.atlas.add_path(form)

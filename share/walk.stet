@@ -1,0 +1,91 @@
+// Adds up a walk, so that each stretch counts once.
+import time { Date }
+import ./days { Day }
+import ./geography { Km, Stretch }
+import ./route { Step }
+
+pub type Verdict = counted | left_out
+
+// A volunteer's decision on a doubtful day. It holds the whole day as they saw it, so it lapses if
+// a change to the stamps or the paths alters that day.
+pub data Ruling { day: Day, verdict: Verdict, note: Text, by: Text }
+
+pub data Walk { days: List<Day> = [], rulings: List<Ruling> = [] }
+
+pub fn Walk.ruling_on(self, day: Day) -> Ruling? {
+  claim if result is some(ruling) {
+    ruling.day == day and @rulings.has(ruling)
+  } else {
+    every ruling in @rulings { ruling.day != day }
+  }
+
+  @rulings.first_where(ruling => ruling.day == day)
+}
+
+pub fn Walk.is_left_out(self, day: Day) -> Bool { @ruling_on(day)?.verdict == :left_out }
+
+pub fn Walk.needs_ruling(self, day: Day) -> Bool { day.is_doubtful() and @ruling_on(day) is none }
+
+pub fn Walk.open_days(self) -> List<Day> { @days.filter(day => @needs_ruling(day)) }
+
+// A stretch that counts, and the day that it counts for.
+pub data Credit { date: Date, step: Step }
+
+// A doubtful day counts for the time being, until a volunteer leaves it out.
+pub fn Walk.credits(self) -> List<Credit> {
+  // No stretch counts twice, in either direction.
+  claim every i, a in result {
+    every j, b in result {
+      i == j
+        or ((a.step.from, a.step.to) != (b.step.from, b.step.to)
+          and (a.step.from, a.step.to) != (b.step.to, b.step.from))
+    }
+  }
+
+  // Just what was walked on the days that count is credited.
+  claim every credit in result { @earned(credit) }
+
+  claim every day in @days {
+    @is_left_out(day) or every step in day.steps() {
+      any credit in result { credit.step.stretch() == step.stretch() }
+    }
+  }
+
+  var firsts = Map<Stretch, Credit>()
+  for at, day in @days {
+    invariant every stretch, credit in firsts {
+      credit.step.stretch() == stretch and @earned(credit)
+    }
+
+    invariant every i in 0..at {
+      @is_left_out(@days[i]) or every step in @days[i].steps() { firsts.has(step.stretch()) }
+    }
+
+    if not @is_left_out(day) { credit_new_steps(edit firsts, day.date, day.steps()) }
+  }
+
+  firsts.values()
+}
+
+pub spec fn Walk.earned(self, credit: Credit) -> Bool {
+  any day in @days {
+    not @is_left_out(day) and day.date == credit.date and day.steps().has(credit.step)
+  }
+}
+
+fn credit_new_steps(edit firsts: Map<Stretch, Credit>, date: Date, steps: [Step]) {
+  claim every step in steps { firsts.has(step.stretch()) }
+  claim every stretch, _ in old firsts { firsts.has(stretch) }
+  claim every stretch, credit in firsts {
+    (old firsts).get(stretch) == credit
+      or (credit.step.stretch() == stretch and credit.date == date and steps.has(credit.step))
+  }
+
+  for step in steps {
+    if not firsts.has(step.stretch()) { firsts[step.stretch()] = Credit { date, step } }
+  }
+}
+
+pub fn total(credits: [Credit]) -> Km { credits.sum(credit => Km(credit.step.length)) }
+
+pub fn Walk.distance(self) -> Km { total(@credits()) }
