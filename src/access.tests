@@ -1,15 +1,18 @@
 import server/access_test { Customer }
 import server/scenarios { anonymous }
 import server/two_worlds
+import ../share/geography { Town }
 import ./account { joined, signed_in }
+import ./credentials { start_walk }
 import ./main { play }
 import ./people { invited }
+import ./atlas
 
 // This fails if a user can see or change what's another's, or use what's only for staff. It finds
 // each export by itself. What the app is meant to share is listed here.
 test "each route keeps users apart" with scenarios {
   set_time_limit(5m)
-  access_test.run(play, set_up_users, [
+  access_test.run(play_with_towns, set_up_users, [
     :shared("/_calls/account/join"),
     :shared("/_calls/reset/*"),
     :shared("/_calls/atlas/whole"),
@@ -31,6 +34,18 @@ test "only staff can tell what a member's email address is" with scenarios {
   })
 }
 
+fn play_with_towns(scene: fn()) {
+  play(() => {
+    admin = signed_in("admin")
+    for name in ["Sarria", "Portomarín", "Melide"] {
+      _ = admin.send(Server.atlas.add_town(Town { name, latitude: 42.8, longitude: -7.5 }))
+    }
+
+    admin.send(Server.atlas.add_path(1, 2, 45, ""))
+    scene()
+  })
+}
+
 // List what a lower role may use after `except`, so that a route that's added later is refused too.
 const only_for_admins = """
   /_calls/people/* except /_calls/people/list /_calls/people/invite /_calls/people/withdraw
@@ -44,6 +59,7 @@ fn set_up_users(name: Str) -> Customer {
   expect signed_out.post("/_calls/sign_out", "").status() == 204
   ((clerk, _), (leaver, leaver_id)) =
     (invited("clerk-{name}", :volunteer), invited("left-{name}", :volunteer))
+  _ = start_walk(user, "Walk of {name}", [("Sarria", 1), ("Portomarín", 2)])
   Customer {
     people: [user],
     staff: [copy admin, copy clerk],  // They may see every user's data.

@@ -4,8 +4,10 @@ import server/http
 import ./account
 import ./account_mail
 import ./atlas
+import ./credentials
 import ./people
 import ./reset
+import ./stamps
 import ./state { database }
 
 // To keep one user from filling the server, add `calls_per_tenant` (`stet doc OVERLOAD`).
@@ -19,8 +21,10 @@ pub fn config() -> http.Config {
 pub fn add(edit router: backend.Router) {
   account.add_routes(edit router)
   atlas.add_routes(edit router)
+  credentials.add_routes(edit router)
   people.add_routes(edit router)
   reset.add_routes(edit router)
+  stamps.add_routes(edit router)
   backend.add_sign_out(edit router, database)
   router.background(() => account_mail.send_codes(database))
   router.background(() => account_mail.send_links(database))

@@ -1,11 +1,18 @@
 // What the server saves, and the rules that it follows. Rows are held in memory, and each change is
 // synced to a log on disk before the reply is sent.
+part rules
+
 import text_search
 import unicode
 import server/members
+import server/private_rows { Private }
 import server/saved_state
 import server/store
+import ../share/credential { Stage, Stamp, Title }
 import ../share/geography { Path, Stretch, Town, TownId }
+import ../share/walk { Walk }
+import ./network { Network }
+import ./rebuild
 import ./roles { Role }
 
 // A form shows the message that follows each `where`.
@@ -21,11 +28,33 @@ pub TownIndexes is store.Indexes<TownId, Town> {
 // Visitors often leave out the accents, so "Leon" and "León" are one town.
 fn name_key(name: Str) -> Text { unicode.name_key(text_search.fold(name)) }
 
+// `revision` goes up with each change.
+pub data Credential {
+  title: Title,
+  stamps: List<Stamp> = [],
+  stage: Stage = :draft,
+  revision: Int = 1,
+}
+
+pub fn Credential.walk(self, network: Network) -> Walk {
+  Walk { days: rebuild.days_of(network, @stamps.map(stamp => stamp.visit())) }
+}
+
+pub data CredentialIndexes { owner: store.Index<Text> }
+
+pub CredentialIndexes is store.Indexes<Text, Private<Credential>> {
+  fn add_keys(edit self, _id: Text, stored: Private<Credential>) { @owner.add(stored.owner) }
+}
+
 pub type State {
   // By user id. Show these to others, and not email addresses.
   pub names: store.Table<Text, UserName> = store.Table(),
   pub towns: store.Table<TownId, Town, store.InMemory, TownIndexes> = store.Table(),
   pub paths: store.Table<Stretch, Path> = store.Table(),
+
+  // These say where someone slept, so they're private.
+  pub credentials: store.Table<Text, Private<Credential>, store.InMemory, CredentialIndexes> =
+    store.Table(),
 }
 
 pub State is store.Tables
@@ -42,6 +71,12 @@ pub fn State.add_town(edit self, take town: Town) -> TownId {
   id = @towns.size() + 1  // Towns are never removed, so this is new.
   @towns.insert(id, town)
   id
+}
+
+pub fn State.network(self) -> Network {
+  var network = Network()
+  for row in @paths.all() { network.add(row.key().0, row.key().1, row.value().length) }
+  network
 }
 
 pub const database = saved_state.Database<State>.new()
@@ -62,30 +97,14 @@ pub State is saved_state.Stored {
   keeps_jobs = true
   staff_role = Role.volunteer.rank()  // The lowest rank for an export that takes `Staff`.
 
-  // This runs after every change, whichever mutation, job or sign-up made it. If a rule is broken,
-  // nothing is saved.
   fn rules(before: State, after: State, edit tx: saved_state.Tx) {
-    State { names, towns, paths } = after
+    // A new table won't compile until it's listed here. Give it a rule in rules.stet.
+    State { names, towns: _, paths: _, credentials: _ } = after
 
     only_own_name = names.all_changes(before.names, (member_id, _, _) => member_id == tx.user_id)
-    tx.guard_rule(
-      "only a volunteer can set someone else's name",
-      only_own_name or tx.role >= Role.volunteer.rank(),
-    )
+    tx.guard_rule("only a volunteer can set someone else's name", only_own_name or is_volunteer(tx))
 
-    is_volunteer = tx.role >= Role.volunteer.rank()
-    same_atlas = towns.all_changes(before.towns, (_, _, _) => false)
-      and paths.all_changes(before.paths, (_, _, _) => false)
-    tx.guard_rule("only a volunteer changes the towns and paths", is_volunteer or same_atlas)
-
-    // A path that was also saved the other way round could count twice.
-    joins_towns = paths.all_changes(before.paths, ((low, high), old_path, _) => {
-      old_path is not none or (low < high and towns.has(low) and towns.has(high))
-    })
-
-    tx.guard_rule("a path joins two towns, and is saved once", joins_towns)
-
-    towns_stay = towns.all_changes(before.towns, (_, _, town) => town is not none)
-    tx.guard_rule("a town is never removed", towns_stay)
+    check_atlas(before, after, edit tx)
+    check_credentials(before, after, edit tx)
   }
 }

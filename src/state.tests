@@ -1,5 +1,6 @@
 // These tests break each rule on purpose. The mutations never do, so nothing else would notice if
 // one were weakened.
+import ./rebuild { february }
 
 fn sample_state() -> State {
   var sample = State {}
@@ -7,7 +8,23 @@ fn sample_state() -> State {
   sample.towns.insert(2, Town { name: "Portomarín" })
   sample.towns.insert(3, Town { name: "Melide" })
   sample.paths.insert((1, 2), Path { length: 22.2 })
+  for stage in Stage.all {
+    sample.credentials.insert(stage.name, Private("ana", sample_credential(stage)))
+  }
+
   sample
+}
+
+// Ana has a credential at each stage, with that stage's name for its id.
+fn sample_credential(stage: Stage) -> Credential {
+  stamps = [1, 2].map(town => Stamp { id: town, town, date: february(town) })
+  Credential { title: "Spring", stamps, stage }
+}
+
+fn may_change(user_id: Str, stage: Stage, make_edit: fn(edit Credential)) -> Bool {
+  var credential = sample_credential(stage)
+  make_edit(edit credential)
+  is_allowed(user_id, db => db.credentials.put(stage.name, Private("ana", credential)))
 }
 
 // Returns whether the rules let someone make this edit. Vera is a volunteer, and the rest walkers.
@@ -40,3 +57,19 @@ test "a path joins two towns, and is saved once" {
 }
 
 test "a town is never removed" { expect not is_allowed("vera", db => db.towns.remove(3)) }
+
+test "a credential never changes hands" {
+  stolen = Private("bo", sample_credential(:draft))
+  expect not is_allowed(each("ana", "bo"), db => db.credentials.put("draft", stolen))
+}
+
+test "only its walker changes a credential's stamps, and only while they have it" {
+  expect may_change("ana", each(:draft, :returned), it => it.stamps.clear())
+  expect not may_change("ana", each(:at_desk, :certified), it => it.stamps.clear())
+  expect not may_change(each("bo", "vera"), :draft, it => it.stamps.clear())
+  expect not is_allowed("bo", db => db.credentials.remove("draft"))
+  expect not is_allowed(
+    "bo",
+    db => db.credentials.put("new", Private("ana", sample_credential(:draft))),
+  )
+}

@@ -1,0 +1,21 @@
+// The parts of a credential that both the server and the page use.
+import time { Date }
+import ./days { Visit }
+import ./geography { TownId }
+
+pub type Title = Text
+  where not it.is_blank() and it.char_count() <= 80, "Name your walk, in up to 80 characters."
+
+pub type Place = Text where it.char_count() <= 80, "Keep the place to 80 characters."
+
+// `place` is the hostel, church or bar that gave the stamp.
+pub data Stamp { key id: Int, town: TownId, date: Date, place: Place = "" }
+
+pub fn Stamp.visit(self) -> Visit { Visit { town: @town, date: @date } }
+
+pub table Stage | label: Str    | is_editable: Bool {
+  draft         | "Draft"       | true
+  at_desk       | "At the desk" | false
+  returned      | "Sent back"   | true
+  certified     | "Certified"   | false
+}

@@ -1,0 +1,100 @@
+// A walker's credentials. Each is the record of one pilgrimage.
+import calls { Edit, Seen }
+import time { Date }
+import server/backend { Tx, User }
+import server/private_rows { Private }
+import ../share/credential { Stage, Stamp, Title }
+import ../share/geography { Km }
+import ../share/walk { Walk }
+import ./access
+import ./account
+import ./network { Network }
+import ./state { Credential, State }
+
+// This is far more than anyone walks, and keeps one account from filling the server.
+const most_credentials = 50
+
+// Where and when a walk began and ended.
+pub data Extent { from: Text, to: Text, first: Date, last: Date }
+
+// Which credential someone acted on, and how far along it was when they saw it.
+pub data Version { id: Text, revision: Int }
+
+pub fn Version.new(found: access.Found) -> Version {
+  Version { id: found.id, revision: found.credential.revision }
+}
+
+// A credential as it's listed. `extent` is none until it has a stamp.
+pub data Summary {
+  key id: Text,
+  title: Title,
+  walker: Text,
+  stage: Stage,
+  version: Version,
+  extent: Extent?,
+  distance: Km,
+  open_days: Int,
+}
+
+// A credential in full.
+pub data Sheet { summary: Summary, stamps: List<Stamp>, walk: Walk }
+
+// Gives the newest first.
+export query mine(user: User, db: State) -> List<Summary> {
+  network = db.network()
+  access.own_credentials(db, user).reversed().map(found => sheet_of(db, network, found).summary)
+}
+
+export query sheet(user: User, db: State, id: Text) -> Sheet {
+  sheet_of(db, db.network(), access.own(db, user, id))
+}
+
+pub fn sheet_of(db: State, network: Network, found: access.Found) -> Sheet {
+  credential = found.credential
+  walk = credential.walk(network)
+  summary = Summary {
+    id: found.id,
+    title: credential.title,
+    walker: account.name_of(db, found.owner),
+    stage: credential.stage,
+    version: Version(found),
+    extent: extent_of(db, walk),
+    distance: walk.distance(),
+    open_days: walk.open_days().size,
+  }
+
+  Sheet { summary, stamps: credential.stamps, walk }
+}
+
+pub fn extent_of(db: State, walk: Walk) -> Extent? {
+  (start, end) = ((try walk.days.first()).start(), (try walk.days.last()).end())
+  Extent {
+    from: db.town_name(start.town),
+    to: db.town_name(end.town),
+    first: start.date,
+    last: end.date,
+  }
+}
+
+export mutation start(user: User, edit db: State, edit tx: Tx, title: Title) -> Text {
+  if db.credentials.count_by(it => it.owner, user.id) >= most_credentials {
+    fail calls.invalid("You have {most_credentials} walks already. Delete one that you don't need.")
+  }
+
+  id = tx.new_id()
+  db.credentials.insert(id, Private(user.id, Credential { title }))
+  id
+}
+
+export mutation rename(user: User, edit db: State, id: Text, title: Edit<Title>) -> Title {
+  var found = access.editable(db, user, id)
+  found.credential.title = title.over(found.credential.title)
+  found.save(edit db)
+  found.credential.title
+}
+
+export mutation delete(user: User, edit db: State, seen: Seen<Version>) {
+  found = access.editable(db, user, seen.value.id)
+  seen.check_unchanged(Version(found))
+  db.credentials.remove(found.id)
+}

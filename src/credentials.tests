@@ -1,0 +1,108 @@
+import server/scenarios { TestClient, anonymous, kill, start, wait }
+import ../share/geography { TownId }
+import ./account { joined, signed_in }
+import ./main { play }
+import ./rebuild { february }
+import ./atlas
+import ./stamps
+
+with scenarios
+
+// Starts a server that has the main Caminos, and gives the scene its admin.
+pub fn play_on_the_camino(scene: fn(TestClient)) {
+  play(() => {
+    admin = signed_in("admin")
+    admin.send(Server.atlas.load_main_caminos())
+    scene(admin)
+  })
+}
+
+pub fn town_id(client: TestClient, name: Str) -> TownId {
+  towns = client.send(Server.atlas.whole()).towns
+  towns.keys().first_where(id => towns[id].name == name) else panic("there's no {name}")
+}
+
+// Each stamp is a town and a day in February.
+pub fn start_walk(walker: TestClient, title: Str, stamps: [(Str, Int)]) -> Text {
+  id = walker.send(Server.credentials.start(title))
+  for (town, day) in stamps {
+    walker.send(Server.stamps.add(id, town_id(walker, town), february(day), ""))
+  }
+
+  id
+}
+
+pub fn sheet_for(walker: TestClient, id: Str) -> Sheet { walker.send(Server.credentials.sheet(id)) }
+
+pub fn version(walker: TestClient, id: Str) -> Seen<Version> {
+  Seen.of(sheet_for(walker, id).summary.version)
+}
+
+test "the direct way is credited, unless a stamp shows the longer one" {
+  play_on_the_camino(_ => {
+    ana = joined("ana")
+    _ = start_walk(ana, "Direct", [("Triacastela", 1), ("Sarria", 2)])
+    _ = start_walk(ana, "By Samos", [("Triacastela", 1), ("Samos", 2), ("Sarria", 2)])
+    expect ana.send(Server.credentials.mine()).map(it => "{it.title} {it.distance}")
+      == ["By Samos 24.9", "Direct 17.8"]
+  })
+}
+
+test "a stamp needs a listed town and a date that has come in Spain" {
+  play_on_the_camino(_ => {
+    ana = joined("ana")
+    id = start_walk(ana, "Spring", [])
+    (tomorrow, long_ago) =
+      (Date { year: 2027, month: 3, day: 2 }, Date { year: 27, month: 2, day: 1 })
+    expect ana.send(Server.stamps.add(id, 999, february(1), "")) fails e
+      and e.message.contains("listed")
+    expect ana.send(Server.stamps.add(id, 1, long_ago, "")) fails e
+      and e.message == "Check the year."
+    expect ana.send(Server.stamps.add(id, 1, tomorrow, "")) fails e
+      and e.message.contains("hasn't come")
+
+    wait(14h)  // It's then just past midnight in Spain, but not in UTC.
+    ana.send(Server.stamps.add(id, 1, tomorrow, ""))
+    expect ana.send(Server.stamps.add(id, 1, tomorrow, "")) fails e
+      and e.message.contains("just entered")
+  })
+}
+
+test "a stamp is saved once, even if it's sent again after the server is killed" {
+  play_on_the_camino(_ => {
+    ana = joined("ana")
+    id = start_walk(ana, "Spring", [])
+    same_call = ana.with_header("idempotency-key", "k1")
+    same_call.send(Server.stamps.add(id, 1, february(1), ""))
+    kill()
+    start([])
+    same_call.send(Server.stamps.add(id, 1, february(1), ""))
+    expect sheet_for(ana, id).stamps.size == 1
+  })
+}
+
+test "nobody else can read or change a walker's credential" {
+  play_on_the_camino(admin => {
+    ana = joined("ana")
+    id = start_walk(ana, "Spring", [("Sarria", 1)])
+    expect anonymous().send(Server.credentials.sheet(id)) fails e and e.kind is :signed_out
+    for other in [joined("bo"), copy admin] {
+      expect other.send(Server.credentials.sheet(id)) fails e and e.kind is :not_found
+      expect other.send(Server.stamps.add(id, 1, february(2), "")) fails e and e.kind is :not_found
+      expect other.send(Server.credentials.delete(version(ana, id))) fails e
+        and e.kind is :not_found
+    }
+  })
+}
+
+test "a walk isn't deleted from a screen that's missing its latest stamp" {
+  play_on_the_camino(_ => {
+    ana = joined("ana")
+    id = start_walk(ana, "Spring", [])
+    stale = version(ana, id)
+    ana.send(Server.stamps.add(id, 1, february(1), ""))
+    expect ana.send(Server.credentials.delete(stale)) fails e and e.code == "changed_elsewhere"
+    ana.send(Server.credentials.delete(version(ana, id)))
+    expect ana.send(Server.credentials.mine()).is_empty()
+  })
+}

@@ -1,0 +1,59 @@
+// The rules that every change has to follow, whichever mutation made it. If one is broken, nothing
+// is saved. The mutations check first, so that they can say what's wrong.
+part of state
+
+fn check_atlas(before: State, after: State, edit tx: saved_state.Tx) {
+  State { towns, paths, .. } = after
+
+  same_atlas = towns.all_changes(before.towns, (_, _, _) => false)
+    and paths.all_changes(before.paths, (_, _, _) => false)
+  tx.guard_rule("only a volunteer changes the towns and paths", is_volunteer(tx) or same_atlas)
+
+  // A path that was also saved the other way round could count twice.
+  joins_towns = paths.all_changes(before.paths, ((low, high), old_path, _) => {
+    old_path is not none or (low < high and towns.has(low) and towns.has(high))
+  })
+
+  tx.guard_rule("a path joins two towns, and is saved once", joins_towns)
+
+  towns_stay = towns.all_changes(before.towns, (_, _, town) => town is not none)
+  tx.guard_rule("a town is never removed", towns_stay)
+}
+
+fn is_volunteer(tx: saved_state.Tx) -> Bool { tx.role >= Role.volunteer.rank() }
+
+// One credential's change. It's none before it's started, and after it's deleted.
+data Change { owner: Text, was: Credential?, now: Credential? }
+
+fn check_credentials(before: State, after: State, edit tx: saved_state.Tx) {
+  same_owner = after.credentials.all_changes(before.credentials, (_, was, now) => {
+    was is none or now is none or was?.owner == now?.owner
+  })
+
+  tx.guard_rule("a credential never changes hands", same_owner)
+
+  own_stamps = every_change(before, after, change => {
+    change.was?.stamps == change.now?.stamps
+      or (change.owner == tx.user_id and change.was?.stage.is_editable != false)
+  })
+
+  tx.guard_rule(
+    "only its walker changes a credential's stamps, and only while they have it",
+    own_stamps,
+  )
+}
+
+fn every_change(before: State, after: State, holds: fn(Change) -> Bool) -> Bool {
+  after.credentials.all_changes(before.credentials, (_, was, now) => {
+    holds(Change {
+      owner: was?.owner else (now?.owner else ""),
+      was: opened(was),
+      now: opened(now),
+    })
+  })
+}
+
+fn opened(row: Private<Credential>?) -> Credential? {
+  stored = try row
+  stored.read(private_rows.read_as(stored.owner))
+}

@@ -1,0 +1,71 @@
+// A walker types in the stamps from their paper credential.
+import calls
+import time { Date }
+import tzdata
+import server/backend { Now, User }
+import ../share/credential { Place, Stamp }
+import ../share/geography { TownId }
+import ./access
+import ./atlas
+import ./state { State }
+
+// Two stamps a day, for over half a year.
+pub const most_stamps = 400
+
+// This catches a year that was typed with two digits.
+const earliest_year = 1950
+
+export mutation add(
+  user: User,
+  edit db: State,
+  now: Now,
+  id: Text,
+  town: TownId,
+  date: Date,
+  place: Place,
+) {
+  var found = access.editable(db, user, id)
+  _ = atlas.find_town(db, town, field: "town")
+  check_date(date, now)
+  stamps = copy found.credential.stamps
+  if stamps.size >= most_stamps {
+    fail calls.invalid("A credential holds {most_stamps} stamps. Start another walk for the rest.")
+  }
+
+  // Revisions only go up, so no stamp ever gets the id of one that was removed.
+  stamp = Stamp { id: found.credential.revision, town, date, place }
+  if stamps.last_where(it => it.date == date) is some(last)
+      and last.town == town
+      and last.place == place {
+    fail calls.invalid("You've just entered that stamp.")
+  }
+
+  found.credential.stamps.push(stamp)
+  found.save(edit db)
+}
+
+export mutation remove(user: User, edit db: State, id: Text, stamp_id: Int) {
+  var found = access.editable(db, user, id)
+  found.credential.stamps.retain(stamp => stamp.id != stamp_id)
+  found.save(edit db)
+}
+
+// Puts a stamp just before another of the same date, or else last on its date.
+export mutation move(user: User, edit db: State, id: Text, stamp_id: Int, before: Int?) {
+  var found = access.editable(db, user, id)
+  edit stamps = found.credential.stamps
+  from = stamps.find_where(it => it.id == stamp_id)
+    else fail calls.invalid("That stamp has been removed.")
+  stamp = stamps.remove(from)
+  stamps.insert(stamps.find_where(it => before == it.id) else stamps.size, stamp)
+  found.save(edit db)
+}
+
+fn check_date(date: Date, now: Moment) {
+  spain = tzdata.load("Europe/Madrid") else panic("the zone is built in")
+  if date > spain.to_local(now).date {
+    fail calls.invalid("That day hasn't come yet in Spain.", field: "date")
+  }
+
+  if date.year < earliest_year { fail calls.invalid("Check the year.", field: "date") }
+}
