@@ -22,6 +22,8 @@
 .brand { font-family: var(--font-heading); font-size: 1.15rem }
 .account { display: flex; align-items: center; gap: .5rem; color: inherit; text-decoration: none }
 .pair { display: grid; grid-template-columns: 1fr 1fr; gap: 1rem }
+h1 .badge { font-family: var(--font-sans); letter-spacing: 0; vertical-align: middle }
+label input[role=combobox] { width: 100% }
 .short-form { max-width: 30rem }
 
 .sign-in { width: 100%; max-width: 24rem; margin-inline: auto }
@@ -31,3 +33,12 @@
 .sign-in-again > .row { order: -1 }
 .sign-in-again::backdrop { background: var(--background) }
 fieldset[name=code] { display: contents }
+
+/* A walk, with what can be done about it alongside. On a phone, that comes first. */
+.with-aside { display: grid; gap: 2rem; align-items: start; margin-top: 2rem }
+.with-aside > * { min-width: 0 }
+
+@media (min-width: 60rem) {
+  .with-aside { grid-template-columns: 1fr 21rem }
+  .with-aside > aside { order: 1; position: sticky; top: 4.5rem }
+}

@@ -6,6 +6,8 @@ import ./account_screen
 import ./paths_screen
 import ./people_screen
 import ./reset_screens
+import ./walk_screen
+import ./walks_screen
 import ./welcome { Welcome }
 
 const config = site.Config {}

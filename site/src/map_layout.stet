@@ -8,7 +8,7 @@ pub data Label { key town: TownId, text: Text, at: Point }
 // `points` has every town that has a position, even one that falls outside the picture.
 pub data Chart { width: F64, height: F64, points: Map<TownId, Point> }
 
-const margin = 48.0
+const margin = 56.0
 const letter_width = 7.0
 const line_height = 15.0
 

@@ -13,7 +13,7 @@ const known = Atlas {
 test "north is up, west is left, and the towns fill the picture" {
   drawn = chart(known, [1, 2, 3], 1000.0) else panic("two towns have positions")
   (sarria, santiago) = (drawn.points[1], drawn.points[2])
-  expect santiago.x.round() == 48.0 and sarria.x.round() == 952.0
+  expect santiago.x.round() == 56.0 and sarria.x.round() == 944.0
   expect 0.0 < santiago.y < sarria.y < drawn.height
   expect drawn.labels(known, [1, 2, 1, 3]).map(label => copy label.text) == ["Sarria", "Santiago"]
 }

@@ -34,7 +34,7 @@ view PathsScreen(edit list: Listing = :paths) at "/paths" in Shell {
       </div>
     </div>
   }
-  <RouteMap known={@known}/>
+  <RouteMap known={@known} usual_width={1100.0}/>
   <tabs.Tabs
     id="lists"
     aria-label="Lists"
@@ -51,5 +51,3 @@ view PathsScreen(edit list: Listing = :paths) at "/paths" in Shell {
     }
   </tabs.Panel>
 }
-
-view Home() at "/" in Shell { <h1>"Buen Camino"</h1> }

@@ -6,9 +6,15 @@ import ./map_layout { Chart }
 
 pub type Tone = unwalked | credited | doubtful | uncredited
 
-// With no `stamped` towns, it shows all the paths.
-pub view RouteMap(known: Atlas, stamped: List<TownId> = [], tones: Map<Stretch, Tone> = Map()) {
-  var width = if Window.size().0 < 700 { 400.0 } else { 1100.0 }
+// With no `stamped` towns, it shows all the paths. `usual_width` is about how many pixels it gets
+// on a wide screen, which decides how many names fit.
+pub view RouteMap(
+  known: Atlas,
+  usual_width: F64,
+  stamped: List<TownId> = [],
+  tones: Map<Stretch, Tone> = Map(),
+) {
+  var width = if Window.size().0 < 700 { 400.0 } else { usual_width }
   live named = if stamped.is_empty() { landmarks_first(known) } else { ends_first(stamped) }
   live passed = tones.keys().flat_map(ends => [ends.0, ends.1])
 

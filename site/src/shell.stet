@@ -15,6 +15,7 @@ pub view Shell(children: view()) in Layout {
     <header>
       <a class="brand" href="/"><Scallop/>"Pilgrim Desk"</a>
       <nav>
+        <a href="/" aria-current={current("walks")}><Icon name={icons.footprints}/>"My walks"</a>
         <a href="/paths" aria-current={current("paths")}><Icon name={icons.map}/>"Paths"</a>
         if @me.is_volunteer {
           <a href="/people" aria-current={current("people")}><Icon name={icons.users}/>"People"</a>

@@ -1,9 +1,20 @@
 // How figures and names are written, on every screen.
 import locale
+import time { Date }
 import ../../share/geography { Km, TownId }
 import ../../src/atlas { Atlas }
+import ../../src/credentials { Extent }
 
 pub fn km(distance: Km) -> Text { "{locale.number(distance, decimals: 1)} km" }
 
 // A town that was added a moment ago may not have reached this page yet.
 pub fn town_name(known: Atlas, id: TownId) -> Text { known.towns.get(id)?.name else "…" }
+
+pub fn dates(first: Date, last: Date) -> Text {
+  if first == last { locale.date(first) } else { "{locale.date(first)} – {locale.date(last)}" }
+}
+
+pub fn describe(extent: Extent?) -> Text {
+  Extent { from, to, first, last } = extent else return "No stamps yet"
+  "{from} to {to} · {dates(first, last)}"
+}

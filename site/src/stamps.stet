@@ -1,0 +1,96 @@
+// The form that adds a stamp, and the row of stamps on one day.
+import icons { Icon }
+import locale
+import time { Date }
+import extra/sortable { Sortable }
+import widgets/toasts
+import ../../share/credential { Stamp }
+import ../../src/atlas { Atlas }
+import ../../src/credentials { Sheet }
+import ./layout { Field }
+import ./town_picker { TownPicker }
+import ./wording { town_name }
+import ../../src/stamps
+
+pub view NewStamp(sheet: Sheet, known: Atlas) {
+  var today = locale.local_date(Clock.now())
+
+  // allow(unchecked-edit): the date is only a suggestion.
+  <form
+    class="card new-stamp"
+    on.submit={
+      await Server.stamps.add(sheet.summary.id, form)
+      form.reset()
+      Window.focus_match(".new-stamp input", 0)
+    }
+  >
+    <h2>"Add a stamp"</h2>
+    <TownPicker label="Town" name="town" known={known}/>
+    <Field label="Date" name="date" type="date" value={next_date(sheet, @today)} required/>
+    <Field label="Stamped at (optional)" name="place" placeholder="Albergue, church or bar"/>
+    <button class="primary">"Add stamp"</button>
+    <small class="muted">
+      "Begin with the town that you set out from, and skip any that isn't listed."
+    </small>
+  </form>
+}
+
+// Most people copy out one stamp a day, in order.
+fn next_date(sheet: Sheet, today: Date?) -> Date? {
+  last = sheet.walk.days.last()?.date else return today
+  min(try last.plus_days(1), try today)
+}
+
+pub view DayStamps(id: Text, stamps: List<Stamp>, known: Atlas, may_edit: Bool) {
+  if may_edit and stamps.size > 1 {
+    <Sortable
+      class="stamps"
+      label="Stamps, in the order that you got them"
+      items={stamps}
+      id={stamp => stamp.id}
+      name={stamp => town_name(known, stamp.town)}
+      flow={:across}
+      on.move={await Server.stamps.move(id, value.id, value.before)}
+    >
+      view row(stamp) {
+        <InkStamp id={id} stamp={stamp} known={known} may_edit={true}/>
+      }
+    </Sortable>
+  } else {
+    <ul class="stamps">
+      for stamp in stamps {
+        <li><InkStamp id={id} stamp={stamp} known={known} may_edit={may_edit}/></li>
+      }
+    </ul>
+  }
+}
+
+view InkStamp(id: Text, stamp: Stamp, known: Atlas, may_edit: Bool) {
+  live town = town_name(known, stamp.town)
+
+  <div class="ink ink-{stamp.town % 4}">
+    <div>
+      <strong>{@town}</strong>
+      if not stamp.place.is_blank() { <small>{stamp.place}</small> }
+    </div>
+    if may_edit {
+      <button
+        class="plain"
+        aria-label="Remove {@town}, {locale.date(stamp.date)}"
+        on.click={remove(id, stamp, @town)}
+      >
+        <Icon name={icons.x}/>
+      </button>
+    }
+  </div>
+}
+
+// This is outside the view, so that Undo outlasts the stamp.
+action remove(id: Text, stamp: Stamp, town: Text) {
+  skip if running for stamp
+
+  await Server.stamps.remove(id, stamp.id)
+  if await toasts.show_with_button("Removed the stamp from {town}.", "Undo") {
+    await Server.stamps.add(id, stamp.town, stamp.date, stamp.place)
+  }
+}

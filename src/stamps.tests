@@ -1,0 +1,115 @@
+// What a walker sees as they type in their stamps.
+import test_tabs { BrowserTab, css }
+import server/scenarios
+import ../share/geography { Town }
+import ./account { joined }
+import ./credentials { play_on_the_camino, sheet_for, start_walk }
+
+with scenarios, test_tabs
+
+pub fn figures(tab: BrowserTab) -> List<Text> { tab.texts(css(".stats dd")) }
+
+fn type_stamp(tab: BrowserTab, town: Str) {
+  tab.type("Town", town)
+  tab.click("Add stamp")
+}
+
+test "a walker starts a walk, and each stamp suggests the next day's date" {
+  play_on_the_camino(_ => {
+    tab = joined("ana").open_tab("/")
+    tab.type("Name of a new walk", "Spring")
+    tab.click("Start")
+    expect figures(tab) == ["0.0 km", "0", "0", "0"] and tab.value("Date") == "2027-03-01"
+    tab.type("Date", "2027-02-27")
+    type_stamp(tab, "Sarria")
+    expect tab.value("Date") == "2027-02-28" and tab.is_focused("Town")
+    type_stamp(tab, "Portomarín")
+    type_stamp(tab, "Palas de Rei")
+    expect figures(tab) == ["47.0 km", "3", "3", "0"] and tab.value("Date") == "2027-03-01"
+
+    type_stamp(tab, "Atlantis")
+    expect tab.is_visible("Choose one of the listed towns.")
+    tab.click("My walks")
+    expect tab.texts(css(".walks p"))
+      == ["47.0 km", "Sarria to Palas de Rei · Feb 27, 2027 – Mar 1, 2027"]
+  })
+}
+
+test "each day shows its route, its distance and its doubts, and the map agrees" {
+  play_on_the_camino(_ => {
+    ana = joined("ana")
+    id = start_walk(ana, "Spring", [
+      ("Sarria", 1), ("Palas de Rei", 2), ("Portomarín", 3), ("Melide", 5),
+    ])
+    tab = ana.open_tab("/walks/{id}")
+    expect figures(tab) == ["61.4 km", "4", "4", "1"]
+    expect tab.texts(css(".days h3"))
+      == ["In Sarria", "Sarria → Palas de Rei", "Palas de Rei → Portomarín", "Portomarín → Melide"]
+    expect tab.texts(css(".via"))
+      == ["By the shortest way, through Portomarín", "By the shortest way, through Palas de Rei"]
+    expect tab.texts(css(".distance strong")) == ["0.0 km", "47.0 km", "24.8 km", "39.2 km"]
+    expect tab.texts(css(".distance small"))
+      == ["0.0 km credited", "over 2 days", "14.4 km credited"]
+    expect tab.texts(css(".open .doubt"))
+      == ["This looks too fast: it's more than 40.0 km in a day."]
+    expect tab.attribute(css(".pace.fast > div"), "style") is some(style) and style.contains("78%")
+    expect ["line.doubtful", "line.credited", "circle.stamped"].map(it => tab.count(css(it)))
+      == [2, 1, 4]
+  })
+}
+
+test "a jump and a long way with no stamps are each explained" {
+  play_on_the_camino(admin => {
+    _ = admin.send(Server.atlas.add_town(Town { name: "Irún" }))
+    ana = joined("ana")
+    id = start_walk(ana, "Spring", [("Irún", 1), ("Sarria", 2), ("Melide", 6)])
+    expect ana.open_tab("/walks/{id}").texts(css(".doubt")) == [
+      "No known path leads from Irún to Sarria, so that part isn't credited.",
+      "There's no stamp for 61.4 km. Over 60.0 km needs a second look.",
+    ]
+  })
+}
+
+test "a stamp can be removed, put back, and moved within its day" {
+  play_on_the_camino(_ => {
+    ana = joined("ana")
+    id = start_walk(ana, "Spring", [("Palas de Rei", 1), ("Arzúa", 2), ("Melide", 2)])
+    tab = ana.open_tab("/walks/{id}")
+    expect figures(tab) == ["28.5 km", "2", "3", "1"]
+    tab.click("Remove Melide, Feb 2, 2027")
+    expect figures(tab) == ["28.5 km", "2", "2", "0"]
+    tab.click("Undo")
+    expect figures(tab) == ["28.5 km", "2", "3", "1"]
+
+    tab.focus("Move Melide")
+    for key in ["enter", "left", "enter"] { tab.press(key) }
+    expect tab.texts(css(".ink strong")) == ["Palas de Rei", "Melide", "Arzúa"]
+    expect figures(tab) == ["28.5 km", "2", "3", "0"]
+  })
+}
+
+test "a stamp is added once, whatever the network does" {
+  play_on_the_camino(_ => {
+    ana = joined("ana")
+    id = start_walk(ana, "Spring", [])
+    tab = ana.open_tab("/walks/{id}")
+    tab.set_network(each(:lost_request(1), :lost_reply(1), :repeat(5s)))
+    type_stamp(tab, "Sarria")
+    scenarios.wait(45s)
+    expect sheet_for(ana, id).stamps.size == 1 and tab.value("Town") == ""
+  })
+}
+
+test "a walker renames a walk, and deletes it" {
+  play_on_the_camino(_ => {
+    ana = joined("ana")
+    tab = ana.open_tab("/walks/{start_walk(ana, "Spring", [("Sarria", 1)])}")
+    tab.click("Rename")
+    tab.type("Name of this walk", "Winter")
+    tab.click("Save")
+    expect tab.title() == "Winter"
+    tab.click("Delete")
+    tab.click("Delete it")
+    expect tab.address() == "/" and tab.count(css(".walks a")) == 0
+  })
+}
