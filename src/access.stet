@@ -1,8 +1,9 @@
 // Who may see and do what. Queries and mutations get credentials from these functions, and don't
 // test the user themselves. An export that takes `Staff` is for volunteers alone.
 import calls
-import server/backend { User }
+import server/backend { Staff, User }
 import server/private_rows { Private }
+import ../share/credential { Stage }
 import ./roles { Role }
 import ./state { Credential, State }
 
@@ -42,6 +43,55 @@ pub fn editable(db: State, user: User, id: Str) -> Found {
     :at_desk => fail calls.forbidden("This walk is at the desk. Take it back to change it.")
     :certified => fail calls.forbidden("This walk has its certificate, so it can't be changed.")
   }
+}
+
+// ## Volunteers
+
+pub fn read_sent(_: Staff, stored: Private<Credential>) -> Credential? {
+  claim if result is some(credential) { credential.stage is not :draft }
+
+  credential = try stored.read(private_rows.read_as(stored.owner))
+  if credential.stage is :draft { none } else { credential }
+}
+
+fn find_sent(db: State, staff: Staff, id: Str) -> Found? {
+  stored = try db.credentials.get(id)
+  Found { id, owner: stored.owner, credential: try read_sent(staff, stored) }
+}
+
+pub fn sent(db: State, staff: Staff, id: Str) -> Found {
+  find_sent(db, staff, id)
+    else fail calls.not_found("That walk isn't at the desk. Its walker may have taken it back.")
+}
+
+pub fn at_stage(db: State, staff: Staff, stage: Stage) -> List<Found> {
+  db.credentials
+    .all_with_key(it => it.stage, stage.name)
+    .keys()
+    .filter_map(id => find_sent(db, staff, id))
+}
+
+pub fn count_at_the_desk(db: State, user: User) -> Int {
+  if is_volunteer(user) { db.credentials.count_by(it => it.stage, Stage.at_desk.name) } else { 0 }
+}
+
+// The page asks this too, so it offers only what the server would allow.
+pub fn decision_refusal(staff: Staff, found: Found) -> Str? {
+  claim (result is none) == (found.credential.stage is :at_desk and found.owner != staff.id)
+
+  match found.credential.stage {
+    :certified => "This walk has been certified."
+    :draft | :returned => "This walk is back with its walker."
+    :at_desk if found.owner == staff.id =>
+      "This is your own walk, so another volunteer has to review it."
+    :at_desk => none
+  }
+}
+
+pub fn to_decide(db: State, staff: Staff, id: Str) -> Found {
+  found = sent(db, staff, id)
+  if decision_refusal(staff, found) is some(reason) { fail calls.forbidden(reason) }
+  found
 }
 
 fn no_such_walk() -> calls.CallError { calls.not_found("There's no such walk.") }

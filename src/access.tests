@@ -4,6 +4,7 @@ import server/two_worlds
 import ../share/geography { Town }
 import ./account { joined, signed_in }
 import ./credentials { start_walk }
+import ./desk { sent_walk }
 import ./main { play }
 import ./people { invited }
 import ./atlas
@@ -59,11 +60,16 @@ fn set_up_users(name: Str) -> Customer {
   expect signed_out.post("/_calls/sign_out", "").status() == 204
   ((clerk, _), (leaver, leaver_id)) =
     (invited("clerk-{name}", :volunteer), invited("left-{name}", :volunteer))
-  _ = start_walk(user, "Walk of {name}", [("Sarria", 1), ("Portomarín", 2)])
+  _ = start_walk(user, "Draft of {name}", [("Sarria", 3), ("Portomarín", 4)])
+  _ = sent_walk(user, "Walk of {name}", [("Sarria", 1), ("Portomarín", 2)])
   Customer {
     people: [user],
     staff: [copy admin, copy clerk],  // They may see every user's data.
-    staff_only: ["/_calls/people/*", "/_calls/atlas/* except /_calls/atlas/whole"],
+    staff_only: [
+      "/_calls/desk/*",
+      "/_calls/people/*",
+      "/_calls/atlas/* except /_calls/atlas/whole",
+    ],
     refused: [(signed_out, "/_calls/account/me"), (clerk, only_for_admins)],
     leavers: [(leaver, admin.new_call(Server.people.set_disabled(leaver_id, true)))],
   }

@@ -9,13 +9,15 @@ import ./state { database, State }
 
 pub type UserName = state.UserName
 
-pub fn name_of(db: State, user_id: Str) -> Text { db.names.get(user_id) else "" }
-
 // What the frame around every screen shows.
-pub data Me { name: Text, is_volunteer: Bool }
+pub data Me { name: Text, is_volunteer: Bool, at_the_desk: Int }
 
 export query me(user: User, db: State) -> Me {
-  Me { name: name_of(db, user.id), is_volunteer: access.is_volunteer(user) }
+  Me {
+    name: db.name_of(user.id),
+    is_volunteer: access.is_volunteer(user),
+    at_the_desk: access.count_at_the_desk(db, user),
+  }
 }
 
 export query is_admin(user: User) -> Bool { user.role >= Role.admin.rank() }

@@ -1,18 +1,18 @@
 // A walker's credentials. Each is the record of one pilgrimage.
 import calls { Edit, Seen }
 import time { Date }
-import server/backend { Tx, User }
+import server/backend { Now, Tx, User }
 import server/private_rows { Private }
-import ../share/credential { Stage, Stamp, Title }
+import ../share/credential { Event, Stage, Stamp, Title }
 import ../share/geography { Km }
 import ../share/walk { Walk }
 import ./access
-import ./account
 import ./network { Network }
 import ./state { Credential, State }
 
-// This is far more than anyone walks, and keeps one account from filling the server.
+// These are far more than anyone needs, and keep one account from filling the server.
 const most_credentials = 50
+const most_sendings = 20
 
 // Where and when a walk began and ended.
 pub data Extent { from: Text, to: Text, first: Date, last: Date }
@@ -24,12 +24,14 @@ pub fn Version.new(found: access.Found) -> Version {
   Version { id: found.id, revision: found.credential.revision }
 }
 
-// A credential as it's listed. `extent` is none until it has a stamp.
+// A credential as it's listed. `extent` is none until it has a stamp, and `since` is when it
+// reached its stage.
 pub data Summary {
   key id: Text,
   title: Title,
   walker: Text,
   stage: Stage,
+  since: Moment?,
   version: Version,
   extent: Extent?,
   distance: Km,
@@ -37,7 +39,7 @@ pub data Summary {
 }
 
 // A credential in full.
-pub data Sheet { summary: Summary, stamps: List<Stamp>, walk: Walk }
+pub data Sheet { summary: Summary, stamps: List<Stamp>, walk: Walk, history: List<Event> }
 
 // Gives the newest first.
 export query mine(user: User, db: State) -> List<Summary> {
@@ -55,15 +57,16 @@ pub fn sheet_of(db: State, network: Network, found: access.Found) -> Sheet {
   summary = Summary {
     id: found.id,
     title: credential.title,
-    walker: account.name_of(db, found.owner),
+    walker: db.name_of(found.owner),
     stage: credential.stage,
+    since: credential.history.last()?.at,
     version: Version(found),
     extent: extent_of(db, walk),
     distance: walk.distance(),
     open_days: walk.open_days().size,
   }
 
-  Sheet { summary, stamps: credential.stamps, walk }
+  Sheet { summary, stamps: credential.stamps, walk, history: credential.history }
 }
 
 pub fn extent_of(db: State, walk: Walk) -> Extent? {
@@ -97,4 +100,29 @@ export mutation delete(user: User, edit db: State, seen: Seen<Version>) {
   found = access.editable(db, user, seen.value.id)
   seen.check_unchanged(Version(found))
   db.credentials.remove(found.id)
+}
+
+export mutation send(user: User, edit db: State, now: Now, seen: Seen<Version>) {
+  var found = access.editable(db, user, seen.value.id)
+  seen.check_unchanged(Version(found))
+  if Set.of(found.credential.stamps.map(stamp => stamp.town)).size < 2 {
+    fail calls.invalid("Add stamps from at least two towns first.")
+  }
+
+  if found.credential.history.count(event => event.kind is :sent) >= most_sendings {
+    fail calls.invalid("This walk has been sent {most_sendings} times, which is the most allowed.")
+  }
+
+  found.credential.record(:sent, db.name_of(user.id), now)
+  found.save(edit db)
+}
+
+export mutation take_back(user: User, edit db: State, now: Now, id: Text) {
+  var found = access.own(db, user, id)
+  if found.credential.stage is not :at_desk {
+    fail calls.invalid("This walk is no longer waiting at the desk.")
+  }
+
+  found.credential.record(:taken_back, db.name_of(user.id), now)
+  found.save(edit db)
 }

@@ -7,7 +7,6 @@
 import server/backend { After, Staff, Tx }
 import server/members
 import server/password_reset
-import ./account
 import ./account { UserName }
 import ./account_mail
 import ./roles
@@ -39,7 +38,7 @@ pub data Person {
 export query list(staff: Staff) -> List<Person> {
   database.members().list().items.map(member => Person {
     id: member.id,
-    name: account.name_of(database.state(), member.id),
+    name: database.state().name_of(member.id),
     email: member.name,
     role: roles.with_rank(member.role),
     is_invited: member.invited,

@@ -5,6 +5,7 @@ import ./account
 import ./account_mail
 import ./atlas
 import ./credentials
+import ./desk
 import ./people
 import ./reset
 import ./stamps
@@ -22,6 +23,7 @@ pub fn add(edit router: backend.Router) {
   account.add_routes(edit router)
   atlas.add_routes(edit router)
   credentials.add_routes(edit router)
+  desk.add_routes(edit router)
   people.add_routes(edit router)
   reset.add_routes(edit router)
   stamps.add_routes(edit router)

@@ -43,6 +43,43 @@ fn check_credentials(before: State, after: State, edit tx: saved_state.Tx) {
   )
 }
 
+fn check_stages(before: State, after: State, edit tx: saved_state.Tx) {
+  in_turn = every_change(
+    before,
+    after,
+    change => match mover(change.was?.stage, change.now?.stage) {
+      :unmoved => true
+      :walker => change.owner == tx.user_id
+      :desk => is_volunteer(tx) and change.owner != tx.user_id
+      :nobody => false
+    },
+  )
+  tx.guard_rule(
+    "only its walker sends a credential, and only another volunteer decides on it",
+    in_turn,
+  )
+
+  explained = every_change(before, after, change => {
+    change.was?.stage == :returned
+      or change.now?.stage != :returned
+      or change.now?.history.last()?.kind is some(:sent_back(_))
+  })
+
+  tx.guard_rule("a credential is never sent back without an explanation", explained)
+}
+
+type Mover = unmoved | walker | desk | nobody
+
+fn mover(from: Stage?, to: Stage?) -> Mover {
+  if from == to { return :unmoved }
+  match (from, to) {
+    (none | some(:at_desk), some(:draft)) => :walker
+    (some(:draft | :returned), none | some(:at_desk)) => :walker
+    (some(:at_desk), some(:returned | :certified)) => :desk
+    else => :nobody
+  }
+}
+
 fn every_change(before: State, after: State, holds: fn(Change) -> Bool) -> Bool {
   after.credentials.all_changes(before.credentials, (_, was, now) => {
     holds(Change {

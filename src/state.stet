@@ -8,7 +8,7 @@ import server/members
 import server/private_rows { Private }
 import server/saved_state
 import server/store
-import ../share/credential { Stage, Stamp, Title }
+import ../share/credential { Event, EventKind, Stage, Stamp, Title }
 import ../share/geography { Path, Stretch, Town, TownId }
 import ../share/walk { Walk }
 import ./network { Network }
@@ -33,17 +33,26 @@ pub data Credential {
   title: Title,
   stamps: List<Stamp> = [],
   stage: Stage = :draft,
+  history: List<Event> = [],
   revision: Int = 1,
+}
+
+pub fn Credential.record(edit self, kind: EventKind, by: Str, at: Moment) {
+  @stage = kind.leads_to()
+  @history.push(Event { kind, by, at })
 }
 
 pub fn Credential.walk(self, network: Network) -> Walk {
   Walk { days: rebuild.days_of(network, @stamps.map(stamp => stamp.visit())) }
 }
 
-pub data CredentialIndexes { owner: store.Index<Text> }
+pub data CredentialIndexes { owner: store.Index<Text>, stage: store.Index<Text> }
 
 pub CredentialIndexes is store.Indexes<Text, Private<Credential>> {
-  fn add_keys(edit self, _id: Text, stored: Private<Credential>) { @owner.add(stored.owner) }
+  fn add_keys(edit self, _id: Text, stored: Private<Credential>) {
+    @owner.add(stored.owner)
+    @stage.add(stored.read_for_index(@stage).stage.name)
+  }
 }
 
 pub type State {
@@ -58,6 +67,8 @@ pub type State {
 }
 
 pub State is store.Tables
+
+pub fn State.name_of(self, user_id: Str) -> Text { @names.get(user_id) else "" }
 
 pub fn State.town_named(self, name: Str) -> TownId? {
   @towns.find(it => it.name, name_key(name))?.0
@@ -106,5 +117,6 @@ pub State is saved_state.Stored {
 
     check_atlas(before, after, edit tx)
     check_credentials(before, after, edit tx)
+    check_stages(before, after, edit tx)
   }
 }

@@ -27,11 +27,12 @@ fn may_change(user_id: Str, stage: Stage, make_edit: fn(edit Credential)) -> Boo
   is_allowed(user_id, db => db.credentials.put(stage.name, Private("ana", credential)))
 }
 
-// Returns whether the rules let someone make this edit. Vera is a volunteer, and the rest walkers.
+// Returns whether the rules let someone make this edit. Vera is a volunteer, and the rest are
+// walkers unless they say otherwise.
 fn is_allowed(user_id: Str, make_edit: fn(edit State)) -> Bool {
   before = sample_state()
-  role: Role = if user_id == "vera" { :volunteer } else { :walker }
-  var after = copy before, tx = saved_state.fake_tx(user_id, Moment.epoch(), role.rank())
+  role: Role = if user_id is "vera" | "ana as a volunteer" { :volunteer } else { :walker }
+  var after = copy before, tx = saved_state.fake_tx(user_id.cut(' ').0, Moment.epoch(), role.rank())
   make_edit(edit after)
   saved_state.run_rules(before, after, edit tx)
   tx.broken_rule is none
@@ -72,4 +73,21 @@ test "only its walker changes a credential's stamps, and only while they have it
     "bo",
     db => db.credentials.put("new", Private("ana", sample_credential(:draft))),
   )
+}
+
+fn may_record(user_id: Str, stage: Stage, kind: EventKind) -> Bool {
+  may_change(user_id, stage, it => it.record(kind, "Someone", Moment.epoch()))
+}
+
+test "only its walker sends a credential, and only another volunteer decides on it" {
+  expect may_record("ana", each(:draft, :returned), :sent)
+    and may_record("ana", :at_desk, :taken_back)
+  expect not may_record("vera", :draft, :sent) and not may_record("vera", :at_desk, :taken_back)
+  expect may_record("vera", :at_desk, :sent_back("Why?"))
+  expect not may_record("vera", :draft, :sent_back("Why?"))
+  expect not may_record(each("bo", "ana as a volunteer"), :at_desk, :sent_back("Why?"))
+}
+
+test "a credential is never sent back without an explanation" {
+  expect not may_change("vera", :at_desk, it => { it.stage = :returned })
 }

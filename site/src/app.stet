@@ -3,9 +3,11 @@ import calls { CallError }
 import site
 import ./layout { Layout }
 import ./account_screen
+import ./desk_screen
 import ./paths_screen
 import ./people_screen
 import ./reset_screens
+import ./review_screen
 import ./walk_screen
 import ./walks_screen
 import ./welcome { Welcome }

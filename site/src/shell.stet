@@ -16,6 +16,11 @@ pub view Shell(children: view()) in Layout {
       <a class="brand" href="/"><Scallop/>"Pilgrim Desk"</a>
       <nav>
         <a href="/" aria-current={current("walks")}><Icon name={icons.footprints}/>"My walks"</a>
+        if @me.is_volunteer {
+          <a href="/desk" aria-current={current("desk")}>
+            <Icon name={icons.stamp}/>"Desk"<Waiting count={@me.at_the_desk}/>
+          </a>
+        }
         <a href="/paths" aria-current={current("paths")}><Icon name={icons.map}/>"Paths"</a>
         if @me.is_volunteer {
           <a href="/people" aria-current={current("people")}><Icon name={icons.users}/>"People"</a>
@@ -32,6 +37,10 @@ pub view Shell(children: view()) in Layout {
     </header>
     <main class="flow">children()</main>
   </div>
+}
+
+view Waiting(count: Int) {
+  if count > 0 { <span class="waiting">{count}</span> }
 }
 
 fn current(section: Str) -> Literal? {

@@ -5,8 +5,10 @@ import router
 import widgets/dialog
 import ../../src/atlas
 import ../../src/credentials { Summary }
+import ./history { History }
 import ./itinerary { Itinerary, WalkFigures }
 import ./layout { Field, FormButtons }
+import ./sending { SendToDesk, StageNotice }
 import ./shell { Shell }
 import ./stage_badge { StageBadge }
 import ./stamps { NewStamp }
@@ -26,10 +28,15 @@ view WalkScreen(id: Text) at "/walks/{id}" in Shell {
     </hgroup>
     if @is_editable { <WalkButtons summary={@summary}/> }
   </header>
+  <StageNotice sheet={@sheet}/>
   <WalkFigures sheet={@sheet}/>
   <div class="with-aside">
     <aside class="stack">
-      if @is_editable { <NewStamp sheet={@sheet} known={@known}/> }
+      if @is_editable {
+        <NewStamp sheet={@sheet} known={@known}/>
+        <SendToDesk summary={@summary}/>
+      }
+      <History events={@sheet.history}/>
     </aside>
     <Itinerary sheet={@sheet} known={@known} may_edit={@is_editable}/>
   </div>

@@ -1,0 +1,95 @@
+import test_tabs { css }
+import server/scenarios { TestClient, becomes_true, wait }
+import ./account { joined }
+import ./credentials { play_on_the_camino, sheet_for, start_walk, version }
+import ./people { invited }
+import ./rebuild { february }
+import ./stamps
+
+with scenarios
+
+// Two ordinary days, of 22.2 and 24.8 km.
+pub const steady: [(Str, Int)] = [("Sarria", 1), ("Portomarín", 2), ("Palas de Rei", 3)]
+
+// 47.0 km on the 2nd, and then 14.4.
+pub const hasty: [(Str, Int)] = [("Sarria", 1), ("Palas de Rei", 2), ("Melide", 3)]
+
+pub fn sent_walk(walker: TestClient, title: Str, stamps: [(Str, Int)]) -> Text {
+  id = start_walk(walker, title, stamps)
+  walker.send(Server.credentials.send(version(walker, id)))
+  id
+}
+
+test "a volunteer explains what's missing, and the walker sends it again" with test_tabs {
+  play_on_the_camino(_ => {
+    (ana, (vera, _)) = (joined("ana"), invited("vera", :volunteer))
+    id = start_walk(ana, "Spring", steady)
+    (home, desk) = (ana.open_tab("/walks/{id}"), vera.open_tab("/desk"))
+    expect desk.is_visible("There are none here.")
+    home.click("Send to the desk")
+    expect home.is_visible("Waiting for a volunteer") and not home.is_visible("Add stamp")
+
+    expect becomes_true(15s, () => desk.is_visible("ana"))
+    desk.click("ana")
+    desk.click("Send back")
+    expect desk.is_visible("Tell the walker what's missing, in up to 1,000 characters.")
+    desk.type("What's missing?", "Your last stamp.")
+    desk.click("Send back")
+    expect desk.is_visible("This walk is back with its walker.")
+
+    expect becomes_true(15s, () => home.texts(css(".notice p")) == ["Your last stamp."])
+    home.click("Send to the desk")
+    home.click("Take it back")
+    expect home.count(css(".history li")) == 4 and home.is_visible("Add stamp")
+  })
+}
+
+test "the queue has what's waiting, oldest first, and no drafts" with test_tabs {
+  play_on_the_camino(admin => {
+    (ana, bo) = (joined("ana"), joined("bo"))
+    (later, draft) = (start_walk(ana, "Spring", steady), start_walk(ana, "Draft", steady))
+    _ = sent_walk(bo, "Rush", hasty)
+    wait(1h)
+    ana.send(Server.credentials.send(version(ana, later)))
+
+    tab = admin.open_tab("/desk")
+    expect tab.texts(css("tbody td"))
+        .chunks(5)
+        .map(row => [row[0], row[1], row[3], row[4]].join(" | "))
+        .list()
+      == ["bo | Sarria to Melide | 1 | 61.4 km", "ana | Sarria to Palas de Rei | 0 | 47.0 km"]
+    expect tab.texts(css(".waiting")) == ["2"]
+    expect admin.send(Server.desk.list(:draft)).is_empty()
+    expect admin.send(Server.desk.review(draft)) fails e and e.kind is :not_found
+    expect ana.send(Server.desk.review(later)) fails e and e.kind is :forbidden
+  })
+}
+
+test "a walk needs two towns to be sent, and is locked while it's at the desk" {
+  play_on_the_camino(_ => {
+    ana = joined("ana")
+    expect sent_walk(ana, "Rest", [("Sarria", 1), ("Sarria", 2)]) fails e
+      and e.message.contains("two towns")
+    id = sent_walk(ana, "Spring", steady)
+    expect ana.send(Server.stamps.add(id, 1, february(9), "")) fails e
+      and e.message.contains("Take it back")
+    expect ana.send(Server.credentials.delete(version(ana, id))) fails e and e.kind is :forbidden
+  })
+}
+
+test "a volunteer can't send back their own walk, or one that has changed since they read it" {
+  play_on_the_camino(admin => {
+    own = sent_walk(admin, "Mine", steady)
+    expect admin.send(Server.desk.send_back(version(admin, own), "Hm.")) fails e
+      and e.message.contains("your own walk")
+
+    ana = joined("ana")
+    id = sent_walk(ana, "Spring", steady)
+    stale = Server.desk.send_back(version(ana, id), "Hm.")
+    ana.send(Server.credentials.take_back(id))
+    expect admin.send(stale) fails e and e.message.contains("taken it back")
+    ana.send(Server.credentials.send(version(ana, id)))
+    expect admin.send(stale) fails e and e.code == "changed_elsewhere"
+    expect sheet_for(ana, id).summary.stage is :at_desk
+  })
+}
