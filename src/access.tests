@@ -67,6 +67,7 @@ fn set_up_users(name: Str) -> Customer {
     staff: [copy admin, copy clerk],  // They may see every user's data.
     staff_only: [
       "/_calls/desk/*",
+      "/_calls/keepers/*",
       "/_calls/people/*",
       "/_calls/atlas/* except /_calls/atlas/whole",
     ],

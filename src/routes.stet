@@ -6,6 +6,7 @@ import ./account_mail
 import ./atlas
 import ./credentials
 import ./desk
+import ./keepers
 import ./people
 import ./reset
 import ./stamps
@@ -24,6 +25,7 @@ pub fn add(edit router: backend.Router) {
   atlas.add_routes(edit router)
   credentials.add_routes(edit router)
   desk.add_routes(edit router)
+  keepers.add_routes(edit router)
   people.add_routes(edit router)
   reset.add_routes(edit router)
   stamps.add_routes(edit router)

@@ -3,11 +3,15 @@
 part of state
 
 fn check_atlas(before: State, after: State, edit tx: saved_state.Tx) {
-  State { towns, paths, .. } = after
+  State { towns, paths, keepers, .. } = after
 
   same_atlas = towns.all_changes(before.towns, (_, _, _) => false)
     and paths.all_changes(before.paths, (_, _, _) => false)
-  tx.guard_rule("only a volunteer changes the towns and paths", is_volunteer(tx) or same_atlas)
+    and keepers.all_changes(before.keepers, (_, _, _) => false)
+  tx.guard_rule(
+    "only a volunteer changes the towns, paths and keepers",
+    is_volunteer(tx) or same_atlas,
+  )
 
   // A path that was also saved the other way round could count twice.
   joins_towns = paths.all_changes(before.paths, ((low, high), old_path, _) => {

@@ -55,11 +55,26 @@ pub CredentialIndexes is store.Indexes<Text, Private<Credential>> {
   }
 }
 
+pub type HostelName = Text
+  where not it.is_blank() and it.char_count() <= 80, "Name the hostel, in up to 80 characters."
+
+// A keeper's appointment to one town.
+pub data Post { hostel: HostelName }
+
+pub data PostIndexes { town: store.Index<TownId> }
+
+pub PostIndexes is store.Indexes<(Text, TownId), Post> {
+  fn add_keys(edit self, key: (Text, TownId), _post: Post) { @town.add(key.1) }
+}
+
 pub type State {
   // By user id. Show these to others, and not email addresses.
   pub names: store.Table<Text, UserName> = store.Table(),
   pub towns: store.Table<TownId, Town, store.InMemory, TownIndexes> = store.Table(),
   pub paths: store.Table<Stretch, Path> = store.Table(),
+
+  // By user id and town.
+  pub keepers: store.Table<(Text, TownId), Post, store.InMemory, PostIndexes> = store.Table(),
 
   // These say where someone slept, so they're private.
   pub credentials: store.Table<Text, Private<Credential>, store.InMemory, CredentialIndexes> =
@@ -110,7 +125,7 @@ pub State is saved_state.Stored {
 
   fn rules(before: State, after: State, edit tx: saved_state.Tx) {
     // A new table won't compile until it's listed here. Give it a rule in rules.stet.
-    State { names, towns: _, paths: _, credentials: _ } = after
+    State { names, towns: _, paths: _, keepers: _, credentials: _ } = after
 
     only_own_name = names.all_changes(before.names, (member_id, _, _) => member_id == tx.user_id)
     tx.guard_rule("only a volunteer can set someone else's name", only_own_name or is_volunteer(tx))

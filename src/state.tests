@@ -43,11 +43,13 @@ test "only a volunteer can set someone else's name" {
   expect not is_allowed("bo", db => db.names.put("ana", "Ana"))
 }
 
-test "only a volunteer changes the towns and paths" {
+test "only a volunteer changes the towns, paths and keepers" {
   expect is_allowed("vera", db => db.towns.put(1, Town { name: "Samos" }))
   expect not is_allowed("ana", db => db.towns.put(each(1, 9), Town { name: "Samos" }))
   expect is_allowed("vera", db => db.paths.remove((1, 2)))
   expect not is_allowed("ana", db => db.paths.remove((1, 2)))
+  expect is_allowed("vera", db => db.keepers.put(("kike", 2), Post { hostel: "Casa" }))
+  expect not is_allowed("kike", db => db.keepers.put(("kike", 2), Post { hostel: "Casa" }))
 }
 
 test "a path joins two towns, and is saved once" {

@@ -4,6 +4,7 @@ import site
 import ./layout { Layout }
 import ./account_screen
 import ./desk_screen
+import ./keepers_screen
 import ./paths_screen
 import ./people_screen
 import ./reset_screens

@@ -8,7 +8,7 @@ import widgets/dialog
 import ../../share/geography { Km }
 import ../../src/atlas { Atlas, ListedPath }
 import ./layout { Field, FormButtons }
-import ./town_picker { TownPicker }
+import ./pickers { TownPicker }
 import ./wording { km, town_name }
 
 data PathRow { id: Text, from: Text, to: Text, way: Text, length: Km }

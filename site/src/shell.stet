@@ -23,6 +23,9 @@ pub view Shell(children: view()) in Layout {
         }
         <a href="/paths" aria-current={current("paths")}><Icon name={icons.map}/>"Paths"</a>
         if @me.is_volunteer {
+          <a href="/keepers" aria-current={current("keepers")}>
+            <Icon name={icons.key_round}/>"Keepers"
+          </a>
           <a href="/people" aria-current={current("people")}><Icon name={icons.users}/>"People"</a>
         }
       </nav>

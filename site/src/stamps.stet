@@ -8,7 +8,7 @@ import ../../share/credential { Stamp }
 import ../../src/atlas { Atlas }
 import ../../src/credentials { Sheet }
 import ./layout { Field }
-import ./town_picker { TownPicker }
+import ./pickers { TownPicker }
 import ./wording { town_name }
 import ../../src/stamps
 
