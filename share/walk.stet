@@ -1,6 +1,6 @@
 // Adds up a walk, so that each stretch counts once.
 import time { Date }
-import ./days { Day }
+import ./days { Day, Visit }
 import ./geography { Km, Stretch }
 import ./route { Step }
 
@@ -27,6 +27,11 @@ pub fn Walk.is_left_out(self, day: Day) -> Bool { @ruling_on(day)?.verdict == :l
 pub fn Walk.needs_ruling(self, day: Day) -> Bool { day.is_doubtful() and @ruling_on(day) is none }
 
 pub fn Walk.open_days(self) -> List<Day> { @days.filter(day => @needs_ruling(day)) }
+
+// Two doubtful days in a row share a stay, which is only listed once.
+pub fn Walk.doubtful_stays(self) -> List<Visit> {
+  Set.of(@days.flat_map(day => day.doubtful_stays())).keys()
+}
 
 // A stretch that counts, and the day that it counts for.
 pub data Credit { date: Date, step: Step }

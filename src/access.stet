@@ -4,8 +4,9 @@ import calls
 import server/backend { Staff, User }
 import server/private_rows { Private }
 import ../share/credential { Stage }
+import ../share/days { Visit }
 import ./roles { Role }
-import ./state { Credential, State }
+import ./state { Credential, Post, State }
 
 pub fn is_volunteer(user: User) -> Bool { user.role >= Role.volunteer.rank() }
 
@@ -92,6 +93,51 @@ pub fn to_decide(db: State, staff: Staff, id: Str) -> Found {
   found = sent(db, staff, id)
   if decision_refusal(staff, found) is some(reason) { fail calls.forbidden(reason) }
   found
+}
+
+// ## Keepers
+
+// Did this walker stay in this town on this date?
+pub data Question { walker_id: Text, visit: Visit }
+
+pub fn is_keeper(db: State, user: User) -> Bool { db.keepers.count_under(user.id) > 0 }
+
+// This is all that a keeper gets from other people's credentials.
+pub fn questions_for(db: State, user: User) -> List<Question> {
+  claim every question in result {
+    question.walker_id != user.id and db.keepers.row((user.id, question.visit.town)) is not none
+  }
+
+  if not is_keeper(db, user) { return [] }
+  network = db.network()
+  var questions = Set<Question>()
+  for stored in db.credentials.all_with_key(it => it.stage, Stage.at_desk.name).values() {
+    credential = stored.read(private_rows.read_as(stored.owner)) else continue
+    if stored.owner == user.id
+        or not credential.stamps.any(stamp => db.keepers.has((user.id, stamp.town))) {
+      continue
+    }
+
+    for visit in credential.walk(network).doubtful_stays() {
+      if db.keepers.has((user.id, visit.town)) {
+        questions.add(Question { walker_id: stored.owner, visit })
+      }
+    }
+  }
+
+  questions.keys()
+}
+
+// Every question that wasn't asked gets the same refusal, so guessing tells a keeper nothing.
+pub fn post_to_answer(db: State, user: User, question: Question) -> Post {
+  post = db.keepers.get((user.id, question.visit.town))
+    else fail calls.forbidden("You can only vouch for stays in a town where you're a keeper.")
+  if question.walker_id == user.id { fail calls.forbidden("You can't vouch for your own stay.") }
+  if not questions_for(db, user).has(question) {
+    fail calls.not_found("The desk isn't asking about that stay any more.")
+  }
+
+  post
 }
 
 fn no_such_walk() -> calls.CallError { calls.not_found("There's no such walk.") }

@@ -3,11 +3,15 @@ import server/scenarios { anonymous }
 import server/two_worlds
 import ../share/geography { Town }
 import ./account { joined, signed_in }
-import ./credentials { start_walk }
+import ./credentials { start_walk, version }
 import ./desk { sent_walk }
+import ./keepers { keeper_in }
 import ./main { play }
 import ./people { invited }
+import ./rebuild { february }
 import ./atlas
+import ./stamps
+import ./vouching
 
 // This fails if a user can see or change what's another's, or use what's only for staff. It finds
 // each export by itself. What the app is meant to share is listed here.
@@ -35,6 +39,34 @@ test "only staff can tell what a member's email address is" with scenarios {
   })
 }
 
+test "nobody can tell where a walker is while their credential is a draft" with scenarios {
+  set_time_limit(5m)
+  two_worlds.run(play_with_towns, worlds => {
+    (admin, ana) = (signed_in("admin"), joined("ana"))
+    (kike, _) = keeper_in(admin, "kike", "Sarria")
+    _ = worlds.secretly(owner: ana, outsiders: [admin, kike, joined("bo"), anonymous()], () => {
+      id = start_walk(ana, "Spring", [("Sarria", 1)])
+      ana.post_call(Server.stamps.add(id, 2, february(2), "Casa Cruz"))
+    })
+  })
+}
+
+test "a keeper can't tell where else a walker has been" with scenarios {
+  set_time_limit(5m)
+  two_worlds.run(play_with_towns, worlds => {
+    (ana, (kike, _)) = (joined("ana"), keeper_in(signed_in("admin"), "kike", "Sarria"))
+    id = start_walk(ana, "Spring", [("Sarria", 1), ("Portomarín", 2)])
+    _ = worlds.secretly_either(
+      owner: ana,
+      outsiders: [kike],
+      () => ana.post_call(Server.stamps.add(id, 3, february(3), "Casa Cruz")),
+      () => ana.post_call(Server.stamps.add(id, 1, february(9), "Bar Sol")),
+    )
+    ana.send(Server.credentials.send(version(ana, id)))
+    expect kike.send(Server.vouching.requests()).size == 1
+  })
+}
+
 fn play_with_towns(scene: fn()) {
   play(() => {
     admin = signed_in("admin")
@@ -53,6 +85,10 @@ const only_for_admins = """
   /_calls/people/set_disabled
   """
 
+const only_for_volunteers = """
+  /_calls/desk/* /_calls/keepers/* /_calls/people/* /_calls/atlas/* except /_calls/atlas/whole
+  """
+
 // This is called for each of two users, on one server. If the test can't make an export work, it
 // prints a line to add here, and a release waits for that.
 fn set_up_users(name: Str) -> Customer {
@@ -62,16 +98,20 @@ fn set_up_users(name: Str) -> Customer {
     (invited("clerk-{name}", :volunteer), invited("left-{name}", :volunteer))
   _ = start_walk(user, "Draft of {name}", [("Sarria", 3), ("Portomarín", 4)])
   _ = sent_walk(user, "Walk of {name}", [("Sarria", 1), ("Portomarín", 2)])
+  (keeper, _) = keeper_in(admin, "keeper-{name}", "Sarria")
+  for request in keeper.send(Server.vouching.requests()).filter(it => it.walker == name) {
+    keeper.send(Server.vouching.answer(request.question, :vouched, "I remember {name}."))
+  }
+
   Customer {
     people: [user],
-    staff: [copy admin, copy clerk],  // They may see every user's data.
-    staff_only: [
-      "/_calls/desk/*",
-      "/_calls/keepers/*",
-      "/_calls/people/*",
-      "/_calls/atlas/* except /_calls/atlas/whole",
+    staff: [copy admin, copy clerk, copy keeper],  // They may see some of every user's data.
+    staff_only: [only_for_volunteers, "/_calls/vouching/answer"],
+    refused: [
+      (signed_out, "/_calls/account/me"),
+      (clerk, only_for_admins),
+      (keeper, only_for_volunteers),
     ],
-    refused: [(signed_out, "/_calls/account/me"), (clerk, only_for_admins)],
     leavers: [(leaver, admin.new_call(Server.people.set_disabled(leaver_id, true)))],
   }
 }

@@ -6,17 +6,26 @@ import ./access
 import ./account_mail
 import ./roles { Role }
 import ./state { database, State }
+import ./vouching
 
 pub type UserName = state.UserName
 
 // What the frame around every screen shows.
-pub data Me { name: Text, is_volunteer: Bool, at_the_desk: Int }
+pub data Me {
+  name: Text,
+  is_volunteer: Bool,
+  is_keeper: Bool,
+  at_the_desk: Int,
+  stays_to_answer: Int,
+}
 
 export query me(user: User, db: State) -> Me {
   Me {
     name: db.name_of(user.id),
     is_volunteer: access.is_volunteer(user),
+    is_keeper: access.is_keeper(db, user),
     at_the_desk: access.count_at_the_desk(db, user),
+    stays_to_answer: vouching.requests_for(db, user).count(request => request.reply is none),
   }
 }
 

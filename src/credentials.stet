@@ -5,10 +5,12 @@ import server/backend { Now, Tx, User }
 import server/private_rows { Private }
 import ../share/credential { Event, Stage, Stamp, Title }
 import ../share/geography { Km }
+import ../share/testimony { Stay }
 import ../share/walk { Walk }
 import ./access
 import ./network { Network }
 import ./state { Credential, State }
+import ./vouching
 
 // These are far more than anyone needs, and keep one account from filling the server.
 const most_credentials = 50
@@ -36,10 +38,17 @@ pub data Summary {
   extent: Extent?,
   distance: Km,
   open_days: Int,
+  unanswered: Int,
 }
 
 // A credential in full.
-pub data Sheet { summary: Summary, stamps: List<Stamp>, walk: Walk, history: List<Event> }
+pub data Sheet {
+  summary: Summary,
+  stamps: List<Stamp>,
+  walk: Walk,
+  stays: List<Stay>,
+  history: List<Event>,
+}
 
 // Gives the newest first.
 export query mine(user: User, db: State) -> List<Summary> {
@@ -54,6 +63,7 @@ export query sheet(user: User, db: State, id: Text) -> Sheet {
 pub fn sheet_of(db: State, network: Network, found: access.Found) -> Sheet {
   credential = found.credential
   walk = credential.walk(network)
+  stays = vouching.stays_on(db, found.owner, walk)
   summary = Summary {
     id: found.id,
     title: credential.title,
@@ -64,9 +74,14 @@ pub fn sheet_of(db: State, network: Network, found: access.Found) -> Sheet {
     extent: extent_of(db, walk),
     distance: walk.distance(),
     open_days: walk.open_days().size,
+    unanswered: if credential.stage is :at_desk {
+      stays.count(stay => stay.is_unanswered())
+    } else {
+      0
+    },
   }
 
-  Sheet { summary, stamps: credential.stamps, walk, history: credential.history }
+  Sheet { summary, stamps: credential.stamps, walk, stays, history: credential.history }
 }
 
 pub fn extent_of(db: State, walk: Walk) -> Extent? {

@@ -54,8 +54,8 @@ test "the queue has what's waiting, oldest first, and no drafts" with test_tabs 
 
     tab = admin.open_tab("/desk")
     expect tab.texts(css("tbody td"))
-        .chunks(5)
-        .map(row => [row[0], row[1], row[3], row[4]].join(" | "))
+        .chunks(6)
+        .map(row => [row[0], row[1], row[3], row[5]].join(" | "))
         .list()
       == ["bo | Sarria to Melide | 1 | 61.4 km", "ana | Sarria to Palas de Rei | 0 | 47.0 km"]
     expect tab.texts(css(".waiting")) == ["2"]

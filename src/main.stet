@@ -18,7 +18,12 @@ import ./routes
 import ./state { database }
 
 // Only these can look inside a saved credential.
-claim never uses private_rows.read_as except [access.read_own, access.read_sent, state.State.rules]
+claim never uses private_rows.read_as except [
+  access.read_own,
+  access.read_sent,
+  access.questions_for,
+  state.State.rules,
+]
 
 fn main() {
   system.private_file_modes()  // so that this machine's other users can't read what it saves

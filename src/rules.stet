@@ -24,6 +24,17 @@ fn check_atlas(before: State, after: State, edit tx: saved_state.Tx) {
   tx.guard_rule("a town is never removed", towns_stay)
 }
 
+fn check_answers(before: State, after: State, edit tx: saved_state.Tx) {
+  own_town = after.answers.all_changes(before.answers, ((walker, town, _, keeper), _, answer) => {
+    answer is not none
+      and keeper == tx.user_id
+      and keeper != walker
+      and before.keepers.has((keeper, town))
+  })
+
+  tx.guard_rule("a keeper answers only for others' stays in their own town", own_town)
+}
+
 fn is_volunteer(tx: saved_state.Tx) -> Bool { tx.role >= Role.volunteer.rank() }
 
 // One credential's change. It's none before it's started, and after it's deleted.

@@ -3,6 +3,7 @@
 part rules
 
 import text_search
+import time { Date }
 import unicode
 import server/members
 import server/private_rows { Private }
@@ -10,6 +11,7 @@ import server/saved_state
 import server/store
 import ../share/credential { Event, EventKind, Stage, Stamp, Title }
 import ../share/geography { Path, Stretch, Town, TownId }
+import ../share/testimony { Note, Reply }
 import ../share/walk { Walk }
 import ./network { Network }
 import ./rebuild
@@ -67,6 +69,12 @@ pub PostIndexes is store.Indexes<(Text, TownId), Post> {
   fn add_keys(edit self, key: (Text, TownId), _post: Post) { @town.add(key.1) }
 }
 
+// The walker's id, the town, the date and the keeper's id. An answer isn't kept with a credential,
+// so a walker can't be rid of one by removing the stamp, or by starting again.
+pub type AnswerKey = (Text, TownId, Date, Text)
+
+pub data Answer { hostel: HostelName, reply: Reply, note: Note }
+
 pub type State {
   // By user id. Show these to others, and not email addresses.
   pub names: store.Table<Text, UserName> = store.Table(),
@@ -75,6 +83,8 @@ pub type State {
 
   // By user id and town.
   pub keepers: store.Table<(Text, TownId), Post, store.InMemory, PostIndexes> = store.Table(),
+
+  pub answers: store.Table<AnswerKey, Answer> = store.Table(),
 
   // These say where someone slept, so they're private.
   pub credentials: store.Table<Text, Private<Credential>, store.InMemory, CredentialIndexes> =
@@ -125,12 +135,13 @@ pub State is saved_state.Stored {
 
   fn rules(before: State, after: State, edit tx: saved_state.Tx) {
     // A new table won't compile until it's listed here. Give it a rule in rules.stet.
-    State { names, towns: _, paths: _, keepers: _, credentials: _ } = after
+    State { names, towns: _, paths: _, keepers: _, answers: _, credentials: _ } = after
 
     only_own_name = names.all_changes(before.names, (member_id, _, _) => member_id == tx.user_id)
     tx.guard_rule("only a volunteer can set someone else's name", only_own_name or is_volunteer(tx))
 
     check_atlas(before, after, edit tx)
+    check_answers(before, after, edit tx)
     check_credentials(before, after, edit tx)
     check_stages(before, after, edit tx)
   }

@@ -8,6 +8,13 @@ fn sample_state() -> State {
   sample.towns.insert(2, Town { name: "Portomarín" })
   sample.towns.insert(3, Town { name: "Melide" })
   sample.paths.insert((1, 2), Path { length: 22.2 })
+  sample.keepers.insert(("kike", 1), Post { hostel: "Casa" })
+  sample.answers.insert(("ana", 1, february(1), "kike"), Answer {
+    hostel: "Casa",
+    reply: :no_record,
+    note: "",
+  })
+
   for stage in Stage.all {
     sample.credentials.insert(stage.name, Private("ana", sample_credential(stage)))
   }
@@ -92,4 +99,16 @@ test "only its walker sends a credential, and only another volunteer decides on 
 
 test "a credential is never sent back without an explanation" {
   expect not may_change("vera", :at_desk, it => { it.stage = :returned })
+}
+
+test "a keeper answers only for others' stays in their own town" {
+  (answer, date) = (Answer { hostel: "Casa", reply: :vouched, note: "" }, february(2))
+  expect is_allowed("kike", db => db.answers.put(("ana", 1, date, "kike"), answer))
+  expect not is_allowed("kike", db => db.answers.put(("ana", 2, date, "kike"), answer))
+  expect not is_allowed("kike", db => db.answers.put(("kike", 1, date, "kike"), answer))
+  expect not is_allowed(each("ana", "vera"), db => db.answers.put(("ana", 1, date, "kike"), answer))
+  expect not is_allowed(
+    each("ana", "kike"),
+    db => db.answers.remove(("ana", 1, february(1), "kike")),
+  )
 }

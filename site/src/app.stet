@@ -9,6 +9,7 @@ import ./paths_screen
 import ./people_screen
 import ./reset_screens
 import ./review_screen
+import ./stays_screen
 import ./walk_screen
 import ./walks_screen
 import ./welcome { Welcome }

@@ -10,17 +10,26 @@ import ../../src/desk
 import ./shell { Shell }
 import ./wording { km }
 
-data Row { id: Text, walker: Text, route: Text, distance: Km, open_days: Int, since: Moment? }
+data Row {
+  id: Text,
+  walker: Text,
+  route: Text,
+  distance: Km,
+  open_days: Int,
+  unanswered: Int,
+  since: Moment?,
+}
 
 Row is fields.Fields
 
 fn Row.new(summary: Summary) -> Row {
-  Summary { id, walker, distance, open_days, since, extent, .. } = summary
+  Summary { id, walker, distance, open_days, unanswered, since, extent, .. } = summary
   Row {
     id,
     walker,
     distance,
     open_days,
+    unanswered,
     since,
     route: extent.map(it => "{it.from} to {it.to}") else "",
   }
@@ -54,6 +63,7 @@ view Queue(listed: List<Summary>) {
     data_table.column("route", "Route"),
     data_table.column("since", "Since"),
     data_table.column("open_days", "Days to review"),
+    data_table.column("unanswered", "Waiting on keepers"),
     data_table.column("distance", "Distance"),
   ]
   live table = data_table.table(@rows, row => row.id, @columns, default_sort: "since")

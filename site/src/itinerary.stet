@@ -5,6 +5,7 @@ import ../../share/geography { Km, Stretch }
 import ../../share/walk { Walk, total }
 import ../../src/atlas { Atlas }
 import ../../src/credentials { Sheet }
+import ./evidence { Evidence }
 import ./route_map { RouteMap, Tone }
 import ./stamps { DayStamps }
 import ./wording { km, town_name }
@@ -58,6 +59,7 @@ pub view Itinerary(sheet: Sheet, known: Atlas, may_edit: Bool = false, review: v
               for doubt in Doubt.all if day.has(doubt) {
                 <p class="doubt">{explain(doubt, day, known)}</p>
               }
+              <Evidence sheet={sheet} day={day} known={known}/>
               review(day)
             </div>
           }

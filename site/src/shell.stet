@@ -16,6 +16,11 @@ pub view Shell(children: view()) in Layout {
       <a class="brand" href="/"><Scallop/>"Pilgrim Desk"</a>
       <nav>
         <a href="/" aria-current={current("walks")}><Icon name={icons.footprints}/>"My walks"</a>
+        if @me.is_keeper {
+          <a href="/stays" aria-current={current("stays")}>
+            <Icon name={icons.bed_double}/>"Stays"<Waiting count={@me.stays_to_answer}/>
+          </a>
+        }
         if @me.is_volunteer {
           <a href="/desk" aria-current={current("desk")}>
             <Icon name={icons.stamp}/>"Desk"<Waiting count={@me.at_the_desk}/>

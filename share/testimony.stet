@@ -1,0 +1,13 @@
+// What hostel keepers say about a stay.
+import ./days { Visit }
+
+pub type Reply = vouched | no_record
+pub type Note = Text where it.char_count() <= 500, "Keep the note to 500 characters."
+
+pub data Testimony { keeper: Text, hostel: Text, reply: Reply, note: Note }
+
+// A stay that's in doubt. `has_keeper` says whether there's anyone to ask about it.
+pub data Stay { visit: Visit, has_keeper: Bool, testimonies: List<Testimony> }
+
+pub fn Stay.is_unanswered(self) -> Bool { @has_keeper and @testimonies.is_empty() }
+pub fn Stay.is_disputed(self) -> Bool { @testimonies.any(it => it.reply is :no_record) }

@@ -1,0 +1,52 @@
+// Hostel keepers vouch for the doubtful stays in their towns.
+import server/backend { User }
+import ../share/geography { TownId }
+import ../share/testimony { Note, Reply, Stay, Testimony }
+import ../share/walk { Walk }
+import ./access { Question }
+import ./state { Answer, State }
+
+// All that a keeper is shown of a walk. `reply` and `note` are their own.
+pub data Request { question: Question, walker: Text, town: Text, reply: Reply?, note: Text }
+
+// Gives the earliest first, as a guest book would.
+pub fn requests_for(db: State, user: User) -> List<Request> {
+  access.questions_for(db, user).sorted_by(question => question.visit.date).map(question => {
+    given = db.answers.get(answer_key(question, user))
+    Request {
+      question,
+      walker: db.name_of(question.walker_id),
+      town: db.town_name(question.visit.town),
+      reply: given?.reply,
+      note: given?.note else "",
+    }
+  })
+}
+
+export query requests(user: User, db: State) -> List<Request> { requests_for(db, user) }
+
+// A keeper may change their answer for as long as the walk is at the desk.
+export mutation answer(user: User, edit db: State, question: Question, reply: Reply, note: Note) {
+  post = access.post_to_answer(db, user, question)
+  db.answers.put(answer_key(question, user), Answer { hostel: post.hostel, reply, note })
+}
+
+fn answer_key(question: Question, keeper: User) -> state.AnswerKey {
+  (question.walker_id, question.visit.town, question.visit.date, keeper.id)
+}
+
+// The stays that a walk's doubtful days depend on.
+pub fn stays_on(db: State, walker_id: Str, walk: Walk) -> List<Stay> {
+  walk.doubtful_stays().map(visit => Stay {
+    visit,
+    has_keeper: not keepers_to_ask(db, walker_id, visit.town).is_empty(),
+    testimonies: db.answers.all().under((Text(walker_id), visit.town, visit.date)).map(row => {
+      Answer { hostel, reply, note } = row.value()
+      Testimony { keeper: db.name_of(row.key().3), hostel, reply, note }
+    }),
+  })
+}
+
+pub fn keepers_to_ask(db: State, walker_id: Str, town: TownId) -> List<Text> {
+  db.keepers.all_with_key(it => it.town, town).map(row => row.key().0).filter(id => id != walker_id)
+}

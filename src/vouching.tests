@@ -1,0 +1,98 @@
+import test_tabs { css }
+import server/scenarios { TestClient, becomes_true }
+import ./account { joined }
+import ./credentials { play_on_the_camino, sheet_for, start_walk, version }
+import ./desk { hasty, sent_walk, steady }
+import ./keepers { keeper_in }
+
+with scenarios
+
+pub fn first_question(keeper: TestClient) -> Question {
+  copy keeper.send(Server.vouching.requests())[0].question
+}
+
+test "a keeper is asked about a doubtful stay, and the walker and the desk see the answer"
+    with test_tabs {
+  play_on_the_camino(admin => {
+    (ana, (kike, _)) = (joined("ana"), keeper_in(admin, "kike", "Palas de Rei"))
+    id = sent_walk(ana, "Spring", hasty)
+    (home, hostel) = (ana.open_tab("/walks/{id}"), kike.open_tab("/stays"))
+    expect home.texts(css(".evidence dt")) == ["Sarria, Feb 1", "Palas de Rei, Feb 2"]
+    expect home.texts(css(".evidence dd")) == ["No keeper to ask", "Waiting for the keeper"]
+    expect admin.open_tab("/desk").texts(css("tbody td"))[4] == "1"
+    expect hostel.texts(css(".requests hgroup > *"))
+      == ["ana", "Palas de Rei · Tuesday, February 2, 2027"]
+
+    hostel.type("Note for the walker and the desk (optional)", "Not in the book.")
+    hostel.press("enter")
+    expect hostel.texts(css(".waiting")) == ["1"]
+    hostel.click("I have no record")
+    expect hostel.is_visible("You have no record of it") and hostel.count(css(".waiting")) == 0
+    desk = admin.open_tab("/desk/{id}")
+    expect desk.is_visible("kike of Casa kike has no record")
+      and desk.is_visible("“Not in the book.”")
+
+    hostel.click("Change")
+    hostel.click("They stayed here")
+    expect becomes_true(15s, () => home.is_visible("kike of Casa kike vouches for it"))
+    expect admin.send(Server.desk.list(:at_desk))[0].unanswered == 0
+  })
+}
+
+test "nobody is asked about a draft, an ordinary day, or another town" {
+  play_on_the_camino(admin => {
+    ((kike, _), (mel, _)) = (keeper_in(admin, "kike", "Sarria"), keeper_in(admin, "mel", "Melide"))
+    _ = (start_walk(joined("ana"), "Draft", hasty), sent_walk(joined("bo"), "Steady", steady))
+    expect kike.send(Server.vouching.requests()).is_empty()
+
+    _ = sent_walk(joined("cy"), "Rush", hasty)
+    expect kike.send(Server.vouching.requests()).map(request => copy request.walker) == ["cy"]
+    expect mel.send(Server.vouching.requests()).is_empty()
+    vouching = Server.vouching.answer(first_question(kike), :vouched, "")
+    expect mel.send(vouching) fails e and e.message.contains("where you're a keeper")
+    expect admin.send(vouching) fails e and e.kind is :forbidden
+  })
+}
+
+test "a keeper who walks isn't asked about themselves" {
+  play_on_the_camino(admin => {
+    (kike, kike_id) = keeper_in(admin, "kike", "Sarria")
+    id = sent_walk(kike, "Mine", hasty)
+    expect kike.send(Server.vouching.requests()).is_empty()
+    stay = copy sheet_for(kike, id).stays[0]
+    expect not stay.has_keeper
+    question = Question { walker_id: kike_id, visit: stay.visit }
+    expect kike.send(Server.vouching.answer(question, :vouched, "")) fails e
+      and e.message.contains("your own stay")
+  })
+}
+
+test "an answer is refused once the walk is taken back, or the keeper is removed" {
+  play_on_the_camino(admin => {
+    (ana, (kike, kike_id)) = (joined("ana"), keeper_in(admin, "kike", "Sarria"))
+    id = sent_walk(ana, "Spring", hasty)
+    question = first_question(kike)
+    ana.send(Server.credentials.take_back(id))
+    expect kike.send(Server.vouching.answer(question, :vouched, "")) fails e
+      and e.message.contains("any more")
+    ana.send(Server.credentials.send(version(ana, id)))
+    admin.send(Server.keepers.dismiss(kike_id, question.visit.town))
+    expect kike.send(Server.vouching.answer(question, :vouched, "")) fails e
+      and e.kind is :forbidden
+  })
+}
+
+test "an answer follows its walker to a new credential, but not to another date or walker" {
+  play_on_the_camino(admin => {
+    (ana, bo, (kike, _)) = (joined("ana"), joined("bo"), keeper_in(admin, "kike", "Sarria"))
+    id = sent_walk(ana, "Spring", hasty)
+    kike.send(Server.vouching.answer(first_question(kike), :no_record, ""))
+    ana.send(Server.credentials.take_back(id))
+    ana.send(Server.credentials.delete(version(ana, id)))
+
+    expect sheet_for(ana, sent_walk(ana, "Again", hasty)).stays[0].is_disputed()
+    later = sent_walk(ana, "Later", [("Sarria", 5), ("Palas de Rei", 6)])
+    expect sheet_for(ana, later).stays[0].is_unanswered()
+    expect sheet_for(bo, sent_walk(bo, "Spring", hasty)).stays[0].is_unanswered()
+  })
+}
