@@ -1,5 +1,5 @@
 // What hostel keepers say about a stay.
-import ./days { Visit }
+import ./days { Day, Visit }
 
 pub type Reply = vouched | no_record
 pub type Note = Text where it.char_count() <= 500, "Keep the note to 500 characters."
@@ -11,3 +11,9 @@ pub data Stay { visit: Visit, has_keeper: Bool, testimonies: List<Testimony> }
 
 pub fn Stay.is_unanswered(self) -> Bool { @has_keeper and @testimonies.is_empty() }
 pub fn Stay.is_disputed(self) -> Bool { @testimonies.any(it => it.reply is :no_record) }
+
+// Picks out the stays that one day depends on.
+pub fn stays_of(day: Day, stays: [Stay]) -> List<Stay> {
+  visits = day.doubtful_stays()
+  stays.filter(stay => visits.has(stay.visit))
+}

@@ -1,7 +1,11 @@
 // The desk, where volunteers look over the credentials that walkers have sent.
 import calls { Seen }
+import time { Date }
 import server/backend { Now, Staff }
 import ../share/credential { Explanation, Stage }
+import ../share/days { Day }
+import ../share/testimony { Note, Stay, stays_of }
+import ../share/walk { Ruling, Verdict }
 import ./access
 import ./credentials { Sheet, Summary, Version }
 import ./state { State }
@@ -19,6 +23,44 @@ export query review(staff: Staff, db: State, id: Text) -> Review {
   Review {
     sheet: credentials.sheet_of(db, db.network(), found),
     refusal: access.decision_refusal(staff, found).map(reason => Text(reason)),
+  }
+}
+
+// All that a ruling on one day depends on.
+pub data Case { id: Text, day: Day, stays: List<Stay>, ruling: Ruling? }
+
+export mutation rule(staff: Staff, edit db: State, seen: Seen<Case>, verdict: Verdict, note: Note) {
+  var found = access.to_decide(db, staff, seen.value.id)
+  case = case_on(credentials.sheet_of(db, db.network(), found), seen.value.day.date)
+  seen.check_unchanged(case)
+  if note.is_blank() { check_needs_no_reason(case, verdict) }
+
+  found.credential.rulings.retain(ruling => ruling.day.date != case.day.date)
+  found.credential.rulings.push(Ruling { day: case.day, verdict, note, by: db.name_of(staff.id) })
+  found.save(edit db)
+}
+
+fn case_on(sheet: Sheet, date: Date) -> Case {
+  day = sheet.walk.days.first_where(it => it.date == date and it.is_doubtful())
+    else fail calls.invalid("That day is no longer in doubt.")
+  Case {
+    id: sheet.summary.id,
+    day,
+    stays: stays_of(day, sheet.stays),
+    ruling: sheet.walk.ruling_on(day),
+  }
+}
+
+fn check_needs_no_reason(case: Case, verdict: Verdict) {
+  if verdict is :left_out {
+    fail calls.invalid("Tell the walker why this day is left out.", field: "note")
+  }
+
+  if case.stays.any(stay => stay.is_disputed()) {
+    fail calls.invalid(
+      "A keeper has no record of a stay, so say why this day counts.",
+      field: "note",
+    )
   }
 }
 

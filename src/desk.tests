@@ -1,9 +1,12 @@
 import test_tabs { css }
 import server/scenarios { TestClient, becomes_true, wait }
 import ./account { joined }
-import ./credentials { play_on_the_camino, sheet_for, start_walk, version }
+import ./credentials { play_on_the_camino, sheet_for, start_walk, town_id, version }
+import ./keepers { keeper_in }
 import ./people { invited }
 import ./rebuild { february }
+import ./stamps { figures }
+import ./vouching { first_question }
 import ./stamps
 
 with scenarios
@@ -91,5 +94,66 @@ test "a volunteer can't send back their own walk, or one that has changed since 
     ana.send(Server.credentials.send(version(ana, id)))
     expect admin.send(stale) fails e and e.code == "changed_elsewhere"
     expect sheet_for(ana, id).summary.stage is :at_desk
+  })
+}
+
+// ## Doubtful days
+
+pub fn case_for(volunteer: TestClient, id: Str, day: Int) -> Seen<Case> {
+  Seen.of(case_on(volunteer.send(Server.desk.review(id)).sheet, february(day)))
+}
+
+test "a volunteer leaves a fast day out, and then counts it after all" with test_tabs {
+  play_on_the_camino(admin => {
+    ana = joined("ana")
+    id = sent_walk(ana, "Spring", hasty)
+    tab = admin.open_tab("/desk/{id}")
+    expect figures(tab) == ["61.4 km", "3", "3", "1"]
+    tab.click("Leave out Feb 2")
+    expect tab.is_visible("Tell the walker why this day is left out.")
+    tab.type("Reason for Feb 2", "By bus.")
+    tab.click("Leave out Feb 2")
+
+    home = ana.open_tab("/walks/{id}")
+    expect figures(home) == ["14.4 km", "3", "3", "0"] and home.count(css("line.uncredited")) == 2
+    expect home.texts(css(".ruling")) == ["Left out by Admin “By bus.”"]
+    expect not home.is_visible("Reconsider Feb 2")
+
+    tab.click("Reconsider Feb 2")
+    tab.click("Count Feb 2")
+    expect figures(tab) == ["61.4 km", "3", "3", "0"] and tab.is_visible("Counted by Admin")
+  })
+}
+
+test "a ruling is refused if a keeper or a colleague got in first" {
+  play_on_the_camino(admin => {
+    ((kike, _), (vera, _)) = (keeper_in(admin, "kike", "Sarria"), invited("vera", :volunteer))
+    id = sent_walk(joined("ana"), "Spring", hasty)
+    unanswered = case_for(vera, id, 2)
+    kike.send(Server.vouching.answer(first_question(kike), :no_record, ""))
+    expect vera.send(Server.desk.rule(unanswered, :counted, "Fine.")) fails e
+      and e.code == "changed_elsewhere"
+
+    disputed = case_for(vera, id, 2)
+    expect vera.send(Server.desk.rule(disputed, :counted, " ")) fails e
+      and e.message.contains("say why")
+    admin.send(Server.desk.rule(disputed, :left_out, "By bus."))
+    expect vera.send(Server.desk.rule(disputed, :counted, "Fine.")) fails e
+      and e.code == "changed_elsewhere"
+    expect kike.send(Server.desk.rule(case_for(vera, id, 2), :counted, "Fine.")) fails e
+      and e.kind is :forbidden
+  })
+}
+
+test "a ruling doesn't carry over to a day that the walker has since made longer" {
+  play_on_the_camino(admin => {
+    ana = joined("ana")
+    id = sent_walk(ana, "Spring", hasty)
+    admin.send(Server.desk.rule(case_for(admin, id, 2), :counted, ""))
+    ana.send(Server.credentials.take_back(id))
+    ana.send(Server.stamps.add(id, town_id(ana, "Arzúa"), february(4), ""))
+    expect sheet_for(ana, id).summary.open_days == 0
+    ana.send(Server.stamps.add(id, town_id(ana, "Melide"), february(2), ""))
+    expect sheet_for(ana, id).summary.open_days == 1
   })
 }

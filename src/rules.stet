@@ -74,6 +74,14 @@ fn check_stages(before: State, after: State, edit tx: saved_state.Tx) {
     in_turn,
   )
 
+  desk_rules = every_change(before, after, change => {
+    now = change.now else return true
+    (change.was?.rulings else []) == now.rulings
+      or (is_volunteer(tx) and change.owner != tx.user_id and change.was?.stage == :at_desk)
+  })
+
+  tx.guard_rule("only another volunteer rules on a day, and only at the desk", desk_rules)
+
   explained = every_change(before, after, change => {
     change.was?.stage == :returned
       or change.now?.stage != :returned

@@ -12,7 +12,7 @@ import server/store
 import ../share/credential { Event, EventKind, Stage, Stamp, Title }
 import ../share/geography { Path, Stretch, Town, TownId }
 import ../share/testimony { Note, Reply }
-import ../share/walk { Walk }
+import ../share/walk { Ruling, Walk }
 import ./network { Network }
 import ./rebuild
 import ./roles { Role }
@@ -35,6 +35,7 @@ pub data Credential {
   title: Title,
   stamps: List<Stamp> = [],
   stage: Stage = :draft,
+  rulings: List<Ruling> = [],
   history: List<Event> = [],
   revision: Int = 1,
 }
@@ -45,7 +46,7 @@ pub fn Credential.record(edit self, kind: EventKind, by: Str, at: Moment) {
 }
 
 pub fn Credential.walk(self, network: Network) -> Walk {
-  Walk { days: rebuild.days_of(network, @stamps.map(stamp => stamp.visit())) }
+  Walk { days: rebuild.days_of(network, @stamps.map(stamp => stamp.visit())), rulings: @rulings }
 }
 
 pub data CredentialIndexes { owner: store.Index<Text>, stage: store.Index<Text> }

@@ -1,6 +1,6 @@
 // These tests break each rule on purpose. The mutations never do, so nothing else would notice if
 // one were weakened.
-import ./rebuild { february }
+import ./rebuild { days_from, february, ruled }
 
 fn sample_state() -> State {
   var sample = State {}
@@ -111,4 +111,17 @@ test "a keeper answers only for others' stays in their own town" {
     each("ana", "kike"),
     db => db.answers.remove(("ana", 1, february(1), "kike")),
   )
+}
+
+test "only another volunteer rules on a day, and only at the desk" {
+  ruling = ruled(days_from([(1, 1)])[0], :counted)
+  expect may_change("vera", :at_desk, it => it.rulings.push(ruling))
+  expect not may_change("vera", :returned, it => it.rulings.push(ruling))
+  expect not may_change(
+    each("ana", "kike", "ana as a volunteer"),
+    each(:draft, :at_desk),
+    it => it.rulings.push(ruling),
+  )
+  forged = Private("ana", Credential { title: "Forged", rulings: [ruling] })
+  expect not is_allowed("ana", db => db.credentials.put("new", forged))
 }

@@ -1,14 +1,15 @@
-// What keepers have said about the stays at each end of a doubtful day.
+// What keepers have said about the stays at each end of a doubtful day, and what the desk
+// made of it.
 import locale
 import ../../share/days { Day }
-import ../../share/testimony { Stay }
+import ../../share/testimony { Stay, stays_of }
 import ../../src/atlas { Atlas }
 import ../../src/credentials { Sheet }
 import ./wording { town_name }
 
 pub view Evidence(sheet: Sheet, day: Day, known: Atlas) {
   <dl class="evidence">
-    for i, stay in stays_of(sheet, day) key i {
+    for i, stay in stays_of(day, sheet.stays) key i {
       <div>
         <dt>
           "{town_name(known, stay.visit.town)}, {locale.date(stay.visit.date, :month_and_day)}"
@@ -30,11 +31,15 @@ pub view Evidence(sheet: Sheet, day: Day, known: Atlas) {
       </div>
     }
   </dl>
-}
-
-pub fn stays_of(sheet: Sheet, day: Day) -> List<Stay> {
-  visits = day.doubtful_stays()
-  sheet.stays.filter(stay => visits.has(stay.visit))
+  if sheet.walk.ruling_on(day) is some(ruling) {
+    <p class="ruling">
+      match ruling.verdict {
+        :counted => <span class="badge success">"Counted by {ruling.by}"</span>
+        :left_out => <span class="badge danger">"Left out by {ruling.by}"</span>
+      }
+      if not ruling.note.is_blank() { <span class="typed">" “{ruling.note}”"</span> }
+    </p>
+  }
 }
 
 fn silence(sheet: Sheet, stay: Stay) -> Literal {

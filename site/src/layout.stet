@@ -30,3 +30,7 @@ pub view FormButtons(accept: Str = "Save", on.cancel) {
     <button class="primary">{accept}</button>
   </footer>
 }
+
+// Enter in a field presses a form's first button. This goes first where the buttons are opposite
+// answers, so that neither is given by accident.
+pub view NoDefaultButton() { <button disabled hidden>"Send"</button> }

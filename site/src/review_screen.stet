@@ -5,6 +5,7 @@ import ../../src/credentials { Summary }
 import ../../src/desk
 import ./history { History }
 import ./itinerary { Itinerary, WalkFigures }
+import ./ruling { RulingControls }
 import ./shell { Shell }
 import ./stage_badge { StageBadge }
 import ./wording { describe }
@@ -32,7 +33,11 @@ view ReviewScreen(id: Text) at "/desk/{id}" in Shell {
       }
       <History events={@sheet.history}/>
     </aside>
-    <Itinerary sheet={@sheet} known={@known}/>
+    <Itinerary sheet={@sheet} known={@known}>
+      view review(day) {
+        if @review.refusal is none { <RulingControls sheet={@sheet} day={day}/> }
+      }
+    </Itinerary>
   </div>
 }
 

@@ -1,7 +1,7 @@
 // A keeper's list of the stays that they're asked to vouch for.
 import locale
 import ../../src/vouching { Request }
-import ./layout { Field }
+import ./layout { Field, NoDefaultButton }
 import ./shell { Shell }
 
 view StaysScreen() at "/stays" in Shell {
@@ -58,8 +58,7 @@ view AnswerForm(request: Request, on.done) {
   >
     <Field label="Note for the walker and the desk (optional)" name="note"/>
     <div class="row">
-      // Enter presses the first button, and mustn't answer for anyone.
-      <button disabled hidden>"Answer"</button>
+      <NoDefaultButton/>
       <button class="primary" name="reply" value="vouched">"They stayed here"</button>
       <button name="reply" value="no_record">"I have no record"</button>
     </div>

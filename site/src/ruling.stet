@@ -1,0 +1,46 @@
+// A volunteer's decision on one doubtful day.
+import calls
+import locale
+import ../../share/days { Day }
+import ../../share/testimony { stays_of }
+import ../../src/credentials { Sheet }
+import ../../src/desk { Case }
+import ./layout { Field, NoDefaultButton }
+
+pub view RulingControls(sheet: Sheet, day: Day) {
+  var is_changing = false
+  live ruling = sheet.walk.ruling_on(day)
+  live decision = calls.deciding_on(Case {
+    id: sheet.summary.id,
+    day,
+    stays: stays_of(day, sheet.stays),
+    ruling: @ruling,
+  })
+
+  live date = locale.date(day.date, :month_and_day)
+
+  if @ruling is not none and not @is_changing {
+    <div>
+      <button class="small" aria-label="Reconsider {@date}" on.click={@is_changing = true}>
+        "Reconsider"
+      </button>
+    </div>
+  } else {
+    <form
+      on.submit={
+        await Server.desk.rule(@decision.seen, form)
+        form.reset()
+        @is_changing = false
+      }
+    >
+      <Field label="Reason, which the walker will see" aria-label="Reason for {@date}" name="note"/>
+      <div class="row">
+        <NoDefaultButton/>
+        <button name="verdict" value="counted" aria-label="Count {@date}">"Count this day"</button>
+        <button name="verdict" value="left_out" aria-label="Leave out {@date}">
+          "Leave it out"
+        </button>
+      </div>
+    </form>
+  }
+}
