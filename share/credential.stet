@@ -24,7 +24,7 @@ pub type Explanation = Text
   where not it.is_blank() and it.char_count() <= 1_000,
     "Tell the walker what's missing, in up to 1,000 characters."
 
-pub type EventKind = sent | taken_back | sent_back(Explanation)
+pub type EventKind = sent | taken_back | sent_back(Explanation) | granted
 
 // `by` is the name of whoever did it.
 pub data Event { kind: EventKind, by: Text, at: Moment }
@@ -33,4 +33,5 @@ pub table EventKind.leads_to(self) -> Stage {
   :sent         => :at_desk
   :taken_back   => :draft
   :sent_back(_) => :returned
+  :granted      => :certified
 }

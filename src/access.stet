@@ -72,6 +72,13 @@ pub fn at_stage(db: State, staff: Staff, stage: Stage) -> List<Found> {
     .filter_map(id => find_sent(db, staff, id))
 }
 
+pub fn sent_by(db: State, staff: Staff, walker_id: Str) -> List<Found> {
+  db.credentials
+    .all_with_key(it => it.owner, walker_id)
+    .keys()
+    .filter_map(id => find_sent(db, staff, id))
+}
+
 pub fn count_at_the_desk(db: State, user: User) -> Int {
   if is_volunteer(user) { db.credentials.count_by(it => it.stage, Stage.at_desk.name) } else { 0 }
 }

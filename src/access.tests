@@ -1,8 +1,9 @@
 import server/access_test { Customer }
-import server/scenarios { anonymous }
+import server/scenarios { TestClient, anonymous }
 import server/two_worlds
 import ../share/geography { Town }
 import ./account { joined, signed_in }
+import ./certificates { certify }
 import ./credentials { start_walk, version }
 import ./desk { sent_walk }
 import ./keepers { keeper_in }
@@ -11,16 +12,17 @@ import ./people { invited }
 import ./rebuild { february }
 import ./atlas
 import ./stamps
-import ./vouching
+import ./vouching { first_question }
 
 // This fails if a user can see or change what's another's, or use what's only for staff. It finds
 // each export by itself. What the app is meant to share is listed here.
 test "each route keeps users apart" with scenarios {
   set_time_limit(5m)
-  access_test.run(play_with_towns, set_up_users, [
+  access_test.run(play, set_up_users, [
     :shared("/_calls/account/join"),
     :shared("/_calls/reset/*"),
     :shared("/_calls/atlas/whole"),
+    :shared_input("POST /_calls/stamps/add", "town"),  // Anyone may pass through any town.
   ])
 }
 
@@ -86,7 +88,8 @@ const only_for_admins = """
   """
 
 const only_for_volunteers = """
-  /_calls/desk/* /_calls/keepers/* /_calls/people/* /_calls/atlas/* except /_calls/atlas/whole
+  /_calls/certificates/* /_calls/desk/* /_calls/keepers/* /_calls/people/*
+  /_calls/atlas/* except /_calls/atlas/whole
   """
 
 // This is called for each of two users, on one server. If the test can't make an export work, it
@@ -96,13 +99,7 @@ fn set_up_users(name: Str) -> Customer {
   expect signed_out.post("/_calls/sign_out", "").status() == 204
   ((clerk, _), (leaver, leaver_id)) =
     (invited("clerk-{name}", :volunteer), invited("left-{name}", :volunteer))
-  _ = start_walk(user, "Draft of {name}", [("Sarria", 3), ("Portomarín", 4)])
-  _ = sent_walk(user, "Walk of {name}", [("Sarria", 1), ("Portomarín", 2)])
-  (keeper, _) = keeper_in(admin, "keeper-{name}", "Sarria")
-  for request in keeper.send(Server.vouching.requests()).filter(it => it.walker == name) {
-    keeper.send(Server.vouching.answer(request.question, :vouched, "I remember {name}."))
-  }
-
+  keeper = set_up_walks(name, user, admin)
   Customer {
     people: [user],
     staff: [copy admin, copy clerk, copy keeper],  // They may see some of every user's data.
@@ -114,4 +111,27 @@ fn set_up_users(name: Str) -> Customer {
     ],
     leavers: [(leaver, admin.new_call(Server.people.set_disabled(leaver_id, true)))],
   }
+}
+
+// Gives a walker a credential at each stage, and returns the keeper who has vouched for one. They
+// get towns of their own, since the test may have changed the first walker's paths by now.
+fn set_up_walks(name: Str, walker: TestClient, admin: TestClient) -> TestClient {
+  (east, west): (Str, Str) = if name == access_test.names[0] {
+    ("Irún", "Deba")
+  } else {
+    ("Tui", "Mos")
+  }
+
+  ends = [east, west].map(town => {
+    admin.send(Server.atlas.add_town(Town { name: town, latitude: 42.8, longitude: -7.5 }))
+  })
+
+  admin.send(Server.atlas.add_path(ends[0], ends[1], 45, ""))
+  _ = start_walk(walker, "Draft of {name}", [(east, 3), (west, 4)])
+  _ = sent_walk(walker, "Fast walk of {name}", [(east, 1), (west, 2)])
+  _ = sent_walk(walker, "Slow walk of {name}", [(east, 20), (west, 22)])
+  certify(admin, sent_walk(walker, "Certified walk of {name}", [(east, 10), (west, 12)]))
+  (keeper, _) = keeper_in(admin, "keeper-{name}", east)
+  keeper.send(Server.vouching.answer(first_question(keeper), :vouched, "I remember {name}."))
+  keeper
 }

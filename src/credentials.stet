@@ -1,8 +1,8 @@
 // A walker's credentials. Each is the record of one pilgrimage.
 import calls { Edit, Seen }
-import time { Date }
 import server/backend { Now, Tx, User }
 import server/private_rows { Private }
+import ../share/certificate { Certificate, Extent }
 import ../share/credential { Event, Stage, Stamp, Title }
 import ../share/geography { Km }
 import ../share/testimony { Stay }
@@ -15,9 +15,6 @@ import ./vouching
 // These are far more than anyone needs, and keep one account from filling the server.
 const most_credentials = 50
 const most_sendings = 20
-
-// Where and when a walk began and ended.
-pub data Extent { from: Text, to: Text, first: Date, last: Date }
 
 // Which credential someone acted on, and how far along it was when they saw it.
 pub data Version { id: Text, revision: Int }
@@ -48,6 +45,7 @@ pub data Sheet {
   walk: Walk,
   stays: List<Stay>,
   history: List<Event>,
+  certificate: Certificate?,
 }
 
 // Gives the newest first.
@@ -81,10 +79,17 @@ pub fn sheet_of(db: State, network: Network, found: access.Found) -> Sheet {
     },
   }
 
-  Sheet { summary, stamps: credential.stamps, walk, stays, history: credential.history }
+  Sheet {
+    summary,
+    stamps: credential.stamps,
+    walk,
+    stays,
+    history: credential.history,
+    certificate: credential.grant?.certificate,
+  }
 }
 
-pub fn extent_of(db: State, walk: Walk) -> Extent? {
+fn extent_of(db: State, walk: Walk) -> Extent? {
   (start, end) = ((try walk.days.first()).start(), (try walk.days.last()).end())
   Extent {
     from: db.town_name(start.town),
@@ -92,6 +97,14 @@ pub fn extent_of(db: State, walk: Walk) -> Extent? {
     first: start.date,
     last: end.date,
   }
+}
+
+// Says so if a certificate for one of the walker's other credentials covers any of these dates.
+pub fn overlap(sheet: Sheet, others: [access.Found]) -> Text? {
+  extent = try sheet.summary.extent
+  granted = others.filter_map(other => other.credential.grant?.certificate)
+  clash = try granted.first_where(certificate => certificate.extent.shares_a_date(extent))
+  "Certificate no. {clash.number} already covers some of these dates, and no day is certified twice."
 }
 
 export mutation start(user: User, edit db: State, edit tx: Tx, title: Title) -> Text {
@@ -126,6 +139,10 @@ export mutation send(user: User, edit db: State, now: Now, seen: Seen<Version>) 
 
   if found.credential.history.count(event => event.kind is :sent) >= most_sendings {
     fail calls.invalid("This walk has been sent {most_sendings} times, which is the most allowed.")
+  }
+
+  if overlap(sheet_of(db, db.network(), found), access.own_credentials(db, user)) is some(reason) {
+    fail calls.invalid(reason)
   }
 
   found.credential.record(:sent, db.name_of(user.id), now)

@@ -1,3 +1,4 @@
+import time { Date }
 import server/scenarios { TestClient, anonymous, kill, start, wait }
 import ../share/geography { TownId }
 import ./account { joined, signed_in }

@@ -7,6 +7,7 @@ import ../share/days { Day }
 import ../share/testimony { Note, Stay, stays_of }
 import ../share/walk { Ruling, Verdict }
 import ./access
+import ./certificates { Basis }
 import ./credentials { Sheet, Summary, Version }
 import ./state { State }
 
@@ -15,13 +16,17 @@ export query list(staff: Staff, db: State, stage: Stage) -> List<Summary> {
   access.at_stage(db, staff, stage).map(found => credentials.sheet_of(db, network, found).summary)
 }
 
-// `refusal` says why this volunteer can't decide on it now, or is none if they can.
-pub data Review { sheet: Sheet, refusal: Text? }
+// `refusal` says why this volunteer can't decide on it now, and `obstacle` why it can't be
+// certified yet.
+pub data Review { sheet: Sheet, basis: Basis, refusal: Text?, obstacle: Text? }
 
 export query review(staff: Staff, db: State, id: Text) -> Review {
   found = access.sent(db, staff, id)
+  sheet = credentials.sheet_of(db, db.network(), found)
   Review {
-    sheet: credentials.sheet_of(db, db.network(), found),
+    sheet,
+    basis: Basis(sheet),
+    obstacle: certificates.obstacle(sheet, access.sent_by(db, staff, found.owner)),
     refusal: access.decision_refusal(staff, found).map(reason => Text(reason)),
   }
 }

@@ -4,6 +4,7 @@ import server/http
 import ./account
 import ./account_mail
 import ./atlas
+import ./certificates
 import ./credentials
 import ./desk
 import ./keepers
@@ -24,6 +25,7 @@ pub fn config() -> http.Config {
 pub fn add(edit router: backend.Router) {
   account.add_routes(edit router)
   atlas.add_routes(edit router)
+  certificates.add_routes(edit router)
   credentials.add_routes(edit router)
   desk.add_routes(edit router)
   keepers.add_routes(edit router)

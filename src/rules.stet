@@ -91,6 +91,37 @@ fn check_stages(before: State, after: State, edit tx: saved_state.Tx) {
   tx.guard_rule("a credential is never sent back without an explanation", explained)
 }
 
+fn check_certificates(before: State, after: State, edit tx: saved_state.Tx) {
+  final = every_change(before, after, change => change.was?.stage != :certified)
+  tx.guard_rule("a certified credential never changes", final)
+
+  reviewed = every_change(before, after, change => {
+    grant = change.now?.grant else return true
+    grant.walk.open_days().is_empty()
+  })
+
+  tx.guard_rule("no certificate is granted until every doubtful day has been ruled on", reviewed)
+
+  earned = every_change(before, after, change => {
+    now = change.now else return true
+    grant = now.grant else return now.stage is not :certified
+    now.stage is :certified
+      and grant.walk == now.rebuilt(after.network())
+      and grant.certificate.distance == grant.walk.distance()
+  })
+
+  tx.guard_rule("a certificate is for the distance that its stamps show", earned)
+
+  once = every_change(before, after, change => {
+    certificate = change.now?.grant?.certificate else return true
+    rows = after.credentials.all_with_key(it => it.owner, change.owner).values()
+    extents = rows.filter_map(row => opened(row)?.grant?.certificate.extent)
+    extents.count(extent => extent.shares_a_date(certificate.extent)) == 1
+  })
+
+  tx.guard_rule("nobody gets two certificates for the same day", once)
+}
+
 type Mover = unmoved | walker | desk | nobody
 
 fn mover(from: Stage?, to: Stage?) -> Mover {

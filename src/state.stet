@@ -9,6 +9,7 @@ import server/members
 import server/private_rows { Private }
 import server/saved_state
 import server/store
+import ../share/certificate { Certificate }
 import ../share/credential { Event, EventKind, Stage, Stamp, Title }
 import ../share/geography { Path, Stretch, Town, TownId }
 import ../share/testimony { Note, Reply }
@@ -30,6 +31,9 @@ pub TownIndexes is store.Indexes<TownId, Town> {
 // Visitors often leave out the accents, so "Leon" and "León" are one town.
 fn name_key(name: Str) -> Text { unicode.name_key(text_search.fold(name)) }
 
+// A certificate, and the walk as it was then, which later changes to the paths don't touch.
+pub data Grant { certificate: Certificate, walk: Walk }
+
 // `revision` goes up with each change.
 pub data Credential {
   title: Title,
@@ -37,6 +41,7 @@ pub data Credential {
   stage: Stage = :draft,
   rulings: List<Ruling> = [],
   history: List<Event> = [],
+  grant: Grant? = none,
   revision: Int = 1,
 }
 
@@ -45,7 +50,9 @@ pub fn Credential.record(edit self, kind: EventKind, by: Str, at: Moment) {
   @history.push(Event { kind, by, at })
 }
 
-pub fn Credential.walk(self, network: Network) -> Walk {
+pub fn Credential.walk(self, network: Network) -> Walk { @grant?.walk else @rebuilt(network) }
+
+fn Credential.rebuilt(self, network: Network) -> Walk {
   Walk { days: rebuild.days_of(network, @stamps.map(stamp => stamp.visit())), rulings: @rulings }
 }
 
@@ -90,6 +97,7 @@ pub type State {
   // These say where someone slept, so they're private.
   pub credentials: store.Table<Text, Private<Credential>, store.InMemory, CredentialIndexes> =
     store.Table(),
+  pub certificates_granted: Int = 0,
 }
 
 pub State is store.Tables
@@ -136,7 +144,15 @@ pub State is saved_state.Stored {
 
   fn rules(before: State, after: State, edit tx: saved_state.Tx) {
     // A new table won't compile until it's listed here. Give it a rule in rules.stet.
-    State { names, towns: _, paths: _, keepers: _, answers: _, credentials: _ } = after
+    State {
+      names,
+      towns: _,
+      paths: _,
+      keepers: _,
+      answers: _,
+      credentials: _,
+      certificates_granted: _,
+    } = after
 
     only_own_name = names.all_changes(before.names, (member_id, _, _) => member_id == tx.user_id)
     tx.guard_rule("only a volunteer can set someone else's name", only_own_name or is_volunteer(tx))
@@ -145,5 +161,6 @@ pub State is saved_state.Stored {
     check_answers(before, after, edit tx)
     check_credentials(before, after, edit tx)
     check_stages(before, after, edit tx)
+    check_certificates(before, after, edit tx)
   }
 }

@@ -1,5 +1,8 @@
 // These tests break each rule on purpose. The mutations never do, so nothing else would notice if
 // one were weakened.
+import ../share/certificate { Extent }
+import ../share/geography { Km, Length }
+import ./network { network_of }
 import ./rebuild { days_from, february, ruled }
 
 fn sample_state() -> State {
@@ -24,8 +27,38 @@ fn sample_state() -> State {
 
 // Ana has a credential at each stage, with that stage's name for its id.
 fn sample_credential(stage: Stage) -> Credential {
-  stamps = [1, 2].map(town => Stamp { id: town, town, date: february(town) })
-  Credential { title: "Spring", stamps, stage }
+  if stage is not :certified {
+    return Credential { title: "Spring", stamps: stamps_on(1, 2), stage }
+  }
+
+  var credential = Credential { title: "Last year", stamps: stamps_on(10, 11) }
+  certify(edit credential, 22.2)
+  credential
+}
+
+fn stamps_on(first: Int, last: Int) -> List<Stamp> {
+  [Stamp { id: 1, town: 1, date: february(first) }, Stamp { id: 2, town: 2, date: february(last) }]
+}
+
+// Grants a certificate without any of the mutation's checks.
+fn certify(edit credential: Credential, distance: Km, path_length: Length = 22.2) {
+  (first, last) = (credential.stamps[0].date, credential.stamps[1].date)
+  extent = Extent { from: "Sarria", to: "Portomarín", first, last }
+  certificate = Certificate {
+    number: 1,
+    walker: "Ana",
+    extent,
+    distance,
+    by: "Vera",
+    at: Moment.epoch(),
+  }
+
+  credential.grant = Grant {
+    certificate,
+    walk: credential.rebuilt(network_of([(1, 2, path_length)])),
+  }
+
+  credential.stage = :certified
 }
 
 fn may_change(user_id: Str, stage: Stage, make_edit: fn(edit Credential)) -> Bool {
@@ -36,8 +69,7 @@ fn may_change(user_id: Str, stage: Stage, make_edit: fn(edit Credential)) -> Boo
 
 // Returns whether the rules let someone make this edit. Vera is a volunteer, and the rest are
 // walkers unless they say otherwise.
-fn is_allowed(user_id: Str, make_edit: fn(edit State)) -> Bool {
-  before = sample_state()
+fn is_allowed(user_id: Str, before: State = sample_state(), make_edit: fn(edit State)) -> Bool {
   role: Role = if user_id is "vera" | "ana as a volunteer" { :volunteer } else { :walker }
   var after = copy before, tx = saved_state.fake_tx(user_id.cut(' ').0, Moment.epoch(), role.rank())
   make_edit(edit after)
@@ -124,4 +156,44 @@ test "only another volunteer rules on a day, and only at the desk" {
   )
   forged = Private("ana", Credential { title: "Forged", rulings: [ruling] })
   expect not is_allowed("ana", db => db.credentials.put("new", forged))
+}
+
+test "a certified credential never changes" {
+  expect not may_change(each("ana", "vera"), :certified, it => { it.title = "Another" })
+  expect not is_allowed(each("ana", "vera"), db => db.credentials.remove("certified"))
+}
+
+test "a certificate is for the distance that its stamps show" {
+  expect may_change("vera", :at_desk, it => certify(edit it, 22.2))
+  expect not may_change(each("ana", "ana as a volunteer"), :at_desk, it => certify(edit it, 22.2))
+  expect not may_change("vera", :at_desk, it => certify(edit it, 30))
+  expect not may_change("vera", :at_desk, it => certify(edit it, 30, path_length: 30))
+  expect not may_change("vera", :at_desk, it => { it.stage = :certified })
+}
+
+// Whether Vera may certify a walk on these dates, along a path of this length.
+fn may_certify(first: Int, last: Int, length: Length, is_ruled: Bool = false) -> Bool {
+  var before = sample_state()
+  before.paths.put((1, 2), Path { length })
+  var credential = Credential { title: "Spring", stamps: stamps_on(first, last), stage: :at_desk }
+  if is_ruled {
+    credential.rulings.push(ruled(credential.walk(before.network()).days[1], :counted))
+  }
+
+  before.credentials.put("at_desk", Private("ana", credential))
+  certify(edit credential, length, path_length: length)
+  is_allowed(
+    "vera",
+    before: before,
+    db => db.credentials.put("at_desk", Private("ana", credential)),
+  )
+}
+
+test "no certificate is granted until every doubtful day has been ruled on" {
+  expect may_certify(1, 2, 45, is_ruled: true) and not may_certify(1, 2, 45)
+}
+
+test "nobody gets two certificates for the same day" {
+  expect may_certify(8, 9, 20) and may_certify(12, 13, 20)
+  expect not may_certify(9, each(10, 12), 20) and not may_certify(11, 12, 20)
 }

@@ -3,6 +3,7 @@ import calls { CallError }
 import site
 import ./layout { Layout }
 import ./account_screen
+import ./certificate_screens
 import ./desk_screen
 import ./keepers_screen
 import ./paths_screen

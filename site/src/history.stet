@@ -14,6 +14,7 @@ pub view History(events: List<Event>) {
               :sent => "{event.by} sent it to the desk."
               :taken_back => "{event.by} took it back."
               :sent_back(explanation) => "{event.by} sent it back: “{explanation}”"
+              :granted => "{event.by} granted the certificate."
             }
             <small>{locale.date_time(event.at)}</small>
           </div>

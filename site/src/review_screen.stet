@@ -1,14 +1,16 @@
 // A volunteer looks over one credential, and decides on it.
 import calls
+import widgets/dialog
 import ../../src/atlas
 import ../../src/credentials { Summary }
-import ../../src/desk
+import ../../src/desk { Review }
 import ./history { History }
 import ./itinerary { Itinerary, WalkFigures }
 import ./ruling { RulingControls }
 import ./shell { Shell }
 import ./stage_badge { StageBadge }
-import ./wording { describe }
+import ./wording { describe, km }
+import ../../src/certificates
 
 view ReviewScreen(id: Text) at "/desk/{id}" in Shell {
   live review = await Server.desk.review(id)
@@ -22,6 +24,9 @@ view ReviewScreen(id: Text) at "/desk/{id}" in Shell {
       <h1>{@summary.walker} " " <StageBadge stage={@summary.stage}/></h1>
       <p>{describe(@summary.extent)}</p>
     </hgroup>
+    if @sheet.certificate is not none {
+      <a class="button primary" href="/desk/{id}/certificate">"Open the certificate"</a>
+    }
   </header>
   <WalkFigures sheet={@sheet}/>
   <div class="with-aside">
@@ -29,6 +34,7 @@ view ReviewScreen(id: Text) at "/desk/{id}" in Shell {
       if @review.refusal is some(reason) {
         <p class="alert">{reason}</p>
       } else {
+        <Granting review={@review}/>
         <SendBack summary={@summary}/>
       }
       <History events={@sheet.history}/>
@@ -38,6 +44,43 @@ view ReviewScreen(id: Text) at "/desk/{id}" in Shell {
         if @review.refusal is none { <RulingControls sheet={@sheet} day={day}/> }
       }
     </Itinerary>
+  </div>
+}
+
+view Granting(review: Review) {
+  live decision = calls.deciding_on(review.basis)
+  live summary = review.sheet.summary
+  live disputed = review.sheet.stays.count(stay => stay.is_disputed())
+
+  <div class="card stack">
+    <h2>"Certificate"</h2>
+    <p>{review.obstacle else "No day is left in doubt."}</p>
+    if @disputed > 0 {
+      <p class="status danger">
+        "Keepers have no record of {@disputed.with_noun("stay", "stays")}."
+      </p>
+    }
+    if @summary.unanswered > 0 {
+      <p class="status warning">
+        "Keepers have yet to answer about {@summary.unanswered.with_noun("stay", "stays")}."
+      </p>
+    }
+    <button
+      class="primary"
+      disabled={review.obstacle is not none}
+      on.click={
+        question = "Certify that {@summary.walker} walked {km(@summary.distance)}?"
+        if await dialog.confirm(
+          question,
+          detail: "A certificate can't be changed or taken back.",
+          accept: "Grant it",
+        ) {
+          await Server.certificates.grant(@decision.seen)
+        }
+      }
+    >
+      "Grant {km(@summary.distance)}"
+    </button>
   </div>
 }
 

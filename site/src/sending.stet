@@ -12,6 +12,16 @@ pub view StageNotice(sheet: Sheet) {
       <Icon name={icons.message_square_warning}/>
       <div><strong>"{last.by} needs something more"</strong><p class="typed">{explanation}</p></div>
     </div>
+    :granted => <div class="alert success notice">
+      <Icon name={icons.award}/>
+      <div>
+        <strong>"Your certificate has been granted"</strong>
+        <p>"This walk and its stamps are now final."</p>
+      </div>
+      <a class="button primary" href="/walks/{sheet.summary.id}/certificate">
+        "Open the certificate"
+      </a>
+    </div>
     :taken_back => {}
   }
 }

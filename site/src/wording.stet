@@ -1,9 +1,9 @@
 // How figures and names are written, on every screen.
 import locale
 import time { Date }
+import ../../share/certificate { Extent }
 import ../../share/geography { Km, TownId }
 import ../../src/atlas { Atlas }
-import ../../src/credentials { Extent }
 
 pub fn km(distance: Km) -> Text { "{locale.number(distance, decimals: 1)} km" }
 

@@ -1,0 +1,23 @@
+import time { Date }
+import ./geography { Km }
+
+// Where and when a walk began and ended.
+pub data Extent { from: Text, to: Text, first: Date, last: Date }
+
+pub fn Extent.shares_a_date(self, other: Extent) -> Bool {
+  claim every date: Date {
+    if @first <= date <= @last and other.first <= date <= other.last { result }
+  }
+
+  @first <= other.last and other.first <= @last
+}
+
+// It holds names and not ids, so that it reads the same whatever is renamed later.
+pub data Certificate {
+  number: Int,
+  walker: Text,
+  extent: Extent,
+  distance: Km,
+  by: Text,
+  at: Moment,
+}

@@ -1,0 +1,52 @@
+// The certificate, to keep or to print. Its walker and the volunteers each have an address for it.
+import icons { Icon }
+import locale
+import ../../share/certificate { Certificate }
+import ../../src/credentials
+import ../../src/desk
+import ./scallop { Scallop }
+import ./shell { Shell }
+import ./wording { km }
+
+view OwnCertificate(id: Text) at "/walks/{id}/certificate" in Shell {
+  live sheet = await Server.credentials.sheet(id)
+
+  <title>"Certificate of distance"</title>
+  <nav class="row"><a href="/walks/{id}">"Back to the walk"</a><PrintButton/></nav>
+  <Parchment granted={@sheet.certificate}/>
+}
+
+view DeskCertificate(id: Text) at "/desk/{id}/certificate" in Shell {
+  live review = await Server.desk.review(id)
+
+  <title>"Certificate of distance"</title>
+  <nav class="row"><a href="/desk/{id}">"Back to the walk"</a><PrintButton/></nav>
+  <Parchment granted={@review.sheet.certificate}/>
+}
+
+view PrintButton() {
+  <button class="primary end" on.click={Window.print()}><Icon name={icons.printer}/>"Print"</button>
+}
+
+view Parchment(granted: Certificate?) {
+  if granted is none { <p class="empty">"This walk has no certificate yet."</p> }
+
+  Certificate { number, walker, extent, distance, by, at } = granted else return
+
+  <article class="parchment light">
+    <Scallop/>
+    <h1>"Certificate of Distance"</h1>
+    <p>"The pilgrims' association, having examined their credential, certifies that"</p>
+    <p class="walker">{walker}</p>
+    <p>"has walked"</p>
+    <p class="distance">{km(distance)}</p>
+    <p class="extent">
+      "setting out from {extent.from} on {locale.date(extent.first, :long)}, and reaching {extent.to} on {locale.date(extent.last, :long)}."
+    </p>
+    <p class="motto">"Ultreia et suseia"</p>
+    <footer>
+      <p>"No. {number.zero_pad(5)}"</p>
+      <p>"Granted by {by} on {locale.moment_date(at, :long)}"</p>
+    </footer>
+  </article>
+}

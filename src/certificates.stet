@@ -1,0 +1,49 @@
+// Granting a certificate, which is final.
+import calls { Seen }
+import server/backend { Now, Staff }
+import ../share/certificate { Certificate }
+import ../share/geography { Km }
+import ../share/testimony { Stay }
+import ./access
+import ./credentials { Sheet, Version }
+import ./state { Grant, State }
+
+// All that the decision depends on. The distance is here since a change to the paths can alter it.
+pub data Basis { version: Version, distance: Km, stays: List<Stay> }
+
+pub fn Basis.new(sheet: Sheet) -> Basis {
+  Basis { version: sheet.summary.version, distance: sheet.summary.distance, stays: sheet.stays }
+}
+
+// Says what stands between this walk and its certificate. `others` are the same walker's.
+pub fn obstacle(sheet: Sheet, others: [access.Found]) -> Text? {
+  if sheet.walk.open_days().size > 0 {
+    return "Rule on {sheet.walk.open_days().size.with_noun("doubtful day", "doubtful days")} first."
+  }
+
+  if sheet.summary.distance == 0 { return "None of this walk can be credited." }
+  credentials.overlap(sheet, others)
+}
+
+export mutation grant(staff: Staff, edit db: State, now: Now, seen: Seen<Basis>) {
+  var found = access.to_decide(db, staff, seen.value.version.id)
+  sheet = credentials.sheet_of(db, db.network(), found)
+  seen.check_unchanged(Basis(sheet))
+  if obstacle(sheet, access.sent_by(db, staff, found.owner)) is some(reason) {
+    fail calls.invalid(reason)
+  }
+
+  db.certificates_granted += 1
+  certificate = Certificate {
+    number: db.certificates_granted,
+    walker: sheet.summary.walker,
+    extent: sheet.summary.extent else panic("a walk with a distance has stamps"),
+    distance: sheet.summary.distance,
+    by: db.name_of(staff.id),
+    at: now,
+  }
+
+  found.credential.grant = Grant { certificate, walk: sheet.walk }
+  found.credential.record(:granted, certificate.by, now)
+  found.save(edit db)
+}

@@ -1,0 +1,192 @@
+import calls { Edit }
+import tasks
+import test_tabs { css }
+import server/scenarios { TestClient, becomes_true, kill, start }
+import ../share/geography { Length, Path, Town }
+import ./account { joined }
+import ./credentials { play_on_the_camino, sheet_for, town_id, version }
+import ./desk { case_for, hasty, sent_walk, steady }
+import ./keepers { keeper_in }
+import ./people { invited }
+import ./rebuild { february }
+import ./stamps { figures }
+import ./vouching { first_question }
+import ./atlas
+
+with scenarios
+
+pub fn basis(volunteer: TestClient, id: Str) -> Seen<Basis> {
+  Seen.of(volunteer.send(Server.desk.review(id)).basis)
+}
+
+pub fn certify(volunteer: TestClient, id: Str) {
+  volunteer.send(Server.certificates.grant(basis(volunteer, id)))
+}
+
+// The path from Sarria to Portomarín starts out as 22.2 km.
+fn remeasure(admin: TestClient, length: Length) {
+  ends = (town_id(admin, "Sarria"), town_id(admin, "Portomarín"))
+  _ = admin.send(
+    Server.atlas.change_path(
+      ends,
+      Edit.of(Path { length: 22.2, way: "Camino Francés" }, Path { length }),
+    )
+  )
+}
+
+test "a volunteer rules on the fast day and grants a certificate, which the walker opens"
+    with test_tabs {
+  play_on_the_camino(_ => {
+    (ana, (vera, _)) = (joined("ana"), invited("vera", :volunteer))
+    id = sent_walk(ana, "Spring", hasty)
+    (home, desk) = (ana.open_tab("/walks/{id}"), vera.open_tab("/desk/{id}"))
+    expect desk.is_visible("Rule on 1 doubtful day first.") and desk.is_disabled("Grant 61.4 km")
+    desk.click("Count Feb 2")
+    desk.click("Grant 61.4 km")
+    desk.click("Grant it")
+    desk.click("Open the certificate")
+    expect desk.texts(css(".parchment .distance")) == ["61.4 km"]
+
+    expect becomes_true(15s, () => home.is_visible("Open the certificate"))
+    expect not home.is_visible("Add stamp") and home.count(css(".ink button")) == 0
+    home.click("Open the certificate")
+    expect home.texts(css(".walker, .distance, .extent, .parchment footer p")) == [
+      "ana",
+      "61.4 km",
+      "setting out from Sarria on February 1, 2027, and reaching Melide on February 3, 2027.",
+      "No. 00001",
+      "Granted by vera on March 1, 2027",
+    ]
+  })
+}
+
+test "a fast day needs a ruling, even when keepers vouch for both of its ends" {
+  play_on_the_camino(admin => {
+    id = sent_walk(joined("ana"), "Spring", hasty)
+    for (name, town) in [("kike", "Sarria"), ("pia", "Palas de Rei")] {
+      (keeper, _) = keeper_in(admin, name, town)
+      keeper.send(Server.vouching.answer(first_question(keeper), :vouched, ""))
+    }
+
+    expect certify(admin, id) fails e and e.message == "Rule on 1 doubtful day first."
+  })
+}
+
+test "a volunteer is warned if a keeper disputes a day that was already counted" with test_tabs {
+  play_on_the_camino(admin => {
+    (kike, _) = keeper_in(admin, "kike", "Sarria")
+    id = sent_walk(joined("ana"), "Spring", hasty)
+    admin.send(Server.desk.rule(case_for(admin, id, 2), :counted, ""))
+    expect admin.open_tab("/desk/{id}").is_visible("Keepers have yet to answer about 1 stay.")
+    stale = basis(admin, id)
+    kike.send(Server.vouching.answer(first_question(kike), :no_record, ""))
+    expect admin.send(Server.certificates.grant(stale)) fails e and e.code == "changed_elsewhere"
+    expect admin.open_tab("/desk/{id}").is_visible("Keepers have no record of 1 stay.")
+  })
+}
+
+test "nothing about a certified walk can be changed" {
+  play_on_the_camino(admin => {
+    ana = joined("ana")
+    id = sent_walk(ana, "Spring", steady)
+    certify(admin, id)
+    for call in [
+      Server.stamps.add(id, 1, february(9), ""),
+      Server.stamps.remove(id, 1),
+      Server.stamps.move(id, 1, none),
+      Server.credentials.delete(version(ana, id)),
+      Server.credentials.send(version(ana, id)),
+    ] {
+      expect ana.send(call) fails e
+        and e.message == "This walk has its certificate, so it can't be changed."
+    }
+
+    expect ana.send(Server.credentials.take_back(id)) fails e and e.message.contains("no longer")
+    expect admin.send(Server.desk.send_back(version(ana, id), "Hm.")) fails e
+      and e.kind is :forbidden
+    expect certify(admin, id) fails e and e.message == "This walk has been certified."
+  })
+}
+
+test "a certificate outlasts new lengths, new names and a restart" with test_tabs {
+  play_on_the_camino(admin => {
+    ana = joined("ana")
+    id = sent_walk(ana, "Spring", steady)
+    certify(admin, id)
+    remeasure(admin, 50)
+    sarria = town_id(admin, "Sarria")
+    renaming = Edit.of(admin.send(Server.atlas.whole()).towns[sarria], Town { name: "Sárria" })
+    _ = admin.send(Server.atlas.change_town(sarria, renaming))
+    kill()
+    start([])
+    expect figures(ana.open_tab("/walks/{id}")) == ["47.0 km", "3", "3", "0"]
+    expect sheet_for(ana, id).certificate?.extent.from == "Sarria"
+  })
+}
+
+test "a distance that the volunteer didn't see isn't granted" {
+  play_on_the_camino(admin => {
+    id = sent_walk(joined("ana"), "Spring", steady)
+    stale = basis(admin, id)
+    remeasure(admin, 30)
+    expect admin.send(Server.certificates.grant(stale)) fails e and e.code == "changed_elsewhere"
+  })
+}
+
+test "there's no certificate for no distance, or for one's own walk" {
+  play_on_the_camino(admin => {
+    ana = joined("ana")
+    id = sent_walk(ana, "Spring", hasty[..2])
+    admin.send(Server.desk.rule(case_for(admin, id, 2), :left_out, "By bus."))
+    expect certify(admin, id) fails e and e.message == "None of this walk can be credited."
+    expect ana.send(Server.certificates.grant(basis(admin, id))) fails e and e.kind is :forbidden
+    expect certify(admin, sent_walk(admin, "Mine", steady)) fails e
+      and e.message.contains("your own walk")
+  })
+}
+
+test "nobody gets two certificates for the same day" {
+  play_on_the_camino(admin => {
+    ana = joined("ana")
+    (first, twin) = (sent_walk(ana, "Spring", steady), sent_walk(ana, "Twin", steady))
+    certify(admin, first)
+    expect certify(admin, twin) fails e and e.message.contains("Certificate no. 1")
+    expect sent_walk(ana, "Onward", [("Palas de Rei", 3), ("Melide", 4)]) fails e
+      and e.message.contains("Certificate no. 1")
+
+    certify(admin, sent_walk(joined("bo"), "Together", steady))
+    onward = sent_walk(ana, "Onward", [("Palas de Rei", 4), ("Melide", 4)])
+    certify(admin, onward)
+    expect sheet_for(ana, onward).certificate?.number == 3
+  })
+}
+
+test "of two volunteers granting and a walker taking it back at once, exactly one succeeds" {
+  play_on_the_camino(admin => {
+    (ana, (vera, _)) = (joined("ana"), invited("vera", :volunteer))
+    id = sent_walk(ana, "Spring", steady)
+    granting = Server.certificates.grant(basis(admin, id))
+    simulate(only: [], () => {
+      replies = tasks.map_index(3, i => match i {
+        0 => admin.post_call(granting)
+        1 => vera.post_call(granting)
+        else => ana.post_call(Server.credentials.take_back(id))
+      })
+
+      expect replies.count(reply => reply.status() == 200) == 1
+      expect (sheet_for(ana, id).certificate is none) == (replies[2].status() == 200)
+    })
+  })
+}
+
+test "a certificate is granted once, even if the server crashes or its disk fails" {
+  play_on_the_camino(admin => {
+    ana = joined("ana")
+    id = sent_walk(ana, "Spring", steady)
+    (same_call, granting) =
+      (admin.with_header("idempotency-key", "k1"), Server.certificates.grant(basis(admin, id)))
+    _ = simulate(() => same_call.post_call(granting))
+    same_call.send(granting)
+    expect sheet_for(ana, id).certificate?.number == 1
+  })
+}
