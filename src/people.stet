@@ -4,6 +4,8 @@
 //
 // Nothing here sets a password or an address, since whoever can do that can sign in as anyone, and
 // read what's private to them. People choose their own passwords, by a link that's mailed to them.
+import calls { Edit }
+import fields
 import server/backend { After, Staff, Tx }
 import server/members
 import server/password_reset
@@ -36,6 +38,8 @@ pub data Person {
   may_change: Bool,
 }
 
+pub Person is fields.Fields
+
 export query list(staff: Staff) -> List<Person> {
   database.members().list().items.map(member => Person {
     id: member.id,
@@ -44,9 +48,29 @@ export query list(staff: Staff) -> List<Person> {
     role: roles.with_rank(member.role),
     is_invited: member.invited,
     is_disabled: member.disabled,
-    may_change: member.role < staff.role
-      or (member.role == staff.role and staff.role >= Role.admin.rank() and member.id != staff.id),
+    may_change: may_change(staff, member),
   })
+}
+
+fn may_change(staff: Staff, member: members.Member) -> Bool {
+  member.role < staff.role
+    or (member.role == staff.role and staff.role >= Role.admin.rank() and member.id != staff.id)
+}
+
+// A name goes on certificates, and is what keepers vouch for. So people can't change their own.
+export mutation rename(
+  staff: Staff,
+  edit db: State,
+  edit tx: Tx,
+  id: Text,
+  change: Edit<Text>,
+) -> Text {
+  member = tx.members.get(id) else fail calls.not_found()
+  if not may_change(staff, member) { fail calls.forbidden("Ask an admin to change that name.") }
+  name = UserName.of(change.over(db.name_of(id)))
+    else fail calls.invalid("Enter a name of up to 100 characters.")
+  db.names.put(id, name)
+  name
 }
 
 // Adds a member, and mails them a link. Until they've used it, inviting them again sends a new one.

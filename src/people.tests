@@ -31,9 +31,11 @@ test "an admin invites a volunteer, demotes them, and disables them" with scenar
 
     ann = signed_in("ann")
     expect ann.send(Server.people.list()).size == 2
-    office.click("Make ann@example.com walker")
+    office.click("Change ann@example.com")
+    office.click("Make walker")
     expect ann.send(Server.people.list()) fails e and e.kind is :forbidden
-    office.click("Disable ann@example.com")
+    office.click("Change ann@example.com")
+    office.click("Disable")
     expect ann.send(Server.people.list()) fails e and e.kind is :signed_out
   })
 }
@@ -55,5 +57,19 @@ test "an admin can disable another, even the first, but not themselves" with sce
     ann.send(Server.people.set_disabled(id_of(ann, "admin"), true))
     expect first.send(Server.people.list()) fails e and e.kind is :signed_out
     expect ann.send(Server.people.set_disabled(ann_id, true)) fails e and e.kind is :forbidden
+  })
+}
+
+test "a volunteer corrects a walker's name, but not their own" with scenarios, test_tabs {
+  play(() => {
+    ((ana, _), (vera, vera_id)) = (invited("ana"), invited("vera", :volunteer))
+    tab = vera.open_tab("/people")
+    tab.click("Change ana@example.com")
+    tab.click("Correct their name")
+    tab.type("Name, as on their credential", "Ana Ruiz")
+    tab.click("Save")
+    expect ana.send(Server.account.me()).name == "Ana Ruiz"
+    expect vera.send(Server.people.rename(vera_id, Edit.of("vera", "Ana Ruiz"))) fails e
+      and e.kind is :forbidden
   })
 }
