@@ -44,5 +44,15 @@ fieldset[name=code] { display: contents }
 
 @media (min-width: 60rem) {
   .with-aside { grid-template-columns: 1fr 21rem }
-  .with-aside > aside { order: 1; position: sticky; top: 4.5rem }
+  .with-aside > aside { order: 1; position: sticky; top: 4.5rem; max-height: calc(100dvh - 5.5rem); overflow-y: auto }
+}
+
+/* On a phone the nav is at the bottom, and a count sits on its icon's shoulder. */
+@media (max-width: 40rem) {
+  nav a:has(.waiting) { position: relative }
+  .waiting { position: absolute; top: .15rem; left: calc(50% + .5rem) }
+}
+
+@media print {
+  .shell > header { display: none }
 }

@@ -62,6 +62,7 @@ test "the queue has what's waiting, oldest first, and no drafts" with test_tabs 
         .list()
       == ["bo | Sarria to Melide | 1 | 61.4 km", "ana | Sarria to Palas de Rei | 0 | 47.0 km"]
     expect tab.texts(css(".waiting")) == ["2"]
+    expect admin.open_tab("/").is_visible("2 credentials are waiting at the desk")
     expect admin.send(Server.desk.list(:draft)).is_empty()
     expect admin.send(Server.desk.review(draft)) fails e and e.kind is :not_found
     expect ana.send(Server.desk.review(later)) fails e and e.kind is :forbidden

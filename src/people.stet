@@ -1,6 +1,6 @@
 // What staff and admins do to other people's accounts. Each can change those of a lower rank, and
-// admins can also demote or disable each other. Nobody can change their own, so an admin is always
-// left.
+// admins can also demote or disable each other. Nobody can do that to themselves, so an admin is
+// always left.
 //
 // Nothing here sets a password or an address, since whoever can do that can sign in as anyone, and
 // read what's private to them. People choose their own passwords, by a link that's mailed to them.
@@ -36,6 +36,7 @@ pub data Person {
   is_invited: Bool,
   is_disabled: Bool,
   may_change: Bool,
+  may_rename: Bool,
 }
 
 pub Person is fields.Fields
@@ -49,6 +50,7 @@ export query list(staff: Staff) -> List<Person> {
     is_invited: member.invited,
     is_disabled: member.disabled,
     may_change: may_change(staff, member),
+    may_rename: may_rename(staff, member),
   })
 }
 
@@ -57,7 +59,12 @@ fn may_change(staff: Staff, member: members.Member) -> Bool {
     or (member.role == staff.role and staff.role >= Role.admin.rank() and member.id != staff.id)
 }
 
-// A name goes on certificates, and is what keepers vouch for. So people can't change their own.
+// A name goes on certificates, and is what keepers vouch for, so people can't change their own. An
+// admin can, since the first one starts out as "Admin".
+fn may_rename(staff: Staff, member: members.Member) -> Bool {
+  member.role < staff.role or staff.role >= Role.admin.rank()
+}
+
 export mutation rename(
   staff: Staff,
   edit db: State,
@@ -66,7 +73,7 @@ export mutation rename(
   change: Edit<Text>,
 ) -> Text {
   member = tx.members.get(id) else fail calls.not_found()
-  if not may_change(staff, member) { fail calls.forbidden("Ask an admin to change that name.") }
+  if not may_rename(staff, member) { fail calls.forbidden("Ask an admin to change that name.") }
   name = UserName.of(change.over(db.name_of(id)))
     else fail calls.invalid("Enter a name of up to 100 characters.")
   db.names.put(id, name)

@@ -69,6 +69,8 @@ test "a volunteer corrects a walker's name, but not their own" with scenarios, t
     tab.type("Name, as on their credential", "Ana Ruiz")
     tab.click("Save")
     expect ana.send(Server.account.me()).name == "Ana Ruiz"
+    admin = signed_in("admin")
+    expect admin.send(Server.people.rename(id_of(admin, "admin"), Edit.of("Admin", "Xan"))) == "Xan"
     expect vera.send(Server.people.rename(vera_id, Edit.of("vera", "Ana Ruiz"))) fails e
       and e.kind is :forbidden
   })

@@ -27,11 +27,13 @@ test "a walker starts a walk, and each stamp suggests the next day's date" {
     type_stamp(tab, "Palas de Rei")
     expect figures(tab) == ["47.0 km", "3", "3", "0"] and tab.value("Date") == "2027-03-01"
 
+    expect tab.is_visible("Last added: Palas de Rei, Mar 1, 2027.")
+
     type_stamp(tab, "Atlantis")
     expect tab.is_visible("Choose one of the listed towns.")
     tab.click("My walks")
     expect tab.texts(css(".walks p"))
-      == ["47.0 km", "Sarria to Palas de Rei · Feb 27, 2027 – Mar 1, 2027"]
+      == ["47.0 km", "Sarria to Palas de Rei", "Feb 27, 2027 – Mar 1, 2027"]
   })
 }
 

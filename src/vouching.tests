@@ -23,6 +23,8 @@ test "a keeper is asked about a doubtful stay, and the walker and the desk see t
     expect hostel.texts(css(".requests hgroup > *"))
       == ["ana", "Palas de Rei · Tuesday, February 2, 2027"]
 
+    expect kike.open_tab("/").is_visible("1 stay needs your word")
+
     hostel.type("Note for the walker and the desk (optional)", "Not in the book.")
     hostel.press("enter")
     expect hostel.texts(css(".waiting")) == ["1"]
@@ -33,7 +35,7 @@ test "a keeper is asked about a doubtful stay, and the walker and the desk see t
       and desk.is_visible("“Not in the book.”")
 
     hostel.click("Change")
-    hostel.click("They stayed here")
+    hostel.click("They were here")
     expect becomes_true(15s, () => home.is_visible("kike of Casa kike vouches for it"))
     expect admin.send(Server.desk.list(:at_desk))[0].unanswered == 0
   })

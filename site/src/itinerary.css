@@ -11,6 +11,7 @@
   gap: .75rem 1rem;
   margin: 0;
   padding: 1rem .25rem;
+  scroll-margin-top: 4rem;
   border-bottom: 1px solid var(--border);
 }
 
@@ -26,6 +27,8 @@ h3 { font-size: 1rem }
 .pace::after { content: ""; position: absolute; inset: -.15rem auto -.15rem 66.7%; border-left: 2px solid var(--foreground) }
 
 .doubts { grid-column: 2 / -1; padding: .75rem 1rem; border-radius: var(--radius); background: var(--muted) }
+.doubts :global(button) { border: 1px solid var(--input); background: var(--card) }
+.doubts :global(form) { margin-top: .5rem }
 .open .doubts { background: color-mix(in srgb, var(--doubt) 10%, var(--background)) }
 .open .doubt { color: color-mix(in srgb, var(--doubt) 75%, var(--foreground)); font-weight: 600 }
 

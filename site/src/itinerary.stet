@@ -40,7 +40,7 @@ pub view Itinerary(sheet: Sheet, known: Atlas, may_edit: Bool = false, review: v
     }
     <ol class="days">
       for day in @walk.days {
-        <li class.open={@walk.needs_ruling(day)}>
+        <li id="day-{day.date.day_number()}" class.open={@walk.needs_ruling(day)}>
           <time>
             {locale.date(day.date, :month_and_day)}<small>{locale.date(day.date, :weekday)}</small>
           </time>

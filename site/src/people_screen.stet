@@ -71,7 +71,7 @@ view PeopleTable(everyone: List<Person>, is_admin: Bool) {
     view cell(person, field) {
       if field != "actions" {
         "{@table.cell_text(person, field)} "
-      } else if person.may_change {
+      } else if person.may_rename {
         <PersonMenu person={person} is_admin={is_admin}/>
       }
       if field == "role" and person.is_invited { <span class="badge">"Invited"</span> }
@@ -86,22 +86,24 @@ view PersonMenu(person: Person, is_admin: Bool) {
   <Menu class="ghost icon small" aria-label="Change {person.email}">
     view label() { <Icon name={icons.ellipsis}/> }
     <MenuItem on.click={@is_renaming = true}>"Correct their name"</MenuItem>
-    for role in Role.all.filter(it => is_admin and it != person.role) key role {
-      <MenuItem on.click={await Server.people.set_role(person.id, role)}>
-        "Make {role.name}"
-      </MenuItem>
-    }
-    <MenuItem on.click={await Server.people.set_disabled(person.id, not person.is_disabled)}>
-      if person.is_disabled { "Enable" } else { "Disable" }
-    </MenuItem>
-    if person.is_invited {
-      <MenuItem on.click={await Server.people.withdraw(person.id)}>
-        "Withdraw the invitation"
-      </MenuItem>
-    }
+    if person.may_change { <AccountItems person={person} is_admin={is_admin}/> }
   </Menu>
   if @is_renaming {
     <NameEditor person={person} on.close={@is_renaming = false}/>
+  }
+}
+
+view AccountItems(person: Person, is_admin: Bool) {
+  for role in Role.all.filter(it => is_admin and it != person.role) key role {
+    <MenuItem on.click={await Server.people.set_role(person.id, role)}>"Make {role.name}"</MenuItem>
+  }
+  <MenuItem on.click={await Server.people.set_disabled(person.id, not person.is_disabled)}>
+    if person.is_disabled { "Enable" } else { "Disable" }
+  </MenuItem>
+  if person.is_invited {
+    <MenuItem on.click={await Server.people.withdraw(person.id)}>
+      "Withdraw the invitation"
+    </MenuItem>
   }
 }
 

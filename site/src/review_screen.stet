@@ -1,6 +1,8 @@
 // A volunteer looks over one credential, and decides on it.
 import calls
+import locale
 import widgets/dialog
+import ../../share/days { Day }
 import ../../src/atlas
 import ../../src/credentials { Summary }
 import ../../src/desk { Review }
@@ -55,6 +57,7 @@ view Granting(review: Review) {
   <div class="card stack">
     <h2>"Certificate"</h2>
     <p>{review.obstacle else "No day is left in doubt."}</p>
+    <OpenDays days={review.sheet.walk.open_days()}/>
     if @disputed > 0 {
       <p class="status danger">
         "Keepers have no record of {@disputed.with_noun("stay", "stays")}."
@@ -82,6 +85,15 @@ view Granting(review: Review) {
       "Grant {km(@summary.distance)}"
     </button>
   </div>
+}
+
+view OpenDays(days: List<Day>) {
+  if days.is_empty() { return }
+  <nav class="row" aria-label="Days to review">
+    for day in days {
+      <a href="#day-{day.date.day_number()}">{locale.date(day.date, :month_and_day)}</a>
+    }
+  </nav>
 }
 
 view SendBack(summary: Summary) {

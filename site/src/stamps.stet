@@ -29,8 +29,12 @@ pub view NewStamp(sheet: Sheet, known: Atlas) {
     <Field label="Date" name="date" type="date" value={next_date(sheet, @today)} required/>
     <Field label="Stamped at (optional)" name="place" placeholder="Albergue, church or bar"/>
     <button class="primary">"Add stamp"</button>
-    <small class="muted">
-      "Begin with the town that you set out from, and skip any that isn't listed."
+    <small class="muted" role="status">
+      if sheet.stamps.max_by(stamp => stamp.id) is some(last) {
+        "Last added: {town_name(known, last.town)}, {locale.date(last.date)}."
+      } else {
+        "Begin with the town that you set out from, and skip any that isn't listed."
+      }
     </small>
   </form>
 }

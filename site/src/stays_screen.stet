@@ -12,7 +12,7 @@ view StaysScreen() at "/stays" in Shell {
     <hgroup>
       <h1>"Stays to vouch for"</h1>
       <p>
-        "These pilgrims have a doubtful day that begins or ends in your town. Please check your guest book."
+        "Each of these pilgrims has a doubtful day. Were they at your hostel on the date shown?"
       </p>
     </hgroup>
   </header>
@@ -59,7 +59,7 @@ view AnswerForm(request: Request, on.done) {
     <Field label="Note for the walker and the desk (optional)" name="note"/>
     <div class="row">
       <NoDefaultButton/>
-      <button class="primary" name="reply" value="vouched">"They stayed here"</button>
+      <button class="primary" name="reply" value="vouched">"They were here"</button>
       <button name="reply" value="no_record">"I have no record"</button>
     </div>
   </form>

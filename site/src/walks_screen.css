@@ -11,5 +11,6 @@
 .card:hover { border-color: var(--primary) }
 .card .row { justify-content: space-between; flex-wrap: nowrap; align-items: start }
 h2 { min-width: 0; overflow-wrap: anywhere }
+.card p { margin: 0 }
 .distance { font: 600 2.25rem/1.2 var(--font-heading); color: var(--primary-text) }
 .new { padding: 1.25rem; border: 2px dashed var(--border); border-radius: var(--radius) }
