@@ -1,11 +1,12 @@
 // Granting a certificate, which is final.
 import calls { Seen }
-import server/backend { Now, Staff }
+import server/backend { Now, Staff, Tx }
 import ../share/certificate { Certificate }
 import ../share/geography { Km }
 import ../share/testimony { Stay }
 import ./access
 import ./credentials { Sheet, Version }
+import ./notices
 import ./state { Grant, State }
 
 // All that the decision depends on. The distance is here since a change to the paths can alter it.
@@ -25,7 +26,7 @@ pub fn obstacle(sheet: Sheet, others: [access.Found]) -> Text? {
   credentials.overlap(sheet, others)
 }
 
-export mutation grant(staff: Staff, edit db: State, now: Now, seen: Seen<Basis>) {
+export mutation grant(staff: Staff, edit db: State, edit tx: Tx, now: Now, seen: Seen<Basis>) {
   var found = access.to_decide(db, staff, seen.value.version.id)
   sheet = credentials.sheet_of(db, db.network(), found)
   seen.check_unchanged(Basis(sheet))
@@ -46,4 +47,5 @@ export mutation grant(staff: Staff, edit db: State, now: Now, seen: Seen<Basis>)
   found.credential.grant = Grant { certificate, walk: sheet.walk }
   found.credential.record(:granted, certificate.by, now)
   found.save(edit db)
+  notices.tell_granted(edit tx, found.owner, found.id)
 }

@@ -130,7 +130,7 @@ export mutation delete(user: User, edit db: State, seen: Seen<Version>) {
   db.credentials.remove(found.id)
 }
 
-export mutation send(user: User, edit db: State, now: Now, seen: Seen<Version>) {
+export mutation send(user: User, edit db: State, edit tx: Tx, now: Now, seen: Seen<Version>) {
   var found = access.editable(db, user, seen.value.id)
   seen.check_unchanged(Version(found))
   if Set.of(found.credential.stamps.map(stamp => stamp.town)).size < 2 {
@@ -141,12 +141,12 @@ export mutation send(user: User, edit db: State, now: Now, seen: Seen<Version>) 
     fail calls.invalid("This walk has been sent {most_sendings} times, which is the most allowed.")
   }
 
-  if overlap(sheet_of(db, db.network(), found), access.own_credentials(db, user)) is some(reason) {
-    fail calls.invalid(reason)
-  }
+  sheet = sheet_of(db, db.network(), found)
+  if overlap(sheet, access.own_credentials(db, user)) is some(reason) { fail calls.invalid(reason) }
 
   found.credential.record(:sent, db.name_of(user.id), now)
   found.save(edit db)
+  vouching.ask_keepers(db, edit tx, user.id, sheet.stays)
 }
 
 export mutation take_back(user: User, edit db: State, now: Now, id: Text) {

@@ -1,7 +1,7 @@
 // The desk, where volunteers look over the credentials that walkers have sent.
 import calls { Seen }
 import time { Date }
-import server/backend { Now, Staff }
+import server/backend { Now, Staff, Tx }
 import ../share/credential { Explanation, Stage }
 import ../share/days { Day }
 import ../share/testimony { Note, Stay, stays_of }
@@ -9,6 +9,7 @@ import ../share/walk { Ruling, Verdict }
 import ./access
 import ./certificates { Basis }
 import ./credentials { Sheet, Summary, Version }
+import ./notices
 import ./state { State }
 
 export query list(staff: Staff, db: State, stage: Stage) -> List<Summary> {
@@ -72,6 +73,7 @@ fn check_needs_no_reason(case: Case, verdict: Verdict) {
 export mutation send_back(
   staff: Staff,
   edit db: State,
+  edit tx: Tx,
   now: Now,
   seen: Seen<Version>,
   explanation: Explanation,
@@ -80,4 +82,5 @@ export mutation send_back(
   seen.check_unchanged(Version(found))
   found.credential.record(:sent_back(explanation), db.name_of(staff.id), now)
   found.save(edit db)
+  notices.tell_sent_back(edit tx, found.owner, found.id)
 }

@@ -1,9 +1,10 @@
 // Hostel keepers vouch for the doubtful stays in their towns.
-import server/backend { User }
+import server/backend { Tx, User }
 import ../share/geography { TownId }
 import ../share/testimony { Note, Reply, Stay, Testimony }
 import ../share/walk { Walk }
 import ./access { Question }
+import ./notices
 import ./state { Answer, State }
 
 // All that a keeper is shown of a walk. `reply` and `note` are their own.
@@ -47,6 +48,14 @@ pub fn stays_on(db: State, walker_id: Str, walk: Walk) -> List<Stay> {
   })
 }
 
-pub fn keepers_to_ask(db: State, walker_id: Str, town: TownId) -> List<Text> {
+pub fn ask_keepers(db: State, edit tx: Tx, walker_id: Str, stays: [Stay]) {
+  for stay in stays.filter(it => it.is_unanswered()) {
+    for keeper_id in keepers_to_ask(db, walker_id, stay.visit.town) {
+      notices.ask_keeper(edit tx, keeper_id)
+    }
+  }
+}
+
+fn keepers_to_ask(db: State, walker_id: Str, town: TownId) -> List<Text> {
   db.keepers.all_with_key(it => it.town, town).map(row => row.key().0).filter(id => id != walker_id)
 }
