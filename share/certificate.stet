@@ -9,6 +9,8 @@ pub fn Extent.shares_a_date(self, other: Extent) -> Bool {
     if @first <= date <= @last and other.first <= date <= other.last { result }
   }
 
+  claim if @last < other.first or other.last < @first { not result }
+
   @first <= other.last and other.first <= @last
 }
 

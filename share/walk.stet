@@ -28,6 +28,16 @@ pub fn Walk.needs_ruling(self, day: Day) -> Bool { day.is_doubtful() and @ruling
 
 pub fn Walk.open_days(self) -> List<Day> { @days.filter(day => @needs_ruling(day)) }
 
+pub fn Walk.is_settled(self) -> Bool {
+  claim result == (every day in @days {
+    if day.is_doubtful() {
+      any ruling in @rulings { ruling.day == day }
+    }
+  })
+
+  @days.all(day => not @needs_ruling(day))
+}
+
 // Two doubtful days in a row share a stay, which is only listed once.
 pub fn Walk.doubtful_stays(self) -> List<Visit> {
   Set.of(@days.flat_map(day => day.doubtful_stays())).keys()

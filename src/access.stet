@@ -1,7 +1,7 @@
 // Who may see and do what. Queries and mutations get credentials from these functions, and don't
 // test the user themselves. An export that takes `Staff` is for volunteers alone.
 import calls
-import server/backend { Staff, User }
+import server/backend { Staff, Tx, User }
 import server/private_rows { Private }
 import ../share/credential { Stage }
 import ../share/days { Visit }
@@ -12,6 +12,10 @@ pub fn is_volunteer(user: User) -> Bool { user.role >= Role.volunteer.rank() }
 
 // A copy of a saved credential, for someone who may see it.
 pub data Found { id: Text, owner: Text, credential: Credential }
+
+pub spec fn Found.is_saved_in(self, db: State) -> Bool {
+  db.credentials.row(@id) is some(stored) and identical(stored, Private(@owner, @credential))
+}
 
 pub fn Found.save(self, edit db: State) {
   next = Credential { ..@credential, revision: @credential.revision + 1 }
@@ -38,6 +42,10 @@ pub fn own_credentials(db: State, user: User) -> List<Found> {
 }
 
 pub fn editable(db: State, user: User, id: Str) -> Found {
+  claim if succeeds {
+    result.is_saved_in(db) and result.owner == user.id and result.credential.grant is none
+  }
+
   found = own(db, user, id)
   match found.credential.stage {
     :draft | :returned => found
@@ -84,21 +92,29 @@ pub fn count_at_the_desk(db: State, user: User) -> Int {
 }
 
 // The page asks this too, so it offers only what the server would allow.
-pub fn decision_refusal(staff: Staff, found: Found) -> Str? {
-  claim (result is none) == (found.credential.stage is :at_desk and found.owner != staff.id)
+pub fn decision_refusal(volunteer_id: Str, found: Found) -> Str? {
+  claim (result is none) == (found.credential.stage is :at_desk and found.owner != volunteer_id)
 
   match found.credential.stage {
     :certified => "This walk has been certified."
     :draft | :returned => "This walk is back with its walker."
-    :at_desk if found.owner == staff.id =>
+    :at_desk if found.owner == volunteer_id =>
       "This is your own walk, so another volunteer has to review it."
     :at_desk => none
   }
 }
 
-pub fn to_decide(db: State, staff: Staff, id: Str) -> Found {
+// The rules go by `tx`, and a proof doesn't know that it names the same person as `staff`.
+pub fn to_decide(db: State, staff: Staff, tx: Tx, id: Str) -> Found {
+  claim if succeeds {
+    result.is_saved_in(db)
+      and result.owner != tx.user_id
+      and result.credential.stage is :at_desk
+      and result.credential.grant is none
+  }
+
   found = sent(db, staff, id)
-  if decision_refusal(staff, found) is some(reason) { fail calls.forbidden(reason) }
+  if decision_refusal(tx.user_id, found) is some(reason) { fail calls.forbidden(reason) }
   found
 }
 

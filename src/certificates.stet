@@ -18,7 +18,9 @@ pub fn Basis.new(sheet: Sheet) -> Basis {
 
 // Says what stands between this walk and its certificate. `others` are the same walker's.
 pub fn obstacle(sheet: Sheet, others: [access.Found]) -> Text? {
-  if sheet.walk.open_days().size > 0 {
+  claim if result is none { sheet.walk.is_settled() }
+
+  if not sheet.walk.is_settled() {
     return "Rule on {sheet.walk.open_days().size.with_noun("doubtful day", "doubtful days")} first."
   }
 
@@ -27,16 +29,26 @@ pub fn obstacle(sheet: Sheet, others: [access.Found]) -> Text? {
 }
 
 export mutation grant(staff: Staff, edit db: State, edit tx: Tx, now: Now, seen: Seen<Basis>) {
-  var found = access.to_decide(db, staff, seen.value.version.id)
+  var found = access.to_decide(db, staff, tx, seen.value.version.id)
+  found.credential = found.credential.certified(draw_up(db, staff, now, found, seen))
+  prove found.credential.grant is some(granted) and granted.walk.is_settled()
+  found.save(edit db)
+  prove db.credentials.row(found.id) is some(stored) and stored.owner == found.owner
+  db.certificates_granted += 1
+  notices.tell_granted(edit tx, found.owner, found.id)
+}
+
+fn draw_up(db: State, staff: Staff, now: Moment, found: access.Found, seen: Seen<Basis>) -> Grant {
+  claim if succeeds { result.walk.is_settled() }
+
   sheet = credentials.sheet_of(db, db.network(), found)
   seen.check_unchanged(Basis(sheet))
   if obstacle(sheet, access.sent_by(db, staff, found.owner)) is some(reason) {
     fail calls.invalid(reason)
   }
 
-  db.certificates_granted += 1
   certificate = Certificate {
-    number: db.certificates_granted,
+    number: db.certificates_granted + 1,
     walker: sheet.summary.walker,
     extent: sheet.summary.extent else panic("a walk with a distance has stamps"),
     distance: sheet.summary.distance,
@@ -44,8 +56,5 @@ export mutation grant(staff: Staff, edit db: State, edit tx: Tx, now: Now, seen:
     at: now,
   }
 
-  found.credential.grant = Grant { certificate, walk: sheet.walk }
-  found.credential.record(:granted, certificate.by, now)
-  found.save(edit db)
-  notices.tell_granted(edit tx, found.owner, found.id)
+  Grant { certificate, walk: sheet.walk }
 }

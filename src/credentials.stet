@@ -133,20 +133,25 @@ export mutation delete(user: User, edit db: State, seen: Seen<Version>) {
 export mutation send(user: User, edit db: State, edit tx: Tx, now: Now, seen: Seen<Version>) {
   var found = access.editable(db, user, seen.value.id)
   seen.check_unchanged(Version(found))
-  if Set.of(found.credential.stamps.map(stamp => stamp.town)).size < 2 {
+  sheet = sheet_of(db, db.network(), found)
+  check_can_send(sheet, access.own_credentials(db, user))
+  found.credential.record(:sent, db.name_of(user.id), now)
+  prove found.credential.grant is none
+  found.save(edit db)
+  prove db.credentials.row(found.id) is some(stored) and stored.owner == found.owner
+  vouching.ask_keepers(db, edit tx, user.id, sheet.stays)
+}
+
+fn check_can_send(sheet: Sheet, others: [access.Found]) {
+  if Set.of(sheet.stamps.map(stamp => stamp.town)).size < 2 {
     fail calls.invalid("Add stamps from at least two towns first.")
   }
 
-  if found.credential.history.count(event => event.kind is :sent) >= most_sendings {
+  if sheet.history.count(event => event.kind is :sent) >= most_sendings {
     fail calls.invalid("This walk has been sent {most_sendings} times, which is the most allowed.")
   }
 
-  sheet = sheet_of(db, db.network(), found)
-  if overlap(sheet, access.own_credentials(db, user)) is some(reason) { fail calls.invalid(reason) }
-
-  found.credential.record(:sent, db.name_of(user.id), now)
-  found.save(edit db)
-  vouching.ask_keepers(db, edit tx, user.id, sheet.stays)
+  if overlap(sheet, others) is some(reason) { fail calls.invalid(reason) }
 }
 
 export mutation take_back(user: User, edit db: State, now: Now, id: Text) {

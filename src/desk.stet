@@ -28,22 +28,40 @@ export query review(staff: Staff, db: State, id: Text) -> Review {
     sheet,
     basis: Basis(sheet),
     obstacle: certificates.obstacle(sheet, access.sent_by(db, staff, found.owner)),
-    refusal: access.decision_refusal(staff, found).map(reason => Text(reason)),
+    refusal: access.decision_refusal(staff.id, found).map(reason => Text(reason)),
   }
 }
 
 // All that a ruling on one day depends on.
 pub data Case { id: Text, day: Day, stays: List<Stay>, ruling: Ruling? }
 
-export mutation rule(staff: Staff, edit db: State, seen: Seen<Case>, verdict: Verdict, note: Note) {
-  var found = access.to_decide(db, staff, seen.value.id)
+export mutation rule(
+  staff: Staff,
+  edit db: State,
+  edit tx: Tx,
+  seen: Seen<Case>,
+  verdict: Verdict,
+  note: Note,
+) {
+  var found = access.to_decide(db, staff, tx, seen.value.id)
+  case = current_case(db, found, seen)
+  if note.is_blank() { check_needs_no_reason(case, verdict) }
+  ruling = Ruling { day: case.day, verdict, note, by: db.name_of(staff.id) }
+  found.credential.rulings = replacing(found.credential.rulings, ruling)
+  prove found.credential.stage is :at_desk
+  found.save(edit db)
+  prove db.credentials.row(found.id) is some(stored) and stored.owner == found.owner
+}
+
+// A date has one ruling at most.
+fn replacing(rulings: [Ruling], latest: Ruling) -> List<Ruling> {
+  rulings.filter(ruling => ruling.day.date != latest.day.date) + [latest]
+}
+
+fn current_case(db: State, found: access.Found, seen: Seen<Case>) -> Case {
   case = case_on(credentials.sheet_of(db, db.network(), found), seen.value.day.date)
   seen.check_unchanged(case)
-  if note.is_blank() { check_needs_no_reason(case, verdict) }
-
-  found.credential.rulings.retain(ruling => ruling.day.date != case.day.date)
-  found.credential.rulings.push(Ruling { day: case.day, verdict, note, by: db.name_of(staff.id) })
-  found.save(edit db)
+  case
 }
 
 fn case_on(sheet: Sheet, date: Date) -> Case {
@@ -78,7 +96,7 @@ export mutation send_back(
   seen: Seen<Version>,
   explanation: Explanation,
 ) {
-  var found = access.to_decide(db, staff, seen.value.id)
+  var found = access.to_decide(db, staff, tx, seen.value.id)
   seen.check_unchanged(Version(found))
   found.credential.record(:sent_back(explanation), db.name_of(staff.id), now)
   found.save(edit db)

@@ -5,6 +5,12 @@ import ./network { Network }
 
 // Stamps that share a date are taken in the order that they're given.
 pub fn days_of(network: Network, visits: [Visit]) -> List<Day> {
+  claim every visit in visits {
+    any day in result {
+      any leg in day.legs { leg.to == visit }
+    }
+  }
+
   claim every day in result {
     every leg in day.legs {
       leg.to.date == day.date and network.is_shortest(leg.route, leg.from.town, leg.to.town)

@@ -2,149 +2,153 @@
 // is saved. The mutations check first, so that they can say what's wrong.
 part of state
 
-fn check_atlas(before: State, after: State, edit tx: saved_state.Tx) {
-  State { towns, paths, keepers, .. } = after
+pub State is saved_state.Stored {
+  keeps_members = true
+  keeps_jobs = true
+  staff_role = Role.volunteer.rank()  // The lowest rank for an export that takes `Staff`.
 
-  same_atlas = towns.all_changes(before.towns, (_, _, _) => false)
-    and paths.all_changes(before.paths, (_, _, _) => false)
-    and keepers.all_changes(before.keepers, (_, _, _) => false)
-  tx.guard_rule(
-    "only a volunteer changes the towns, paths and keepers",
-    is_volunteer(tx) or same_atlas,
-  )
+  // Each rule is checked after every change. Those with a `proved require` are also proved for
+  // every mutation.
+  fn rules(before: State, after: State, edit tx: saved_state.Tx) {
+    // A new table won't compile until it's listed here. Give it a rule.
+    State { names, towns, paths, keepers, answers, credentials, certificates_granted: _ } = after
+    actor = Actor { id: tx.user_id, is_volunteer: tx.role >= Role.volunteer.rank() }
 
-  // A path that was also saved the other way round could count twice.
-  joins_towns = paths.all_changes(before.paths, ((low, high), old_path, _) => {
-    old_path is not none or (low < high and towns.has(low) and towns.has(high))
-  })
+    own_name = actor.is_volunteer or names.all_changes(before.names, (id, _, _) => id == actor.id)
+    tx.guard_rule("only a volunteer can set someone else's name", own_name)
 
-  tx.guard_rule("a path joins two towns, and is saved once", joins_towns)
+    same_atlas = towns.all_changes(before.towns, (_, _, _) => false)
+      and paths.all_changes(before.paths, (_, _, _) => false)
+      and keepers.all_changes(before.keepers, (_, _, _) => false)
+    kept_atlas = tx.keeps_rule(
+      "only a volunteer changes the towns, paths and keepers",
+      actor.is_volunteer or same_atlas,
+    )
+    proved require kept_atlas
 
-  towns_stay = towns.all_changes(before.towns, (_, _, town) => town is not none)
-  tx.guard_rule("a town is never removed", towns_stay)
+    // A path that was also saved the other way round could count twice.
+    joins_towns = paths.all_changes(before.paths, ((low, high), old_path, _) => {
+      old_path is not none or (low < high and towns.has(low) and towns.has(high))
+    })
+
+    tx.guard_rule("a path joins two towns, and is saved once", joins_towns)
+
+    towns_stay = towns.all_changes(before.towns, (_, _, town) => town is not none)
+    tx.guard_rule("a town is never removed", towns_stay)
+
+    own_town = answers.all_changes(before.answers, ((walker, town, _, keeper), _, answer) => {
+      answer is not none
+        and keeper == actor.id
+        and keeper != walker
+        and before.keepers.has((keeper, town))
+    })
+
+    kept_answers =
+      tx.keeps_rule("a keeper answers only for others' stays in their own town", own_town)
+    proved require kept_answers
+
+    same_owner = credentials.all_changes(before.credentials, (_, was, now) => {
+      was is none or now is none or was?.owner == now?.owner
+    })
+
+    kept_owner = tx.keeps_rule("a credential never changes hands", same_owner)
+    proved require kept_owner
+
+    own_stamps = every_change(before, after, change => change.respects_stamps(actor))
+    kept_stamps = tx.keeps_rule(
+      "only its walker changes a credential's stamps, and only while they have it",
+      own_stamps,
+    )
+    proved require kept_stamps
+
+    in_turn = every_change(before, after, change => change.moves_in_turn(actor))
+    kept_turns = tx.keeps_rule(
+      "only its walker sends a credential, and only another volunteer decides on it",
+      in_turn,
+    )
+    proved require kept_turns
+
+    desk_rules = every_change(before, after, change => change.respects_rulings(actor))
+    kept_rulings =
+      tx.keeps_rule("only another volunteer rules on a day, and only at the desk", desk_rules)
+    proved require kept_rulings
+
+    explained = every_change(before, after, change => change.explains_a_return())
+    kept_explained =
+      tx.keeps_rule("a credential is never sent back without an explanation", explained)
+    proved require kept_explained
+
+    final = every_change(before, after, change => change.was?.stage != :certified)
+    kept_final = tx.keeps_rule("a certified credential never changes", final)
+    proved require kept_final
+
+    reviewed = every_change(before, after, change => change.leaves_no_doubt())
+    tx.guard_rule("no certificate is granted until every doubtful day has been ruled on", reviewed)
+
+    earned = every_change(before, after, change => change.certifies_the_stamps(after))
+    tx.guard_rule("a certificate is for the distance that its stamps show", earned)
+
+    once = every_change(before, after, change => change.certifies_new_days(after))
+    tx.guard_rule("nobody gets two certificates for the same day", once)
+  }
 }
 
-fn check_answers(before: State, after: State, edit tx: saved_state.Tx) {
-  own_town = after.answers.all_changes(before.answers, ((walker, town, _, keeper), _, answer) => {
-    answer is not none
-      and keeper == tx.user_id
-      and keeper != walker
-      and before.keepers.has((keeper, town))
-  })
-
-  tx.guard_rule("a keeper answers only for others' stays in their own town", own_town)
-}
-
-fn is_volunteer(tx: saved_state.Tx) -> Bool { tx.role >= Role.volunteer.rank() }
+// Whoever is making a change.
+data Actor { id: Text, is_volunteer: Bool }
 
 // One credential's change. It's none before it's started, and after it's deleted.
 data Change { owner: Text, was: Credential?, now: Credential? }
 
-fn check_credentials(before: State, after: State, edit tx: saved_state.Tx) {
-  same_owner = after.credentials.all_changes(before.credentials, (_, was, now) => {
-    was is none or now is none or was?.owner == now?.owner
-  })
-
-  tx.guard_rule("a credential never changes hands", same_owner)
-
-  own_stamps = every_change(before, after, change => {
-    change.was?.stamps == change.now?.stamps
-      or (change.owner == tx.user_id and change.was?.stage.is_editable != false)
-  })
-
-  tx.guard_rule(
-    "only its walker changes a credential's stamps, and only while they have it",
-    own_stamps,
-  )
-}
-
-fn check_stages(before: State, after: State, edit tx: saved_state.Tx) {
-  in_turn = every_change(
-    before,
-    after,
-    change => match mover(change.was?.stage, change.now?.stage) {
-      :unmoved => true
-      :walker => change.owner == tx.user_id
-      :desk => is_volunteer(tx) and change.owner != tx.user_id
-      :nobody => false
-    },
-  )
-  tx.guard_rule(
-    "only its walker sends a credential, and only another volunteer decides on it",
-    in_turn,
-  )
-
-  desk_rules = every_change(before, after, change => {
-    now = change.now else return true
-    (change.was?.rulings else []) == now.rulings
-      or (is_volunteer(tx) and change.owner != tx.user_id and change.was?.stage == :at_desk)
-  })
-
-  tx.guard_rule("only another volunteer rules on a day, and only at the desk", desk_rules)
-
-  explained = every_change(before, after, change => {
-    change.was?.stage == :returned
-      or change.now?.stage != :returned
-      or change.now?.history.last()?.kind is some(:sent_back(_))
-  })
-
-  tx.guard_rule("a credential is never sent back without an explanation", explained)
-}
-
-fn check_certificates(before: State, after: State, edit tx: saved_state.Tx) {
-  final = every_change(before, after, change => change.was?.stage != :certified)
-  tx.guard_rule("a certified credential never changes", final)
-
-  reviewed = every_change(before, after, change => {
-    grant = change.now?.grant else return true
-    grant.walk.open_days().is_empty()
-  })
-
-  tx.guard_rule("no certificate is granted until every doubtful day has been ruled on", reviewed)
-
-  earned = every_change(before, after, change => {
-    now = change.now else return true
-    grant = now.grant else return now.stage is not :certified
-    now.stage is :certified
-      and grant.walk == now.rebuilt(after.network())
-      and grant.certificate.distance == grant.walk.distance()
-  })
-
-  tx.guard_rule("a certificate is for the distance that its stamps show", earned)
-
-  once = every_change(before, after, change => {
-    certificate = change.now?.grant?.certificate else return true
-    rows = after.credentials.all_with_key(it => it.owner, change.owner).values()
-    extents = rows.filter_map(row => opened(row)?.grant?.certificate.extent)
-    extents.count(extent => extent.shares_a_date(certificate.extent)) == 1
-  })
-
-  tx.guard_rule("nobody gets two certificates for the same day", once)
-}
-
-type Mover = unmoved | walker | desk | nobody
-
-fn mover(from: Stage?, to: Stage?) -> Mover {
-  if from == to { return :unmoved }
-  match (from, to) {
-    (none | some(:at_desk), some(:draft)) => :walker
-    (some(:draft | :returned), none | some(:at_desk)) => :walker
-    (some(:at_desk), some(:returned | :certified)) => :desk
-    else => :nobody
-  }
-}
-
 fn every_change(before: State, after: State, holds: fn(Change) -> Bool) -> Bool {
   after.credentials.all_changes(before.credentials, (_, was, now) => {
-    holds(Change {
-      owner: was?.owner else (now?.owner else ""),
-      was: opened(was),
-      now: opened(now),
-    })
+    owner = was?.owner else (now?.owner else "")
+    holds(Change { owner, was: opened(was), now: opened(now) })
   })
 }
 
 fn opened(row: Private<Credential>?) -> Credential? {
   stored = try row
   stored.read(private_rows.read_as(stored.owner))
+}
+
+fn Change.is_by_walker(self, actor: Actor) -> Bool { actor.id == @owner }
+fn Change.is_by_desk(self, actor: Actor) -> Bool { actor.is_volunteer and actor.id != @owner }
+
+fn Change.respects_stamps(self, actor: Actor) -> Bool {
+  @was?.stamps == @now?.stamps
+    or (@is_by_walker(actor) and @was?.stage is none | some(:draft | :returned))
+}
+
+fn Change.moves_in_turn(self, actor: Actor) -> Bool {
+  match (@was?.stage, @now?.stage) {
+    (none | some(:at_desk), some(:draft)) => @is_by_walker(actor)
+    (some(:draft | :returned), none | some(:at_desk)) => @is_by_walker(actor)
+    (some(:at_desk), some(:returned | :certified)) => @is_by_desk(actor)
+    (from, to) => from == to
+  }
+}
+
+fn Change.respects_rulings(self, actor: Actor) -> Bool {
+  now = @now else return true
+  (@was?.rulings else []) == now.rulings or (@is_by_desk(actor) and @was?.stage == :at_desk)
+}
+
+fn Change.explains_a_return(self) -> Bool {
+  is_returned = @was?.stage != :returned and @now?.stage == :returned
+  not is_returned or @now?.history.last()?.kind is some(:sent_back(_))
+}
+
+fn Change.leaves_no_doubt(self) -> Bool { @now?.grant?.walk.is_settled() != false }
+
+fn Change.certifies_the_stamps(self, after: State) -> Bool {
+  now = @now else return true
+  Grant { certificate, walk } = now.grant else return true
+  walk == now.rebuilt(after.network()) and certificate.distance == walk.distance()
+}
+
+// The count includes this certificate.
+fn Change.certifies_new_days(self, after: State) -> Bool {
+  extent = @now?.grant?.certificate.extent else return true
+  rows = after.credentials.all_with_key(it => it.owner, @owner).values()
+  rows.count(row => opened(row)?.grant?.certificate.extent.shares_a_date(extent) == true) == 1
 }

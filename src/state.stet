@@ -1,5 +1,5 @@
-// What the server saves, and the rules that it follows. Rows are held in memory, and each change is
-// synced to a log on disk before the reply is sent.
+// What the server saves. Rows are held in memory, and each change is synced to a log on disk before
+// the reply is sent.
 part rules
 
 import text_search
@@ -43,11 +43,16 @@ pub data Credential {
   history: List<Event> = [],
   grant: Grant? = none,
   revision: Int = 1,
-}
+} where (stage is :certified) == (grant is not none)
 
 pub fn Credential.record(edit self, kind: EventKind, by: Str, at: Moment) {
   @stage = kind.leads_to()
   @history.push(Event { kind, by, at })
+}
+
+pub fn Credential.certified(take self, take grant: Grant) -> Credential {
+  event = Event { kind: :granted, by: grant.certificate.by, at: grant.certificate.at }
+  Credential { ..self, stage: :certified, history: copy @history + [event], grant }
 }
 
 pub fn Credential.walk(self, network: Network) -> Walk { @grant?.walk else @rebuilt(network) }
@@ -135,32 +140,4 @@ pub const store_options: saved_state.Options = saved_state.Options {
     // the rest, so say that in your README.
     top_role: Role.admin.rank(),
   },
-}
-
-pub State is saved_state.Stored {
-  keeps_members = true
-  keeps_jobs = true
-  staff_role = Role.volunteer.rank()  // The lowest rank for an export that takes `Staff`.
-
-  fn rules(before: State, after: State, edit tx: saved_state.Tx) {
-    // A new table won't compile until it's listed here. Give it a rule in rules.stet.
-    State {
-      names,
-      towns: _,
-      paths: _,
-      keepers: _,
-      answers: _,
-      credentials: _,
-      certificates_granted: _,
-    } = after
-
-    only_own_name = names.all_changes(before.names, (member_id, _, _) => member_id == tx.user_id)
-    tx.guard_rule("only a volunteer can set someone else's name", only_own_name or is_volunteer(tx))
-
-    check_atlas(before, after, edit tx)
-    check_answers(before, after, edit tx)
-    check_credentials(before, after, edit tx)
-    check_stages(before, after, edit tx)
-    check_certificates(before, after, edit tx)
-  }
 }

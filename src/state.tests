@@ -53,12 +53,8 @@ fn certify(edit credential: Credential, distance: Km, path_length: Length = 22.2
     at: Moment.epoch(),
   }
 
-  credential.grant = Grant {
-    certificate,
-    walk: credential.rebuilt(network_of([(1, 2, path_length)])),
-  }
-
-  credential.stage = :certified
+  walk = credential.rebuilt(network_of([(1, 2, path_length)]))
+  credential = credential.certified(Grant { certificate, walk })
 }
 
 fn may_change(user_id: Str, stage: Stage, make_edit: fn(edit Credential)) -> Bool {
@@ -168,7 +164,6 @@ test "a certificate is for the distance that its stamps show" {
   expect not may_change(each("ana", "ana as a volunteer"), :at_desk, it => certify(edit it, 22.2))
   expect not may_change("vera", :at_desk, it => certify(edit it, 30))
   expect not may_change("vera", :at_desk, it => certify(edit it, 30, path_length: 30))
-  expect not may_change("vera", :at_desk, it => { it.stage = :certified })
 }
 
 // Whether Vera may certify a walk on these dates, along a path of this length.

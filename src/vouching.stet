@@ -49,6 +49,8 @@ pub fn stays_on(db: State, walker_id: Str, walk: Walk) -> List<Stay> {
 }
 
 pub fn ask_keepers(db: State, edit tx: Tx, walker_id: Str, stays: [Stay]) {
+  claim tx.user_id == old tx.user_id and tx.role == old tx.role
+
   for stay in stays.filter(it => it.is_unanswered()) {
     for keeper_id in keepers_to_ask(db, walker_id, stay.visit.town) {
       notices.ask_keeper(edit tx, keeper_id)
