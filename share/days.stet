@@ -47,23 +47,21 @@ pub fn Day.has(self, doubt: Doubt) -> Bool {
   }
 }
 
-pub fn Day.is_doubtful(self) -> Bool {
+pub fn Day.is_doubtful(self) -> Bool { @has(:too_fast) or @has(:no_path) or @has(:few_stamps) }
+
+pub proof fn doubts_are_fair(day: Day) {
+  spec is_one_day = time.days_between(day.legs[0].from.date, day.date) <= 1
+  spec length = day.legs.sum(leg => leg.length())
+  spec has_a_jump = any leg in day.legs { leg.route is none }
+
   // Nobody passes unquestioned with over 40 km since the day before, or with a jump of unknown
   // length.
-  claim if time.days_between(@start().date, @date) <= 1 and @walked() > 40 { result }
-  claim every leg in @legs {
-    if leg.route is none { result }
-  }
+  claim if (is_one_day and length > 40) or has_a_jump { day.is_doubtful() }
 
   // An ordinary day's walk troubles nobody.
-  claim if @days_taken() == 1
-      and @walked() <= 40
-      and @walked_on_the_day() <= 40
-      and not @has(:no_path) {
-    not result
+  claim if is_one_day and length <= 40 and day.walked_on_the_day() <= 40 and not has_a_jump {
+    not day.is_doubtful()
   }
-
-  @has(:too_fast) or @has(:no_path) or @has(:few_stamps)
 }
 
 // The stays that keepers are asked about, which are at each end of a doubtful day.

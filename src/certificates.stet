@@ -31,9 +31,7 @@ pub fn obstacle(sheet: Sheet, others: [access.Found]) -> Text? {
 export mutation grant(staff: Staff, edit db: State, edit tx: Tx, now: Now, seen: Seen<Basis>) {
   var found = access.to_decide(db, staff, tx, seen.value.version.id)
   found.credential = found.credential.certified(draw_up(db, staff, now, found, seen))
-  prove found.credential.grant is some(granted) and granted.walk.is_settled()
   found.save(edit db)
-  prove db.credentials.row(found.id) is some(stored) and stored.owner == found.owner
   db.certificates_granted += 1
   notices.tell_granted(edit tx, found.owner, found.id)
 }

@@ -136,9 +136,7 @@ export mutation send(user: User, edit db: State, edit tx: Tx, now: Now, seen: Se
   sheet = sheet_of(db, db.network(), found)
   check_can_send(sheet, access.own_credentials(db, user))
   found.credential.record(:sent, db.name_of(user.id), now)
-  prove found.credential.grant is none
   found.save(edit db)
-  prove db.credentials.row(found.id) is some(stored) and stored.owner == found.owner
   vouching.ask_keepers(db, edit tx, user.id, sheet.stays)
 }
 

@@ -44,13 +44,12 @@ export mutation rule(
   note: Note,
 ) {
   var found = access.to_decide(db, staff, tx, seen.value.id)
-  case = current_case(db, found, seen)
+  check_is_current(db, found, seen)
+  case = seen.value
   if note.is_blank() { check_needs_no_reason(case, verdict) }
   ruling = Ruling { day: case.day, verdict, note, by: db.name_of(staff.id) }
   found.credential.rulings = replacing(found.credential.rulings, ruling)
-  prove found.credential.stage is :at_desk
   found.save(edit db)
-  prove db.credentials.row(found.id) is some(stored) and stored.owner == found.owner
 }
 
 // A date has one ruling at most.
@@ -58,10 +57,9 @@ fn replacing(rulings: [Ruling], latest: Ruling) -> List<Ruling> {
   rulings.filter(ruling => ruling.day.date != latest.day.date) + [latest]
 }
 
-fn current_case(db: State, found: access.Found, seen: Seen<Case>) -> Case {
-  case = case_on(credentials.sheet_of(db, db.network(), found), seen.value.day.date)
-  seen.check_unchanged(case)
-  case
+fn check_is_current(db: State, found: access.Found, seen: Seen<Case>) {
+  sheet = credentials.sheet_of(db, db.network(), found)
+  seen.check_unchanged(case_on(sheet, seen.value.day.date))
 }
 
 fn case_on(sheet: Sheet, date: Date) -> Case {

@@ -158,3 +158,12 @@ test "a ruling doesn't carry over to a day that the walker has since made longer
     expect sheet_for(ana, id).summary.open_days == 1
   })
 }
+
+test "a day that's in no doubt can't be left out" {
+  play_on_the_camino(admin => {
+    id = sent_walk(joined("ana"), "Spring", steady)
+    day = copy admin.send(Server.desk.review(id)).sheet.walk.days[1]
+    ruling = Server.desk.rule(Seen.of(Case { id, day, stays: [], ruling: none }), :left_out, "Hm.")
+    expect admin.send(ruling) fails e and e.message == "That day is no longer in doubt."
+  })
+}
