@@ -5,12 +5,13 @@ import server/backend { Now, Staff, Tx }
 import ../share/credential { Explanation, Stage }
 import ../share/days { Day }
 import ../share/testimony { Note, Stay, stays_of }
-import ../share/walk { Ruling, Verdict }
+import ../share/walk { Ruling, Verdict, Walk }
 import ./access
 import ./certificates { Basis }
 import ./credentials { Sheet, Summary, Version }
 import ./notices
 import ./state { State }
+import ./vouching
 
 export query list(staff: Staff, db: State, stage: Stage) -> List<Summary> {
   network = db.network()
@@ -58,19 +59,18 @@ fn replacing(rulings: [Ruling], latest: Ruling) -> List<Ruling> {
 }
 
 fn check_is_current(db: State, found: access.Found, seen: Seen<Case>) {
-  sheet = credentials.sheet_of(db, db.network(), found)
-  seen.check_unchanged(case_on(sheet, seen.value.day.date))
+  walk = found.credential.walk(db.network())
+  case = case_on(found.id, walk, vouching.stays_on(db, found.owner, walk), seen.value.day.date)
+    else fail calls.invalid("That day is no longer in doubt.")
+  seen.check_unchanged(case)
 }
 
-fn case_on(sheet: Sheet, date: Date) -> Case {
-  day = sheet.walk.days.first_where(it => it.date == date and it.is_doubtful())
-    else fail calls.invalid("That day is no longer in doubt.")
-  Case {
-    id: sheet.summary.id,
-    day,
-    stays: stays_of(day, sheet.stays),
-    ruling: sheet.walk.ruling_on(day),
-  }
+// Only a doubtful day has stays, and so a case.
+fn case_on(id: Str, walk: Walk, walk_stays: [Stay], date: Date) -> Case? {
+  day = try walk.days.first_where(it => it.date == date)
+  stays = stays_of(day, walk_stays)
+  if stays.is_empty() { return none }
+  Case { id, day, stays, ruling: walk.ruling_on(day) }
 }
 
 fn check_needs_no_reason(case: Case, verdict: Verdict) {

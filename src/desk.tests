@@ -101,7 +101,8 @@ test "a volunteer can't send back their own walk, or one that has changed since 
 // ## Doubtful days
 
 pub fn case_for(volunteer: TestClient, id: Str, day: Int) -> Seen<Case> {
-  Seen.of(case_on(volunteer.send(Server.desk.review(id)).sheet, february(day)))
+  sheet = volunteer.send(Server.desk.review(id)).sheet
+  Seen.of(case_on(id, sheet.walk, sheet.stays, february(day)) else panic("that day is in no doubt"))
 }
 
 test "a volunteer leaves a fast day out, and then counts it after all" with test_tabs {
