@@ -1,11 +1,12 @@
+import calls { Edit }
 import server/access_test { Customer }
 import server/scenarios { TestClient, anonymous }
 import server/two_worlds
-import ../share/geography { Town }
+import ../share/geography { Path, Town }
 import ./account { joined, signed_in }
 import ./certificates { certify }
 import ./credentials { start_walk, version }
-import ./desk { sent_walk }
+import ./desk { case_for, sent_walk }
 import ./keepers { keeper_in }
 import ./main { play }
 import ./people { invited }
@@ -126,9 +127,14 @@ fn set_up_walks(name: Str, walker: TestClient, admin: TestClient) -> TestClient 
     admin.send(Server.atlas.add_town(Town { name: town, latitude: 42.8, longitude: -7.5 }))
   })
 
-  admin.send(Server.atlas.add_path(ends[0], ends[1], 45, ""))
+  admin.send(Server.atlas.add_path(ends[0], ends[1], 44, ""))
+  remeasured = Edit.of(Path { length: 44 }, Path { length: 45 })
+  _ = admin.send(Server.atlas.change_path((ends[0], ends[1]), remeasured))
+  unplaced = Edit.of(Town { name: east, latitude: 42.8, longitude: -7.5 }, Town { name: east })
+  _ = admin.send(Server.atlas.change_town(ends[0], unplaced))
   _ = start_walk(walker, "Draft of {name}", [(east, 3), (west, 4)])
-  _ = sent_walk(walker, "Fast walk of {name}", [(east, 1), (west, 2)])
+  fast = sent_walk(walker, "Fast walk of {name}", [(east, 1), (west, 2)])
+  admin.send(Server.desk.rule(case_for(admin, fast, 2), :counted, "{name} is a runner."))
   _ = sent_walk(walker, "Slow walk of {name}", [(east, 20), (west, 22)])
   certify(admin, sent_walk(walker, "Certified walk of {name}", [(east, 10), (west, 12)]))
   (keeper, _) = keeper_in(admin, "keeper-{name}", east)

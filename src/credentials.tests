@@ -96,6 +96,22 @@ test "nobody else can read or change a walker's credential" {
   })
 }
 
+test "a walker can have 50 walks, and send each to the desk 20 times" {
+  play_on_the_camino(_ => {
+    ana = joined("ana")
+    id = start_walk(ana, "Spring", [("Sarria", 1), ("Portomarín", 2)])
+    for _ in 0..20 {
+      ana.send(Server.credentials.send(version(ana, id)))
+      ana.send(Server.credentials.take_back(id))
+    }
+
+    expect ana.send(Server.credentials.send(version(ana, id))) fails e
+      and e.message.contains("20 times")
+    for _ in 1..50 { _ = start_walk(ana, "Another", []) }
+    expect start_walk(ana, "Too many", []) fails e and e.message.contains("50 walks")
+  })
+}
+
 test "a walk isn't deleted from a screen that's missing its latest stamp" {
   play_on_the_camino(_ => {
     ana = joined("ana")
