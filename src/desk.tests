@@ -1,6 +1,7 @@
 import test_tabs { css }
 import server/scenarios { TestClient, becomes_true, wait }
 import ./account { joined }
+import ./certificates { certify }
 import ./credentials { play_on_the_camino, sheet_for, start_walk, town_id, version }
 import ./keepers { keeper_in }
 import ./people { invited }
@@ -166,5 +167,21 @@ test "a day that's in no doubt can't be left out" {
     day = copy admin.send(Server.desk.review(id)).sheet.walk.days[1]
     ruling = Server.desk.rule(Seen.of(Case { id, day, stays: [], ruling: none }), :left_out, "Hm.")
     expect admin.send(ruling) fails e and e.message == "That day is no longer in doubt."
+  })
+}
+
+test "each tab of the desk lists its own stage, and a walk that's sent back waits on no keeper"
+    with test_tabs {
+  play_on_the_camino(admin => {
+    _ = keeper_in(admin, "kike", "Sarria")
+    (ana, bo) = (joined("ana"), joined("bo"))
+    admin.send(Server.desk.send_back(version(ana, sent_walk(ana, "Spring", hasty)), "Hm."))
+    certify(admin, sent_walk(bo, "Spring", steady))
+    tab = admin.open_tab("/desk")
+    expect tab.is_visible("There are none here.")
+    tab.click("Sent back")
+    expect tab.texts(css("tbody a")) == ["ana"] and tab.texts(css("tbody td"))[4] == "0"
+    tab.click("Certified")
+    expect tab.texts(css("tbody a")) == ["bo"]
   })
 }

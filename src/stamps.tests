@@ -3,7 +3,7 @@ import test_tabs { BrowserTab, css }
 import server/scenarios
 import ../share/geography { Town }
 import ./account { joined }
-import ./credentials { play_on_the_camino, sheet_for, start_walk }
+import ./credentials { play_on_the_camino, sheet_for, start_walk, town_id }
 
 with scenarios, test_tabs
 
@@ -113,5 +113,18 @@ test "a walker renames a walk, and deletes it" {
     tab.click("Delete")
     tab.click("Delete it")
     expect tab.address() == "/" and tab.count(css(".walks a")) == 0
+  })
+}
+
+test "the map's line runs from one stamp to the other" {
+  play_on_the_camino(_ => {
+    ana = joined("ana")
+    tab = ana.open_tab("/walks/{start_walk(ana, "Spring", [("Sarria", 1), ("Portomarín", 2)])}")
+    for (town, end) in [("Sarria", 1), ("Portomarín", 2)] {
+      for axis in ["x", "y"] {
+        center = tab.attribute(css("circle.stamped:nth-of-type({town_id(ana, town)})"), "c{axis}")
+        expect center is not none and center == tab.attribute(css("line.credited"), "{axis}{end}")
+      }
+    }
   })
 }

@@ -98,3 +98,14 @@ test "an answer follows its walker to a new credential, but not to another date 
     expect sheet_for(bo, sent_walk(bo, "Spring", hasty)).stays[0].is_unanswered()
   })
 }
+
+test "a stay between two doubtful days shows under both, and is asked about once" with test_tabs {
+  play_on_the_camino(admin => {
+    (ana, (kike, _)) = (joined("ana"), keeper_in(admin, "kike", "Palas de Rei"))
+    id = sent_walk(ana, "Spring", [("Sarria", 5), ("Palas de Rei", 6), ("O Pedrouzo", 7)])
+    _ = sent_walk(joined("bo"), "Earlier", hasty)
+    expect ana.open_tab("/walks/{id}").texts(css(".evidence dt"))
+      == ["Sarria, Feb 5", "Palas de Rei, Feb 6", "Palas de Rei, Feb 6", "O Pedrouzo, Feb 7"]
+    expect kike.open_tab("/stays").texts(css(".requests h2")) == ["bo", "ana"]
+  })
+}
