@@ -46,6 +46,8 @@ test "a volunteer rules on the fast day and grants a certificate, which the walk
     desk.click("Grant it")
     desk.click("Open the certificate")
     expect desk.texts(css(".parchment .distance")) == ["61.4 km"]
+    desk.set_printing(true)
+    expect not desk.is_visible("Print") and not desk.is_visible("Sign out")
 
     expect becomes_true(15s, () => home.is_visible("Open the certificate"))
     expect not home.is_visible("Add stamp") and home.count(css(".ink button")) == 0
@@ -108,18 +110,24 @@ test "nothing about a certified walk can be changed" {
   })
 }
 
-test "a certificate outlasts new lengths, new names and a restart" with test_tabs {
+test "a certificate outlasts changed paths, new names and a restart" with test_tabs {
   play_on_the_camino(admin => {
     ana = joined("ana")
     id = sent_walk(ana, "Spring", steady)
     certify(admin, id)
     remeasure(admin, 50)
     sarria = town_id(admin, "Sarria")
-    renaming = Edit.of(admin.send(Server.atlas.whole()).towns[sarria], Town { name: "Sárria" })
+    town = copy admin.send(Server.atlas.whole()).towns[sarria]
+    renaming = Edit.of(town, Town { ..town, name: "Sárria" })
     _ = admin.send(Server.atlas.change_town(sarria, renaming))
+    for listed in admin.send(Server.atlas.whole()).paths.filter(it => it.ends.0 == sarria) {
+      admin.send(Server.atlas.remove_path(Seen.of(listed)))
+    }
+
     kill()
     start([])
-    expect figures(ana.open_tab("/walks/{id}")) == ["47.0 km", "3", "3", "0"]
+    tab = ana.open_tab("/walks/{id}")
+    expect figures(tab) == ["47.0 km", "3", "3", "0"] and tab.count(css("line.credited")) == 2
     expect sheet_for(ana, id).certificate?.extent.from == "Sarria"
   })
 }

@@ -15,6 +15,7 @@ pub const most_stamps = 400
 // This catches a year that was typed with two digits.
 const earliest_year = 1950
 
+// A stamp goes last on its date, unless Undo is putting it back `before` another.
 export mutation add(
   user: User,
   edit db: State,
@@ -23,6 +24,7 @@ export mutation add(
   town: TownId,
   date: Date,
   place: Place,
+  before: Int? = none,
 ) {
   var found = access.editable(db, user, id)
   _ = atlas.find_town(db, town, field: "town")
@@ -34,13 +36,14 @@ export mutation add(
 
   // Revisions only go up, so no stamp ever gets the id of one that was removed.
   stamp = Stamp { id: found.credential.revision, town, date, place }
-  if stamps.last_where(it => it.date == date) is some(last)
+  if before is none
+      and stamps.last_where(it => it.date == date) is some(last)
       and last.town == town
       and last.place == place {
     fail calls.invalid("You've just entered that stamp.")
   }
 
-  found.credential.stamps.push(stamp)
+  insert(edit found.credential.stamps, stamp, before)
   found.save(edit db)
 }
 
@@ -57,8 +60,12 @@ export mutation move(user: User, edit db: State, id: Text, stamp_id: Int, before
   from = stamps.find_where(it => it.id == stamp_id)
     else fail calls.invalid("That stamp has been removed.")
   stamp = stamps.remove(from)
-  stamps.insert(stamps.find_where(it => before == it.id) else stamps.size, stamp)
+  insert(edit stamps, stamp, before)
   found.save(edit db)
+}
+
+fn insert(edit stamps: List<Stamp>, take stamp: Stamp, before: Int?) {
+  stamps.insert(stamps.find_where(it => before == it.id) else stamps.size, stamp)
 }
 
 fn check_date(date: Date, now: Moment) {

@@ -87,6 +87,10 @@ test "a stamp can be removed, put back, and moved within its day" {
     for key in ["enter", "left", "enter"] { tab.press(key) }
     expect tab.texts(css(".ink strong")) == ["Palas de Rei", "Melide", "Arzúa"]
     expect figures(tab) == ["28.5 km", "2", "3", "0"]
+
+    tab.click("Remove Melide, Feb 2, 2027")
+    tab.click("Undo")
+    expect tab.texts(css(".ink strong")) == ["Palas de Rei", "Melide", "Arzúa"]
   })
 }
 

@@ -83,7 +83,7 @@ pub PostIndexes is store.Indexes<(Text, TownId), Post> {
 }
 
 // The walker's id, the town, the date and the keeper's id. An answer isn't kept with a credential,
-// so a walker can't be rid of one by removing the stamp, or by starting again.
+// so a walker can't be rid of one by typing the same stamp afresh, or by starting again.
 pub type AnswerKey = (Text, TownId, Date, Text)
 
 pub data Answer { hostel: HostelName, reply: Reply, note: Note }

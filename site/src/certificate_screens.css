@@ -38,3 +38,7 @@ footer {
   border-top: 1px solid #c99a1c;
   font-size: .95rem;
 }
+
+@media print {
+  nav { display: none }
+}

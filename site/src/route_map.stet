@@ -22,9 +22,11 @@ pub view RouteMap(
 
   <Zoomable label="Map" class="map">
     <svg viewBox="0 0 {chart.width} {chart.height}" role="img" aria-label="Map of the paths">
-      for listed in known.paths {
-        <PathLine chart={chart} ends={listed.ends} tone={tones.get(listed.ends) else :unwalked}/>
+      for listed in known.paths if not tones.has(listed.ends) {
+        <PathLine chart={chart} ends={listed.ends} tone={:unwalked}/>
       }
+      // A certified walk may have used a path that has since been removed.
+      for ends, tone in tones key ends { <PathLine chart={chart} ends={ends} tone={tone}/> }
       for id, point in chart.points key id {
         is_stamped = stamped.has(id)
         <circle

@@ -57,19 +57,35 @@ pub view DayStamps(id: Text, stamps: List<Stamp>, known: Atlas, may_edit: Bool) 
       on.move={await Server.stamps.move(id, value.id, value.before)}
     >
       view row(stamp) {
-        <InkStamp id={id} stamp={stamp} known={known} may_edit={true}/>
+        <InkStamp
+          id={id}
+          stamp={stamp}
+          next={next_after(stamps, stamp)}
+          known={known}
+          may_edit={true}
+        />
       }
     </Sortable>
   } else {
     <ul class="stamps">
       for stamp in stamps {
-        <li><InkStamp id={id} stamp={stamp} known={known} may_edit={may_edit}/></li>
+        <li>
+          <InkStamp
+            id={id}
+            stamp={stamp}
+            next={next_after(stamps, stamp)}
+            known={known}
+            may_edit={may_edit}
+          />
+        </li>
       }
     </ul>
   }
 }
 
-view InkStamp(id: Text, stamp: Stamp, known: Atlas, may_edit: Bool) {
+fn next_after(stamps: [Stamp], stamp: Stamp) -> Int? { stamps.get(1 + try stamps.find(stamp))?.id }
+
+view InkStamp(id: Text, stamp: Stamp, next: Int?, known: Atlas, may_edit: Bool) {
   live town = town_name(known, stamp.town)
 
   <div class="ink ink-{stamp.town % 4}">
@@ -81,7 +97,7 @@ view InkStamp(id: Text, stamp: Stamp, known: Atlas, may_edit: Bool) {
       <button
         class="plain"
         aria-label="Remove {@town}, {locale.date(stamp.date)}"
-        on.click={remove(id, stamp, @town)}
+        on.click={remove(id, stamp, next, @town)}
       >
         <Icon name={icons.x}/>
       </button>
@@ -90,11 +106,11 @@ view InkStamp(id: Text, stamp: Stamp, known: Atlas, may_edit: Bool) {
 }
 
 // This is outside the view, so that Undo outlasts the stamp.
-action remove(id: Text, stamp: Stamp, town: Text) {
+action remove(id: Text, stamp: Stamp, next: Int?, town: Text) {
   skip if running for stamp
 
   await Server.stamps.remove(id, stamp.id)
   if await toasts.show_with_button("Removed the stamp from {town}.", "Undo") {
-    await Server.stamps.add(id, stamp.town, stamp.date, stamp.place)
+    await Server.stamps.add(id, stamp.town, stamp.date, stamp.place, next)
   }
 }
