@@ -24,3 +24,33 @@ The walk:
 - Once a certificate is granted, neither it nor its stamps ever change, even if the paths do.
 - Nobody gets two certificates for the same day.
 - A credential is never sent back without an explanation.
+
+## Other rules that people will notice
+Routes and days:
+- Stamps go in order of date. Those of one date stay in the order that the walker gives, and can be dragged.
+- Of two equally short routes, the one that adds less new distance is taken.
+- A day runs from the last stamp of the date before it to its own last stamp. Its pace includes stretches that aren't credited again.
+- Dates with no stamps allow 40 km each, but two stamps of one date are never allowed more than 40 km between them.
+- A day is also doubtful if no path joins two of its stamps, which earns nothing for that jump, or if it follows dates with no stamps and over 60 km without one.
+- A stamp's date can't be later than today in Spain, or before 1950. The same stamp can't be entered twice in a row.
+- A walker can have 50 credentials of 400 stamps, and send each to the desk 20 times.
+
+The desk:
+- A credential needs stamps from two towns to be sent. It's locked while it's at the desk, and taking it back makes it a private draft again.
+- Volunteers can still see one that they've sent back, with its later changes, until its walker deletes it.
+- A doubtful day is in the running total until a volunteer leaves it out. Only a doubtful day can be left out.
+- Leaving a day out needs a reason, and so does counting one that a keeper disputes. The walker sees reasons and keepers' notes.
+- A ruling lapses if a change to the stamps or the paths alters that day.
+- A ruling or a grant is refused if the evidence has changed since the volunteer saw it.
+- A certificate has the name on the walker's account. A volunteer can correct that beforehand, but a walker can't.
+
+Keepers:
+- They're asked about the first and last stop of each doubtful day, and can answer or change their answer while the credential is at the desk.
+- An answer belongs to the walker, town and date, so it shows on any credential in which that stay is in doubt.
+- They're mailed ten minutes after a credential needs them, once for all that came meanwhile. Walkers are mailed when the desk answers.
+- Disabling someone ends their appointments. Their answers stay.
+
+Towns and paths:
+- Two towns have one path at most, so a variant needs a town of its own. Paths can be walked both ways.
+- Each path is taken to be separate ground. So when a town is added along a path, the volunteer has to replace that path with its two halves.
+- A town can be renamed, but not removed. Names have to differ by more than case and accents.
