@@ -15,9 +15,9 @@ Open http://127.0.0.1:8081 and sign in as that admin. Under Paths, enter your to
 ## What's proved, and what's tested
 Proved, for any stamps and paths:
 - The route from one stamp to the next is a real one, and no other is shorter. There's said to be no path only if there's none. Reading the saved paths into that search, and breaking ties, are only tested.
-- No stretch is credited twice, in either direction. What's credited is just what was walked on the days that aren't left out. Adding those stretches up is only tested.
-- A day is doubtful if it has over 40 km since the day before, or a jump with no path. Putting the stamps in order, and the doubts about days that follow dates with no stamps, are only tested.
-- The volunteers' Grant only draws up a certificate if every doubtful day has a ruling on it.
+- No stretch is credited twice, in either direction. What's credited is just what was walked on the days that aren't left out. Telling which days those are, and adding the stretches up, are only tested.
+- A day is doubtful if it has over 40 km since the day before, or a jump with no path. Sorting the stamps into days, and the doubts about days that follow dates with no stamps, are only tested.
+- The function that draws up a certificate only does so if every doubtful day has a ruling on it.
 
 Proved, for every mutation:
 - A certified credential never changes, and isn't deleted.
