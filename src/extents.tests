@@ -1,0 +1,158 @@
+// Where and when a certificate says that a walk began and ended. These walks are in May 2026.
+import calls { Seen }
+import test_tabs { css }
+import time { Date }
+import server/scenarios { TestClient }
+import ../share/certificate { Extent }
+import ../share/geography { Km, Town }
+import ../share/testimony { stays_of }
+import ../share/walk { Verdict }
+import ./account { joined }
+import ./certificates { certify }
+import ./credentials { play_on_the_camino, sheet_for, town_id, version }
+import ./desk { Case }
+import ./atlas
+import ./stamps
+
+with scenarios
+
+fn may(day: Int) -> Date { Date.of(2026, 5, day) else panic("no such day") }
+
+fn extent(from: Str, first: Int, to: Str, last: Int) -> Extent {
+  Extent { from, to, first: may(first), last: may(last) }
+}
+
+// Sends the desk a walk with one stamp a day, from the `first` of May.
+fn sent(walker: TestClient, towns: [Str], first: Int = 1) -> Text {
+  id = walker.send(Server.credentials.start("May"))
+  for i, town in towns {
+    walker.send(Server.stamps.add(id, town_id(walker, town), may(first + i), ""))
+  }
+
+  walker.send(Server.credentials.send(version(walker, id)))
+  id
+}
+
+fn rule_on(volunteer: TestClient, id: Str, date: Int, verdict: Verdict) {
+  sheet = volunteer.send(Server.desk.review(id)).sheet
+  day = sheet.walk.days.first_where(it => it.date == may(date)) else panic("no stamp that day")
+  case = Case { id, day, stays: stays_of(day, sheet.stays), ruling: sheet.walk.ruling_on(day) }
+  volunteer.send(Server.desk.rule(Seen.of(case), verdict, "I asked."))
+}
+
+// Grants the certificate, which has to say what the desk showed both before and after.
+fn granted(volunteer: TestClient, id: Str) -> (Km, Extent) {
+  before = copy volunteer.send(Server.desk.review(id)).sheet.summary.extent
+  certify(volunteer, id)
+  sheet = volunteer.send(Server.desk.review(id)).sheet
+  certificate = sheet.certificate else panic("it was just granted")
+  expect before == certificate.extent and sheet.summary.extent == certificate.extent
+  (certificate.distance, certificate.extent)
+}
+
+const santiago = "Santiago de Compostela"
+const last_stages: [Str] = ["Sarria", "Portomarín", "Palas de Rei", "Arzúa", "O Pedrouzo", santiago]
+
+test "a bus trip after the walk is on no screen's heading or list, nor on the certificate"
+    with test_tabs {
+  play_on_the_camino(admin => {
+    ana = joined("ana")
+    id = sent(ana, last_stages + ["Fisterra"])
+    desk = admin.open_tab("/desk/{id}")
+    expect desk.texts(css("hgroup p")) == ["Sarria to Fisterra · May 1, 2026 – May 7, 2026"]
+    desk.type("Reason for May 7", "By bus.")
+    desk.click("Leave out May 7")
+
+    heading = "Sarria to Santiago de Compostela · May 1, 2026 – May 6, 2026"
+    expect desk.texts(css("hgroup p")) == [heading]
+    expect ana.open_tab("/walks/{id}").texts(css("hgroup p")) == [heading]
+    expect admin.open_tab("/desk").texts(css("tbody td"))[1] == "Sarria to Santiago de Compostela"
+    expect ana.open_tab("/").texts(css(".walks p"))
+      == ["114.2 km", "Sarria to Santiago de Compostela", "May 1, 2026 – May 6, 2026"]
+
+    desk.click("Grant 114.2 km")
+    desk.click("Grant it")
+    desk.click("Open the certificate")
+    expect desk.texts(css(".distance, .extent")) == [
+      "114.2 km",
+      "setting out from Sarria on May 1, 2026, and reaching Santiago de Compostela on May 6, 2026.",
+    ]
+  })
+}
+
+test "a doubtful last day that's counted ends the walk" {
+  play_on_the_camino(admin => {
+    id = sent(joined("ana"), last_stages + ["Fisterra"])
+    rule_on(admin, id, 7, :counted)
+    expect granted(admin, id) == (200.2, extent("Sarria", 1, "Fisterra", 7))
+  })
+}
+
+test "the day of a bus trip is free for another certificate, and the last day on foot isn't" {
+  play_on_the_camino(admin => {
+    ana = joined("ana")
+    id = sent(ana, last_stages + ["Fisterra"])
+    rule_on(admin, id, 7, :left_out)
+    certify(admin, id)
+    expect sent(ana, [santiago, "Negreira"], first: 6) fails e
+      and e.message.contains("Certificate no. 1")
+    onward = sent(ana, ["Fisterra", "Muxía"], first: 7)
+    expect granted(admin, onward) == (27.8, extent("Fisterra", 7, "Muxía", 8))
+  })
+}
+
+test "a walk sets out from where the train arrived" {
+  play_on_the_camino(admin => {
+    id = sent(joined("ana"), ["Pamplona"] + last_stages)
+    rule_on(admin, id, 2, :left_out)
+    expect granted(admin, id) == (114.2, extent("Sarria", 2, santiago, 7))
+  })
+}
+
+test "a day that's left out in the middle moves neither end" {
+  play_on_the_camino(admin => {
+    id = sent(joined("ana"), [
+      "Belorado",
+      "San Juan de Ortega",
+      "Burgos",
+      "León",
+      "San Martín del Camino",
+      "Astorga",
+    ])
+    rule_on(admin, id, 4, :left_out)
+    expect granted(admin, id) == (98.0, extent("Belorado", 1, "Astorga", 6))
+  })
+}
+
+test "a jump with no path isn't walked, even on a day that's counted" {
+  play_on_the_camino(admin => {
+    _ = admin.send(Server.atlas.add_town(Town { name: "Madrid" }))
+    id = sent(joined("ana"), ["Madrid", "Sarria", "Portomarín"])
+    rule_on(admin, id, 2, :counted)
+    expect granted(admin, id) == (22.2, extent("Sarria", 2, "Portomarín", 3))
+  })
+}
+
+test "days of rest before and after aren't part of the walk" {
+  play_on_the_camino(admin => {
+    id = sent(joined("ana"), ["Sarria", "Sarria", "Portomarín", "Portomarín"])
+    expect granted(admin, id) == (22.2, extent("Sarria", 2, "Portomarín", 3))
+  })
+}
+
+test "the way back is walked, though it isn't credited again" {
+  play_on_the_camino(admin => {
+    id = sent(joined("ana"), [santiago, "Negreira", santiago])
+    expect granted(admin, id) == (20.6, extent(santiago, 1, santiago, 3))
+  })
+}
+
+test "with nothing walked, the first and last stamps are shown" {
+  play_on_the_camino(admin => {
+    ana = joined("ana")
+    id = sent(ana, [santiago, santiago, "Fisterra"])
+    rule_on(admin, id, 3, :left_out)
+    expect sheet_for(ana, id).summary.extent == extent(santiago, 1, "Fisterra", 3)
+    expect certify(admin, id) fails e and e.message == "None of this walk can be credited."
+  })
+}
