@@ -19,6 +19,9 @@ pub data Leg { from: Visit, to: Visit, route: List<Step>? }
 pub fn Leg.steps(self) -> List<Step> { @route else [] }
 pub fn Leg.length(self) -> Km { length_of(@steps()) }
 
+// This is false for a rest in one town, and for a jump with no path.
+pub fn Leg.follows_paths(self) -> Bool { @from.town != @to.town and @route is not none }
+
 // A date that has stamps, with the leg that leads to each of them.
 pub data Day { key date: Date, legs: List<Leg> } where legs.size > 0
 

@@ -1,6 +1,6 @@
 // Adds up a walk, so that each stretch counts once.
 import time { Date }
-import ./days { Day, Visit }
+import ./days { Day, Leg, Visit }
 import ./geography { Km, Stretch }
 import ./route { Step }
 
@@ -104,3 +104,51 @@ fn credit_new_steps(edit firsts: Map<Stretch, Credit>, date: Date, steps: [Step]
 pub fn total(credits: [Credit]) -> Km { credits.sum(credit => Km(credit.step.length)) }
 
 pub fn Walk.distance(self) -> Km { total(@credits()) }
+
+// ## Where it began and ended
+
+// The stamps that the walker first set out from and last arrived at, on foot.
+pub fn Walk.walked_ends(self) -> (Visit, Visit)? {
+  claim (result is none) == (every day in @days {
+    every leg in day.legs { not @was_walked(day, leg) }
+  })
+
+  // Each end belongs to a leg that was walked, and nothing was walked beyond it.
+  claim if result is some((start, _)) {
+    any i, day in @days {
+      any j, leg in day.legs {
+        leg.from == start and @was_walked(day, leg) and @walked_only((k, l) => (k, l) >= (i, j))
+      }
+    }
+  }
+
+  claim if result is some((_, end)) {
+    any i, day in @days {
+      any j, leg in day.legs {
+        leg.to == end and @was_walked(day, leg) and @walked_only((k, l) => (k, l) <= (i, j))
+      }
+    }
+  }
+
+  first_day = try @days.first_where(day => @has_walking(day))
+  last_day = try @days.last_where(day => @has_walking(day))
+  first = try first_day.legs.first_where(leg => leg.follows_paths())
+  last = try last_day.legs.last_where(leg => leg.follows_paths())
+  (first.from, last.to)
+}
+
+fn Walk.has_walking(self, day: Day) -> Bool {
+  not @is_left_out(day) and day.legs.any(leg => leg.follows_paths())
+}
+
+// Going back over a stretch is walked too, though it isn't credited again.
+pub spec fn Walk.was_walked(self, day: Day, leg: Leg) -> Bool {
+  leg.from.town != leg.to.town and leg.route is not none and not @is_left_out(day)
+}
+
+// Whether every walked leg passes this test, which gets the indexes of its day and of the leg.
+pub spec fn Walk.walked_only(self, is_within: fn(Int, Int) -> Bool) -> Bool {
+  every i, day in @days {
+    every j, leg in day.legs { not @was_walked(day, leg) or is_within(i, j) }
+  }
+}

@@ -4,13 +4,17 @@ import test_tabs { css }
 import time { Date }
 import server/scenarios { TestClient }
 import ../share/certificate { Extent }
-import ../share/geography { Km, Town }
+import ../share/credential { Stamp }
+import ../share/geography { Km, Path, Town }
 import ../share/testimony { stays_of }
 import ../share/walk { Verdict }
+import ./access { Found }
 import ./account { joined }
 import ./certificates { certify }
-import ./credentials { play_on_the_camino, sheet_for, town_id, version }
+import ./credentials { play_on_the_camino, sheet_for, sheet_of, town_id, version }
 import ./desk { Case }
+import ./rebuild { ruled }
+import ./state { Credential, State }
 import ./atlas
 import ./stamps
 
@@ -155,4 +159,53 @@ test "with nothing walked, the first and last stamps are shown" {
     expect sheet_for(ana, id).summary.extent == extent(santiago, 1, "Fisterra", 3)
     expect certify(admin, id) fails e and e.message == "None of this walk can be credited."
   })
+}
+
+// ## Any walk
+
+// Towns 1 to 4 lie along one way, 30 km apart, and nothing leads to town 5.
+type TownNumber = Int where 1 <= it <= 5
+type DayOfMay = Int where 1 <= it <= 6
+
+fn five_towns() -> State {
+  var db = State {}
+  for town in 1..=5 { _ = db.add_town(Town { name: "{town}" }) }
+  for town in 1..4 { db.paths.insert((town, town + 1), Path { length: 30 }) }
+  db
+}
+
+// Works from the stamps alone, with no legs or routes.
+fn expected_extent(stamps: [(TownNumber, DayOfMay)], left_out: [DayOfMay]) -> Extent? {
+  in_order = stamps.sorted_by(stamp => stamp.1)
+  var start: Int? = none, end: Int? = none
+  for i in 1..in_order.size {
+    (from, to) = (in_order[i - 1], in_order[i])
+    if from.0 == to.0 or from.0 == 5 or to.0 == 5 or left_out.has(to.1) { continue }
+    if start is none { start = some(i - 1) }
+    end = some(i)
+  }
+
+  if in_order.is_empty() { return none }
+  (first, last) = (in_order[start else 0], in_order[end else (in_order.size - 1)])
+  extent("{first.0}", first.1, "{last.0}", last.1)
+}
+
+test "any walk is shown from where the walking began to where it ended" (
+  stamps: List<(TownNumber, DayOfMay)>,
+  left_out: List<DayOfMay>,
+) {
+  db = five_towns()
+  var credential = Credential { title: "May" }
+  for id, (town, day) in stamps { credential.stamps.push(Stamp { id, town, date: may(day) }) }
+  credential.rulings = credential.walk(db.network()).days.map(day => {
+    ruled(day, if left_out.any(it => may(it) == day.date) { :left_out } else { :counted })
+  })
+
+  sheet = sheet_of(db, db.network(), Found { id: "may", owner: "ana", credential })
+  expect sheet.summary.extent == expected_extent(stamps, left_out)
+
+  // A credited day outside these dates could be certified a second time.
+  for credit in sheet.walk.credits() {
+    expect sheet.summary.extent is some(shown) and shown.first <= credit.date <= shown.last
+  }
 }

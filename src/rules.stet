@@ -88,6 +88,9 @@ pub State is saved_state.Stored {
     earned = every_change(before, after, change => change.certifies_the_stamps(after))
     tx.guard_rule("a certificate is for the distance that its stamps show", earned)
 
+    on_foot = every_change(before, after, change => change.certifies_walked_ends(after))
+    tx.guard_rule("a certificate starts and ends where the walking did", on_foot)
+
     once = every_change(before, after, change => change.certifies_new_days(after))
     tx.guard_rule("nobody gets two certificates for the same day", once)
   }
@@ -144,6 +147,14 @@ fn Change.certifies_the_stamps(self, after: State) -> Bool {
   now = @now else return true
   Grant { certificate, walk } = now.grant else return true
   walk == now.rebuilt(after.network()) and certificate.distance == walk.distance()
+}
+
+fn Change.certifies_walked_ends(self, after: State) -> Bool {
+  Grant { certificate, walk } = @now?.grant else return true
+  (start, end) = walk.walked_ends() else return false
+  Extent { from, to, first, last } = certificate.extent
+  (from, first) == (after.town_name(start.town), start.date)
+    and (to, last) == (after.town_name(end.town), end.date)
 }
 
 // The count includes this certificate.

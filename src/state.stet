@@ -9,7 +9,7 @@ import server/members
 import server/private_rows { Private }
 import server/saved_state
 import server/store
-import ../share/certificate { Certificate }
+import ../share/certificate { Certificate, Extent }
 import ../share/credential { Event, EventKind, Stage, Stamp, Title }
 import ../share/geography { Path, Stretch, Town, TownId }
 import ../share/testimony { Note, Reply }

@@ -1,6 +1,5 @@
 // These tests break each rule on purpose. The mutations never do, so nothing else would notice if
 // one were weakened.
-import ../share/certificate { Extent }
 import ../share/geography { Km, Length }
 import ./network { network_of }
 import ./rebuild { days_from, february, ruled }
@@ -164,6 +163,35 @@ test "a certificate is for the distance that its stamps show" {
   expect not may_change(each("ana", "ana as a volunteer"), :at_desk, it => certify(edit it, 22.2))
   expect not may_change("vera", :at_desk, it => certify(edit it, 30))
   expect not may_change("vera", :at_desk, it => certify(edit it, 30, path_length: 30))
+}
+
+// Whether Vera may certify this of a walk from Sarria on the 2nd to Portomarín on the 3rd, which
+// has a day of rest at each end.
+fn may_name(from: Str, first: Int, to: Str, last: Int) -> Bool {
+  stamps = [(1, 1), (1, 2), (2, 3), (2, 4)].map(((town, day)) => Stamp {
+    id: day,
+    town,
+    date: february(day),
+  })
+
+  var before = sample_state(), credential = Credential { title: "Spring", stamps, stage: :at_desk }
+  before.credentials.put("at_desk", Private("ana", credential))
+  certify(edit credential, 22.2)
+  if edit credential.grant is some(grant) {
+    grant.certificate.extent = Extent { from, to, first: february(first), last: february(last) }
+  }
+
+  is_allowed(
+    "vera",
+    before: before,
+    db => db.credentials.put("at_desk", Private("ana", credential)),
+  )
+}
+
+test "a certificate starts and ends where the walking did" {
+  expect may_name("Sarria", 2, "Portomarín", 3)
+  expect not may_name("Sarria", 1, "Portomarín", 3) and not may_name("Sarria", 2, "Portomarín", 4)
+  expect not may_name("Melide", 2, "Portomarín", 3) and not may_name("Sarria", 2, "Melide", 3)
 }
 
 // Whether Vera may certify a walk on these dates, along a path of this length.
