@@ -21,6 +21,7 @@ The walk:
 - Where the stamps fit several routes, the shortest is credited.
 - No stretch of path counts twice, in either direction.
 - An implausibly fast day always goes to a person: no certificate is granted until a volunteer has ruled on every doubtful day.
+- A new certificate names as its start and end only stamps that the walker set out from and arrived at on foot, on days that count.
 - Once a certificate is granted, neither it nor its stamps ever change, even if the paths do.
 - Nobody gets two certificates for the same day.
 - A credential is never sent back without an explanation.
@@ -35,13 +36,20 @@ Routes and days:
 - A stamp's date can't be later than today in Spain, or before 1950. The same stamp can't be entered twice in a row.
 - A walker can have 50 credentials of 400 stamps, and send each to the desk 20 times.
 
+Where a walk starts and ends:
+- The way from one stamp to the next is *walked* if the two are in different towns, known paths join them, and its day isn't left out. Going back over a stretch is walked too.
+- A certificate sets out from the town and date of the stamp where the first walked way begins, and reaches those of the stamp where the last one ends.
+- The same towns and dates are shown under a walk's title and in the lists. A doubtful day counts there until it's left out. If nothing is walked, the first and last stamps are shown.
+- A certified walk is shown with its certificate's own towns and dates, even if a town has been renamed, or the certificate runs to a stamp that wasn't reached on foot.
+- A certificate covers every date from its start to its end. A walk whose shown dates include one of those can't be sent or certified, so a bus trip that leads away from a certified day has to have its first stamp removed.
+
 The desk:
 - A credential needs stamps from two towns to be sent. It's locked while it's at the desk, and taking it back makes it a private draft again.
 - Volunteers can still see one that they've sent back, with its later changes, until its walker deletes it.
 - A doubtful day is in the running total until a volunteer leaves it out. Only a doubtful day can be left out.
 - Leaving a day out needs a reason, and so does counting one that a keeper disputes. The walker sees reasons and keepers' notes.
 - A ruling lapses if a change to the stamps or the paths alters that day.
-- A ruling or a grant is refused if the evidence has changed since the volunteer saw it.
+- A ruling or a grant is refused if the evidence has changed since the volunteer saw it. So is a grant whose distance, towns or dates have.
 - A certificate has the name on the walker's account. A volunteer can correct that beforehand, but a walker can't.
 
 Keepers:

@@ -17,6 +17,7 @@ Proved, for any stamps and paths:
 - The route from one stamp to the next is a real one, and no other is shorter. There's said to be no path only if there's none. Reading the saved paths into that search, and breaking ties, are only tested.
 - No stretch is credited twice, in either direction. What's credited is just what was walked on the days that aren't left out. Telling which days those are, and adding the stretches up, are only tested.
 - A day is doubtful if it has over 40 km since the day before, or a jump with no path. Sorting the stamps into days, and the doubts about days that follow dates with no stamps, are only tested.
+- The stamps that are picked as a walk's ends on foot are where its first walked way begins and its last one ends, and there are none only if nothing was walked. Putting the days in order, telling which are left out, and showing those ends on the screens are only tested.
 - The function that draws up a certificate only does so if every doubtful day has a ruling on it.
 
 Proved, for every mutation:
@@ -26,7 +27,7 @@ Proved, for every mutation:
 - A keeper answers only for other people's stays, in their own towns.
 - Only a volunteer changes the towns, paths and keepers.
 
-Checked on every change, which isn't saved otherwise, but not proved: no certificate has a doubtful day without a ruling, each is for the distance that its stamps show, and no two of a walker's share a date.
+Checked on every change, which isn't saved otherwise, but not proved: no certificate has a doubtful day without a ruling, each is for the distance that its stamps show, each new one names its walk's ends on foot, and no two of a walker's share a date.
 
 Only three functions and the rules can look inside a saved credential. It's proved that one gives it only to its walker, that the volunteers' never gives a draft, and that the keepers' gives only stays in their own towns. That no reply gives away a draft, or the rest of a walk to a keeper, is tested.
 

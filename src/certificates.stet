@@ -1,19 +1,21 @@
 // Granting a certificate, which is final.
 import calls { Seen }
 import server/backend { Now, Staff, Tx }
-import ../share/certificate { Certificate }
+import ../share/certificate { Certificate, Extent }
 import ../share/geography { Km }
 import ../share/testimony { Stay }
 import ./access
-import ./credentials { Sheet, Version }
+import ./credentials { Sheet, Summary, Version }
 import ./notices
 import ./state { Grant, State }
 
-// All that the decision depends on. The distance is here since a change to the paths can alter it.
-pub data Basis { version: Version, distance: Km, stays: List<Stay> }
+// All that the decision depends on. The distance and the extent are here since a change to the
+// towns or the paths can alter them.
+pub data Basis { version: Version, distance: Km, extent: Extent?, stays: List<Stay> }
 
 pub fn Basis.new(sheet: Sheet) -> Basis {
-  Basis { version: sheet.summary.version, distance: sheet.summary.distance, stays: sheet.stays }
+  Summary { version, distance, extent, .. } = sheet.summary
+  Basis { version, distance, extent, stays: sheet.stays }
 }
 
 // Says what stands between this walk and its certificate. `others` are the same walker's.

@@ -2,7 +2,7 @@ import calls { Edit }
 import tasks
 import test_tabs { css }
 import server/scenarios { TestClient, becomes_true, kill, start }
-import ../share/geography { Length, Path, Town }
+import ../share/geography { Length, Path, Town, TownName }
 import ./account { joined }
 import ./credentials { play_on_the_camino, sheet_for, town_id, version }
 import ./desk { case_for, hasty, sent_walk, steady }
@@ -32,6 +32,12 @@ fn remeasure(admin: TestClient, length: Length) {
       Edit.of(Path { length: 22.2, way: "Camino Francés" }, Path { length }),
     )
   )
+}
+
+fn rename(admin: TestClient, from: Str, to: TownName) {
+  id = town_id(admin, from)
+  town = copy admin.send(Server.atlas.whole()).towns[id]
+  _ = admin.send(Server.atlas.change_town(id, Edit.of(town, Town { ..town, name: to })))
 }
 
 test "a volunteer rules on the fast day and grants a certificate, which the walker opens"
@@ -117,9 +123,7 @@ test "a certificate outlasts changed paths, new names and a restart" with test_t
     certify(admin, id)
     remeasure(admin, 50)
     sarria = town_id(admin, "Sarria")
-    town = copy admin.send(Server.atlas.whole()).towns[sarria]
-    renaming = Edit.of(town, Town { ..town, name: "Sárria" })
-    _ = admin.send(Server.atlas.change_town(sarria, renaming))
+    rename(admin, "Sarria", "Sárria")
     for listed in admin.send(Server.atlas.whole()).paths.filter(it => it.ends.0 == sarria) {
       admin.send(Server.atlas.remove_path(Seen.of(listed)))
     }
@@ -129,6 +133,7 @@ test "a certificate outlasts changed paths, new names and a restart" with test_t
     tab = ana.open_tab("/walks/{id}")
     expect figures(tab) == ["47.0 km", "3", "3", "0"] and tab.count(css("line.credited")) == 2
     expect sheet_for(ana, id).certificate?.extent.from == "Sarria"
+    expect tab.texts(css("hgroup p")) == ["Sarria to Palas de Rei · Feb 1, 2027 – Feb 3, 2027"]
   })
 }
 
@@ -137,6 +142,15 @@ test "a distance that the volunteer didn't see isn't granted" {
     id = sent_walk(joined("ana"), "Spring", steady)
     stale = basis(admin, id)
     remeasure(admin, 30)
+    expect admin.send(Server.certificates.grant(stale)) fails e and e.code == "changed_elsewhere"
+  })
+}
+
+test "a town that the volunteer didn't see isn't put on a certificate" {
+  play_on_the_camino(admin => {
+    id = sent_walk(joined("ana"), "Spring", steady)
+    stale = basis(admin, id)
+    rename(admin, "Sarria", "Barbadelo")
     expect admin.send(Server.certificates.grant(stale)) fails e and e.code == "changed_elsewhere"
   })
 }

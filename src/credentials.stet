@@ -69,7 +69,7 @@ pub fn sheet_of(db: State, network: Network, found: access.Found) -> Sheet {
     stage: credential.stage,
     since: credential.history.last()?.at,
     version: Version(found),
-    extent: extent_of(db, walk),
+    extent: extent_of(db, credential, walk),
     distance: walk.distance(),
     open_days: walk.open_days().size,
     unanswered: if credential.stage is :at_desk {
@@ -89,8 +89,11 @@ pub fn sheet_of(db: State, network: Network, found: access.Found) -> Sheet {
   }
 }
 
-fn extent_of(db: State, walk: Walk) -> Extent? {
-  (start, end) = ((try walk.days.first()).start(), (try walk.days.last()).end())
+// A certified walk is shown in its certificate's words, which are final.
+fn extent_of(db: State, credential: Credential, walk: Walk) -> Extent? {
+  if credential.grant is some(grant) { return grant.certificate.extent }
+  (start, end) =
+    walk.walked_ends() else ((try walk.days.first()).start(), (try walk.days.last()).end())
   Extent {
     from: db.town_name(start.town),
     to: db.town_name(end.town),

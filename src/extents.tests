@@ -3,7 +3,7 @@ import calls { Seen }
 import test_tabs { css }
 import time { Date }
 import server/scenarios { TestClient }
-import ../share/certificate { Extent }
+import ../share/certificate { Certificate, Extent }
 import ../share/credential { Stamp }
 import ../share/geography { Km, Path, Town }
 import ../share/testimony { stays_of }
@@ -11,11 +11,12 @@ import ../share/walk { Verdict }
 import ./access { Found }
 import ./account { joined }
 import ./certificates { certify }
-import ./credentials { play_on_the_camino, sheet_for, sheet_of, town_id, version }
+import ./credentials { overlap, play_on_the_camino, sheet_for, sheet_of, town_id, version }
 import ./desk { Case }
 import ./rebuild { ruled }
-import ./state { Credential, State }
+import ./state { Credential, Grant, State }
 import ./atlas
+import ./main_caminos
 import ./stamps
 
 with scenarios
@@ -159,6 +160,41 @@ test "with nothing walked, the first and last stamps are shown" {
     expect sheet_for(ana, id).summary.extent == extent(santiago, 1, "Fisterra", 3)
     expect certify(admin, id) fails e and e.message == "None of this walk can be credited."
   })
+}
+
+fn stamped(db: State, towns: [Str], first: Int) -> Credential {
+  var credential = Credential { title: "May" }
+  for id, name in towns {
+    town = db.town_named(name) else panic("there's no {name}")
+    credential.stamps.push(Stamp { id, town, date: may(first + id) })
+  }
+
+  credential
+}
+
+// Saved data has such certificates, though no new one would be granted.
+test "a certificate that runs to its last stamp keeps its words and its dates" {
+  var db = State {}
+  main_caminos.add_to(edit db)
+  var credential = stamped(db, last_stages + ["Fisterra"], 1)
+  credential.rulings.push(ruled(credential.walk(db.network()).days[6], :left_out))
+  certificate = Certificate {
+    number: 1,
+    walker: "Ana",
+    extent: extent("Sarria", 1, "Fisterra", 7),
+    distance: 114.2,
+    by: "Vera",
+    at: Moment.epoch(),
+  }
+
+  grant = Grant { certificate, walk: credential.walk(db.network()) }
+  earlier = Found { id: "earlier", owner: "ana", credential: credential.certified(grant) }
+  sheet = sheet_of(db, db.network(), earlier)
+  expect sheet.certificate == certificate and sheet.summary.extent == certificate.extent
+
+  onward = Found { id: "onward", owner: "ana", credential: stamped(db, ["Fisterra", "Muxía"], 7) }
+  expect overlap(sheet_of(db, db.network(), onward), [earlier]) is some(reason)
+    and reason.contains("Certificate no. 1")
 }
 
 // ## Any walk
