@@ -1,11 +1,7 @@
 # Notes
 
 ## Open questions
-- **How fast is too fast?** The brief gives no figure. It's more than 40 km in a day, on foot. Cyclists and riders have no limit of their own.
-- **Is there a least distance, or a town that a walk has to end in?** The brief names neither, so any distance above zero can be certified, and the volunteer decides.
-- **Does a keeper's word settle a doubtful day?** Here it's evidence. A volunteer always has the last word, and needn't wait for a keeper.
-- **Does "no stretch counts twice" reach across walks?** Here it holds within one certificate. Someone who walks the same way another year gets another certificate, but never two that share a date.
-- **Can a certificate be corrected or revoked?** The brief doesn't say, so it's final.
+None.
 
 ## Rules that always hold
 Who may see and do what:
@@ -19,10 +15,10 @@ Who may see and do what:
 
 The walk:
 - Where the stamps fit several routes, the shortest is credited.
-- No stretch of path counts twice, in either direction.
+- No stretch of path counts twice within a certificate, in either direction. Someone who walks the same way on other dates gets another.
 - An implausibly fast day always goes to a person: no certificate is granted until a volunteer has ruled on every doubtful day.
 - A new certificate names as its start and end only stamps that the walker set out from and arrived at on foot, on days that count.
-- Once a certificate is granted, neither it nor its stamps ever change, even if the paths do.
+- Once a certificate is granted, neither it nor its stamps ever change, even if the paths do. It can't be corrected or revoked.
 - Nobody gets two certificates for the same day.
 - A credential is never sent back without an explanation.
 
@@ -30,6 +26,7 @@ The walk:
 Routes and days:
 - Stamps go in order of date. Those of one date stay in the order that the walker gives, and can be dragged.
 - Of two equally short routes, the one that adds less new distance is taken.
+- More than 40 km in a day is too fast. Cyclists and riders have no limit of their own.
 - A day runs from the last stamp of the date before it to its own last stamp. Its pace includes stretches that aren't credited again.
 - Dates with no stamps allow 40 km each, but two stamps of one date are never allowed more than 40 km between them.
 - A day is also doubtful if no path joins two of its stamps, which earns nothing for that jump, or if it follows dates with no stamps and over 60 km without one.
@@ -45,6 +42,7 @@ Where a walk starts and ends:
 
 The desk:
 - A credential needs stamps from two towns to be sent. It's locked while it's at the desk, and taking it back makes it a private draft again.
+- Any distance above zero can be certified, wherever it ends.
 - Volunteers can still see one that they've sent back, with its later changes, until its walker deletes it.
 - A doubtful day is in the running total until a volunteer leaves it out. Only a doubtful day can be left out.
 - Leaving a day out needs a reason, and so does counting one that a keeper disputes. The walker sees reasons and keepers' notes.
@@ -54,6 +52,7 @@ The desk:
 
 Keepers:
 - They're asked about the first and last stop of each doubtful day, and can answer or change their answer while the credential is at the desk.
+- Their word is evidence. A volunteer always has the last word, and needn't wait for a keeper.
 - An answer belongs to the walker, town and date, so it shows on any credential in which that stay is in doubt.
 - They're mailed ten minutes after a credential needs them, once for all that came meanwhile. Walkers are mailed when the desk answers.
 - Disabling someone ends their appointments. Their answers stay.

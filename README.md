@@ -1,6 +1,6 @@
 # Pilgrim Desk
 
-A certificate desk for the Camino de Santiago. Walkers type in their dated stamps, and the app rebuilds the route, adds it up and flags the doubtful days. Hostel keepers vouch for the stays at each end of those days. A volunteer then counts each one or leaves it out, and grants a certificate to print, or sends the walk back with what's missing. NOTES.md has the rules, and the questions that the brief leaves open.
+A certificate desk for the Camino de Santiago. Walkers type in their dated stamps, and the app rebuilds the route, adds it up and flags the doubtful days. Hostel keepers vouch for the stays at each end of those days. A volunteer then counts each one or leaves it out, and grants a certificate to print, or sends the walk back with what's missing. NOTES.md has the rules.
 
 ## Starting it
 
