@@ -114,3 +114,14 @@ test "a volunteer can fill an empty map with the main Caminos, once" with test_t
     expect admin.send(Server.atlas.load_main_caminos()) fails e and e.message.contains("already")
   })
 }
+
+test "the map of the main Caminos names Santiago, on a wide screen and on a phone" with test_tabs {
+  play(() => {
+    admin = signed_in("admin")
+    admin.send(Server.atlas.load_main_caminos())
+    tab = admin.open_tab("/paths")
+    tab.resize(each(1280, 390), 800)
+    tab.reload()
+    expect tab.texts(css(".map text")).has("Santiago de Compostela")
+  })
+}
