@@ -3,7 +3,9 @@ import ../../share/geography { Town, TownId }
 import ../../src/atlas { Atlas }
 
 pub data Point { x: F64, y: F64 }
-pub data Label { key town: TownId, text: Text, at: Point }
+
+// `drop` is how much further below its town a name had to go to find room.
+pub data Label { key town: TownId, text: Text, at: Point, drop: F64 = 0.0 }
 
 // `points` has every town that has a position, even one that falls outside the picture.
 pub data Chart { width: F64, height: F64, points: Map<TownId, Point> }
@@ -45,7 +47,8 @@ fn flatten(town: Town) -> Point? {
   Point { x: F64(try town.longitude) * longitude_scale, y: -F64(try town.latitude) }
 }
 
-// Names as many of these towns as there's room for, above or below each. Earlier ones go first.
+// Names as many of these towns as there's room for, above or below each. Earlier ones go first,
+// and the very first goes as far down as it needs to.
 pub fn Chart.labels(self, known: Atlas, wanted: [TownId]) -> List<Label> {
   var labels = List<Label>()
   for id in wanted {
@@ -58,10 +61,24 @@ pub fn Chart.labels(self, known: Atlas, wanted: [TownId]) -> List<Label> {
       at: Point { x, y },
     })
 
-    if places.first_where(place => @has_room(place, labels)) is some(label) { labels.push(label) }
+    if places.first_where(place => @has_room(place, labels)) is some(label) {
+      labels.push(label)
+    } else if wanted.first() == id and labels.is_empty() and @lowered(places[1]) is some(label) {
+      labels.push(label)
+    }
   }
 
   labels
+}
+
+fn Chart.lowered(self, take label: Label) -> Label? {
+  while label.at.y + line_height < @height {
+    label.at.y += line_height / 2.0
+    label.drop += line_height / 2.0
+    if @has_room(label, []) { return label }
+  }
+
+  none
 }
 
 fn Chart.has_room(self, label: Label, others: [Label]) -> Bool {
@@ -75,9 +92,11 @@ fn Chart.has_room(self, label: Label, others: [Label]) -> Bool {
   not covers_a_town and others.all(other => other.town != label.town and are_apart(label, other))
 }
 
+// The room above a name that has dropped is kept clear, for the line that points to its town.
 fn are_apart(a: Label, b: Label) -> Bool {
   (a.at.x - b.at.x).abs() > half_width(a.text) + half_width(b.text)
-    or (a.at.y - b.at.y).abs() > line_height
+    or a.at.y - a.drop - b.at.y > line_height
+    or b.at.y - b.drop - a.at.y > line_height
 }
 
 fn half_width(text: Str) -> F64 { F64(text.char_count()) * letter_width / 2.0 + 6.0 }

@@ -9,6 +9,8 @@ line.uncredited { stroke: var(--muted-foreground); stroke-dasharray: 1 8 }
 circle { fill: var(--card); stroke: var(--muted-foreground); stroke-width: 1.5 }
 circle.stamped { fill: var(--waymark-yellow); stroke: var(--waymark-blue); stroke-width: 2 }
 
+.pointer { stroke: var(--foreground) }
+
 text {
   fill: var(--foreground);
   font-size: 12.5px;

@@ -39,6 +39,10 @@ pub view RouteMap(
         </circle>
       }
       for label in chart.labels(known, @named + @passed) {
+        if label.drop > 0.0 {
+          town = chart.points[label.town]
+          <path class="pointer" d="M {town.x} {town.y + 4.0} V {label.at.y - 11.0}"/>
+        }
         <text x={label.at.x} y={label.at.y}>{label.text}</text>
       }
     </svg>
@@ -55,12 +59,12 @@ fn ends_first(stamped: [TownId]) -> List<TownId> {
   [stamped.first(), stamped.last()].filter_map(id => id) + stamped
 }
 
-// The towns where ways meet or end are the ones that people know.
+// The towns where ways meet or end are the ones that people know, and the more ways the better.
 fn landmarks_first(known: Atlas) -> List<TownId> {
-  var paths_at = Map.of(known.towns.keys(), id => (id, 0))
+  var ways_at = Map.of(known.towns.keys(), id => (id, List<Text>()))
   for listed in known.paths {
-    for id in [listed.ends.0, listed.ends.1] { paths_at.get_or_insert(id, 0) += 1 }
+    for id in [listed.ends.0, listed.ends.1] { ways_at.get_or_insert(id, []).push(listed.path.way) }
   }
 
-  known.towns.keys().sorted_by(id => paths_at[id] == 2)
+  known.towns.keys().sorted_by(id => (ways_at[id].size == 2, -Set.of(ways_at[id]).size))
 }
