@@ -132,3 +132,19 @@ test "the map's line runs from one stamp to the other" {
     }
   })
 }
+
+// A name is about 14 pixels high at its proper size.
+fn has_readable_names(tab: BrowserTab) -> Bool {
+  heights = tab.bounding_boxes(css(".map text")).map(box => box.height)
+  not heights.is_empty() and heights.all(height => height >= 13.0)
+}
+
+test "a walk's map stays readable when the window is narrowed to a phone's width" {
+  play_on_the_camino(_ => {
+    ana = joined("ana")
+    tab = ana.open_tab("/walks/{start_walk(ana, "Spring", [("Sarria", 1), ("Portomarín", 2)])}")
+    expect has_readable_names(tab)
+    tab.resize(390, 800)
+    expect has_readable_names(tab)
+  })
+}
