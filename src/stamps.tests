@@ -4,6 +4,7 @@ import server/scenarios
 import ../share/geography { Town }
 import ./account { joined }
 import ./credentials { play_on_the_camino, sheet_for, start_walk, town_id }
+import ./desk { sent_walk }
 
 with scenarios, test_tabs
 
@@ -146,5 +147,21 @@ test "a walk's map stays readable when the window is narrowed to a phone's width
     expect has_readable_names(tab)
     tab.resize(390, 800)
     expect has_readable_names(tab)
+  })
+}
+
+// These widths lie on each side of the layout's breakpoints.
+test "every map is readable at any width, whether it was opened or resized to it" {
+  set_time_limit(120s)
+  play_on_the_camino(admin => {
+    id = sent_walk(admin, "Spring", [("Sarria", 1), ("Santiago de Compostela", 6)])
+    tab = admin.open_tab(each("/paths", "/walks/{id}", "/desk/{id}"))
+    for width in [1920, 1200, 1100, 960, 959, 768, 767, 640, 390, 320, 1280] {
+      tab.resize(width, 800)
+      expect has_readable_names(tab)
+      tab.reload()
+      expect has_readable_names(tab)
+      expect tab.texts(css(".map text")).has("Santiago de Compostela")
+    }
   })
 }
