@@ -60,5 +60,5 @@ Keepers:
 Towns and paths:
 - Two towns have one path at most, so a variant needs a town of its own. Paths can be walked both ways.
 - Each path is taken to be separate ground. So when a town is added along a path, the volunteer has to replace that path with its two halves.
-- A map names as many towns as fit. The Paths page starts with the town where most ways meet, which on the main Caminos is Santiago de Compostela, and always names it if it has a position.
+- A map names as many towns as fit, at a readable size whatever the window's width. The Paths page starts with the town where most ways meet, which on the main Caminos is Santiago de Compostela, and always names it if it has a position.
 - A town can be renamed, but not removed. Names have to differ by more than case and accents.

@@ -14,9 +14,17 @@ pub view RouteMap(
   stamped: List<TownId> = [],
   tones: Map<Stretch, Tone> = Map(),
 ) {
-  var width = if Window.size().0 < 700 { 400.0 } else { usual_width }
+  var window_width = Window.size().0
+  live width = room_for_map(F64(@window_width), usual_width)
   live named = if stamped.is_empty() { landmarks_first(known) } else { ends_first(stamped) }
   live passed = tones.keys().flat_map(ends => [ends.0, ends.1])
+
+  task follow_window {
+    loop {
+      await Window.wait_for(["resize"])
+      @window_width = Window.size().0
+    }
+  }
 
   chart = map_layout.chart(known, @named + @passed, @width) else return
 
@@ -47,6 +55,14 @@ pub view RouteMap(
       }
     </svg>
   </Zoomable>
+}
+
+// A map is laid out for about as many pixels as it gets, so that its names keep their size. This
+// follows style.css, since measuring the element would make every test with a map need Chromium.
+fn room_for_map(window_width: F64, usual_width: F64) -> F64 {
+  // Below 60rem, nothing is beside the map.
+  if window_width < 960.0 { return max(window_width - 48.0, 200.0) }
+  usual_width - max(1200.0 - window_width, 0.0)
 }
 
 view PathLine(chart: Chart, ends: Stretch, tone: Tone) {
