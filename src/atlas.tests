@@ -125,3 +125,17 @@ test "the map of the main Caminos names Santiago, on a wide screen and on a phon
     expect tab.texts(css(".map text")).has("Santiago de Compostela")
   })
 }
+
+test "a path's buttons don't overlap, even on a phone" with test_tabs {
+  play(() => {
+    admin = signed_in("admin")
+    add_towns(admin, ["Sarria", "Portomarín"])
+    admin.send(Server.atlas.add_path(1, 2, 22.2, ""))
+    tab = admin.open_tab("/paths")
+    for width in [1280, 390] {
+      tab.resize(width, 800)
+      boxes = tab.bounding_boxes(css("tbody button"))
+      expect boxes.size == 2 and not boxes[0].overlaps(boxes[1])
+    }
+  })
+}
