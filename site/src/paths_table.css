@@ -1,0 +1,1 @@
+.row-buttons { display: flex; justify-content: end }
