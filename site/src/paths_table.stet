@@ -45,7 +45,9 @@ pub view PathsTable(known: Atlas, may_edit: Bool) {
         "length" => "{km(row.length)}"
         "actions" => if may_edit
             and known.paths.first_where(it => id_of(it) == row.id) is some(listed) {
-          <div class="row-buttons"><PathButtons listed={listed} title="{row.from} to {row.to}"/></div>
+          <div class="row-buttons">
+            <PathButtons listed={listed} title="{row.from} to {row.to}"/>
+          </div>
         }
         else => "{@table.cell_text(row, field)}"
       }
