@@ -47,7 +47,7 @@ The desk:
 - A doubtful day is in the running total until a volunteer leaves it out. Only a doubtful day can be left out.
 - Leaving a day out needs a reason, and so does counting one that a keeper disputes. The walker sees reasons and keepers' notes.
 - A ruling lapses if a change to the stamps or the paths alters that day.
-- A ruling or a grant is refused if the evidence has changed since the volunteer saw it. So is a grant whose distance, towns or dates have.
+- A ruling or a grant is refused if the evidence has changed since the volunteer saw it. So is a grant whose name, distance, towns or dates have.
 - A certificate has the name on the walker's account. A volunteer can correct that beforehand, but a walker can't.
 
 Keepers:

@@ -9,13 +9,13 @@ import ./credentials { Sheet, Summary, Version }
 import ./notices
 import ./state { Grant, State }
 
-// All that the decision depends on. The distance and the extent are here since a change to the
-// towns or the paths can alter them.
-pub data Basis { version: Version, distance: Km, extent: Extent?, stays: List<Stay> }
+// All that the decision depends on. The name, the distance and the extent are here since they can
+// change with no change to the credential.
+pub data Basis { version: Version, walker: Text, distance: Km, extent: Extent?, stays: List<Stay> }
 
 pub fn Basis.new(sheet: Sheet) -> Basis {
-  Summary { version, distance, extent, .. } = sheet.summary
-  Basis { version, distance, extent, stays: sheet.stays }
+  Summary { version, walker, distance, extent, .. } = sheet.summary
+  Basis { version, walker, distance, extent, stays: sheet.stays }
 }
 
 // Says what stands between this walk and its certificate. `others` are the same walker's.

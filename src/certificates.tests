@@ -1,7 +1,7 @@
 import calls { Edit }
 import tasks
 import test_tabs { css }
-import server/scenarios { TestClient, becomes_true, kill, start }
+import server/scenarios { TestClient, becomes_true, kill, start, wait }
 import ../share/geography { Length, Path, Town, TownName }
 import ./account { joined }
 import ./credentials { play_on_the_camino, sheet_for, town_id, version }
@@ -152,6 +152,40 @@ test "a town that the volunteer didn't see isn't put on a certificate" {
     stale = basis(admin, id)
     rename(admin, "Sarria", "Barbadelo")
     expect admin.send(Server.certificates.grant(stale)) fails e and e.code == "changed_elsewhere"
+  })
+}
+
+test "a name that the volunteer didn't see isn't put on a certificate" {
+  play_on_the_camino(admin => {
+    ((ana, ana_id), (vera, _)) = (invited("ana"), invited("vera", :volunteer))
+    id = sent_walk(ana, "Spring", steady)
+    stale = basis(vera, id)
+    _ = admin.send(Server.people.rename(ana_id, Edit.of("ana", "Someone Else")))
+    expect vera.send(Server.certificates.grant(stale)) fails e and e.code == "changed_elsewhere"
+    expect sheet_for(ana, id).certificate is none
+
+    certify(vera, id)
+    expect sheet_for(ana, id).certificate?.walker == "Someone Else"
+  })
+}
+
+test "a walker who's renamed while the volunteer is confirming has to be confirmed again"
+    with test_tabs {
+  play_on_the_camino(admin => {
+    ((ana, ana_id), (vera, _)) = (invited("ana"), invited("vera", :volunteer))
+    id = sent_walk(ana, "Spring", steady)
+    desk = vera.open_tab("/desk/{id}")
+    desk.click("Grant 47.0 km")
+    expect desk.is_visible("Certify that ana walked 47.0 km?")
+    _ = admin.send(Server.people.rename(ana_id, Edit.of("ana", "Someone Else")))
+    wait(each(0s, 15s))  // The screen behind the question may have caught up, or not.
+    desk.click("Grant it")
+    expect sheet_for(ana, id).certificate is none
+
+    desk.click("Grant 47.0 km")
+    expect desk.is_visible("Certify that Someone Else walked 47.0 km?")
+    desk.click("Grant it")
+    expect sheet_for(ana, id).certificate?.walker == "Someone Else"
   })
 }
 
