@@ -9,10 +9,21 @@ pub type Network { exits: Map<TownId, List<Step>> = Map() }
     every step in steps { step.from == town }
   }
 
-pub fn Network.new() -> Network { Network {} }
+pub fn Network.new() -> Network {
+  claim every step: Step { not result.has(step) }
+
+  Network {}
+}
 
 // Adds a path that can be walked both ways.
 pub fn Network.add(edit self, from: TownId, to: TownId, length: Length) {
+  claim every step: Step {
+    @has(step)
+      == ((old self).has(step)
+        or (step.length == length
+          and ((step.from, step.to) == (from, to) or (step.from, step.to) == (to, from))))
+  }
+
   @exits.get_or_insert(from, []).push(Step { from, to, length })
   @exits.get_or_insert(to, []).push(Step { from: to, to: from, length })
 }

@@ -12,6 +12,7 @@ import server/store
 import ../share/certificate { Certificate, Extent }
 import ../share/credential { Event, EventKind, Stage, Stamp, Title }
 import ../share/geography { Path, Stretch, Town, TownId }
+import ../share/route { Step }
 import ../share/testimony { Note, Reply }
 import ../share/walk { Ruling, Walk }
 import ./network { Network }
@@ -123,9 +124,19 @@ pub fn State.add_town(edit self, take town: Town) -> TownId {
   id
 }
 
-pub fn State.network(self) -> Network {
+pub fn State.network(self) -> Network { network_from(@paths) }
+
+// It takes only the paths, so that a proof can tell that no other change alters the result.
+fn network_from(paths: store.Table<Stretch, Path>) -> Network {
+  // The search is given each saved path, both ways and at its saved length, and nothing else.
+  claim every step: Step {
+    result.has(step)
+      == (paths.row((step.from, step.to))?.length == step.length
+        or paths.row((step.to, step.from))?.length == step.length)
+  }
+
   var network = Network()
-  for row in @paths.all() { network.add(row.key().0, row.key().1, row.value().length) }
+  for row in paths.all() { network.add(row.key().0, row.key().1, row.value().length) }
   network
 }
 
