@@ -17,6 +17,22 @@ pub fn days_of(network: Network, visits: [Visit]) -> List<Day> {
     }
   }
 
+  // The days are in order, and no date comes twice.
+  claim every j, later in result {
+    every i in 0..j { result[i].date < later.date }
+  }
+
+  claim every day in result {
+    every leg in day.legs { leg.from.date <= day.date }
+  }
+
+  // Each stamp gives just one leg, and those of one date keep their order.
+  spec legs = result.flat_map(day => day.legs)
+  claim keeps_ties(legs.map(leg => leg.to), visits, (a, b) => a.date < b.date)
+
+  // Each leg starts where the last one ended, and the first at its own stamp.
+  claim every i, leg in legs { leg.from == legs[max(0, i - 1)].to }
+
   by_date(legs_between(network, visits.sorted_by(visit => visit.date)))
 }
 
@@ -37,6 +53,11 @@ fn legs_between(network: Network, visits: [Visit]) -> List<Leg> {
 }
 
 fn by_date(legs: [Leg]) -> List<Day> {
+  proved require every j, later in legs {
+    every i in 0..j { legs[i].to.date <= later.to.date }
+  }
+
+  claim result.flat_map(day => day.legs) == legs
   claim every day in result {
     every leg in day.legs { leg.to.date == day.date and legs.has(leg) }
   }
@@ -45,6 +66,27 @@ fn by_date(legs: [Leg]) -> List<Day> {
     any day in result { day.legs.has(leg) }
   }
 
-  dates = Set.of(legs.map(leg => leg.to.date)).keys()
-  dates.map(date => Day { date, legs: legs.filter(leg => leg.to.date == date) })
+  claim every j, later in result {
+    every i in 0..j { result[i].date < later.date }
+  }
+
+  var days = List<Day>()
+  for at, leg in legs {
+    invariant days.flat_map(day => day.legs) == legs[..at]
+    invariant if at > 0 { days.last()?.date == legs[at - 1].to.date }
+    invariant every j, later in days {
+      every i in 0..j { days[i].date < later.date }
+    }
+
+    spec before = days
+    if edit days.last() is some(day) and day.date == leg.to.date {
+      day.legs.push(leg)
+      prove before == before[..before.size - 1] + [before[before.size - 1]]
+      prove days == before[..before.size - 1] + [days[before.size - 1]]
+    } else {
+      days.push(Day { date: leg.to.date, legs: [leg] })
+    }
+  }
+
+  days
 }
