@@ -1,7 +1,7 @@
 // A walk's days, and what makes one doubtful.
 import time { Date }
 import ./geography { Km, TownId }
-import ./route { Step, length_of }
+import ./route { Step, length_of, span }
 
 // The most that's taken on trust for one day on foot.
 pub const day_limit: Km = 40
@@ -64,6 +64,47 @@ pub proof fn doubts_are_fair(day: Day) {
   // An ordinary day's walk troubles nobody.
   claim if is_one_day and length <= 40 and day.walked_on_the_day() <= 40 and not has_a_jump {
     not day.is_doubtful()
+  }
+}
+
+// A leg's length in tenths of a kilometer, as the search measured it.
+pub spec fn Leg.span(self) -> Int {
+  if @route is some(steps) { span(steps) } else { 0 }
+}
+
+// Just when each doubt is raised, however many dates with no stamps came before the day.
+pub proof fn doubts_follow_the_rules(day: Day) {
+  spec dates = day.date.day_number() - day.legs[0].from.date.day_number()
+  spec in_all = day.legs.sum(leg => leg.span())
+  spec on_the_day = day.legs.filter(leg => leg.from.date == day.date).sum(leg => leg.span())
+  spec is_too_fast = in_all > 400 * max(1, dates) or on_the_day > 400
+  spec has_a_jump = any leg in day.legs { leg.route is none }
+  spec has_few_stamps = dates > 1 and day.legs[0].span() > 600
+
+  claim day.has(:too_fast) == is_too_fast
+  claim day.has(:no_path) == has_a_jump
+  claim day.has(:few_stamps) == has_few_stamps
+  claim day.is_doubtful() == (is_too_fast or has_a_jump or has_few_stamps)
+}
+
+// Each leg ends on this date, and starts where the last one ended. Every rebuilt day is like that.
+pub spec fn Day.is_unbroken(self) -> Bool {
+  every i, leg in @legs {
+    leg.to.date == @date and (i == 0 or leg.from == @legs[i - 1].to)
+  }
+}
+
+// Letting dates go by with no stamps doesn't get a long ride past the desk.
+pub proof fn waiting_hides_no_ride(day: Day, leg: Leg) {
+  require day.is_unbroken() and day.legs.has(leg)
+  claim if leg.span() > 600 { day.is_doubtful() }
+  claim if leg.span() > 400 and leg.from.date == leg.to.date { day.is_doubtful() }
+
+  doubts_follow_the_rules(day)
+  prove leg == day.legs[0] or leg.from.date == day.date
+  prove leg.span() <= day.legs.sum(it => it.span())
+  prove if leg.from.date == day.date {
+    leg.span() <= day.legs.filter(it => it.from.date == day.date).sum(it => it.span())
   }
 }
 

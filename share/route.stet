@@ -5,4 +5,11 @@ pub data Step { from: TownId, to: TownId, length: Length }
 
 pub fn Step.stretch(self) -> Stretch { geography.stretch(@from, @to) }
 
-pub fn length_of(steps: [Step]) -> Km { steps.sum(step => Km(step.length)) }
+// A route's length, in tenths of a kilometer.
+pub spec fn span(steps: [Step]) -> Int { steps.sum(step => step.length.units) }
+
+pub fn length_of(steps: [Step]) -> Km {
+  claim result.units == span(steps)
+
+  steps.sum(step => Km(step.length))
+}

@@ -1,7 +1,7 @@
 // Finds the shortest route between two towns. The graph library isn't used, since ties have to be
 // broken by what has already been walked.
 import ../share/geography { Km, Length, Stretch, TownId }
-import ../share/route { Step, length_of }
+import ../share/route { Step, length_of, span }
 
 // The steps that lead out of each town.
 pub type Network { exits: Map<TownId, List<Step>> = Map() }
@@ -44,9 +44,6 @@ pub spec fn Network.is_shortest(self, found: List<Step>?, from: TownId, to: Town
     if @leads(other, from, to) { found is some(best) and span(best) <= span(other) }
   }
 }
-
-// A route's length, in tenths of a kilometer.
-pub spec fn span(steps: [Step]) -> Int { steps.sum(step => step.length.units) }
 
 // Of two routes that are equally short, this takes the one with less that isn't already `walked`.
 // Otherwise, going there and back could be credited for both sides of a loop.

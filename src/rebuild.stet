@@ -32,6 +32,7 @@ pub fn days_of(network: Network, visits: [Visit]) -> List<Day> {
 
   // Each leg starts where the last one ended, and the first at its own stamp.
   claim every i, leg in legs { leg.from == legs[max(0, i - 1)].to }
+  claim every day in result { day.is_unbroken() }
 
   by_date(legs_between(network, visits.sorted_by(visit => visit.date)))
 }
@@ -57,7 +58,9 @@ fn by_date(legs: [Leg]) -> List<Day> {
     every i in 0..j { legs[i].to.date <= later.to.date }
   }
 
+  proved require every i in 1..legs.size { legs[i].from == legs[i - 1].to }
   claim result.flat_map(day => day.legs) == legs
+  claim every day in result { day.is_unbroken() }
   claim every day in result {
     every leg in day.legs { leg.to.date == day.date and legs.has(leg) }
   }
@@ -73,7 +76,11 @@ fn by_date(legs: [Leg]) -> List<Day> {
   var days = List<Day>()
   for at, leg in legs {
     invariant days.flat_map(day => day.legs) == legs[..at]
-    invariant if at > 0 { days.last()?.date == legs[at - 1].to.date }
+    invariant if at > 0 {
+      days.last()?.date == legs[at - 1].to.date and days.last()?.end() == legs[at - 1].to
+    }
+
+    invariant every day in days { day.is_unbroken() }
     invariant every j, later in days {
       every i in 0..j { days[i].date < later.date }
     }
