@@ -27,7 +27,14 @@ pub data Day { key date: Date, legs: List<Leg> } where legs.size > 0
 
 pub fn Day.start(self) -> Visit { @legs[0].from }
 pub fn Day.end(self) -> Visit { @legs[@legs.size - 1].to }
-pub fn Day.steps(self) -> List<Step> { @legs.flat_map(leg => leg.steps()) }
+
+pub fn Day.steps(self) -> List<Step> {
+  claim every step: Step {
+    result.has(step) == (any leg in @legs { leg.route is some(route) and route.has(step) })
+  }
+
+  @legs.flat_map(leg => leg.steps())
+}
 
 // This includes stretches that aren't credited again, since they still take time.
 pub fn Day.walked(self) -> Km { @legs.sum(leg => leg.length()) }

@@ -3,7 +3,11 @@ import ./geography { Km, Length, Stretch, TownId }
 
 pub data Step { from: TownId, to: TownId, length: Length }
 
-pub fn Step.stretch(self) -> Stretch { geography.stretch(@from, @to) }
+pub fn Step.stretch(self) -> Stretch {
+  claim result == (min(@from, @to), max(@from, @to))
+
+  geography.stretch(@from, @to)
+}
 
 // A route's length, in tenths of a kilometer.
 pub spec fn span(steps: [Step]) -> Int { steps.sum(step => step.length.units) }

@@ -22,7 +22,14 @@ pub fn Walk.ruling_on(self, day: Day) -> Ruling? {
   @rulings.first_where(ruling => ruling.day == day)
 }
 
-pub fn Walk.is_left_out(self, day: Day) -> Bool { @ruling_on(day)?.verdict == :left_out }
+pub fn Walk.is_left_out(self, day: Day) -> Bool {
+  // It takes a ruling on this very day to leave it out, and one is enough unless another counts it.
+  spec is_ruled_out = any ruling in @rulings { ruling.day == day and ruling.verdict is :left_out }
+  spec is_ruled_in = any ruling in @rulings { ruling.day == day and ruling.verdict is :counted }
+  claim if result { is_ruled_out } else { is_ruled_in or not is_ruled_out }
+
+  @ruling_on(day)?.verdict == :left_out
+}
 
 pub fn Walk.needs_ruling(self, day: Day) -> Bool { day.is_doubtful() and @ruling_on(day) is none }
 
@@ -101,9 +108,20 @@ fn credit_new_steps(edit firsts: Map<Stretch, Credit>, date: Date, steps: [Step]
   }
 }
 
-pub fn total(credits: [Credit]) -> Km { credits.sum(credit => Km(credit.step.length)) }
+pub fn total(credits: [Credit]) -> Km {
+  claim result.units == credits.sum(credit => credit.step.length.units)
 
-pub fn Walk.distance(self) -> Km { total(@credits()) }
+  credits.sum(credit => Km(credit.step.length))
+}
+
+pub fn Walk.distance(self) -> Km {
+  claim result.units == @credits().sum(credit => credit.step.length.units)
+
+  // A walk earns something just if a step was taken on a day that counts.
+  claim (result > 0) == (any day in @days { not @is_left_out(day) and day.steps().size > 0 })
+
+  total(@credits())
+}
 
 // ## Where it began and ended
 
