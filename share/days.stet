@@ -50,6 +50,8 @@ pub fn Day.walked_on_the_day(self) -> Km {
 pub type Doubt = too_fast | no_path | few_stamps
 
 pub fn Day.has(self, doubt: Doubt) -> Bool {
+  claim result == @raises(doubt)
+
   match doubt {
     :too_fast => @walked() > day_limit * @days_taken() or @walked_on_the_day() > day_limit
     :no_path => @legs.any(leg => leg.route is none)
@@ -57,7 +59,11 @@ pub fn Day.has(self, doubt: Doubt) -> Bool {
   }
 }
 
-pub fn Day.is_doubtful(self) -> Bool { @has(:too_fast) or @has(:no_path) or @has(:few_stamps) }
+pub fn Day.is_doubtful(self) -> Bool {
+  claim result == @needs_a_person()
+
+  @has(:too_fast) or @has(:no_path) or @has(:few_stamps)
+}
 
 pub proof fn doubts_are_fair(day: Day) {
   spec is_one_day = time.days_between(day.legs[0].from.date, day.date) <= 1
@@ -80,18 +86,20 @@ pub spec fn Leg.span(self) -> Int {
 }
 
 // Just when each doubt is raised, however many dates with no stamps came before the day.
-pub proof fn doubts_follow_the_rules(day: Day) {
-  spec dates = day.date.day_number() - day.legs[0].from.date.day_number()
-  spec in_all = day.legs.sum(leg => leg.span())
-  spec on_the_day = day.legs.filter(leg => leg.from.date == day.date).sum(leg => leg.span())
-  spec is_too_fast = in_all > 400 * max(1, dates) or on_the_day > 400
-  spec has_a_jump = any leg in day.legs { leg.route is none }
-  spec has_few_stamps = dates > 1 and day.legs[0].span() > 600
+pub spec fn Day.raises(self, doubt: Doubt) -> Bool {
+  dates = @date.day_number() - @legs[0].from.date.day_number()
+  in_all = @legs.sum(leg => leg.span())
+  on_the_day = @legs.filter(leg => leg.from.date == @date).sum(leg => leg.span())
+  match doubt {
+    :too_fast => in_all > 400 * max(1, dates) or on_the_day > 400
+    :no_path => any leg in @legs { leg.route is none }
+    :few_stamps => dates > 1 and @legs[0].span() > 600
+  }
+}
 
-  claim day.has(:too_fast) == is_too_fast
-  claim day.has(:no_path) == has_a_jump
-  claim day.has(:few_stamps) == has_few_stamps
-  claim day.is_doubtful() == (is_too_fast or has_a_jump or has_few_stamps)
+pub spec fn Day.needs_a_person(self) -> Bool {
+  opaque
+  @raises(:too_fast) or @raises(:no_path) or @raises(:few_stamps)
 }
 
 // Each leg ends on this date, and starts where the last one ended. Every rebuilt day is like that.
@@ -104,10 +112,9 @@ pub spec fn Day.is_unbroken(self) -> Bool {
 // Letting dates go by with no stamps doesn't get a long ride past the desk.
 pub proof fn waiting_hides_no_ride(day: Day, leg: Leg) {
   require day.is_unbroken() and day.legs.has(leg)
-  claim if leg.span() > 600 { day.is_doubtful() }
-  claim if leg.span() > 400 and leg.from.date == leg.to.date { day.is_doubtful() }
+  claim if leg.span() > 600 { day.needs_a_person() }
+  claim if leg.span() > 400 and leg.from.date == leg.to.date { day.needs_a_person() }
 
-  doubts_follow_the_rules(day)
   prove leg == day.legs[0] or leg.from.date == day.date
   prove leg.span() <= day.legs.sum(it => it.span())
   prove if leg.from.date == day.date {

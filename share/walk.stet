@@ -36,13 +36,18 @@ pub fn Walk.needs_ruling(self, day: Day) -> Bool { day.is_doubtful() and @ruling
 pub fn Walk.open_days(self) -> List<Day> { @days.filter(day => @needs_ruling(day)) }
 
 pub fn Walk.is_settled(self) -> Bool {
-  claim result == (every day in @days {
-    if day.is_doubtful() {
-      any ruling in @rulings { ruling.day == day }
-    }
-  })
+  claim result == @has_been_reviewed()
 
   @days.all(day => not @needs_ruling(day))
+}
+
+pub spec fn Walk.has_been_reviewed(self) -> Bool {
+  opaque
+  every day in @days {
+    if day.needs_a_person() {
+      any ruling in @rulings { ruling.day == day }
+    }
+  }
 }
 
 // Two doubtful days in a row share a stay, which is only listed once.

@@ -20,7 +20,7 @@ pub fn Basis.new(sheet: Sheet) -> Basis {
 
 // Says what stands between this walk and its certificate. `others` are the same walker's.
 pub fn obstacle(sheet: Sheet, others: [access.Found]) -> Text? {
-  claim if result is none { sheet.walk.is_settled() }
+  claim if result is none { sheet.walk.has_been_reviewed() }
 
   if not sheet.walk.is_settled() {
     return "Rule on {sheet.walk.open_days().size.with_noun("doubtful day", "doubtful days")} first."
@@ -32,14 +32,23 @@ pub fn obstacle(sheet: Sheet, others: [access.Found]) -> Text? {
 
 export mutation grant(staff: Staff, edit db: State, edit tx: Tx, now: Now, seen: Seen<Basis>) {
   var found = access.to_decide(db, staff, tx, seen.value.version.id)
-  found.credential = found.credential.certified(draw_up(db, staff, now, found, seen))
+  found.credential = found.credential.certified(draw_up(edit db, staff, now, found, seen))
   found.save(edit db)
-  db.certificates_granted += 1
   notices.tell_granted(edit tx, found.owner, found.id)
 }
 
-fn draw_up(db: State, staff: Staff, now: Moment, found: access.Found, seen: Seen<Basis>) -> Grant {
-  claim if succeeds { result.walk.is_settled() }
+// Takes the next number. The rules' proofs go by these claims, and don't read the code.
+fn draw_up(
+  edit db: State,
+  staff: Staff,
+  now: Moment,
+  found: access.Found,
+  seen: Seen<Basis>,
+) -> Grant {
+  claim if succeeds { result.walk.has_been_reviewed() }
+  claim if succeeds {
+    identical(db, State { ..old db, certificates_granted: old db.certificates_granted + 1 })
+  }
 
   sheet = credentials.sheet_of(db, db.network(), found)
   seen.check_unchanged(Basis(sheet))
@@ -47,8 +56,9 @@ fn draw_up(db: State, staff: Staff, now: Moment, found: access.Found, seen: Seen
     fail calls.invalid(reason)
   }
 
+  db.certificates_granted += 1
   certificate = Certificate {
-    number: db.certificates_granted + 1,
+    number: db.certificates_granted,
     walker: sheet.summary.walker,
     extent: sheet.summary.extent else panic("a walk with a distance has stamps"),
     distance: sheet.summary.distance,

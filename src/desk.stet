@@ -10,7 +10,7 @@ import ./access
 import ./certificates { Basis }
 import ./credentials { Sheet, Summary, Version }
 import ./notices
-import ./state { State }
+import ./state { Credential, State }
 import ./vouching
 
 export query list(staff: Staff, db: State, stage: Stage) -> List<Summary> {
@@ -45,12 +45,26 @@ export mutation rule(
   note: Note,
 ) {
   var found = access.to_decide(db, staff, tx, seen.value.id)
+  add_ruling(db, edit found, seen, verdict, note, db.name_of(staff.id))
+  found.save(edit db)
+}
+
+fn add_ruling(
+  db: State,
+  edit found: access.Found,
+  seen: Seen<Case>,
+  verdict: Verdict,
+  note: Note,
+  by: Str,
+) {
+  claim found.id == old found.id and found.owner == old found.owner
+  claim found.credential == Credential { ..old found.credential, rulings: found.credential.rulings }
+
   check_is_current(db, found, seen)
   case = seen.value
   if note.is_blank() { check_needs_no_reason(case, verdict) }
-  ruling = Ruling { day: case.day, verdict, note, by: db.name_of(staff.id) }
+  ruling = Ruling { day: case.day, verdict, note, by }
   found.credential.rulings = replacing(found.credential.rulings, ruling)
-  found.save(edit db)
 }
 
 // A date has one ruling at most.

@@ -83,7 +83,11 @@ pub State is saved_state.Stored {
     proved require kept_final
 
     reviewed = every_change(before, after, change => change.leaves_no_doubt())
-    tx.guard_rule("no certificate is granted until every doubtful day has been ruled on", reviewed)
+    kept_reviewed = tx.keeps_rule(
+      "no certificate is granted until every doubtful day has been ruled on",
+      reviewed,
+    )
+    proved require kept_reviewed
 
     earned = every_change(before, after, change => change.certifies_the_stamps(after))
     tx.guard_rule("a certificate is for the distance that its stamps show", earned)
@@ -141,7 +145,10 @@ fn Change.explains_a_return(self) -> Bool {
   not is_returned or @now?.history.last()?.kind is some(:sent_back(_))
 }
 
-fn Change.leaves_no_doubt(self) -> Bool { @now?.grant?.walk.is_settled() != false }
+fn Change.leaves_no_doubt(self) -> Bool {
+  grant = @now?.grant else return true
+  grant.walk.is_settled()
+}
 
 fn Change.certifies_the_stamps(self, after: State) -> Bool {
   now = @now else return true
