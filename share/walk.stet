@@ -175,3 +175,30 @@ pub spec fn Walk.walked_only(self, is_within: fn(Int, Int) -> Bool) -> Bool {
     every j, leg in day.legs { not @was_walked(day, leg) or is_within(i, j) }
   }
 }
+
+// Time only runs forward, and a rest takes no steps. Every rebuilt walk is like that.
+pub spec fn Walk.is_in_order(self) -> Bool {
+  opaque
+  every j, day in @days {
+    (every i in 0..j { @days[i].date < day.date }) and every leg in day.legs {
+      leg.from.date <= day.date
+        and leg.to.date == day.date
+        and (leg.from.town != leg.to.town or leg.span() == 0)
+    }
+  }
+}
+
+// Nothing is credited for a date outside the walked ends, where it could be certified again.
+pub proof fn Walk.ends_cover_credit(self, credit: Credit) {
+  require @is_in_order() and @earned(credit)
+  claim @walked_ends() is some((start, end)) and start.date <= credit.date <= end.date
+}
+
+pub proof fn Walk.has_ends_if_it_earns(self) {
+  require @is_in_order()
+  claim if @distance() != 0 {
+    @walked_ends() is some((start, end)) and start.date <= end.date
+  }
+
+  if @credits().first() is some(credit) { @ends_cover_credit(credit) }
+}

@@ -20,7 +20,9 @@ pub fn Basis.new(sheet: Sheet) -> Basis {
 
 // Says what stands between this walk and its certificate. `others` are the same walker's.
 pub fn obstacle(sheet: Sheet, others: [access.Found]) -> Text? {
-  claim if result is none { sheet.walk.has_been_reviewed() }
+  claim if result is none {
+    sheet.walk.has_been_reviewed() and sheet.summary.distance != 0
+  }
 
   if not sheet.walk.is_settled() {
     return "Rule on {sheet.walk.open_days().size.with_noun("doubtful day", "doubtful days")} first."
@@ -45,7 +47,13 @@ fn draw_up(
   found: access.Found,
   seen: Seen<Basis>,
 ) -> Grant {
-  claim if succeeds { result.walk.has_been_reviewed() }
+  proved require found.credential.grant is none
+  claim if succeeds {
+    result.walk.has_been_reviewed()
+      and result.is_earned_by(found.credential.stamps, found.credential.rulings, old db.paths)
+      and result.names_walked_ends(old db.towns)
+  }
+
   claim if succeeds {
     identical(db, State { ..old db, certificates_granted: old db.certificates_granted + 1 })
   }
@@ -56,6 +64,7 @@ fn draw_up(
     fail calls.invalid(reason)
   }
 
+  proof sheet.walk.has_ends_if_it_earns()
   db.certificates_granted += 1
   certificate = Certificate {
     number: db.certificates_granted,

@@ -91,6 +91,13 @@ pub fn sheet_of(db: State, network: Network, found: access.Found) -> Sheet {
 
 // A certified walk is shown in its certificate's words, which are final.
 fn extent_of(db: State, credential: Credential, walk: Walk) -> Extent? {
+  claim if credential.grant is none and walk.walked_ends() is some((start, end)) {
+    result is some(extent)
+      and db.towns.row(start.town)?.name == extent.from
+      and db.towns.row(end.town)?.name == extent.to
+      and (extent.first, extent.last) == (start.date, end.date)
+  }
+
   if credential.grant is some(grant) { return grant.certificate.extent }
   (start, end) =
     walk.walked_ends() else ((try walk.days.first()).start(), (try walk.days.last()).end())

@@ -23,7 +23,9 @@ pub fn days_of(network: Network, visits: [Visit]) -> List<Day> {
   }
 
   claim every day in result {
-    every leg in day.legs { leg.from.date <= day.date }
+    every leg in day.legs {
+      leg.from.date <= day.date and (leg.from.town != leg.to.town or leg.span() == 0)
+    }
   }
 
   // Each stamp gives just one leg, and those of one date keep their order.
@@ -41,11 +43,13 @@ fn legs_between(network: Network, visits: [Visit]) -> List<Leg> {
   claim result.size == visits.size
   claim every i, leg in result { leg.to == visits[i] and leg.from == visits[max(0, i - 1)] }
   claim every leg in result { network.is_shortest(leg.route, leg.from.town, leg.to.town) }
+  claim every leg in result { leg.from.town != leg.to.town or leg.span() == 0 }
 
   var legs = List<Leg>(), walked = Set<Stretch>()
   for i, to in visits {
     from = visits[max(0, i - 1)]
     leg = Leg { from, to, route: network.shortest(from.town, to.town, walked) }
+    prove network.leads([], to.town, to.town)  // So the shortest way to stay put has no length.
     for step in leg.steps() { walked.add(step.stretch()) }
     legs.push(leg)
   }

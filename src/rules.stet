@@ -90,10 +90,12 @@ pub State is saved_state.Stored {
     proved require kept_reviewed
 
     earned = every_change(before, after, change => change.certifies_the_stamps(after))
-    tx.guard_rule("a certificate is for the distance that its stamps show", earned)
+    kept_earned = tx.keeps_rule("a certificate is for the distance that its stamps show", earned)
+    proved require kept_earned
 
     on_foot = every_change(before, after, change => change.certifies_walked_ends(after))
-    tx.guard_rule("a certificate starts and ends where the walking did", on_foot)
+    kept_on_foot = tx.keeps_rule("a certificate starts and ends where the walking did", on_foot)
+    proved require kept_on_foot
 
     once = every_change(before, after, change => change.certifies_new_days(after))
     tx.guard_rule("nobody gets two certificates for the same day", once)
@@ -152,16 +154,13 @@ fn Change.leaves_no_doubt(self) -> Bool {
 
 fn Change.certifies_the_stamps(self, after: State) -> Bool {
   now = @now else return true
-  Grant { certificate, walk } = now.grant else return true
-  walk == now.rebuilt(after.network()) and certificate.distance == walk.distance()
+  grant = now.grant else return true
+  has_earned_distance(grant, now.stamps, now.rulings, after.paths)
 }
 
 fn Change.certifies_walked_ends(self, after: State) -> Bool {
-  Grant { certificate, walk } = @now?.grant else return true
-  (start, end) = walk.walked_ends() else return false
-  Extent { from, to, first, last } = certificate.extent
-  (from, first) == (after.town_name(start.town), start.date)
-    and (to, last) == (after.town_name(end.town), end.date)
+  grant = @now?.grant else return true
+  has_walked_ends(grant, after.towns)
 }
 
 // The count includes this certificate.

@@ -1,5 +1,6 @@
 // What the server saves. Rows are held in memory, and each change is synced to a log on disk before
 // the reply is sent.
+part fair_grants
 part rules
 
 import text_search
@@ -11,7 +12,8 @@ import server/saved_state
 import server/store
 import ../share/certificate { Certificate, Extent }
 import ../share/credential { Event, EventKind, Stage, Stamp, Title }
-import ../share/geography { Path, Stretch, Town, TownId }
+import ../share/days { Visit }
+import ../share/geography { Km, Path, Stretch, Town, TownId }
 import ../share/route { Step }
 import ../share/testimony { Note, Reply }
 import ../share/walk { Ruling, Walk }
@@ -56,10 +58,16 @@ pub fn Credential.certified(take self, take grant: Grant) -> Credential {
   Credential { ..self, stage: :certified, history: copy @history + [event], grant }
 }
 
-pub fn Credential.walk(self, network: Network) -> Walk { @grant?.walk else @rebuilt(network) }
+pub fn Credential.walk(self, network: Network) -> Walk {
+  @grant?.walk else rebuilt(@stamps, @rulings, network)
+}
 
-fn Credential.rebuilt(self, network: Network) -> Walk {
-  Walk { days: rebuild.days_of(network, @stamps.map(stamp => stamp.visit())), rulings: @rulings }
+fn rebuilt(stamps: [Stamp], rulings: [Ruling], network: Network) -> Walk {
+  spec visits = stamps.map(stamp => Visit { town: stamp.town, date: stamp.date })
+  claim result.days == rebuild.days_of(network, visits) and result.rulings == rulings
+  claim result.is_in_order()
+
+  Walk { days: rebuild.days_of(network, stamps.map(stamp => stamp.visit())), rulings }
 }
 
 pub data CredentialIndexes { owner: store.Index<Text>, stage: store.Index<Text> }
@@ -88,6 +96,9 @@ pub PostIndexes is store.Indexes<(Text, TownId), Post> {
 pub type AnswerKey = (Text, TownId, Date, Text)
 
 pub data Answer { hostel: HostelName, reply: Reply, note: Note }
+
+pub type Towns = store.Table<TownId, Town, store.InMemory, TownIndexes>
+pub type Paths = store.Table<Stretch, Path>
 
 pub type State {
   // By user id. Show these to others, and not email addresses.
@@ -127,7 +138,7 @@ pub fn State.add_town(edit self, take town: Town) -> TownId {
 pub fn State.network(self) -> Network { network_from(@paths) }
 
 // It takes only the paths, so that a proof can tell that no other change alters the result.
-fn network_from(paths: store.Table<Stretch, Path>) -> Network {
+fn network_from(paths: Paths) -> Network {
   // The search is given each saved path, both ways and at its saved length, and nothing else.
   claim every step: Step {
     result.has(step)

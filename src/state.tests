@@ -52,7 +52,7 @@ fn certify(edit credential: Credential, distance: Km, path_length: Length = 22.2
     at: Moment.epoch(),
   }
 
-  walk = credential.rebuilt(network_of([(1, 2, path_length)]))
+  walk = credential.walk(network_of([(1, 2, path_length)]))
   credential = credential.certified(Grant { certificate, walk })
 }
 

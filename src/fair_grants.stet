@@ -1,0 +1,47 @@
+// What has to be true of a new certificate. Each spec function says one thing for the proofs, and
+// the function below it tests that for the rules. They take tables and not the State, so that a
+// proof can tell that saving the certificate doesn't alter them.
+part of state
+
+// Its walk is what these stamps make on the saved paths, and its distance is that walk's credits.
+pub spec fn Grant.is_earned_by(self, stamps: [Stamp], rulings: [Ruling], paths: Paths) -> Bool {
+  opaque
+  @walk == rebuilt(stamps, rulings, network_from(paths))
+    and @certificate.distance.units == @walk.credits().sum(credit => credit.step.length.units)
+}
+
+fn has_earned_distance(grant: Grant, stamps: [Stamp], rulings: [Ruling], paths: Paths) -> Bool {
+  claim result == grant.is_earned_by(stamps, rulings, paths)
+
+  credits = grant.walk.credits()
+  var distance = Km(0)
+  for at, credit in credits {
+    // This also keeps the rules' proofs from reading the search, which would swamp them.
+    invariant distance.units == credits[..at].sum(it => it.step.length.units)
+
+    distance += credit.step.length
+  }
+
+  grant.walk == rebuilt(stamps, rulings, network_from(paths))
+    and grant.certificate.distance == distance
+}
+
+// It has the towns' saved names and the dates of its walk's ends on foot.
+pub spec fn Grant.names_walked_ends(self, towns: Towns) -> Bool {
+  opaque
+  Extent { from, to, first, last } = @certificate.extent
+  @walk.walked_ends() is some((start, end))
+    and towns.row(start.town)?.name == from
+    and towns.row(end.town)?.name == to
+    and (first, last) == (start.date, end.date)
+}
+
+fn has_walked_ends(grant: Grant, towns: Towns) -> Bool {
+  claim result == grant.names_walked_ends(towns)
+
+  (start, end) = grant.walk.walked_ends() else return false
+  Extent { from, to, first, last } = grant.certificate.extent
+  towns.get(start.town)?.name == from
+    and towns.get(end.town)?.name == to
+    and (first, last) == (start.date, end.date)
+}
