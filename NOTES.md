@@ -20,6 +20,8 @@ The walk:
 - A new certificate names as its start and end only stamps that the walker set out from and arrived at on foot, on days that count.
 - Once a certificate is granted, neither it nor its stamps ever change, even if the paths do. It can't be corrected or revoked.
 - Nobody gets two certificates for the same day.
+- Certificates are numbered from 1 as they're granted, and no two have the same number.
+- A certificate has the name that its walker's account had when it was granted, which is the one that the volunteer saw.
 - A credential is never sent back without an explanation.
 
 ## Other rules that people will notice
@@ -48,7 +50,7 @@ The desk:
 - Leaving a day out needs a reason, and so does counting one that a keeper disputes. The walker sees reasons and keepers' notes.
 - A ruling lapses if a change to the stamps or the paths alters that day.
 - A ruling or a grant is refused if the evidence has changed since the volunteer saw it. So is a grant whose name, distance, towns or dates have.
-- A certificate has the name on the walker's account. A volunteer can correct that beforehand, but a walker can't.
+- A volunteer can correct the name on a walker's account before a certificate is granted, but the walker can't.
 
 Keepers:
 - They're asked about the first and last stop of each doubtful day, and can answer or change their answer while the credential is at the desk.

@@ -1,6 +1,6 @@
 // Granting a certificate, which is final.
 import calls { Seen }
-import server/backend { Now, Staff, Tx }
+import server/backend { Staff, Tx }
 import ../share/certificate { Certificate, Extent }
 import ../share/geography { Km }
 import ../share/testimony { Stay }
@@ -32,26 +32,35 @@ pub fn obstacle(sheet: Sheet, others: [access.Found]) -> Text? {
   credentials.overlap(sheet, others)
 }
 
-export mutation grant(staff: Staff, edit db: State, edit tx: Tx, now: Now, seen: Seen<Basis>) {
+export mutation grant(staff: Staff, edit db: State, edit tx: Tx, seen: Seen<Basis>) {
   var found = access.to_decide(db, staff, tx, seen.value.version.id)
-  found.credential = found.credential.certified(draw_up(edit db, staff, now, found, seen))
+  found.credential = found.credential.certified(draw_up(edit db, staff, tx, found, seen))
   found.save(edit db)
   notices.tell_granted(edit tx, found.owner, found.id)
 }
 
 // Takes the next number. The rules' proofs go by these claims, and don't read the code.
-fn draw_up(
-  edit db: State,
-  staff: Staff,
-  now: Moment,
-  found: access.Found,
-  seen: Seen<Basis>,
-) -> Grant {
+fn draw_up(edit db: State, staff: Staff, tx: Tx, found: access.Found, seen: Seen<Basis>) -> Grant {
   proved require found.credential.grant is none
   claim if succeeds {
     result.walk.has_been_reviewed()
       and result.is_earned_by(found.credential.stamps, found.credential.rulings, old db.paths)
       and result.names_walked_ends(old db.towns)
+  }
+
+  claim if succeeds {
+    result.certificate.number == db.certificates_granted
+      and result.certificate.walker == (db.names.row(found.owner) else "")
+      and result.certificate.by == (db.names.row(tx.user_id) else "")
+      and result.certificate.at == tx.now
+  }
+
+  // It says just what the volunteer saw.
+  claim if succeeds {
+    result.certificate.walker == seen.value.walker
+      and result.certificate.distance == seen.value.distance
+      and result.certificate.extent == seen.value.extent
+      and found.credential.revision == seen.value.version.revision
   }
 
   claim if succeeds {
@@ -71,8 +80,8 @@ fn draw_up(
     walker: sheet.summary.walker,
     extent: sheet.summary.extent else panic("a walk with a distance has stamps"),
     distance: sheet.summary.distance,
-    by: db.name_of(staff.id),
-    at: now,
+    by: db.name_of(tx.user_id),
+    at: tx.now,
   }
 
   Grant { certificate, walk: sheet.walk }

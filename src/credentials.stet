@@ -142,14 +142,19 @@ export mutation delete(user: User, edit db: State, seen: Seen<Version>) {
 
 export mutation send(user: User, edit db: State, edit tx: Tx, now: Now, seen: Seen<Version>) {
   var found = access.editable(db, user, seen.value.id)
-  seen.check_unchanged(Version(found))
-  stays = hand_in(db, user, now, edit found)
+  stays = hand_in(db, user, now, edit found, seen)
   found.save(edit db)
   vouching.ask_keepers(db, edit tx, user.id, stays)
 }
 
 // Returns the stays that are in doubt.
-fn hand_in(db: State, user: User, now: Moment, edit found: access.Found) -> List<Stay> {
+fn hand_in(
+  db: State,
+  user: User,
+  now: Moment,
+  edit found: access.Found,
+  seen: Seen<Version>,
+) -> List<Stay> {
   claim found.id == old found.id and found.owner == old found.owner
   claim found.credential.stamps == old found.credential.stamps
   claim found.credential.rulings == old found.credential.rulings
@@ -157,6 +162,7 @@ fn hand_in(db: State, user: User, now: Moment, edit found: access.Found) -> List
     found.credential.stage is :at_desk and found.credential.grant is none
   }
 
+  seen.check_unchanged(Version(found))
   sheet = sheet_of(db, db.network(), found)
   check_can_send(sheet, access.own_credentials(db, user))
   found.credential.record(:sent, db.name_of(user.id), now)

@@ -11,7 +11,7 @@ pub State is saved_state.Stored {
   // every mutation.
   fn rules(before: State, after: State, edit tx: saved_state.Tx) {
     // A new table won't compile until it's listed here. Give it a rule.
-    State { names, towns, paths, keepers, answers, credentials, certificates_granted: _ } = after
+    State { names, towns, paths, keepers, answers, credentials, certificates_granted } = after
     actor = Actor { id: tx.user_id, is_volunteer: tx.role >= Role.volunteer.rank() }
 
     own_name = actor.is_volunteer or names.all_changes(before.names, (id, _, _) => id == actor.id)
@@ -97,6 +97,23 @@ pub State is saved_state.Stored {
     kept_on_foot = tx.keeps_rule("a certificate starts and ends where the walking did", on_foot)
     proved require kept_on_foot
 
+    named = every_change(before, after, change => change.certifies_its_walker(after, actor, tx.now))
+    kept_named = tx.keeps_rule("a certificate names its walker, and who granted it and when", named)
+    proved require kept_named
+
+    numbered = every_change(
+      before,
+      after,
+      change => change.takes_number(before.certificates_granted + 1, certificates_granted),
+    )
+    kept_numbered = tx.keeps_rule("a certificate takes the next number", numbered)
+    proved require kept_numbered
+
+    counted = credentials.total_change(before.credentials, certificates_in)
+      == i128(certificates_granted) - i128(before.certificates_granted)
+    kept_counted = tx.keeps_rule("the count of certificates is how many there are", counted)
+    proved require kept_counted
+
     once = every_change(before, after, change => change.certifies_new_days(after))
     tx.guard_rule("nobody gets two certificates for the same day", once)
   }
@@ -161,6 +178,24 @@ fn Change.certifies_the_stamps(self, after: State) -> Bool {
 fn Change.certifies_walked_ends(self, after: State) -> Bool {
   grant = @now?.grant else return true
   has_walked_ends(grant, after.towns)
+}
+
+fn certificates_in(row: Private<Credential>) -> Int {
+  claim never panics
+
+  credential = row.read(private_rows.read_as(row.owner)) else return 0
+  if credential.grant is none { 0 } else { 1 }
+}
+
+fn Change.certifies_its_walker(self, after: State, actor: Actor, now: Moment) -> Bool {
+  Certificate { walker, by, at, .. } = @now?.grant?.certificate else return true
+  walker == after.name_of(@owner) and by == after.name_of(actor.id) and at == now
+}
+
+// The count only goes up by one, so a change can't give one number to two certificates.
+fn Change.takes_number(self, next: Int, count: Int) -> Bool {
+  number = @now?.grant?.certificate.number else return true
+  number == next and number == count
 }
 
 // The count includes this certificate.

@@ -5,7 +5,9 @@ import ./network { network_of }
 import ./rebuild { days_from, february, ruled }
 
 fn sample_state() -> State {
-  var sample = State {}
+  var sample = State { certificates_granted: 1 }
+  sample.names.insert("ana", "Ana")
+  sample.names.insert("vera", "Vera")
   sample.towns.insert(1, Town { name: "Sarria" })
   sample.towns.insert(2, Town { name: "Portomarín" })
   sample.towns.insert(3, Town { name: "Melide" })
@@ -31,7 +33,7 @@ fn sample_credential(stage: Stage) -> Credential {
   }
 
   var credential = Credential { title: "Last year", stamps: stamps_on(10, 11) }
-  certify(edit credential, 22.2)
+  certify(edit credential, 22.2, number: 1)
   credential
 }
 
@@ -40,11 +42,11 @@ fn stamps_on(first: Int, last: Int) -> List<Stamp> {
 }
 
 // Grants a certificate without any of the mutation's checks.
-fn certify(edit credential: Credential, distance: Km, path_length: Length = 22.2) {
+fn certify(edit credential: Credential, distance: Km, path_length: Length = 22.2, number: Int = 2) {
   (first, last) = (credential.stamps[0].date, credential.stamps[1].date)
   extent = Extent { from: "Sarria", to: "Portomarín", first, last }
   certificate = Certificate {
-    number: 1,
+    number,
     walker: "Ana",
     extent,
     distance,
@@ -62,19 +64,23 @@ fn may_change(user_id: Str, stage: Stage, make_edit: fn(edit Credential)) -> Boo
   is_allowed(user_id, db => db.credentials.put(stage.name, Private("ana", credential)))
 }
 
-// Returns whether the rules let someone make this edit. Vera is a volunteer, and the rest are
-// walkers unless they say otherwise.
-fn is_allowed(user_id: Str, before: State = sample_state(), make_edit: fn(edit State)) -> Bool {
+fn is_allowed(user_id: Str, make_edit: fn(edit State)) -> Bool {
+  broken_rule(user_id, make_edit) == ""
+}
+
+// Names the first rule that this edit breaks, or else is empty. Vera is a volunteer, and the rest
+// are walkers unless they say otherwise.
+fn broken_rule(user_id: Str, before: State = sample_state(), make_edit: fn(edit State)) -> Text {
   role: Role = if user_id is "vera" | "ana as a volunteer" { :volunteer } else { :walker }
   var after = copy before, tx = saved_state.fake_tx(user_id.cut(' ').0, Moment.epoch(), role.rank())
   make_edit(edit after)
   saved_state.run_rules(before, after, edit tx)
-  tx.broken_rule is none
+  tx.broken_rule?.text() else ""
 }
 
 test "only a volunteer can set someone else's name" {
-  expect is_allowed(each("ana", "vera"), db => db.names.put("ana", "Ana"))
-  expect not is_allowed("bo", db => db.names.put("ana", "Ana"))
+  expect is_allowed(each("ana", "vera"), db => db.names.put("ana", "Anna"))
+  expect not is_allowed("bo", db => db.names.put("ana", "Anna"))
 }
 
 test "only a volunteer changes the towns, paths and keepers" {
@@ -158,16 +164,82 @@ test "a certified credential never changes" {
   expect not is_allowed(each("ana", "vera"), db => db.credentials.remove("certified"))
 }
 
-test "a certificate is for the distance that its stamps show" {
-  expect may_change("vera", :at_desk, it => certify(edit it, 22.2))
-  expect not may_change(each("ana", "ana as a volunteer"), :at_desk, it => certify(edit it, 22.2))
-  expect not may_change("vera", :at_desk, it => certify(edit it, 30))
-  expect not may_change("vera", :at_desk, it => certify(edit it, 30, path_length: 30))
+// ## Certificates
+
+// Names the rule that's broken by saving this as Ana's credential at the desk, and counting it.
+fn granting(credential: Credential, by: Str = "vera", before: State = sample_state()) -> Text {
+  broken_rule(by, before: before, db => {
+    db.credentials.put("at_desk", Private("ana", credential))
+    db.certificates_granted += 1
+  })
 }
 
-// Whether Vera may certify this of a walk from Sarria on the 2nd to Portomarín on the 3rd, which
-// has a day of rest at each end.
-fn may_name(from: Str, first: Int, to: Str, last: Int) -> Bool {
+// Ana's credential at the desk, with a fair certificate that's then edited.
+fn certified(make_edit: fn(edit Grant)) -> Credential {
+  var credential = sample_credential(:at_desk)
+  certify(edit credential, 22.2)
+  if edit credential.grant is some(grant) { make_edit(edit grant) }
+  credential
+}
+
+test "only another volunteer grants a certificate" {
+  fair = certified(_ => {})
+  expect granting(fair) == ""
+  expect granting(fair, by: each("ana", "bo", "ana as a volunteer"))
+    == "only its walker sends a credential, and only another volunteer decides on it"
+}
+
+test "a certificate is for the distance that its stamps show" {
+  rule = "a certificate is for the distance that its stamps show"
+  expect granting(certified(it => { it.certificate.distance = each(22.1, 22.3) })) == rule
+
+  var on_another_map = sample_credential(:at_desk)
+  certify(edit on_another_map, 30, path_length: 30)
+  expect granting(on_another_map) == rule
+
+  // The walk can't have a ruling that the credential doesn't.
+  expect granting(certified(it => it.walk.rulings.push(ruled(it.walk.days[0], :counted)))) == rule
+}
+
+test "a certificate names its walker, and who granted it and when" {
+  rule = "a certificate names its walker, and who granted it and when"
+  expect granting(certified(it => { it.certificate.walker = "Someone Else" })) == rule
+  expect granting(certified(it => { it.certificate.by = "Ana" })) == rule
+  expect granting(certified(it => { it.certificate.at = Moment.epoch() + 1s })) == rule
+}
+
+test "a certificate takes the next number" {
+  rule = "a certificate takes the next number"
+  expect granting(certified(it => { it.certificate.number = each(0, 1, 3) })) == rule
+
+  uncounted = Private("ana", certified(_ => {}))
+  expect broken_rule("vera", db => db.credentials.put("at_desk", uncounted)) == rule
+}
+
+const count_rule = "the count of certificates is how many there are"
+
+test "the count of certificates doesn't change without a grant" {
+  expect broken_rule(each("ana", "vera"), db => { db.certificates_granted = each(0, 2) })
+    == count_rule
+}
+
+test "one change can't give two certificates the same number" {
+  var before = sample_state(), later = sample_credential(:at_desk)
+  later.stamps = stamps_on(20, 21)
+  before.credentials.insert("later", Private("ana", later))
+  certify(edit later, 22.2)
+  broken = broken_rule("vera", before: before, db => {
+    db.credentials.put("at_desk", Private("ana", certified(_ => {})))
+    db.credentials.put("later", Private("ana", later))
+    db.certificates_granted += 1
+  })
+
+  expect broken == count_rule
+}
+
+// Tries to certify this of a walk from Sarria on the 2nd to Portomarín on the 3rd, which has a day
+// of rest at each end.
+fn naming(from: Str, first: Int, to: Str, last: Int) -> Text {
   stamps = [(1, 1), (1, 2), (2, 3), (2, 4)].map(((town, day)) => Stamp {
     id: day,
     town,
@@ -181,21 +253,19 @@ fn may_name(from: Str, first: Int, to: Str, last: Int) -> Bool {
     grant.certificate.extent = Extent { from, to, first: february(first), last: february(last) }
   }
 
-  is_allowed(
-    "vera",
-    before: before,
-    db => db.credentials.put("at_desk", Private("ana", credential)),
-  )
+  granting(credential, before: before)
 }
 
 test "a certificate starts and ends where the walking did" {
-  expect may_name("Sarria", 2, "Portomarín", 3)
-  expect not may_name("Sarria", 1, "Portomarín", 3) and not may_name("Sarria", 2, "Portomarín", 4)
-  expect not may_name("Melide", 2, "Portomarín", 3) and not may_name("Sarria", 2, "Melide", 3)
+  rule = "a certificate starts and ends where the walking did"
+  expect naming("Sarria", 2, "Portomarín", 3) == ""
+  expect naming("Sarria", 1, "Portomarín", 3) == rule
+    and naming("Sarria", 2, "Portomarín", 4) == rule
+  expect naming("Melide", 2, "Portomarín", 3) == rule and naming("Sarria", 2, "Melide", 3) == rule
 }
 
-// Whether Vera may certify a walk on these dates, along a path of this length.
-fn may_certify(first: Int, last: Int, length: Length, is_ruled: Bool = false) -> Bool {
+// Tries to certify a walk on these dates, along a path of this length.
+fn certifying(first: Int, last: Int, length: Length, is_ruled: Bool = false) -> Text {
   var before = sample_state()
   before.paths.put((1, 2), Path { length })
   var credential = Credential { title: "Spring", stamps: stamps_on(first, last), stage: :at_desk }
@@ -205,18 +275,17 @@ fn may_certify(first: Int, last: Int, length: Length, is_ruled: Bool = false) ->
 
   before.credentials.put("at_desk", Private("ana", credential))
   certify(edit credential, length, path_length: length)
-  is_allowed(
-    "vera",
-    before: before,
-    db => db.credentials.put("at_desk", Private("ana", credential)),
-  )
+  granting(credential, before: before)
 }
 
 test "no certificate is granted until every doubtful day has been ruled on" {
-  expect may_certify(1, 2, 45, is_ruled: true) and not may_certify(1, 2, 45)
+  expect certifying(1, 2, 45, is_ruled: true) == ""
+  expect certifying(1, 2, 45)
+    == "no certificate is granted until every doubtful day has been ruled on"
 }
 
 test "nobody gets two certificates for the same day" {
-  expect may_certify(8, 9, 20) and may_certify(12, 13, 20)
-  expect not may_certify(9, each(10, 12), 20) and not may_certify(11, 12, 20)
+  rule = "nobody gets two certificates for the same day"
+  expect certifying(8, 9, 20) == "" and certifying(12, 13, 20) == ""
+  expect certifying(9, each(10, 12), 20) == rule and certifying(11, 12, 20) == rule
 }
