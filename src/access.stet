@@ -81,6 +81,15 @@ pub fn at_stage(db: State, staff: Staff, stage: Stage) -> List<Found> {
 }
 
 pub fn sent_by(db: State, staff: Staff, walker_id: Str) -> List<Found> {
+  // None of their certificates is missed.
+  claim every id: Text {
+    if db.credentials.row(id) is some(row)
+        and row.owner == walker_id
+        and state.certificate_of(row) is some(certificate) {
+      any found in result { found.credential.grant?.certificate == certificate }
+    }
+  }
+
   db.credentials
     .all_with_key(it => it.owner, walker_id)
     .keys()

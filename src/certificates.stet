@@ -46,6 +46,7 @@ fn draw_up(edit db: State, staff: Staff, tx: Tx, found: access.Found, seen: Seen
     result.walk.has_been_reviewed()
       and result.is_earned_by(found.credential.stamps, found.credential.rulings, old db.paths)
       and result.names_walked_ends(old db.towns)
+      and state.are_free(old db.credentials, found.owner, result.certificate.extent)
   }
 
   claim if succeeds {

@@ -111,6 +111,12 @@ fn extent_of(db: State, credential: Credential, walk: Walk) -> Extent? {
 
 // Says so if a certificate for one of the walker's other credentials covers any of these dates.
 pub fn overlap(sheet: Sheet, others: [access.Found]) -> Text? {
+  claim if sheet.summary.extent is some(dates) {
+    (result is none) == (every other in others {
+      if other.credential.grant is some(grant) { not grant.certificate.extent.shares_a_date(dates) }
+    })
+  }
+
   extent = try sheet.summary.extent
   granted = others.filter_map(other => other.credential.grant?.certificate)
   clash = try granted.first_where(certificate => certificate.extent.shares_a_date(extent))

@@ -45,3 +45,38 @@ fn has_walked_ends(grant: Grant, towns: Towns) -> Bool {
     and towns.get(end.town)?.name == to
     and (first, last) == (start.date, end.date)
 }
+
+// These dates run forward, and none of them is on a certificate that this walker has.
+pub spec fn are_free(credentials: Credentials, walker_id: Str, dates: Extent) -> Bool {
+  opaque
+  dates.first <= dates.last and every id: Text {
+    if credentials.row(id) is some(row)
+        and row.owner == walker_id
+        and certificate_of(row) is some(held) {
+      held.extent.last < dates.first or dates.last < held.extent.first
+    }
+  }
+}
+
+fn has_free_dates(credentials: Credentials, walker_id: Str, dates: Extent) -> Bool {
+  claim result == are_free(credentials, walker_id, dates)
+
+  ids = credentials.all_with_key(it => it.owner, walker_id).keys()
+  for at, id in ids {
+    // This also keeps the rules' proofs from reading the index.
+    invariant every i in 0..at { not covers_any(credentials.row(ids[i]), dates) }
+
+    if covers_any(credentials.get(id), dates) { return false }
+  }
+
+  dates.first <= dates.last
+}
+
+fn covers_any(row: Private<Credential>?, dates: Extent) -> Bool {
+  grant = opened(row)?.grant else return false
+  grant.certificate.extent.shares_a_date(dates)
+}
+
+pub spec fn certificate_of(row: Private<Credential>) -> Certificate? {
+  row.read(private_rows.read_as(row.owner))?.grant?.certificate
+}

@@ -114,8 +114,10 @@ pub State is saved_state.Stored {
     kept_counted = tx.keeps_rule("the count of certificates is how many there are", counted)
     proved require kept_counted
 
-    once = every_change(before, after, change => change.certifies_new_days(after))
-    tx.guard_rule("nobody gets two certificates for the same day", once)
+    // By the last two rules a change grants one at most, so any other was there before.
+    once = every_change(before, after, change => change.certifies_new_days(before))
+    kept_once = tx.keeps_rule("nobody gets two certificates for the same day", once)
+    proved require kept_once
   }
 }
 
@@ -198,9 +200,7 @@ fn Change.takes_number(self, next: Int, count: Int) -> Bool {
   number == next and number == count
 }
 
-// The count includes this certificate.
-fn Change.certifies_new_days(self, after: State) -> Bool {
+fn Change.certifies_new_days(self, before: State) -> Bool {
   extent = @now?.grant?.certificate.extent else return true
-  rows = after.credentials.all_with_key(it => it.owner, @owner).values()
-  rows.count(row => opened(row)?.grant?.certificate.extent.shares_a_date(extent) == true) == 1
+  has_free_dates(before.credentials, @owner, extent)
 }

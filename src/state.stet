@@ -98,6 +98,7 @@ pub type AnswerKey = (Text, TownId, Date, Text)
 pub data Answer { hostel: HostelName, reply: Reply, note: Note }
 
 pub type Towns = store.Table<TownId, Town, store.InMemory, TownIndexes>
+pub type Credentials = store.Table<Text, Private<Credential>, store.InMemory, CredentialIndexes>
 pub type Paths = store.Table<Stretch, Path>
 
 pub type State {

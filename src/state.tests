@@ -289,3 +289,14 @@ test "nobody gets two certificates for the same day" {
   expect certifying(8, 9, 20) == "" and certifying(12, 13, 20) == ""
   expect certifying(9, each(10, 12), 20) == rule and certifying(11, 12, 20) == rule
 }
+
+test "one change can't certify the same days twice" {
+  var before = sample_state(), twin = sample_credential(:at_desk)
+  before.credentials.insert("twin", Private("ana", twin))
+  certify(edit twin, 22.2, number: each(2, 3))
+  expect broken_rule("vera", before: before, db => {
+    db.credentials.put("at_desk", Private("ana", certified(_ => {})))
+    db.credentials.put("twin", Private("ana", twin))
+    db.certificates_granted += each(1, 2)
+  }) is "a certificate takes the next number" | "the count of certificates is how many there are"
+}
