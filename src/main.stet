@@ -23,6 +23,7 @@ claim never uses private_rows.read_as except [
   access.read_sent,
   access.questions_for,
   state.State.rules,
+  state.State.invariants,
 ]
 
 fn main() {

@@ -118,6 +118,20 @@ pub State is saved_state.Stored {
     once = every_change(before, after, change => change.certifies_new_days(before))
     kept_once = tx.keeps_rule("nobody gets two certificates for the same day", once)
     proved require kept_once
+
+    // The rules above are enough for this, so it's proved and never run.
+    if not tx.skips_proof {
+      proved require if before.has_distinct_numbers() { after.has_distinct_numbers() }
+    }
+  }
+
+  // The rules only see changes. When a new build starts, `before` is empty, and this sees all the
+  // rows that others have saved.
+  fn invariants(before: State, after: State, edit checks: saved_state.Checks) {
+    checks.guard_rule(
+      "the certificates are numbered from 1 to their count",
+      before.credentials.size() > 0 or after.is_numbered_in_turn(),
+    )
   }
 }
 
@@ -203,4 +217,28 @@ fn Change.takes_number(self, next: Int, count: Int) -> Bool {
 fn Change.certifies_new_days(self, before: State) -> Bool {
   extent = @now?.grant?.certificate.extent else return true
   has_free_dates(before.credentials, @owner, extent)
+}
+
+// ## Numbers
+
+spec fn State.has_distinct_numbers(self) -> Bool {
+  every id: Text {
+    if @credentials.row(id) is some(row) and certificate_of(row) is some(held) {
+      held.number <= @certificates_granted and every other_id: Text {
+        if other_id != id and @credentials.row(other_id) is some(other) {
+          certificate_of(other)?.number != held.number
+        }
+      }
+    }
+  }
+}
+
+pub proof fn a_new_desk_has_distinct_numbers() { claim State {}.has_distinct_numbers() }
+
+fn State.is_numbered_in_turn(self) -> Bool {
+  numbers = @credentials.all()
+    .map(row => opened(row.value())?.grant?.certificate.number)
+    .filter_map(it => it)
+    .sorted()
+  numbers.size == @certificates_granted and numbers == List.filled_by(numbers.size, i => i + 1)
 }

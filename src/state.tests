@@ -237,6 +237,29 @@ test "one change can't give two certificates the same number" {
   expect broken == count_rule
 }
 
+// Whether a server would start on certificates with these numbers, and this count of them.
+fn may_start(numbers: [Int], count: Int) -> Bool {
+  var saved = State { certificates_granted: count }
+  saved.credentials.insert("draft", Private("ana", sample_credential(:draft)))
+  for i, number in numbers {
+    saved.credentials.insert("{i}", Private("{i}", certified(it => {
+      it.certificate.number = number
+    })))
+  }
+
+  saved.is_numbered_in_turn()
+}
+
+test may_start {
+  [], 0        => true
+  [2, 3, 1], 3 => true
+  [1, 1], 2    => false
+  [1, 3], 2    => false
+  [1, 3], 3    => false
+  [1, 2], 1    => false
+  [], 1        => false
+}
+
 // Tries to certify this of a walk from Sarria on the 2nd to Portomarín on the 3rd, which has a day
 // of rest at each end.
 fn naming(from: Str, first: Int, to: Str, last: Int) -> Text {
