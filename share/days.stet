@@ -124,6 +124,11 @@ pub proof fn waiting_hides_no_ride(day: Day, leg: Leg) {
 
 // The stays that keepers are asked about, which are at each end of a doubtful day.
 pub fn Day.doubtful_stays(self) -> List<Visit> {
+  claim every visit: Visit {
+    result.has(visit)
+      == (@needs_a_person() and (visit == @legs[0].from or visit == @legs[@legs.size - 1].to))
+  }
+
   if not @is_doubtful() { return [] }
   if @start() == @end() { [@end()] } else { [@start(), @end()] }
 }

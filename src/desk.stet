@@ -59,6 +59,9 @@ fn add_ruling(
 ) {
   claim found.id == old found.id and found.owner == old found.owner
   claim found.credential == Credential { ..old found.credential, rulings: found.credential.rulings }
+  claim if succeeds {
+    state.are_sound_after(old found.credential.rulings, found.credential.rulings)
+  }
 
   check_is_current(db, found, seen)
   case = seen.value
@@ -69,6 +72,10 @@ fn add_ruling(
 
 // A date has one ruling at most.
 fn replacing(rulings: [Ruling], latest: Ruling) -> List<Ruling> {
+  claim result.has(latest) and result.count(ruling => ruling.day.date == latest.day.date) == 1
+  claim every ruling in result { ruling == latest or rulings.has(ruling) }
+  claim every ruling in rulings { ruling.day.date == latest.day.date or result.has(ruling) }
+
   rulings.filter(ruling => ruling.day.date != latest.day.date) + [latest]
 }
 
@@ -81,6 +88,8 @@ fn check_is_current(db: State, found: access.Found, seen: Seen<Case>) {
 
 // Only a doubtful day has stays, and so a case.
 fn case_on(id: Str, walk: Walk, walk_stays: [Stay], date: Date) -> Case? {
+  claim if result is some(case) { case.day.needs_a_person() and walk.days.has(case.day) }
+
   day = try walk.days.first_where(it => it.date == date)
   stays = stays_of(day, walk_stays)
   if stays.is_empty() { return none }

@@ -73,6 +73,13 @@ pub State is saved_state.Stored {
       tx.keeps_rule("only another volunteer rules on a day, and only at the desk", desk_rules)
     proved require kept_rulings
 
+    sound_rulings = every_change(before, after, change => change.adds_sound_rulings())
+    kept_sound = tx.keeps_rule(
+      "a ruling is on a doubtful day, is its date's only one, and has a reason if it leaves it out",
+      sound_rulings,
+    )
+    proved require kept_sound
+
     explained = every_change(before, after, change => change.explains_a_return())
     kept_explained =
       tx.keeps_rule("a credential is never sent back without an explanation", explained)
@@ -175,6 +182,12 @@ fn Change.respects_rulings(self, actor: Actor) -> Bool {
   (@was?.rulings else []) == now.rulings or (@is_by_desk(actor) and @was?.stage == :at_desk)
 }
 
+fn Change.adds_sound_rulings(self) -> Bool {
+  now = @now else return true
+  earlier = @was?.rulings else []
+  earlier == now.rulings or has_sound_rulings(earlier, now.rulings)
+}
+
 fn Change.explains_a_return(self) -> Bool {
   is_returned = @was?.stage != :returned and @now?.stage == :returned
   not is_returned or @now?.history.last()?.kind is some(:sent_back(_))
@@ -217,6 +230,37 @@ fn Change.takes_number(self, next: Int, count: Int) -> Bool {
 fn Change.certifies_new_days(self, before: State) -> Bool {
   extent = @now?.grant?.certificate.extent else return true
   has_free_dates(before.credentials, @owner, extent)
+}
+
+// ## Rulings
+
+pub spec fn are_sound_after(earlier: [Ruling], rulings: [Ruling]) -> Bool {
+  opaque
+  every ruling in rulings { earlier.has(ruling) or is_sound_among(ruling, rulings) }
+}
+
+spec fn is_sound_among(ruling: Ruling, rulings: [Ruling]) -> Bool {
+  ruling.day.needs_a_person()
+    and (ruling.verdict is :counted or not ruling.note.is_blank())
+    and rulings.count(other => other.day.date == ruling.day.date) == 1
+}
+
+fn has_sound_rulings(earlier: [Ruling], rulings: [Ruling]) -> Bool {
+  claim result == are_sound_after(earlier, rulings)
+
+  for at, ruling in rulings {
+    // This also keeps the rules' proofs from reading what makes a day doubtful.
+    invariant every i in 0..at {
+      earlier.has(rulings[i]) or is_sound_among(rulings[i], rulings)
+    }
+
+    if earlier.has(ruling) { continue }
+    if not ruling.day.is_doubtful() { return false }
+    if ruling.verdict is :left_out and ruling.note.is_blank() { return false }
+    if rulings.count(other => other.day.date == ruling.day.date) != 1 { return false }
+  }
+
+  true
 }
 
 // ## Numbers

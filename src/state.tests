@@ -147,7 +147,7 @@ test "a keeper answers only for others' stays in their own town" {
 }
 
 test "only another volunteer rules on a day, and only at the desk" {
-  ruling = ruled(days_from([(1, 1)])[0], :counted)
+  ruling = ruled(days_from([(1, 1), (5, 2)])[1], :counted)
   expect may_change("vera", :at_desk, it => it.rulings.push(ruling))
   expect not may_change("vera", :returned, it => it.rulings.push(ruling))
   expect not may_change(
@@ -157,6 +157,19 @@ test "only another volunteer rules on a day, and only at the desk" {
   )
   forged = Private("ana", Credential { title: "Forged", rulings: [ruling] })
   expect not is_allowed("ana", db => db.credentials.put("new", forged))
+}
+
+fn may_rule(rulings: List<Ruling>) -> Bool {
+  may_change("vera", :at_desk, it => { it.rulings = rulings })
+}
+
+test "a ruling is on a doubtful day, is its date's only one, and has a reason if it leaves it out" {
+  [_, fast, ordinary] = days_from([(1, 1), (5, 2), (6, 3)]) else panic("there are three dates")
+  left_out = Ruling { ..ruled(fast, :left_out), note: "By bus." }
+  expect may_rule([left_out]) and may_rule([ruled(fast, :counted)])
+  expect not may_rule([Ruling { ..left_out, day: ordinary }])
+  expect not may_rule([Ruling { ..left_out, note: each("", " ") }])
+  expect not may_rule([ruled(fast, :counted), left_out])
 }
 
 test "a certified credential never changes" {
