@@ -14,8 +14,13 @@ pub State is saved_state.Stored {
     State { names, towns, paths, keepers, answers, credentials, certificates_granted } = after
     actor = Actor { id: tx.user_id, is_volunteer: tx.role >= Role.volunteer.rank() }
 
-    own_name = actor.is_volunteer or names.all_changes(before.names, (id, _, _) => id == actor.id)
-    tx.guard_rule("only a volunteer can set someone else's name", own_name)
+    // A name goes on certificates, so a walker gives theirs just once, as they join.
+    first_name = names.all_changes(before.names, (id, was, _) => id == actor.id and was is none)
+    kept_names = tx.keeps_rule(
+      "only a volunteer changes a name, or sets someone else's",
+      actor.is_volunteer or first_name,
+    )
+    proved require kept_names
 
     same_atlas = towns.all_changes(before.towns, (_, _, _) => false)
       and paths.all_changes(before.paths, (_, _, _) => false)
@@ -31,10 +36,12 @@ pub State is saved_state.Stored {
       old_path is not none or (low < high and towns.has(low) and towns.has(high))
     })
 
+    // This isn't proved, since the main Caminos are read from a file.
     tx.guard_rule("a path joins two towns, and is saved once", joins_towns)
 
     towns_stay = towns.all_changes(before.towns, (_, _, town) => town is not none)
-    tx.guard_rule("a town is never removed", towns_stay)
+    kept_towns = tx.keeps_rule("a town is never removed", towns_stay)
+    proved require kept_towns
 
     own_town = answers.all_changes(before.answers, ((walker, town, _, keeper), _, answer) => {
       answer is not none

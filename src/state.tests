@@ -78,9 +78,12 @@ fn broken_rule(user_id: Str, before: State = sample_state(), make_edit: fn(edit 
   tx.broken_rule?.text() else ""
 }
 
-test "only a volunteer can set someone else's name" {
-  expect is_allowed(each("ana", "vera"), db => db.names.put("ana", "Anna"))
-  expect not is_allowed("bo", db => db.names.put("ana", "Anna"))
+test "only a volunteer changes a name, or sets someone else's" {
+  expect is_allowed(each("bo", "vera"), db => db.names.put("bo", "Bo"))
+  expect not is_allowed("ana", db => db.names.put("bo", "Bo"))
+  expect is_allowed("vera", db => db.names.put("ana", "Anna"))
+  expect not is_allowed(each("ana", "bo"), db => db.names.put("ana", "Anna"))
+  expect not is_allowed("ana", db => db.names.remove("ana"))
 }
 
 test "only a volunteer changes the towns, paths and keepers" {
