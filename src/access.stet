@@ -32,6 +32,9 @@ pub fn read_own(user: User, stored: Private<Credential>) -> Credential? {
 
 // A stranger is told the same as if there were no such credential.
 pub fn own(db: State, user: User, id: Str) -> Found {
+  claim succeeds == (db.credentials.row(id)?.owner == user.id)
+  claim if fails refusal { identical(refusal, no_such_walk()) }
+
   stored = db.credentials.get(id) else fail no_such_walk()
   credential = read_own(user, stored) else fail no_such_walk()
   Found { id, owner: stored.owner, credential }
@@ -68,9 +71,12 @@ fn find_sent(db: State, staff: Staff, id: Str) -> Found? {
   Found { id, owner: stored.owner, credential: try read_sent(staff, stored) }
 }
 
+// A volunteer is told the same of a draft as if there were no such credential.
 pub fn sent(db: State, staff: Staff, id: Str) -> Found {
-  find_sent(db, staff, id)
-    else fail calls.not_found("That walk isn't at the desk. Its walker may have taken it back.")
+  claim if succeeds { result.credential.stage is not :draft }
+  claim if fails refusal { identical(refusal, not_at_the_desk()) }
+
+  find_sent(db, staff, id) else fail not_at_the_desk()
 }
 
 pub fn at_stage(db: State, staff: Staff, stage: Stage) -> List<Found> {
@@ -173,3 +179,7 @@ pub fn post_to_answer(db: State, user: User, question: Question) -> Post {
 }
 
 fn no_such_walk() -> calls.CallError { calls.not_found("There's no such walk.") }
+
+fn not_at_the_desk() -> calls.CallError {
+  calls.not_found("That walk isn't at the desk. Its walker may have taken it back.")
+}

@@ -134,10 +134,13 @@ fn set_up_walks(name: Str, walker: TestClient, admin: TestClient) -> TestClient 
   _ = admin.send(Server.atlas.change_town(ends[0], unplaced))
   _ = start_walk(walker, "Draft of {name}", [(east, 3), (west, 4)])
   fast = sent_walk(walker, "Fast walk of {name}", [(east, 1), (west, 2)])
-  admin.send(Server.desk.rule(case_for(admin, fast, 2), :counted, "{name} is a runner."))
   _ = sent_walk(walker, "Slow walk of {name}", [(east, 20), (west, 22)])
-  certify(admin, sent_walk(walker, "Certified walk of {name}", [(east, 10), (west, 12)]))
+  steady = sent_walk(walker, "Certified walk of {name}", [(east, 10), (west, 12)])
   (keeper, _) = keeper_in(admin, "keeper-{name}", east)
   keeper.send(Server.vouching.answer(first_question(keeper), :vouched, "I remember {name}."))
+
+  // These only work once, so they come last, and the test has the walker and the keeper try first.
+  admin.send(Server.desk.rule(case_for(admin, fast, 2), :counted, "{name} is a runner."))
+  certify(admin, steady)
   keeper
 }

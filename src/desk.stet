@@ -63,6 +63,10 @@ fn add_ruling(
     state.are_sound_after(old found.credential.rulings, found.credential.rulings)
   }
 
+  claim if succeeds {
+    found.credential.rulings.has(Ruling { day: seen.value.day, verdict, note, by })
+  }
+
   check_is_current(db, found, seen)
   case = seen.value
   if note.is_blank() { check_needs_no_reason(case, verdict) }
