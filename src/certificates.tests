@@ -235,6 +235,48 @@ test "of two volunteers granting and a walker taking it back at once, exactly on
   })
 }
 
+test "grants that are made at once get different numbers, and don't certify a day twice" {
+  play_on_the_camino(admin => {
+    (ana, bo) = (joined("ana"), joined("bo"))
+    ids = [
+      sent_walk(ana, "Spring", steady),
+      sent_walk(ana, "Twin", steady),
+      sent_walk(bo, "Mine", steady),
+    ]
+    grants = ids.map(id => Server.certificates.grant(basis(admin, id)))
+    simulate(only: [], () => {
+      statuses = tasks.map_index(3, i => admin.post_call(grants[i]).status())
+      numbers = ids.map(id => admin.send(Server.desk.review(id)).sheet.certificate?.number)
+      expect statuses[..2].sorted() == [200, 400] and statuses[2] == 200
+      expect numbers.map(number => number is not none) == statuses.map(status => status == 200)
+      expect numbers.filter_map(number => number).sorted() == [1, 2]
+    })
+  })
+}
+
+test "a grant that races a renaming is in the name that was seen, or is refused" {
+  play_on_the_camino(admin => {
+    ((ana, ana_id), (vera, _)) = (invited("ana"), invited("vera", :volunteer))
+    id = sent_walk(ana, "Spring", steady)
+    granting = Server.certificates.grant(basis(vera, id))
+    renaming = Server.people.rename(ana_id, Edit.of("ana", "Someone Else"))
+    simulate(only: [], () => {
+      replies = tasks.map_index(2, i => if i == 0 {
+        vera.post_call(granting)
+      } else {
+        admin.post_call(renaming)
+      })
+
+      expect replies[1].status() == 200
+      if sheet_for(ana, id).certificate is some(certificate) {
+        expect replies[0].status() == 200 and certificate.walker == "ana"
+      } else {
+        expect replies[0].contains("changed_elsewhere")
+      }
+    })
+  })
+}
+
 test "a certificate is granted once, even if the server crashes or its disk fails" {
   play_on_the_camino(admin => {
     ana = joined("ana")
