@@ -1,7 +1,7 @@
 # Notes
 
 ## Open questions
-None.
+- Should a keeper's answer lapse if the walker is renamed? Keepers vouch for a name, but an answer belongs to the account, so today it still shows under the new one.
 
 ## Rules that always hold
 Who may see and do what:

@@ -14,28 +14,39 @@ Open http://127.0.0.1:8081 and sign in as that admin. Under Paths, enter your to
 
 ## What's proved, and what's tested
 Proved, for any stamps and paths:
-- The route from one stamp to the next is a real one, and no other is shorter. There's said to be no path only if there's none. Reading the saved paths into that search, and breaking ties, are only tested.
-- No stretch is credited twice, in either direction. What's credited is just what was walked on the days that aren't left out. Telling which days those are, and adding the stretches up, are only tested.
-- A day is doubtful if it has over 40 km since the day before, or a jump with no path. Sorting the stamps into days, and the doubts about days that follow dates with no stamps, are only tested.
-- The stamps that are picked as a walk's ends on foot are where its first walked way begins and its last one ends, and there are none only if nothing was walked. Putting the days in order, telling which are left out, and showing those ends on the screens are only tested.
-- The function that draws up a certificate only does so if every doubtful day has a ruling on it.
+- The search is given each saved path, both ways and at its saved length, and nothing else.
+- The route from one stamp to the next is a real one, and no other is shorter. There's said to be no path only if there's none. Breaking ties is only tested.
+- The days are in order of date, and stamps of one date keep their order. Each stamp gives just one leg, which starts where the last one ended.
+- A day is doubtful just when NOTES.md says so, including after dates with no stamps. Whatever the dates, over 60 km from one stamp to the next is doubtful, and so is over 40 km between two of one date.
+- A day is only left out by a ruling on that very day, and is left out if that's its only ruling.
+- No stretch is credited twice, in either direction. What's credited is just what was walked on the days that aren't left out, and the distance is the sum of those stretches.
+- The stamps that are picked as a walk's ends on foot are where its first walked way begins and its last one ends, and there are none only if nothing was walked. No credited day is outside them.
 
-Proved, for every mutation:
+Proved, for every mutation, and also checked on every change:
+- A new certificate is for the walk that its stamps make on the saved paths, and has that walk's distance and its ends on foot.
+- It isn't granted until every doubtful day has a ruling, or if it shares a date with another of its walker's.
+- It has the names on its walker's and its volunteer's accounts, and the time of the grant.
+- It takes the next number, and the count of certificates changes with nothing else.
 - A certified credential never changes, and isn't deleted.
 - Only its walker changes a credential's stamps, and never while it's at the desk.
 - Only a volunteer other than its walker rules on a day, sends a credential back or certifies it, and it's never sent back without an explanation.
+- A new ruling is on a doubtful day, is the only one for its date, and has a reason if it leaves the day out.
 - A keeper answers only for other people's stays, in their own towns.
-- Only a volunteer changes the towns, paths and keepers.
+- Only a volunteer changes a name, or the towns, paths and keepers, and no town is removed.
 
-Checked on every change, which isn't saved otherwise, but not proved: no certificate has a doubtful day without a ruling, each is for the distance that its stamps show, each new one names its walk's ends on foot, and no two of a walker's share a date.
+It's also proved that no mutation can give two certificates the same number, and that the function that draws one up only gives it the name, distance, towns and dates that came with the request as what the volunteer saw. That the page sends what it showed is only tested.
 
-Only three functions and the rules can look inside a saved credential. It's proved that one gives it only to its walker, that the volunteers' never gives a draft, and that the keepers' gives only stays in their own towns. That no reply gives away a draft, or the rest of a walk to a keeper, is tested.
+Those proofs are about this build's changes, and say nothing of what an earlier one saved. A new build does check as it starts that the saved certificates are numbered from 1 to their count, and won't start otherwise. The proofs take the store on trust, and don't cover a call that panics, which saves nothing. Nor do they say that a fair request is accepted. That's tested, also by taking generated walks through the server beside a plain model.
 
-Everything else is only tested, including the pages, the mail, the wording of refusals, stale screens, races, lost replies and crashes.
+Checked on every change, which isn't saved otherwise, but not proved: a new path joins two listed towns, and isn't also saved the other way round.
+
+Only three functions and the store's rules can look inside a saved credential. It's proved that one gives it only to its walker, that the volunteers' never gives a draft, and that the keepers' gives only stays in their own towns. Looking up a stranger's walk, or a draft at the desk, is proved to get the same refusal as for no walk at all. That no reply gives away a draft in another way, or the rest of a walk to a keeper, is only tested.
+
+Everything else is only tested, including what the pages show, the limits on stamps, the reason that a disputed day needs, the mail, the wording of refusals, other stale screens, races, lost replies and crashes.
 
 ## Reading the code
 - share/ has the plain types and sums that both sides use. Start with days.stet and walk.stet.
-- src/network.stet and src/rebuild.stet turn stamps into days. src/state.stet has the saved data, src/rules.stet its rules, and src/access.stet who may see what. Most of the other files in src/ export what the screens call.
+- src/network.stet and src/rebuild.stet turn stamps into days. src/state.stet has the saved data, src/rules.stet and src/fair_grants.stet its rules, and src/access.stet who may see what. Most of the other files in src/ export what the screens call.
 - site/src/ is the page. It uses Stet's data table, combobox, tabs, dialog, menus, toasts, sortable list and zoomable frame. A walk's days are a plain list and not a data table, since each holds stamps and forms, and they have only one order.
 
 ## Putting it online
