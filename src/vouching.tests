@@ -1,9 +1,12 @@
+import calls { Seen }
 import test_tabs { css }
 import server/scenarios { TestClient, becomes_true }
 import ./account { joined }
-import ./credentials { play_on_the_camino, sheet_for, start_walk, version }
-import ./desk { hasty, sent_walk, steady }
+import ./credentials { play_on_the_camino, sheet_for, start_walk, town_id, version }
+import ./desk { Case, hasty, sent_walk, steady }
 import ./keepers { keeper_in }
+import ./rebuild { february }
+import ./stamps
 
 with scenarios
 
@@ -107,5 +110,47 @@ test "a stay between two doubtful days shows under both, and is asked about once
     expect ana.open_tab("/walks/{id}").texts(css(".evidence dt"))
       == ["Sarria, Feb 5", "Palas de Rei, Feb 6", "Palas de Rei, Feb 6", "O Pedrouzo, Feb 7"]
     expect kike.open_tab("/stays").texts(css(".requests h2")) == ["bo", "ana"]
+  })
+}
+
+test "a keeper's denial still counts after the walker adds a later stamp to that day"
+    with test_tabs {
+  play_on_the_camino(admin => {
+    (ana, (kike, _)) = (joined("ana"), keeper_in(admin, "kike", "Palas de Rei"))
+    id = sent_walk(ana, "Spring", hasty[..2])
+    kike.send(Server.vouching.answer(first_question(kike), :no_record, ""))
+    ana.send(Server.credentials.take_back(id))
+    ana.send(Server.stamps.add(id, town_id(ana, "Melide"), february(2), ""))
+    ana.send(Server.credentials.send(version(ana, id)))
+
+    desk = admin.open_tab("/desk/{id}")
+    expect desk.is_visible("kike of Casa kike has no record")
+    desk.click("Count Feb 2")
+    expect desk.is_visible("A keeper has no record of a stay, so say why this day counts.")
+  })
+}
+
+test "a keeper's denial still shows after the walker redates another stamp to slow the day down"
+    with test_tabs {
+  play_on_the_camino(admin => {
+    (ana, (kike, _)) = (joined("ana"), keeper_in(admin, "kike", "Palas de Rei"))
+    id = sent_walk(ana, "Spring", [("Sarria", 2), ("Palas de Rei", 3)])
+    kike.send(Server.vouching.answer(first_question(kike), :no_record, ""))
+    ana.send(Server.credentials.take_back(id))
+    ana.send(Server.stamps.remove(id, sheet_for(ana, id).stamps[0].id))
+    ana.send(Server.stamps.add(id, town_id(ana, "Sarria"), february(1), ""))
+    ana.send(Server.credentials.send(version(ana, id)))
+
+    desk = admin.open_tab("/desk/{id}")
+    expect desk.is_visible("Keepers have no record of 1 stay.")
+    expect desk.texts(css(".evidence dt")) == ["Palas de Rei, Feb 3"]
+    expect desk.is_visible("kike of Casa kike has no record")
+
+    // It's only evidence, so the day needs no ruling and can't have one.
+    expect not desk.is_disabled("Grant 47.0 km") and not desk.is_visible("Leave out Feb 3")
+    sheet = sheet_for(ana, id)
+    case = Case { id, day: sheet.walk.days[1], stays: sheet.stays, ruling: none }
+    expect admin.send(Server.desk.rule(Seen.of(case), :left_out, "Hm.")) fails e
+      and e.message == "That day is no longer in doubt."
   })
 }
