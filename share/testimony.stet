@@ -14,6 +14,11 @@ pub fn Stay.is_disputed(self) -> Bool { @testimonies.any(it => it.reply is :no_r
 
 // Picks out the stays that one day depends on.
 pub fn stays_of(day: Day, stays: [Stay]) -> List<Stay> {
+  // A denial stays with its stamp's day, wherever in the day that stamp is.
+  claim every stay in stays {
+    if stay.is_disputed() and (any leg in day.legs { leg.to == stay.visit }) { result.has(stay) }
+  }
+
   visits = day.doubtful_stays()
   stays.filter(stay => visits.has(stay.visit))
 }

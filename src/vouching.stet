@@ -1,5 +1,6 @@
 // Hostel keepers vouch for the doubtful stays in their towns.
 import server/backend { Tx, User }
+import ../share/days { Visit }
 import ../share/geography { TownId }
 import ../share/testimony { Note, Reply, Stay, Testimony }
 import ../share/walk { Walk }
@@ -38,6 +39,15 @@ fn answer_key(question: Question, keeper: User) -> state.AnswerKey {
 
 // The stays that a walk's doubtful days depend on.
 pub fn stays_on(db: State, walker_id: Str, walk: Walk) -> List<Stay> {
+  // While a walk has a stamp that a keeper has denied, the denial goes with it.
+  claim every day in walk.days {
+    every leg in day.legs {
+      if is_denied(db, walker_id, leg.to) {
+        any stay in result { stay.visit == leg.to and stay.is_disputed() }
+      }
+    }
+  }
+
   walk.doubtful_stays().map(visit => Stay {
     visit,
     has_keeper: not keepers_to_ask(db, walker_id, visit.town).is_empty(),
@@ -46,6 +56,12 @@ pub fn stays_on(db: State, walker_id: Str, walk: Walk) -> List<Stay> {
       Testimony { keeper: db.name_of(row.key().3), hostel, reply, note }
     }),
   })
+}
+
+spec fn is_denied(db: State, walker_id: Text, visit: Visit) -> Bool {
+  any keeper_id: Text {
+    db.answers.row((walker_id, visit.town, visit.date, keeper_id))?.reply == :no_record
+  }
 }
 
 pub fn ask_keepers(db: State, edit tx: Tx, walker_id: Str, stays: [Stay]) {
