@@ -6,7 +6,8 @@ pub type Note = Text where it.char_count() <= 500, "Keep the note to 500 charact
 
 pub data Testimony { keeper: Text, hostel: Text, reply: Reply, note: Note }
 
-// A stay that's in doubt. `has_keeper` says whether there's anyone to ask about it.
+// A stay that's in doubt, or has been denied. `has_keeper` says whether there's anyone to ask about
+// it.
 pub data Stay { visit: Visit, has_keeper: Bool, testimonies: List<Testimony> }
 
 pub fn Stay.is_unanswered(self) -> Bool { @has_keeper and @testimonies.is_empty() }
@@ -19,6 +20,8 @@ pub fn stays_of(day: Day, stays: [Stay]) -> List<Stay> {
     if stay.is_disputed() and (any leg in day.legs { leg.to == stay.visit }) { result.has(stay) }
   }
 
-  visits = day.doubtful_stays()
-  stays.filter(stay => visits.has(stay.visit))
+  ends = day.doubtful_stays()
+  stays.filter(stay => {
+    ends.has(stay.visit) or (stay.is_disputed() and day.legs.any(leg => leg.to == stay.visit))
+  })
 }

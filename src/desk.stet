@@ -90,14 +90,13 @@ fn check_is_current(db: State, found: access.Found, seen: Seen<Case>) {
   seen.check_unchanged(case)
 }
 
-// Only a doubtful day has stays, and so a case.
+// Only a doubtful day has a case.
 fn case_on(id: Str, walk: Walk, walk_stays: [Stay], date: Date) -> Case? {
   claim if result is some(case) { case.day.needs_a_person() and walk.days.has(case.day) }
 
   day = try walk.days.first_where(it => it.date == date)
-  stays = stays_of(day, walk_stays)
-  if stays.is_empty() { return none }
-  Case { id, day, stays, ruling: walk.ruling_on(day) }
+  if not day.is_doubtful() { return none }
+  Case { id, day, stays: stays_of(day, walk_stays), ruling: walk.ruling_on(day) }
 }
 
 fn check_needs_no_reason(case: Case, verdict: Verdict) {

@@ -37,7 +37,7 @@ fn answer_key(question: Question, keeper: User) -> state.AnswerKey {
   (question.walker_id, question.visit.town, question.visit.date, keeper.id)
 }
 
-// The stays that a walk's doubtful days depend on.
+// The stays at each end of a walk's doubtful days, and any other that a keeper has denied.
 pub fn stays_on(db: State, walker_id: Str, walk: Walk) -> List<Stay> {
   // While a walk has a stamp that a keeper has denied, the denial goes with it.
   claim every day in walk.days {
@@ -48,14 +48,26 @@ pub fn stays_on(db: State, walker_id: Str, walk: Walk) -> List<Stay> {
     }
   }
 
-  walk.doubtful_stays().map(visit => Stay {
+  in_doubt = Set.of(walk.doubtful_stays())
+  stamped = Set.of(walk.days.flat_map(day => day.legs.map(leg => leg.to)))
+  stamped.keys()
+    .map(visit => stay_at(db, walker_id, visit))
+    .filter(stay => in_doubt.has(stay.visit) or stay.is_disputed())
+}
+
+fn stay_at(db: State, walker_id: Str, visit: Visit) -> Stay {
+  claim result.visit == visit
+  claim if is_denied(db, walker_id, visit) { result.is_disputed() }
+
+  answers = db.answers.all().under((Text(walker_id), visit.town, visit.date)).to_list()
+  Stay {
     visit,
     has_keeper: not keepers_to_ask(db, walker_id, visit.town).is_empty(),
-    testimonies: db.answers.all().under((Text(walker_id), visit.town, visit.date)).map(row => {
-      Answer { hostel, reply, note } = row.value()
-      Testimony { keeper: db.name_of(row.key().3), hostel, reply, note }
+    testimonies: answers.map(((key, answer)) => {
+      Answer { hostel, reply, note } = answer
+      Testimony { keeper: db.name_of(key.3), hostel, reply, note }
     }),
-  })
+  }
 }
 
 spec fn is_denied(db: State, walker_id: Text, visit: Visit) -> Bool {

@@ -1,5 +1,4 @@
-// What keepers have said about the stays at each end of a doubtful day, and what the desk
-// made of it.
+// What keepers have said about a day's stays, and what the desk made of it.
 import locale
 import ../../share/days { Day }
 import ../../share/testimony { Stay, stays_of }

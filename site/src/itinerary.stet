@@ -2,6 +2,7 @@
 import locale
 import ../../share/days { Day, Doubt, day_limit, unstamped_limit }
 import ../../share/geography { Km, Stretch }
+import ../../share/testimony { stays_of }
 import ../../share/walk { Walk, total }
 import ../../src/atlas { Atlas }
 import ../../src/credentials { Sheet }
@@ -54,13 +55,13 @@ pub view Itinerary(sheet: Sheet, known: Atlas, may_edit: Bool = false, review: v
             />
           </div>
           <DayDistance day={day} credited={total(@credits.filter(it => it.date == day.date))}/>
-          if day.is_doubtful() {
+          if day.is_doubtful() or not stays_of(day, sheet.stays).is_empty() {
             <div class="doubts stack">
               for doubt in Doubt.all if day.has(doubt) {
                 <p class="doubt">{explain(doubt, day, known)}</p>
               }
               <Evidence sheet={sheet} day={day} known={known}/>
-              review(day)
+              if day.is_doubtful() { review(day) }
             </div>
           }
         </li>
