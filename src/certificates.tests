@@ -24,7 +24,7 @@ pub fn certify(volunteer: TestClient, id: Str) {
 }
 
 // The path from Sarria to Portomarín starts out as 22.2 km.
-fn remeasure(admin: TestClient, length: Length) {
+pub fn remeasure(admin: TestClient, length: Length) {
   ends = (town_id(admin, "Sarria"), town_id(admin, "Portomarín"))
   _ = admin.send(
     Server.atlas.change_path(

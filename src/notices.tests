@@ -1,6 +1,6 @@
 import server/scenarios { Checkpoint, checkpoint, kill, last_as_reply, start, wait }
 import ./account { joined }
-import ./certificates { certify }
+import ./certificates { certify, remeasure }
 import ./credentials { play_on_the_camino, version }
 import ./desk { hasty, sent_walk, steady }
 import ./keepers { keeper_in }
@@ -38,5 +38,26 @@ test "a walker is mailed when their walk is sent back, and when it's certified" 
     certify(admin, id)
     wait(1m)
     expect newest_link(since, "ana") == "https://app.example/walks/{id}/certificate"
+  })
+}
+
+test "a keeper who's appointed while a stay is waiting is mailed about it" {
+  play_on_the_camino(admin => {
+    _ = sent_walk(joined("ana"), "Spring", hasty)
+    _ = keeper_in(admin, "kike", "Sarria")
+    since = checkpoint()
+    wait(11m)
+    expect since.outgoing_calls("MAIL kike@example.com").size == 1
+  })
+}
+
+test "a keeper is mailed when a corrected path puts a stay in doubt" {
+  play_on_the_camino(admin => {
+    _ = keeper_in(admin, "kike", "Sarria")
+    _ = sent_walk(joined("ana"), "Spring", steady)
+    since = checkpoint()
+    remeasure(admin, 45)
+    wait(11m)
+    expect since.outgoing_calls("MAIL kike@example.com").size == 1
   })
 }
