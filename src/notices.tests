@@ -1,9 +1,16 @@
-import server/scenarios { Checkpoint, checkpoint, kill, last_as_reply, start, wait }
-import ./account { joined }
+import calls { Edit, Seen }
+import server/scenarios { Checkpoint, TestClient, checkpoint, kill, last_as_reply, start, wait }
+import ../share/geography { Length, Path, Town }
+import ./access { Question }
+import ./account { joined, signed_in }
 import ./certificates { certify, remeasure }
-import ./credentials { play_on_the_camino, version }
+import ./credentials { play_on_the_camino, sheet_for, start_walk, version }
 import ./desk { hasty, sent_walk, steady }
 import ./keepers { keeper_in }
+import ./main { play }
+import ./people { invited }
+import ./atlas
+import ./vouching
 
 with scenarios
 
@@ -60,4 +67,112 @@ test "a keeper is mailed when a corrected path puts a stay in doubt" {
     wait(11m)
     expect since.outgoing_calls("MAIL kike@example.com").size == 1
   })
+}
+
+// ## Whatever order things happen in
+
+type Keeper = kike | pia
+type Stop = sarria | portomarin | palas
+type Walker = ana | bo
+
+type Action =
+  | send(Walker)
+  | take_back(Walker)
+  | appoint(Keeper, Stop)
+  | dismiss(Keeper, Stop)
+  | answer(Keeper)
+  | set_path(is_long: Bool)
+  | remove_path
+
+type Actions = List<Action> where it.size <= 8
+
+// Ana's walk always has a doubtful day, and Bo's only while the first path is long or missing.
+fn check_mail(actions: [Action]) {
+  play(() => {
+    admin = signed_in("admin")
+    for stop in Stop.all {
+      _ = admin.send(Server.atlas.add_town(Town { name: stop.name }))
+    }
+
+    admin.send(Server.atlas.add_path(1, 2, 22, ""))
+    admin.send(Server.atlas.add_path(2, 3, 25, ""))
+    keepers = Keeper.all.map(keeper => invited(keeper.name))
+    walkers = Walker.all.map(walker => joined(walker.name))
+    walks = [
+      start_walk(walkers[0], "Fast", [("sarria", 1), ("palas", 2)]),
+      start_walk(walkers[1], "Steady", [("sarria", 1), ("portomarin", 2), ("palas", 3)]),
+    ]
+
+    for action in actions {
+      (earlier, since) = (keepers.map(keeper => unanswered(keeper.0)), checkpoint())
+      first_path = admin.send(Server.atlas.whole()).paths.first_where(it => it.ends == (1, 2))
+      match action {
+        :send(who) => {
+          (walker, id) = (walkers[Int(who)], walks[Int(who)])
+          if sheet_for(walker, id).summary.stage is :draft {
+            walker.send(Server.credentials.send(version(walker, id)))
+          }
+        }
+        :take_back(who) => {
+          (walker, id) = (walkers[Int(who)], walks[Int(who)])
+          if sheet_for(walker, id).summary.stage is :at_desk {
+            walker.send(Server.credentials.take_back(id))
+          }
+        }
+        :appoint(who, stop) =>
+          admin.send(Server.keepers.appoint(keepers[Int(who)].1, Int(stop) + 1, "Casa"))
+        :dismiss(who, stop) =>
+          admin.send(Server.keepers.dismiss(keepers[Int(who)].1, Int(stop) + 1))
+        :answer(who) => if earlier[Int(who)].first() is some(question) {
+          keepers[Int(who)].0.send(Server.vouching.answer(question, :no_record, ""))
+        }
+        :set_path(is_long) => {
+          length: Length = if is_long { 45 } else { 22 }
+          if first_path is some(listed) {
+            _ = admin.send(Server.atlas.change_path((1, 2), Edit.of(listed.path, Path { length })))
+          } else {
+            admin.send(Server.atlas.add_path(1, 2, length, ""))
+          }
+        }
+        :remove_path => if first_path is some(listed) {
+          admin.send(Server.atlas.remove_path(Seen.of(listed)))
+        }
+      }
+
+      wait(11m)
+      for i, keeper in Keeper.all {
+        has_news = unanswered(keepers[i].0).any(question => not earlier[i].has(question))
+        expect since.outgoing_calls("MAIL {keeper.name}@example.com").size
+          == if has_news { 1 } else { 0 }
+      }
+    }
+  })
+}
+
+fn unanswered(keeper: TestClient) -> List<Question> {
+  keeper.send(Server.vouching.requests()).filter(it => it.reply is none).map(it => copy it.question)
+}
+
+test "a keeper is mailed just when their list gains a stay to answer" (actions: Actions) {
+  set_time_limit(2m)
+  check_mail([:appoint(:kike, :sarria), :send(:ana), :send(:bo)] + actions)
+}
+
+test "a keeper is mailed just when their list gains a stay, on a busy afternoon" {
+  check_mail([
+    :appoint(:kike, :sarria),
+    :send(:ana),
+    :send(:bo),
+    :appoint(:kike, :sarria),
+    :answer(:kike),
+    :appoint(:pia, :sarria),
+    :take_back(:ana),
+    :send(:ana),
+    :set_path(true),
+    :remove_path,
+    :set_path(false),
+    :remove_path,
+    :dismiss(:pia, :sarria),
+    :appoint(:pia, :portomarin),
+  ])
 }
