@@ -56,7 +56,7 @@ Keepers:
 - They're asked about the first and last stop of each doubtful day, and can answer or change their answer while the credential is at the desk.
 - Their word is evidence. A volunteer always has the last word, and needn't wait for a keeper.
 - An answer belongs to the walker, town and date, so it shows on any credential in which that stay is in doubt. "No record" shows on any that has that stamp, though it doesn't make the day doubtful.
-- They're mailed ten minutes after a credential needs them, once for all that came meanwhile. Walkers are mailed when the desk answers.
+- They're mailed ten minutes after a credential needs them, once for all that came meanwhile. That's when it's sent with a stay that they haven't answered, or when an appointment or a changed path gives them one. Walkers are mailed when the desk answers.
 - Disabling someone ends their appointments. Their answers stay.
 
 Towns and paths:

@@ -1,10 +1,11 @@
 // The towns and paths, which everyone reads and volunteers keep up to date.
 import calls { Edit, Seen }
 import unicode
-import server/backend { Staff, User }
+import server/backend { Staff, Tx, User }
 import ../share/geography { Length, Path, Stretch, Town, TownId, TownName, WayName, stretch }
 import ./main_caminos
 import ./state { State }
+import ./vouching
 
 pub data ListedPath { key ends: Stretch, path: Path }
 pub data Atlas { towns: Map<TownId, Town>, paths: List<ListedPath> }
@@ -50,6 +51,7 @@ fn checked(db: State, id: TownId?, town: Town) -> Town {
 
 // ## Paths
 
+// A new path makes no route longer, so it puts no stay in doubt.
 export mutation add_path(
   _: Staff,
   edit db: State,
@@ -73,16 +75,26 @@ export mutation add_path(
 }
 
 // allow(mass-assignment): a volunteer sets all of a path.
-export mutation change_path(_: Staff, edit db: State, ends: Stretch, change: Edit<Path>) -> Path {
+export mutation change_path(
+  staff: Staff,
+  edit db: State,
+  edit tx: Tx,
+  ends: Stretch,
+  change: Edit<Path>,
+) -> Path {
   path = change.over(db.paths.get(ends) else fail calls.not_found("That path has been removed."))
+  before = copy db
   db.paths.put(ends, path)
+  vouching.ask_newly_needed(before, db, staff, edit tx)
   path
 }
 
 // allow(mass-assignment): the path that was seen is only compared.
-export mutation remove_path(_: Staff, edit db: State, seen: Seen<ListedPath>) {
+export mutation remove_path(staff: Staff, edit db: State, edit tx: Tx, seen: Seen<ListedPath>) {
   ends = seen.value.ends
   path = db.paths.get(ends) else return
   seen.check_unchanged(ListedPath { ends, path })
+  before = copy db
   db.paths.remove(ends)
+  vouching.ask_newly_needed(before, db, staff, edit tx)
 }

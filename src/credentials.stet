@@ -4,6 +4,7 @@ import server/backend { Now, Tx, User }
 import server/private_rows { Private }
 import ../share/certificate { Certificate, Extent }
 import ../share/credential { Event, Stage, Stamp, Title }
+import ../share/days { Visit }
 import ../share/geography { Km }
 import ../share/testimony { Stay }
 import ../share/walk { Walk }
@@ -148,9 +149,9 @@ export mutation delete(user: User, edit db: State, seen: Seen<Version>) {
 
 export mutation send(user: User, edit db: State, edit tx: Tx, now: Now, seen: Seen<Version>) {
   var found = access.editable(db, user, seen.value.id)
-  stays = hand_in(db, user, now, edit found, seen)
+  in_doubt = hand_in(db, user, now, edit found, seen)
   found.save(edit db)
-  vouching.ask_keepers(db, edit tx, user.id, stays)
+  vouching.ask_keepers(db, edit tx, user.id, in_doubt)
 }
 
 // Returns the stays that are in doubt.
@@ -160,7 +161,7 @@ fn hand_in(
   now: Moment,
   edit found: access.Found,
   seen: Seen<Version>,
-) -> List<Stay> {
+) -> List<Visit> {
   claim found.id == old found.id and found.owner == old found.owner
   claim found.credential.stamps == old found.credential.stamps
   claim found.credential.rulings == old found.credential.rulings
@@ -172,7 +173,7 @@ fn hand_in(
   sheet = sheet_of(db, db.network(), found)
   check_can_send(sheet, access.own_credentials(db, user))
   found.credential.record(:sent, db.name_of(user.id), now)
-  sheet.stays
+  sheet.walk.doubtful_stays()
 }
 
 fn check_can_send(sheet: Sheet, others: [access.Found]) {

@@ -6,6 +6,7 @@ import server/backend { Staff, Tx }
 import ../share/geography { TownId }
 import ./atlas
 import ./state { Post, State }
+import ./vouching
 
 pub type HostelName = state.HostelName
 
@@ -28,7 +29,7 @@ export query list(_: Staff, db: State) -> List<Keeper> {
 
 // Appointing someone to the same town again corrects their hostel's name.
 export mutation appoint(
-  _: Staff,
+  staff: Staff,
   edit db: State,
   edit tx: Tx,
   person_id: Text,
@@ -40,7 +41,9 @@ export mutation appoint(
     fail calls.invalid("Choose someone who can sign in.", field: "person_id")
   }
 
+  before = copy db
   db.keepers.put((person_id, town), Post { hostel })
+  vouching.ask_newly_needed(before, db, staff, edit tx)
 }
 
 export mutation dismiss(_: Staff, edit db: State, person_id: Text, town: TownId) {

@@ -1,12 +1,12 @@
 // Hostel keepers vouch for the doubtful stays in their towns.
-import server/backend { Tx, User }
+import server/backend { Staff, Tx, User }
 import ../share/days { Visit }
 import ../share/geography { TownId }
 import ../share/testimony { Note, Reply, Stay, Testimony }
 import ../share/walk { Walk }
 import ./access { Question }
 import ./notices
-import ./state { Answer, State }
+import ./state { Answer, AnswerKey, State }
 
 // All that a keeper is shown of a walk. `reply` and `note` are their own.
 pub data Request { question: Question, walker: Text, town: Text, reply: Reply?, note: Text }
@@ -33,7 +33,7 @@ export mutation answer(user: User, edit db: State, question: Question, reply: Re
   db.answers.put(answer_key(question, user), Answer { hostel: post.hostel, reply, note })
 }
 
-fn answer_key(question: Question, keeper: User) -> state.AnswerKey {
+fn answer_key(question: Question, keeper: User) -> AnswerKey {
   (question.walker_id, question.visit.town, question.visit.date, keeper.id)
 }
 
@@ -76,14 +76,40 @@ spec fn is_denied(db: State, walker_id: Text, visit: Visit) -> Bool {
   }
 }
 
-pub fn ask_keepers(db: State, edit tx: Tx, walker_id: Str, stays: [Stay]) {
+// ## Asking
+
+// Mails the keepers who are needed for a walk that has just been sent.
+pub fn ask_keepers(db: State, edit tx: Tx, walker_id: Str, in_doubt: [Visit]) {
   claim tx.user_id == old tx.user_id and tx.role == old tx.role
 
-  for stay in stays.filter(it => it.is_unanswered()) {
-    for keeper_id in keepers_to_ask(db, walker_id, stay.visit.town) {
-      notices.ask_keeper(edit tx, keeper_id)
-    }
+  for key in missing_answers(db, walker_id, in_doubt) { notices.ask_keeper(edit tx, key.3) }
+}
+
+// Mails the keepers whom a change to the paths or the appointments has given a new stay to answer.
+pub fn ask_newly_needed(before: State, after: State, staff: Staff, edit tx: Tx) {
+  claim tx.user_id == old tx.user_id and tx.role == old tx.role
+
+  earlier = Set.of(awaited_answers(before, staff))
+  for key in awaited_answers(after, staff) {
+    if not earlier.has(key) { notices.ask_keeper(edit tx, key.3) }
   }
+}
+
+fn awaited_answers(db: State, staff: Staff) -> List<AnswerKey> {
+  network = db.network()
+  access.at_stage(db, staff, :at_desk).flat_map(found => {
+    missing_answers(db, found.owner, found.credential.walk(network).doubtful_stays())
+  })
+}
+
+// A town may have several hostels, so one keeper's answer doesn't stand for another's.
+fn missing_answers(db: State, walker_id: Str, in_doubt: [Visit]) -> List<AnswerKey> {
+  wanted = in_doubt.flat_map(visit => {
+    keepers_to_ask(db, walker_id, visit.town)
+      .map(keeper_id => { (Text(walker_id), visit.town, visit.date, copy keeper_id) })
+  })
+
+  wanted.filter(key => not db.answers.has(key))
 }
 
 fn keepers_to_ask(db: State, walker_id: Str, town: TownId) -> List<Text> {
