@@ -3,7 +3,7 @@ import tasks
 import test_tabs { css }
 import server/scenarios { TestClient, becomes_true, kill, start, wait }
 import ../share/geography { Length, Path, Town, TownName }
-import ./account { joined }
+import ./account { joined, tab_in }
 import ./credentials { play_on_the_camino, sheet_for, town_id, version }
 import ./desk { case_for, hasty, sent_walk, steady }
 import ./keepers { keeper_in }
@@ -286,5 +286,21 @@ test "a certificate is granted once, even if the server crashes or its disk fail
     _ = simulate(() => same_call.post_call(granting))
     same_call.send(granting)
     expect sheet_for(ana, id).certificate?.number == 1
+  })
+}
+
+// A scene begins at 10:00 on March 1 in Spain, which is still February in Honolulu.
+test "a certificate has the same dates wherever it's read" with test_tabs {
+  play_on_the_camino(admin => {
+    id = sent_walk(joined("ana"), "Spring", steady)
+    (delay, date) = each((0h, "March 1"), (14h, "March 2"))
+    wait(delay)
+    certify(admin, id)
+    tab = tab_in(each("Pacific/Honolulu", "UTC", "Asia/Seoul"), "ana", "/walks/{id}/certificate")
+    expect tab.texts(css(".extent, .parchment footer p")) == [
+      "setting out from Sarria on February 1, 2027, and reaching Palas de Rei on February 3, 2027.",
+      "No. 00001",
+      "Granted by Admin on {date}, 2027",
+    ]
   })
 }

@@ -2,7 +2,7 @@
 import test_tabs { BrowserTab, css }
 import server/scenarios
 import ../share/geography { Town }
-import ./account { joined }
+import ./account { joined, tab_in }
 import ./credentials { play_on_the_camino, sheet_for, start_walk, town_id }
 import ./desk { sent_walk }
 
@@ -35,6 +35,14 @@ test "a walker starts a walk, and each stamp suggests the next day's date" {
     tab.click("My walks")
     expect tab.texts(css(".walks p"))
       == ["47.0 km", "Sarria to Palas de Rei", "Feb 27, 2027 – Mar 1, 2027"]
+  })
+}
+
+test "the date that's suggested is one that has come in Spain" {
+  play_on_the_camino(_ => {
+    id = start_walk(joined("ana"), "Spring", [])
+    scenarios.wait(8h)  // It's then March 2 in Seoul.
+    expect tab_in("Asia/Seoul", "ana", "/walks/{id}").value("Date") == "2027-03-01"
   })
 }
 
