@@ -44,6 +44,7 @@ Where a walk starts and ends:
 
 The desk:
 - A credential needs stamps from two towns to be sent. It's locked while it's at the desk, and taking it back makes it a private draft again.
+- A certificate is dated with the day in Spain on which it was granted, wherever it's read.
 - Any distance above zero can be certified, wherever it ends.
 - Volunteers can still see one that they've sent back, with its later changes, until its walker deletes it.
 - A doubtful day is in the running total until a volunteer leaves it out. Only a doubtful day can be left out.

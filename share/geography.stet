@@ -2,6 +2,9 @@
 // follows each `where`.
 import json { Json }
 
+// Stamps and certificates are dated by the calendar in Spain, wherever they're typed or read.
+pub const time_zone = "Europe/Madrid"
+
 pub type TownId = Int
 
 pub type TownName = Text

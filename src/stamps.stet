@@ -4,7 +4,7 @@ import time { Date }
 import tzdata
 import server/backend { Now, User }
 import ../share/credential { Place, Stamp }
-import ../share/geography { TownId }
+import ../share/geography { TownId, time_zone }
 import ./access
 import ./atlas
 import ./state { State }
@@ -69,7 +69,7 @@ fn insert(edit stamps: List<Stamp>, take stamp: Stamp, before: Int?) {
 }
 
 fn check_date(date: Date, now: Moment) {
-  spain = tzdata.load("Europe/Madrid") else panic("the zone is built in")
+  spain = tzdata.load(time_zone) else panic("the zone is built in")
   if date > spain.to_local(now).date {
     fail calls.invalid("That day hasn't come yet in Spain.", field: "date")
   }

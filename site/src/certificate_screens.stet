@@ -2,6 +2,7 @@
 import icons { Icon }
 import locale
 import ../../share/certificate { Certificate }
+import ../../share/geography { time_zone }
 import ../../src/credentials
 import ../../src/desk
 import ./scallop { Scallop }
@@ -46,7 +47,7 @@ view Parchment(granted: Certificate?) {
     <p class="motto">"Ultreia et suseia"</p>
     <footer>
       <p>"No. {number.zero_pad(5)}"</p>
-      <p>"Granted by {by} on {locale.moment_date(at, :long)}"</p>
+      <p>"Granted by {by} on {locale.moment_date(at, :long, zone: time_zone)}"</p>
     </footer>
   </article>
 }

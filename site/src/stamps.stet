@@ -5,6 +5,7 @@ import time { Date }
 import extra/sortable { Sortable }
 import widgets/toasts
 import ../../share/credential { Stamp }
+import ../../share/geography { time_zone }
 import ../../src/atlas { Atlas }
 import ../../src/credentials { Sheet }
 import ./layout { Field }
@@ -13,7 +14,7 @@ import ./wording { town_name }
 import ../../src/stamps
 
 pub view NewStamp(sheet: Sheet, known: Atlas) {
-  var today = locale.local_date(Clock.now())
+  var today = locale.local_date(Clock.now(), zone: time_zone)
 
   // allow(unchecked-edit): the date is only a suggestion.
   <form
