@@ -103,6 +103,26 @@ test "a stamp can be removed, put back, and moved within its day" {
   })
 }
 
+fn undo_removal(tab: BrowserTab, town: Str) {
+  tab.click(css(".toast:nth-child({toast_number(tab, town)}) button", text: "Undo"))
+}
+
+fn toast_number(tab: BrowserTab, town: Str) -> Int {
+  1 + (tab.texts(css(".toast")).find_where(text => text.contains(town)) else panic("no toast"))
+}
+
+test "undoing two removals, the latest first, puts both stamps back in their order" {
+  play_on_the_camino(_ => {
+    ana = joined("ana")
+    id = start_walk(ana, "Spring", [("Palas de Rei", 1), ("Melide", 2), ("Arzúa", 2)])
+    tab = ana.open_tab("/walks/{id}")
+    for town in ["Melide", "Arzúa"] { tab.click("Remove {town}, Feb 2, 2027") }
+    for town in ["Arzúa", "Melide"] { undo_removal(tab, town) }
+    expect tab.texts(css(".ink strong")) == ["Palas de Rei", "Melide", "Arzúa"]
+    expect figures(tab) == ["28.5 km", "2", "3", "0"]
+  })
+}
+
 test "a stamp is added once, whatever the network does" {
   play_on_the_camino(_ => {
     ana = joined("ana")
