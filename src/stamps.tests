@@ -123,6 +123,41 @@ test "undoing two removals, the latest first, puts both stamps back in their ord
   })
 }
 
+const one_day: [Str] = ["Sarria", "Portomarín", "Melide", "Arzúa"]
+
+type Position = Int where 0 <= it < 4
+type Presses = List<Position> where it.size <= 8
+
+// Each press removes that stamp, or undoes its removal. Those that are still gone are then put
+// back.
+fn check_undoing(presses: [Position]) {
+  play_on_the_camino(_ => {
+    ana = joined("ana")
+    tab = ana.open_tab("/walks/{start_walk(ana, "Spring", one_day.map(town => (town, 2)))}")
+    var gone = List<Int>()
+    for at in presses {
+      if gone.has(at) {
+        undo_removal(tab, one_day[at])
+        gone.retain(other => other != at)
+      } else {
+        tab.click("Remove {one_day[at]}, Feb 2, 2027")
+        gone.push(at)
+      }
+
+      left = [0, 1, 2, 3].filter(it => not gone.has(it)).map(it => Text(one_day[it]))
+      expect tab.texts(css(".ink strong")) == left
+    }
+
+    for at in gone { undo_removal(tab, one_day[at]) }
+    expect tab.texts(css(".ink strong")) == one_day.map(town => Text(town))
+  })
+}
+
+test "stamps keep their order through any removals and undos" (presses: Presses) {
+  set_time_limit(2m)
+  check_undoing([1, 0] + presses)
+}
+
 test "a stamp is added once, whatever the network does" {
   play_on_the_camino(_ => {
     ana = joined("ana")
