@@ -5,7 +5,7 @@ import server/two_worlds
 import ../share/geography { Path, Town }
 import ./account { joined, signed_in }
 import ./certificates { certify }
-import ./credentials { start_walk, version }
+import ./credentials { sheet_for, start_walk, version }
 import ./desk { case_for, sent_walk }
 import ./keepers { keeper_in }
 import ./main { play }
@@ -24,6 +24,7 @@ test "each route keeps users apart" with scenarios {
     :shared("/_calls/reset/*"),
     :shared("/_calls/atlas/whole"),
     :shared_input("POST /_calls/stamps/add", "town"),  // Anyone may pass through any town.
+    :shared_input("POST /_calls/stamps/put_back", "town"),
   ])
 }
 
@@ -132,7 +133,7 @@ fn set_up_walks(name: Str, walker: TestClient, admin: TestClient) -> TestClient 
   _ = admin.send(Server.atlas.change_path((ends[0], ends[1]), remeasured))
   unplaced = Edit.of(Town { name: east, latitude: 42.8, longitude: -7.5 }, Town { name: east })
   _ = admin.send(Server.atlas.change_town(ends[0], unplaced))
-  _ = start_walk(walker, "Draft of {name}", [(east, 3), (west, 4)])
+  draft = start_walk(walker, "Draft of {name}", [(east, 3), (west, 4)])
   fast = sent_walk(walker, "Fast walk of {name}", [(east, 1), (west, 2)])
   _ = sent_walk(walker, "Slow walk of {name}", [(east, 20), (west, 22)])
   steady = sent_walk(walker, "Certified walk of {name}", [(east, 10), (west, 12)])
@@ -142,5 +143,8 @@ fn set_up_walks(name: Str, walker: TestClient, admin: TestClient) -> TestClient 
   // These only work once, so they come last, and the test has the walker and the keeper try first.
   admin.send(Server.desk.rule(case_for(admin, fast, 2), :counted, "{name} is a runner."))
   certify(admin, steady)
+  removed = copy sheet_for(walker, draft).stamps[0]
+  walker.send(Server.stamps.remove(draft, removed.id))
+  walker.send(Server.stamps.put_back(draft, removed, []))
   keeper
 }

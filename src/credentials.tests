@@ -69,6 +69,30 @@ test "a stamp needs a listed town and a date that has come in Spain" {
   })
 }
 
+test "a stamp that's put back is checked like a new one, and can't take another's id" {
+  play_on_the_camino(_ => {
+    ana = joined("ana")
+    id = start_walk(ana, "Spring", [("Sarria", 1), ("Portomarín", 2)])
+    [kept, removed] = sheet_for(ana, id).stamps else panic("there are two")
+    ana.send(Server.stamps.remove(id, removed.id))
+    next_id = version(ana, id).value.revision
+    for (forged, refusal) in [
+      (Stamp { ..removed, id: kept.id }, "That stamp hasn't been removed."),
+      (Stamp { ..removed, id: next_id }, "That stamp hasn't been removed."),
+      (Stamp { ..removed, town: 999 }, "Choose one of the listed towns."),
+      (
+        Stamp { ..removed, date: Date { year: 2027, month: 3, day: 2 } },
+        "That day hasn't come yet in Spain.",
+      ),
+    ] {
+      expect ana.send(Server.stamps.put_back(id, forged, [])) fails e and e.message == refusal
+    }
+
+    ana.send(Server.stamps.put_back(id, removed, []))
+    expect sheet_for(ana, id).stamps == [kept, removed]
+  })
+}
+
 test "a stamp is saved once, even if it's sent again after the server is killed" {
   play_on_the_camino(_ => {
     ana = joined("ana")

@@ -15,7 +15,7 @@ pub const most_stamps = 400
 // This catches a year that was typed with two digits.
 const earliest_year = 1950
 
-// A stamp goes last on its date, unless Undo is putting it back `before` another.
+// A stamp goes last on its date.
 export mutation add(
   user: User,
   edit db: State,
@@ -24,32 +24,48 @@ export mutation add(
   town: TownId,
   date: Date,
   place: Place,
-  before: Int? = none,
 ) {
   var found = access.editable(db, user, id)
-  _ = atlas.find_town(db, town, field: "town")
-  check_date(date, now)
-  stamps = copy found.credential.stamps
-  if stamps.size >= most_stamps {
-    fail calls.invalid("A credential holds {most_stamps} stamps. Start another walk for the rest.")
-  }
 
   // Revisions only go up, so no stamp ever gets the id of one that was removed.
   stamp = Stamp { id: found.credential.revision, town, date, place }
-  if before is none
-      and stamps.last_where(it => it.date == date) is some(last)
+  check_can_add(db, found.credential.stamps, stamp, now)
+  if found.credential.stamps.last_where(it => it.date == date) is some(last)
       and last.town == town
       and last.place == place {
     fail calls.invalid("You've just entered that stamp.")
   }
 
-  insert(edit found.credential.stamps, stamp, before)
+  found.credential.stamps.push(stamp)
   found.save(edit db)
 }
 
 export mutation remove(user: User, edit db: State, id: Text, stamp_id: Int) {
   var found = access.editable(db, user, id)
   found.credential.stamps.retain(stamp => stamp.id != stamp_id)
+  found.save(edit db)
+}
+
+// Undoes a removal. The stamp keeps its id, and goes ahead of any of the `later` ones that are
+// there.
+export mutation put_back(
+  user: User,
+  edit db: State,
+  now: Now,
+  id: Text,
+  stamp: Stamp,
+  later: List<Int>,
+) {
+  var found = access.editable(db, user, id)
+  was_given_out = 1 <= stamp.id < found.credential.revision
+  edit stamps = found.credential.stamps
+  if not was_given_out or stamps.any(it => it.id == stamp.id) {
+    fail calls.invalid("That stamp hasn't been removed.")
+  }
+
+  check_can_add(db, stamps, stamp, now)
+  later_ids = Set.of(later)
+  insert(edit stamps, stamp, stamps.first_where(it => later_ids.has(it.id))?.id)
   found.save(edit db)
 }
 
@@ -66,6 +82,14 @@ export mutation move(user: User, edit db: State, id: Text, stamp_id: Int, before
 
 fn insert(edit stamps: List<Stamp>, take stamp: Stamp, before: Int?) {
   stamps.insert(stamps.find_where(it => before == it.id) else stamps.size, stamp)
+}
+
+fn check_can_add(db: State, stamps: [Stamp], stamp: Stamp, now: Moment) {
+  _ = atlas.find_town(db, stamp.town, field: "town")
+  check_date(stamp.date, now)
+  if stamps.size >= most_stamps {
+    fail calls.invalid("A credential holds {most_stamps} stamps. Start another walk for the rest.")
+  }
 }
 
 fn check_date(date: Date, now: Moment) {
