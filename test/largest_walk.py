@@ -1,11 +1,13 @@
 #!/usr/bin/env python3
 """Takes the largest walk there can be through the built server: 400 stamps that go back and forth
-between the two ends of the main Caminos. It checks the total, and that no reply is slow."""
+between the two ends of the main Caminos. It checks the total, and that no reply is slow. Then it
+sends the desk all that one walker may, along a way with a town in every village."""
 import datetime
 import json
 import os
 import subprocess
 import time
+import timeit
 import urllib.error
 import urllib.request
 
@@ -34,25 +36,29 @@ def sign_in_when_ready():
     raise SystemExit("The server didn't start.")
 
 
+def add_stamp(walk, town, day):
+    date = datetime.date(2020, 1, 1) + datetime.timedelta(days=day)
+    call("stamps/add", id=walk, town=town, date=str(date), place="")
+
+
+def send(walk):
+    call("credentials/send", seen=call("credentials/sheet", id=walk)["summary"]["version"])
+
+
 def walk_back_and_forth():
     call("atlas/load_main_caminos")
     towns = {town["name"]: id for id, town in call("atlas/whole")["towns"]}
     ends = [towns["Saint-Jean-Pied-de-Port"], towns["Fisterra"]]
     walk = call("credentials/start", title="Back and forth")
-
-    def stamp(day):
-        date = datetime.date(2020, 1, 1) + datetime.timedelta(days=day)
-        call("stamps/add", id=walk, town=ends[day % 2], date=str(date), place="")
-
     for day in range(400):
-        stamp(day)
+        add_stamp(walk, ends[day % 2], day)
     try:
-        stamp(400)
+        add_stamp(walk, ends[0], 400)
         raise SystemExit("A 401st stamp was accepted.")
     except urllib.error.HTTPError as refusal:
         assert "holds 400 stamps" in json.load(refusal)["message"]
 
-    call("credentials/send", seen=call("credentials/sheet", id=walk)["summary"]["version"])
+    send(walk)
     started = time.monotonic()
     [listed] = call("desk/list", stage="at_desk")
     print(f"The desk listed it in {time.monotonic() - started:.3f} s.")
@@ -62,11 +68,32 @@ def walk_back_and_forth():
     assert len(call("desk/review", id=walk)["sheet"]["walk"]["days"]) == 400
 
 
+def fill_the_desk():
+    villages = [call("atlas/add_town", town={"name": f"Village {n}"}) for n in range(280)]
+    for here, there in zip(villages, villages[1:]):
+        call("atlas/add_path", **{"from": here, "to": there, "length": 2.8, "way": ""})
+
+    ends = [villages[0], villages[-1]]
+    try:
+        while True:
+            walk = call("credentials/start", title="Back and forth")
+            for day in range(400):
+                add_stamp(walk, ends[day % 2], day)
+            send(walk)
+    except urllib.error.HTTPError as refusal:
+        assert refusal.code == 400, refusal
+        print("It was stopped by:", json.load(refusal)["message"])
+
+    seconds = min(timeit.repeat(lambda: call("desk/list", stage="at_desk"), number=1, repeat=3))
+    assert seconds < 1, f"One walker has made the desk take {seconds:.1f} s to list."
+
+
 settings = {**os.environ, "ADMIN_EMAIL": EMAIL, "ADMIN_PASSWORD": PASSWORD}
 server = subprocess.Popen([os.environ["PROGRAM"]], env=settings, stderr=subprocess.DEVNULL)
 try:
     sign_in_when_ready()
     walk_back_and_forth()
+    fill_the_desk()
 finally:
     server.terminate()
     server.wait()
