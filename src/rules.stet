@@ -75,6 +75,10 @@ pub State is saved_state.Stored {
     )
     proved require kept_turns
 
+    // This isn't proved, since it adds up the rows that an index finds.
+    has_room = every_change(before, after, change => change.fits_at_the_desk(after))
+    tx.guard_rule("a walker has only so many stamps waiting at the desk", has_room)
+
     desk_rules = every_change(before, after, change => change.respects_rulings(actor))
     kept_rulings =
       tx.keeps_rule("only another volunteer rules on a day, and only at the desk", desk_rules)
@@ -182,6 +186,17 @@ fn Change.moves_in_turn(self, actor: Actor) -> Bool {
     (some(:at_desk), some(:returned | :certified)) => @is_by_desk(actor)
     (from, to) => from == to
   }
+}
+
+// Anyone can join, and the desk's and the keepers' lists rebuild every walk that's waiting. This is
+// about a dozen whole Caminos, at two stamps a day.
+pub const most_stamps_waiting = 1_000
+
+fn Change.fits_at_the_desk(self, after: State) -> Bool {
+  if @was?.stage == :at_desk or @now?.stage != :at_desk { return true }
+  theirs = after.credentials.all_with_key(it => it.owner, @owner).values()
+  waiting = theirs.filter_map(row => opened(row)).filter(credential => credential.stage is :at_desk)
+  waiting.sum(credential => credential.stamps.size) <= most_stamps_waiting
 }
 
 fn Change.respects_rulings(self, actor: Actor) -> Bool {

@@ -133,6 +133,26 @@ test "only its walker sends a credential, and only another volunteer decides on 
   expect not may_record(each("bo", "ana as a volunteer"), :at_desk, :sent_back("Why?"))
 }
 
+// Ana and Bo each have this many stamps at the desk, and her draft has two.
+fn is_allowed_with(waiting: Int, make_edit: fn(edit State)) -> Bool {
+  var before = sample_state(), at_desk = sample_credential(:at_desk)
+  at_desk.stamps = List.filled(waiting, at_desk.stamps[0])
+  before.credentials.put("at_desk", Private("ana", at_desk))
+  before.credentials.insert("another's", Private("bo", at_desk))
+  broken_rule("ana", before: before, make_edit) == ""
+}
+
+test "a walker has only so many stamps waiting at the desk" {
+  sent = Private("ana", sample_credential(:at_desk))
+  expect is_allowed_with(998, db => db.credentials.put("draft", sent))
+  expect not is_allowed_with(999, db => db.credentials.put("draft", sent))
+
+  // Someone who sent more before there was a limit can still take it back.
+  var taken_back = sample_credential(:draft)
+  taken_back.stamps = List.filled(1_200, taken_back.stamps[0])
+  expect is_allowed_with(1_200, db => db.credentials.put("at_desk", Private("ana", taken_back)))
+}
+
 test "a credential is never sent back without an explanation" {
   expect not may_change("vera", :at_desk, it => { it.stage = :returned })
 }
