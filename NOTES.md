@@ -33,7 +33,7 @@ Routes and days:
 - Dates with no stamps allow 40 km each, but two stamps of one date are never allowed more than 40 km between them.
 - A day is also doubtful if no path joins two of its stamps, which earns nothing for that jump, or if it follows dates with no stamps and over 60 km without one.
 - A stamp's date can't be later than today in Spain, or before 1950. The same stamp can't be entered twice in a row.
-- A walker can have 50 credentials of 400 stamps, and send each to the desk 20 times.
+- A walker can have 50 credentials of 400 stamps, and send each to the desk 20 times. They can have 1,000 stamps waiting there at once.
 
 Where a walk starts and ends:
 - The way from one stamp to the next is *walked* if the two are in different towns, known paths join them, and its day isn't left out. Going back over a stretch is walked too.

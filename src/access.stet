@@ -140,8 +140,9 @@ pub data Question { walker_id: Text, visit: Visit }
 
 pub fn is_keeper(db: State, user: User) -> Bool { db.keepers.count_under(user.id) > 0 }
 
-// This is all that a keeper gets from other people's credentials.
-pub fn questions_for(db: State, user: User) -> List<Question> {
+// This is all that a keeper gets from other people's credentials. With `about`, only that walker's
+// walks are rebuilt.
+pub fn questions_for(db: State, user: User, about: Str? = none) -> List<Question> {
   claim every question in result {
     question.walker_id != user.id and db.keepers.row((user.id, question.visit.town)) is not none
   }
@@ -150,6 +151,7 @@ pub fn questions_for(db: State, user: User) -> List<Question> {
   network = db.network()
   var questions = Set<Question>()
   for stored in db.credentials.all_with_key(it => it.stage, Stage.at_desk.name).values() {
+    if about is some(walker_id) and stored.owner != walker_id { continue }
     credential = stored.read(private_rows.read_as(stored.owner)) else continue
     if stored.owner == user.id
         or not credential.stamps.any(stamp => db.keepers.has((user.id, stamp.town))) {
@@ -171,7 +173,7 @@ pub fn post_to_answer(db: State, user: User, question: Question) -> Post {
   post = db.keepers.get((user.id, question.visit.town))
     else fail calls.forbidden("You can only vouch for stays in a town where you're a keeper.")
   if question.walker_id == user.id { fail calls.forbidden("You can't vouch for your own stay.") }
-  if not questions_for(db, user).has(question) {
+  if not questions_for(db, user, about: question.walker_id).has(question) {
     fail calls.not_found("The desk isn't asking about that stay any more.")
   }
 

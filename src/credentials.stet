@@ -10,7 +10,7 @@ import ../share/testimony { Stay }
 import ../share/walk { Walk }
 import ./access
 import ./network { Network }
-import ./state { Credential, State }
+import ./state { Credential, State, most_stamps_waiting }
 import ./vouching
 
 // These are far more than anyone needs, and keep one account from filling the server.
@@ -186,6 +186,12 @@ fn check_can_send(sheet: Sheet, others: [access.Found]) {
   }
 
   if overlap(sheet, others) is some(reason) { fail calls.invalid(reason) }
+  waiting = others.filter(other => other.credential.stage is :at_desk)
+  if waiting.sum(other => other.credential.stamps.size) + sheet.stamps.size > most_stamps_waiting {
+    fail calls.invalid(
+      "You can have {most_stamps_waiting.with_commas()} stamps at the desk at once. Send this walk once it has answered your others."
+    )
+  }
 }
 
 export mutation take_back(user: User, edit db: State, now: Now, id: Text) {

@@ -2,6 +2,7 @@ import time { Date }
 import server/scenarios { TestClient, anonymous, kill, start, wait }
 import ../share/geography { TownId }
 import ./account { joined, signed_in }
+import ./desk { sent_walk, steady }
 import ./main { play }
 import ./rebuild { february }
 import ./atlas
@@ -133,6 +134,25 @@ test "a walker can have 50 walks, and send each to the desk 20 times" {
       and e.message.contains("20 times")
     for _ in 1..50 { _ = start_walk(ana, "Another", []) }
     expect start_walk(ana, "Too many", []) fails e and e.message.contains("50 walks")
+  })
+}
+
+test "a walker can have 1,000 stamps at the desk, and send more once it has answered" {
+  set_time_limit(2m)
+  play_on_the_camino(admin => {
+    ana = joined("ana")
+    ids = [400, 400, 200, 2].map(size => {
+      id = start_walk(ana, "Back and forth", [])
+      for i in 0..size { ana.send(Server.stamps.add(id, 1 + i % 2, february(1), "")) }
+      id
+    })
+
+    for id in ids[..3] { ana.send(Server.credentials.send(version(ana, id))) }
+    one_more = Server.credentials.send(version(ana, ids[3]))
+    expect ana.send(one_more) fails e and e.message.contains("1,000 stamps")
+    _ = sent_walk(joined("bo"), "Spring", steady)
+    admin.send(Server.desk.send_back(version(ana, ids[2]), "Check the dates."))
+    ana.send(one_more)
   })
 }
 
