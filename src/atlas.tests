@@ -1,6 +1,7 @@
 import test_tabs { css }
 import server/scenarios { TestClient }
 import ./account { joined, signed_in }
+import ./keepers { keeper_in }
 import ./main { play }
 
 with scenarios
@@ -46,6 +47,30 @@ test "a walker reads the towns, and can't change them" with test_tabs {
     tab.click("Towns")
     expect tab.is_visible("León") and not tab.is_visible("Add a town")
     expect ana.send(Server.atlas.add_town(Town { name: "Burgos" })) fails e and e.kind is :forbidden
+  })
+}
+
+// The access test can't repeat these calls, since each works only once.
+test "neither a walker nor a keeper can change a town or a path" {
+  play(() => {
+    admin = signed_in("admin")
+    add_towns(admin, ["Sarria", "Portomarín", "Melide"])
+    admin.send(Server.atlas.add_path(1, 2, 22.2, ""))
+    known = admin.send(Server.atlas.whole())
+    (town, listed) = (known.towns[1], known.paths[0])
+    for outsider in [joined("ana"), keeper_in(admin, "kike", "Sarria").0] {
+      replies = [
+        outsider.post_call(Server.atlas.change_town(1, Edit.of(town, Town { name: "Samos" }))),
+        outsider.post_call(Server.atlas.add_path(2, 3, 5, "")),
+        outsider.post_call(Server.atlas.change_path((1, 2), Edit.of(listed.path, Path {
+          length: 39,
+        }))),
+        outsider.post_call(Server.atlas.remove_path(Seen.of(listed))),
+      ]
+      expect replies.map(reply => reply.status()) == [403, 403, 403, 403]
+    }
+
+    expect admin.send(Server.atlas.whole()) == known
   })
 }
 
