@@ -1,7 +1,13 @@
 # Notes
 
 ## Open questions
+The first three can put too many kilometers on a certificate, which is final, so settle them before a release.
+- Should the desk be stopped from crediting the same ground under two paths? If a volunteer adds Ferreiros between Sarria and Portomarín and leaves the old path in, a walk there and back by Ferreiros earns 44.4 km for 22.2 km of ground. Nothing tells that from a real variant. Instead, a volunteer could be made to say which it is, and the app could split the path.
+- Should a tie between routes look at later stamps too? If two ways from A to D are each 20 km, going out with no stamp and back with a stamp on one of them earns 20 km or 40 km, depending on which the search met first. Instead, a day with a tie could go to a person. The main Caminos have no ties.
+- Should a volunteer be able to change a path that their own waiting walk uses? Today they can lengthen it, or shorten it until their fast day isn't doubtful, and the colleague who grants it isn't told. Instead, another volunteer could have to make that change.
 - Should a keeper's answer lapse if the walker is renamed? Keepers vouch for a name, but an answer belongs to the account, so today it still shows under the new one.
+- Should "no record" make a day doubtful? Today, if the day is otherwise ordinary, the volunteer is only warned, and can grant the walk or send it back. The keeper isn't asked about that stay any more, so they can't change that answer.
+- Should disabling a walker take their walks off the desk? Today they stay until they're sent back. On a map of 280 towns, 70 accounts that each send the worst they may make the desk's list and a keeper's screens take 6 s, and a change of path too slow to save.
 
 ## Rules that always hold
 Who may see and do what:
@@ -26,8 +32,8 @@ The walk:
 
 ## Other rules that people will notice
 Routes and days:
-- Stamps go in order of date. Those of one date stay in the order that the walker gives, and can be dragged.
-- Of two equally short routes, the one that adds less new distance is taken.
+- Stamps go in order of date. Those of one date stay in the order that the walker gives, and can be dragged. Undo puts a removed one back in its place.
+- Of two equally short routes, the one with less that's new is taken. That goes by the earlier stamps only, including those of days that are left out.
 - More than 40 km in a day is too fast. Cyclists and riders have no limit of their own.
 - A day runs from the last stamp of the date before it to its own last stamp. Its pace includes stretches that aren't credited again.
 - Dates with no stamps allow 40 km each, but two stamps of one date are never allowed more than 40 km between them.

@@ -19,8 +19,9 @@ Proved, for any stamps and paths:
 - The days are in order of date, and stamps of one date keep their order. Each stamp gives just one leg, which starts where the last one ended.
 - A day is doubtful just when NOTES.md says so, including after dates with no stamps. Whatever the dates, over 60 km from one stamp to the next is doubtful, and so is over 40 km between two of one date.
 - A day is only left out by a ruling on that very day, and is left out if that's its only ruling.
-- No stretch is credited twice, in either direction. What's credited is just what was walked on the days that aren't left out, and the distance is the sum of those stretches.
+- No saved path is credited twice, in either direction, though two paths may lie on the same ground. What's credited is just what was walked on the days that aren't left out, and the distance is the sum of those paths.
 - The stamps that are picked as a walk's ends on foot are where its first walked way begins and its last one ends, and there are none only if nothing was walked. No credited day is outside them.
+- If a keeper has no record of a stamp that's in a walk, that stay is among those found for the walk, and among those picked for the stamp's day. That the page shows it is only tested.
 
 Proved, for every mutation, and also checked on every change:
 - A new certificate is for the walk that its stamps make on the saved paths, and has that walk's distance and its ends on foot.
@@ -36,9 +37,11 @@ Proved, for every mutation, and also checked on every change:
 
 It's also proved that no mutation can give two certificates the same number, and that the function that draws one up only gives it the name, distance, towns and dates that came with the request as what the volunteer saw. That the page sends what it showed is only tested.
 
+No rule guards a credential's title or history until it's certified, or makes its revision go up, which is how a stale screen is noticed.
+
 Those proofs are about this build's changes, and say nothing of what an earlier one saved. A new build does check as it starts that the saved certificates are numbered from 1 to their count, and won't start otherwise. The proofs take the store on trust, and don't cover a call that panics, which saves nothing. Nor do they say that a fair request is accepted. That's tested, also by taking generated walks through the server beside a plain model.
 
-Checked on every change, which isn't saved otherwise, but not proved: a new path joins two listed towns, and isn't also saved the other way round.
+Checked on every change, which isn't saved otherwise, but not proved: a new path joins two listed towns, and isn't also saved the other way round. A walk isn't sent if its walker would then have over 1,000 stamps waiting.
 
 Only three functions and the store's rules can look inside a saved credential. It's proved that one gives it only to its walker, that the volunteers' never gives a draft, and that the keepers' gives only stays in their own towns. Looking up a stranger's walk, or a draft at the desk, is proved to get the same refusal as for no walk at all. That no reply gives away a draft in another way, or the rest of a walk to a keeper, is only tested.
 
