@@ -1,11 +1,9 @@
 # Notes
 
 ## Open questions
-The first three can put too many kilometers on a certificate, which is final, so settle them before a release.
+The first two can put too many kilometers on a certificate, which is final, so settle them before a release.
 - Should the desk be stopped from crediting the same ground under two paths? If a volunteer adds Ferreiros between Sarria and Portomarín and leaves the old path in, a walk there and back by Ferreiros earns 44.4 km for 22.2 km of ground. Nothing tells that from a real variant. Instead, a volunteer could be made to say which it is, and the app could split the path.
 - Should a tie between routes look at later stamps too? If two ways from A to D are each 20 km, going out with no stamp and back with a stamp on one of them earns 20 km or 40 km, depending on which the search met first. Instead, a day with a tie could go to a person. The main Caminos have no ties.
-- Should a volunteer be able to change a path that their own waiting walk uses? Today they can lengthen it, or shorten it until their fast day isn't doubtful, and the colleague who grants it isn't told. Instead, another volunteer could have to make that change.
-- Should a keeper's answer lapse if the walker is renamed? Keepers vouch for a name, but an answer belongs to the account, so today it still shows under the new one.
 - Should "no record" make a day doubtful? Today, if the day is otherwise ordinary, the volunteer is only warned, and can grant the walk or send it back. The keeper isn't asked about that stay any more, so they can't change that answer.
 - Should disabling a walker take their walks off the desk? Today they stay until they're sent back. On a map of 280 towns, 70 accounts that each send the worst they may make the desk's list and a keeper's screens take 6 s, and a change of path too slow to save.
 
@@ -55,6 +53,7 @@ The desk:
 - Volunteers can still see one that they've sent back, with its later changes, until its walker deletes it.
 - A doubtful day is in the running total until a volunteer leaves it out. Only a doubtful day can be left out.
 - Leaving a day out needs a reason, and so does counting one that a keeper disputes. The walker sees reasons and keepers' notes.
+- A day that's too large to rule on, with hundreds of stamps far apart, has to be sent back.
 - A ruling lapses if a change to the stamps or the paths alters that day.
 - A ruling or a grant is refused if the evidence has changed since the volunteer saw it. So is a grant whose name, distance, towns or dates have.
 - A volunteer can correct the name on a walker's account before a certificate is granted, but the walker can't.
@@ -62,7 +61,7 @@ The desk:
 Keepers:
 - They're asked about the first and last stop of each doubtful day, and can answer or change their answer while the credential is at the desk.
 - Their word is evidence. A volunteer always has the last word, and needn't wait for a keeper.
-- An answer belongs to the walker, town and date, so it shows on any credential in which that stay is in doubt. "No record" shows on any that has that stamp, though it doesn't make the day doubtful.
+- An answer belongs to the walker's account, the town and the date, so it survives a rename, and shows on any credential in which that stay is in doubt. "No record" shows on any that has that stamp, though it doesn't make the day doubtful.
 - They're mailed ten minutes after a credential needs them, once for all that came meanwhile. That's when it's sent with a stay that they haven't answered, or when an appointment or a changed path gives them one. Walkers are mailed when the desk answers.
 - Disabling someone ends their appointments. Their answers stay.
 

@@ -8,6 +8,8 @@ A certificate desk for the Camino de Santiago. Walkers type in their dated stamp
 
 Open http://127.0.0.1:8081 and sign in as that admin. Under Paths, enter your towns and paths, or load the main Caminos, whose lengths are approximate and need checking. Invite volunteers and keepers under People, and give keepers their towns under Keepers. Walkers join by themselves, with a mailed code, and `stet run` prints its mail. Admins give out roles, and can demote or disable each other.
 
+Volunteers are trusted with the paths. One can change a path that their own waiting walk uses, and the colleague who grants it isn't told.
+
     stet prove --thorough              # proves the claims
     stet test --thorough --scripts     # needs Node 22.15 or later, Python 3 and Chromium
     stet accept                        # records the saved types, after they change
