@@ -126,7 +126,7 @@ test "a path that has changed since it was shown isn't overwritten or removed" {
   })
 }
 
-fn add_towns(volunteer: TestClient, names: [Str]) {
+pub fn add_towns(volunteer: TestClient, names: [Str]) {
   for name in names { _ = volunteer.send(Server.atlas.add_town(Town { name })) }
 }
 

@@ -34,6 +34,18 @@ pub fn start_walk(walker: TestClient, title: Str, stamps: [(Str, Int)]) -> Text 
   id
 }
 
+pub fn may(day: Int) -> Date { Date.of(2026, 5, day) else panic("no such day") }
+
+// Its stamps are a day apart.
+pub fn walk_in_may(walker: TestClient, towns: [Str], first_day: Int = 1) -> Text {
+  id = walker.send(Server.credentials.start("May"))
+  for i, town in towns {
+    walker.send(Server.stamps.add(id, town_id(walker, town), may(first_day + i), ""))
+  }
+
+  id
+}
+
 pub fn sheet_for(walker: TestClient, id: Str) -> Sheet { walker.send(Server.credentials.sheet(id)) }
 
 pub fn version(walker: TestClient, id: Str) -> Seen<Version> {
