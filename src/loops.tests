@@ -1,5 +1,9 @@
+import calls { Edit }
+import random
 import server/scenarios { TestClient }
-import ../share/geography { Length }
+import ../share/geography { Length, Path }
+import ./account { signed_in }
+import ./main { play }
 import ./atlas { add_towns }
 import ./credentials { play_on_the_camino, town_id }
 
@@ -26,4 +30,70 @@ test "the second half of a path that's already listed isn't saved unasked" {
     expect join(admin, "Ferreiros", "Portomarín", 9.3) fails e and e.code == "close_loop"
     expect admin.send(Server.atlas.whole()) == known
   })
+}
+
+// ## Against a plain model, which tries every way round
+
+// These often tie, and often come to just a tenth more or less than one another.
+const lengths: [Length] = [10, 20, 8, 12, 2, 7.9, 12.1]
+
+// The lengths of the paths, in tenths of a kilometer, by their two towns in order.
+type ModelMap = Map<(Int, Int), Int>
+
+// The lengths along each way to the goal that passes no town twice.
+fn every_way(map: ModelMap, passed: [Int], goal: Int) -> List<List<Int>> {
+  here = passed[passed.size - 1]
+  if here == goal { return [[]] }
+  var ways = List<List<Int>>()
+  for next in 1..=5 {
+    length = map.get((min(here, next), max(here, next))) else continue
+    if passed.has(next) { continue }
+    for rest in every_way(map, passed + [next], goal) { ways.push(rest + [length]) }
+  }
+
+  ways
+}
+
+fn should_ask(map: ModelMap, ends: (Int, Int), length: Int) -> Bool {
+  var others = copy map
+  if others.swap_remove(ends) == length { return false }
+  ways = every_way(others, [ends.0], ends.1)
+  least = ways.map(way => way.sum()).min()
+  ways.any(way => {
+    longest = max(length, way.max() else 0)
+    rest = way.sum() + length - longest
+    least == way.sum() and 9 * longest <= 10 * rest <= 11 * longest
+  })
+}
+
+fn compare(entries: [(Int, Int, Length)]) {
+  play(() => {
+    admin = signed_in("admin")
+    add_towns(admin, ["1", "2", "3", "4", "5"])
+    var map: ModelMap = Map()
+    for (from, to, length) in entries {
+      if from == to { continue }
+      ends = (min(from, to), max(from, to))
+      was = admin.send(Server.atlas.whole()).paths.first_where(it => it.ends == ends)?.path
+      reply = match was {
+        none => admin.post_call(Server.atlas.add_path(from, to, length, ""))
+        some(saved) =>
+          admin.post_call(Server.atlas.change_path(ends, Edit.of(saved, Path { length })))
+      }
+
+      is_asked = should_ask(map, ends, length.units)
+      expect reply.contains("close_loop") == is_asked
+      if not is_asked { map[ends] = length.units }
+      listed = admin.send(Server.atlas.whole()).paths
+      expect Map.of(listed, it => (it.ends, it.path.length.units)) == map
+    }
+  })
+}
+
+test "a path is saved at once just if it makes no close loop" (seed: u32) {
+  set_time_limit(2m)
+  var rng = random.new(seed)
+  compare(
+    List.filled_by(40, _ => (1 + rng.below(5), 1 + rng.below(5), lengths[rng.below(lengths.size)]))
+  )
 }
