@@ -1,8 +1,7 @@
 # Notes
 
 ## Open questions
-The first two can put too many kilometers on a certificate, which is final, so settle them before a release.
-- Should the desk be stopped from crediting the same ground under two paths? If a volunteer adds Ferreiros between Sarria and Portomarín and leaves the old path in, a walk there and back by Ferreiros earns 44.4 km for 22.2 km of ground. Nothing tells that from a real variant. Instead, a volunteer could be made to say which it is, and the app could split the path.
+The first can put too many kilometers on a certificate, which is final, so settle it before a release.
 - Should a tie between routes look at later stamps too? If two ways from A to D are each 20 km, going out with no stamp and back with a stamp on one of them earns 20 km or 40 km, depending on which the search met first. Instead, a day with a tie could go to a person. The main Caminos have no ties.
 - Should "no record" make a day doubtful? Today, if the day is otherwise ordinary, the volunteer is only warned, and can grant the walk or send it back. The keeper isn't asked about that stay any more, so they can't change that answer.
 - Should disabling a walker take their walks off the desk? Today they stay until they're sent back. On a map of 280 towns, 70 accounts that each send the worst they may make the desk's list and a keeper's screens take 6 s, and a change of path too slow to save.
@@ -27,6 +26,9 @@ The walk:
 - Certificates are numbered from 1 as they're granted, and no two have the same number.
 - A certificate has the name that its walker's account had when it was granted, which is the one that the volunteer saw.
 - A credential is never sent back without an explanation.
+
+The paths:
+- A path that makes a *close loop* is never saved unasked. That's a loop with a shortest other way between its towns, whose longest path differs from the rest by no more than a tenth of that longest path.
 
 ## Other rules that people will notice
 Routes and days:
@@ -67,6 +69,6 @@ Keepers:
 
 Towns and paths:
 - Two towns have one path at most, so a variant needs a town of its own. Paths can be walked both ways.
-- Each path is taken to be separate ground. So when a town is added along a path, the volunteer has to replace that path with its two halves.
+- A close loop is looked for when a path is added or its length changes. If several other ways are equally short, it's enough that one makes a close loop.
 - A map names as many towns as fit, at a readable size whatever the window's width. The Paths page starts with the town where most ways meet, which on the main Caminos is Santiago de Compostela, and always names it if it has a position.
 - A town can be renamed, but not removed. Names have to differ by more than case and accents.

@@ -3,8 +3,10 @@ import calls { Edit, Seen }
 import unicode
 import server/backend { Staff, Tx, User }
 import ../share/geography { Length, Path, Stretch, Town, TownId, TownName, WayName, stretch }
+import ../share/loop_of_paths { close_loop_code }
+import ./loops
 import ./main_caminos
-import ./state { State }
+import ./state { Paths, State }
 import ./vouching
 
 pub data ListedPath { key ends: Stretch, path: Path }
@@ -71,7 +73,7 @@ export mutation add_path(
     )
   }
 
-  db.paths.insert(stretch(from, to), Path { length, way })
+  save_unasked(edit db.paths, stretch(from, to), Path { length, way })
 }
 
 // allow(mass-assignment): a volunteer sets all of a path.
@@ -84,9 +86,20 @@ export mutation change_path(
 ) -> Path {
   path = change.over(db.paths.get(ends) else fail calls.not_found("That path has been removed."))
   before = copy db
-  db.paths.put(ends, path)
+  save_unasked(edit db.paths, ends, path)
   vouching.ask_newly_needed(before, db, staff, edit tx)
   path
+}
+
+fn save_unasked(edit paths: Paths, ends: Stretch, path: Path) {
+  claim succeeds == (loops.close_loop(old paths, ends, path.length) is none)
+  claim paths.differs_only_at(old paths, ends)
+
+  if loops.close_loop(paths, ends, path.length) is not none {
+    fail calls.invalid("That path may be the same ground as others.").with_code(close_loop_code)
+  }
+
+  paths.put(ends, path)
 }
 
 // allow(mass-assignment): the path that was seen is only compared.

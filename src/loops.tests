@@ -1,9 +1,11 @@
 import calls { Edit }
 import random
 import server/scenarios { TestClient }
-import ../share/geography { Length, Path }
+import server/store
+import ../share/geography { Path }
 import ./account { signed_in }
 import ./main { play }
+import ./main_caminos
 import ./atlas { add_towns }
 import ./credentials { play_on_the_camino, town_id }
 
@@ -30,6 +32,63 @@ test "the second half of a path that's already listed isn't saved unasked" {
     expect join(admin, "Ferreiros", "Portomarín", 9.3) fails e and e.code == "close_loop"
     expect admin.send(Server.atlas.whole()) == known
   })
+}
+
+fn ends_of(client: TestClient, from: Str, to: Str) -> Stretch {
+  geography.stretch(town_id(client, from), town_id(client, to))
+}
+
+fn path_between(client: TestClient, from: Str, to: Str) -> Path? {
+  ends = ends_of(client, from, to)
+  client.send(Server.atlas.whole()).paths.first_where(it => it.ends == ends)?.path
+}
+
+fn change(volunteer: TestClient, from: Str, to: Str, path: Path) {
+  was = path_between(volunteer, from, to) else panic("no path joins them")
+  _ = volunteer.send(Server.atlas.change_path(ends_of(volunteer, from, to), Edit.of(was, path)))
+}
+
+// P is 20 km from Q, and 10 km from R.
+fn play_with_a_fork(scene: fn(TestClient)) {
+  play_on_the_camino(admin => {
+    add_towns(admin, ["P", "Q", "R"])
+    join(admin, "P", "Q", 20)
+    join(admin, "P", "R", 10)
+    scene(admin)
+  })
+}
+
+test "a loop is close if the rest is within a tenth of its longest path" {
+  play_with_a_fork(admin => {
+    expect join(admin, "R", "Q", 8) fails e and e.code == "close_loop"
+    expect join(admin, "R", "Q", 12) fails e and e.code == "close_loop"
+    length: Length = each(7.9, 12.1)
+    join(admin, "R", "Q", length)
+    expect change(admin, "R", "Q", Path { length: 12 }) fails e and e.code == "close_loop"
+    expect path_between(admin, "R", "Q")?.length == length
+  })
+}
+
+test "if two other ways are equally short, either one's loop is enough" {
+  (near, far): (Int, Int) = each((2, 3), (3, 2))
+  var paths: Paths = store.Table()
+  paths.put((1, near), Path { length: 2 })
+  paths.put((near, 4), Path { length: 20 })
+  paths.put((1, far), Path { length: 11 })
+  paths.put((far, 4), Path { length: 11 })
+  expect close_loop(paths, (1, 4), 18)?.longest().stretch() == (near, 4)
+
+  paths.put((1, near), Path { length: 20 })
+  paths.put((near, 4), Path { length: 2 })
+  expect close_loop(paths, (1, 4), 18)?.longest().stretch() == (1, near)
+}
+
+test "no path of the main Caminos makes a close loop" {
+  var db = state.State {}
+  main_caminos.add_to(edit db)
+  for (ends, path) in db.paths.all().to_list() {
+    expect close_loop(without(copy db.paths, ends), ends, path.length) is none
+  }
 }
 
 // ## Against a plain model, which tries every way round

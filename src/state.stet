@@ -139,7 +139,7 @@ pub fn State.add_town(edit self, take town: Town) -> TownId {
 pub fn State.network(self) -> Network { network_from(@paths) }
 
 // It takes only the paths, so that a proof can tell that no other change alters the result.
-fn network_from(paths: Paths) -> Network {
+pub fn network_from(paths: Paths) -> Network {
   // The search is given each saved path, both ways and at its saved length, and nothing else.
   claim every step: Step {
     result.has(step)
