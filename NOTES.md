@@ -70,5 +70,7 @@ Keepers:
 Towns and paths:
 - Two towns have one path at most, so a variant needs a town of its own. Paths can be walked both ways.
 - A close loop is looked for when a path is added or its length changes. If several other ways are equally short, it's enough that one makes a close loop.
+- "The same ground" saves the change and drops the loop's longest path, both or neither. If that's the path that was entered, a new one isn't added, and a changed one is removed. Where it's as long as another, it's the one that goes.
+- "Separate ways" keeps every path, and each is credited. Either choice is refused if the loop's towns or lengths, or the path that was entered, have changed since it was shown.
 - A map names as many towns as fit, at a readable size whatever the window's width. The Paths page starts with the town where most ways meet, which on the main Caminos is Santiago de Compostela, and always names it if it has a position.
 - A town can be renamed, but not removed. Names have to differ by more than case and accents.

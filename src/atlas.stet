@@ -3,7 +3,7 @@ import calls { Edit, Seen }
 import unicode
 import server/backend { Staff, Tx, User }
 import ../share/geography { Length, Path, Stretch, Town, TownId, TownName, WayName, stretch }
-import ../share/loop_of_paths { close_loop_code }
+import ../share/loop_of_paths { Loop, close_loop_code }
 import ./loops
 import ./main_caminos
 import ./state { Paths, State }
@@ -110,4 +110,59 @@ export mutation remove_path(staff: Staff, edit db: State, edit tx: Tx, seen: See
   before = copy db
   db.paths.remove(ends)
   vouching.ask_newly_needed(before, db, staff, edit tx)
+}
+
+// ## Close loops
+
+// A path that a volunteer has entered, and what they saw between those towns before.
+pub data Entry { from: TownId, to: TownId, was: Path?, path: Path }
+
+pub type Choice = same_ground | separate_ways
+
+export query loop_made_by(_: Staff, db: State, from: TownId, to: TownId, length: Length) -> Loop? {
+  loops.close_loop(db.paths, stretch(from, to), length)
+}
+
+// allow(mass-assignment): a volunteer sets all of a path.
+export mutation settle_loop(
+  staff: Staff,
+  edit db: State,
+  edit tx: Tx,
+  entry: Entry,
+  shown: Loop,
+  choice: Choice,
+) {
+  before = copy db
+  save_as_chosen(edit db.paths, entry, shown, choice)
+  vouching.ask_newly_needed(before, db, staff, edit tx)
+}
+
+fn save_as_chosen(edit paths: Paths, entry: Entry, shown: Loop, choice: Choice) {
+  spec entered = stretch(entry.from, entry.to)
+  claim if succeeds {
+    loops.close_loop(old paths, entered, entry.path.length) == shown
+  }
+
+  // The path is saved, the same ground loses its longest path, and no other is touched.
+  claim if succeeds {
+    every key: Stretch {
+      if choice is :same_ground and key == shown.longest().stretch() {
+        paths.row(key) is none
+      } else if key == entered {
+        paths.row(key) == entry.path
+      } else {
+        paths.row(key) == (old paths).row(key)
+      }
+    }
+  }
+
+  ends = stretch(entry.from, entry.to)
+  if paths.get(ends) != entry.was or loops.close_loop(paths, ends, entry.path.length) != shown {
+    fail calls.invalid(
+      "These paths have changed since you were asked, so nothing was saved. Cancel, and enter yours again."
+    )
+  }
+
+  paths.put(ends, entry.path)
+  if choice is :same_ground { paths.remove(shown.longest().stretch()) }
 }

@@ -1,13 +1,15 @@
-import calls { Edit }
+import calls { Edit, Seen }
 import random
+import tasks
 import server/scenarios { TestClient }
 import server/store
 import ../share/geography { Path }
-import ./account { signed_in }
+import ./account { joined, signed_in }
 import ./main { play }
 import ./main_caminos
-import ./atlas { add_towns }
-import ./credentials { play_on_the_camino, town_id }
+import ./atlas { Choice, Entry, ListedPath, add_towns }
+import ./certificates { certify }
+import ./credentials { play_on_the_camino, sheet_for, town_id, version, walk_in_may }
 
 with scenarios
 
@@ -89,6 +91,125 @@ test "no path of the main Caminos makes a close loop" {
   for (ends, path) in db.paths.all().to_list() {
     expect close_loop(without(copy db.paths, ends), ends, path.length) is none
   }
+}
+
+// ## Answering
+
+// Returns what the page would hold while it asks.
+fn ask(volunteer: TestClient, from: Str, to: Str, length: Length) -> (Entry, Loop) {
+  entry = Entry {
+    from: town_id(volunteer, from),
+    to: town_id(volunteer, to),
+    was: path_between(volunteer, from, to),
+    path: Path { length },
+  }
+
+  shown = volunteer.send(Server.atlas.loop_made_by(entry.from, entry.to, length))
+  (entry, shown else panic("it makes no close loop"))
+}
+
+pub fn settle(volunteer: TestClient, from: Str, to: Str, length: Length, choice: Choice) {
+  (entry, shown) = ask(volunteer, from, to, length)
+  volunteer.send(Server.atlas.settle_loop(entry, shown, choice))
+}
+
+test "the same ground is credited once, separate ways each count, and a certificate stays" {
+  play_with_ferreiros(admin => {
+    (ana, bo) = (joined("ana"), joined("bo"))
+    granted = walk_in_may(ana, ["Sarria", "Portomarín"])
+    ana.send(Server.credentials.send(version(ana, granted)))
+    certify(admin, granted)
+    as_granted = sheet_for(ana, granted)
+
+    (choice, earned): (Choice, Length) = each((:same_ground, 22.4), (:separate_ways, 44.6))
+    settle(admin, "Ferreiros", "Portomarín", 9.3, choice)
+    expect path_between(admin, "Sarria", "Ferreiros")?.length == 13.1
+    expect path_between(admin, "Ferreiros", "Portomarín")?.length == 9.3
+    expect (path_between(admin, "Sarria", "Portomarín") is none) == (choice is :same_ground)
+    id = walk_in_may(bo, ["Sarria", "Portomarín", "Ferreiros", "Sarria"])
+    expect sheet_for(bo, id).summary.distance == earned
+    expect sheet_for(ana, granted) == as_granted and as_granted.certificate?.distance == 22.2
+  })
+}
+
+test "a new path that's the longest, or as long as any, isn't added to the same ground" {
+  play_with_a_fork(admin => {
+    change(admin, "P", "R", Path { length: 1 })
+    known = admin.send(Server.atlas.whole())
+    settle(admin, "Palas de Rei", "Arzúa", 28.5, :same_ground)
+    settle(admin, "R", "Q", 20, :same_ground)
+    expect admin.send(Server.atlas.whole()) == known
+  })
+}
+
+test "a saved loop is left alone until a length in it changes" {
+  play_with_a_fork(admin => {
+    settle(admin, "R", "Q", 12, :separate_ways)
+    change(admin, "R", "Q", Path { length: 12, way: "High road" })
+    expect change(admin, "P", "Q", Path { length: 21 }) fails e and e.code == "close_loop"
+    settle(admin, "P", "Q", 21, :same_ground)
+    expect path_between(admin, "P", "Q") is none
+    expect path_between(admin, "R", "Q") == Path { length: 12, way: "High road" }
+  })
+}
+
+type Meanwhile = remeasured | removed | shortcut | entered_too
+
+test "a choice is refused if its loop, or its own path, has changed since it was shown" {
+  play_on_the_camino(admin => {
+    (entry, shown) = ask(admin, "Palas de Rei", "Arzúa", 28.5)
+    match each(Meanwhile.remeasured, :removed, :shortcut, :entered_too) {
+      :remeasured => change(admin, "Melide", "Arzúa", Path { length: 14.2 })
+      :removed => {
+        path = path_between(admin, "Melide", "Arzúa") else panic("it's on the Francés")
+        listed = ListedPath { ends: ends_of(admin, "Melide", "Arzúa"), path }
+        admin.send(Server.atlas.remove_path(Seen.of(listed)))
+      }
+      :shortcut => {
+        add_towns(admin, ["Boente"])
+        join(admin, "Palas de Rei", "Boente", 14)
+        join(admin, "Boente", "Arzúa", 14)
+      }
+      :entered_too => settle(admin, "Palas de Rei", "Arzúa", 29, :separate_ways)
+    }
+
+    known = admin.send(Server.atlas.whole())
+    for choice in Choice.all {
+      expect admin.send(Server.atlas.settle_loop(entry, shown, choice)) fails e
+        and e.message.contains("have changed since you were asked")
+    }
+
+    expect admin.send(Server.atlas.whole()) == known
+  })
+}
+
+test "of two halves that are entered at once, just one is saved unasked" {
+  play_on_the_camino(admin => {
+    add_towns(admin, ["Ferreiros"])
+    halves = ["Sarria", "Portomarín"].map(town => {
+      Server.atlas.add_path(town_id(admin, town), town_id(admin, "Ferreiros"), 11.1, "")
+    })
+
+    simulate(only: [], () => {
+      replies = tasks.map_index(2, i => admin.post_call(halves[i]))
+      expect replies.count(reply => reply.status() == 200) == 1
+      expect replies.count(reply => reply.contains("close_loop")) == 1
+    })
+  })
+}
+
+test "of two opposite choices that are made at once, just one is saved" {
+  play_with_ferreiros(admin => {
+    (entry, shown) = ask(admin, "Ferreiros", "Portomarín", 9.3)
+    simulate(only: [], () => {
+      statuses = tasks.map_index(2, i => {
+        admin.post_call(Server.atlas.settle_loop(entry, shown, Choice.all[i])).status()
+      })
+
+      expect statuses.sorted() == [200, 400]
+      expect (path_between(admin, "Sarria", "Portomarín") is none) == (statuses[0] == 200)
+    })
+  })
 }
 
 // ## Against a plain model, which tries every way round

@@ -7,6 +7,7 @@ import ./certificates { certify, remeasure }
 import ./credentials { play_on_the_camino, sheet_for, start_walk, version }
 import ./desk { hasty, sent_walk, steady }
 import ./keepers { keeper_in }
+import ./loops { join, settle }
 import ./main { play }
 import ./people { invited }
 import ./atlas
@@ -83,10 +84,11 @@ type Action =
   | answer(Keeper)
   | set_path(is_long: Bool)
   | remove_path
+  | split_path
 
 type Actions = List<Action> where it.size <= 8
 
-// Ana's walk always has a doubtful day, and Bo's only while the first path is long or missing.
+// Ana's walk always has a doubtful day, and Bo's only while a path is long, missing or split.
 fn check_mail(actions: [Action]) {
   play(() => {
     admin = signed_in("admin")
@@ -103,7 +105,7 @@ fn check_mail(actions: [Action]) {
       start_walk(walkers[1], "Steady", [("sarria", 1), ("portomarin", 2), ("palas", 3)]),
     ]
 
-    for action in actions {
+    for turn, action in actions {
       (earlier, since) = (keepers.map(keeper => unanswered(keeper.0)), checkpoint())
       first_path = admin.send(Server.atlas.whole()).paths.first_where(it => it.ends == (1, 2))
       match action {
@@ -137,6 +139,7 @@ fn check_mail(actions: [Action]) {
         :remove_path => if first_path is some(listed) {
           admin.send(Server.atlas.remove_path(Seen.of(listed)))
         }
+        :split_path => if not actions[..turn].has(:split_path) { split_second_path(admin) }
       }
 
       wait(11m)
@@ -147,6 +150,16 @@ fn check_mail(actions: [Action]) {
       }
     }
   })
+}
+
+// Its halves come to just over a day's walk.
+fn split_second_path(admin: TestClient) {
+  _ = admin.send(
+    Server.atlas.change_path((2, 3), Edit.of(Path { length: 25 }, Path { length: 40 }))
+  )
+  _ = admin.send(Server.atlas.add_town(Town { name: "gonzar" }))
+  join(admin, "portomarin", "gonzar", 20)
+  settle(admin, "gonzar", "palas", 21, :same_ground)
 }
 
 fn unanswered(keeper: TestClient) -> List<Question> {
@@ -174,5 +187,7 @@ test "a keeper is mailed just when their list gains a stay, on a busy afternoon"
     :remove_path,
     :dismiss(:pia, :sarria),
     :appoint(:pia, :portomarin),
+    :appoint(:kike, :palas),
+    :split_path,
   ])
 }
