@@ -14,6 +14,15 @@ Volunteers are trusted with the paths. One can change a path that their own wait
     stet test --thorough --scripts     # needs Node 22.15 or later, Python 3 and Chromium
     stet accept                        # records the saved types, after they change
 
+## Limits on counting ground once
+The map can't tell a variant from one way that's been entered twice, as when a town is added along a path. So when a path is added or its length changes, the app takes the loop that it makes with the shortest other way. If that loop's longest path differs from the rest by no more than a tenth of its own length, the volunteer is asked whether they're the same ground. That goes only by lengths, and it doesn't notice:
+- ground that's entered twice with lengths over a tenth apart;
+- two ways that share only part of their ground, or that each have towns of their own, so that no one path is about half of the loop;
+- a loop by any longer way than the shortest, or another that's left after an answer or a removal;
+- a loop that's already saved, until a length in it changes.
+
+"Separate ways" is taken on trust, and is asked again whenever one of those lengths changes.
+
 ## What's proved, and what's tested
 Proved, for any stamps and paths:
 - The search is given each saved path, both ways and at its saved length, and nothing else.

@@ -3,9 +3,6 @@
 import ./geography { Km }
 import ./route { Step, length_of, span }
 
-// The server refuses a path that makes one with this code, and the page then asks about it.
-pub const close_loop_code = "close_loop"
-
 // The path that was entered comes first, and then the way back to where it starts.
 pub data Loop { steps: List<Step> } where steps.size > 0
 

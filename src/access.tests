@@ -133,7 +133,8 @@ fn set_up_walks(name: Str, walker: TestClient, admin: TestClient) -> TestClient 
   _ = admin.send(Server.atlas.change_path((ends[0], ends[1]), remeasured))
   midway = admin.send(Server.atlas.add_town(Town { name: "Near {east}" }))
   admin.send(Server.atlas.add_path(ends[0], midway, 20, ""))
-  shown = admin.send(Server.atlas.loop_made_by(midway, ends[1], 26)) else panic("46 is close to 45")
+  entry = atlas.Entry { from: midway, to: ends[1], was: none, path: Path { length: 26 } }
+  shown = admin.send(Server.atlas.loop_made_by(entry)) else panic("46 is close to 45")
   unplaced = Edit.of(Town { name: east, latitude: 42.8, longitude: -7.5 }, Town { name: east })
   _ = admin.send(Server.atlas.change_town(ends[0], unplaced))
   draft = start_walk(walker, "Draft of {name}", [(east, 3), (west, 4)])
@@ -146,7 +147,6 @@ fn set_up_walks(name: Str, walker: TestClient, admin: TestClient) -> TestClient 
   // These only work once, so they come last, and the test has the walker and the keeper try first.
   admin.send(Server.desk.rule(case_for(admin, fast, 2), :counted, "{name} is a runner."))
   certify(admin, steady)
-  entry = atlas.Entry { from: midway, to: ends[1], was: none, path: Path { length: 26 } }
   admin.send(Server.atlas.settle_loop(entry, shown, :separate_ways))
   removed = copy sheet_for(walker, draft).stamps[0]
   walker.send(Server.stamps.remove(draft, removed.id))

@@ -3,7 +3,7 @@ import calls { Edit, Seen }
 import unicode
 import server/backend { Staff, Tx, User }
 import ../share/geography { Length, Path, Stretch, Town, TownId, TownName, WayName, stretch }
-import ../share/loop_of_paths { Loop, close_loop_code }
+import ../share/loop_of_paths { Loop }
 import ./loops
 import ./main_caminos
 import ./state { Paths, State }
@@ -91,12 +91,14 @@ export mutation change_path(
   path
 }
 
+// The page looks for a loop first, so it's only refused if the paths have just changed.
 fn save_unasked(edit paths: Paths, ends: Stretch, path: Path) {
   claim succeeds == (loops.close_loop(old paths, ends, path.length) is none)
   claim paths.differs_only_at(old paths, ends)
 
   if loops.close_loop(paths, ends, path.length) is not none {
-    fail calls.invalid("That path may be the same ground as others.").with_code(close_loop_code)
+    fail calls.invalid("That path may be the same ground as others. Save it again to see them.")
+      .with_code("close_loop")
   }
 
   paths.put(ends, path)
@@ -119,8 +121,14 @@ pub data Entry { from: TownId, to: TownId, was: Path?, path: Path }
 
 pub type Choice = same_ground | separate_ways
 
-export query loop_made_by(_: Staff, db: State, from: TownId, to: TownId, length: Length) -> Loop? {
-  loops.close_loop(db.paths, stretch(from, to), length)
+// allow(mass-assignment): nothing is saved.
+export query loop_made_by(_: Staff, db: State, entry: Entry) -> Loop? { entry.loop_in(db.paths) }
+
+// An entry that's out of date has none, since it can't be saved at all.
+fn Entry.loop_in(self, paths: Paths) -> Loop? {
+  ends = stretch(@from, @to)
+  if paths.get(ends) != @was { return none }
+  loops.close_loop(paths, ends, @path.length)
 }
 
 // allow(mass-assignment): a volunteer sets all of a path.
@@ -156,13 +164,12 @@ fn save_as_chosen(edit paths: Paths, entry: Entry, shown: Loop, choice: Choice) 
     }
   }
 
-  ends = stretch(entry.from, entry.to)
-  if paths.get(ends) != entry.was or loops.close_loop(paths, ends, entry.path.length) != shown {
+  if entry.loop_in(paths) != shown {
     fail calls.invalid(
       "These paths have changed since you were asked, so nothing was saved. Cancel, and enter yours again."
     )
   }
 
-  paths.put(ends, entry.path)
+  paths.put(stretch(entry.from, entry.to), entry.path)
   if choice is :same_ground { paths.remove(shown.longest().stretch()) }
 }

@@ -126,6 +126,24 @@ test "a path that has changed since it was shown isn't overwritten or removed" {
   })
 }
 
+test "a path's form doesn't overwrite a colleague's change unseen" with test_tabs {
+  play(() => {
+    admin = signed_in("admin")
+    add_towns(admin, ["Sarria", "Portomarín"])
+    admin.send(Server.atlas.add_path(1, 2, 22.2, ""))
+    tab = admin.open_tab("/paths")
+    tab.click("Edit Sarria to Portomarín")
+    tab.type("Length in km", "23")
+    named = Path { length: 22.2, way: "Francés" }
+    _ = admin.send(Server.atlas.change_path((1, 2), Edit.of(Path { length: 22.2 }, named)))
+    scenarios.wait(each(0s, 15s))
+    tab.click("Save")
+    expect admin.send(Server.atlas.whole()).paths[0].path == named
+    tab.click("Save")
+    expect admin.send(Server.atlas.whole()).paths[0].path == Path { ..named, length: 23 }
+  })
+}
+
 pub fn add_towns(volunteer: TestClient, names: [Str]) {
   for name in names { _ = volunteer.send(Server.atlas.add_town(Town { name })) }
 }

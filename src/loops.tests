@@ -1,12 +1,14 @@
 import calls { Edit, Seen }
 import random
 import tasks
-import server/scenarios { TestClient }
+import test_tabs { BrowserTab, css }
+import server/scenarios { TestClient, wait }
 import server/store
 import ../share/geography { Path }
 import ./account { joined, signed_in }
 import ./main { play }
 import ./main_caminos
+import ./people { invited }
 import ./atlas { Choice, Entry, ListedPath, add_towns }
 import ./certificates { certify }
 import ./credentials { play_on_the_camino, sheet_for, town_id, version, walk_in_may }
@@ -104,7 +106,7 @@ fn ask(volunteer: TestClient, from: Str, to: Str, length: Length) -> (Entry, Loo
     path: Path { length },
   }
 
-  shown = volunteer.send(Server.atlas.loop_made_by(entry.from, entry.to, length))
+  shown = volunteer.send(Server.atlas.loop_made_by(entry))
   (entry, shown else panic("it makes no close loop"))
 }
 
@@ -209,6 +211,96 @@ test "of two opposite choices that are made at once, just one is saved" {
       expect statuses.sorted() == [200, 400]
       expect (path_between(admin, "Sarria", "Portomarín") is none) == (statuses[0] == 200)
     })
+  })
+}
+
+// ## On the page
+
+fn enter(tab: BrowserTab, from: Str, to: Str, length: Str) {
+  tab.click("Add a path")
+  tab.type("From", from)
+  tab.type("To", to)
+  tab.type("Length in km", length)
+  tab.type("Part of", "Francés")
+  tab.click("Save")
+}
+
+fn ways(tab: BrowserTab) -> List<Text> { tab.texts(css(".ways li > *")) }
+
+// Neither the form nor the question is left, and no typing is reported as lost.
+fn is_clear(tab: BrowserTab) -> Bool {
+  tab.count(css("dialog")) == 0 and not tab.screen().contains("You had typed")
+}
+
+test "a volunteer is shown both ways, cancels, and then enters it again and chooses"
+    with test_tabs {
+  play_with_ferreiros(admin => {
+    (known, tab) = (admin.send(Server.atlas.whole()), admin.open_tab("/paths"))
+    enter(tab, "Ferreiros", "Portomarín", "9.3")
+    expect ways(tab)
+      == ["Sarria → Portomarín", "22.2 km", "Sarria → Ferreiros → Portomarín", "22.4 km"]
+    expect tab.texts(css(".outcome"))[0].contains("the direct path is removed")
+    tab.click("Cancel")
+    expect is_clear(tab) and admin.send(Server.atlas.whole()) == known
+
+    enter(tab, "Ferreiros", "Portomarín", "9.3")
+    choice = each("The same ground", "Separate ways")
+    tab.click(choice)
+    expect is_clear(tab)
+    expect path_between(admin, "Ferreiros", "Portomarín") == Path { length: 9.3, way: "Francés" }
+    expect (path_between(admin, "Sarria", "Portomarín") is none) == (choice == "The same ground")
+  })
+}
+
+test "a question that's open while a colleague changes its loop can't be answered" with test_tabs {
+  play_on_the_camino(admin => {
+    tab = invited("vera", :volunteer).0.open_tab("/paths")
+    enter(tab, "Palas de Rei", "Arzúa", "28.5")
+    expect ways(tab)
+      == ["Palas de Rei → Arzúa", "28.5 km", "Palas de Rei → Melide → Arzúa", "28.5 km"]
+    expect tab.texts(css(".outcome"))[0].contains("your new path isn't added")
+
+    change(admin, "Melide", "Arzúa", Path { length: 14.2 })
+    known = admin.send(Server.atlas.whole())
+    wait(each(0s, 15s))  // The screen behind the question may have caught up, or not.
+    for choice in ["The same ground", "Separate ways"] {
+      tab.click(choice)
+      expect tab.texts(css(".form-error"))[0].contains("have changed since you were asked")
+    }
+
+    expect admin.send(Server.atlas.whole()) == known
+  })
+}
+
+test "a changed length brings the question too, and other refusals stay in the form"
+    with test_tabs {
+  play(() => {
+    admin = signed_in("admin")
+    add_towns(admin, ["P", "Q", "R", "S"])
+    join(admin, "P", "Q", 20)
+    join(admin, "P", "S", 4)
+    join(admin, "S", "R", 6)
+    join(admin, "R", "Q", 12.1)
+    tab = admin.open_tab("/paths")
+    tab.click("Edit Q to R")
+    tab.type("Length in km", "12")
+    tab.type("Part of", "High road")
+    tab.click("Save")
+    expect ways(tab) == ["P → Q", "20.0 km", "P → S → R → Q", "22.0 km"]
+    expect path_between(admin, "R", "Q") == Path { length: 12.1 }
+    tab.click("Separate ways")
+    expect path_between(admin, "R", "Q") == Path { length: 12, way: "High road" }
+    expect is_clear(tab)
+
+    tab.click("Edit P to Q")
+    tab.type("Length in km", "21")
+    tab.click("Save")
+    expect tab.texts(css(".outcome"))[0].contains("the direct path is removed")
+    tab.click("The same ground")
+    expect is_clear(tab) and not tab.is_visible("Edit P to Q")
+
+    enter(tab, "P", "S", "21")
+    expect tab.texts(css(".form-error"))[0].contains("already joins") and ways(tab).is_empty()
   })
 }
 

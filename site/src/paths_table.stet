@@ -1,13 +1,15 @@
 // The list of paths, and the forms that add and correct one.
-import calls
+import calls { Edit }
 import editing { Draft }
 import fields
+import form_state
 import icons { Icon }
 import extra/data_table { DataTable }
 import widgets/dialog
-import ../../share/geography { Km }
-import ../../src/atlas { Atlas, ListedPath }
+import ../../share/geography { Km, Path, TownId }
+import ../../src/atlas { Atlas, Entry, ListedPath }
 import ./layout { Field, FormButtons }
+import ./loop_question { LoopQuestion, Question, question_about }
 import ./pickers { TownPicker }
 import ./wording { km, town_name }
 
@@ -46,7 +48,7 @@ pub view PathsTable(known: Atlas, may_edit: Bool) {
         "actions" => if may_edit
             and known.paths.first_where(it => id_of(it) == row.id) is some(listed) {
           <div class="row-buttons">
-            <PathButtons listed={listed} title="{row.from} to {row.to}"/>
+            <PathButtons listed={listed} title="{row.from} to {row.to}" known={known}/>
           </div>
         }
         else => "{@table.cell_text(row, field)}"
@@ -56,7 +58,7 @@ pub view PathsTable(known: Atlas, may_edit: Bool) {
   if @is_adding { <NewPath known={known} on.close={@is_adding = false}/> }
 }
 
-view PathButtons(listed: ListedPath, title: Str) {
+view PathButtons(listed: ListedPath, title: Str, known: Atlas) {
   var is_editing = false
   live decision = calls.deciding_on(listed)
 
@@ -81,19 +83,23 @@ view PathButtons(listed: ListedPath, title: Str) {
     <Icon name={icons.trash_2}/>
   </button>
   if @is_editing {
-    <PathEditor listed={listed} title={title} on.close={@is_editing = false}/>
+    <PathEditor listed={listed} title={title} known={known} on.close={@is_editing = false}/>
   }
 }
 
 view NewPath(known: Atlas, on.close) {
+  var question: Question? = none
+
+  fn add(from: TownId, to: TownId, path: Path) {
+    @question = await question_about(Entry { from, to, was: none, path })
+    if @question is not none { return }
+    await Server.atlas.add_path(from, to, path.length, path.way)
+    on.close()
+  }
+
   <dialog.Dialog aria-label="New path" on.close={on.close()}>
     // allow(unchecked-edit): this form only adds.
-    <form
-      on.submit={
-        await Server.atlas.add_path(form)
-        on.close()
-      }
-    >
+    <form on.submit={await add(form)}>
       <h2>"New path"</h2>
       <p class="muted">
         "Join each town only to the next. A path that skips a listed town is taken for another way round."
@@ -107,20 +113,25 @@ view NewPath(known: Atlas, on.close) {
       <FormButtons on.cancel={on.close()}/>
     </form>
   </dialog.Dialog>
+  if @question is some(question) {
+    <LoopQuestion question={question} known={known} on.close={on.close()}/>
+  }
 }
 
-view PathEditor(listed: ListedPath, title: Str, on.close) {
+view PathEditor(listed: ListedPath, title: Str, known: Atlas, on.close) {
   var draft = Draft.of(listed.path)
+  var question: Question? = none
+
+  fn save(change: Edit<Path>) {
+    ((from, to), path) = (listed.ends, form_state.typed(change))
+    @question = await question_about(Entry { from, to, was: listed.path, path })
+    if @question is not none { return }
+    await Server.atlas.change_path(listed.ends, change)
+    on.close()
+  }
 
   <dialog.Dialog aria-label="Edit a path" on.close={on.close()}>
-    <form
-      edits={edit @draft}
-      key={id_of(listed)}
-      on.submit={
-        await Server.atlas.change_path(listed.ends, form)
-        on.close()
-      }
-    >
+    <form edits={edit @draft} key={id_of(listed)} on.submit={await save(form)}>
       <h2>{title}</h2>
       <div class="pair">
         <Field label="Length in km" value={edit @draft.length} inputmode="decimal" required/>
@@ -129,4 +140,7 @@ view PathEditor(listed: ListedPath, title: Str, on.close) {
       <FormButtons on.cancel={on.close()}/>
     </form>
   </dialog.Dialog>
+  if @question is some(question) {
+    <LoopQuestion question={question} known={known} on.close={on.close()}/>
+  }
 }

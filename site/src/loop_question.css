@@ -1,0 +1,2 @@
+.ways li { justify-content: space-between; flex-wrap: nowrap }
+.ways strong { white-space: nowrap }
