@@ -5,7 +5,8 @@ import ./account { joined, signed_in }
 import ./desk { sent_walk, steady }
 import ./main { play }
 import ./rebuild { february }
-import ./atlas
+import ./atlas { add_towns }
+import ./loops { join }
 import ./stamps
 
 with scenarios
@@ -59,6 +60,19 @@ test "the direct way is credited, unless a stamp shows the longer one" {
     _ = start_walk(ana, "By Samos", [("Triacastela", 1), ("Samos", 2), ("Sarria", 2)])
     expect ana.send(Server.credentials.mine()).map(it => "{it.title} {it.distance}")
       == ["By Samos 24.9", "Direct 17.8"]
+  })
+}
+
+test "mirror-image walks earn the same" {
+  play_on_the_camino(admin => {
+    add_towns(admin, ["A", "B", "C", "D"])
+    for (from, to) in [("A", "B"), ("B", "D"), ("A", "C"), ("C", "D")] { join(admin, from, to, 10) }
+    ana = joined("ana")
+    earned = ["A D B A", "A D C A", "A B D A", "A D A", "A B D C A"].map(towns => {
+      sheet_for(ana, walk_in_may(ana, towns.words().list())).summary.distance
+    })
+
+    expect earned == [20, 20, 20, 20, 40]
   })
 }
 
