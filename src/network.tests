@@ -41,11 +41,12 @@ test "it agrees with trying every route" (drawn: List<(FewTowns, FewTowns, FewKm
   expect network.shortest(1, 5, walked).map(steps => cost(steps, walked)) == best
 }
 
-fn cost(steps: [Step], walked: Set<Stretch>) -> (Int, Int) {
+// A route's length, and how much of it is new.
+pub fn cost(steps: [Step], walked: Set<Stretch>) -> (Int, Int) {
   (length_of(steps).units, length_of(steps.filter(step => not walked.has(step.stretch()))).units)
 }
 
-fn every_route(
+pub fn every_route(
   network: Network,
   passed: [TownId],
   steps: [Step],

@@ -1,8 +1,10 @@
+import random
 import time { Date }
 import ../share/days { Doubt }
 import ../share/geography { Km, TownId }
+import ../share/route { Step }
 import ../share/walk { Ruling, Verdict, Walk }
-import ./network { network_of }
+import ./network { cost, every_route, network_of }
 
 // Towns 1 to 6 lie along one way, and nothing leads to town 9.
 pub fn days_from(stamps: [(TownId, Int)]) -> List<Day> {
@@ -60,6 +62,38 @@ test "coming back round a loop with equal sides is taken to retrace the way out"
   network = network_of([(1, 2, 5), (2, 4, 15), (1, 3, 15), (3, 4, 5)])
   visits = [1, 4, 1].map(town => Visit { town, date: february(1) })
   expect Set.of(days_of(network, visits)[0].steps().map(step => step.stretch())).size == 2
+}
+
+fn every_shortest_route(network: Network, leg: Leg) -> List<List<Step>> {
+  routes = every_route(network, [leg.from.town], [], leg.to.town)
+  least = routes.map(steps => cost(steps, Set())).min()
+  routes.filter(steps => least == cost(steps, Set()))
+}
+
+test "a tie goes to the least that's new after every untied way, and the ties before it" (
+  seed: u32,
+) {
+  // With only two lengths, many routes tie.
+  var rng = random.new(seed), network = Network()
+  for to in 1..=6 {
+    for from in 1..to {
+      if rng.below(2) == 0 {
+        network.add(from, to, if rng.below(3) == 0 { 20 } else { 10 })
+      }
+    }
+  }
+
+  visits =
+    List.filled_by(6, _ => Visit { town: 1 + rng.below(6), date: february(1 + rng.below(4)) })
+  legs = days_of(network, visits).flat_map(day => copy day.legs)
+  choices = legs.map(leg => every_shortest_route(network, leg))
+  untied = choices.filter(routes => routes.size == 1)
+  var walked = Set.of(untied.flat_map(routes => routes[0].map(step => step.stretch())))
+  for i, leg in legs {
+    expect leg.route.map(steps => cost(steps, walked))
+      == choices[i].map(steps => cost(steps, walked)).min()
+    for step in leg.steps() { walked.add(step.stretch()) }
+  }
 }
 
 // ## Adding up
