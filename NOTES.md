@@ -1,8 +1,6 @@
 # Notes
 
 ## Open questions
-The first can put too many kilometers on a certificate, which is final, so settle it before a release.
-- Should a tie between routes look at later stamps too? If two ways from A to D are each 20 km, going out with no stamp and back with a stamp on one of them earns 20 km or 40 km, depending on which the search met first. Instead, a day with a tie could go to a person. The main Caminos have no ties.
 - Should "no record" make a day doubtful? Today, if the day is otherwise ordinary, the volunteer is only warned, and can grant the walk or send it back. The keeper isn't asked about that stay any more, so they can't change that answer.
 - Should disabling a walker take their walks off the desk? Today they stay until they're sent back. On a map of 280 towns, 70 accounts that each send the worst they may make the desk's list and a keeper's screens take 6 s, and a change of path too slow to save.
 
@@ -33,7 +31,7 @@ The paths:
 ## Other rules that people will notice
 Routes and days:
 - Stamps go in order of date. Those of one date stay in the order that the walker gives, and can be dragged. Undo puts a removed one back in its place.
-- Of two equally short routes, the one with less that's new is taken. That goes by the earlier stamps only, including those of days that are left out.
+- Where shortest routes tie, every way of the walk that has just one counts as walked, whether it's earlier or later. Tied ways are then settled in order, each by the route with the least that's new. Days that are left out take part.
 - More than 40 km in a day is too fast. Cyclists and riders have no limit of their own.
 - A day runs from the last stamp of the date before it to its own last stamp. Its pace includes stretches that aren't credited again.
 - Dates with no stamps allow 40 km each, but two stamps of one date are never allowed more than 40 km between them.
@@ -56,7 +54,7 @@ The desk:
 - A doubtful day is in the running total until a volunteer leaves it out. Only a doubtful day can be left out.
 - Leaving a day out needs a reason, and so does counting one that a keeper disputes. The walker sees reasons and keepers' notes.
 - A day that's too large to rule on, with hundreds of stamps far apart, has to be sent back.
-- A ruling lapses if a change to the stamps or the paths alters that day.
+- A ruling lapses if a change to the stamps or the paths alters that day, as another day's stamp can by settling a tie.
 - A ruling or a grant is refused if the evidence has changed since the volunteer saw it. So is a grant whose name, distance, towns or dates have.
 - A volunteer can correct the name on a walker's account before a certificate is granted, but the walker can't.
 

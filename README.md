@@ -23,6 +23,8 @@ The map can't tell a variant from one way that's been entered twice, as when a t
 
 "Separate ways" is taken on trust, and is asked again whenever one of those lengths changes.
 
+Where routes tie, each tie is settled in turn by the route with the least that's new. Several ties together may still not give the least possible total.
+
 ## What's proved, and what's tested
 Proved, for any stamps and paths:
 - The search is given each saved path, both ways and at its saved length, and nothing else.

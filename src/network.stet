@@ -50,6 +50,15 @@ pub spec fn Network.is_shortest(self, found: List<Step>?, from: TownId, to: Town
 pub fn Network.shortest(self, from: TownId, to: TownId, walked: Set<Stretch>) -> List<Step>? {
   claim @is_shortest(result, from, to)
 
+  @find(from, to, walked).route
+}
+
+// `is_tied` says that another route is just as short.
+pub data Finding { route: List<Step>?, is_tied: Bool }
+
+pub fn Network.find(self, from: TownId, to: TownId, walked: Set<Stretch>) -> Finding {
+  claim @is_shortest(result.route, from, to)
+
   var search = Search { best: Map.of([from], town => (town, Candidate {})), open: Set.of([from]) }
   loop {
     invariant search.is_sound(self, from) and search.is_closed(self)
@@ -62,7 +71,7 @@ pub fn Network.shortest(self, from: TownId, to: TownId, walked: Set<Stretch>) ->
         }
       }
 
-      return none
+      return Finding { route: none, is_tied: false }
     }
 
     if town == to {
@@ -74,7 +83,7 @@ pub fn Network.shortest(self, from: TownId, to: TownId, walked: Set<Stretch>) ->
         }
       }
 
-      return search.best[to].steps
+      return Finding { route: search.best[to].steps, is_tied: search.best[to].is_tied }
     }
 
     search.explore(self, from, town, walked)
@@ -82,7 +91,7 @@ pub fn Network.shortest(self, from: TownId, to: TownId, walked: Set<Stretch>) ->
 }
 
 // A route that's being tried. Its lengths are in tenths of a kilometer.
-data Candidate { steps: List<Step> = [], length: Int = 0, unwalked: Int = 0 }
+data Candidate { steps: List<Step> = [], length: Int = 0, unwalked: Int = 0, is_tied: Bool = false }
 
 // Dijkstra's search. `best` has the best route so far to each town that has been reached, and
 // `open` has the towns whose exits are still to be tried.
@@ -119,8 +128,16 @@ fn Search.explore(edit self, network: Network, start: TownId, town: TownId, walk
         }
       }
 
-      next = so_far.then(step, walked)
-      if @best.get(step.to) is some(rival) and not next.beats(rival) { continue }
+      var next = so_far.then(step, walked)
+      if edit @best.get(step.to) is some(rival) {
+        if next.length == rival.length {
+          next.is_tied = true
+          rival.is_tied = true
+        }
+
+        if not next.beats(rival) { continue }
+      }
+
       @best[step.to] = next
       @open.add(step.to)
     }
@@ -135,6 +152,7 @@ fn Candidate.then(self, step: Step, walked: Set<Stretch>) -> Candidate {
     steps: @steps + [step],
     length: @length + step.length.units,
     unwalked: @unwalked + unwalked,
+    is_tied: @is_tied,
   }
 }
 

@@ -45,16 +45,32 @@ fn legs_between(network: Network, visits: [Visit]) -> List<Leg> {
   claim every leg in result { network.is_shortest(leg.route, leg.from.town, leg.to.town) }
   claim every leg in result { leg.from.town != leg.to.town or leg.span() == 0 }
 
-  var legs = List<Leg>(), walked = Set<Stretch>()
+  var legs = List<Leg>(), walked = Set<Stretch>(), tied = List<Int>()
   for i, to in visits {
     from = visits[max(0, i - 1)]
-    leg = Leg { from, to, route: network.shortest(from.town, to.town, walked) }
-    prove network.leads([], to.town, to.town)  // So the shortest way to stay put has no length.
-    for step in leg.steps() { walked.add(step.stretch()) }
+    found = network.find(from.town, to.town, Set())
+    leg = Leg { from, to, route: found.route }
+    if found.is_tied { tied.push(i) } else { mark(edit walked, leg) }
     legs.push(leg)
   }
 
+  // Ties are settled last, since a later stamp may show which side was walked.
+  for i in tied {
+    invariant legs.size == visits.size
+    invariant every j, leg in legs { leg.to == visits[j] and leg.from == visits[max(0, j - 1)] }
+    invariant every leg in legs { network.is_shortest(leg.route, leg.from.town, leg.to.town) }
+
+    legs[i].route = network.shortest(legs[i].from.town, legs[i].to.town, walked)
+    mark(edit walked, legs[i])
+  }
+
+  // So the shortest way to stay put has no length.
+  prove every leg in legs { network.leads([], leg.to.town, leg.to.town) }
   legs
+}
+
+fn mark(edit walked: Set<Stretch>, leg: Leg) {
+  for step in leg.steps() { walked.add(step.stretch()) }
 }
 
 fn by_date(legs: [Leg]) -> List<Day> {
