@@ -1,8 +1,10 @@
 import test_tabs { css }
-import server/scenarios { TestClient, becomes_true, wait }
+import server/scenarios { TestClient, becomes_true, checkpoint, wait }
 import ./account { joined }
-import ./certificates { certify }
-import ./credentials { play_on_the_camino, sheet_for, start_walk, town_id, version }
+import ./certificates { basis, certify }
+import ./credentials {
+  may, play_on_the_camino, sheet_for, start_walk, town_id, version, walk_in_may,
+}
 import ./keepers { keeper_in }
 import ./people { invited }
 import ./rebuild { february }
@@ -102,8 +104,12 @@ test "a volunteer can't send back their own walk, or one that has changed since 
 // ## Doubtful days
 
 pub fn case_for(volunteer: TestClient, id: Str, day: Int) -> Seen<Case> {
+  case_dated(volunteer, id, february(day))
+}
+
+fn case_dated(volunteer: TestClient, id: Str, date: Date) -> Seen<Case> {
   sheet = volunteer.send(Server.desk.review(id)).sheet
-  Seen.of(case_on(id, sheet.walk, sheet.stays, february(day)) else panic("that day is in no doubt"))
+  Seen.of(case_on(id, sheet.walk, sheet.stays, date) else panic("that day is in no doubt"))
 }
 
 test "a volunteer leaves a fast day out, and then counts it after all" with test_tabs {
@@ -183,5 +189,64 @@ test "each tab of the desk lists its own stage, and a walk that's sent back wait
     expect tab.texts(css("tbody a")) == ["ana"] and tab.texts(css("tbody td"))[4] == "0"
     tab.click("Certified")
     expect tab.texts(css("tbody a")) == ["bo"]
+  })
+}
+
+// ## Disabled walkers
+
+pub fn sent_in_may(walker: TestClient, towns: [Str], first_day: Int) -> Text {
+  id = walk_in_may(walker, towns, first_day: first_day)
+  walker.send(Server.credentials.send(version(walker, id)))
+  id
+}
+
+test "a disabled walker's waiting walks leave the desk, and come back as they were" with test_tabs {
+  play_on_the_camino(admin => {
+    ((di, di_id), (kike, _)) = (invited("di"), keeper_in(admin, "kike", "Arzúa"))
+    fast = sent_in_may(di, ["Portomarín", "Arzúa"], 1)
+    slow = sent_in_may(di, ["Palas de Rei", "Arzúa"], 10)
+    admin.send(Server.desk.rule(case_dated(admin, fast, may(2)), :counted, ""))
+    wait(11m)
+    listed = admin.send(Server.desk.list(:at_desk))
+    expect listed.map(it => "{it.distance}, {it.open_days} open")
+      == ["53.3, 0 open", "28.5, 0 open"]
+    (question, since) = (first_question(kike), checkpoint())
+    decisions = [
+      Server.certificates.grant(basis(admin, slow)),
+      Server.desk.rule(case_dated(admin, fast, may(2)), :left_out, "By bus."),
+      Server.desk.send_back(version(di, slow), "Hm."),
+    ]
+
+    admin.send(Server.people.set_disabled(di_id, true))
+    tab = admin.open_tab("/desk")
+    expect tab.is_visible("There are none here.") and tab.count(css(".waiting")) == 0
+    expect kike.send(Server.vouching.requests()).is_empty()
+    expect kike.send(Server.vouching.answer(question, :vouched, "")) fails e
+      and e.message.contains("any more")
+    refusal = "This walker has been disabled, so their walk is set aside."
+    for call in decisions { expect admin.send(call) fails e and e.message == refusal }
+    tab.visit("/desk/{slow}")
+    expect tab.is_visible(refusal) and not tab.is_visible("Grant 28.5 km")
+    tab.close()
+
+    admin.send(Server.people.set_disabled(di_id, false))
+    expect admin.send(Server.desk.list(:at_desk)) == listed
+    expect admin.send(Server.account.me()).at_the_desk == 2
+    expect kike.send(Server.vouching.requests()).map(it => it.question.visit.date) == [may(2)]
+    wait(11m)
+    expect since.outgoing_calls("MAIL kike@example.com").size == 1
+    admin.send(decisions[0])
+  })
+}
+
+test "a disabled walker's certificate stays" {
+  play_on_the_camino(admin => {
+    (di, di_id) = invited("di")
+    id = sent_walk(di, "Spring", steady)
+    certify(admin, id)
+    as_granted = sheet_for(di, id)
+    admin.send(Server.people.set_disabled(di_id, true))
+    expect admin.send(Server.desk.list(:certified)) == [as_granted.summary]
+    expect admin.send(Server.desk.review(id)).sheet == as_granted
   })
 }
