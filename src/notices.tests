@@ -4,7 +4,7 @@ import ../share/geography { Length, Path, Town }
 import ./access { Question }
 import ./account { joined, signed_in }
 import ./certificates { certify, remeasure }
-import ./credentials { play_on_the_camino, sheet_for, start_walk, version }
+import ./credentials { play_on_the_camino, start_walk, version }
 import ./desk { hasty, sent_walk, steady }
 import ./keepers { keeper_in }
 import ./loops { join, settle }
@@ -85,6 +85,7 @@ type Action =
   | set_path(is_long: Bool)
   | remove_path
   | split_path
+  | set_disabled(Walker, Bool)
 
 type Actions = List<Action> where it.size <= 8
 
@@ -99,7 +100,9 @@ fn check_mail(actions: [Action]) {
     admin.send(Server.atlas.add_path(1, 2, 22, ""))
     admin.send(Server.atlas.add_path(2, 3, 25, ""))
     keepers = Keeper.all.map(keeper => invited(keeper.name))
-    walkers = Walker.all.map(walker => joined(walker.name))
+    accounts = Walker.all.map(walker => invited(walker.name))
+    var walkers = accounts.map(account => copy account.0)
+    var is_sent = [false, false], is_disabled = [false, false]
     walks = [
       start_walk(walkers[0], "Fast", [("sarria", 1), ("palas", 2)]),
       start_walk(walkers[1], "Steady", [("sarria", 1), ("portomarin", 2), ("palas", 3)]),
@@ -111,13 +114,15 @@ fn check_mail(actions: [Action]) {
       match action {
         :send(who) => {
           (walker, id) = (walkers[Int(who)], walks[Int(who)])
-          if sheet_for(walker, id).summary.stage is :draft {
+          if not is_disabled[Int(who)] and not is_sent[Int(who)] {
+            is_sent[Int(who)] = true
             walker.send(Server.credentials.send(version(walker, id)))
           }
         }
         :take_back(who) => {
           (walker, id) = (walkers[Int(who)], walks[Int(who)])
-          if sheet_for(walker, id).summary.stage is :at_desk {
+          if not is_disabled[Int(who)] and is_sent[Int(who)] {
+            is_sent[Int(who)] = false
             walker.send(Server.credentials.take_back(id))
           }
         }
@@ -140,6 +145,20 @@ fn check_mail(actions: [Action]) {
           admin.send(Server.atlas.remove_path(Seen.of(listed)))
         }
         :split_path => if not actions[..turn].has(:split_path) { split_second_path(admin) }
+        :set_disabled(who, is_now) => {
+          admin.send(Server.people.set_disabled(accounts[Int(who)].1, is_now))
+          is_disabled[Int(who)] = is_now
+          if not is_now { walkers[Int(who)] = signed_in(who.name) }
+        }
+      }
+
+      waiting = Walker.all
+        .filter(it => is_sent[Int(it)] and not is_disabled[Int(it)])
+        .map(it => Text(it.name))
+      expect admin.send(Server.desk.list(:at_desk)).map(it => copy it.walker) == waiting
+      expect admin.send(Server.account.me()).at_the_desk == waiting.size
+      for (keeper, _) in keepers {
+        expect keeper.send(Server.vouching.requests()).all(it => waiting.has(it.walker))
       }
 
       wait(11m)
@@ -189,5 +208,13 @@ test "a keeper is mailed just when their list gains a stay, on a busy afternoon"
     :appoint(:pia, :portomarin),
     :appoint(:kike, :palas),
     :split_path,
+    :set_disabled(:ana, false),
+    :set_disabled(:ana, true),
+    :set_disabled(:bo, true),
+    :appoint(:pia, :palas),
+    :set_path(false),
+    :remove_path,
+    :set_disabled(:ana, false),
+    :set_disabled(:bo, false),
   ])
 }

@@ -75,6 +75,13 @@ pub State is saved_state.Stored {
     )
     proved require kept_turns
 
+    set_aside = every_change(before, after, change => {
+      change.is_by_walker(actor) or not is_disabled(tx.members, change.owner)
+    })
+
+    kept_aside = tx.keeps_rule("the desk decides nothing for a disabled walker", set_aside)
+    proved require kept_aside
+
     // This isn't proved, since it adds up the rows that an index finds.
     has_room = every_change(before, after, change => change.fits_at_the_desk(after))
     tx.guard_rule("a walker has only so many stamps waiting at the desk", has_room)

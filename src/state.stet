@@ -152,6 +152,11 @@ pub fn network_from(paths: Paths) -> Network {
   network
 }
 
+// Members are saved beside the State. A mutation has them in `tx`, and a query asks `database`.
+pub fn is_disabled(everyone: members.Members, user_id: Str) -> Bool {
+  everyone.get(user_id)?.disabled == true
+}
+
 pub const database = saved_state.Database<State>.new()
 
 // Users sign in with an email address that they've shown is theirs. Their session is in a cookie.

@@ -359,3 +359,34 @@ test "one change can't certify the same days twice" {
     db.certificates_granted += each(1, 2)
   }) is "a certificate takes the next number" | "the count of certificates is how many there are"
 }
+
+// ## Disabled walkers
+
+// Names the rule that Vera breaks by making this edit to a new member's waiting walk.
+fn deciding(is_walker_disabled: Bool, make_edit: fn(edit Credential)) -> Text {
+  var tx = saved_state.fake_tx("vera", Moment.epoch(), Role.volunteer.rank())
+  id = members.add_account(edit tx, "di@example.com", members.no_password(), database).id
+  if is_walker_disabled {
+    members.disable(edit tx, id, members.allowed_by_app(), database)
+  }
+
+  var before = sample_state(), credential = sample_credential(:at_desk)
+  before.names.insert(id, "Ana")
+  before.credentials.insert("theirs", Private(id, credential))
+
+  var after = copy before
+  make_edit(edit credential)
+  after.credentials.put("theirs", Private(id, credential))
+  if credential.stage is :certified { after.certificates_granted += 1 }
+  saved_state.run_rules(before, after, edit tx)
+  tx.broken_rule?.text() else ""
+}
+
+test "the desk decides nothing for a disabled walker" {
+  is_off = each(false, true)
+  broken: Str = if is_off { "the desk decides nothing for a disabled walker" } else { "" }
+  expect deciding(is_off, it => certify(edit it, 22.2)) == broken
+  expect deciding(is_off, it => it.record(:sent_back("Why?"), "Vera", Moment.epoch())) == broken
+  ruling = ruled(days_from([(1, 1), (5, 2)])[1], :counted)
+  expect deciding(is_off, it => it.rulings.push(ruling)) == broken
+}
