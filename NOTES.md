@@ -2,7 +2,6 @@
 
 ## Open questions
 - Should "no record" make a day doubtful? Today, if the day is otherwise ordinary, the volunteer is only warned, and can grant the walk or send it back. The keeper isn't asked about that stay any more, so they can't change that answer.
-- Should disabling a walker take their walks off the desk? Today they stay until they're sent back. On a map of 280 towns, 70 accounts that each send the worst they may make the desk's list and a keeper's screens take 6 s, and a change of path too slow to save.
 
 ## Rules that always hold
 Who may see and do what:
@@ -20,6 +19,7 @@ The walk:
 - An implausibly fast day always goes to a person: no certificate is granted until a volunteer has ruled on every doubtful day.
 - A new certificate names as its start and end only stamps that the walker set out from and arrived at on foot, on days that count.
 - Once a certificate is granted, neither it nor its stamps ever change, even if the paths do. It can't be corrected or revoked.
+- No certificate is granted to a disabled walker.
 - Nobody gets two certificates for the same day.
 - Certificates are numbered from 1 as they're granted, and no two have the same number.
 - A certificate has the name that its walker's account had when it was granted, which is the one that the volunteer saw.
@@ -57,12 +57,14 @@ The desk:
 - A ruling lapses if a change to the stamps or the paths alters that day, as another day's stamp can by settling a tie.
 - A ruling or a grant is refused if the evidence has changed since the volunteer saw it. So is a grant whose name, distance, towns or dates have.
 - A volunteer can correct the name on a walker's account before a certificate is granted, but the walker can't.
+- A disabled walker's waiting walks are off the desk's list, its count and the keepers' lists, and nobody can rule on them, answer for them or send them back. A volunteer's link to one still opens it, and says why. Enabling the walker brings them back as they were.
+- A disabled walker's certified and sent-back walks stay in those lists.
 
 Keepers:
 - They're asked about the first and last stop of each doubtful day, and can answer or change their answer while the credential is at the desk.
 - Their word is evidence. A volunteer always has the last word, and needn't wait for a keeper.
 - An answer belongs to the walker's account, the town and the date, so it survives a rename, and shows on any credential in which that stay is in doubt. "No record" shows on any that has that stamp, though it doesn't make the day doubtful.
-- They're mailed ten minutes after a credential needs them, once for all that came meanwhile. That's when it's sent with a stay that they haven't answered, or when an appointment or a changed path gives them one. Walkers are mailed when the desk answers.
+- They're mailed ten minutes after a credential needs them, once for all that came meanwhile. That's when it's sent with a stay that they haven't answered, or when an appointment, a changed path or an enabled walker gives them one. Walkers are mailed when the desk answers.
 - Disabling someone ends their appointments. Their answers stay.
 
 Towns and paths:

@@ -2,11 +2,12 @@
 // test the user themselves. An export that takes `Staff` is for volunteers alone.
 import calls
 import server/backend { Staff, Tx, User }
+import server/members { Members }
 import server/private_rows { Private }
 import ../share/credential { Stage }
 import ../share/days { Visit }
 import ./roles { Role }
-import ./state { Credential, Post, State }
+import ./state { Credential, Post, State, is_disabled }
 
 pub fn is_volunteer(user: User) -> Bool { user.role >= Role.volunteer.rank() }
 
@@ -79,11 +80,19 @@ pub fn sent(db: State, staff: Staff, id: Str) -> Found {
   find_sent(db, staff, id) else fail not_at_the_desk()
 }
 
-pub fn at_stage(db: State, staff: Staff, stage: Stage) -> List<Found> {
-  db.credentials
-    .all_with_key(it => it.stage, stage.name)
-    .keys()
-    .filter_map(id => find_sent(db, staff, id))
+pub fn at_stage(db: State, everyone: Members, staff: Staff, stage: Stage) -> List<Found> {
+  ids_at(db, everyone, stage).filter_map(id => find_sent(db, staff, id))
+}
+
+// Every list and count starts here, so a disabled walker's waiting walks are never rebuilt for one.
+fn ids_at(db: State, everyone: Members, stage: Stage) -> List<Text> {
+  var ids = List<Text>()
+  for row in db.credentials.all_with_key(it => it.stage, stage.name) {
+    if stage is :at_desk and is_disabled(everyone, row.value().owner) { continue }
+    ids.push(row.key())
+  }
+
+  ids
 }
 
 pub fn sent_by(db: State, staff: Staff, walker_id: Str) -> List<Found> {
@@ -102,19 +111,24 @@ pub fn sent_by(db: State, staff: Staff, walker_id: Str) -> List<Found> {
     .filter_map(id => find_sent(db, staff, id))
 }
 
-pub fn count_at_the_desk(db: State, user: User) -> Int {
-  if is_volunteer(user) { db.credentials.count_by(it => it.stage, Stage.at_desk.name) } else { 0 }
+pub fn count_at_the_desk(db: State, everyone: Members, user: User) -> Int {
+  if is_volunteer(user) { ids_at(db, everyone, :at_desk).size } else { 0 }
 }
 
 // The page asks this too, so it offers only what the server would allow.
-pub fn decision_refusal(volunteer_id: Str, found: Found) -> Str? {
-  claim (result is none) == (found.credential.stage is :at_desk and found.owner != volunteer_id)
+pub fn decision_refusal(everyone: Members, volunteer_id: Str, found: Found) -> Str? {
+  claim (result is none)
+    == (found.credential.stage is :at_desk
+      and found.owner != volunteer_id
+      and not is_disabled(everyone, found.owner))
 
   match found.credential.stage {
     :certified => "This walk has been certified."
     :draft | :returned => "This walk is back with its walker."
     :at_desk if found.owner == volunteer_id =>
       "This is your own walk, so another volunteer has to review it."
+    :at_desk if is_disabled(everyone, found.owner) =>
+      "This walker has been disabled, so their walk is set aside."
     :at_desk => none
   }
 }
@@ -124,12 +138,16 @@ pub fn to_decide(db: State, staff: Staff, tx: Tx, id: Str) -> Found {
   claim if succeeds {
     result.is_saved_in(db)
       and result.owner != tx.user_id
+      and not is_disabled(tx.members, result.owner)
       and result.credential.stage is :at_desk
       and result.credential.grant is none
   }
 
   found = sent(db, staff, id)
-  if decision_refusal(tx.user_id, found) is some(reason) { fail calls.forbidden(reason) }
+  if decision_refusal(tx.members, tx.user_id, found) is some(reason) {
+    fail calls.forbidden(reason)
+  }
+
   found
 }
 
@@ -142,7 +160,12 @@ pub fn is_keeper(db: State, user: User) -> Bool { db.keepers.count_under(user.id
 
 // This is all that a keeper gets from other people's credentials. With `about`, only that walker's
 // walks are rebuilt.
-pub fn questions_for(db: State, user: User, about: Str? = none) -> List<Question> {
+pub fn questions_for(
+  db: State,
+  everyone: Members,
+  user: User,
+  about: Str? = none,
+) -> List<Question> {
   claim every question in result {
     question.walker_id != user.id and db.keepers.row((user.id, question.visit.town)) is not none
   }
@@ -150,7 +173,8 @@ pub fn questions_for(db: State, user: User, about: Str? = none) -> List<Question
   if not is_keeper(db, user) { return [] }
   network = db.network()
   var questions = Set<Question>()
-  for stored in db.credentials.all_with_key(it => it.stage, Stage.at_desk.name).values() {
+  for id in ids_at(db, everyone, :at_desk) {
+    stored = db.credentials.get(id) else panic("it was just listed")
     if about is some(walker_id) and stored.owner != walker_id { continue }
     credential = stored.read(private_rows.read_as(stored.owner)) else continue
     if stored.owner == user.id
@@ -169,11 +193,11 @@ pub fn questions_for(db: State, user: User, about: Str? = none) -> List<Question
 }
 
 // Every question that wasn't asked gets the same refusal, so guessing tells a keeper nothing.
-pub fn post_to_answer(db: State, user: User, question: Question) -> Post {
+pub fn post_to_answer(db: State, everyone: Members, user: User, question: Question) -> Post {
   post = db.keepers.get((user.id, question.visit.town))
     else fail calls.forbidden("You can only vouch for stays in a town where you're a keeper.")
   if question.walker_id == user.id { fail calls.forbidden("You can't vouch for your own stay.") }
-  if not questions_for(db, user, about: question.walker_id).has(question) {
+  if not questions_for(db, everyone, user, about: question.walker_id).has(question) {
     fail calls.not_found("The desk isn't asking about that stay any more.")
   }
 

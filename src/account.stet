@@ -19,13 +19,15 @@ pub data Me {
   stays_to_answer: Int,
 }
 
-export query me(user: User, db: State) -> Me {
+export query me(user: User) -> Me {
+  (db, everyone) = (database.state(), database.members())
   Me {
     name: db.name_of(user.id),
     is_volunteer: access.is_volunteer(user),
     is_keeper: access.is_keeper(db, user),
-    at_the_desk: access.count_at_the_desk(db, user),
-    stays_to_answer: vouching.requests_for(db, user).count(request => request.reply is none),
+    at_the_desk: access.count_at_the_desk(db, everyone, user),
+    stays_to_answer: vouching.requests_for(db, everyone, user)
+      .count(request => request.reply is none),
   }
 }
 

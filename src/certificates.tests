@@ -278,6 +278,26 @@ test "a grant that races a renaming is in the name that was seen, or is refused"
   })
 }
 
+test "a grant that races its walker's disabling comes first, or is refused" {
+  play_on_the_camino(admin => {
+    ((di, di_id), (vera, _)) = (invited("di"), invited("vera", :volunteer))
+    id = sent_walk(di, "Spring", steady)
+    granting = Server.certificates.grant(basis(vera, id))
+    simulate(only: [], () => {
+      was_granted = tasks.map_index(2, i => if i == 0 {
+        reply = vera.post_call(granting)
+        expect reply.status() == 200 or reply.contains("has been disabled")
+        reply.status() == 200
+      } else {
+        admin.send(Server.people.set_disabled(di_id, true))
+        admin.send(Server.desk.review(id)).sheet.certificate is not none
+      })
+
+      expect was_granted[0] == was_granted[1]
+    })
+  })
+}
+
 test "a certificate is granted once, even if the server crashes or its disk fails" {
   play_on_the_camino(admin => {
     ana = joined("ana")

@@ -10,26 +10,29 @@ import ./access
 import ./certificates { Basis }
 import ./credentials { Sheet, Summary, Version }
 import ./notices
-import ./state { Credential, State }
+import ./state { Credential, State, database }
 import ./vouching
 
-export query list(staff: Staff, db: State, stage: Stage) -> List<Summary> {
+export query list(staff: Staff, stage: Stage) -> List<Summary> {
+  (db, everyone) = (database.state(), database.members())
   network = db.network()
-  access.at_stage(db, staff, stage).map(found => credentials.sheet_of(db, network, found).summary)
+  access.at_stage(db, everyone, staff, stage)
+    .map(found => credentials.sheet_of(db, network, found).summary)
 }
 
 // `refusal` says why this volunteer can't decide on it now, and `obstacle` why it can't be
 // certified yet.
 pub data Review { sheet: Sheet, basis: Basis, refusal: Text?, obstacle: Text? }
 
-export query review(staff: Staff, db: State, id: Text) -> Review {
+export query review(staff: Staff, id: Text) -> Review {
+  (db, everyone) = (database.state(), database.members())
   found = access.sent(db, staff, id)
   sheet = credentials.sheet_of(db, db.network(), found)
   Review {
     sheet,
     basis: Basis(sheet),
     obstacle: certificates.obstacle(sheet, access.sent_by(db, staff, found.owner)),
-    refusal: access.decision_refusal(staff.id, found).map(reason => Text(reason)),
+    refusal: access.decision_refusal(everyone, staff.id, found).map(reason => Text(reason)),
   }
 }
 

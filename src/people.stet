@@ -15,6 +15,7 @@ import ./keepers
 import ./roles
 import ./roles { Role }
 import ./state { database, State }
+import ./vouching
 
 // If the role went to whoever joined first, a stranger could take over a new server. If no admin
 // can sign in, a new ADMIN_EMAIL adds another, who can then disable the old ones.
@@ -111,7 +112,8 @@ export mutation set_role(staff: Staff, edit _db: State, edit tx: Tx, id: Text, r
   members.set_role(edit tx, id, role.rank(), members.as_staff(staff), database)
 }
 
-// For someone who has left. They're signed out and can't sign in, and their rows stay.
+// For someone who has left, or abuses the desk. They're signed out and can't sign in, and their
+// waiting walks are set aside. Their rows stay.
 export mutation set_disabled(
   staff: Staff,
   edit db: State,
@@ -123,6 +125,8 @@ export mutation set_disabled(
     members.disable(edit tx, id, members.as_staff(staff), database)
     keepers.dismiss_everywhere(edit db, id)
   } else {
+    was_disabled = state.is_disabled(tx.members, id)
     members.enable(edit tx, id, members.as_staff(staff), database)
+    if was_disabled { vouching.ask_again(db, staff, edit tx, id) }
   }
 }

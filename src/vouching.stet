@@ -1,35 +1,47 @@
 // Hostel keepers vouch for the doubtful stays in their towns.
 import server/backend { Staff, Tx, User }
+import server/members { Members }
 import ../share/days { Visit }
 import ../share/geography { TownId }
 import ../share/testimony { Note, Reply, Stay, Testimony }
 import ../share/walk { Walk }
 import ./access { Question }
 import ./notices
-import ./state { Answer, AnswerKey, State }
+import ./state { Answer, AnswerKey, State, database }
 
 // All that a keeper is shown of a walk. `reply` and `note` are their own.
 pub data Request { question: Question, walker: Text, town: Text, reply: Reply?, note: Text }
 
 // Gives the earliest first, as a guest book would.
-pub fn requests_for(db: State, user: User) -> List<Request> {
-  access.questions_for(db, user).sorted_by(question => question.visit.date).map(question => {
-    given = db.answers.get(answer_key(question, user))
-    Request {
-      question,
-      walker: db.name_of(question.walker_id),
-      town: db.town_name(question.visit.town),
-      reply: given?.reply,
-      note: given?.note else "",
-    }
-  })
+pub fn requests_for(db: State, everyone: Members, user: User) -> List<Request> {
+  access.questions_for(db, everyone, user)
+    .sorted_by(question => question.visit.date)
+    .map(question => {
+      given = db.answers.get(answer_key(question, user))
+      Request {
+        question,
+        walker: db.name_of(question.walker_id),
+        town: db.town_name(question.visit.town),
+        reply: given?.reply,
+        note: given?.note else "",
+      }
+    })
 }
 
-export query requests(user: User, db: State) -> List<Request> { requests_for(db, user) }
+export query requests(user: User) -> List<Request> {
+  requests_for(database.state(), database.members(), user)
+}
 
 // A keeper may change their answer for as long as the walk is at the desk.
-export mutation answer(user: User, edit db: State, question: Question, reply: Reply, note: Note) {
-  post = access.post_to_answer(db, user, question)
+export mutation answer(
+  user: User,
+  edit db: State,
+  edit tx: Tx,
+  question: Question,
+  reply: Reply,
+  note: Note,
+) {
+  post = access.post_to_answer(db, tx.members, user, question)
   db.answers.put(answer_key(question, user), Answer { hostel: post.hostel, reply, note })
 }
 
@@ -89,15 +101,23 @@ pub fn ask_keepers(db: State, edit tx: Tx, walker_id: Str, in_doubt: [Visit]) {
 pub fn ask_newly_needed(before: State, after: State, staff: Staff, edit tx: Tx) {
   claim tx.user_id == old tx.user_id and tx.role == old tx.role
 
-  earlier = Set.of(awaited_answers(before, staff))
-  for key in awaited_answers(after, staff) {
+  earlier = Set.of(awaited_answers(before, access.at_stage(before, tx.members, staff, :at_desk)))
+  for key in awaited_answers(after, access.at_stage(after, tx.members, staff, :at_desk)) {
     if not earlier.has(key) { notices.ask_keeper(edit tx, key.3) }
   }
 }
 
-fn awaited_answers(db: State, staff: Staff) -> List<AnswerKey> {
+// Mails the keepers who are needed for the waiting walks of someone who has just been enabled.
+pub fn ask_again(db: State, staff: Staff, edit tx: Tx, walker_id: Str) {
+  claim tx.user_id == old tx.user_id and tx.role == old tx.role
+
+  waiting = access.sent_by(db, staff, walker_id).filter(found => found.credential.stage is :at_desk)
+  for key in awaited_answers(db, waiting) { notices.ask_keeper(edit tx, key.3) }
+}
+
+fn awaited_answers(db: State, waiting: [access.Found]) -> List<AnswerKey> {
   network = db.network()
-  access.at_stage(db, staff, :at_desk).flat_map(found => {
+  waiting.flat_map(found => {
     missing_answers(db, found.owner, found.credential.walk(network).doubtful_stays())
   })
 }
