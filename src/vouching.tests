@@ -2,8 +2,8 @@ import calls { Seen }
 import test_tabs { css }
 import server/scenarios { TestClient, becomes_true }
 import ./account { joined }
-import ./credentials { play_on_the_camino, sheet_for, start_walk, town_id, version }
-import ./desk { Case, hasty, sent_walk, steady }
+import ./credentials { may, play_on_the_camino, sheet_for, start_walk, town_id, version }
+import ./desk { Case, hasty, sent_in_may, sent_walk, steady }
 import ./keepers { keeper_in }
 import ./rebuild { february }
 import ./stamps
@@ -152,5 +152,45 @@ test "a keeper's denial still shows after the walker redates another stamp to sl
     case = Case { id, day: sheet.walk.days[1], stays: sheet.stays, ruling: none }
     expect admin.send(Server.desk.rule(Seen.of(case), :left_out, "Hm.")) fails e
       and e.message == "That day is no longer in doubt."
+  })
+}
+
+test "a keeper can take back a denial after its day has stopped being doubtful" with test_tabs {
+  play_on_the_camino(admin => {
+    ((kike, _), (pia, _)) = (keeper_in(admin, "kike", "Arzúa"), keeper_in(admin, "pia", "Arzúa"))
+    cy = joined("cy")
+    id = sent_in_may(cy, ["Portomarín", "Arzúa"], 2)
+    question = first_question(kike)
+    kike.send(Server.vouching.answer(question, :no_record, ""))
+    cy.send(Server.credentials.take_back(id))
+    expect kike.send(Server.vouching.requests()).is_empty()
+
+    cy.send(Server.stamps.remove(id, sheet_for(cy, id).stamps[0].id))
+    cy.send(Server.stamps.add(id, town_id(cy, "Palas de Rei"), may(2), ""))
+    cy.send(Server.credentials.send(version(cy, id)))
+    (desk, hostel) = (admin.open_tab("/desk/{id}"), kike.open_tab("/stays"))
+    warning = "Keepers have no record of 1 stay."
+    expect desk.is_visible("No day is left in doubt.") and desk.is_visible(warning)
+    expect hostel.texts(css(".requests hgroup > *")) == ["cy", "Arzúa · Sunday, May 3, 2026"]
+    expect hostel.is_visible("You have no record of it") and hostel.count(css(".waiting")) == 0
+    expect pia.send(Server.vouching.requests()).is_empty()
+    expect pia.send(Server.vouching.answer(question, :vouched, "")) fails e and e.kind is :not_found
+
+    hostel.click("Change")
+    hostel.click("They were here")
+    expect hostel.is_visible("Nobody needs your word just now.")
+    expect becomes_true(15s, () => not desk.is_visible(warning))
+  })
+}
+
+test "a denial is off its keeper's list once no waiting walk has that stamp" {
+  play_on_the_camino(admin => {
+    (cy, (kike, _)) = (joined("cy"), keeper_in(admin, "kike", "Arzúa"))
+    id = sent_in_may(cy, ["Portomarín", "Arzúa"], 2)
+    kike.send(Server.vouching.answer(first_question(kike), :no_record, ""))
+    cy.send(Server.credentials.take_back(id))
+    _ = sent_in_may(cy, ["Palas de Rei", "Arzúa"], 3)
+    _ = sent_in_may(joined("bo"), ["Palas de Rei", "Arzúa"], 2)
+    expect kike.send(Server.vouching.requests()).is_empty()
   })
 }
