@@ -1,5 +1,6 @@
 import calls { Edit, Seen }
 import server/scenarios { Checkpoint, TestClient, checkpoint, kill, last_as_reply, start, wait }
+import ../share/days { Visit }
 import ../share/geography { Length, Path, Town }
 import ./access { Question }
 import ./account { joined, signed_in }
@@ -90,7 +91,7 @@ type Action =
 type Actions = List<Action> where it.size <= 8
 
 // Ana's walk always has a doubtful day, and Bo's only while a path is long, missing or split.
-fn check_mail(actions: [Action]) {
+fn check_lists_and_mail(actions: [Action]) {
   play(() => {
     admin = signed_in("admin")
     for stop in Stop.all {
@@ -157,8 +158,17 @@ fn check_mail(actions: [Action]) {
         .map(it => Text(it.name))
       expect admin.send(Server.desk.list(:at_desk)).map(it => copy it.walker) == waiting
       expect admin.send(Server.account.me()).at_the_desk == waiting.size
-      for (keeper, _) in keepers {
-        expect keeper.send(Server.vouching.requests()).all(it => waiting.has(it.walker))
+      for i, (keeper, _) in keepers {
+        requests = keeper.send(Server.vouching.requests())
+        expect requests.all(it => waiting.has(it.walker))
+
+        // A keeper sees, and can answer again, just those denials of theirs that the desk sees.
+        denied = requests.filter(it => it.reply == :no_record)
+        expect Set.of(denied.map(it => (copy it.walker, it.question.visit)))
+          == denials_at_the_desk(admin, Keeper.all[i])
+        for request in denied {
+          keeper.send(Server.vouching.answer(request.question, :no_record, ""))
+        }
       }
 
       wait(11m)
@@ -181,17 +191,33 @@ fn split_second_path(admin: TestClient) {
   settle(admin, "gonzar", "palas", 21, :same_ground)
 }
 
+// Each walker and stay that this keeper is shown to deny, in the towns that they still keep.
+fn denials_at_the_desk(admin: TestClient, keeper: Keeper) -> Set<(Text, Visit)> {
+  posts = admin.send(Server.keepers.list()).filter(it => it.name == keeper.name)
+  var denials = Set<(Text, Visit)>()
+  for listed in admin.send(Server.desk.list(:at_desk)) {
+    for stay in admin.send(Server.desk.review(listed.id)).sheet.stays {
+      if stay.testimonies.any(it => it.keeper == keeper.name and it.reply is :no_record)
+          and posts.any(it => it.town_id == stay.visit.town) {
+        denials.add((listed.walker, stay.visit))
+      }
+    }
+  }
+
+  denials
+}
+
 fn unanswered(keeper: TestClient) -> List<Question> {
   keeper.send(Server.vouching.requests()).filter(it => it.reply is none).map(it => copy it.question)
 }
 
 test "a keeper is mailed just when their list gains a stay to answer" (actions: Actions) {
   set_time_limit(2m)
-  check_mail([:appoint(:kike, :sarria), :send(:ana), :send(:bo)] + actions)
+  check_lists_and_mail([:appoint(:kike, :sarria), :send(:ana), :send(:bo)] + actions)
 }
 
 test "a keeper is mailed just when their list gains a stay, on a busy afternoon" {
-  check_mail([
+  check_lists_and_mail([
     :appoint(:kike, :sarria),
     :send(:ana),
     :send(:bo),
@@ -217,4 +243,11 @@ test "a keeper is mailed just when their list gains a stay, on a busy afternoon"
     :set_disabled(:ana, false),
     :set_disabled(:bo, false),
   ])
+}
+
+test "a keeper can change any denial of theirs that the desk sees" (actions: Actions) {
+  set_time_limit(2m)
+  check_lists_and_mail(
+    [:appoint(:kike, :sarria), :send(:bo), :remove_path, :answer(:kike), :set_path(false)] + actions
+  )
 }
