@@ -1,13 +1,13 @@
 # Notes
 
 ## Open questions
-- Should "no record" make a day doubtful? Today, if the day is otherwise ordinary, the volunteer is only warned, and can grant the walk or send it back. The keeper isn't asked about that stay any more, so they can't change that answer.
+There are none.
 
 ## Rules that always hold
 Who may see and do what:
 - Anyone who joins is a **walker**. They see the map and their own credentials, and only they can change their stamps.
 - Nobody else sees a credential while it's a draft, not even a volunteer.
-- A **keeper** is someone whom a volunteer has appointed to a town. They're shown the walker's name and the date of each doubtful stay there, and nothing else of the walk.
+- A **keeper** is someone whom a volunteer has appointed to a town. They're shown the walker's name and the date of each stay there that's doubtful or that they've denied, and nothing else of the walk.
 - A keeper vouches only for stays in their own towns, and never for their own.
 - Only a **volunteer** changes the towns, paths and keepers, rules on a doubtful day, sends a credential back or grants a certificate.
 - No volunteer decides anything about their own credential.
@@ -64,6 +64,7 @@ Keepers:
 - They're asked about the first and last stop of each doubtful day, and can answer or change their answer while the credential is at the desk.
 - Their word is evidence. A volunteer always has the last word, and needn't wait for a keeper.
 - An answer belongs to the walker's account, the town and the date, so it survives a rename, and shows on any credential in which that stay is in doubt. "No record" shows on any that has that stamp, though it doesn't make the day doubtful.
+- Their own "no record" stays on their list, and can be changed, while any waiting walk has that stamp and they still keep the town. If they then vouch for a stay that isn't in doubt, it leaves the list.
 - They're mailed ten minutes after a credential needs them, once for all that came meanwhile. That's when it's sent with a stay that they haven't answered, or when an appointment, a changed path or an enabled walker gives them one. Walkers are mailed when the desk answers.
 - Disabling someone ends their appointments. Their answers stay.
 

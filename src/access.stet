@@ -182,7 +182,12 @@ pub fn questions_for(
       continue
     }
 
-    for visit in credential.walk(network).doubtful_stays() {
+    // A denial counts against the walker on an ordinary day too, so its keeper can still change it.
+    denied = credential.stamps.map(stamp => stamp.visit()).filter(visit => {
+      db.answers.get((stored.owner, visit.town, visit.date, user.id))?.reply == :no_record
+    })
+
+    for visit in credential.walk(network).doubtful_stays() + denied {
       if db.keepers.has((user.id, visit.town)) {
         questions.add(Question { walker_id: stored.owner, visit })
       }

@@ -12,7 +12,7 @@ view StaysScreen() at "/stays" in Shell {
     <hgroup>
       <h1>"Stays to vouch for"</h1>
       <p>
-        "Each of these pilgrims has a doubtful day. Were they at your hostel on the date shown?"
+        "Each of these pilgrims has a doubtful day, or a stay that you had no record of. Were they at your hostel on the date shown?"
       </p>
     </hgroup>
   </header>
