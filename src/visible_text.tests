@@ -1,10 +1,14 @@
 import calls { Edit }
-import server/scenarios { TestClient }
+import test_tabs
+import server/scenarios
 import ../share/geography { Town }
-import ./account { joined }
-import ./credentials { play_on_the_camino, town_id, version }
+import ./account { joined, signed_in }
+import ./credentials { play_on_the_camino, version }
 import ./desk { case_for, hasty, sent_walk }
-import ./atlas
+import ./keepers { keeper_in }
+import ./main { play }
+import ./vouching { first_question }
+import ./atlas { add_towns }
 
 with scenarios
 
@@ -27,5 +31,77 @@ test "a doubled space or a zero-width one doesn't make a new town" {
       and e.message == "Palas de Rei is already listed."
     expect admin.send(Server.atlas.add_town(Town { name: "Sar\u{200b}ria" })) fails e
       and e.message == "Sarria is already listed."
+  })
+}
+
+// ## Any mix of marks and spaces
+
+table Mark           | text: Str {
+  left_to_right      | "\u{200e}"
+  zero_width_space   | "\u{200b}"
+  soft_hyphen        | "\u{ad}"
+  isolate            | "\u{2066}"
+  variation_selector | "\u{fe0f}"
+  hangul_filler      | "\u{3164}"
+  tag                | "\u{e0041}"
+  annotation         | "\u{fff9}"
+  control            | "\u{1}"
+}
+
+table Space | text: Str {
+  plain     | " "
+  no_break  | "\u{a0}"
+  tab       | "\t"
+  wide      | "\u{3000}"
+  braille   | "\u{2800}"
+}
+
+type Gap = List<(Space, Mark?)> where it.size <= 4
+
+fn text_of(gap: Gap) -> Text {
+  gap.map(((space, mark)) => "{space.text}{mark?.text else ""}").join("")
+}
+
+test "text with nothing visible is refused as blank in every form" (mark: Mark, gap: Gap)
+    with test_tabs {
+  set_time_limit(2m)
+  nothing = "{mark.text}{text_of(gap)}"
+  play(() => {
+    admin = signed_in("admin")
+    add_towns(admin, ["Sarria", "Melide"])
+    (kike, _) = keeper_in(admin, "kike", "Sarria")
+    id = sent_walk(joined("ana"), "Spring", [("Sarria", 1), ("Melide", 2)])
+    kike.send(Server.vouching.answer(first_question(kike), :no_record, ""))
+
+    tab = admin.open_tab("/desk/{id}")
+    tab.type("Reason for Feb 2", nothing)
+    tab.click("Leave out Feb 2")
+    expect tab.is_visible("Tell the walker why this day is left out.")
+    tab.click("Count Feb 2")
+    expect tab.is_visible("A keeper has no record of a stay, so say why this day counts.")
+    tab.type("What's missing?", nothing)
+    tab.click("Send back")
+    expect tab.is_visible("Tell the walker what's missing, in up to 1,000 characters.")
+
+    towns = admin.open_tab("/paths?list=towns")
+    for opener in ["Add a town", "Edit Melide"] {
+      towns.click(opener)
+      towns.type("Name", nothing)
+      towns.click("Save")
+      expect towns.is_visible("Enter a name of up to 60 characters.")
+      towns.click("Cancel")
+    }
+  })
+}
+
+test "a name is the same with any marks or more spaces" (mark: Mark?, before: Gap, between: Gap) {
+  name = "{text_of(before)}Pa{mark?.text else ""}las {text_of(between)}de Rei{text_of(before)}"
+  play(() => {
+    admin = signed_in("admin")
+    add_towns(admin, ["Palas de Rei", "Palasde Rei"])
+    expect admin.send(Server.atlas.add_town(Town { name })) fails e
+      and e.message == "Palas de Rei is already listed."
+    renaming = Server.atlas.change_town(2, Edit.of(Town { name: "Palasde Rei" }, Town { name }))
+    expect admin.send(renaming) fails e and e.message == "Palas de Rei is already listed."
   })
 }
