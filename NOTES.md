@@ -74,4 +74,5 @@ Towns and paths:
 - "The same ground" saves the change and drops the loop's longest path, both or neither. If that's the path that was entered, a new one isn't added, and a changed one is removed. Where it's as long as another, it's the one that goes.
 - "Separate ways" keeps every path, and each is credited. Either choice is refused if the loop's towns or lengths, or the path that was entered, have changed since it was shown.
 - A map names as many towns as fit, at a readable size whatever the window's width. The Paths page starts with the town where most ways meet, which on the main Caminos is Santiago de Compostela, and always names it if it has a position.
-- A town can be renamed, but not removed. Names have to differ by more than case and accents.
+- A town can be renamed, but not removed. Names have to differ by more than case, accents, repeated spaces and invisible marks. A saved name that doesn't can stay, even when its town's position is changed.
+- A town's name with nothing visible in it is refused as blank, and so is such an explanation or reason at the desk.

@@ -7,6 +7,7 @@ import ../share/loop_of_paths { Loop }
 import ./loops
 import ./main_caminos
 import ./state { Paths, State }
+import ./visible_text { looks_blank }
 import ./vouching
 
 pub data ListedPath { key ends: Stretch, path: Path }
@@ -40,11 +41,13 @@ pub fn find_town(db: State, id: TownId, field: Str) -> Town {
   db.towns.get(id) else fail calls.invalid("Choose one of the listed towns.", field: field)
 }
 
-// Trims the town's name, and refuses one that another town has.
+// Trims a new name, and refuses one that's blank or that another town has. A saved one may stay.
 fn checked(db: State, id: TownId?, town: Town) -> Town {
-  name =
-    TownName.of(unicode.trim(town.name)) else fail calls.invalid("Enter a name.", field: "name")
-  if db.town_named(name) is some(other) and id != other {
+  if id is some(own) and db.town_name(own) == town.name { return town }
+  blank = calls.invalid("Enter a name of up to 60 characters.", field: "name")
+  name = TownName.of(unicode.trim(town.name)) else fail blank
+  if looks_blank(name) { fail blank }
+  if db.towns_named(name).first_where(it => id != it) is some(other) {
     fail calls.invalid("{db.town_name(other)} is already listed.", field: "name")
   }
 

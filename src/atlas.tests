@@ -38,6 +38,16 @@ test "no two towns have the same name, however it's spelled" {
   })
 }
 
+test "of two saved towns whose names look alike, either can keep its name or take a new one" {
+  var db = State {}
+  for name in ["Palas de Rei", "Palas  de Rei"] { _ = db.add_town(Town { name }) }
+  id = each(1, 2)
+  expect checked(db, id, Town { name: db.town_name(id), latitude: 42.8, longitude: -7.8 }) succeeds
+  expect checked(db, id, Town { name: "Ligonde" }) succeeds
+  expect checked(db, id, Town { name: db.town_name(3 - id) }) fails e
+    and e.message.contains("already listed")
+}
+
 test "a walker reads the towns, and can't change them" with test_tabs {
   play(() => {
     _ = signed_in("admin").send(Server.atlas.add_town(Town { name: "León" }))

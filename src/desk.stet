@@ -11,6 +11,7 @@ import ./certificates { Basis }
 import ./credentials { Sheet, Summary, Version }
 import ./notices
 import ./state { Credential, State, database }
+import ./visible_text { looks_blank }
 import ./vouching
 
 export query list(staff: Staff, stage: Stage) -> List<Summary> {
@@ -72,7 +73,7 @@ fn add_ruling(
 
   check_is_current(db, found, seen)
   case = seen.value
-  if note.is_blank() { check_needs_no_reason(case, verdict) }
+  if looks_blank(note) { check_needs_no_reason(case, verdict) }
   ruling = Ruling { day: case.day, verdict, note, by }
   found.credential.rulings = replacing(found.credential.rulings, ruling)
 }
@@ -123,6 +124,13 @@ export mutation send_back(
   seen: Seen<Version>,
   explanation: Explanation,
 ) {
+  if looks_blank(explanation) {
+    fail calls.invalid(
+      "Tell the walker what's missing, in up to 1,000 characters.",
+      field: "explanation",
+    )
+  }
+
   var found = access.to_decide(db, staff, tx, seen.value.id)
   seen.check_unchanged(Version(found))
   found.credential.record(:sent_back(explanation), db.name_of(staff.id), now)

@@ -165,7 +165,7 @@ test "with nothing walked, the first and last stamps are shown" {
 fn stamped(db: State, towns: [Str], first: Int) -> Credential {
   var credential = Credential { title: "May" }
   for id, name in towns {
-    town = db.town_named(name) else panic("there's no {name}")
+    town = db.towns_named(name).first() else panic("there's no {name}")
     credential.stamps.push(Stamp { id, town, date: may(first + id) })
   }
 

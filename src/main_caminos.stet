@@ -33,6 +33,6 @@ pub fn add_to(edit db: State) {
 }
 
 fn town_for(edit db: State, stop: Stop) -> TownId {
-  if db.town_named(stop.town) is some(id) { return id }
+  if db.towns_named(stop.town).first() is some(id) { return id }
   db.add_town(Town { name: stop.town, latitude: stop.latitude, longitude: stop.longitude })
 }

@@ -39,6 +39,14 @@ pub State is saved_state.Stored {
     // This isn't proved, since the main Caminos are read from a file.
     tx.guard_rule("a path joins two towns, and is saved once", joins_towns)
 
+    // Only new names are tested, since saved ones may be blank to look at, or alike.
+    own_names = towns.all_changes(before.towns, (id, was, now) => {
+      name = now?.name else return true
+      was?.name == name or (not looks_blank(name) and after.towns_named(name) == [id])
+    })
+
+    tx.guard_rule("a town's new name can be seen, and is no other's", own_names)
+
     towns_stay = towns.all_changes(before.towns, (_, _, town) => town is not none)
     kept_towns = tx.keeps_rule("a town is never removed", towns_stay)
     proved require kept_towns
@@ -219,7 +227,8 @@ fn Change.adds_sound_rulings(self) -> Bool {
 
 fn Change.explains_a_return(self) -> Bool {
   is_returned = @was?.stage != :returned and @now?.stage == :returned
-  not is_returned or @now?.history.last()?.kind is some(:sent_back(_))
+  not is_returned
+    or (@now?.history.last()?.kind is some(:sent_back(text)) and not looks_blank(text))
 }
 
 fn Change.leaves_no_doubt(self) -> Bool {
@@ -270,7 +279,7 @@ pub spec fn are_sound_after(earlier: [Ruling], rulings: [Ruling]) -> Bool {
 
 spec fn is_sound_among(ruling: Ruling, rulings: [Ruling]) -> Bool {
   ruling.day.needs_a_person()
-    and (ruling.verdict is :counted or not ruling.note.is_blank())
+    and (ruling.verdict is :counted or not looks_blank(ruling.note))
     and rulings.count(other => other.day.date == ruling.day.date) == 1
 }
 
@@ -285,7 +294,7 @@ fn has_sound_rulings(earlier: [Ruling], rulings: [Ruling]) -> Bool {
 
     if earlier.has(ruling) { continue }
     if not ruling.day.is_doubtful() { return false }
-    if ruling.verdict is :left_out and ruling.note.is_blank() { return false }
+    if ruling.verdict is :left_out and looks_blank(ruling.note) { return false }
     if rulings.count(other => other.day.date == ruling.day.date) != 1 { return false }
   }
 

@@ -20,6 +20,7 @@ import ../share/walk { Ruling, Walk }
 import ./network { Network }
 import ./rebuild
 import ./roles { Role }
+import ./visible_text { as_seen, looks_blank }
 
 // A form shows the message that follows each `where`.
 pub type UserName = Text
@@ -28,11 +29,12 @@ pub type UserName = Text
 pub data TownIndexes { name: store.Index<Text> }
 
 pub TownIndexes is store.Indexes<TownId, Town> {
-  fn add_keys(edit self, _id: TownId, town: Town) { @name.add_unique(name_key(town.name)) }
+  // Saved towns may share a key, so a rule keeps new names apart.
+  fn add_keys(edit self, _id: TownId, town: Town) { @name.add(name_key(town.name)) }
 }
 
 // Visitors often leave out the accents, so "Leon" and "León" are one town.
-fn name_key(name: Str) -> Text { unicode.name_key(text_search.fold(name)) }
+fn name_key(name: Str) -> Text { unicode.name_key(text_search.fold(as_seen(name))) }
 
 // A certificate, and the walk as it was then, which later changes to the paths don't touch.
 pub data Grant { certificate: Certificate, walk: Walk }
@@ -122,8 +124,8 @@ pub State is store.Tables
 
 pub fn State.name_of(self, user_id: Str) -> Text { @names.get(user_id) else "" }
 
-pub fn State.town_named(self, name: Str) -> TownId? {
-  @towns.find(it => it.name, name_key(name))?.0
+pub fn State.towns_named(self, name: Str) -> List<TownId> {
+  @towns.all_with_key(it => it.name, name_key(name)).keys()
 }
 
 pub fn State.town_name(self, id: TownId) -> Text {

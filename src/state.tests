@@ -102,6 +102,18 @@ test "a path joins two towns, and is saved once" {
   }))
 }
 
+test "a town's new name can be seen, and is no other's" {
+  name: geography.TownName = each("Sarria", "sárria", "Sar\u{200b}ria", "\u{200e}")
+  expect not is_allowed("vera", db => db.towns.put(each(2, 9), Town { name }))
+
+  var before = sample_state()
+  before.towns.insert(9, Town { name })
+  placed = Town { name, latitude: 42.8, longitude: -7.5 }
+  expect broken_rule("vera", before: before, db => db.towns.put(9, placed)) == ""
+  expect broken_rule("vera", before: before, db => db.towns.put(each(1, 9), Town { name: "Samos" }))
+    == ""
+}
+
 test "a town is never removed" { expect not is_allowed("vera", db => db.towns.remove(3)) }
 
 test "a credential never changes hands" {
@@ -155,6 +167,7 @@ test "a walker has only so many stamps waiting at the desk" {
 
 test "a credential is never sent back without an explanation" {
   expect not may_change("vera", :at_desk, it => { it.stage = :returned })
+  expect not may_record("vera", :at_desk, :sent_back("\u{200e}"))
 }
 
 test "a keeper answers only for others' stays in their own town" {
@@ -191,7 +204,7 @@ test "a ruling is on a doubtful day, is its date's only one, and has a reason if
   left_out = Ruling { ..ruled(fast, :left_out), note: "By bus." }
   expect may_rule([left_out]) and may_rule([ruled(fast, :counted)])
   expect not may_rule([Ruling { ..left_out, day: ordinary }])
-  expect not may_rule([Ruling { ..left_out, note: each("", " ") }])
+  expect not may_rule([Ruling { ..left_out, note: each("", " ", "\u{200e}") }])
   expect not may_rule([ruled(fast, :counted), left_out])
 }
 

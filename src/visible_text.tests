@@ -12,6 +12,14 @@ import ./atlas { add_towns }
 
 with scenarios
 
+test as_seen {
+  " O\u{a0} Cá\u{ad}davo\n"                  => "O Cádavo"
+  "\u{200f}שלום"                             => "שלום"
+  "산티아고?"                                => "산티아고?"
+  "🚌"                                       => "🚌"
+  "\u{200b}\u{200c}\u{200d}\u{2060}\u{feff}" => ""
+}
+
 test "an explanation, a reason or a town's name that's only a direction mark is refused as blank" {
   play_on_the_camino(admin => {
     ana = joined("ana")
