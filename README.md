@@ -28,13 +28,15 @@ Where routes tie, each tie is settled in turn by the route with the least that's
 ## What's proved, and what's tested
 Proved, for any stamps and paths:
 - The search is given each saved path, both ways and at its saved length, and nothing else.
-- The route from one stamp to the next is a real one, and no other is shorter. There's said to be no path only if there's none. Breaking ties is only tested.
+- The route from one stamp to the next is a real one, and no other is shorter. There's said to be no path only if there's none. Noticing and breaking ties is only tested.
 - The days are in order of date, and stamps of one date keep their order. Each stamp gives just one leg, which starts where the last one ended.
 - A day is doubtful just when NOTES.md says so, including after dates with no stamps. Whatever the dates, over 60 km from one stamp to the next is doubtful, and so is over 40 km between two of one date.
 - A day is only left out by a ruling on that very day, and is left out if that's its only ruling.
 - No saved path is credited twice, in either direction, though two paths may lie on the same ground. What's credited is just what was walked on the days that aren't left out, and the distance is the sum of those paths.
 - The stamps that are picked as a walk's ends on foot are where its first walked way begins and its last one ends, and there are none only if nothing was walked. No credited day is outside them.
 - If a keeper has no record of a stamp that's in a walk, that stay is among those found for the walk, and among those picked for the stamp's day. That the page shows it is only tested.
+- A loop that's asked about is close, and goes by a shortest other way. The function that saves a path unasked refuses just when such a loop is found, and none is found only if the length is unchanged, there's no other way, or a shortest one isn't close. That every tied way is tried, and that each mutation uses that function, is only tested.
+- A choice is only saved for the loop that came with it, and changes no path but the one entered and, on the same ground, the longest.
 
 Proved, for every mutation, and also checked on every change:
 - A new certificate is for the walk that its stamps make on the saved paths, and has that walk's distance and its ends on foot.
@@ -44,6 +46,7 @@ Proved, for every mutation, and also checked on every change:
 - A certified credential never changes, and isn't deleted.
 - Only its walker changes a credential's stamps, and never while it's at the desk.
 - Only a volunteer other than its walker rules on a day, sends a credential back or certifies it, and it's never sent back without an explanation.
+- Nobody rules on, sends back or certifies a disabled walker's credential.
 - A new ruling is on a doubtful day, is the only one for its date, and has a reason if it leaves the day out.
 - A keeper answers only for other people's stays, in their own towns.
 - Only a volunteer changes a name, or the towns, paths and keepers, and no town is removed.
@@ -54,11 +57,11 @@ No rule guards a credential's title or history until it's certified, or makes it
 
 Those proofs are about this build's changes, and say nothing of what an earlier one saved. A new build does check as it starts that the saved certificates are numbered from 1 to their count, and won't start otherwise. The proofs take the store on trust, and don't cover a call that panics, which saves nothing. Nor do they say that a fair request is accepted. That's tested, also by taking generated walks through the server beside a plain model.
 
-Checked on every change, which isn't saved otherwise, but not proved: a new path joins two listed towns, and isn't also saved the other way round. A walk isn't sent if its walker would then have over 1,000 stamps waiting.
+Checked on every change, which isn't saved otherwise, but not proved: a new path joins two listed towns, and isn't also saved the other way round. A town's new name isn't blank to look at, or another's. A walk isn't sent if its walker would then have over 1,000 stamps waiting.
 
 Only three functions and the store's rules can look inside a saved credential. It's proved that one gives it only to its walker, that the volunteers' never gives a draft, and that the keepers' gives only stays in their own towns. Looking up a stranger's walk, or a draft at the desk, is proved to get the same refusal as for no walk at all. That no reply gives away a draft in another way, or the rest of a walk to a keeper, is only tested.
 
-Everything else is only tested, including what the pages show, the limits on stamps, the reason that a disputed day needs, the mail, the wording of refusals, other stale screens, races, lost replies and crashes.
+Everything else is only tested, including what the pages show, that a disabled walker's walks leave the lists and can't be answered for, that a keeper can change a denial, which characters are invisible, the limits on stamps, the reason that a disputed day needs, the mail, the wording of refusals, other stale screens, races, lost replies and crashes.
 
 ## Reading the code
 - share/ has the plain types and sums that both sides use. Start with days.stet and walk.stet.
