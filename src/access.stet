@@ -133,8 +133,10 @@ pub fn decision_refusal(everyone: Members, volunteer_id: Str, found: Found) -> S
   }
 }
 
-// The rules go by `tx`, and a proof doesn't know that it names the same person as `staff`.
-pub fn to_decide(db: State, staff: Staff, tx: Tx, id: Str) -> Found {
+// The rules go by `tx`, and a proof doesn't know that it names the same person as `staff`. It's
+// taken with `edit` so that their proofs go by these claims, and don't read the lookups.
+pub fn to_decide(db: State, staff: Staff, edit tx: Tx, id: Str) -> Found {
+  claim identical(tx, old tx)
   claim if succeeds {
     result.is_saved_in(db)
       and result.owner != tx.user_id

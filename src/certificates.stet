@@ -33,7 +33,7 @@ pub fn obstacle(sheet: Sheet, others: [access.Found]) -> Text? {
 }
 
 export mutation grant(staff: Staff, edit db: State, edit tx: Tx, seen: Seen<Basis>) {
-  var found = access.to_decide(db, staff, tx, seen.value.version.id)
+  var found = access.to_decide(db, staff, edit tx, seen.value.version.id)
   found.credential = found.credential.certified(draw_up(edit db, staff, tx, found, seen))
   found.save(edit db)
   notices.tell_granted(edit tx, found.owner, found.id)

@@ -48,7 +48,7 @@ export mutation rule(
   verdict: Verdict,
   note: Note,
 ) {
-  var found = access.to_decide(db, staff, tx, seen.value.id)
+  var found = access.to_decide(db, staff, edit tx, seen.value.id)
   add_ruling(db, edit found, seen, verdict, note, db.name_of(staff.id))
   found.save(edit db)
 }
@@ -131,7 +131,7 @@ export mutation send_back(
     )
   }
 
-  var found = access.to_decide(db, staff, tx, seen.value.id)
+  var found = access.to_decide(db, staff, edit tx, seen.value.id)
   seen.check_unchanged(Version(found))
   found.credential.record(:sent_back(explanation), db.name_of(staff.id), now)
   found.save(edit db)
