@@ -5,9 +5,9 @@ There are none.
 
 ## Rules that always hold
 Who may see and do what:
-- Anyone who joins is a **walker**. They see the map and their own credentials, and only they can change their stamps.
+- Anyone who joins is a **walker**. They see the map and their own credentials, and only they can change their stamps, or mark one as reached by a ride.
 - Nobody else sees a credential while it's a draft, not even a volunteer.
-- A **keeper** is someone whom a volunteer has appointed to a town. They're shown the walker's name and the date of each stay there that's doubtful or that they've denied, and nothing else of the walk.
+- A **keeper** is someone whom a volunteer has appointed to a town. They're shown the walker's name and the date of each stay there that's doubtful or that they've denied, and nothing else of the walk, not even its rides.
 - A keeper vouches only for stays in their own towns, and never for their own.
 - Only a **volunteer** changes the towns, paths and keepers, rules on a doubtful day, sends a credential back or grants a certificate.
 - No volunteer decides anything about their own credential.
@@ -16,9 +16,10 @@ Who may see and do what:
 The walk:
 - Where the stamps fit several routes, the shortest is credited.
 - No stretch of path counts twice within a certificate, in either direction. Someone who walks the same way on other dates gets another.
-- An implausibly fast day always goes to a person: no certificate is granted until a volunteer has ruled on every doubtful day.
-- A new certificate names as its start and end only stamps that the walker set out from and arrived at on foot, on days that count.
-- Once a certificate is granted, neither it nor its stamps ever change, even if the paths do. It can't be corrected or revoked.
+- A ride never earns a kilometer, whatever a volunteer rules.
+- A day that's implausibly fast on foot always goes to a person, whatever rides it has: no certificate is granted until a volunteer has ruled on every doubtful day.
+- A new certificate names as its start and end only stamps that the walker set out from and arrived at on foot, by ways that count. It records every break between them.
+- Once a certificate is granted, neither it nor its stamps ever change, even if the paths do. That includes its breaks and its stamps' marks. It can't be corrected or revoked.
 - No certificate is granted to a disabled walker.
 - Nobody gets two certificates for the same day.
 - Certificates are numbered from 1 as they're granted, and no two have the same number.
@@ -31,37 +32,45 @@ The paths:
 ## Other rules that people will notice
 Routes and days:
 - Stamps go in order of date. Those of one date stay in the order that the walker gives, and can be dragged. Undo puts a removed one back in its place.
-- Where shortest routes tie, every way of the walk that has just one counts as walked, whether it's earlier or later. Tied ways are then settled in order, each by the route with the least that's new. Days that are left out take part.
-- More than 40 km in a day is too fast. Cyclists and riders have no limit of their own.
+- Where shortest routes tie, every way of the walk that has just one counts as walked, whether it's earlier or later. Tied ways are then settled in order, each by the route with the least that's new. Ways that are left out take part, and rides don't.
+- More than 40 km in a day is too fast. Cyclists and horse riders have no limit of their own.
 - A day runs from the last stamp of the date before it to its own last stamp. Its pace includes stretches that aren't credited again.
 - Dates with no stamps allow 40 km each, but two stamps of one date are never allowed more than 40 km between them.
-- A day is also doubtful if no path joins two of its stamps, which earns nothing for that jump, or if it follows dates with no stamps and over 60 km without one.
+- A day is also doubtful if no path joins the towns of a way on foot, which earns nothing for that jump, or if it follows dates with no stamps and over 60 km without one.
 - A stamp's date can't be later than today in Spain, or before 1950. The same stamp can't be entered twice in a row.
 - A walker can have 50 credentials of 400 stamps, and send each to the desk 20 times. They can have 1,000 stamps waiting there at once.
 
-Where a walk starts and ends:
-- The way from one stamp to the next is *walked* if the two are in different towns, known paths join them, and its day isn't left out. Going back over a stretch is walked too.
+Rides:
+- A walker can mark a stamp as reached by a ride, as they add it or later, and take the mark off, whenever they can change their stamps. The mark stays with a stamp that's dragged, or removed and put back.
+- The way to a marked stamp is a *ride*, and an unmarked way between two different towns is *on foot*, even if no path joins them. A mark still shows, but has no effect, while its stamp is the first or is in the same town as the one before.
+- A ride is no part of a day's distance or pace, and raises no doubt, whatever the paths. Dates with no stamps before it allow nothing extra after it. Ground that's both ridden and walked is credited once, for the walking.
+- The walker and the desk see each ride in its day. The map draws it as a straight dashed line, if both of its towns have a position.
+
+Where a walk starts, breaks and ends:
+- The way from one stamp to the next is *walked* if it's on foot, known paths join its towns, and it isn't left out, by itself or with its day. Going back over a stretch is walked too.
 - A certificate sets out from the town and date of the stamp where the first walked way begins, and reaches those of the stamp where the last one ends.
 - The same towns and dates are shown under a walk's title and in the lists. A doubtful day counts there until it's left out. If nothing is walked, the first and last stamps are shown.
-- A certified walk is shown with its certificate's own towns and dates, even if a town has been renamed, or the certificate runs to a stamp that wasn't reached on foot.
-- A certificate covers every date from its start to its end. A walk whose shown dates include one of those can't be sent or certified, so a bus trip that leads away from a certified day has to have its first stamp removed.
+- There's a *break* wherever a walked way begins in another town than the one where the last ended, whatever the cause. A walk's page lists them all, in order. A certificate names the first three, and says how many more there are.
+- A certified walk is shown with its certificate's own towns, dates and breaks, even if a town has been renamed, or the certificate runs to a stamp that wasn't reached on foot. One that was granted before breaks were recorded shows none.
+- A certificate covers every date from its start to its end. A walk whose shown dates include one of those can't be sent or certified, so a bus trip that leads away from a certified day has to be marked as a ride, or have its first stamp removed.
 
 The desk:
-- A credential needs stamps from two towns to be sent. It's locked while it's at the desk, and taking it back makes it a private draft again.
+- A credential needs a way on foot to be sent. It's locked while it's at the desk, and taking it back makes it a private draft again.
 - A certificate is dated with the day in Spain on which it was granted, wherever it's read.
 - Any distance above zero can be certified, wherever it ends.
 - Volunteers can still see one that they've sent back, with its later changes, until its walker deletes it.
 - A doubtful day is in the running total until a volunteer leaves it out. Only a doubtful day can be left out.
-- Leaving a day out needs a reason, and so does counting one that a keeper disputes. The walker sees reasons and keepers' notes.
+- On a doubtful day with several ways on foot, a volunteer can choose one or more to leave out, and count the rest. That settles the day, however fast the rest is. Choosing them all earns the same as leaving out the day.
+- Leaving out a day or a way needs a reason, and so does counting a day that a keeper disputes. The walker sees reasons, the ways that were left out, and keepers' notes.
 - A day that's too large to rule on, with hundreds of stamps far apart, has to be sent back.
-- A ruling lapses if a change to the stamps or the paths alters that day, as another day's stamp can by settling a tie.
-- A ruling or a grant is refused if the evidence has changed since the volunteer saw it. So is a grant whose name, distance, towns or dates have.
+- A ruling lapses if a change to the stamps, their marks or the paths alters that day, as another day's stamp can by settling a tie. It holds again if the day is put back as it was.
+- A ruling or a grant is refused if the evidence has changed since the volunteer saw it. So is a grant whose name, distance, towns, dates or breaks have, even a break past the third.
 - A volunteer can correct the name on a walker's account before a certificate is granted, but the walker can't.
 - A disabled walker's waiting walks are off the desk's list, its count and the keepers' lists, and nobody can rule on them, answer for them or send them back. A volunteer's link to one still opens it, and says why. Enabling the walker brings them back as they were.
 - A disabled walker's certified and sent-back walks stay in those lists.
 
 Keepers:
-- They're asked about the first and last stop of each doubtful day, and can answer or change their answer while the credential is at the desk.
+- They're asked about the first and last stop of each doubtful day. If it has a ride, they're asked where its first way on foot begins and its last one ends instead. They can answer or change their answer while the credential is at the desk.
 - Their word is evidence. A volunteer always has the last word, and needn't wait for a keeper.
 - An answer belongs to the walker's account, the town and the date, so it survives a rename, and shows on any credential in which that stay is in doubt. "No record" shows on any that has that stamp, though it doesn't make the day doubtful.
 - Their own "no record" stays on their list, and can be changed, while any waiting walk has that stamp and they still keep the town. If they then vouch for a stay that isn't in doubt, it leaves the list.
