@@ -1,19 +1,21 @@
 // Rebuilds a walk's days from its stamps.
+import ../share/credential { Stamp }
 import ../share/days { Day, Leg, Visit }
 import ../share/geography { Stretch }
 import ./network { Network }
 
 // Stamps that share a date are taken in the order that they're given.
-pub fn days_of(network: Network, visits: [Visit]) -> List<Day> {
-  claim every visit in visits {
+pub fn days_of(network: Network, stamps: [Stamp]) -> List<Day> {
+  claim every stamp in stamps {
     any day in result {
-      any leg in day.legs { leg.to == visit }
+      any leg in day.legs { leg.to == Visit { town: stamp.town, date: stamp.date } }
     }
   }
 
   claim every day in result {
     every leg in day.legs {
-      leg.to.date == day.date and network.is_shortest(leg.route, leg.from.town, leg.to.town)
+      leg.to.date == day.date
+        and (leg.is_ride or network.is_shortest(leg.route, leg.from.town, leg.to.town))
     }
   }
 
@@ -30,24 +32,43 @@ pub fn days_of(network: Network, visits: [Visit]) -> List<Day> {
 
   // Each stamp gives just one leg, and those of one date keep their order.
   spec legs = result.flat_map(day => day.legs)
-  claim keeps_ties(legs.map(leg => leg.to), visits, (a, b) => a.date < b.date)
+  spec in_order = stamps.sorted_by(stamp => stamp.date)
+  claim keeps_ties(in_order, stamps, (a, b) => a.date < b.date)
+  claim legs.size == stamps.size and every i, leg in legs { leads_to(leg, in_order[i]) }
 
   // Each leg starts where the last one ended, and the first at its own stamp.
   claim every i, leg in legs { leg.from == legs[max(0, i - 1)].to }
   claim every day in result { day.is_unbroken() }
 
-  by_date(legs_between(network, visits.sorted_by(visit => visit.date)))
+  by_date(legs_between(network, stamps.sorted_by(stamp => stamp.date)))
 }
 
-fn legs_between(network: Network, visits: [Visit]) -> List<Leg> {
-  claim result.size == visits.size
-  claim every i, leg in result { leg.to == visits[i] and leg.from == visits[max(0, i - 1)] }
-  claim every leg in result { network.is_shortest(leg.route, leg.from.town, leg.to.town) }
+// The leg ends at this stamp, and is a ride just if that's marked and in another town.
+spec fn leads_to(leg: Leg, stamp: Stamp) -> Bool {
+  leg.to == Visit { town: stamp.town, date: stamp.date }
+    and leg.is_ride == (stamp.is_by_ride and leg.from.town != stamp.town)
+}
+
+fn legs_between(network: Network, stamps: [Stamp]) -> List<Leg> {
+  claim result.size == stamps.size
+  claim every i, leg in result {
+    leads_to(leg, stamps[i]) and leg.from == stamps[max(0, i - 1)].visit()
+  }
+
+  claim every leg in result {
+    leg.is_ride or network.is_shortest(leg.route, leg.from.town, leg.to.town)
+  }
+
   claim every leg in result { leg.from.town != leg.to.town or leg.span() == 0 }
 
   var legs = List<Leg>(), walked = Set<Stretch>(), tied = List<Int>()
-  for i, to in visits {
-    from = visits[max(0, i - 1)]
+  for i, stamp in stamps {
+    (from, to) = (stamps[max(0, i - 1)].visit(), stamp.visit())
+    if stamp.is_by_ride and from.town != to.town {
+      legs.push(Leg { from, to, route: none, is_ride: true })
+      continue
+    }
+
     found = network.find(from.town, to.town, Set())
     leg = Leg { from, to, route: found.route }
     if found.is_tied { tied.push(i) } else { mark(edit walked, leg) }
@@ -56,9 +77,14 @@ fn legs_between(network: Network, visits: [Visit]) -> List<Leg> {
 
   // Ties are settled last, since a later stamp may show which side was walked.
   for i in tied {
-    invariant legs.size == visits.size
-    invariant every j, leg in legs { leg.to == visits[j] and leg.from == visits[max(0, j - 1)] }
-    invariant every leg in legs { network.is_shortest(leg.route, leg.from.town, leg.to.town) }
+    invariant legs.size == stamps.size
+    invariant every j, leg in legs {
+      leads_to(leg, stamps[j]) and leg.from == stamps[max(0, j - 1)].visit()
+    }
+
+    invariant every leg in legs {
+      leg.is_ride or network.is_shortest(leg.route, leg.from.town, leg.to.town)
+    }
 
     legs[i].route = network.shortest(legs[i].from.town, legs[i].to.town, walked)
     mark(edit walked, legs[i])

@@ -6,16 +6,19 @@ import ../share/route { Step }
 import ../share/walk { Ruling, Verdict, Walk }
 import ./network { cost, every_route, network_of }
 
-// Towns 1 to 6 lie along one way, and nothing leads to town 9.
-pub fn days_from(stamps: [(TownId, Int)]) -> List<Day> {
+// Towns 1 to 6 lie along one way, and nothing leads to town 9. The stamps at the `marked` positions
+// were reached by a ride.
+pub fn days_from(stamps: [(TownId, Int)], marked: [Int] = []) -> List<Day> {
   network = network_of([(1, 2, 20), (2, 3, 20), (3, 4, 0.1), (4, 5, 19.9), (5, 6, 25)])
-  days_of(network, stamps.map(((town, day)) => Visit { town, date: february(day) }))
+  days_of(network, List.filled_by(stamps.size, id => {
+    Stamp { id, town: stamps[id].0, date: february(stamps[id].1), is_by_ride: marked.has(id) }
+  }))
 }
 
 pub fn february(day: Int) -> Date { Date.of(2027, 2, day) else panic("no such day") }
 
-fn last_doubts(stamps: [(TownId, Int)]) -> List<Doubt> {
-  days = days_from(stamps)
+fn last_doubts(stamps: [(TownId, Int)], marked: [Int] = []) -> List<Doubt> {
+  days = days_from(stamps, marked: marked)
   Doubt.all.filter(doubt => days[days.size - 1].has(doubt))
 }
 
@@ -60,8 +63,8 @@ test "keepers are asked about each end of a doubtful day, and about no other" {
 
 test "coming back round a loop with equal sides is taken to retrace the way out" {
   network = network_of([(1, 2, 5), (2, 4, 15), (1, 3, 15), (3, 4, 5)])
-  visits = [1, 4, 1].map(town => Visit { town, date: february(1) })
-  expect Set.of(days_of(network, visits)[0].steps().map(step => step.stretch())).size == 2
+  stamps = [1, 4, 1].map(town => Stamp { id: 0, town, date: february(1) })
+  expect Set.of(days_of(network, stamps)[0].steps().map(step => step.stretch())).size == 2
 }
 
 fn every_shortest_route(network: Network, leg: Leg) -> List<List<Step>> {
@@ -70,7 +73,7 @@ fn every_shortest_route(network: Network, leg: Leg) -> List<List<Step>> {
   routes.filter(steps => least == cost(steps, Set()))
 }
 
-test "a tie goes to the least that's new after every untied way, and the ties before it" (
+test "a tie goes to the least that's new after every untied way on foot, and the ties before it" (
   seed: u32,
 ) {
   // With only two lengths, many routes tie.
@@ -83,9 +86,14 @@ test "a tie goes to the least that's new after every untied way, and the ties be
     }
   }
 
-  visits =
-    List.filled_by(6, _ => Visit { town: 1 + rng.below(6), date: february(1 + rng.below(4)) })
-  legs = days_of(network, visits).flat_map(day => copy day.legs)
+  stamps = List.filled_by(8, id => Stamp {
+    id,
+    town: 1 + rng.below(6),
+    date: february(1 + rng.below(4)),
+    is_by_ride: rng.below(4) == 0,
+  })
+
+  legs = days_of(network, stamps).flat_map(day => day.legs.filter(leg => not leg.is_ride))
   choices = legs.map(leg => every_shortest_route(network, leg))
   untied = choices.filter(routes => routes.size == 1)
   var walked = Set.of(untied.flat_map(routes => routes[0].map(step => step.stretch())))
@@ -94,6 +102,45 @@ test "a tie goes to the least that's new after every untied way, and the ties be
       == choices[i].map(steps => cost(steps, walked)).min()
     for step in leg.steps() { walked.add(step.stretch()) }
   }
+}
+
+// ## Rides
+
+test "a mark has no effect on the first stamp, or in the same town as the one before" {
+  stamps = [(1, 1), (1, 3), (5, 3)]
+  expect days_from(stamps, marked: [0, 1]) == days_from(stamps)
+}
+
+test "a ride is no part of a day's distance, and raises no doubt even with no path" {
+  stamps = [(1, 1), (2, 2), (each(6, 9), 2)]
+  expect days_from(stamps, marked: [2])[1].walked() == 20
+  expect last_doubts(stamps, marked: [2]).is_empty()
+  expect last_doubts([(1, 1), (6, 20)], marked: [1]).is_empty()
+}
+
+test "the ways on foot are added up across a ride, and judged as on any day" {
+  expect last_doubts([(1, 1), (2, 2), (4, 2), (5, 2)], marked: [2]).is_empty()
+  expect last_doubts([(1, 1), (2, 2), (5, 2), (6, 2)], marked: [2]) == [:too_fast]
+  expect last_doubts([(1, 1), (2, 2), (9, 2)], marked: [1]) == [:no_path]
+  expect last_doubts([(1, 1), (6, 20), (9, 20)], marked: [2]) == [:few_stamps]
+}
+
+test "dates with no stamps allow nothing extra after a ride, but do before one" {
+  expect days_from([(9, 1), (1, 5), (3, 5)], marked: [1])[1].days_taken() == 1
+  expect last_doubts([(9, 1), (1, 5), (3, 5)], marked: [1]).is_empty()
+  expect last_doubts([(9, 1), (1, 5), (4, 5)], marked: [1]) == [:too_fast]
+  expect last_doubts([(1, 1), (5, 3), (9, 3)], marked: [2]).is_empty()
+}
+
+test "on a day with a ride, keepers are asked about the ends of its ways on foot" {
+  stamps = [(9, 1), (1, 2), (3, 2), (5, 2), (6, 2), (2, 2)]
+  expect days_from(stamps, marked: [1, 3, 5])[1].doubtful_stays()
+    == [Visit { town: 1, date: february(2) }, Visit { town: 6, date: february(2) }]
+
+  // A rest isn't a way on foot, though it begins a day that has no ride.
+  rested = [(1, 1), (1, 2), (5, 2), (6, 2)]
+  expect days_from(rested, marked: [3])[1].doubtful_stays()[0].date == february(2)
+  expect days_from(rested)[1].doubtful_stays()[0].date == february(1)
 }
 
 // ## Adding up

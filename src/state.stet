@@ -12,7 +12,6 @@ import server/saved_state
 import server/store
 import ../share/certificate { Certificate, Extent }
 import ../share/credential { Event, EventKind, Stage, Stamp, Title }
-import ../share/days { Visit }
 import ../share/geography { Km, Path, Stretch, Town, TownId }
 import ../share/route { Step }
 import ../share/testimony { Note, Reply }
@@ -65,11 +64,10 @@ pub fn Credential.walk(self, network: Network) -> Walk {
 }
 
 fn rebuilt(stamps: [Stamp], rulings: [Ruling], network: Network) -> Walk {
-  spec visits = stamps.map(stamp => Visit { town: stamp.town, date: stamp.date })
-  claim result.days == rebuild.days_of(network, visits) and result.rulings == rulings
+  claim result.days == rebuild.days_of(network, stamps) and result.rulings == rulings
   claim result.is_in_order()
 
-  Walk { days: rebuild.days_of(network, stamps.map(stamp => stamp.visit())), rulings }
+  Walk { days: rebuild.days_of(network, stamps), rulings }
 }
 
 pub data CredentialIndexes { owner: store.Index<Text>, stage: store.Index<Text> }

@@ -110,7 +110,7 @@ fn explain(doubt: Doubt, day: Day, known: Atlas) -> Text {
     :too_fast => "This looks too fast: it's more than {km(day_limit)} in a day."
     :few_stamps => "There's no stamp for {km(day.legs[0].length())}. Over {km(unstamped_limit)} needs a second look."
     :no_path => {
-      gaps = day.legs.filter(leg => leg.route is none)
+      gaps = day.legs.filter(leg => leg.lacks_a_path())
       pairs =
         gaps.map(leg => "{town_name(known, leg.from.town)} to {town_name(known, leg.to.town)}")
       "No known path leads from {pairs.join(", or from ")}, so that part isn't credited."
