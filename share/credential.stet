@@ -10,7 +10,13 @@ pub type Place = Text where it.char_count() <= 80, "Keep the place to 80 charact
 
 // `place` is the hostel, church or bar that gave the stamp. `is_by_ride` is the walker's mark that
 // they didn't get there on foot.
-pub data Stamp { key id: Int, town: TownId, date: Date, place: Place = "", is_by_ride: Bool = false }
+pub data Stamp {
+  key id: Int,
+  town: TownId,
+  date: Date,
+  place: Place = "",
+  is_by_ride: Bool = false,
+}
 
 pub fn Stamp.visit(self) -> Visit { Visit { town: @town, date: @date } }
 

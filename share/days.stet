@@ -12,8 +12,9 @@ pub const unstamped_limit: Km = 60
 // What a stamp shows: that the walker was in this town on this date.
 pub data Visit { town: TownId, date: Date }
 
-// The way from one stamp to the next. `route` is none if no paths join them. A ride has none either,
-// so it has no length, and nothing to credit. The first stamp's leg starts and ends at that stamp.
+// The way from one stamp to the next. `route` is none if no paths join them. A ride has none
+// either, so it has no length, and nothing to credit. The first stamp's leg starts and ends at that
+// stamp.
 pub data Leg { from: Visit, to: Visit, route: List<Step>?, is_ride: Bool = false }
   where not is_ride or route is none
 
@@ -45,7 +46,8 @@ pub fn Day.steps(self) -> List<Step> {
 // This includes stretches that aren't credited again, since they still take time.
 pub fn Day.walked(self) -> Km { @legs.sum(leg => leg.length()) }
 
-// Dates with no stamps were walking time too, unless a ride took them up, so this may be more than 1.
+// Dates with no stamps were walking time too, unless a ride took them up, so this may be more
+// than 1.
 pub fn Day.days_taken(self) -> Int {
   if @legs[0].is_ride { 1 } else { max(1, time.days_between(@start().date, @date)) }
 }
@@ -138,12 +140,14 @@ pub proof fn waiting_hides_no_ride(day: Day, leg: Leg) {
 pub fn Day.doubtful_stays(self) -> List<Visit> {
   spec has_a_ride = any leg in @legs { leg.is_ride }
   claim every visit: Visit {
-    result.has(visit) == (@needs_a_person() and if has_a_ride {
-      @legs.first_where(leg => leg.is_on_foot())?.from == visit
-        or @legs.last_where(leg => leg.is_on_foot())?.to == visit
-    } else {
-      visit == @legs[0].from or visit == @legs[@legs.size - 1].to
-    })
+    result.has(visit)
+      == (@needs_a_person()
+        and if has_a_ride {
+          @legs.first_where(leg => leg.is_on_foot())?.from == visit
+            or @legs.last_where(leg => leg.is_on_foot())?.to == visit
+        } else {
+          visit == @legs[0].from or visit == @legs[@legs.size - 1].to
+        })
   }
 
   if not @is_doubtful() { return [] }

@@ -149,7 +149,8 @@ fn set_up_walks(name: Str, walker: TestClient, admin: TestClient) -> TestClient 
   certify(admin, steady)
   admin.send(Server.atlas.settle_loop(entry, shown, :separate_ways))
   removed = copy sheet_for(walker, draft).stamps[0]
-  walker.send(Server.stamps.remove(draft, removed.id))
+  walker.send(Server.stamps.mark(draft, removed.id, true))
+  _ = walker.send(Server.stamps.remove(draft, removed.id))
   walker.send(Server.stamps.put_back(draft, removed, []))
   keeper
 }

@@ -98,16 +98,17 @@ test "nothing about a certified walk can be changed" {
     ana = joined("ana")
     id = sent_walk(ana, "Spring", steady)
     certify(admin, id)
+    refusal = "This walk has its certificate, so it can't be changed."
+    expect ana.send(Server.stamps.remove(id, 1)) fails e and e.message == refusal
     for call in [
       Server.stamps.add(id, 1, february(9), ""),
-      Server.stamps.remove(id, 1),
+      Server.stamps.mark(id, 2, true),
       Server.stamps.put_back(id, sheet_for(ana, id).stamps[0], []),
       Server.stamps.move(id, 1, none),
       Server.credentials.delete(version(ana, id)),
       Server.credentials.send(version(ana, id)),
     ] {
-      expect ana.send(call) fails e
-        and e.message == "This walk has its certificate, so it can't be changed."
+      expect ana.send(call) fails e and e.message == refusal
     }
 
     expect ana.send(Server.credentials.take_back(id)) fails e and e.message.contains("no longer")

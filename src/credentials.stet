@@ -181,6 +181,12 @@ fn check_can_send(sheet: Sheet, others: [access.Found]) {
     fail calls.invalid("Add stamps from at least two towns first.")
   }
 
+  if not sheet.walk.days.any(day => day.legs.any(leg => leg.is_on_foot())) {
+    fail calls.invalid(
+      "All of this walk is marked as a ride, and only what's done on foot is certified."
+    )
+  }
+
   if sheet.history.count(event => event.kind is :sent) >= most_sendings {
     fail calls.invalid("This walk has been sent {most_sendings} times, which is the most allowed.")
   }

@@ -101,7 +101,7 @@ test "a stamp that's put back is checked like a new one, and can't take another'
     ana = joined("ana")
     id = start_walk(ana, "Spring", [("Sarria", 1), ("Portomarín", 2)])
     [kept, removed] = sheet_for(ana, id).stamps else panic("there are two")
-    ana.send(Server.stamps.remove(id, removed.id))
+    _ = ana.send(Server.stamps.remove(id, removed.id))
     next_id = version(ana, id).value.revision
     for (forged, refusal) in [
       (Stamp { ..removed, id: kept.id }, "That stamp hasn't been removed."),

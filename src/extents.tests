@@ -23,7 +23,7 @@ with scenarios
 
 fn may(day: Int) -> Date { Date.of(2026, 5, day) else panic("no such day") }
 
-fn extent(from: Str, first: Int, to: Str, last: Int) -> Extent {
+pub fn extent(from: Str, first: Int, to: Str, last: Int) -> Extent {
   Extent { from, to, first: may(first), last: may(last) }
 }
 
@@ -38,7 +38,7 @@ fn sent(walker: TestClient, towns: [Str], first: Int = 1) -> Text {
   id
 }
 
-fn rule_on(volunteer: TestClient, id: Str, date: Int, verdict: Verdict) {
+pub fn rule_on(volunteer: TestClient, id: Str, date: Int, verdict: Verdict) {
   sheet = volunteer.send(Server.desk.review(id)).sheet
   day = sheet.walk.days.first_where(it => it.date == may(date)) else panic("no stamp that day")
   case = Case { id, day, stays: stays_of(day, sheet.stays), ruling: sheet.walk.ruling_on(day) }
@@ -46,7 +46,7 @@ fn rule_on(volunteer: TestClient, id: Str, date: Int, verdict: Verdict) {
 }
 
 // Grants the certificate, which has to say what the desk showed both before and after.
-fn granted(volunteer: TestClient, id: Str) -> (Km, Extent) {
+pub fn granted(volunteer: TestClient, id: Str) -> (Km, Extent) {
   before = copy volunteer.send(Server.desk.review(id)).sheet.summary.extent
   certify(volunteer, id)
   sheet = volunteer.send(Server.desk.review(id)).sheet

@@ -24,11 +24,12 @@ export mutation add(
   town: TownId,
   date: Date,
   place: Place,
+  is_by_ride: Bool = false,
 ) {
   var found = access.editable(db, user, id)
 
   // Revisions only go up, so no stamp ever gets the id of one that was removed.
-  stamp = Stamp { id: found.credential.revision, town, date, place }
+  stamp = Stamp { id: found.credential.revision, town, date, place, is_by_ride }
   check_can_add(db, found.credential.stamps, stamp, now)
   if found.credential.stamps.last_where(it => it.date == date) is some(last)
       and last.town == town
@@ -40,10 +41,22 @@ export mutation add(
   found.save(edit db)
 }
 
-export mutation remove(user: User, edit db: State, id: Text, stamp_id: Int) {
+// Says whether a stamp was reached by a ride.
+export mutation mark(user: User, edit db: State, id: Text, stamp_id: Int, is_by_ride: Bool) {
   var found = access.editable(db, user, id)
+  edit stamps = found.credential.stamps
+  at = position_of(stamps, stamp_id)
+  stamps[at].is_by_ride = is_by_ride
+  found.save(edit db)
+}
+
+// Returns the stamp as it was saved, for Undo, since the screen may not have had its latest mark.
+export mutation remove(user: User, edit db: State, id: Text, stamp_id: Int) -> Stamp? {
+  var found = access.editable(db, user, id)
+  removed = copy found.credential.stamps.first_where(stamp => stamp.id == stamp_id)
   found.credential.stamps.retain(stamp => stamp.id != stamp_id)
   found.save(edit db)
+  removed
 }
 
 // Undoes a removal. The stamp keeps its id, and goes ahead of any of the `later` ones that are
@@ -73,11 +86,13 @@ export mutation put_back(
 export mutation move(user: User, edit db: State, id: Text, stamp_id: Int, before: Int?) {
   var found = access.editable(db, user, id)
   edit stamps = found.credential.stamps
-  from = stamps.find_where(it => it.id == stamp_id)
-    else fail calls.invalid("That stamp has been removed.")
-  stamp = stamps.remove(from)
+  stamp = stamps.remove(position_of(stamps, stamp_id))
   insert(edit stamps, stamp, before)
   found.save(edit db)
+}
+
+fn position_of(stamps: [Stamp], stamp_id: Int) -> Int {
+  stamps.find_where(it => it.id == stamp_id) else fail calls.invalid("That stamp has been removed.")
 }
 
 fn insert(edit stamps: List<Stamp>, take stamp: Stamp, before: Int?) {

@@ -132,6 +132,12 @@ test "only its walker changes a credential's stamps, and only while they have it
   )
 }
 
+test "only its walker marks a stamp, and only while they have it" {
+  (user, stage) = (each("ana", "bo", "vera"), each(Stage.draft, :returned, :at_desk, :certified))
+  expect may_change(user, stage, it => { it.stamps[1].is_by_ride = true })
+    == (user == "ana" and stage.is_editable)
+}
+
 fn may_record(user_id: Str, stage: Stage, kind: EventKind) -> Bool {
   may_change(user_id, stage, it => it.record(kind, "Someone", Moment.epoch()))
 }

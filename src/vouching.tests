@@ -137,7 +137,7 @@ test "a keeper's denial still shows after the walker redates another stamp to sl
     id = sent_walk(ana, "Spring", [("Sarria", 2), ("Palas de Rei", 3)])
     kike.send(Server.vouching.answer(first_question(kike), :no_record, ""))
     ana.send(Server.credentials.take_back(id))
-    ana.send(Server.stamps.remove(id, sheet_for(ana, id).stamps[0].id))
+    _ = ana.send(Server.stamps.remove(id, sheet_for(ana, id).stamps[0].id))
     ana.send(Server.stamps.add(id, town_id(ana, "Sarria"), february(1), ""))
     ana.send(Server.credentials.send(version(ana, id)))
 
@@ -165,7 +165,7 @@ test "a keeper can take back a denial after its day has stopped being doubtful" 
     cy.send(Server.credentials.take_back(id))
     expect kike.send(Server.vouching.requests()).is_empty()
 
-    cy.send(Server.stamps.remove(id, sheet_for(cy, id).stamps[0].id))
+    _ = cy.send(Server.stamps.remove(id, sheet_for(cy, id).stamps[0].id))
     cy.send(Server.stamps.add(id, town_id(cy, "Palas de Rei"), may(2), ""))
     cy.send(Server.credentials.send(version(cy, id)))
     (desk, hostel) = (admin.open_tab("/desk/{id}"), kike.open_tab("/stays"))

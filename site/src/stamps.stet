@@ -104,11 +104,11 @@ action remove(id: Text, stamp: Stamp, shown: List<Int>, town: Text) {
 
   day = (copy id, stamp.date)
   @orders[day] = with_removed(shown, @orders.get(day) else [])
-  await Server.stamps.remove(id, stamp.id)
+  saved = await Server.stamps.remove(id, stamp.id)
   if await toasts.show_with_button("Removed the stamp from {town}.", "Undo") {
     order = @orders[day]
     at = order.find(stamp.id) else panic("a removed stamp keeps its place")
-    await Server.stamps.put_back(id, stamp, order[at + 1..])
+    await Server.stamps.put_back(id, saved else stamp, order[at + 1..])
   }
 }
 

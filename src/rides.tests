@@ -1,0 +1,155 @@
+// Walks that have rides, from the first stamp to the certificate. They're in May 2026.
+import server/scenarios { TestClient, checkpoint, wait }
+import ../share/geography { Town }
+import ./account { joined }
+import ./atlas { add_towns }
+import ./credentials { may, play_on_the_camino, sheet_for, town_id, version }
+import ./certificates { certify }
+import ./extents { extent, granted, rule_on }
+import ./keepers { keeper_in }
+import ./loops { join }
+import ./stamps
+import ./vouching
+
+with scenarios
+
+// In "Burgos 1, León* 5", each number is a day of May, and a star marks a ride.
+pub fn draft(walker: TestClient, stamps: Str) -> Text {
+  id = walker.send(Server.credentials.start("May"))
+  for stamp in stamps.split_text(", ") {
+    (name, some(day)) = stamp.cut_last(' ') else panic("{stamp} has no day")
+    town = town_id(walker, name.replace("*", ""))
+    date = may(day.to_int() else panic("{day} isn't a day"))
+    walker.send(Server.stamps.add(id, town, date, "", name.ends_with("*")))
+  }
+
+  id
+}
+
+pub fn submitted(walker: TestClient, stamps: Str) -> Text {
+  id = draft(walker, stamps)
+  walker.send(Server.credentials.send(version(walker, id)))
+  id
+}
+
+pub fn stamp_id(walker: TestClient, id: Str, town: Str) -> Int {
+  wanted = town_id(walker, town)
+  sheet_for(walker, id).stamps.first_where(it => it.town == wanted)?.id else panic("no such stamp")
+}
+
+// The total, and then each day's distance, with a question mark if it's doubtful.
+pub fn distances(walker: TestClient, id: Str) -> Text {
+  sheet = sheet_for(walker, id)
+  days = sheet.walk.days.map(day => "{day.walked()}{if day.is_doubtful() { "?" } else { "" }}")
+  "{sheet.summary.distance}: {days.join(" ")}"
+}
+
+pub const bus_to_leon = "San Juan de Ortega 1, Burgos 2, León* 2, San Martín del Camino 3"
+pub const taxi_to_a_bed = "Sarria 1, Portomarín 2, Palas de Rei* 2, Portomarín* 3, Palas de Rei 3"
+
+test "an afternoon's bus earns nothing, and its mark is locked at the desk and for good" {
+  play_on_the_camino(admin => {
+    ana = joined("ana")
+    id = submitted(ana, bus_to_leon)
+    expect distances(ana, id) == "50.4: 0.0 25.8 24.6"
+    unmarking = Server.stamps.mark(id, stamp_id(ana, id, "León"), false)
+    expect ana.send(unmarking) fails e and e.message.contains("Take it back")
+    expect admin.send(unmarking) fails e and e.kind is :not_found
+
+    expect granted(admin, id) == (50.4, extent("San Juan de Ortega", 1, "San Martín del Camino", 3))
+    expect ana.send(unmarking) fails e and e.message.contains("has its certificate")
+  })
+}
+
+test "ground that's both ridden and walked is credited once, for the walking" {
+  play_on_the_camino(_ => {
+    ana = joined("ana")
+    id = draft(ana, taxi_to_a_bed)
+    expect distances(ana, id) == "47.0: 0.0 22.2 24.8"
+    expect sheet_for(ana, id).walk.credits().map(it => (it.date, it.step.length.units))
+      == [(may(2), 222), (may(3), 248)]
+  })
+}
+
+test "a fast day after a ride goes to a person, and to the keepers at each end of the walking" {
+  play_on_the_camino(admin => {
+    towns = [("bea", "Burgos"), ("leo", "León"), ("asun", "Astorga")]
+    keepers = towns.map(((name, town)) => keeper_in(admin, name, town).0)
+    (ana, since) = (joined("ana"), checkpoint())
+    id = submitted(ana, "Burgos 1, León* 5, Astorga 5")
+    expect distances(ana, id) == "48.3: 0.0 48.3?"
+    expect keepers.map(keeper => {
+      keeper.send(Server.vouching.requests()).map(it => "{it.town} {it.question.visit.date}")
+    }) == [[], ["León 2026-05-05"], ["Astorga 2026-05-05"]]
+
+    wait(11m)
+    expect towns.map(((name, _)) => since.outgoing_calls("MAIL {name}@example.com").size)
+      == [0, 1, 1]
+
+    expect certify(admin, id) fails e and e.message == "Rule on 1 doubtful day first."
+    rule_on(admin, id, 5, :counted)
+    expect granted(admin, id) == (48.3, extent("León", 5, "Astorga", 5))
+  })
+}
+
+test "a ride can lead away from a day that's certified" {
+  play_on_the_camino(admin => {
+    ana = joined("ana")
+    certify(admin, submitted(ana, "O Pedrouzo 5, Santiago de Compostela 6"))
+    onward = submitted(ana, "Santiago de Compostela 6, Fisterra* 7, Muxía 8")
+    expect granted(admin, onward) == (27.8, extent("Fisterra", 7, "Muxía", 8))
+  })
+}
+
+test "a ride needs no path" {
+  play_on_the_camino(admin => {
+    _ = admin.send(Server.atlas.add_town(Town { name: "Madrid" }))
+    bo = joined("bo")
+    expect distances(bo, draft(bo, "Madrid 1, Sarria* 2, Portomarín 3")) == "22.2: 0.0 0.0 22.2"
+  })
+}
+
+test "a walk with no way on foot can't be sent" {
+  play_on_the_camino(_ => {
+    expect submitted(
+      joined("cy"),
+      each("Sarria 1, Portomarín* 2", "Sarria 1, Sarria 2, Melide* 3, Melide 4"),
+    ) fails e
+      and e.message
+        == "All of this walk is marked as a ride, and only what's done on foot is certified."
+  })
+}
+
+test "a ride takes no part in breaking ties" {
+  play_on_the_camino(admin => {
+    add_towns(admin, ["A", "B", "C", "D"])
+    for (from, to) in [("A", "B"), ("B", "D"), ("A", "C"), ("C", "D")] { join(admin, from, to, 10) }
+    ana = joined("ana")
+    id = draft(ana, each("A 1, D 2, B* 3, A* 4, C 5, D 6", "A 1, D 2, C* 3, A* 4, B 5, D 6"))
+    expect distances(ana, id) == "20.0: 0.0 20.0 0.0 0.0 10.0 10.0"
+  })
+}
+
+test "a ruling lapses if a mark alters its day, and not if the mark has no effect" {
+  play_on_the_camino(admin => {
+    ana = joined("ana")
+    id = submitted(ana, "Burgos 1, León 2, Astorga 2")
+    rule_on(admin, id, 2, :counted)
+    ana.send(Server.credentials.take_back(id))
+    ana.send(Server.stamps.mark(id, stamp_id(ana, id, "Burgos"), true))
+    expect sheet_for(ana, id).summary.open_days == 0
+    ana.send(Server.stamps.mark(id, stamp_id(ana, id, "León"), true))
+    expect sheet_for(ana, id).summary.open_days == 1 and distances(ana, id) == "48.3: 0.0 48.3?"
+  })
+}
+
+test "a stamp that has been removed can't be marked" {
+  play_on_the_camino(_ => {
+    ana = joined("ana")
+    id = draft(ana, "Sarria 1, Portomarín 2")
+    gone = stamp_id(ana, id, "Portomarín")
+    _ = ana.send(Server.stamps.remove(id, gone))
+    expect ana.send(Server.stamps.mark(id, gone, true)) fails e
+      and e.message == "That stamp has been removed."
+  })
+}
