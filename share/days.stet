@@ -35,6 +35,8 @@ pub data Day { key date: Date, legs: List<Leg> } where legs.size > 0
 pub fn Day.start(self) -> Visit { @legs[0].from }
 pub fn Day.end(self) -> Visit { @legs[@legs.size - 1].to }
 
+pub fn Day.rides(self) -> List<Leg> { @legs.filter(leg => leg.is_ride) }
+
 pub fn Day.steps(self) -> List<Step> {
   claim every step: Step {
     result.has(step) == (any leg in @legs { leg.route is some(route) and route.has(step) })
@@ -156,7 +158,7 @@ pub fn Day.doubtful_stays(self) -> List<Visit> {
 }
 
 fn Day.ends_in_question(self) -> (Visit, Visit)? {
-  if not @legs.any(leg => leg.is_ride) { return (@start(), @end()) }
+  if @rides().is_empty() { return (@start(), @end()) }
   first = try @legs.first_where(leg => leg.is_on_foot())
   last = try @legs.last_where(leg => leg.is_on_foot())
   (first.from, last.to)

@@ -8,12 +8,13 @@
   --waymark-blue: #1d4e9b;
   --waymark-yellow: #f6c324;
   --doubt: #c2570c;
+  --ride: #b0268f;
   --land: #f5f1e4;
   --trail: #b9b09a;
 }
 
 @media screen and (prefers-color-scheme: dark) {
-  :root { --doubt: #f59e4b; --land: #1f2320; --trail: #5c6157 }
+  :root { --doubt: #f59e4b; --ride: #f08ad6; --land: #1f2320; --trail: #5c6157 }
 }
 
 .scallop { width: 1.75rem; height: 1.75rem; flex: none }

@@ -1,5 +1,6 @@
 // Walks that have rides, from the first stamp to the certificate. They're in May 2026.
-import server/scenarios { TestClient, checkpoint, wait }
+import test_tabs { css }
+import server/scenarios { TestClient, becomes_true, checkpoint, wait }
 import ../share/geography { Town }
 import ./account { joined }
 import ./atlas { add_towns }
@@ -8,7 +9,7 @@ import ./certificates { certify }
 import ./extents { extent, granted, rule_on }
 import ./keepers { keeper_in }
 import ./loops { join }
-import ./stamps
+import ./stamps { figures, type_stamp }
 import ./vouching
 
 with scenarios
@@ -151,5 +152,93 @@ test "a stamp that has been removed can't be marked" {
     _ = ana.send(Server.stamps.remove(id, gone))
     expect ana.send(Server.stamps.mark(id, gone, true)) fails e
       and e.message == "That stamp has been removed."
+  })
+}
+
+// ## On the page
+
+test "the walker and the desk see a ride in its day, and on the map" with test_tabs {
+  play_on_the_camino(admin => {
+    ana = joined("ana")
+    id = submitted(ana, bus_to_leon)
+    for tab in [ana.open_tab("/walks/{id}"), admin.open_tab("/desk/{id}")] {
+      expect figures(tab) == ["50.4 km", "3", "4", "0"]
+      expect tab.texts(css(".distance strong")) == ["0.0 km", "25.8 km", "24.6 km"]
+      expect tab.texts(css(".days > li:nth-child(2) .ride")) == ["Ride from Burgos to León"]
+      expect tab.texts(css(".mark")) == ["By a ride"] and tab.count(css(".ink button")) == 0
+      expect tab.texts(css(".legend .ride")) == ["Ride"] and tab.count(css(".via, .doubt")) == 0
+      expect ["ride", "credited", "uncredited"].map(it => tab.count(css("line.{it}"))) == [1, 2, 0]
+      for (town, end) in [("Burgos", 1), ("León", 2)] {
+        for axis in ["x", "y"] {
+          center = tab.attribute(css("circle:nth-of-type({town_id(ana, town)})"), "c{axis}")
+          expect center is not none and center == tab.attribute(css("line.ride"), "{axis}{end}")
+        }
+      }
+    }
+  })
+}
+
+test "a ride with no path isn't named among a day's doubts" with test_tabs {
+  play_on_the_camino(admin => {
+    add_towns(admin, ["Madrid", "Irún"])
+    ana = joined("ana")
+    tab = ana.open_tab("/walks/{draft(ana, "Madrid 1, Sarria* 4, Irún 4")}")
+    expect tab.texts(css(".doubt"))
+      == ["No known path leads from Sarria to Irún, so that part isn't credited."]
+    expect tab.texts(css(".days .ride")) == ["Ride from Madrid to Sarria"]
+    expect tab.count(css(".distance small")) == 0
+  })
+}
+
+test "a stamp is marked as it's added, counts once one comes before it, and is unmarked"
+    with test_tabs {
+  play_on_the_camino(_ => {
+    ana = joined("ana")
+    tab = ana.open_tab("/walks/{draft(ana, "Portomarín 3")}")
+    tab.type("Date", "2026-05-02")
+    tab.click("I got here by a ride, such as a bus or taxi")
+    type_stamp(tab, "Sarria")
+    expect figures(tab)[0] == "22.2 km" and tab.count(css(".ride")) == 0
+    expect tab.attribute("Reached Sarria by a ride, May 2, 2026", "aria-pressed") == "true"
+    expect not tab.is_checked("I got here by a ride, such as a bus or taxi")
+
+    tab.type("Date", "2026-05-01")
+    type_stamp(tab, "Triacastela")
+    expect figures(tab)[0] == "22.2 km"
+    expect tab.texts(css(".days .ride")) == ["Ride from Triacastela to Sarria"]
+    tab.click("Reached Sarria by a ride, May 2, 2026")
+    expect figures(tab)[0] == "40.0 km" and tab.count(css(".ride, .mark")) == 0
+  })
+}
+
+test "a mark stays with its stamp when that's dragged, or removed and put back" with test_tabs {
+  play_on_the_camino(_ => {
+    ana = joined("ana")
+    tab = ana.open_tab("/walks/{draft(ana, "Sarria 1, Portomarín 2, Palas de Rei 2")}")
+    tab.click("Reached Palas de Rei by a ride, May 2, 2026")
+    expect figures(tab)[0] == "22.2 km"
+    tab.focus("Move Palas de Rei")
+    for key in ["enter", "left", "enter"] { tab.press(key) }
+    expect figures(tab)[0] == "24.8 km"
+    tab.click("Remove Palas de Rei, May 2, 2026")
+    expect figures(tab)[0] == "22.2 km"
+    tab.click("Undo")
+    expect figures(tab)[0] == "24.8 km"
+    expect tab.texts(css(".days .ride")) == ["Ride from Sarria to Palas de Rei"]
+  })
+}
+
+test "undoing a removal keeps a mark that the screen hadn't shown yet" with test_tabs {
+  play_on_the_camino(_ => {
+    ana = joined("ana")
+    id = draft(ana, "Sarria 1, Portomarín 2")
+    tab = ana.open_tab("/walks/{id}")
+    tab.set_network(:offline)
+    tab.click("Remove Portomarín, May 2, 2026")
+    ana.send(Server.stamps.mark(id, stamp_id(ana, id, "Portomarín"), true))
+    tab.set_network(:ok)
+    expect becomes_true(15s, () => tab.is_visible("Undo"))
+    tab.click("Undo")
+    expect sheet_for(ana, id).stamps.map(stamp => stamp.is_by_ride) == [false, true]
   })
 }

@@ -10,7 +10,7 @@ with scenarios, test_tabs
 
 pub fn figures(tab: BrowserTab) -> List<Text> { tab.texts(css(".stats dd")) }
 
-fn type_stamp(tab: BrowserTab, town: Str) {
+pub fn type_stamp(tab: BrowserTab, town: Str) {
   tab.type("Town", town)
   tab.click("Add stamp")
 }

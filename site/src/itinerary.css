@@ -2,6 +2,7 @@
 .legend span::before { content: ""; display: inline-block; width: 1.25rem; margin: 0 .4rem .15rem 0; border-top: 4px solid var(--primary-text) }
 .legend .doubtful::before { border-color: var(--doubt) }
 .legend .uncredited::before { border-top: 4px dotted var(--muted-foreground) }
+.legend .ride::before { border-top: 2px dashed var(--ride) }
 
 .days { margin: 0; padding: 0; list-style: none }
 
@@ -19,6 +20,7 @@
 time { font-weight: 600 }
 time small, .distance small { display: block; font-weight: 400; color: var(--muted-foreground) }
 h3 { font-size: 1rem }
+.days .ride { display: flex; align-items: center; gap: .4rem; color: var(--ride) }
 .distance { text-align: end; font-variant-numeric: tabular-nums }
 
 .pace { position: relative; height: .4rem; margin-block: .4rem; border-radius: 1rem; background: var(--border) }

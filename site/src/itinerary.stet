@@ -1,7 +1,8 @@
 // A rebuilt walk: its figures, its map and its days. Walkers and volunteers see the same one.
+import icons { Icon }
 import locale
 import ../../share/days { Day, Doubt, day_limit, unstamped_limit }
-import ../../share/geography { Km, Stretch }
+import ../../share/geography { Km, Stretch, stretch }
 import ../../share/testimony { stays_of }
 import ../../share/walk { Walk, total }
 import ../../src/atlas { Atlas }
@@ -9,7 +10,7 @@ import ../../src/credentials { Sheet }
 import ./evidence { Evidence }
 import ./route_map { RouteMap, Tone }
 import ./stamps { DayStamps }
-import ./wording { km, town_name }
+import ./wording { km, town_name, towns_of }
 
 pub view WalkFigures(sheet: Sheet) {
   live summary = sheet.summary
@@ -27,16 +28,25 @@ pub view Itinerary(sheet: Sheet, known: Atlas, may_edit: Bool = false, review: v
   live walk = sheet.walk
   live credits = @walk.credits()
   live stamped = @walk.days.flat_map(day => day.legs.map(leg => leg.to.town))
+  live rides =
+    Set.of(@walk.days.flat_map(day => day.rides().map(leg => stretch(leg.from.town, leg.to.town))))
 
   <div class="stack">
     if @stamped.is_empty() {
       <p class="empty">"The route will appear here, day by day, as stamps are added."</p>
     } else {
-      <RouteMap known={known} usual_width={760.0} stamped={@stamped} tones={tones(@walk)}/>
+      <RouteMap
+        known={known}
+        usual_width={760.0}
+        stamped={@stamped}
+        tones={tones(@walk)}
+        rides={@rides}
+      />
       <p class="legend">
         <span class="credited">"Credited"</span>
         <span class="doubtful">"Credited if the desk agrees"</span>
         <span class="uncredited">"Left out"</span>
+        if not @rides.is_empty() { <span class="ride">"Ride"</span> }
       </p>
     }
     <ol class="days">
@@ -88,6 +98,9 @@ view DayRoute(day: Day, known: Atlas) {
         "By the shortest way, through {@unstamped.map(town => town_name(known, town)).join(", ")}"
       </small>
     }
+    for i, leg in day.rides() key i {
+      <small class="ride"><Icon name={icons.bus}/>"Ride from {towns_of(known, leg)}"</small>
+    }
   </div>
 }
 
@@ -111,8 +124,7 @@ fn explain(doubt: Doubt, day: Day, known: Atlas) -> Text {
     :few_stamps => "There's no stamp for {km(day.legs[0].length())}. Over {km(unstamped_limit)} needs a second look."
     :no_path => {
       gaps = day.legs.filter(leg => leg.lacks_a_path())
-      pairs =
-        gaps.map(leg => "{town_name(known, leg.from.town)} to {town_name(known, leg.to.town)}")
+      pairs = gaps.map(leg => towns_of(known, leg))
       "No known path leads from {pairs.join(", or from ")}, so that part isn't credited."
     }
   }

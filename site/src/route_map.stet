@@ -4,7 +4,7 @@ import ../../share/geography { Stretch, TownId }
 import ../../src/atlas { Atlas }
 import ./map_layout { Chart }
 
-pub type Tone = unwalked | credited | doubtful | uncredited
+pub type Tone = unwalked | credited | doubtful | uncredited | ride
 
 // With no `stamped` towns, it shows all the paths. `usual_width` is about how many pixels it gets
 // on a wide screen, which decides how many names fit.
@@ -13,6 +13,7 @@ pub view RouteMap(
   usual_width: F64,
   stamped: List<TownId> = [],
   tones: Map<Stretch, Tone> = Map(),
+  rides: Set<Stretch> = Set(),
 ) {
   var window_width = Window.size().0
   live width = room_for_map(F64(@window_width), usual_width)
@@ -35,6 +36,8 @@ pub view RouteMap(
       }
       // A certified walk may have used a path that has since been removed.
       for ends, tone in tones key ends { <PathLine chart={chart} ends={ends} tone={tone}/> }
+      // A ride goes on top, since the same ground may also have been walked.
+      for ends in rides key ends { <PathLine chart={chart} ends={ends} tone={:ride}/> }
       for id, point in chart.points key id {
         is_stamped = stamped.has(id)
         <circle

@@ -21,3 +21,6 @@
 .ink strong { font: 700 .8rem/1.5 var(--font-heading); letter-spacing: .06em; text-transform: uppercase }
 .ink small { display: block; color: inherit; font-size: .75rem }
 .ink button { display: grid; place-items: center; width: 1.5rem; height: 1.5rem; margin-inline-end: -.35rem; color: inherit }
+.ink button[aria-pressed] { margin-inline-end: -.25rem; border-radius: .3rem }
+.ink button[aria-pressed=true] { background: var(--ink); color: var(--background) }
+.mark { font-style: italic }

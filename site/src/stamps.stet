@@ -29,6 +29,9 @@ pub view NewStamp(sheet: Sheet, known: Atlas) {
     <TownPicker label="Town" name="town" known={known}/>
     <Field label="Date" name="date" type="date" value={next_date(sheet, @today)} required/>
     <Field label="Stamped at (optional)" name="place" placeholder="Albergue, church or bar"/>
+    <label>
+      <input name="is_by_ride" type="checkbox"/> "I got here by a ride, such as a bus or taxi"
+    </label>
     <button class="primary">"Add stamp"</button>
     <small class="muted" role="status">
       if sheet.stamps.max_by(stamp => stamp.id) is some(last) {
@@ -81,8 +84,18 @@ view InkStamp(id: Text, stamp: Stamp, order: List<Int>, known: Atlas, may_edit: 
     <div>
       <strong>{@town}</strong>
       if not stamp.place.is_blank() { <small>{stamp.place}</small> }
+      if stamp.is_by_ride { <small class="mark">"By a ride"</small> }
     </div>
     if may_edit {
+      <button
+        class="plain"
+        title="Reached by a ride"
+        aria-label="Reached {@town} by a ride, {locale.date(stamp.date)}"
+        aria-pressed={stamp.is_by_ride}
+        on.click={await Server.stamps.mark(id, stamp.id, not stamp.is_by_ride)}
+      >
+        <Icon name={icons.bus}/>
+      </button>
       <button
         class="plain"
         aria-label="Remove {@town}, {locale.date(stamp.date)}"

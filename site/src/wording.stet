@@ -2,6 +2,7 @@
 import locale
 import time { Date }
 import ../../share/certificate { Extent }
+import ../../share/days { Leg }
 import ../../share/geography { Km, TownId }
 import ../../src/atlas { Atlas }
 
@@ -9,6 +10,10 @@ pub fn km(distance: Km) -> Text { "{locale.number(distance, decimals: 1)} km" }
 
 // A town that was added a moment ago may not have reached this page yet.
 pub fn town_name(known: Atlas, id: TownId) -> Text { known.towns.get(id)?.name else "…" }
+
+pub fn towns_of(known: Atlas, leg: Leg) -> Text {
+  "{town_name(known, leg.from.town)} to {town_name(known, leg.to.town)}"
+}
 
 pub fn dates(first: Date, last: Date) -> Text {
   if first == last { locale.date(first) } else { "{locale.date(first)} – {locale.date(last)}" }
