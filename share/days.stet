@@ -37,6 +37,11 @@ pub fn Day.end(self) -> Visit { @legs[@legs.size - 1].to }
 
 pub fn Day.rides(self) -> List<Leg> { @legs.filter(leg => leg.is_ride) }
 
+// The positions of its legs that are on foot.
+pub fn Day.ways_on_foot(self) -> List<Int> {
+  List.filled_by(@legs.size, at => at).filter(at => @legs[at].is_on_foot())
+}
+
 pub fn Day.steps(self) -> List<Step> {
   claim every step: Step {
     result.has(step) == (any leg in @legs { leg.route is some(route) and route.has(step) })

@@ -1,10 +1,28 @@
 // Adds up a walk, so that each stretch counts once.
 import time { Date }
-import ./days { Day, Leg, Visit }
+import ./days { Day, Visit }
 import ./geography { Km, Stretch }
 import ./route { Step }
 
-pub type Verdict = counted | left_out
+// `ways` are positions among the day's legs, since a day may go the same way twice.
+pub type Verdict = counted | left_out | left_out_in_part(ways: List<Int>)
+
+pub fn Verdict.leaves_out(self, at: Int) -> Bool {
+  claim result == (self is :left_out or (self is :left_out_in_part(ways) and ways.has(at)))
+
+  match self {
+    :counted => false
+    :left_out => true
+    :left_out_in_part(ways) => ways.has(at)
+  }
+}
+
+// Leaving out part of a day takes a choice from among several ways on foot, with none named twice.
+pub fn Verdict.suits(self, day: Day) -> Bool {
+  :left_out_in_part(ways) = self else return true
+  on_foot = day.ways_on_foot()
+  on_foot.size > 1 and ways.size > 0 and on_foot.count(at => ways.has(at)) == ways.size
+}
 
 // A volunteer's decision on a doubtful day. It holds the whole day as they saw it, so it lapses if
 // a change to the stamps or the paths alters that day.
@@ -22,13 +40,40 @@ pub fn Walk.ruling_on(self, day: Day) -> Ruling? {
   @rulings.first_where(ruling => ruling.day == day)
 }
 
-pub fn Walk.is_left_out(self, day: Day) -> Bool {
-  // It takes a ruling on this very day to leave it out, and one is enough unless another counts it.
-  spec is_ruled_out = any ruling in @rulings { ruling.day == day and ruling.verdict is :left_out }
-  spec is_ruled_in = any ruling in @rulings { ruling.day == day and ruling.verdict is :counted }
-  claim if result { is_ruled_out } else { is_ruled_in or not is_ruled_out }
+// A doubtful day counts for the time being, until a volunteer leaves out some or all of it.
+pub fn Walk.verdict_on(self, day: Day) -> Verdict {
+  // It takes a ruling on this very day to leave anything out, and a day's only ruling is followed.
+  claim (any ruling in @rulings { ruling.day == day and ruling.verdict == result })
+    or (result is :counted and every ruling in @rulings { ruling.day != day })
 
-  @ruling_on(day)?.verdict == :left_out
+  @ruling_on(day)?.verdict else :counted
+}
+
+// Going back over a stretch is walked too, though it isn't credited again.
+pub spec fn Walk.was_walked(self, day: Day, at: Int) -> Bool {
+  leg = day.legs[at]
+  leg.from.town != leg.to.town
+    and not leg.is_ride
+    and leg.route is not none
+    and not @verdict_on(day).leaves_out(at)
+}
+
+// The positions of the day's legs that were walked.
+fn Walk.walked_on(self, day: Day) -> List<Int> {
+  claim result == range_list(0, day.legs.size).filter(at => @was_walked(day, at))
+
+  verdict = @verdict_on(day)
+  List
+    .filled_by(day.legs.size, at => at)
+    .filter(at => day.legs[at].follows_paths() and not verdict.leaves_out(at))
+}
+
+fn Walk.counted_steps(self, day: Day) -> List<Step> {
+  claim every step: Step {
+    result.has(step) == (any at, leg in day.legs { @was_walked(day, at) and leg.steps().has(step) })
+  }
+
+  @walked_on(day).flat_map(at => day.legs[at].steps())
 }
 
 pub fn Walk.needs_ruling(self, day: Day) -> Bool { day.is_doubtful() and @ruling_on(day) is none }
@@ -58,7 +103,6 @@ pub fn Walk.doubtful_stays(self) -> List<Visit> {
 // A stretch that counts, and the day that it counts for.
 pub data Credit { date: Date, step: Step }
 
-// A doubtful day counts for the time being, until a volunteer leaves it out.
 pub fn Walk.credits(self) -> List<Credit> {
   // No stretch counts twice, in either direction.
   claim every i, a in result {
@@ -69,12 +113,14 @@ pub fn Walk.credits(self) -> List<Credit> {
     }
   }
 
-  // Just what was walked on the days that count is credited.
+  // Just what was walked is credited.
   claim every credit in result { @earned(credit) }
 
   claim every day in @days {
-    @is_left_out(day) or every step in day.steps() {
-      any credit in result { credit.step.stretch() == step.stretch() }
+    every at, leg in day.legs {
+      not @was_walked(day, at) or every step in leg.steps() {
+        any credit in result { credit.step.stretch() == step.stretch() }
+      }
     }
   }
 
@@ -85,10 +131,10 @@ pub fn Walk.credits(self) -> List<Credit> {
     }
 
     invariant every i in 0..at {
-      @is_left_out(@days[i]) or every step in @days[i].steps() { firsts.has(step.stretch()) }
+      every step in @counted_steps(@days[i]) { firsts.has(step.stretch()) }
     }
 
-    if not @is_left_out(day) { credit_new_steps(edit firsts, day.date, day.steps()) }
+    credit_new_steps(edit firsts, day.date, @counted_steps(day))
   }
 
   firsts.values()
@@ -96,7 +142,8 @@ pub fn Walk.credits(self) -> List<Credit> {
 
 pub spec fn Walk.earned(self, credit: Credit) -> Bool {
   any day in @days {
-    not @is_left_out(day) and day.date == credit.date and day.steps().has(credit.step)
+    day.date == credit.date
+      and any at, leg in day.legs { @was_walked(day, at) and leg.steps().has(credit.step) }
   }
 }
 
@@ -122,8 +169,10 @@ pub fn total(credits: [Credit]) -> Km {
 pub fn Walk.distance(self) -> Km {
   claim result.units == @credits().sum(credit => credit.step.length.units)
 
-  // A walk earns something just if a step was taken on a day that counts.
-  claim (result > 0) == (any day in @days { not @is_left_out(day) and day.steps().size > 0 })
+  // A walk earns something just if a step was taken on a way that counts.
+  claim (result > 0) == (any day in @days {
+    any at, leg in day.legs { @was_walked(day, at) and leg.steps().size > 0 }
+  })
 
   total(@credits())
 }
@@ -133,14 +182,14 @@ pub fn Walk.distance(self) -> Km {
 // The stamps that the walker first set out from and last arrived at, on foot.
 pub fn Walk.walked_ends(self) -> (Visit, Visit)? {
   claim (result is none) == (every day in @days {
-    every leg in day.legs { not @was_walked(day, leg) }
+    every at in 0..day.legs.size { not @was_walked(day, at) }
   })
 
   // Each end belongs to a leg that was walked, and nothing was walked beyond it.
   claim if result is some((start, _)) {
     any i, day in @days {
       any j, leg in day.legs {
-        leg.from == start and @was_walked(day, leg) and @walked_only((k, l) => (k, l) >= (i, j))
+        leg.from == start and @was_walked(day, j) and @walked_only((k, l) => (k, l) >= (i, j))
       }
     }
   }
@@ -148,31 +197,22 @@ pub fn Walk.walked_ends(self) -> (Visit, Visit)? {
   claim if result is some((_, end)) {
     any i, day in @days {
       any j, leg in day.legs {
-        leg.to == end and @was_walked(day, leg) and @walked_only((k, l) => (k, l) <= (i, j))
+        leg.to == end and @was_walked(day, j) and @walked_only((k, l) => (k, l) <= (i, j))
       }
     }
   }
 
-  first_day = try @days.first_where(day => @has_walking(day))
-  last_day = try @days.last_where(day => @has_walking(day))
-  first = try first_day.legs.first_where(leg => leg.follows_paths())
-  last = try last_day.legs.last_where(leg => leg.follows_paths())
-  (first.from, last.to)
-}
-
-fn Walk.has_walking(self, day: Day) -> Bool {
-  not @is_left_out(day) and day.legs.any(leg => leg.follows_paths())
-}
-
-// Going back over a stretch is walked too, though it isn't credited again.
-pub spec fn Walk.was_walked(self, day: Day, leg: Leg) -> Bool {
-  leg.from.town != leg.to.town and leg.route is not none and not @is_left_out(day)
+  first_day = try @days.first_where(day => not @walked_on(day).is_empty())
+  last_day = try @days.last_where(day => not @walked_on(day).is_empty())
+  first = try @walked_on(first_day).min()
+  last = try @walked_on(last_day).max()
+  (first_day.legs[first].from, last_day.legs[last].to)
 }
 
 // Whether every walked leg passes this test, which gets the indexes of its day and of the leg.
 pub spec fn Walk.walked_only(self, is_within: fn(Int, Int) -> Bool) -> Bool {
   every i, day in @days {
-    every j, leg in day.legs { not @was_walked(day, leg) or is_within(i, j) }
+    every j in 0..day.legs.size { not @was_walked(day, j) or is_within(i, j) }
   }
 }
 

@@ -73,6 +73,10 @@ fn add_ruling(
 
   check_is_current(db, found, seen)
   case = seen.value
+  if not verdict.suits(case.day) {
+    fail calls.invalid("Choose which of this day's ways on foot to leave out.")
+  }
+
   if looks_blank(note) { check_needs_no_reason(case, verdict) }
   ruling = Ruling { day: case.day, verdict, note, by }
   found.credential.rulings = replacing(found.credential.rulings, ruling)
@@ -106,6 +110,10 @@ fn case_on(id: Str, walk: Walk, walk_stays: [Stay], date: Date) -> Case? {
 fn check_needs_no_reason(case: Case, verdict: Verdict) {
   if verdict is :left_out {
     fail calls.invalid("Tell the walker why this day is left out.", field: "note")
+  }
+
+  if verdict is :left_out_in_part(_) {
+    fail calls.invalid("Tell the walker why part of this day is left out.", field: "note")
   }
 
   if case.stays.any(stay => stay.is_disputed()) {

@@ -107,7 +107,7 @@ pub fn case_for(volunteer: TestClient, id: Str, day: Int) -> Seen<Case> {
   case_dated(volunteer, id, february(day))
 }
 
-fn case_dated(volunteer: TestClient, id: Str, date: Date) -> Seen<Case> {
+pub fn case_dated(volunteer: TestClient, id: Str, date: Date) -> Seen<Case> {
   sheet = volunteer.send(Server.desk.review(id)).sheet
   Seen.of(case_on(id, sheet.walk, sheet.stays, date) else panic("that day is in no doubt"))
 }

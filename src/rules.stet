@@ -101,7 +101,7 @@ pub State is saved_state.Stored {
 
     sound_rulings = every_change(before, after, change => change.adds_sound_rulings())
     kept_sound = tx.keeps_rule(
-      "a ruling is on a doubtful day, is its date's only one, and has a reason if it leaves it out",
+      "a ruling suits a doubtful day, is its date's only one, and explains what it leaves out",
       sound_rulings,
     )
     proved require kept_sound
@@ -279,6 +279,7 @@ pub spec fn are_sound_after(earlier: [Ruling], rulings: [Ruling]) -> Bool {
 
 spec fn is_sound_among(ruling: Ruling, rulings: [Ruling]) -> Bool {
   ruling.day.needs_a_person()
+    and ruling.verdict.suits(ruling.day)
     and (ruling.verdict is :counted or not looks_blank(ruling.note))
     and rulings.count(other => other.day.date == ruling.day.date) == 1
 }
@@ -293,8 +294,8 @@ fn has_sound_rulings(earlier: [Ruling], rulings: [Ruling]) -> Bool {
     }
 
     if earlier.has(ruling) { continue }
-    if not ruling.day.is_doubtful() { return false }
-    if ruling.verdict is :left_out and looks_blank(ruling.note) { return false }
+    if not ruling.day.is_doubtful() or not ruling.verdict.suits(ruling.day) { return false }
+    if ruling.verdict is not :counted and looks_blank(ruling.note) { return false }
     if rulings.count(other => other.day.date == ruling.day.date) != 1 { return false }
   }
 

@@ -214,6 +214,24 @@ test "a ruling is on a doubtful day, is its date's only one, and has a reason if
   expect not may_rule([ruled(fast, :counted), left_out])
 }
 
+// The day has a way on foot, a rest, a ride, and another way on foot.
+fn may_leave_out(ways: List<Int>, note: Str) -> Bool {
+  day = copy days_from([(1, 1), (5, 2), (5, 2), (2, 2), (3, 2)], marked: [3])[1]
+  may_rule([Ruling { ..ruled(day, :left_out_in_part(ways)), note }])
+}
+
+test may_leave_out {
+  [0], "By bus."    => true
+  [3, 0], "By bus." => true
+  [0], "\u{200e}"   => false
+  [], "By bus."     => false
+  [1], "By bus."    => false
+  [0, 2], "By bus." => false
+  [0, 0], "By bus." => false
+  [-1], "By bus."   => false
+  [4], "By bus."    => false
+}
+
 test "a certified credential never changes" {
   expect not may_change(each("ana", "vera"), :certified, it => { it.title = "Another" })
   expect not is_allowed(each("ana", "vera"), db => db.credentials.remove("certified"))

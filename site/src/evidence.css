@@ -3,3 +3,4 @@
 dt { font-weight: 600; color: var(--foreground) }
 dd { margin: 0 }
 small { display: block; color: var(--muted-foreground) }
+.left-out { margin: 0 }

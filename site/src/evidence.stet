@@ -4,7 +4,7 @@ import ../../share/days { Day }
 import ../../share/testimony { Stay, stays_of }
 import ../../src/atlas { Atlas }
 import ../../src/credentials { Sheet }
-import ./wording { town_name }
+import ./wording { town_name, way_on_foot }
 
 pub view Evidence(sheet: Sheet, day: Day, known: Atlas) {
   <dl class="evidence">
@@ -35,9 +35,17 @@ pub view Evidence(sheet: Sheet, day: Day, known: Atlas) {
       match ruling.verdict {
         :counted => <span class="badge success">"Counted by {ruling.by}"</span>
         :left_out => <span class="badge danger">"Left out by {ruling.by}"</span>
+        :left_out_in_part(_) => <span class="badge danger">"Ways left out by {ruling.by}"</span>
       }
       if not ruling.note.is_blank() { <span class="typed">" “{ruling.note}”"</span> }
     </p>
+    if ruling.verdict is :left_out_in_part(_) {
+      <ul class="left-out" aria-label="Ways left out">
+        for at, leg in day.legs key at {
+          if ruling.verdict.leaves_out(at) { <li>{way_on_foot(known, leg)}</li> }
+        }
+      </ul>
+    }
   }
 }
 

@@ -43,7 +43,9 @@ view ReviewScreen(id: Text) at "/desk/{id}" in Shell {
     </aside>
     <Itinerary sheet={@sheet} known={@known}>
       view review(day) {
-        if @review.refusal is none { <RulingControls sheet={@sheet} day={day}/> }
+        if @review.refusal is none {
+          <RulingControls sheet={@sheet} day={day} known={@known}/>
+        }
       }
     </Itinerary>
   </div>

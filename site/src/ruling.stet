@@ -3,11 +3,13 @@ import calls
 import locale
 import ../../share/days { Day }
 import ../../share/testimony { stays_of }
+import ../../src/atlas { Atlas }
 import ../../src/credentials { Sheet }
 import ../../src/desk { Case }
 import ./layout { Field, NoDefaultButton }
+import ./wording { way_on_foot }
 
-pub view RulingControls(sheet: Sheet, day: Day) {
+pub view RulingControls(sheet: Sheet, day: Day, known: Atlas) {
   var is_changing = false
   live ruling = sheet.walk.ruling_on(day)
   live decision = calls.deciding_on(Case {
@@ -41,6 +43,29 @@ pub view RulingControls(sheet: Sheet, day: Day) {
           "Leave it out"
         </button>
       </div>
+      if day.ways_on_foot().size > 1 { <ChooseWays day={day} date={@date} known={known}/> }
     </form>
   }
+}
+
+view ChooseWays(day: Day, date: Text, known: Atlas) {
+  <fieldset>
+    <legend>"Or leave out only some ways, and count the rest"</legend>
+    // A tick mustn't pass to another way if the day changes.
+    for at in day.ways_on_foot() key (at, day.legs[at].from.town, day.legs[at].to.town) {
+      <label>
+        <input type="checkbox" name="verdict.left_out_in_part" value={at}/>
+        {way_on_foot(known, day.legs[at])}
+      </label>
+    }
+    <div>
+      <button
+        name="verdict"
+        value="left_out_in_part"
+        aria-label="Leave out the ticked ways of {date}"
+      >
+        "Leave out the ticked ways"
+      </button>
+    </div>
+  </fieldset>
 }
