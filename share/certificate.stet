@@ -14,11 +14,16 @@ pub fn Extent.shares_a_date(self, other: Extent) -> Bool {
   @first <= other.last and other.first <= @last
 }
 
-// It holds names and not ids, so that it reads the same whatever is renamed later.
+// The walking stopped in one town, and began again in another.
+pub data Break { from: Text, to: Text }
+
+// It holds names and not ids, so that it reads the same whatever is renamed later. One that was
+// granted before breaks were recorded has none.
 pub data Certificate {
   number: Int,
   walker: Text,
   extent: Extent,
+  breaks: List<Break> = [],
   distance: Km,
   by: Text,
   at: Moment,

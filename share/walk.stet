@@ -1,7 +1,7 @@
 // Adds up a walk, so that each stretch counts once.
 import time { Date }
 import ./days { Day, Visit }
-import ./geography { Km, Stretch }
+import ./geography { Km, Stretch, TownId }
 import ./route { Step }
 
 // `ways` are positions among the day's legs, since a day may go the same way twice.
@@ -241,4 +241,29 @@ pub proof fn Walk.has_ends_if_it_earns(self) {
   }
 
   if @credits().first() is some(credit) { @ends_cover_credit(credit) }
+}
+
+// ## Breaks
+
+// Wherever a walked way begins in another town than the one where the last ended, this has those
+// two towns, the earlier first.
+pub fn Walk.breaks(self) -> List<(TownId, TownId)> {
+  spec walked = @days.flat_map(day => {
+    range_list(0, day.legs.size)
+      .filter(at => @was_walked(day, at))
+      .map(at => (day.legs[at].from.town, day.legs[at].to.town))
+  })
+
+  claim result == range_list(1, walked.size)
+    .map(i => (walked[i - 1].1, walked[i].0))
+    .filter(gap => gap.0 != gap.1)
+
+  // A walk that's shown with no break never skips from one town to another.
+  claim result.is_empty() == (every i in 1..walked.size { walked[i - 1].1 == walked[i].0 })
+
+  ways =
+    @days.flat_map(day => @walked_on(day).map(at => (day.legs[at].from.town, day.legs[at].to.town)))
+  List
+    .filled_by(max(0, ways.size - 1), i => (ways[i].1, ways[i + 1].0))
+    .filter(gap => gap.0 != gap.1)
 }

@@ -1,7 +1,7 @@
 // Granting a certificate, which is final.
 import calls { Seen }
 import server/backend { Staff, Tx }
-import ../share/certificate { Certificate, Extent }
+import ../share/certificate { Break, Certificate, Extent }
 import ../share/geography { Km }
 import ../share/testimony { Stay }
 import ./access
@@ -9,13 +9,20 @@ import ./credentials { Sheet, Summary, Version }
 import ./notices
 import ./state { Grant, State }
 
-// All that the decision depends on. The name, the distance and the extent are here since they can
-// change with no change to the credential.
-pub data Basis { version: Version, walker: Text, distance: Km, extent: Extent?, stays: List<Stay> }
+// All that the decision depends on. The name, the distance, the extent and the breaks are here
+// since they can change with no change to the credential.
+pub data Basis {
+  version: Version,
+  walker: Text,
+  distance: Km,
+  extent: Extent?,
+  breaks: List<Break>,
+  stays: List<Stay>,
+}
 
 pub fn Basis.new(sheet: Sheet) -> Basis {
   Summary { version, walker, distance, extent, .. } = sheet.summary
-  Basis { version, walker, distance, extent, stays: sheet.stays }
+  Basis { version, walker, distance, extent, breaks: sheet.breaks, stays: sheet.stays }
 }
 
 // Says what stands between this walk and its certificate. `others` are the same walker's.
@@ -46,6 +53,7 @@ fn draw_up(edit db: State, staff: Staff, tx: Tx, found: access.Found, seen: Seen
     result.walk.has_been_reviewed()
       and result.is_earned_by(found.credential.stamps, found.credential.rulings, old db.paths)
       and result.names_walked_ends(old db.towns)
+      and state.are_breaks_of(result.certificate.breaks, result.walk, old db.towns)
       and state.are_free(old db.credentials, found.owner, result.certificate.extent)
   }
 
@@ -61,6 +69,7 @@ fn draw_up(edit db: State, staff: Staff, tx: Tx, found: access.Found, seen: Seen
     result.certificate.walker == seen.value.walker
       and result.certificate.distance == seen.value.distance
       and result.certificate.extent == seen.value.extent
+      and result.certificate.breaks == seen.value.breaks
       and found.credential.revision == seen.value.version.revision
   }
 
@@ -80,6 +89,7 @@ fn draw_up(edit db: State, staff: Staff, tx: Tx, found: access.Found, seen: Seen
     number: db.certificates_granted,
     walker: sheet.summary.walker,
     extent: sheet.summary.extent else panic("a walk with a distance has stamps"),
+    breaks: sheet.breaks,
     distance: sheet.summary.distance,
     by: db.name_of(tx.user_id),
     at: tx.now,

@@ -34,7 +34,7 @@ pub fn remeasure(admin: TestClient, length: Length) {
   )
 }
 
-fn rename(admin: TestClient, from: Str, to: TownName) {
+pub fn rename(admin: TestClient, from: Str, to: TownName) {
   id = town_id(admin, from)
   town = copy admin.send(Server.atlas.whole()).towns[id]
   _ = admin.send(Server.atlas.change_town(id, Edit.of(town, Town { ..town, name: to })))

@@ -2,7 +2,7 @@
 import calls { Edit, Seen }
 import server/backend { Now, Tx, User }
 import server/private_rows { Private }
-import ../share/certificate { Certificate, Extent }
+import ../share/certificate { Break, Certificate, Extent }
 import ../share/credential { Event, Stage, Stamp, Title }
 import ../share/days { Visit }
 import ../share/geography { Km }
@@ -44,6 +44,7 @@ pub data Sheet {
   summary: Summary,
   stamps: List<Stamp>,
   walk: Walk,
+  breaks: List<Break>,
   stays: List<Stay>,
   history: List<Event>,
   certificate: Certificate?,
@@ -84,6 +85,7 @@ pub fn sheet_of(db: State, network: Network, found: access.Found) -> Sheet {
     summary,
     stamps: credential.stamps,
     walk,
+    breaks: breaks_of(db, credential, walk),
     stays,
     history: credential.history,
     certificate: credential.grant?.certificate,
@@ -108,6 +110,18 @@ fn extent_of(db: State, credential: Credential, walk: Walk) -> Extent? {
     first: start.date,
     last: end.date,
   }
+}
+
+// So are its breaks.
+fn breaks_of(db: State, credential: Credential, walk: Walk) -> List<Break> {
+  claim if credential.grant is some(grant) {
+    result == grant.certificate.breaks
+  } else {
+    state.are_breaks_of(result, walk, db.towns)
+  }
+
+  if credential.grant is some(grant) { return grant.certificate.breaks }
+  walk.breaks().map(((from, to)) => Break { from: db.town_name(from), to: db.town_name(to) })
 }
 
 // Says so if a certificate for one of the walker's other credentials covers any of these dates.

@@ -46,6 +46,33 @@ fn has_walked_ends(grant: Grant, towns: Towns) -> Bool {
     and (first, last) == (start.date, end.date)
 }
 
+// These are all of the walk's breaks, in order, with the towns' saved names.
+pub spec fn are_breaks_of(named: [Break], walk: Walk, towns: Towns) -> Bool {
+  opaque
+  named.size == walk.breaks().size and every i, (from, to) in walk.breaks() {
+    towns.row(from)?.name == named[i].from and towns.row(to)?.name == named[i].to
+  }
+}
+
+fn names_breaks(named: [Break], walk: Walk, towns: Towns) -> Bool {
+  claim result == are_breaks_of(named, walk, towns)
+
+  breaks = walk.breaks()
+  if named.size != breaks.size { return false }
+  for at, (from, to) in breaks {
+    // This also keeps the rules' proofs from reading how breaks are found.
+    invariant every i in 0..at {
+      towns.row(breaks[i].0)?.name == named[i].from and towns.row(breaks[i].1)?.name == named[i].to
+    }
+
+    if towns.get(from)?.name != named[at].from or towns.get(to)?.name != named[at].to {
+      return false
+    }
+  }
+
+  true
+}
+
 // These dates run forward, and none of them is on a certificate that this walker has.
 pub spec fn are_free(credentials: Credentials, walker_id: Str, dates: Extent) -> Bool {
   opaque

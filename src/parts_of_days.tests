@@ -9,12 +9,12 @@ import ./credentials { may, play_on_the_camino, sheet_for, version }
 import ./desk { case_dated }
 import ./extents { extent, granted, rule_on }
 import ./people { invited }
-import ./rides { distances, stamp_id, submitted }
+import ./rides { breaks, distances, stamp_id, submitted }
 import ./stamps { figures }
 
 with scenarios
 
-pub const unmarked_bus = "San Juan de Ortega 1, Burgos 2, León 2, San Martín del Camino 3"
+const unmarked_bus = "San Juan de Ortega 1, Burgos 2, León 2, San Martín del Camino 3"
 
 test "a volunteer leaves out a bus that wasn't marked, and the walker sees which way and why"
     with test_tabs {
@@ -40,12 +40,14 @@ test "a volunteer leaves out a bus that wasn't marked, and the walker sees which
     expect home.texts(css(".distance small")) == ["25.8 km credited"]
     expect ["credited", "uncredited", "ride"].map(it => home.count(css("line.{it}"))) == [2, 9, 0]
     expect granted(admin, id) == (50.4, extent("San Juan de Ortega", 1, "San Martín del Camino", 3))
+    expect breaks(ana, id) == ["Burgos to León"]
   })
 }
 
 test "ticks count for nothing once the whole day is counted or left out instead" with test_tabs {
   play_on_the_camino(admin => {
-    id = submitted(joined("ana"), unmarked_bus)
+    ana = joined("ana")
+    id = submitted(ana, unmarked_bus)
     rule_on(admin, id, 2, :left_out_in_part([1]))
     desk = admin.open_tab("/desk/{id}")
     for (button, total) in [("Count May 2", "228.6 km"), ("Leave out May 2", "24.6 km")] {
@@ -57,6 +59,7 @@ test "ticks count for nothing once the whole day is counted or left out instead"
     }
 
     expect granted(admin, id) == (24.6, extent("León", 2, "San Martín del Camino", 3))
+    expect breaks(ana, id).is_empty()
   })
 }
 

@@ -45,8 +45,12 @@ pub fn distances(walker: TestClient, id: Str) -> Text {
   "{sheet.summary.distance}: {days.join(" ")}"
 }
 
+pub fn breaks(walker: TestClient, id: Str) -> List<Text> {
+  sheet_for(walker, id).breaks.map(it => "{it.from} to {it.to}")
+}
+
 pub const bus_to_leon = "San Juan de Ortega 1, Burgos 2, León* 2, San Martín del Camino 3"
-pub const taxi_to_a_bed = "Sarria 1, Portomarín 2, Palas de Rei* 2, Portomarín* 3, Palas de Rei 3"
+const taxi_to_a_bed = "Sarria 1, Portomarín 2, Palas de Rei* 2, Portomarín* 3, Palas de Rei 3"
 
 test "an afternoon's bus earns nothing, and its mark is locked at the desk and for good" {
   play_on_the_camino(admin => {
@@ -66,7 +70,7 @@ test "ground that's both ridden and walked is credited once, for the walking" {
   play_on_the_camino(_ => {
     ana = joined("ana")
     id = draft(ana, taxi_to_a_bed)
-    expect distances(ana, id) == "47.0: 0.0 22.2 24.8"
+    expect distances(ana, id) == "47.0: 0.0 22.2 24.8" and breaks(ana, id).is_empty()
     expect sheet_for(ana, id).walk.credits().map(it => (it.date, it.step.length.units))
       == [(may(2), 222), (may(3), 248)]
   })
@@ -90,6 +94,7 @@ test "a fast day after a ride goes to a person, and to the keepers at each end o
     expect certify(admin, id) fails e and e.message == "Rule on 1 doubtful day first."
     rule_on(admin, id, 5, :counted)
     expect granted(admin, id) == (48.3, extent("León", 5, "Astorga", 5))
+    expect breaks(ana, id).is_empty()
   })
 }
 
@@ -128,6 +133,7 @@ test "a ride takes no part in breaking ties" {
     ana = joined("ana")
     id = draft(ana, each("A 1, D 2, B* 3, A* 4, C 5, D 6", "A 1, D 2, C* 3, A* 4, B 5, D 6"))
     expect distances(ana, id) == "20.0: 0.0 20.0 0.0 0.0 10.0 10.0"
+      and breaks(ana, id) == ["D to A"]
   })
 }
 

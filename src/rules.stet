@@ -130,6 +130,10 @@ pub State is saved_state.Stored {
     kept_on_foot = tx.keeps_rule("a certificate starts and ends where the walking did", on_foot)
     proved require kept_on_foot
 
+    with_breaks = every_change(before, after, change => change.certifies_every_break(after))
+    kept_breaks = tx.keeps_rule("a certificate records just its walk's breaks", with_breaks)
+    proved require kept_breaks
+
     named = every_change(before, after, change => change.certifies_its_walker(after, actor, tx.now))
     kept_named = tx.keeps_rule("a certificate names its walker, and who granted it and when", named)
     proved require kept_named
@@ -245,6 +249,11 @@ fn Change.certifies_the_stamps(self, after: State) -> Bool {
 fn Change.certifies_walked_ends(self, after: State) -> Bool {
   grant = @now?.grant else return true
   has_walked_ends(grant, after.towns)
+}
+
+fn Change.certifies_every_break(self, after: State) -> Bool {
+  grant = @now?.grant else return true
+  names_breaks(grant.certificate.breaks, grant.walk, after.towns)
 }
 
 fn certificates_in(row: Private<Credential>) -> Int {

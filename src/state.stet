@@ -10,7 +10,7 @@ import server/members
 import server/private_rows { Private }
 import server/saved_state
 import server/store
-import ../share/certificate { Certificate, Extent }
+import ../share/certificate { Break, Certificate, Extent }
 import ../share/credential { Event, EventKind, Stage, Stamp, Title }
 import ../share/geography { Km, Path, Stretch, Town, TownId }
 import ../share/route { Step }

@@ -237,6 +237,14 @@ test "a certified credential never changes" {
   expect not is_allowed(each("ana", "vera"), db => db.credentials.remove("certified"))
 }
 
+test "a certificate that has been granted gains no break" {
+  expect not may_change(each("ana", "vera"), :certified, it => {
+    if edit it.grant is some(grant) {
+      grant.certificate.breaks.push(Break { from: "Sarria", to: "Melide" })
+    }
+  })
+}
+
 // ## Certificates
 
 // Names the rule that's broken by saving this as Ana's credential at the desk, and counting it.
@@ -358,6 +366,30 @@ test "a certificate starts and ends where the walking did" {
   expect naming("Sarria", 1, "Portomarín", 3) == rule
     and naming("Sarria", 2, "Portomarín", 4) == rule
   expect naming("Melide", 2, "Portomarín", 3) == rule and naming("Sarria", 2, "Melide", 3) == rule
+}
+
+// Tries to certify these breaks of a walk from Sarria to Portomarín, back by a ride, and there
+// again.
+fn recording(breaks: [(Str, Str)]) -> Text {
+  stamps =
+    [1, 2, 3, 4].map(id => Stamp { id, town: 2 - id % 2, date: february(id), is_by_ride: id == 3 })
+  var before = sample_state(), credential = Credential { title: "Spring", stamps, stage: :at_desk }
+  before.credentials.put("at_desk", Private("ana", credential))
+  certify(edit credential, 22.2)
+  if edit credential.grant is some(grant) {
+    grant.certificate.extent.last = february(4)
+    grant.certificate.breaks = breaks.map(((from, to)) => Break { from, to })
+  }
+
+  granting(credential, before: before)
+}
+
+test "a certificate records just its walk's breaks" {
+  rule = "a certificate records just its walk's breaks"
+  expect recording([("Portomarín", "Sarria")]) == ""
+  expect recording([]) == rule
+    and recording([("Portomarín", "Sarria"), ("Portomarín", "Sarria")]) == rule
+  expect recording([("Melide", "Sarria")]) == rule and recording([("Portomarín", "Melide")]) == rule
 }
 
 // Tries to certify a walk on these dates, along a path of this length.

@@ -25,7 +25,7 @@
 h1 { font-size: clamp(1.4rem, 4vw, 2rem); letter-spacing: .1em; text-transform: uppercase; color: var(--waymark-blue) }
 .walker { font-size: clamp(1.8rem, 6vw, 2.75rem); font-style: italic; line-height: 1.2 }
 .distance { font-size: clamp(2.5rem, 9vw, 4rem); font-weight: 700; line-height: 1; color: var(--waymark-blue) }
-.extent { max-width: 32rem }
+.extent, .breaks { max-width: 32rem }
 .motto { font-style: italic; color: #7a5c0a }
 
 footer {

@@ -1,7 +1,7 @@
 // The certificate, to keep or to print. Its walker and the volunteers each have an address for it.
 import icons { Icon }
 import locale
-import ../../share/certificate { Certificate }
+import ../../share/certificate { Break, Certificate }
 import ../../share/geography { time_zone }
 import ../../src/credentials
 import ../../src/desk
@@ -32,7 +32,7 @@ view PrintButton() {
 view Parchment(granted: Certificate?) {
   if granted is none { <p class="empty">"This walk has no certificate yet."</p> }
 
-  Certificate { number, walker, extent, distance, by, at } = granted else return
+  Certificate { number, walker, extent, breaks, distance, by, at } = granted else return
 
   <article class="parchment light">
     <Scallop/>
@@ -42,12 +42,27 @@ view Parchment(granted: Certificate?) {
     <p>"has walked"</p>
     <p class="distance">{km(distance)}</p>
     <p class="extent">
-      "setting out from {extent.from} on {locale.date(extent.first, :long)}, and reaching {extent.to} on {locale.date(extent.last, :long)}."
+      "setting out from {extent.from} on {locale.date(extent.first, :long)}, and reaching {extent.to} on {locale.date(extent.last, :long)}"
+      if breaks.is_empty() { "." } else { "," }
     </p>
+    if not breaks.is_empty() { <p class="breaks">{name_breaks(breaks)}</p> }
     <p class="motto">"Ultreia et suseia"</p>
     <footer>
       <p>"No. {number.zero_pad(5)}"</p>
       <p>"Granted by {by} on {locale.moment_date(at, :long, zone: time_zone)}"</p>
     </footer>
   </article>
+}
+
+const most_breaks_named = 3
+
+fn name_breaks(breaks: [Break]) -> Text {
+  var parts = breaks.first_items(most_breaks_named).map(it => "from {it.from} to {it.to}")
+  if breaks.size > parts.size { parts.push("{breaks.size - parts.size} more") }
+  last = parts.pop() else panic("there's a break to name")
+  if parts.is_empty() {
+    "with a break {last}."
+  } else {
+    "with breaks {parts.join(", ")}, and {last}."
+  }
 }

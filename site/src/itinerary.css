@@ -4,6 +4,10 @@
 .legend .uncredited::before { border-top: 4px dotted var(--muted-foreground) }
 .legend .ride::before { border-top: 2px dashed var(--ride) }
 
+.breaks { padding: .75rem 1rem; border-radius: var(--radius); background: var(--muted); overflow-wrap: anywhere }
+.breaks h2 { font-size: 1rem }
+.breaks ol { margin: .25rem 0 0 }
+
 .days { margin: 0; padding: 0; list-style: none }
 
 .days > li {

@@ -49,6 +49,14 @@ pub view Itinerary(sheet: Sheet, known: Atlas, may_edit: Bool = false, review: v
         if not @rides.is_empty() { <span class="ride">"Ride"</span> }
       </p>
     }
+    if not sheet.breaks.is_empty() {
+      <div class="breaks">
+        <h2>"{sheet.breaks.size.with_noun("break", "breaks")} in the walk"</h2>
+        <ol>
+          for i, gap in sheet.breaks key i { <li>"From {gap.from} to {gap.to}"</li> }
+        </ol>
+      </div>
+    }
     <ol class="days">
       for day in @walk.days {
         <li id="day-{day.date.day_number()}" class.open={@walk.needs_ruling(day)}>
