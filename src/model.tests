@@ -1,8 +1,9 @@
 // Takes generated walks through the real server, from the first stamp to the certificate, and
 // compares each answer with a plain model of NOTES.md. The model calls none of the app's code.
 import calls { Edit }
+import random
 import server/scenarios { TestClient, kill, start }
-import ../share/certificate { Extent }
+import ../share/certificate { Break, Extent }
 import ../share/geography { Km, Path, Town }
 import ../share/walk { Verdict }
 import ./account { signed_in }
@@ -24,15 +25,47 @@ const remeasured_ring = [440, 250, 310, 390]
 
 type TownNumber = Int where 1 <= it <= 5
 type Offset = Int where 0 <= it <= 4
-type FewStamps = List<(TownNumber, Offset)> where 2 <= it.size <= 6
+type FewStamps = List<(TownNumber, Offset)> where it.size <= 9
 
-// Its stamps are dated from the start of the first or the second week.
-data Trip { is_bos: Bool, is_in_second_week: Bool, stamps: FewStamps, left_out: List<Offset> }
+// Its stamps are dated from the start of the first or the second week. `marked` has the positions
+// of those that were reached by a ride, and `suspect` of those whose ways a volunteer would leave
+// out of a day that isn't `left_out`.
+data Trip {
+  is_bos: Bool,
+  is_in_second_week: Bool,
+  stamps: FewStamps,
+  left_out: List<Offset>,
+  marked: List<Int> = [],
+  suspect: List<Int> = [],
+}
+
+// Generated lists are mostly too short to have breaks, so trips are also drawn from a seed.
+fn drawn_trip(seed: u32) -> Trip {
+  var rng = random.new(seed)
+  size = 2 + rng.below(8)
+  Trip {
+    is_bos: rng.below(2) == 0,
+    is_in_second_week: rng.below(2) == 0,
+    stamps: List.filled_by(size, _ => (TownNumber(1 + rng.below(5)), Offset(rng.below(5)))),
+    left_out: List.filled_by(rng.below(3), _ => Offset(rng.below(5))),
+    marked: List.filled_by(rng.below(4), _ => rng.below(size)),
+    suspect: List.filled_by(rng.below(5), _ => rng.below(size)),
+  }
+}
 
 type Action = walk(Trip) | remeasure | rename_ana | crash
 type Actions = List<Action> where it.size <= 6
 
-data Stop { town: Int, day: Int }
+data Stop { town: Int, day: Int, is_marked: Bool, is_suspect: Bool }
+
+// Each of these is about the way that leads to the stop at position `i`.
+fn is_ride(stops: [Stop], i: Int) -> Bool { changes_town(stops, i) and stops[i].is_marked }
+fn is_on_foot(stops: [Stop], i: Int) -> Bool { changes_town(stops, i) and not stops[i].is_marked }
+fn changes_town(stops: [Stop], i: Int) -> Bool { i > 0 and stops[i - 1].town != stops[i].town }
+
+fn positions_on(stops: [Stop], day: Int) -> List<Int> {
+  List.filled_by(stops.size, i => i).filter(i => stops[i].day == day)
+}
 
 // The paths on the shorter way round, or none if there's no way.
 fn way(lengths: [Int], from: Int, to: Int) -> List<Int>? {
@@ -47,7 +80,7 @@ fn is_doubtful(lengths: [Int], stops: [Stop], day: Int) -> Bool {
   var in_all = 0, on_the_day = 0, dates = 1
   for i in 1..stops.size {
     (from, to) = (stops[i - 1], stops[i])
-    if to.day != day { continue }
+    if to.day != day or is_ride(stops, i) { continue }
     paths = way(lengths, from.town, to.town) else return true
     length = paths.sum(path => lengths[path])
     if length > 600 { return true }
@@ -58,22 +91,42 @@ fn is_doubtful(lengths: [Int], stops: [Stop], day: Int) -> Bool {
   in_all > 400 * dates or on_the_day > 400
 }
 
-// The distance, and the first and last stops on foot, or else the first and last of all.
-fn reckon(lengths: [Int], stops: [Stop], left_out: [Int]) -> (Int, Stop, Stop) {
-  var credited = Set<Int>(), on_foot = List<Stop>()
+// The towns and days that keepers are asked about for a doubtful day.
+fn in_question(stops: [Stop], day: Int) -> List<(Int, Int)> {
+  all = positions_on(stops, day)
+  ways = if all.any(i => is_ride(stops, i)) { all.filter(i => is_on_foot(stops, i)) } else { all }
+  [max(0, ways[0] - 1), ways[ways.size - 1]].map(i => (stops[i].town, stops[i].day))
+}
+
+// The distance, the first and last stops on foot, or else the first and last of all, and the
+// breaks. `left_out` has the positions of the stops whose ways are.
+fn reckon(lengths: [Int], stops: [Stop], left_out: [Int]) -> (Int, Stop, Stop, List<Break>) {
+  var credited = Set<Int>(), on_foot = List<Stop>(), breaks = List<Break>()
   for i in 1..stops.size {
     paths = way(lengths, stops[i - 1].town, stops[i].town) else continue
-    if paths.is_empty() or left_out.has(stops[i].day) { continue }
+    if not is_on_foot(stops, i) or left_out.has(i) { continue }
     for path in paths { credited.add(path) }
+    if on_foot.last() is some(last) and last.town != stops[i - 1].town {
+      breaks.push(Break { from: "{last.town}", to: "{stops[i - 1].town}" })
+    }
+
     on_foot.extend(stops[i - 1..=i])
   }
 
   shown = if on_foot.is_empty() { stops } else { on_foot[..] }
-  (credited.keys().sum(path => lengths[path]), shown[0], shown[shown.size - 1])
+  (credited.keys().sum(path => lengths[path]), shown[0], shown[shown.size - 1], breaks)
 }
 
 // A certificate's number is its place in the list of these.
-data Granted { id: Text, is_bos: Bool, name: Text, distance: Int, first: Stop, last: Stop }
+data Granted {
+  id: Text,
+  is_bos: Bool,
+  name: Text,
+  distance: Int,
+  first: Stop,
+  last: Stop,
+  breaks: List<Break>,
+}
 
 fn clashes(granted: [Granted], is_bos: Bool, first: Stop, last: Stop) -> Bool {
   granted.any(it => it.is_bos == is_bos and it.first.day <= last.day and first.day <= it.last.day)
@@ -88,17 +141,25 @@ fn take_through(
   lengths: [Int],
   granted: [Granted],
 ) -> Granted? {
+  if trip.stamps.is_empty() { return none }
   week = if trip.is_in_second_week { 8 } else { 1 }
-  typed = trip.stamps.map(((town, offset)) => Stop { town, day: week + offset })
+  typed = List.filled_by(trip.stamps.size, i => Stop {
+    town: trip.stamps[i].0,
+    day: week + trip.stamps[i].1,
+    is_marked: trip.marked.has(i),
+    is_suspect: trip.suspect.has(i),
+  })
+
   id = walker.send(Server.credentials.start("February"))
   for i, stop in typed {
-    walker.send(Server.stamps.add(id, stop.town, february(stop.day), "Bar {i}"))
+    walker.send(Server.stamps.add(id, stop.town, february(stop.day), "Bar {i}", stop.is_marked))
   }
 
   stops = typed.sorted_by(stop => stop.day)
-  (running_total, set_out, arrived) = reckon(lengths, stops, [])
+  (running_total, set_out, arrived, running_breaks) = reckon(lengths, stops, [])
   expect sheet_for(walker, id).summary.distance.units == running_total
-  may_send = stops.any(stop => stop.town != stops[0].town)
+  expect sheet_for(walker, id).breaks == running_breaks
+  may_send = List.filled_by(stops.size, i => is_on_foot(stops, i)).has(true)
     and not clashes(granted, trip.is_bos, set_out, arrived)
   sending = walker.post_call(Server.credentials.send(version(walker, id)))
   expect (sending.status() == 200) == may_send
@@ -107,21 +168,35 @@ fn take_through(
   doubtful =
     Set.of(stops.map(stop => stop.day)).keys().filter(day => is_doubtful(lengths, stops, day))
   expect sheet_for(walker, id).walk.open_days().map(day => Int(day.date.day)) == doubtful
-  left_out = doubtful.filter(day => trip.left_out.any(offset => week + offset == day))
+  expect Set.of(
+    sheet_for(walker, id).stays.map(stay => (stay.visit.town, Int(stay.visit.date.day)))
+  ) == Set.of(doubtful.flat_map(day => in_question(stops, day)))
+  var left_out = List<Int>()
   for day in doubtful {
     expect certify(admin, id) fails e and e.message.starts_with("Rule on")
-    verdict: Verdict = if left_out.has(day) { :left_out } else { :counted }
+    all = positions_on(stops, day)
+    on_foot = all.filter(i => is_on_foot(stops, i))
+    suspect = on_foot.filter(i => stops[i].is_suspect)
+    var verdict = Verdict.counted
+    if trip.left_out.any(offset => week + offset == day) {
+      verdict = :left_out
+      left_out.extend(all)
+    } else if on_foot.size > 1 and not suspect.is_empty() {
+      verdict = :left_out_in_part(suspect.map(i => i - all[0]))
+      left_out.extend(suspect)
+    }
+
     admin.send(Server.desk.rule(case_for(admin, id, day), verdict, "I asked."))
   }
 
-  (distance, first, last) = reckon(lengths, stops, left_out)
+  (distance, first, last, breaks) = reckon(lengths, stops, left_out)
   if distance == 0 {
     expect certify(admin, id) fails e and e.message == "None of this walk can be credited."
     return none
   }
 
   certify(admin, id)
-  Granted { id, is_bos: trip.is_bos, name, distance, first, last }
+  Granted { id, is_bos: trip.is_bos, name, distance, first, last, breaks }
 }
 
 fn compare(actions: [Action]) {
@@ -162,11 +237,12 @@ fn compare(actions: [Action]) {
       }
 
       expect admin.send(Server.desk.list(:certified)).size == granted.size
-      for i, Granted { id, is_bos, name, distance, first, last } in granted {
+      for i, Granted { id, is_bos, name, distance, first, last, breaks } in granted {
         sheet = if is_bos { sheet_for(bo, id) } else { sheet_for(ana, id) }
         certificate = sheet.certificate else panic("it was granted")
         expect (certificate.number, certificate.walker, certificate.by) == (i + 1, name, "Admin")
         expect certificate.distance.units == distance and sheet.summary.distance.units == distance
+        expect certificate.breaks == breaks and sheet.breaks == breaks
         expect certificate.extent == Extent {
           from: "{first.town}",
           to: "{last.town}",
@@ -178,9 +254,9 @@ fn compare(actions: [Action]) {
   })
 }
 
-test "the desk agrees with a plain model" (actions: Actions) {
+test "the desk agrees with a plain model" (actions: Actions, seed: u32) {
   set_time_limit(2m)
-  compare(actions)
+  compare(actions + List.filled_by(4, i => Action.walk(drawn_trip(seed +% u32(i)))))
 }
 
 fn trip(stamps: FewStamps, is_bos: Bool = false, is_in_second_week: Bool = false) -> Action {
