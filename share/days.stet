@@ -91,9 +91,6 @@ pub proof fn doubts_are_fair(day: Day) {
   // length.
   claim if (is_one_day and length > 40) or has_a_jump { day.is_doubtful() }
 
-  // Nor with over 40 km after a ride that began the day, however long before it the last stamp was.
-  claim if day.legs[0].is_ride and length > 40 { day.is_doubtful() }
-
   // An ordinary day's walk troubles nobody, whatever rides it has.
   claim if is_one_day and length <= 40 and day.walked_on_the_day() <= 40 and not has_a_jump {
     not day.is_doubtful()
@@ -140,6 +137,21 @@ pub proof fn waiting_hides_no_ride(day: Day, leg: Leg) {
   prove if leg.from.date == day.date {
     leg.span() <= day.legs.filter(it => it.from.date == day.date).sum(it => it.span())
   }
+}
+
+// Nor do dates before a ride allow anything extra after it, wherever in the day it is.
+pub proof fn a_ride_buys_no_time(day: Day, at: Int) {
+  require day.is_unbroken() and 0 <= at < day.legs.size and day.legs[at].is_ride
+
+  spec (before, after) = (day.legs[..at + 1], day.legs[at + 1..])
+  claim if after.sum(leg => leg.span()) > 400 { day.needs_a_person() }
+
+  prove day.legs == before + after
+  prove after.filter(leg => leg.from.date == day.date) == after
+  prove day.legs.filter(leg => leg.from.date == day.date)
+    == before.filter(leg => leg.from.date == day.date) + after
+  prove after.sum(leg => leg.span())
+    <= day.legs.filter(leg => leg.from.date == day.date).sum(leg => leg.span())
 }
 
 // The stays that keepers are asked about. They're at each end of a doubtful day, or of its ways on

@@ -51,6 +51,7 @@ pub fn Walk.verdict_on(self, day: Day) -> Verdict {
 
 // Going back over a stretch is walked too, though it isn't credited again.
 pub spec fn Walk.was_walked(self, day: Day, at: Int) -> Bool {
+  opaque
   leg = day.legs[at]
   leg.from.town != leg.to.town
     and not leg.is_ride
@@ -61,11 +62,18 @@ pub spec fn Walk.was_walked(self, day: Day, at: Int) -> Bool {
 // The positions of the day's legs that were walked.
 fn Walk.walked_on(self, day: Day) -> List<Int> {
   claim result == range_list(0, day.legs.size).filter(at => @was_walked(day, at))
+  claim every at in result { 0 <= at < day.legs.size and @was_walked(day, at) }
+  claim every at in 0..day.legs.size { not @was_walked(day, at) or result.has(at) }
 
   verdict = @verdict_on(day)
-  List
-    .filled_by(day.legs.size, at => at)
-    .filter(at => day.legs[at].follows_paths() and not verdict.leaves_out(at))
+  var walked = List<Int>()
+  for at, leg in day.legs {
+    invariant walked == range_list(0, at).filter(i => @was_walked(day, i))
+
+    if leg.follows_paths() and not verdict.leaves_out(at) { walked.push(at) }
+  }
+
+  walked
 }
 
 fn Walk.counted_steps(self, day: Day) -> List<Step> {
@@ -131,7 +139,9 @@ pub fn Walk.credits(self) -> List<Credit> {
     }
 
     invariant every i in 0..at {
-      every step in @counted_steps(@days[i]) { firsts.has(step.stretch()) }
+      every j, leg in @days[i].legs {
+        not @was_walked(@days[i], j) or every step in leg.steps() { firsts.has(step.stretch()) }
+      }
     }
 
     credit_new_steps(edit firsts, day.date, @counted_steps(day))
@@ -144,6 +154,15 @@ pub spec fn Walk.earned(self, credit: Credit) -> Bool {
   any day in @days {
     day.date == credit.date
       and any at, leg in day.legs { @was_walked(day, at) and leg.steps().has(credit.step) }
+  }
+}
+
+// Whatever the rulings, all that's credited lies on a way that wasn't a ride.
+pub proof fn Walk.rides_earn_nothing(self) {
+  claim every credit in @credits() {
+    any day in @days {
+      any leg in day.legs { not leg.is_ride and leg.steps().has(credit.step) }
+    }
   }
 }
 
@@ -202,11 +221,21 @@ pub fn Walk.walked_ends(self) -> (Visit, Visit)? {
     }
   }
 
-  first_day = try @days.first_where(day => not @walked_on(day).is_empty())
-  last_day = try @days.last_where(day => not @walked_on(day).is_empty())
-  first = try @walked_on(first_day).min()
-  last = try @walked_on(last_day).max()
-  (first_day.legs[first].from, last_day.legs[last].to)
+  first_day = try @days.find_where(day => @has_walking(day))
+  last_day = try @days.find_last_where(day => @has_walking(day))
+  first = try @walked_on(@days[first_day]).min()
+  last = try @walked_on(@days[last_day]).max()
+  prove @was_walked(@days[first_day], first)
+    and @walked_only((k, l) => (k, l) >= (first_day, first))
+  prove every i in last_day + 1..@days.size { not @has_walking(@days[i]) }
+  prove @was_walked(@days[last_day], last) and @walked_only((k, l) => (k, l) <= (last_day, last))
+  (@days[first_day].legs[first].from, @days[last_day].legs[last].to)
+}
+
+fn Walk.has_walking(self, day: Day) -> Bool {
+  claim result == (any at in 0..day.legs.size { @was_walked(day, at) })
+
+  not @walked_on(day).is_empty()
 }
 
 // Whether every walked leg passes this test, which gets the indexes of its day and of the leg.
@@ -248,22 +277,39 @@ pub proof fn Walk.has_ends_if_it_earns(self) {
 // Wherever a walked way begins in another town than the one where the last ended, this has those
 // two towns, the earlier first.
 pub fn Walk.breaks(self) -> List<(TownId, TownId)> {
-  spec walked = @days.flat_map(day => {
-    range_list(0, day.legs.size)
-      .filter(at => @was_walked(day, at))
-      .map(at => (day.legs[at].from.town, day.legs[at].to.town))
-  })
-
-  claim result == range_list(1, walked.size)
-    .map(i => (walked[i - 1].1, walked[i].0))
-    .filter(gap => gap.0 != gap.1)
+  spec ways = @days.flat_map(day => @towns_walked(day))
+  claim result
+    == range_list(1, ways.size).map(i => (ways[i - 1].1, ways[i].0)).filter(gap => gap.0 != gap.1)
 
   // A walk that's shown with no break never skips from one town to another.
-  claim result.is_empty() == (every i in 1..walked.size { walked[i - 1].1 == walked[i].0 })
+  claim result.is_empty() == (every i in 1..ways.size { ways[i - 1].1 == ways[i].0 })
 
-  ways =
-    @days.flat_map(day => @walked_on(day).map(at => (day.legs[at].from.town, day.legs[at].to.town)))
-  List
-    .filled_by(max(0, ways.size - 1), i => (ways[i].1, ways[i + 1].0))
-    .filter(gap => gap.0 != gap.1)
+  gaps_between(@days.flat_map(day => @towns_walked(day)))
+}
+
+// Where each of the day's walked ways begins and ends.
+fn Walk.towns_walked(self, day: Day) -> List<(TownId, TownId)> {
+  claim result == range_list(0, day.legs.size)
+    .filter(at => @was_walked(day, at))
+    .map(at => (day.legs[at].from.town, day.legs[at].to.town))
+
+  @walked_on(day).map(at => (day.legs[at].from.town, day.legs[at].to.town))
+}
+
+fn gaps_between(ways: [(TownId, TownId)]) -> List<(TownId, TownId)> {
+  claim result
+    == range_list(1, ways.size).map(i => (ways[i - 1].1, ways[i].0)).filter(gap => gap.0 != gap.1)
+  claim result.is_empty() == (every i in 1..ways.size { ways[i - 1].1 == ways[i].0 })
+
+  var gaps = List<(TownId, TownId)>()
+  for at in 1..ways.size {
+    invariant gaps
+      == range_list(1, at).map(i => (ways[i - 1].1, ways[i].0)).filter(gap => gap.0 != gap.1)
+    invariant gaps.is_empty() == (every i in 1..at { ways[i - 1].1 == ways[i].0 })
+
+    (stopped, resumed) = (ways[at - 1].1, ways[at].0)
+    if stopped != resumed { gaps.push((stopped, resumed)) }
+  }
+
+  gaps
 }

@@ -32,15 +32,27 @@ pub fn days_of(network: Network, stamps: [Stamp]) -> List<Day> {
 
   // Each stamp gives just one leg, and those of one date keep their order.
   spec legs = result.flat_map(day => day.legs)
-  spec in_order = stamps.sorted_by(stamp => stamp.date)
-  claim keeps_ties(in_order, stamps, (a, b) => a.date < b.date)
-  claim legs.size == stamps.size and every i, leg in legs { leads_to(leg, in_order[i]) }
+  claim any in_order: List<Stamp> {
+    keeps_ties(in_order, stamps, (a, b) => a.date < b.date) and lead_to(legs, in_order)
+  }
 
   // Each leg starts where the last one ended, and the first at its own stamp.
   claim every i, leg in legs { leg.from == legs[max(0, i - 1)].to }
   claim every day in result { day.is_unbroken() }
 
-  by_date(legs_between(network, stamps.sorted_by(stamp => stamp.date)))
+  sorted = stamps.sorted_by(stamp => stamp.date)
+  days = by_date(legs_between(network, sorted))
+  prove keeps_ties(sorted, stamps, (a, b) => a.date < b.date)
+    and lead_to(days.flat_map(day => day.legs), sorted)
+  prove every i in 0..sorted.size {
+    any day in days { day.legs.has(days.flat_map(it => it.legs)[i]) }
+  }
+
+  days
+}
+
+spec fn lead_to(legs: [Leg], stamps: [Stamp]) -> Bool {
+  legs.size == stamps.size and every i, leg in legs { leads_to(leg, stamps[i]) }
 }
 
 // The leg ends at this stamp, and is a ride just if that's marked and in another town.

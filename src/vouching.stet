@@ -62,6 +62,10 @@ pub fn stays_on(db: State, walker_id: Str, walk: Walk) -> List<Stay> {
 
   in_doubt = Set.of(walk.doubtful_stays())
   stamped = Set.of(walk.days.flat_map(day => day.legs.map(leg => leg.to)))
+  prove every day in walk.days {
+    every leg in day.legs { stamped.keys().has(leg.to) }
+  }
+
   stamped.keys()
     .map(visit => stay_at(db, walker_id, visit))
     .filter(stay => in_doubt.has(stay.visit) or stay.is_disputed())
