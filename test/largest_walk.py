@@ -1,7 +1,8 @@
 #!/usr/bin/env python3
 """Takes the largest walk there can be through the built server: 400 stamps that go back and forth
-between the two ends of the main Caminos. It checks the total, and that no reply is slow. Then it
-sends the desk all that one walker may, along a way with a town in every village."""
+between the two ends of the main Caminos. It checks the total, and that no reply is slow. It does
+the same with a ride to every other stamp. Then it sends the desk all that one walker may, along a
+way with a town in every village."""
 import datetime
 import json
 import os
@@ -36,9 +37,9 @@ def sign_in_when_ready():
     raise SystemExit("The server didn't start.")
 
 
-def add_stamp(walk, town, day):
+def add_stamp(walk, town, day, is_by_ride=False):
     date = datetime.date(2020, 1, 1) + datetime.timedelta(days=day)
-    call("stamps/add", id=walk, town=town, date=str(date), place="")
+    call("stamps/add", id=walk, town=town, date=str(date), place="", is_by_ride=is_by_ride)
 
 
 def send(walk):
@@ -68,6 +69,21 @@ def walk_back_and_forth():
     assert len(call("desk/review", id=walk)["sheet"]["walk"]["days"]) == 400
 
 
+def ride_back_each_time():
+    towns = {town["name"]: id for id, town in call("atlas/whole")["towns"]}
+    ends = [towns["Saint-Jean-Pied-de-Port"], towns["Fisterra"]]
+    walk = call("credentials/start", title="Walk there, ride back")
+    for at in range(400):
+        add_stamp(walk, ends[at % 2], at // 2, is_by_ride=at % 2 == 0)
+
+    sheet = call("credentials/sheet", id=walk)
+    assert (sheet["summary"]["distance"], sheet["summary"]["open_days"]) == (850.5, 200)
+    assert sheet["breaks"] == [{"from": "Fisterra", "to": "Saint-Jean-Pied-de-Port"}] * 199
+
+    call("stamps/mark", id=walk, stamp_id=sheet["stamps"][2]["id"], is_by_ride=False)
+    assert len(call("credentials/sheet", id=walk)["breaks"]) == 198
+
+
 def fill_the_desk():
     villages = [call("atlas/add_town", town={"name": f"Village {n}"}) for n in range(280)]
     for here, there in zip(villages, villages[1:]):
@@ -93,6 +109,7 @@ server = subprocess.Popen([os.environ["PROGRAM"]], env=settings, stderr=subproce
 try:
     sign_in_when_ready()
     walk_back_and_forth()
+    ride_back_each_time()
     fill_the_desk()
 finally:
     server.terminate()
