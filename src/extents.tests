@@ -3,7 +3,7 @@ import calls { Seen }
 import test_tabs { css }
 import time { Date }
 import server/scenarios { TestClient }
-import ../share/certificate { Certificate, Extent }
+import ../share/certificate { Break, Certificate, Extent }
 import ../share/credential { Stamp }
 import ../share/geography { Km, Path, Town }
 import ../share/testimony { stays_of }
@@ -114,18 +114,22 @@ test "a walk sets out from where the train arrived" {
   })
 }
 
-test "a day that's left out in the middle moves neither end" {
+const across_the_meseta: [Str] = [
+  "Belorado",
+  "San Juan de Ortega",
+  "Burgos",
+  "León",
+  "San Martín del Camino",
+  "Astorga",
+]
+
+test "a day that's left out in the middle moves neither end, and makes a break" {
   play_on_the_camino(admin => {
-    id = sent(joined("ana"), [
-      "Belorado",
-      "San Juan de Ortega",
-      "Burgos",
-      "León",
-      "San Martín del Camino",
-      "Astorga",
-    ])
+    ana = joined("ana")
+    id = sent(ana, across_the_meseta)
     rule_on(admin, id, 4, :left_out)
     expect granted(admin, id) == (98.0, extent("Belorado", 1, "Astorga", 6))
+    expect sheet_for(ana, id).certificate?.breaks == [Break { from: "Burgos", to: "León" }]
   })
 }
 
@@ -195,6 +199,30 @@ test "a certificate that runs to its last stamp keeps its words and its dates" {
   onward = Found { id: "onward", owner: "ana", credential: stamped(db, ["Fisterra", "Muxía"], 7) }
   expect overlap(sheet_of(db, db.network(), onward), [earlier]) is some(reason)
     and reason.contains("Certificate no. 1")
+}
+
+// The last release saved no marks and no breaks, so both are read as their defaults.
+test "a certificate from before breaks were recorded shows none, though the same walk now has one" {
+  var db = State {}
+  main_caminos.add_to(edit db)
+  var credential = stamped(db, across_the_meseta, 1)
+  credential.rulings.push(ruled(credential.walk(db.network()).days[3], :left_out))
+  waiting = sheet_of(db, db.network(), Found { id: "waiting", owner: "bo", credential })
+  expect waiting.breaks == [Break { from: "Burgos", to: "León" }]
+
+  certificate = Certificate {
+    number: 1,
+    walker: "Ana",
+    extent: extent("Belorado", 1, "Astorga", 6),
+    distance: 98,
+    by: "Vera",
+    at: Moment.epoch(),
+  }
+
+  grant = Grant { certificate, walk: waiting.walk }
+  earlier = Found { id: "earlier", owner: "ana", credential: credential.certified(grant) }
+  sheet = sheet_of(db, db.network(), earlier)
+  expect sheet.certificate == certificate and sheet.breaks.is_empty()
 }
 
 // ## Any walk
