@@ -44,6 +44,26 @@ test "a volunteer leaves out a bus that wasn't marked, and the walker sees which
   })
 }
 
+test "each doubtful day has its own ticks, and several can be left out at once" with test_tabs {
+  play_on_the_camino(admin => {
+    id = submitted(joined("ana"), "Burgos 1, Frómista 2, Sahagún 2, León 2, Astorga 3, Sarria 3")
+    desk = admin.open_tab("/desk/{id}")
+    for way in [
+      "Burgos to Frómista, 65.1 km",
+      "León to Astorga, 48.3 km",
+      "Sahagún to León, 55.1 km",
+    ] {
+      desk.click(way)
+    }
+
+    desk.type("Reason for May 2", "Two buses.")
+    desk.click("Leave out the ticked ways of May 2")
+    expect desk.texts(css(".left-out li"))
+      == ["Burgos to Frómista, 65.1 km", "Sahagún to León, 55.1 km"]
+    expect figures(desk) == ["248.3 km", "3", "6", "1"]
+  })
+}
+
 test "ticks count for nothing once the whole day is counted or left out instead" with test_tabs {
   play_on_the_camino(admin => {
     ana = joined("ana")

@@ -222,7 +222,7 @@ test "a mark stays with its stamp when that's dragged, or removed and put back" 
     ana = joined("ana")
     tab = ana.open_tab("/walks/{draft(ana, "Sarria 1, Portomarín 2, Palas de Rei 2")}")
     tab.click("Reached Palas de Rei by a ride, May 2, 2026")
-    expect figures(tab)[0] == "22.2 km"
+    expect figures(tab)[0] == "22.2 km" and tab.texts(css(".mark")) == ["By a ride"]
     tab.focus("Move Palas de Rei")
     for key in ["enter", "left", "enter"] { tab.press(key) }
     expect figures(tab)[0] == "24.8 km"

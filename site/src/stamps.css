@@ -22,5 +22,6 @@
 .ink small { display: block; color: inherit; font-size: .75rem }
 .ink button { display: grid; place-items: center; width: 1.5rem; height: 1.5rem; margin-inline-end: -.35rem; color: inherit }
 .ink button[aria-pressed] { margin-inline-end: -.25rem; border-radius: .3rem }
+.ink button[aria-pressed=false]:not(:hover, :focus-visible) { opacity: .55 }
 .ink button[aria-pressed=true] { background: var(--ink); color: var(--background) }
 .mark { font-style: italic }
