@@ -22,7 +22,11 @@ pub fn Leg.steps(self) -> List<Step> { @route else [] }
 pub fn Leg.length(self) -> Km { length_of(@steps()) }
 
 // This is false for a rest in one town, and for a ride.
-pub fn Leg.is_on_foot(self) -> Bool { @from.town != @to.town and not @is_ride }
+pub fn Leg.is_on_foot(self) -> Bool {
+  claim result != (@is_ride or @from.town == @to.town)
+
+  @from.town != @to.town and not @is_ride
+}
 
 // This is also false for a jump with no path.
 pub fn Leg.follows_paths(self) -> Bool { @is_on_foot() and @route is not none }

@@ -19,9 +19,16 @@ pub fn Verdict.leaves_out(self, at: Int) -> Bool {
 
 // Leaving out part of a day takes a choice from among several ways on foot, with none named twice.
 pub fn Verdict.suits(self, day: Day) -> Bool {
+  claim if result and self is :left_out_in_part(named) {
+    named.size > 0 and every at in named { 0 <= at < day.legs.size and day.legs[at].is_on_foot() }
+  }
+
   :left_out_in_part(ways) = self else return true
   on_foot = day.ways_on_foot()
-  on_foot.size > 1 and ways.size > 0 and on_foot.count(at => ways.has(at)) == ways.size
+  on_foot.size > 1
+    and ways.size > 0
+    and ways.all(at => on_foot.has(at))
+    and Set.of(ways).size == ways.size
 }
 
 // A volunteer's decision on a doubtful day. It holds the whole day as they saw it, so it lapses if
