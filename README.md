@@ -1,6 +1,6 @@
 # Pilgrim Desk
 
-A certificate desk for the Camino de Santiago. Walkers type in their dated stamps, and the app rebuilds the route, adds it up and flags the doubtful days. Hostel keepers vouch for the stays at each end of those days. A volunteer then counts each one or leaves it out, and grants a certificate to print, or sends the walk back with what's missing. NOTES.md has the rules.
+A certificate desk for the Camino de Santiago. Walkers type in their dated stamps, and mark any that they reached by a ride. The app rebuilds the route, adds up what was done on foot and flags the doubtful days. Hostel keepers vouch for the stays at each end of those days. A volunteer then counts each one or leaves out some or all of it, and grants a certificate to print, which names the breaks in the walk, or sends the walk back with what's missing. NOTES.md has the rules.
 
 ## Starting it
 
@@ -28,40 +28,42 @@ Where routes tie, each tie is settled in turn by the route with the least that's
 ## What's proved, and what's tested
 Proved, for any stamps and paths:
 - The search is given each saved path, both ways and at its saved length, and nothing else.
-- The route from one stamp to the next is a real one, and no other is shorter. There's said to be no path only if there's none. Noticing and breaking ties is only tested.
+- A way is a ride just if its stamp is marked and follows one in another town. A ride has no route, and earns nothing whatever the rulings.
+- Any other route from one stamp to the next is a real one, and no other is shorter. There's said to be no path only if there's none. Noticing and breaking ties is only tested.
 - The days are in order of date, and stamps of one date keep their order. Each stamp gives just one leg, which starts where the last one ended.
-- A day is doubtful just when NOTES.md says so, including after dates with no stamps. Whatever the dates, over 60 km from one stamp to the next is doubtful, and so is over 40 km between two of one date.
-- A day is only left out by a ruling on that very day, and is left out if that's its only ruling.
-- No saved path is credited twice, in either direction, though two paths may lie on the same ground. What's credited is just what was walked on the days that aren't left out, and the distance is the sum of those paths.
+- A day is doubtful just when NOTES.md says so, including after dates with no stamps. Whatever the dates and the rides, over 60 km on foot from one stamp to the next is doubtful, and so is over 40 km between two of one date, or in the rest of a day after a ride. The stays picked for keepers are at each end of a doubtful day, or of its ways on foot if it has a ride.
+- A way is only left out by a ruling on that very day, which leaves out the whole day or names that way. A day's only ruling is followed.
+- No saved path is credited twice, in either direction, though two paths may lie on the same ground. What's credited is just what lies on the ways on foot that aren't left out, and the distance is the sum of those paths.
 - The stamps that are picked as a walk's ends on foot are where its first walked way begins and its last one ends, and there are none only if nothing was walked. No credited day is outside them.
+- The breaks that are found are just the places where a walked way doesn't begin in the town where the last ended, in order. That the page and the certificate word them rightly is only tested.
 - If a keeper has no record of a stamp that's in a walk, that stay is among those found for the walk, and among those picked for the stamp's day. That the page shows it is only tested.
 - A loop that's asked about is close, and goes by a shortest other way. The function that saves a path unasked refuses just when such a loop is found, and none is found only if the length is unchanged, there's no other way, or a shortest one isn't close. That every tied way is tried, and that each mutation uses that function, is only tested.
 - A choice is only saved for the loop that came with it, and changes no path but the one entered and, on the same ground, the longest.
 
 Proved, for every mutation, and also checked on every change:
-- A new certificate is for the walk that its stamps make on the saved paths, and has that walk's distance and its ends on foot.
+- A new certificate is for the walk that its stamps make on the saved paths, and has that walk's distance, its ends on foot and all of its breaks.
 - It isn't granted until every doubtful day has a ruling, or if it shares a date with another of its walker's.
 - It has the names on its walker's and its volunteer's accounts, and the time of the grant.
 - It takes the next number, and the count of certificates changes with nothing else.
-- A certified credential never changes, and isn't deleted.
-- Only its walker changes a credential's stamps, and never while it's at the desk.
+- A certified credential never changes, down to its breaks and its stamps' marks, and isn't deleted.
+- Only its walker changes a credential's stamps or their marks, and never while it's at the desk.
 - Only a volunteer other than its walker rules on a day, sends a credential back or certifies it, and it's never sent back without an explanation.
 - Nobody rules on, sends back or certifies a disabled walker's credential.
-- A new ruling is on a doubtful day, is the only one for its date, and has a reason if it leaves the day out.
+- A new ruling is on a doubtful day, is the only one for its date, and has a reason if it leaves anything out. Any ways that it names are that day's, and on foot. That the day has several is only tested.
 - A keeper answers only for other people's stays, in their own towns.
 - Only a volunteer changes a name, or the towns, paths and keepers, and no town is removed.
 
-It's also proved that no mutation can give two certificates the same number, and that the function that draws one up only gives it the name, distance, towns and dates that came with the request as what the volunteer saw. That the page sends what it showed is only tested.
+It's also proved that no mutation can give two certificates the same number, and that the function that draws one up only gives it the name, distance, towns, dates and breaks that came with the request as what the volunteer saw. That the page sends what it showed is only tested.
 
 No rule guards a credential's title or history until it's certified, or makes its revision go up, which is how a stale screen is noticed.
 
-Those proofs are about this build's changes, and say nothing of what an earlier one saved. A new build does check as it starts that the saved certificates are numbered from 1 to their count, and won't start otherwise. The proofs take the store on trust, and don't cover a call that panics, which saves nothing. Nor do they say that a fair request is accepted. That's tested, also by taking generated walks through the server beside a plain model.
+Those proofs are about this build's changes, and say nothing of what an earlier one saved. No test in the project opens an earlier build's data folder, so try that by hand when a saved type changes. A new build does check as it starts that the saved certificates are numbered from 1 to their count, and won't start otherwise. The proofs take the store on trust, and don't cover a call that panics, which saves nothing. Nor do they say that a fair request is accepted. That's tested, also by taking generated walks through the server beside a plain model.
 
 Checked on every change, which isn't saved otherwise, but not proved: a new path joins two listed towns, and isn't also saved the other way round. A town's new name isn't blank to look at, or another's. A walk isn't sent if its walker would then have over 1,000 stamps waiting.
 
 Only three functions and the store's rules can look inside a saved credential. It's proved that one gives it only to its walker, that the volunteers' never gives a draft, and that the keepers' gives only stays in their own towns. Looking up a stranger's walk, or a draft at the desk, is proved to get the same refusal as for no walk at all. That no reply gives away a draft in another way, or the rest of a walk to a keeper, is only tested.
 
-Everything else is only tested, including what the pages show, that a disabled walker's walks leave the lists and can't be answered for, that a keeper can change a denial, which characters are invisible, the limits on stamps, the reason that a disputed day needs, the mail, the wording of refusals, other stale screens, races, lost replies and crashes.
+Everything else is only tested, including what the pages show, that a disabled walker's walks leave the lists and can't be answered for, that a keeper can change a denial, that a mark stays with a stamp that's moved or put back, that a walk needs a way on foot to be sent, which characters are invisible, the limits on stamps, the reason that a disputed day needs, the mail, the wording of refusals, other stale screens, races, lost replies and crashes.
 
 ## Reading the code
 - share/ has the plain types and sums that both sides use. Start with days.stet and walk.stet.
