@@ -1,7 +1,7 @@
 # Notes
 
 ## Open questions
-There are none.
+- Should a certified walk's stamps follow a merge? The ticket says that a stamp in the duplicate shows as one in the kept town, but a certificate's stamps never change. That rule is kept, so a walk that was certified before the merge still shows the duplicate.
 
 ## Rules that always hold
 Who may see and do what:
@@ -9,7 +9,7 @@ Who may see and do what:
 - Nobody else sees a credential while it's a draft, not even a volunteer.
 - A **keeper** is someone whom a volunteer has appointed to a town. They're shown the walker's name and the date of each stay there that's doubtful or that they've denied, and nothing else of the walk, not even its rides.
 - A keeper vouches only for stays in their own towns, and never for their own.
-- Only a **volunteer** changes the towns, paths and keepers, rules on a doubtful day, sends a credential back or grants a certificate.
+- Only a **volunteer** changes the towns, paths and keepers, merges towns, rules on a doubtful day, sends a credential back or grants a certificate.
 - No volunteer decides anything about their own credential.
 - An **admin** is a volunteer who also gives out roles.
 
@@ -19,7 +19,7 @@ The walk:
 - A ride never earns a kilometer, whatever a volunteer rules.
 - A day that's implausibly fast on foot always goes to a person, whatever rides it has: no certificate is granted until a volunteer has ruled on every doubtful day.
 - A new certificate names as its start and end only stamps that the walker set out from and arrived at on foot, by ways that count. It records every break between them.
-- Once a certificate is granted, neither it nor its stamps ever change, even if the paths do. That includes its breaks and its stamps' marks. It can't be corrected or revoked.
+- Once a certificate is granted, neither it nor its stamps ever change, even if the paths do or its towns are merged. That includes its breaks and its stamps' marks. It can't be corrected or revoked.
 - No certificate is granted to a disabled walker.
 - Nobody gets two certificates for the same day.
 - Certificates are numbered from 1 as they're granted, and no two have the same number.
@@ -28,6 +28,12 @@ The walk:
 
 The paths:
 - A path that makes a *close loop* is never saved unasked. That's a loop with a shortest other way between its towns, whose longest path differs from the rest by no more than a tenth of that longest path.
+
+Merging a *duplicate* town into a *kept* one:
+- A refused merge changes nothing.
+- After a merge, no path leads to the duplicate.
+- A merge never loses a keeper's "no record".
+- A merge is never undone, and a duplicate can't take part in another.
 
 ## Other rules that people will notice
 Routes and days:
@@ -57,13 +63,14 @@ Where a walk starts, breaks and ends:
 The desk:
 - A credential needs a way on foot to be sent. It's locked while it's at the desk, and taking it back makes it a private draft again.
 - A certificate is dated with the day in Spain on which it was granted, wherever it's read.
+- No date on a certificate is split across lines.
 - Any distance above zero can be certified, wherever it ends.
 - Volunteers can still see one that they've sent back, with its later changes, until its walker deletes it.
 - A doubtful day is in the running total until a volunteer leaves it out. Only a doubtful day can be left out.
 - On a doubtful day with several ways on foot, a volunteer can choose one or more to leave out, and count the rest. That settles the day, however fast the rest is. Choosing them all earns the same as leaving out the day.
 - Leaving out a day or a way needs a reason, and so does counting a day that a keeper disputes. The walker sees reasons, the ways that were left out, and keepers' notes.
 - A day that's too large to rule on, with hundreds of stamps far apart, has to be sent back.
-- A ruling lapses if a change to the stamps, their marks or the paths alters that day, as another day's stamp can by settling a tie. It holds again if the day is put back as it was.
+- A ruling lapses if a change to the stamps, their marks or the paths, or a merge, alters that day, as another day's stamp can by settling a tie. It holds again if the day is put back as it was.
 - A ruling or a grant is refused if the evidence has changed since the volunteer saw it. So is a grant whose name, distance, towns, dates or breaks have, even a break past the third.
 - A volunteer can correct the name on a walker's account before a certificate is granted, but the walker can't.
 - A disabled walker's waiting walks are off the desk's list, its count and the keepers' lists, and nobody can rule on them, answer for them or send them back. A volunteer's link to one still opens it, and says why. Enabling the walker brings them back as they were.
@@ -74,7 +81,7 @@ Keepers:
 - Their word is evidence. A volunteer always has the last word, and needn't wait for a keeper.
 - An answer belongs to the walker's account, the town and the date, so it survives a rename, and shows on any credential in which that stay is in doubt. "No record" shows on any that has that stamp, though it doesn't make the day doubtful.
 - Their own "no record" stays on their list, and can be changed, while any waiting walk has that stamp and they still keep the town. If they then vouch for a stay that isn't in doubt, it leaves the list.
-- They're mailed ten minutes after a credential needs them, once for all that came meanwhile. That's when it's sent with a stay that they haven't answered, or when an appointment, a changed path or an enabled walker gives them one. Walkers are mailed when the desk answers.
+- They're mailed ten minutes after a credential needs them, once for all that came meanwhile. That's when it's sent with a stay that they haven't answered, or when an appointment, a changed path, a merge or an enabled walker gives them one. Walkers are mailed when the desk answers.
 - Disabling someone ends their appointments. Their answers stay.
 
 Towns and paths:
@@ -83,5 +90,18 @@ Towns and paths:
 - "The same ground" saves the change and drops the loop's longest path, both or neither. If that's the path that was entered, a new one isn't added, and a changed one is removed. Where it's as long as another, it's the one that goes.
 - "Separate ways" keeps every path, and each is credited. Either choice is refused if the loop's towns or lengths, or the path that was entered, have changed since it was shown.
 - A map names as many towns as fit, at a readable size whatever the window's width. The Paths page starts with the town where most ways meet, which on the main Caminos is Santiago de Compostela, and always names it if it has a position.
-- A town can be renamed, but not removed. Names have to differ by more than case, accents, repeated spaces and invisible marks. A saved name that doesn't can stay, even when its town's position is changed.
+- A town can be renamed or merged, but not removed. Names have to differ by more than case, accents, repeated spaces and invisible marks. A saved name that doesn't can stay, even when its town's position is changed.
 - A town's name with nothing visible in it is refused as blank, and so is such an explanation or reason at the desk.
+
+Merges:
+- A volunteer merges a town under Towns. They first see which of its paths will move or go, and that it can't be undone. It's refused if either town's name, position or paths have changed since, and they're then shown it afresh.
+- The kept town keeps its name and position. The duplicate leaves the lists of towns and the Paths map, and typing its name wherever a town is chosen offers the kept town. Only the kept town can take that name.
+- A kept town can be merged in its turn, and takes its duplicates with it.
+- The duplicate's paths move to the kept town. One between the two goes, and so does one to a town that the kept town already has a path to.
+- A merge is refused if a moved path would make a close loop with the paths as the merge would leave them, even one that was answered "Separate ways" before. The refusal names that path.
+- A stamp in the duplicate shows and counts as one in the kept town, with its date, place, order and mark. Two stamps that become alike both stay.
+- A certified walk shows its stamps, days and map in the towns that they had when it was granted. In a duplicate, it shows the keepers' answers as they were at the merge.
+- The duplicate's keepers and all of its answers pass to the kept town. Someone who keeps both has the kept town's hostel name, though an answer still names the hostel that it was given for.
+- If a keeper answered in both for one walker and date, a "no record" prevails, and otherwise the kept town's answer, each with its own note.
+- A stay that a keeper was already asked about in the duplicate isn't mailed to them again.
+- On a page that was opened before the merge, a stamp that's added to the duplicate, or put back, is one in the kept town. Any other change that names the duplicate is refused.
