@@ -68,6 +68,22 @@ test "a volunteer rules on the fast day and grants a certificate, which the walk
   })
 }
 
+test "no date on a certificate is split across lines, at any width or on paper" with test_tabs {
+  play_on_the_camino(admin => {
+    id = sent_walk(joined("ana"), "Spring", steady)
+    certify(admin, id)
+    tab = admin.open_tab("/desk/{id}/certificate")
+    tab.set_printing(each(false, true))
+    expect tab.texts(css("time")) == ["February 1, 2027", "February 3, 2027", "March 1, 2027"]
+    for width in 280..=760 by 40 {
+      tab.resize(width, 800)
+
+      // A line is under 30 pixels high.
+      expect tab.bounding_boxes(css("time")).map(box => box.height < 30.0) == [true, true, true]
+    }
+  })
+}
+
 test "a fast day needs a ruling, even when keepers vouch for both of its ends" {
   play_on_the_camino(admin => {
     id = sent_walk(joined("ana"), "Spring", hasty)

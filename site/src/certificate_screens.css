@@ -26,6 +26,7 @@ h1 { font-size: clamp(1.4rem, 4vw, 2rem); letter-spacing: .1em; text-transform: 
 .walker { font-size: clamp(1.8rem, 6vw, 2.75rem); font-style: italic; line-height: 1.2 }
 .distance { font-size: clamp(2.5rem, 9vw, 4rem); font-weight: 700; line-height: 1; color: var(--waymark-blue) }
 .extent, .breaks { max-width: 32rem }
+time { white-space: nowrap }
 .motto { font-style: italic; color: #7a5c0a }
 
 footer {

@@ -42,14 +42,15 @@ view Parchment(granted: Certificate?) {
     <p>"has walked"</p>
     <p class="distance">{km(distance)}</p>
     <p class="extent">
-      "setting out from {extent.from} on {locale.date(extent.first, :long)}, and reaching {extent.to} on {locale.date(extent.last, :long)}"
+      "setting out from {extent.from} on " <time>{locale.date(extent.first, :long)}</time>
+      ", and reaching {extent.to} on " <time>{locale.date(extent.last, :long)}</time>
       if breaks.is_empty() { "." } else { "," }
     </p>
     if not breaks.is_empty() { <p class="breaks">{name_breaks(breaks)}</p> }
     <p class="motto">"Ultreia et suseia"</p>
     <footer>
       <p>"No. {number.zero_pad(5)}"</p>
-      <p>"Granted by {by} on {locale.moment_date(at, :long, zone: time_zone)}"</p>
+      <p>"Granted by {by} on " <time>{locale.moment_date(at, :long, zone: time_zone)}</time></p>
     </footer>
   </article>
 }
