@@ -179,17 +179,17 @@ pub fn questions_for(
     stored = db.credentials.get(id) else panic("it was just listed")
     if about is some(walker_id) and stored.owner != walker_id { continue }
     credential = stored.read(private_rows.read_as(stored.owner)) else continue
-    if stored.owner == user.id
-        or not credential.stamps.any(stamp => db.keepers.has((user.id, stamp.town))) {
+    stamps = credential.shown_stamps(db.duplicates)
+    if stored.owner == user.id or not stamps.any(stamp => db.keepers.has((user.id, stamp.town))) {
       continue
     }
 
     // A denial counts against the walker on an ordinary day too, so its keeper can still change it.
-    denied = credential.stamps.map(stamp => stamp.visit()).filter(visit => {
+    denied = stamps.map(stamp => stamp.visit()).filter(visit => {
       db.answers.get((stored.owner, visit.town, visit.date, user.id))?.reply == :no_record
     })
 
-    for visit in credential.walk(network).doubtful_stays() + denied {
+    for visit in credential.walk(network, db.duplicates).doubtful_stays() + denied {
       if db.keepers.has((user.id, visit.town)) {
         questions.add(Question { walker_id: stored.owner, visit })
       }

@@ -6,6 +6,7 @@ import ../share/geography { Km }
 import ../share/testimony { Stay }
 import ./access
 import ./credentials { Sheet, Summary, Version }
+import ./duplicates { in_kept_towns }
 import ./notices
 import ./state { Grant, State }
 
@@ -49,9 +50,10 @@ export mutation grant(staff: Staff, edit db: State, edit tx: Tx, seen: Seen<Basi
 // Takes the next number. The rules' proofs go by these claims, and don't read the code.
 fn draw_up(edit db: State, staff: Staff, tx: Tx, found: access.Found, seen: Seen<Basis>) -> Grant {
   proved require found.credential.grant is none
+  spec stamps = in_kept_towns(found.credential.stamps, old db.duplicates)
   claim if succeeds {
     result.walk.has_been_reviewed()
-      and result.is_earned_by(found.credential.stamps, found.credential.rulings, old db.paths)
+      and result.is_earned_by(stamps, found.credential.rulings, old db.paths)
       and result.names_walked_ends(old db.towns)
       and state.are_breaks_of(result.certificate.breaks, result.walk, old db.towns)
       and state.are_free(old db.credentials, found.owner, result.certificate.extent)

@@ -62,7 +62,7 @@ export query sheet(user: User, db: State, id: Text) -> Sheet {
 
 pub fn sheet_of(db: State, network: Network, found: access.Found) -> Sheet {
   credential = found.credential
-  walk = credential.walk(network)
+  walk = credential.walk(network, db.duplicates)
   stays = vouching.stays_on(db, found.owner, walk)
   summary = Summary {
     id: found.id,
@@ -83,7 +83,7 @@ pub fn sheet_of(db: State, network: Network, found: access.Found) -> Sheet {
 
   Sheet {
     summary,
-    stamps: credential.stamps,
+    stamps: credential.shown_stamps(db.duplicates),
     walk,
     breaks: breaks_of(db, credential, walk),
     stays,

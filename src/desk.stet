@@ -92,7 +92,7 @@ fn replacing(rulings: [Ruling], latest: Ruling) -> List<Ruling> {
 }
 
 fn check_is_current(db: State, found: access.Found, seen: Seen<Case>) {
-  walk = found.credential.walk(db.network())
+  walk = found.credential.walk(db.network(), db.duplicates)
   case = case_on(found.id, walk, vouching.stays_on(db, found.owner, walk), seen.value.day.date)
     else fail calls.invalid("That day is no longer in doubt.")
   seen.check_unchanged(case)

@@ -181,7 +181,7 @@ test "a certificate that runs to its last stamp keeps its words and its dates" {
   var db = State {}
   main_caminos.add_to(edit db)
   var credential = stamped(db, last_stages + ["Fisterra"], 1)
-  credential.rulings.push(ruled(credential.walk(db.network()).days[6], :left_out))
+  credential.rulings.push(ruled(credential.walk(db.network(), db.duplicates).days[6], :left_out))
   certificate = Certificate {
     number: 1,
     walker: "Ana",
@@ -191,7 +191,7 @@ test "a certificate that runs to its last stamp keeps its words and its dates" {
     at: Moment.epoch(),
   }
 
-  grant = Grant { certificate, walk: credential.walk(db.network()) }
+  grant = Grant { certificate, walk: credential.walk(db.network(), db.duplicates) }
   earlier = Found { id: "earlier", owner: "ana", credential: credential.certified(grant) }
   sheet = sheet_of(db, db.network(), earlier)
   expect sheet.certificate == certificate and sheet.summary.extent == certificate.extent
@@ -206,7 +206,7 @@ test "a certificate from before breaks were recorded shows none, though the same
   var db = State {}
   main_caminos.add_to(edit db)
   var credential = stamped(db, across_the_meseta, 1)
-  credential.rulings.push(ruled(credential.walk(db.network()).days[3], :left_out))
+  credential.rulings.push(ruled(credential.walk(db.network(), db.duplicates).days[3], :left_out))
   waiting = sheet_of(db, db.network(), Found { id: "waiting", owner: "bo", credential })
   expect waiting.breaks == [Break { from: "Burgos", to: "León" }]
 
@@ -261,7 +261,7 @@ test "any walk is shown from where the walking began to where it ended" (
   db = five_towns()
   var credential = Credential { title: "May" }
   for id, (town, day) in stamps { credential.stamps.push(Stamp { id, town, date: may(day) }) }
-  credential.rulings = credential.walk(db.network()).days.map(day => {
+  credential.rulings = credential.walk(db.network(), db.duplicates).days.map(day => {
     ruled(day, if left_out.any(it => may(it) == day.date) { :left_out } else { :counted })
   })
 

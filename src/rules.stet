@@ -11,7 +11,8 @@ pub State is saved_state.Stored {
   // every mutation.
   fn rules(before: State, after: State, edit tx: saved_state.Tx) {
     // A new table won't compile until it's listed here. Give it a rule.
-    State { names, towns, paths, keepers, answers, credentials, certificates_granted } = after
+    State { names, towns, paths, duplicates, keepers, answers, credentials, certificates_granted } =
+      after
     actor = Actor { id: tx.user_id, is_volunteer: tx.role >= Role.volunteer.rank() }
 
     // A name goes on certificates, so a walker gives theirs just once, as they join.
@@ -24,9 +25,10 @@ pub State is saved_state.Stored {
 
     same_atlas = towns.all_changes(before.towns, (_, _, _) => false)
       and paths.all_changes(before.paths, (_, _, _) => false)
+      and duplicates.all_changes(before.duplicates, (_, _, _) => false)
       and keepers.all_changes(before.keepers, (_, _, _) => false)
     kept_atlas = tx.keeps_rule(
-      "only a volunteer changes the towns, paths and keepers",
+      "only a volunteer changes the towns, paths and keepers, or merges towns",
       actor.is_volunteer or same_atlas,
     )
     proved require kept_atlas
@@ -243,7 +245,7 @@ fn Change.leaves_no_doubt(self) -> Bool {
 fn Change.certifies_the_stamps(self, after: State) -> Bool {
   now = @now else return true
   grant = now.grant else return true
-  has_earned_distance(grant, now.stamps, now.rulings, after.paths)
+  has_earned_distance(grant, in_kept_towns(now.stamps, after.duplicates), now.rulings, after.paths)
 }
 
 fn Change.certifies_walked_ends(self, after: State) -> Bool {

@@ -32,7 +32,7 @@ export mutation add(
   stamp = Stamp { id: found.credential.revision, town, date, place, is_by_ride }
   check_can_add(db, found.credential.stamps, stamp, now)
   if found.credential.stamps.last_where(it => it.date == date) is some(last)
-      and last.town == town
+      and db.kept_town(last.town) == db.kept_town(town)
       and last.place == place {
     fail calls.invalid("You've just entered that stamp.")
   }

@@ -16,6 +16,7 @@ import ../share/geography { Km, Path, Stretch, Town, TownId }
 import ../share/route { Step }
 import ../share/testimony { Note, Reply }
 import ../share/walk { Ruling, Walk }
+import ./duplicates { Duplicates, in_kept_towns, kept_town }
 import ./network { Network }
 import ./rebuild
 import ./roles { Role }
@@ -59,8 +60,22 @@ pub fn Credential.certified(take self, take grant: Grant) -> Credential {
   Credential { ..self, stage: :certified, history: copy @history + [event], grant }
 }
 
-pub fn Credential.walk(self, network: Network) -> Walk {
-  @grant?.walk else rebuilt(@stamps, @rulings, network)
+pub fn Credential.walk(self, network: Network, duplicates: Duplicates) -> Walk {
+  @grant?.walk else rebuilt(in_kept_towns(@stamps, duplicates), @rulings, network)
+}
+
+// A certified walk's stamps stay in the towns that they counted for when it was granted.
+pub fn Credential.shown_stamps(self, duplicates: Duplicates) -> List<Stamp> {
+  grant = @grant else return in_kept_towns(@stamps, duplicates)
+
+  // Each stamp gave one leg, in order of date.
+  legs = grant.walk.days.flat_map(day => day.legs)
+  var shown = copy @stamps
+  for i, at in List.filled_by(shown.size, at => at).sorted_by(at => @stamps[at].date) {
+    shown[at].town = legs[i].to.town
+  }
+
+  shown
 }
 
 fn rebuilt(stamps: [Stamp], rulings: [Ruling], network: Network) -> Walk {
@@ -107,6 +122,9 @@ pub type State {
   pub towns: store.Table<TownId, Town, store.InMemory, TownIndexes> = store.Table(),
   pub paths: store.Table<Stretch, Path> = store.Table(),
 
+  // A duplicate keeps its row in `towns`, so that its name stays taken, and for certified walks.
+  pub duplicates: store.Table<TownId, TownId> = store.Table(),
+
   // By user id and town.
   pub keepers: store.Table<(Text, TownId), Post, store.InMemory, PostIndexes> = store.Table(),
 
@@ -129,6 +147,8 @@ pub fn State.towns_named(self, name: Str) -> List<TownId> {
 pub fn State.town_name(self, id: TownId) -> Text {
   @towns.get(id)?.name else panic("towns are never removed")
 }
+
+pub fn State.kept_town(self, id: TownId) -> TownId { kept_town(@duplicates, id) }
 
 pub fn State.add_town(edit self, take town: Town) -> TownId {
   id = @towns.size() + 1  // Towns are never removed, so this is new.

@@ -54,7 +54,7 @@ fn certify(edit credential: Credential, distance: Km, path_length: Length = 22.2
     at: Moment.epoch(),
   }
 
-  walk = credential.walk(network_of([(1, 2, path_length)]))
+  walk = credential.walk(network_of([(1, 2, path_length)]), store.Table())
   credential = credential.certified(Grant { certificate, walk })
 }
 
@@ -93,6 +93,11 @@ test "only a volunteer changes the towns, paths and keepers" {
   expect not is_allowed("ana", db => db.paths.remove((1, 2)))
   expect is_allowed("vera", db => db.keepers.put(("kike", 2), Post { hostel: "Casa" }))
   expect not is_allowed("kike", db => db.keepers.put(("kike", 2), Post { hostel: "Casa" }))
+}
+
+test "only a volunteer merges towns" {
+  user = each("vera", "ana", "kike")
+  expect is_allowed(user, db => db.duplicates.put(3, 2)) == (user == "vera")
 }
 
 test "a path joins two towns, and is saved once" {
@@ -282,6 +287,19 @@ test "a certificate is for the distance that its stamps show" {
   expect granting(certified(it => it.walk.rulings.push(ruled(it.walk.days[0], :counted)))) == rule
 }
 
+test "a certificate takes a stamp in a duplicate for one in the kept town" {
+  var before = sample_state()
+  var credential = certified(_ => {})
+  var waiting = sample_credential(:at_desk)
+  credential.stamps[1].town = 3
+  waiting.stamps[1].town = 3
+  before.credentials.put("at_desk", Private("ana", waiting))
+  expect granting(credential, before: before)
+    == "a certificate is for the distance that its stamps show"
+  before.duplicates.put(3, 2)
+  expect granting(credential, before: before) == ""
+}
+
 test "a certificate names its walker, and who granted it and when" {
   rule = "a certificate names its walker, and who granted it and when"
   expect granting(certified(it => { it.certificate.walker = "Someone Else" })) == rule
@@ -398,7 +416,9 @@ fn certifying(first: Int, last: Int, length: Length, is_ruled: Bool = false) -> 
   before.paths.put((1, 2), Path { length })
   var credential = Credential { title: "Spring", stamps: stamps_on(first, last), stage: :at_desk }
   if is_ruled {
-    credential.rulings.push(ruled(credential.walk(before.network()).days[1], :counted))
+    credential.rulings.push(
+      ruled(credential.walk(before.network(), before.duplicates).days[1], :counted)
+    )
   }
 
   before.credentials.put("at_desk", Private("ana", credential))

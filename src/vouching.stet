@@ -122,7 +122,7 @@ pub fn ask_again(db: State, staff: Staff, edit tx: Tx, walker_id: Str) {
 fn awaited_answers(db: State, waiting: [access.Found]) -> List<AnswerKey> {
   network = db.network()
   waiting.flat_map(found => {
-    missing_answers(db, found.owner, found.credential.walk(network).doubtful_stays())
+    missing_answers(db, found.owner, found.credential.walk(network, db.duplicates).doubtful_stays())
   })
 }
 
