@@ -9,6 +9,7 @@ import ./credentials { sheet_for, start_walk, version }
 import ./desk { case_for, sent_walk }
 import ./keepers { keeper_in }
 import ./main { play }
+import ./merges { merge_towns }
 import ./people { invited }
 import ./rebuild { february }
 import ./atlas
@@ -90,7 +91,7 @@ const only_for_admins = """
   """
 
 const only_for_volunteers = """
-  /_calls/certificates/* /_calls/desk/* /_calls/keepers/* /_calls/people/*
+  /_calls/certificates/* /_calls/desk/* /_calls/keepers/* /_calls/merges/* /_calls/people/*
   /_calls/atlas/* except /_calls/atlas/whole
   """
 
@@ -137,6 +138,7 @@ fn set_up_walks(name: Str, walker: TestClient, admin: TestClient) -> TestClient 
   shown = admin.send(Server.atlas.loop_made_by(entry)) else panic("46 is close to 45")
   unplaced = Edit.of(Town { name: east, latitude: 42.8, longitude: -7.5 }, Town { name: east })
   _ = admin.send(Server.atlas.change_town(ends[0], unplaced))
+  _ = admin.send(Server.atlas.add_town(Town { name: "Old {west}" }))
   draft = start_walk(walker, "Draft of {name}", [(east, 3), (west, 4)])
   fast = sent_walk(walker, "Fast walk of {name}", [(east, 1), (west, 2)])
   _ = sent_walk(walker, "Slow walk of {name}", [(east, 20), (west, 22)])
@@ -147,6 +149,7 @@ fn set_up_walks(name: Str, walker: TestClient, admin: TestClient) -> TestClient 
   // These only work once, so they come last, and the test has the walker and the keeper try first.
   admin.send(Server.desk.rule(case_for(admin, fast, 2), :counted, "{name} is a runner."))
   certify(admin, steady)
+  merge_towns(admin, "Old {west}", west)
   admin.send(Server.atlas.settle_loop(entry, shown, :separate_ways))
   removed = copy sheet_for(walker, draft).stamps[0]
   walker.send(Server.stamps.mark(draft, removed.id, true))

@@ -11,11 +11,27 @@ import ./visible_text { looks_blank }
 import ./vouching
 
 pub data ListedPath { key ends: Stretch, path: Path }
-pub data Atlas { towns: Map<TownId, Town>, paths: List<ListedPath> }
+pub data Duplicate { town: Town, kept: TownId }
+
+// A town that has been merged into another is among the `duplicates`, and not the `towns`.
+pub data Atlas {
+  towns: Map<TownId, Town>,
+  paths: List<ListedPath>,
+  duplicates: Map<TownId, Duplicate> = Map(),
+}
 
 export query whole(_: User, db: State) -> Atlas {
   paths = db.paths.all().map(row => ListedPath { ends: row.key(), path: row.value() })
-  Atlas { towns: db.towns.all().to_map(), paths }
+  var known = Atlas { towns: Map(), paths }
+  for (id, town) in db.towns.all().to_list() {
+    if db.duplicates.get(id) is some(kept) {
+      known.duplicates[id] = Duplicate { town, kept }
+    } else {
+      known.towns[id] = town
+    }
+  }
+
+  known
 }
 
 export mutation load_main_caminos(_: Staff, edit db: State) {
@@ -38,7 +54,13 @@ export mutation change_town(_: Staff, edit db: State, id: TownId, change: Edit<T
 }
 
 pub fn find_town(db: State, id: TownId, field: Str) -> Town {
+  check_not_merged(db, id, field: field)
   db.towns.get(id) else fail calls.invalid("Choose one of the listed towns.", field: field)
+}
+
+pub fn check_not_merged(db: State, id: TownId, field: Str? = none) {
+  kept = db.duplicates.get(id) else return
+  fail calls.invalid("{db.town_name(id)} has been merged into {db.town_name(kept)}.", field: field)
 }
 
 // Trims a new name, and refuses one that's blank or that another town has. A saved one may stay.
@@ -47,9 +69,12 @@ fn checked(db: State, id: TownId?, town: Town) -> Town {
   blank = calls.invalid("Enter a name of up to 60 characters.", field: "name")
   name = TownName.of(unicode.trim(town.name)) else fail blank
   if looks_blank(name) { fail blank }
-  if db.towns_named(name).first_where(it => id != it) is some(other) {
+  others = db.towns_named(name).filter(it => id != db.kept_town(it))
+  if others.first_where(it => not db.duplicates.has(it)) is some(other) {
     fail calls.invalid("{db.town_name(other)} is already listed.", field: "name")
   }
+
+  for other in others { check_not_merged(db, other, field: "name") }
 
   Town { ..town, name }
 }
@@ -110,6 +135,7 @@ fn save_unasked(edit paths: Paths, ends: Stretch, path: Path) {
 // allow(mass-assignment): the path that was seen is only compared.
 export mutation remove_path(staff: Staff, edit db: State, edit tx: Tx, seen: Seen<ListedPath>) {
   ends = seen.value.ends
+  for town in [ends.0, ends.1] { check_not_merged(db, town) }  // The path may only have moved.
   path = db.paths.get(ends) else return
   seen.check_unchanged(ListedPath { ends, path })
   before = copy db

@@ -11,7 +11,7 @@ pub fn close_loop(paths: Paths, ends: Stretch, length: Length) -> Loop? {
   close_loop_among(without(copy paths, ends), Step { from: ends.0, to: ends.1, length })
 }
 
-fn without(take paths: Paths, ends: Stretch) -> Paths {
+pub fn without(take paths: Paths, ends: Stretch) -> Paths {
   paths.remove(ends)
   paths
 }

@@ -38,16 +38,16 @@ test "the second half of a path that's already listed isn't saved unasked" {
   })
 }
 
-fn ends_of(client: TestClient, from: Str, to: Str) -> Stretch {
+pub fn ends_of(client: TestClient, from: Str, to: Str) -> Stretch {
   geography.stretch(town_id(client, from), town_id(client, to))
 }
 
-fn path_between(client: TestClient, from: Str, to: Str) -> Path? {
+pub fn path_between(client: TestClient, from: Str, to: Str) -> Path? {
   ends = ends_of(client, from, to)
   client.send(Server.atlas.whole()).paths.first_where(it => it.ends == ends)?.path
 }
 
-fn change(volunteer: TestClient, from: Str, to: Str, path: Path) {
+pub fn change(volunteer: TestClient, from: Str, to: Str, path: Path) {
   was = path_between(volunteer, from, to) else panic("no path joins them")
   _ = volunteer.send(Server.atlas.change_path(ends_of(volunteer, from, to), Edit.of(was, path)))
 }

@@ -8,6 +8,7 @@ import ./certificates
 import ./credentials
 import ./desk
 import ./keepers
+import ./merges
 import ./notices
 import ./people
 import ./reset
@@ -30,6 +31,7 @@ pub fn add(edit router: backend.Router) {
   credentials.add_routes(edit router)
   desk.add_routes(edit router)
   keepers.add_routes(edit router)
+  merges.add_routes(edit router)
   people.add_routes(edit router)
   reset.add_routes(edit router)
   stamps.add_routes(edit router)

@@ -35,7 +35,7 @@ pub State is saved_state.Stored {
 
     // A path that was also saved the other way round could count twice.
     joins_towns = paths.all_changes(before.paths, ((low, high), old_path, _) => {
-      old_path is not none or (low < high and towns.has(low) and towns.has(high))
+      old_path is not none or (low < high and after.is_listed(low) and after.is_listed(high))
     })
 
     // This isn't proved, since the main Caminos are read from a file.
@@ -44,7 +44,8 @@ pub State is saved_state.Stored {
     // Only new names are tested, since saved ones may be blank to look at, or alike.
     own_names = towns.all_changes(before.towns, (id, was, now) => {
       name = now?.name else return true
-      was?.name == name or (not looks_blank(name) and after.towns_named(name) == [id])
+      is_its_own = after.towns_named(name).all(other => after.kept_town(other) == id)
+      was?.name == name or (not looks_blank(name) and is_its_own)
     })
 
     tx.guard_rule("a town's new name can be seen, and is no other's", own_names)

@@ -100,7 +100,7 @@ fn insert(edit stamps: List<Stamp>, take stamp: Stamp, before: Int?) {
 }
 
 fn check_can_add(db: State, stamps: [Stamp], stamp: Stamp, now: Moment) {
-  _ = atlas.find_town(db, stamp.town, field: "town")
+  _ = atlas.find_town(db, db.kept_town(stamp.town), field: "town")
   check_date(stamp.date, now)
   if stamps.size >= most_stamps {
     fail calls.invalid("A credential holds {most_stamps} stamps. Start another walk for the rest.")

@@ -148,6 +148,8 @@ pub fn State.town_name(self, id: TownId) -> Text {
   @towns.get(id)?.name else panic("towns are never removed")
 }
 
+fn State.is_listed(self, id: TownId) -> Bool { @towns.has(id) and not @duplicates.has(id) }
+
 pub fn State.kept_town(self, id: TownId) -> TownId { kept_town(@duplicates, id) }
 
 pub fn State.add_town(edit self, take town: Town) -> TownId {

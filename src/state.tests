@@ -119,6 +119,20 @@ test "a town's new name can be seen, and is no other's" {
     == ""
 }
 
+test "a duplicate gets no new path or name, and only its kept town can take the name it has" {
+  var before = sample_state()
+  before.duplicates.put(3, 2)
+  expect broken_rule("vera", before: before, db => db.paths.put((1, 3), Path { length: 5 }))
+    == "a path joins two towns, and is saved once"
+
+  name_rule = "a town's new name can be seen, and is no other's"
+  expect broken_rule("vera", before: before, db => db.towns.put(3, Town { name: "Samos" }))
+    == name_rule
+  expect broken_rule("vera", before: before, db => db.towns.put(1, Town { name: "Melide" }))
+    == name_rule
+  expect broken_rule("vera", before: before, db => db.towns.put(2, Town { name: "Melide" })) == ""
+}
+
 test "a town is never removed" { expect not is_allowed("vera", db => db.towns.remove(3)) }
 
 test "a credential never changes hands" {

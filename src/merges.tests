@@ -1,0 +1,153 @@
+// Merging a town that was entered twice. The walks are in May 2026.
+import calls { Edit }
+import server/scenarios { TestClient, kill, start }
+import ../share/geography { Length, Town }
+import ./account { joined }
+import ./atlas { ListedPath, add_towns }
+import ./certificates { basis, certify, rename }
+import ./credentials { may, play_on_the_camino, sheet_for, town_id }
+import ./keepers { keeper_in }
+import ./loops { change, ends_of, join, path_between, settle }
+
+with scenarios
+
+// Fisterra is also listed as Finisterre, which has a path on to Lires.
+pub fn play_with_finisterre(scene: fn(TestClient)) {
+  play_on_the_camino(admin => {
+    add_towns(admin, ["Finisterre", "Lires"])
+    join(admin, "Corcubión", "Finisterre", 11.5)
+    join(admin, "Finisterre", "Lires", 13.5)
+    scene(admin)
+  })
+}
+
+pub fn previewed(volunteer: TestClient, duplicate: Str, kept: Str) -> Seen<Merge> {
+  ids = (town_id(volunteer, duplicate), town_id(volunteer, kept))
+  Seen.of(volunteer.send(Server.merges.preview(ids.0, ids.1)))
+}
+
+pub fn merge_towns(volunteer: TestClient, duplicate: Str = "Finisterre", kept: Str = "Fisterra") {
+  volunteer.send(Server.merges.merge(previewed(volunteer, duplicate, kept)))
+}
+
+pub fn remove_path(volunteer: TestClient, from: Str, to: Str) {
+  path = path_between(volunteer, from, to) else panic("no path joins them")
+  listed = ListedPath { ends: ends_of(volunteer, from, to), path }
+  volunteer.send(Server.atlas.remove_path(Seen.of(listed)))
+}
+
+// ## Towns and paths
+
+test "a duplicate leaves the list, and each of its paths moves or goes" {
+  play_with_finisterre(admin => {
+    join(admin, "Finisterre", "Fisterra", 3)
+    change(admin, "Finisterre", "Lires", Path { length: 13.5, way: "Costa" })
+    (duplicate, kept) = (town_id(admin, "Finisterre"), town_id(admin, "Fisterra"))
+    var expected = admin.send(Server.atlas.whole())
+    merge_towns(admin)
+
+    known = admin.send(Server.atlas.whole())
+    _ = expected.towns.swap_remove(duplicate)
+    expect known.towns == expected.towns and known.duplicates[duplicate].kept == kept
+    moved = ListedPath {
+      ends: ends_of(admin, "Fisterra", "Lires"),
+      path: Path { length: 13.5, way: "Costa" },
+    }
+
+    others = expected.paths.filter(it => it.ends.0 != duplicate and it.ends.1 != duplicate)
+    expect known.paths == (others + [moved]).sorted_by(it => it.ends)
+    expect path_between(admin, "Corcubión", "Fisterra")?.length == 10.9
+  })
+}
+
+test "only the kept town can take a duplicate's name" {
+  play_with_finisterre(admin => {
+    merge_towns(admin)
+    refusal = "Finisterre has been merged into Fisterra."
+    expect add_towns(admin, ["finisterre"]) fails e and e.message == refusal
+    expect rename(admin, "Lires", "Finisterre") fails e and e.message == refusal
+    rename(admin, "Fisterra", "Finisterre")
+    expect add_towns(admin, ["finisterre"]) fails e and e.message == "Finisterre is already listed."
+  })
+}
+
+test "a merge is refused if a moved path would make a close loop" {
+  play_with_finisterre(admin => {
+    join(admin, "Lires", "Muxía", 14.5)
+    known = admin.send(Server.atlas.whole())
+    expect merge_towns(admin) fails e
+      and e.message.starts_with("The path to Lires would make two ways from Fisterra to Muxía")
+    expect admin.send(Server.atlas.whole()) == known
+    remove_path(admin, "Fisterra", "Muxía")
+    merge_towns(admin)
+  })
+}
+
+test "two moved paths that make a close loop together are refused too" {
+  play_with_finisterre(admin => {
+    add_towns(admin, ["Duio"])
+    join(admin, "Finisterre", "Duio", 4)
+    settle(admin, "Duio", "Lires", 9.5, :separate_ways)
+    expect merge_towns(admin) fails e and e.code == "close_loop"
+  })
+}
+
+test "neither a walker nor a keeper can merge, and no town is merged into itself" {
+  play_with_finisterre(admin => {
+    (known, seen) = (admin.send(Server.atlas.whole()), previewed(admin, "Finisterre", "Fisterra"))
+    for outsider in [joined("ana"), keeper_in(admin, "kike", "Finisterre").0] {
+      expect outsider.send(Server.merges.merge(seen)) fails e and e.kind is :forbidden
+    }
+
+    itself = Seen.of(Merge { duplicate: seen.value.kept, kept: seen.value.kept })
+    expect admin.send(Server.merges.merge(itself)) fails e
+      and e.message == "Choose two different towns."
+    expect admin.send(Server.atlas.whole()) == known
+  })
+}
+
+test "a merge is refused if either town, or one of their paths, has changed since it was shown" {
+  play_with_finisterre(admin => {
+    seen = previewed(admin, "Finisterre", "Fisterra")
+    match each(0..6) {
+      0 => change(admin, "Finisterre", "Lires", Path { length: 14 })
+      1 => change(admin, "Fisterra", "Muxía", Path { length: 27.8, way: "Costa" })
+      2 => join(admin, "Fisterra", "Lires", 12)
+      3 => remove_path(admin, "Corcubión", "Finisterre")
+      4 => rename(admin, "Finisterre", "Cape Finisterre")
+      else => {
+        unplaced = Edit.of(seen.value.kept.town, Town { name: "Fisterra" })
+        _ = admin.send(Server.atlas.change_town(seen.value.kept.id, unplaced))
+      }
+    }
+
+    known = admin.send(Server.atlas.whole())
+    expect admin.send(Server.merges.merge(seen)) fails e and e.code == "changed_elsewhere"
+    expect admin.send(Server.atlas.whole()) == known
+  })
+}
+
+test "a page that was opened before a merge can't change the duplicate, or merge with it" {
+  play_with_finisterre(admin => {
+    (seen, backwards) =
+      (previewed(admin, "Finisterre", "Fisterra"), previewed(admin, "Fisterra", "Finisterre"))
+    (Side { id, town, .. }, muxia) = (seen.value.duplicate, town_id(admin, "Muxía"))
+    moved = ListedPath { ends: ends_of(admin, "Finisterre", "Lires"), path: Path { length: 13.5 } }
+    change(admin, "Sarria", "Portomarín", Path { length: 23 })  // This stops nothing.
+    admin.send(Server.merges.merge(seen))
+
+    known = admin.send(Server.atlas.whole())
+    for reply in [
+      admin.post_call(Server.atlas.add_path(muxia, id, 5, "")),
+      admin.post_call(Server.atlas.add_path(id, muxia, 5, "")),
+      admin.post_call(Server.atlas.remove_path(Seen.of(moved))),
+      admin.post_call(Server.atlas.change_town(id, Edit.of(town, Town { name: "Duio" }))),
+      admin.post_call(Server.merges.merge(backwards)),
+      admin.post_call(Server.merges.merge(seen)),
+    ] {
+      expect reply.status() == 400 and reply.contains("Finisterre has been merged into Fisterra.")
+    }
+
+    expect admin.send(Server.atlas.whole()) == known
+  })
+}
