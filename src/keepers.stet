@@ -47,6 +47,7 @@ export mutation appoint(
 }
 
 export mutation dismiss(_: Staff, edit db: State, person_id: Text, town: TownId) {
+  atlas.check_not_merged(db, town)
   db.keepers.remove((person_id, town))
 }
 

@@ -1,12 +1,13 @@
 // Volunteers merge a town that was entered twice into the one that's kept.
 import calls { Seen }
-import server/backend { Staff }
+import server/backend { Staff, Tx }
 import ../share/geography { Path, Stretch, TownId, stretch }
 import ../share/merge { Merge, Side }
 import ./atlas
 import ./duplicates { Duplicates }
 import ./loops
-import ./state { Paths, State }
+import ./state { Answers, Keepers, Paths, State }
+import ./vouching
 
 export query preview(_: Staff, db: State, duplicate: TownId, kept: TownId) -> Merge {
   merge_of(db, duplicate, kept)
@@ -33,7 +34,7 @@ fn side_of(db: State, id: TownId) -> Side {
 }
 
 // allow(mass-assignment): the merge that was seen is only compared.
-export mutation merge(_: Staff, edit db: State, seen: Seen<Merge>) {
+export mutation merge(staff: Staff, edit db: State, edit tx: Tx, seen: Seen<Merge>) {
   current = merge_of(db, seen.value.duplicate.id, seen.value.kept.id)
   seen.check_unchanged(
     current,
@@ -41,9 +42,13 @@ export mutation merge(_: Staff, edit db: State, seen: Seen<Merge>) {
   )
 
   (duplicate, kept) = (current.duplicate.id, current.kept.id)
+  before = copy db
   move_paths(edit db.paths, current)
   check_no_close_loop(db, current)
+  move_keepers(edit db.keepers, duplicate, kept)
+  pass_answers(edit db.answers, duplicate, kept)
   record(edit db.duplicates, duplicate, kept)
+  vouching.ask_newly_needed(before, db, staff, edit tx)
 }
 
 fn move_paths(edit paths: Paths, shown: Merge) {
@@ -63,6 +68,28 @@ fn check_no_close_loop(db: State, shown: Merge) {
     fail calls.invalid(
       "The path to {db.town_name(to)} would make two ways from {db.town_name(start)} to {db.town_name(end)} of about the same length, so nothing was merged. Correct or remove one of their paths first."
     ).with_code("close_loop")
+  }
+}
+
+fn move_keepers(edit keepers: Keepers, duplicate: TownId, kept: TownId) {
+  for ((person_id, _), post) in keepers.all_with_key(it => it.town, duplicate).to_list() {
+    keepers.remove((person_id, duplicate))
+    if not keepers.has((person_id, kept)) { keepers.put((person_id, kept), post) }
+  }
+}
+
+// The duplicate's rows stay too, for the certified walks that still have a stamp there.
+fn pass_answers(edit answers: Answers, duplicate: TownId, kept: TownId) {
+  for ((walker_id, town, date, keeper_id), answer) in answers.all().to_list() {
+    if town != duplicate { continue }
+    key = (walker_id, kept, date, keeper_id)
+    prevails = match answers.get(key)?.reply {
+      none => true
+      some(:vouched) => answer.reply is :no_record
+      some(:no_record) => false
+    }
+
+    if prevails { answers.put(key, answer) }
   }
 }
 

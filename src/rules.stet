@@ -54,11 +54,10 @@ pub State is saved_state.Stored {
     kept_towns = tx.keeps_rule("a town is never removed", towns_stay)
     proved require kept_towns
 
-    own_town = answers.all_changes(before.answers, ((walker, town, _, keeper), _, answer) => {
-      answer is not none
-        and keeper == actor.id
-        and keeper != walker
-        and before.keepers.has((keeper, town))
+    own_town = answers.all_changes(before.answers, ((walker, town, date, keeper), _, answer) => {
+      is_own = keeper == actor.id and keeper != walker and before.keepers.has((keeper, town))
+      answer is some(given)
+        and (is_own or is_passed_on(given, (walker, town, date, keeper), before, after))
     })
 
     kept_answers =
@@ -280,6 +279,18 @@ fn Change.takes_number(self, next: Int, count: Int) -> Bool {
 fn Change.certifies_new_days(self, before: State) -> Bool {
   extent = @now?.grant?.certificate.extent else return true
   has_free_dates(before.credentials, @owner, extent)
+}
+
+// ## Merges
+
+// Whether the keeper had given this very answer in a town that has just been merged into this one.
+fn is_passed_on(answer: Answer, key: AnswerKey, before: State, after: State) -> Bool {
+  (walker, town, date, keeper) = key
+  after.duplicates.all().to_list().any(((duplicate, kept)) => {
+    kept == town
+      and not before.duplicates.has(duplicate)
+      and before.answers.get((walker, duplicate, date, keeper)) == answer
+  })
 }
 
 // ## Rulings

@@ -115,6 +115,8 @@ pub data Answer { hostel: HostelName, reply: Reply, note: Note }
 pub type Towns = store.Table<TownId, Town, store.InMemory, TownIndexes>
 pub type Credentials = store.Table<Text, Private<Credential>, store.InMemory, CredentialIndexes>
 pub type Paths = store.Table<Stretch, Path>
+pub type Keepers = store.Table<(Text, TownId), Post, store.InMemory, PostIndexes>
+pub type Answers = store.Table<AnswerKey, Answer>
 
 pub type State {
   // By user id. Show these to others, and not email addresses.

@@ -207,6 +207,36 @@ test "a keeper answers only for others' stays in their own town" {
   )
 }
 
+// Kike has no record of Ana in town 1 on the 1st.
+const denial = Answer { hostel: "Casa", reply: :no_record, note: "" }
+
+// Names the rule that's broken by merging town 1 into town 3, and then making this edit.
+fn merging(before: State = sample_state(), make_edit: fn(edit State)) -> Text {
+  broken_rule("vera", before: before, db => {
+    db.duplicates.put(1, 3)
+    db.paths.remove((1, 2))
+    db.answers.put(("ana", 3, february(1), "kike"), denial)
+    make_edit(edit db)
+  })
+}
+
+test "a merge only passes on the answers that were given in its duplicate" {
+  rule = "a keeper answers only for others' stays in their own town"
+  expect merging(_ => {}) == ""
+  for key in [
+    ("bo", 3, 1, "kike"), ("ana", 2, 1, "kike"), ("ana", 3, 2, "kike"), ("ana", 3, 1, "pia"),
+  ] {
+    expect merging(db => db.answers.put((key.0, key.1, february(key.2), key.3), denial)) == rule
+  }
+
+  key: AnswerKey = ("ana", 3, february(1), "kike")
+  expect merging(db => db.answers.put(key, Answer { ..denial, note: "Forged." })) == rule
+
+  var merged_before = sample_state()
+  merged_before.duplicates.put(1, 3)
+  expect broken_rule("vera", before: merged_before, db => db.answers.put(key, denial)) == rule
+}
+
 test "only another volunteer rules on a day, and only at the desk" {
   ruling = ruled(days_from([(1, 1), (5, 2)])[1], :counted)
   expect may_change("vera", :at_desk, it => it.rulings.push(ruling))

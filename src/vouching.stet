@@ -6,6 +6,7 @@ import ../share/geography { TownId }
 import ../share/testimony { Note, Reply, Stay, Testimony }
 import ../share/walk { Walk }
 import ./access { Question }
+import ./atlas
 import ./notices
 import ./state { Answer, AnswerKey, State, database }
 
@@ -41,6 +42,7 @@ export mutation answer(
   reply: Reply,
   note: Note,
 ) {
+  atlas.check_not_merged(db, question.visit.town)
   post = access.post_to_answer(db, tx.members, user, question)
   db.answers.put(answer_key(question, user), Answer { hostel: post.hostel, reply, note })
 }
@@ -78,7 +80,7 @@ fn stay_at(db: State, walker_id: Str, visit: Visit) -> Stay {
   answers = db.answers.all().under((Text(walker_id), visit.town, visit.date)).to_list()
   Stay {
     visit,
-    has_keeper: not keepers_to_ask(db, walker_id, visit.town).is_empty(),
+    has_keeper: not keepers_to_ask(db, walker_id, db.kept_town(visit.town)).is_empty(),
     testimonies: answers.map(((key, answer)) => {
       Answer { hostel, reply, note } = answer
       Testimony { keeper: db.name_of(key.3), hostel, reply, note }
@@ -101,11 +103,17 @@ pub fn ask_keepers(db: State, edit tx: Tx, walker_id: Str, in_doubt: [Visit]) {
   for key in missing_answers(db, walker_id, in_doubt) { notices.ask_keeper(edit tx, key.3) }
 }
 
-// Mails the keepers whom a change to the paths or the appointments has given a new stay to answer.
+// Mails the keepers whom a change to the towns, paths or appointments has given a new stay to
+// answer.
 pub fn ask_newly_needed(before: State, after: State, staff: Staff, edit tx: Tx) {
   claim tx.user_id == old tx.user_id and tx.role == old tx.role
 
-  earlier = Set.of(awaited_answers(before, access.at_stage(before, tx.members, staff, :at_desk)))
+  // A stay isn't new just because its town has been merged.
+  awaited = awaited_answers(before, access.at_stage(before, tx.members, staff, :at_desk))
+  earlier = Set.of(awaited.map(((walker_id, town, date, keeper_id)) => {
+    (walker_id, after.kept_town(town), date, keeper_id)
+  }))
+
   for key in awaited_answers(after, access.at_stage(after, tx.members, staff, :at_desk)) {
     if not earlier.has(key) { notices.ask_keeper(edit tx, key.3) }
   }
