@@ -29,6 +29,7 @@ label input[role=combobox] { width: 100% }
 .notice > div { flex: 1 1 12rem }
 .typed { white-space: pre-line; overflow-wrap: anywhere }
 .waiting { padding: 0 .4rem; border-radius: 1rem; background: var(--waymark-yellow); color: #222; font-size: .75rem; font-weight: 700 }
+.row-buttons { display: flex; justify-content: end }
 .short-form { max-width: 30rem }
 
 .sign-in { width: 100%; max-width: 24rem; margin-inline: auto }

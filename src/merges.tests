@@ -1,6 +1,7 @@
 // Merging a town that was entered twice. The walks are in May 2026.
 import calls { Edit }
-import server/scenarios { TestClient, kill, start }
+import test_tabs { BrowserTab, css }
+import server/scenarios { TestClient, wait }
 import ../share/geography { Length, Town }
 import ./account { joined }
 import ./atlas { ListedPath, add_towns }
@@ -149,5 +150,80 @@ test "a page that was opened before a merge can't change the duplicate, or merge
     }
 
     expect admin.send(Server.atlas.whole()) == known
+  })
+}
+
+// ## On the page
+
+fn begin_merge(admin: TestClient, duplicate: Str, kept: Str) -> BrowserTab {
+  tab = admin.open_tab("/paths?list=towns")
+  tab.type("Search", duplicate)
+  tab.click("Merge {duplicate}")
+  tab.type("Town to keep", kept)
+  tab.click("Next")
+  tab
+}
+
+fn fates(tab: BrowserTab) -> List<Text> { tab.texts(css(".fates :is(span, small, strong)")) }
+
+test "a volunteer sees which paths will move or go, and then merges" with test_tabs {
+  play_with_finisterre(admin => {
+    join(admin, "Finisterre", "Fisterra", 3)
+    tab = begin_merge(admin, "Finisterre", "Fisterra")
+    expect tab.is_visible("Merge Finisterre into Fisterra?")
+      and tab.is_visible("This can't be undone.")
+    expect fates(tab) == [
+      "The path to Corcubión will go",
+      "Fisterra already has one, of 10.9 km.",
+      "11.5 km",
+      "The path to Fisterra will go",
+      "It joins the two towns.",
+      "3.0 km",
+      "The path to Lires will move",
+      "It will start from Fisterra.",
+      "13.5 km",
+    ]
+
+    expect tab.is_focused("Cancel") and admin.send(Server.atlas.whole()).duplicates.is_empty()
+    tab.click("Merge")
+    expect tab.count(css("dialog[open]")) == 0 and not tab.is_visible("Merge Finisterre")
+    expect path_between(admin, "Fisterra", "Lires")?.length == 13.5
+    tab.type("Search", "sterr")
+    expect tab.texts(css(".towns tbody td")) == ["Fisterra", "42.907, -9.263", ""]
+  })
+}
+
+test "a volunteer whose merge is out of date is shown it afresh" with test_tabs {
+  play_with_finisterre(admin => {
+    tab = begin_merge(admin, "Finisterre", "Fisterra")
+    change(admin, "Finisterre", "Lires", Path { length: 14 })
+    wait(each(0s, 15s))
+    tab.click("Merge")
+    expect tab.screen().contains("nothing was merged") and fates(tab).last() == "14.0 km"
+    expect admin.send(Server.atlas.whole()).duplicates.is_empty()
+    tab.click("Merge")
+    expect path_between(admin, "Fisterra", "Lires")?.length == 14
+  })
+}
+
+test "the page says why a merge is refused, and offers a walker none" with test_tabs {
+  play_with_finisterre(admin => {
+    expect begin_merge(admin, "Fisterra", "Fisterra").is_visible("Choose two different towns.")
+    join(admin, "Lires", "Muxía", 14.5)
+    tab = begin_merge(admin, "Finisterre", "Fisterra")
+    tab.click("Merge")
+    expect tab.screen().contains("The path to Lires would make two ways from Fisterra to Muxía")
+    expect joined("ana").open_tab("/paths?list=towns").count(css(".towns tbody button")) == 0
+  })
+}
+
+test "a town with no paths can be merged, or the merge called off" with test_tabs {
+  play_with_finisterre(admin => {
+    add_towns(admin, ["Fisterre"])
+    tab = begin_merge(admin, "Fisterre", "Fisterra")
+    expect tab.is_visible("Fisterre has no paths to move.")
+    button: Str = each("Merge", "Cancel")
+    tab.click(button)
+    expect tab.is_visible("Merge Fisterre") == (button == "Cancel")
   })
 }

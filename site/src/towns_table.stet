@@ -7,6 +7,7 @@ import widgets/dialog
 import ../../share/geography { Town, TownId }
 import ../../src/atlas { Atlas }
 import ./layout { Field, FormButtons }
+import ./merge_dialog { MergeDialog }
 
 data TownRow { id: TownId, name: Text, position: Text }
 
@@ -15,12 +16,13 @@ TownRow is fields.Fields
 pub view TownsTable(known: Atlas, may_edit: Bool) {
   var is_adding = false
   var edited_id: TownId? = none
+  var merged_id: TownId? = none
   live rows =
     known.towns.map((id, town) => TownRow { id, name: town.name, position: position(town) })
   live columns = [
     data_table.column("name", "Town"),
     data_table.column("position", "Position", sortable: false),
-    data_table.actions_column("Edit"),
+    data_table.actions_column("Change", width: 96),
   ]
   live table = data_table.table(@rows, row => "{row.id}", @columns, default_sort: "name")
 
@@ -34,13 +36,23 @@ pub view TownsTable(known: Atlas, may_edit: Bool) {
       if field != "actions" {
         "{@table.cell_text(row, field)}"
       } else if may_edit {
-        <button
-          class="ghost icon small"
-          aria-label="Edit {row.name}"
-          on.click={@edited_id = row.id}
-        >
-          <Icon name={icons.pencil}/>
-        </button>
+        <div class="row-buttons">
+          <button
+            class="ghost icon small"
+            aria-label="Edit {row.name}"
+            on.click={@edited_id = row.id}
+          >
+            <Icon name={icons.pencil}/>
+          </button>
+          <button
+            class="ghost icon small"
+            title="Merge into another town"
+            aria-label="Merge {row.name}"
+            on.click={@merged_id = row.id}
+          >
+            <Icon name={icons.merge}/>
+          </button>
+        </div>
       }
     }
   </DataTable>
@@ -48,6 +60,7 @@ pub view TownsTable(known: Atlas, may_edit: Bool) {
   if @edited_id is some(id) and known.towns.get(id) is some(town) {
     <TownEditor id={id} town={town} on.close={@edited_id = none}/>
   }
+  if @merged_id is some(id) { <MergeDialog id={id} known={known} on.close={@merged_id = none}/> }
 }
 
 fn position(town: Town) -> Text {

@@ -8,8 +8,11 @@ import ../../src/atlas { Atlas }
 
 pub fn km(distance: Km) -> Text { "{locale.number(distance, decimals: 1)} km" }
 
-// A town that was added a moment ago may not have reached this page yet.
-pub fn town_name(known: Atlas, id: TownId) -> Text { known.towns.get(id)?.name else "…" }
+// A certified walk may pass through a town that has since been merged. One that was added a moment
+// ago may not have reached this page yet.
+pub fn town_name(known: Atlas, id: TownId) -> Text {
+  known.towns.get(id)?.name else (known.duplicates.get(id)?.town.name else "…")
+}
 
 pub fn towns_of(known: Atlas, leg: Leg) -> Text {
   "{town_name(known, leg.from.town)} to {town_name(known, leg.to.town)}"

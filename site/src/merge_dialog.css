@@ -1,0 +1,2 @@
+.fates li { justify-content: space-between; flex-wrap: nowrap }
+.fates strong { white-space: nowrap }

@@ -1,1 +1,0 @@
-.row-buttons { display: flex; justify-content: end }
