@@ -1,13 +1,16 @@
 // What a merge does to walks. They're in May 2026.
+import calls { Edit }
+import test_tabs { css }
 import server/scenarios { TestClient, kill, start }
+import ../share/geography { Town }
 import ./account { joined }
 import ./atlas { add_towns }
-import ./certificates { basis, certify }
+import ./certificates { basis, certify, rename }
 import ./credentials { may, sheet_for, town_id, version }
 import ./extents { extent, granted, rule_on }
 import ./merges { merge_towns, play_with_finisterre }
 import ./rides { breaks, distances, draft, stamp_id, submitted }
-import ./stamps
+import ./stamps { figures }
 
 with scenarios
 
@@ -132,5 +135,45 @@ test "a walk that a merge has left in one town can't be sent or certified" {
     expect ana.send(Server.credentials.send(version(ana, id))) fails e
       and e.message == "Add stamps from at least two towns first."
     expect certify(admin, waiting) fails e and e.message == "None of this walk can be credited."
+  })
+}
+
+// ## On the page
+
+test "typing a duplicate's name for a stamp offers the kept town, just once" with test_tabs {
+  play_with_finisterre(admin => {
+    add_towns(admin, ["Fisterre"])
+    merge_towns(admin, "Fisterre", "Finisterre")
+    merge_towns(admin)
+    ana = joined("ana")
+    id = draft(ana, "Corcubión 1")
+    tab = ana.open_tab("/walks/{id}")
+    tab.type("Town", each("Finisterre", "fisterre", "sterr"))
+    expect tab.texts(css("[role=option]")) == ["Fisterra"]
+    tab.press("enter")
+    tab.click("Add stamp")
+    expect shown_stamps(ana, id) == "Corcubión 1, Fisterra 2" and figures(tab)[0] == "10.9 km"
+  })
+}
+
+test "a duplicate leaves the maps, but for that of a walk that was certified there" with test_tabs {
+  play_with_finisterre(admin => {
+    placed = Town { name: "Finisterre", latitude: 42.88, longitude: -9.27 }
+    placing = Edit.of(Town { name: "Finisterre" }, placed)
+    _ = admin.send(Server.atlas.change_town(town_id(admin, "Finisterre"), placing))
+    (ana, stamps) = (joined("ana"), "Corcubión 1, Finisterre 2")
+    (certified, open) = (submitted(ana, stamps), draft(ana, stamps))
+    certify(admin, certified)
+    merge_towns(admin)
+
+    tab = ana.open_tab("/paths")
+    expect tab.count(css(".map circle")) == 63
+    for (id, town, towns_drawn) in [(open, "Fisterra", 63), (certified, "Finisterre", 64)] {
+      tab.visit("/walks/{id}")
+      expect tab.texts(css(".ink strong")) == ["Corcubión", town]
+      expect tab.texts(css(".days h3")) == ["In Corcubión", "Corcubión → {town}"]
+      expect tab.texts(css(".map text")).has(town) and tab.count(css(".map line.credited")) == 1
+      expect tab.count(css(".map circle")) == towns_drawn
+    }
   })
 }

@@ -59,7 +59,9 @@ view Consequences(shown: Merge, known: Atlas) {
       for to, path in shown.duplicate.paths key to {
         <li>
           <div>
-            <span>"The path to {town_name(known, to)} will {if shown.moves_path(to) { "move" } else { "go" }}"</span>
+            <span>
+              "The path to {town_name(known, to)} will {if shown.moves_path(to) { "move" } else { "go" }}"
+            </span>
             <small>{outcome(shown, to)}</small>
           </div>
           <strong>{km(path.length)}</strong>

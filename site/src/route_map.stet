@@ -19,6 +19,7 @@ pub view RouteMap(
   live width = room_for_map(F64(@window_width), usual_width)
   live named = if stamped.is_empty() { landmarks_first(known) } else { ends_first(stamped) }
   live passed = tones.keys().flat_map(ends => [ends.0, ends.1])
+  live drawn = with_duplicates(known, @named + @passed)
 
   task follow_window {
     loop {
@@ -27,7 +28,7 @@ pub view RouteMap(
     }
   }
 
-  chart = map_layout.chart(known, @named + @passed, @width) else return
+  chart = map_layout.chart(@drawn, @named + @passed, @width) else return
 
   <Zoomable label="Map" class="map">
     <svg viewBox="0 0 {chart.width} {chart.height}" role="img" aria-label="Map of the paths">
@@ -46,10 +47,10 @@ pub view RouteMap(
           r={if is_stamped { 5.5 } else { 3.0 }}
           class.stamped={is_stamped}
         >
-          <title>{known.towns.get(id)?.name else ""}</title>
+          <title>{@drawn.towns.get(id)?.name else ""}</title>
         </circle>
       }
-      for label in chart.labels(known, @named + @passed) {
+      for label in chart.labels(@drawn, @named + @passed) {
         if label.drop > 0.0 {
           town = chart.points[label.town]
           <path class="pointer" d="M {town.x} {town.y + 4.0} V {label.at.y - 11.0}"/>
@@ -58,6 +59,15 @@ pub view RouteMap(
       }
     </svg>
   </Zoomable>
+}
+
+// A certified walk may pass through a town that has since been merged.
+fn with_duplicates(take known: Atlas, wanted: [TownId]) -> Atlas {
+  for id, duplicate in known.duplicates {
+    if wanted.has(id) { known.towns[id] = duplicate.town }
+  }
+
+  known
 }
 
 // A map is laid out for about as many pixels as it gets, so that its names keep their size. This

@@ -60,7 +60,9 @@ pub view TownsTable(known: Atlas, may_edit: Bool) {
   if @edited_id is some(id) and known.towns.get(id) is some(town) {
     <TownEditor id={id} town={town} on.close={@edited_id = none}/>
   }
-  if @merged_id is some(id) { <MergeDialog id={id} known={known} on.close={@merged_id = none}/> }
+  if @merged_id is some(id) {
+    <MergeDialog id={id} known={known} on.close={@merged_id = none}/>
+  }
 }
 
 fn position(town: Town) -> Text {
