@@ -35,6 +35,12 @@ fn side_of(db: State, id: TownId) -> Side {
 
 // allow(mass-assignment): the merge that was seen is only compared.
 export mutation merge(staff: Staff, edit db: State, edit tx: Tx, seen: Seen<Merge>) {
+  before = copy db
+  carry_out(edit db, seen)
+  vouching.ask_newly_needed(before, db, staff, edit tx)
+}
+
+fn carry_out(edit db: State, seen: Seen<Merge>) {
   current = merge_of(db, seen.value.duplicate.id, seen.value.kept.id)
   seen.check_unchanged(
     current,
@@ -42,13 +48,11 @@ export mutation merge(staff: Staff, edit db: State, edit tx: Tx, seen: Seen<Merg
   )
 
   (duplicate, kept) = (current.duplicate.id, current.kept.id)
-  before = copy db
   move_paths(edit db.paths, current)
   check_no_close_loop(db, current)
   move_keepers(edit db.keepers, duplicate, kept)
   pass_answers(edit db.answers, duplicate, kept)
   record(edit db.duplicates, duplicate, kept)
-  vouching.ask_newly_needed(before, db, staff, edit tx)
 }
 
 fn move_paths(edit paths: Paths, shown: Merge) {

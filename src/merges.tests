@@ -1,13 +1,18 @@
 // Merging a town that was entered twice. The walks are in May 2026.
 import calls { Edit }
+import random
+import tasks
 import test_tabs { BrowserTab, css }
 import server/scenarios { TestClient, wait }
 import ../share/geography { Length, Town }
+import ../share/testimony { Reply }
 import ./account { joined }
 import ./atlas { ListedPath, add_towns }
 import ./certificates { basis, certify, rename }
 import ./credentials { may, play_on_the_camino, sheet_for, town_id }
 import ./keepers { keeper_in }
+import ./people { invited }
+import ./state { Answer, AnswerKey, Post }
 import ./loops { change, ends_of, join, path_between, settle }
 
 with scenarios
@@ -151,6 +156,122 @@ test "a page that was opened before a merge can't change the duplicate, or merge
 
     expect admin.send(Server.atlas.whole()) == known
   })
+}
+
+test "of two opposite merges and a new path, made at once, just one is saved" {
+  play_with_finisterre(admin => {
+    (vera, _) = invited("vera", :volunteer)
+    (there, back) =
+      (previewed(admin, "Finisterre", "Fisterra"), previewed(vera, "Fisterra", "Finisterre"))
+    adding = Server.atlas.add_path(there.value.duplicate.id, there.value.kept.id, 3, "")
+    simulate(only: [], () => {
+      were_saved = tasks.map_index(3, i => {
+        reply = match i {
+          0 => admin.post_call(Server.merges.merge(there))
+          1 => vera.post_call(Server.merges.merge(back))
+          else => admin.post_call(adding)
+        }
+
+        reply.status() == 200
+      })
+
+      known = admin.send(Server.atlas.whole())
+      expect were_saved.count(it => it) == 1 and known.duplicates.is_empty() == were_saved[2]
+      expect known.paths.all(it => known.towns.has(it.ends.0) and known.towns.has(it.ends.1))
+    })
+  })
+}
+
+test "a merge is made whole and once, even if the server crashes or its disk fails" {
+  play_with_finisterre(admin => {
+    merging = Server.merges.merge(previewed(admin, "Finisterre", "Fisterra"))
+    same_call = admin.with_header("idempotency-key", "k1")
+    _ = simulate(() => same_call.post_call(merging))
+    same_call.send(merging)
+    expect admin.send(Server.atlas.whole()).duplicates.size == 1
+    expect path_between(admin, "Fisterra", "Lires")?.length == 13.5
+  })
+}
+
+// ## Any merges
+
+// Each of five towns may have any path, keeper or answer. A path is over twice as long as all the
+// shorter ones, so no loop is close.
+fn drawn_state(edit rng: random.Rng) -> State {
+  var db = State {}, tenths = 1
+  for town in 1..=5 {
+    _ = db.add_town(Town { name: "{town}" })
+    for keeper in ["kike", "flor"] {
+      if rng.below(2) == 0 {
+        db.keepers.put((keeper, town), Post { hostel: "Casa {town}" })
+      }
+
+      for day in 1..=2 {
+        reply = Reply.all.get(rng.below(3)) else continue
+        db.answers.put(("ana", town, may(day), keeper), Answer {
+          hostel: "Casa",
+          reply,
+          note: "{town}",
+        })
+      }
+    }
+  }
+
+  for _ in 0..7 {
+    (from, to) = (1 + rng.below(5), 1 + rng.below(5))
+    if from != to {
+      db.paths.put(stretch(from, to), Path { length: Length.units(tenths) })
+    }
+
+    tenths *= 3
+  }
+
+  db
+}
+
+// The model lets each town stand for a list of the first ones, with the kept ones first. It has
+// whatever the first of those had, or the first "no record".
+test "any run of merges agrees with a plain model" (seed: u32) {
+  var rng = random.new(seed)
+  first = drawn_state(edit rng)
+  var db = copy first, groups = List.filled_by(5, i => List<Int>() + [i + 1])
+  while groups.size > 1 {
+    was = copy db
+    duplicate = groups.remove(rng.below(groups.size))
+    at = rng.below(groups.size)
+    groups[at].extend(duplicate)
+    carry_out(edit db, Seen.of(merge_of(db, duplicate[0], groups[at][0])))
+
+    var paths = Map<Stretch, Path>(), posts = Map<(Text, TownId), Post>()
+    for group in groups {
+      town = group[0]
+      expect group.all(it => db.kept_town(it) == town)
+      for keeper in ["kike", "flor"] {
+        if group.filter_map(it => first.keepers.get((keeper, it))).first() is some(post) {
+          posts[(keeper, town)] = post
+        }
+
+        for day in 1..=2 {
+          given = group.filter_map(it => first.answers.get(("ana", it, may(day), keeper)))
+          prevailing = if given.any(it => it.reply is :no_record) {
+            given.first_where(it => it.reply is :no_record)
+          } else {
+            given.first()
+          }
+
+          expect db.answers.get(("ana", town, may(day), keeper)) == prevailing
+        }
+      }
+
+      for other in groups.filter(it => it[0] > town) {
+        between = group.flat_map(from => other.filter_map(to => was.paths.get(stretch(from, to))))
+        if between.first() is some(path) { paths[(town, other[0])] = path }
+      }
+    }
+
+    expect db.paths.all().to_map() == paths and db.keepers.all().to_map() == posts
+    expect db.towns.all().to_map() == first.towns.all().to_map()
+  }
 }
 
 // ## On the page

@@ -11,6 +11,7 @@ import ./certificates { certify }
 import ./credentials { sheet_for, version }
 import ./desk { case_for }
 import ./main { play }
+import ./merges { merge_towns }
 import ./people { invited }
 import ./rebuild { february }
 import ./atlas
@@ -19,7 +20,8 @@ import ./stamps
 with scenarios
 
 // Towns 1 to 4 lie in a ring, and nothing leads to town 5. Path 0 joins towns 1 and 2, and so on.
-// Lengths are in tenths of a kilometer, and the two ways round never tie.
+// Town 5 may be merged into town 3. Lengths are in tenths of a kilometer, and the two ways round
+// never tie.
 const ring = [160, 250, 310, 390]
 const remeasured_ring = [440, 250, 310, 390]
 
@@ -53,7 +55,7 @@ fn drawn_trip(seed: u32) -> Trip {
   }
 }
 
-type Action = walk(Trip) | remeasure | rename_ana | crash
+type Action = walk(Trip) | remeasure | merge | rename_ana | crash
 type Actions = List<Action> where it.size <= 6
 
 data Stop { town: Int, day: Int, is_marked: Bool, is_suspect: Bool }
@@ -139,6 +141,7 @@ fn take_through(
   name: Str,
   trip: Trip,
   lengths: [Int],
+  is_merged: Bool,
   granted: [Granted],
 ) -> Granted? {
   if trip.stamps.is_empty() { return none }
@@ -155,7 +158,9 @@ fn take_through(
     walker.send(Server.stamps.add(id, stop.town, february(stop.day), "Bar {i}", stop.is_marked))
   }
 
-  stops = typed.sorted_by(stop => stop.day)
+  stops = typed
+    .map(stop => Stop { ..stop, town: if is_merged and stop.town == 5 { 3 } else { stop.town } })
+    .sorted_by(stop => stop.day)
   (running_total, set_out, arrived, running_breaks) = reckon(lengths, stops, [])
   expect sheet_for(walker, id).summary.distance.units == running_total
   expect sheet_for(walker, id).breaks == running_breaks
@@ -211,13 +216,14 @@ fn compare(actions: [Action]) {
     }
 
     var lengths = ring, anas_name = "ana", granted = List<Granted>()
-    for action in actions {
+    for turn, action in actions {
+      is_merged = actions[..turn].has(:merge)
       match action {
         :walk(trip) => {
           outcome = if trip.is_bos {
-            take_through(admin, bo, "bo", trip, lengths, granted)
+            take_through(admin, bo, "bo", trip, lengths, is_merged, granted)
           } else {
-            take_through(admin, ana, anas_name, trip, lengths, granted)
+            take_through(admin, ana, anas_name, trip, lengths, is_merged, granted)
           }
 
           if outcome is some(latest) { granted.push(latest) }
@@ -227,6 +233,7 @@ fn compare(actions: [Action]) {
           lengths = remeasured_ring
           _ = admin.send(Server.atlas.change_path((1, 2), Edit.of(was, Path { length: 44 })))
         }
+        :merge => if not is_merged { merge_towns(admin, "5", "3") }
         :rename_ana => {
           anas_name = admin.send(Server.people.rename(ana_id, Edit.of(anas_name, "{anas_name}!")))
         }
@@ -274,5 +281,7 @@ test "the desk agrees with that model on a busy month" {
     trip([(3, 4), (5, 0), (1, 1)], is_bos: true),
     :crash,
     trip([(1, 0), (2, 2), (4, 4)], is_in_second_week: true),
+    :merge,
+    trip([(2, 0), (5, 2), (3, 2), (4, 3)], is_bos: true, is_in_second_week: true),
   ])
 }

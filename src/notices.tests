@@ -10,6 +10,7 @@ import ./desk { hasty, sent_walk, steady }
 import ./keepers { keeper_in }
 import ./loops { join, settle }
 import ./main { play }
+import ./merges { merge_towns }
 import ./people { invited }
 import ./atlas
 import ./vouching
@@ -86,6 +87,7 @@ type Action =
   | set_path(is_long: Bool)
   | remove_path
   | split_path
+  | merge_palas
   | set_disabled(Walker, Bool)
 
 type Actions = List<Action> where it.size <= 8
@@ -112,6 +114,7 @@ fn check_lists_and_mail(actions: [Action]) {
     for turn, action in actions {
       (earlier, since) = (keepers.map(keeper => unanswered(keeper.0)), checkpoint())
       first_path = admin.send(Server.atlas.whole()).paths.first_where(it => it.ends == (1, 2))
+      is_merged = actions[..turn].has(:merge_palas)
       match action {
         :send(who) => {
           (walker, id) = (walkers[Int(who)], walks[Int(who)])
@@ -128,9 +131,9 @@ fn check_lists_and_mail(actions: [Action]) {
           }
         }
         :appoint(who, stop) =>
-          admin.send(Server.keepers.appoint(keepers[Int(who)].1, Int(stop) + 1, "Casa"))
+          admin.send(Server.keepers.appoint(keepers[Int(who)].1, town_for(stop, is_merged), "Casa"))
         :dismiss(who, stop) =>
-          admin.send(Server.keepers.dismiss(keepers[Int(who)].1, Int(stop) + 1))
+          admin.send(Server.keepers.dismiss(keepers[Int(who)].1, town_for(stop, is_merged)))
         :answer(who) => if earlier[Int(who)].first() is some(question) {
           keepers[Int(who)].0.send(Server.vouching.answer(question, :no_record, ""))
         }
@@ -145,7 +148,10 @@ fn check_lists_and_mail(actions: [Action]) {
         :remove_path => if first_path is some(listed) {
           admin.send(Server.atlas.remove_path(Seen.of(listed)))
         }
-        :split_path => if not actions[..turn].has(:split_path) { split_second_path(admin) }
+        :split_path => if not is_merged and not actions[..turn].has(:split_path) {
+          split_second_path(admin)
+        }
+        :merge_palas => if not is_merged { merge_towns(admin, "palas", "portomarin") }
         :set_disabled(who, is_now) => {
           admin.send(Server.people.set_disabled(accounts[Int(who)].1, is_now))
           is_disabled[Int(who)] = is_now
@@ -173,12 +179,21 @@ fn check_lists_and_mail(actions: [Action]) {
 
       wait(11m)
       for i, keeper in Keeper.all {
-        has_news = unanswered(keepers[i].0).any(question => not earlier[i].has(question))
+        var known = copy earlier[i]
+        for edit question in known {
+          if action is :merge_palas and question.visit.town == 3 { question.visit.town = 2 }
+        }
+
+        has_news = unanswered(keepers[i].0).any(question => not known.has(question))
         expect since.outgoing_calls("MAIL {keeper.name}@example.com").size
           == if has_news { 1 } else { 0 }
       }
     }
   })
+}
+
+fn town_for(stop: Stop, is_merged: Bool) -> Int {
+  if is_merged and stop is :palas { 2 } else { Int(stop) + 1 }
 }
 
 // Its halves come to just over a day's walk.
@@ -243,6 +258,16 @@ test "a keeper is mailed just when their list gains a stay, on a busy afternoon"
     :set_disabled(:ana, false),
     :set_disabled(:bo, false),
   ])
+}
+
+test "a keeper is mailed just when their list gains a stay, around a merge" (actions: Actions) {
+  set_time_limit(2m)
+  check_lists_and_mail(
+    [:appoint(:kike, :palas), :appoint(:pia, :portomarin), :send(:ana), :set_path(true)]
+      + actions.first_items(3)
+      + [:merge_palas]
+      + actions
+  )
 }
 
 test "a keeper can change any denial of theirs that the desk sees" (actions: Actions) {

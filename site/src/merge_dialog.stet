@@ -14,6 +14,7 @@ pub view MergeDialog(id: TownId, known: Atlas, on.close) {
 
   // If anything has changed since it was shown, it's refused, and then shown afresh.
   fn confirm(seen: Merge) {
+    // allow(unchecked-edit): no refresh changes what's shown, so it's just what they read.
     await Server.merges.merge(Seen.of(seen)) catch refusal {
       if refusal.code == "changed_elsewhere" {
         @shown = await Server.merges.preview(id, seen.kept.id)
