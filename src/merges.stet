@@ -6,7 +6,7 @@ import ../share/merge { Merge, Side }
 import ./atlas
 import ./duplicates { Duplicates }
 import ./loops
-import ./state { Answers, Keepers, Paths, State }
+import ./state { Answers, AnswerKey, Keepers, Paths, State, in_town }
 import ./vouching
 
 export query preview(_: Staff, db: State, duplicate: TownId, kept: TownId) -> Merge {
@@ -40,25 +40,80 @@ export mutation merge(staff: Staff, edit db: State, edit tx: Tx, seen: Seen<Merg
   vouching.ask_newly_needed(before, db, staff, edit tx)
 }
 
+// The rules' proofs go by these claims, and don't read the code.
 fn carry_out(edit db: State, seen: Seen<Merge>) {
+  spec duplicate = seen.value.duplicate.id
+  spec kept = seen.value.kept.id
+  claim identical(db, State {
+    ..old db,
+    paths: db.paths,
+    duplicates: db.duplicates,
+    keepers: db.keepers,
+    answers: db.answers,
+  })
+
+  claim if succeeds {
+    duplicate != kept
+      and (old db.duplicates).row(duplicate) is none
+      and (old db.duplicates).row(kept) is none
+  }
+
+  claim if succeeds {
+    is_recorded(old db.duplicates, db.duplicates, duplicate, kept)
+      and are_moved(old db.paths, db.paths, duplicate, kept)
+      and are_passed_on(old db.answers, db.answers, duplicate, kept)
+  }
+
+  // Whatever moves where, nobody is left walking to the duplicate, or rid of a denial.
+  claim if succeeds {
+    state.is_cut_off(db.paths, duplicate)
+      and state.are_denials_kept(old db.answers, db.answers, duplicate, kept)
+  }
+
   current = merge_of(db, seen.value.duplicate.id, seen.value.kept.id)
   seen.check_unchanged(
     current,
     message: "These towns or their paths have changed, so nothing was merged. Look again first.",
   )
 
-  (duplicate, kept) = (current.duplicate.id, current.kept.id)
-  move_paths(edit db.paths, current)
+  (from, into) = (current.duplicate.id, current.kept.id)
+  move_paths(edit db.paths, from, into)
   check_no_close_loop(db, current)
-  move_keepers(edit db.keepers, duplicate, kept)
-  pass_answers(edit db.answers, duplicate, kept)
-  record(edit db.duplicates, duplicate, kept)
+  move_keepers(edit db.keepers, from, into)
+  pass_answers(edit db.answers, from, into)
+  record(edit db.duplicates, from, into)
 }
 
-fn move_paths(edit paths: Paths, shown: Merge) {
-  for to, path in shown.duplicate.paths {
-    paths.remove(stretch(shown.duplicate.id, to))
-    if shown.moves_path(to) { paths.put(stretch(shown.kept.id, to), path) }
+// The kept town has its own path to each other town, or else the duplicate's. No other path
+// changes.
+spec fn are_moved(earlier: Paths, paths: Paths, duplicate: TownId, kept: TownId) -> Bool {
+  every ends: Stretch {
+    (low, high) = ends
+    if low == duplicate or high == duplicate {
+      paths.row(ends) is none
+    } else if low < high and (low == kept or high == kept) and earlier.row(ends) is none {
+      paths.row(ends) == earlier.row(stretch(duplicate, if low == kept { high } else { low }))
+    } else {
+      paths.row(ends) == earlier.row(ends)
+    }
+  }
+}
+
+fn move_paths(edit paths: Paths, duplicate: TownId, kept: TownId) {
+  require duplicate != kept
+  claim are_moved(old paths, paths, duplicate, kept)
+
+  for ends in paths.all().keys() {
+    if ends.0 != duplicate and ends.1 != duplicate { continue }
+    to = if ends.0 == duplicate { ends.1 } else { ends.0 }
+    if ends.0 < ends.1
+        and to != kept
+        and not paths.has(stretch(kept, to))
+        and paths.get(ends) is some(path) {
+      paths.put(stretch(kept, to), path)
+    }
+
+    paths.remove(ends)
   }
 }
 
@@ -76,17 +131,41 @@ fn check_no_close_loop(db: State, shown: Merge) {
 }
 
 fn move_keepers(edit keepers: Keepers, duplicate: TownId, kept: TownId) {
+  require duplicate != kept
+  claim every person_id: Text, town: TownId {
+    keepers.row((person_id, town))
+      == if town == duplicate {
+        none
+      } else if town == kept and (old keepers).row((person_id, kept)) is none {
+        (old keepers).row((person_id, duplicate))
+      } else {
+        (old keepers).row((person_id, town))
+      }
+  }
+
   for ((person_id, _), post) in keepers.all_with_key(it => it.town, duplicate).to_list() {
     keepers.remove((person_id, duplicate))
     if not keepers.has((person_id, kept)) { keepers.put((person_id, kept), post) }
   }
 }
 
+// In the kept town a "no record" prevails, and otherwise its own answer. No other answer changes.
+spec fn are_passed_on(earlier: Answers, answers: Answers, duplicate: TownId, kept: TownId) -> Bool {
+  every key: AnswerKey {
+    (own, other) = (earlier.row(key), earlier.row(in_town(key, duplicate)))
+    is_replaced = own is none or (own?.reply == :vouched and other?.reply == :no_record)
+    answers.row(key) == if key.1 == kept and is_replaced { other } else { own }
+  }
+}
+
 // The duplicate's rows stay too, for the certified walks that still have a stamp there.
 fn pass_answers(edit answers: Answers, duplicate: TownId, kept: TownId) {
-  for ((walker_id, town, date, keeper_id), answer) in answers.all().to_list() {
-    if town != duplicate { continue }
-    key = (walker_id, kept, date, keeper_id)
+  require duplicate != kept
+  claim are_passed_on(old answers, answers, duplicate, kept)
+
+  for (given_at, answer) in answers.all().to_list() {
+    if given_at.1 != duplicate { continue }
+    key = in_town(given_at, kept)
     prevails = match answers.get(key)?.reply {
       none => true
       some(:vouched) => answer.reply is :no_record
@@ -98,7 +177,25 @@ fn pass_answers(edit answers: Answers, duplicate: TownId, kept: TownId) {
 }
 
 // The duplicate's own duplicates go with it.
+spec fn is_recorded(
+  earlier: Duplicates,
+  duplicates: Duplicates,
+  duplicate: TownId,
+  kept: TownId,
+) -> Bool {
+  every town: TownId {
+    duplicates.row(town)
+      == if town == duplicate or earlier.row(town) == duplicate {
+        some(kept)
+      } else {
+        earlier.row(town)
+      }
+  }
+}
+
 fn record(edit duplicates: Duplicates, duplicate: TownId, kept: TownId) {
+  claim is_recorded(old duplicates, duplicates, duplicate, kept)
+
   for (earlier, into) in duplicates.all().to_list() {
     if into == duplicate { duplicates.put(earlier, kept) }
   }

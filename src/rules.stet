@@ -54,10 +54,39 @@ pub State is saved_state.Stored {
     kept_towns = tx.keeps_rule("a town is never removed", towns_stay)
     proved require kept_towns
 
-    own_town = answers.all_changes(before.answers, ((walker, town, date, keeper), _, answer) => {
+    // A duplicate only gets another kept town when its own is merged into that one.
+    lasting = duplicates.all_changes(before.duplicates, (id, was, now) => {
+      kept = now else return false
+      not duplicates.has(kept)
+        and if was is some(earlier) {
+          duplicates.get(earlier) == kept
+        } else {
+          not duplicates.all().values().has(id)
+        }
+    })
+
+    kept_merged =
+      tx.keeps_rule("a merge is never undone, and a duplicate takes no part in another", lasting)
+    proved require kept_merged
+
+    cut_off = duplicates.all_changes(
+      before.duplicates,
+      (id, was, _) => was is not none or has_no_path(paths, id),
+    )
+    kept_cut_off = tx.keeps_rule("after a merge, no path leads to the duplicate", cut_off)
+    proved require kept_cut_off
+
+    with_denials = duplicates.all_changes(before.duplicates, (id, was, now) => {
+      was is not none or (now is some(kept) and keeps_denials(before.answers, answers, id, kept))
+    })
+
+    kept_denials = tx.keeps_rule("a merge never loses a keeper's denial", with_denials)
+    proved require kept_denials
+
+    own_town = answers.all_changes(before.answers, (key, _, answer) => {
+      (walker, town, _, keeper) = key
       is_own = keeper == actor.id and keeper != walker and before.keepers.has((keeper, town))
-      answer is some(given)
-        and (is_own or is_passed_on(given, (walker, town, date, keeper), before, after))
+      answer is some(given) and (is_own or is_passed_on(given, key, before, after))
     })
 
     kept_answers =
@@ -279,18 +308,6 @@ fn Change.takes_number(self, next: Int, count: Int) -> Bool {
 fn Change.certifies_new_days(self, before: State) -> Bool {
   extent = @now?.grant?.certificate.extent else return true
   has_free_dates(before.credentials, @owner, extent)
-}
-
-// ## Merges
-
-// Whether the keeper had given this very answer in a town that has just been merged into this one.
-fn is_passed_on(answer: Answer, key: AnswerKey, before: State, after: State) -> Bool {
-  (walker, town, date, keeper) = key
-  after.duplicates.all().to_list().any(((duplicate, kept)) => {
-    kept == town
-      and not before.duplicates.has(duplicate)
-      and before.answers.get((walker, duplicate, date, keeper)) == answer
-  })
 }
 
 // ## Rulings

@@ -1,6 +1,7 @@
 // What the server saves. Rows are held in memory, and each change is synced to a log on disk before
 // the reply is sent.
 part fair_grants
+part fair_merges
 part rules
 
 import text_search
@@ -109,6 +110,9 @@ pub PostIndexes is store.Indexes<(Text, TownId), Post> {
 // The walker's id, the town, the date and the keeper's id. An answer isn't kept with a credential,
 // so a walker can't be rid of one by typing the same stamp afresh, or by starting again.
 pub type AnswerKey = (Text, TownId, Date, Text)
+
+// The same keeper's answer about the same walker and date, in another town.
+pub fn in_town(key: AnswerKey, town: TownId) -> AnswerKey { (key.0, town, key.2, key.3) }
 
 pub data Answer { hostel: HostelName, reply: Reply, note: Note }
 

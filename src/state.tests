@@ -220,6 +220,40 @@ fn merging(before: State = sample_state(), make_edit: fn(edit State)) -> Text {
   })
 }
 
+test "after a merge, no path leads to the duplicate" {
+  expect merging(db => db.paths.put((1, 2), Path { length: each(22.2, 5) }))
+    == "after a merge, no path leads to the duplicate"
+  expect broken_rule("vera", db => db.duplicates.put(2, 3))
+    == "after a merge, no path leads to the duplicate"
+}
+
+test "a merge never loses a keeper's denial" {
+  (rule, vouched) = ("a merge never loses a keeper's denial", Answer { ..denial, reply: :vouched })
+  key: AnswerKey = ("ana", 3, february(1), "kike")
+  expect merging(db => db.answers.remove(key)) == rule
+  expect merging(db => db.answers.put(key, vouched)) == rule
+
+  // This one is the kept town's own.
+  var before = sample_state()
+  before.answers.put(in_town(key, 1), vouched)
+  before.answers.put(key, denial)
+  expect merging(before: before, _ => {}) == ""
+  expect merging(before: before, db => db.answers.put(key, vouched)) == rule
+}
+
+test "a merge is never undone, and a duplicate takes no part in another" {
+  rule = "a merge is never undone, and a duplicate takes no part in another"
+  var before = sample_state()
+  before.towns.insert(4, Town { name: "Mellid" })
+  before.duplicates.put(4, 1)
+  expect merging(before: before, db => db.duplicates.put(4, 3)) == ""
+  expect merging(before: before, _ => {}) == rule
+  expect broken_rule("vera", before: before, db => db.duplicates.remove(4)) == rule
+  for (duplicate, kept) in [(4, 2), (3, 4), (3, 3)] {
+    expect broken_rule("vera", before: before, db => db.duplicates.put(duplicate, kept)) == rule
+  }
+}
+
 test "a merge only passes on the answers that were given in its duplicate" {
   rule = "a keeper answers only for others' stays in their own town"
   expect merging(_ => {}) == ""

@@ -8,7 +8,7 @@ import ../share/walk { Walk }
 import ./access { Question }
 import ./atlas
 import ./notices
-import ./state { Answer, AnswerKey, State, database }
+import ./state { Answer, AnswerKey, State, database, in_town }
 
 // All that a keeper is shown of a walk. `reply` and `note` are their own.
 pub data Request { question: Question, walker: Text, town: Text, reply: Reply?, note: Text }
@@ -110,10 +110,7 @@ pub fn ask_newly_needed(before: State, after: State, staff: Staff, edit tx: Tx) 
 
   // A stay isn't new just because its town has been merged.
   awaited = awaited_answers(before, access.at_stage(before, tx.members, staff, :at_desk))
-  earlier = Set.of(awaited.map(((walker_id, town, date, keeper_id)) => {
-    (walker_id, after.kept_town(town), date, keeper_id)
-  }))
-
+  earlier = Set.of(awaited.map(key => in_town(key, after.kept_town(key.1))))
   for key in awaited_answers(after, access.at_stage(after, tx.members, staff, :at_desk)) {
     if not earlier.has(key) { notices.ask_keeper(edit tx, key.3) }
   }
