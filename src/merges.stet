@@ -6,7 +6,7 @@ import ../share/merge { Merge, Side }
 import ./atlas
 import ./duplicates { Duplicates }
 import ./loops
-import ./state { Answers, AnswerKey, Keepers, Paths, State, in_town }
+import ./state { Answer, AnswerKey, Answers, Keepers, Paths, State, in_town }
 import ./vouching
 
 export query preview(_: Staff, db: State, duplicate: TownId, kept: TownId) -> Merge {
@@ -103,18 +103,41 @@ fn move_paths(edit paths: Paths, duplicate: TownId, kept: TownId) {
   require duplicate != kept
   claim are_moved(old paths, paths, duplicate, kept)
 
-  for ends in paths.all().keys() {
-    if ends.0 != duplicate and ends.1 != duplicate { continue }
-    to = if ends.0 == duplicate { ends.1 } else { ends.0 }
-    if ends.0 < ends.1
-        and to != kept
-        and not paths.has(stretch(kept, to))
-        and paths.get(ends) is some(path) {
-      paths.put(stretch(kept, to), path)
+  its_own = paths.all().keys().filter(ends => ends.0 == duplicate or ends.1 == duplicate)
+  for at, ends in its_own {
+    invariant every key: Stretch {
+      source = stretch(duplicate, other_end(key, kept))
+      paths.row(key)
+        == if its_own[..at].has(key) {
+          none
+        } else if is_free(old paths, key, duplicate, kept) and its_own[..at].has(source) {
+          (old paths).row(source)
+        } else {
+          (old paths).row(key)
+        }
     }
 
+    to = other_end(ends, duplicate)
+    path = paths.get(ends) else panic("it was just listed")
     paths.remove(ends)
+
+    // Every saved path has its lower end first, but the proof doesn't know that.
+    if ends.0 < ends.1 and to != kept and not paths.has(stretch(kept, to)) {
+      paths.put(stretch(kept, to), path)
+    }
   }
+}
+
+fn other_end(ends: Stretch, town: TownId) -> TownId {
+  if ends.0 == town { ends.1 } else { ends.0 }
+}
+
+// Whether a path of the duplicate's could move to this stretch.
+spec fn is_free(paths: Paths, ends: Stretch, duplicate: TownId, kept: TownId) -> Bool {
+  ends.0 < ends.1
+    and (ends.0 == kept or ends.1 == kept)
+    and other_end(ends, kept) != duplicate
+    and paths.row(ends) is none
 }
 
 // This comes after every path has moved, since two of them may lie on one loop.
@@ -143,19 +166,37 @@ fn move_keepers(edit keepers: Keepers, duplicate: TownId, kept: TownId) {
       }
   }
 
-  for ((person_id, _), post) in keepers.all_with_key(it => it.town, duplicate).to_list() {
-    keepers.remove((person_id, duplicate))
-    if not keepers.has((person_id, kept)) { keepers.put((person_id, kept), post) }
+  appointed = keepers.all_with_key(it => it.town, duplicate).keys()
+  for at, key in appointed {
+    invariant every person_id: Text, town: TownId {
+      has_moved = appointed[..at].has((person_id, duplicate))
+      keepers.row((person_id, town))
+        == if has_moved and town == duplicate {
+          none
+        } else if has_moved and town == kept and (old keepers).row((person_id, kept)) is none {
+          (old keepers).row((person_id, duplicate))
+        } else {
+          (old keepers).row((person_id, town))
+        }
+    }
+
+    post = keepers.get(key) else panic("it was just listed")
+    keepers.remove(key)
+    if not keepers.has((key.0, kept)) { keepers.put((key.0, kept), post) }
+  }
+}
+
+spec fn are_passed_on(earlier: Answers, answers: Answers, duplicate: TownId, kept: TownId) -> Bool {
+  every key: AnswerKey {
+    answers.row(key) == prevailing(earlier, key, duplicate, kept)
   }
 }
 
 // In the kept town a "no record" prevails, and otherwise its own answer. No other answer changes.
-spec fn are_passed_on(earlier: Answers, answers: Answers, duplicate: TownId, kept: TownId) -> Bool {
-  every key: AnswerKey {
-    (own, other) = (earlier.row(key), earlier.row(in_town(key, duplicate)))
-    is_replaced = own is none or (own?.reply == :vouched and other?.reply == :no_record)
-    answers.row(key) == if key.1 == kept and is_replaced { other } else { own }
-  }
+spec fn prevailing(earlier: Answers, key: AnswerKey, duplicate: TownId, kept: TownId) -> Answer? {
+  (own, other) = (earlier.row(key), earlier.row(in_town(key, duplicate)))
+  is_replaced = own is none or (own?.reply == :vouched and other?.reply == :no_record)
+  if key.1 == kept and is_replaced { other } else { own }
 }
 
 // The duplicate's rows stay too, for the certified walks that still have a stamp there.
@@ -163,16 +204,25 @@ fn pass_answers(edit answers: Answers, duplicate: TownId, kept: TownId) {
   require duplicate != kept
   claim are_passed_on(old answers, answers, duplicate, kept)
 
-  for (given_at, answer) in answers.all().to_list() {
-    if given_at.1 != duplicate { continue }
-    key = in_town(given_at, kept)
-    prevails = match answers.get(key)?.reply {
+  given = answers.all().keys().filter(key => key.1 == duplicate)
+  for at, source in given {
+    invariant every key: AnswerKey {
+      answers.row(key)
+        == if given[..at].has(in_town(key, duplicate)) {
+          prevailing(old answers, key, duplicate, kept)
+        } else {
+          (old answers).row(key)
+        }
+    }
+
+    (answer, target) = (answers.get(source) else panic("it was just listed"), in_town(source, kept))
+    prevails = match answers.get(target)?.reply {
       none => true
       some(:vouched) => answer.reply is :no_record
       some(:no_record) => false
     }
 
-    if prevails { answers.put(key, answer) }
+    if prevails { answers.put(target, answer) }
   }
 }
 
