@@ -2,7 +2,7 @@
 """Takes the largest walk there can be through the built server: 400 stamps that go back and forth
 between the two ends of the main Caminos. It checks the total, and that no reply is slow. It does
 the same with a ride to every other stamp. Then it sends the desk all that one walker may, along a
-way with a town in every village."""
+way with a town in every village, and merges the town where those walks turn."""
 import datetime
 import json
 import os
@@ -102,6 +102,22 @@ def fill_the_desk():
 
     seconds = min(timeit.repeat(lambda: call("desk/list", stage="at_desk"), number=1, repeat=3))
     assert seconds < 1, f"One walker has made the desk take {seconds:.1f} s to list."
+    return ends[1]
+
+
+def merge_a_hub(hub):
+    for n in range(280):
+        hamlet = call("atlas/add_town", town={"name": f"Hamlet {n}"})
+        call("atlas/add_path", **{"from": hub, "to": hamlet, "length": 1.5, "way": ""})
+
+    kept = call("atlas/add_town", town={"name": "Kept"})
+    started = time.monotonic()
+    call("merges/merge", seen=call("merges/preview", duplicate=hub, kept=kept))
+    print(f"A town with 281 paths was merged in {time.monotonic() - started:.3f} s.")
+
+    listed = call("desk/list", stage="at_desk")[-1]
+    assert (listed["distance"], listed["extent"]["to"]) == (781.2, "Kept"), listed
+    assert sum(kept in path["ends"] for path in call("atlas/whole")["paths"]) == 281
 
 
 settings = {**os.environ, "ADMIN_EMAIL": EMAIL, "ADMIN_PASSWORD": PASSWORD}
@@ -110,7 +126,7 @@ try:
     sign_in_when_ready()
     walk_back_and_forth()
     ride_back_each_time()
-    fill_the_desk()
+    merge_a_hub(fill_the_desk())
 finally:
     server.terminate()
     server.wait()
