@@ -70,10 +70,10 @@ pub fn Credential.shown_stamps(self, duplicates: Duplicates) -> List<Stamp> {
   grant = @grant else return in_kept_towns(@stamps, duplicates)
 
   // Each stamp gave one leg, in order of date.
-  legs = grant.walk.days.flat_map(day => day.legs)
+  towns = grant.walk.days.flat_map(day => day.legs.map(leg => leg.to.town))
   var shown = copy @stamps
   for i, at in List.filled_by(shown.size, at => at).sorted_by(at => @stamps[at].date) {
-    shown[at].town = legs[i].to.town
+    shown[at].town = towns[i]
   }
 
   shown
