@@ -26,48 +26,77 @@ The map can't tell a variant from one way that's been entered twice, as when a t
 Where routes tie, each tie is settled in turn by the route with the least that's new. Several ties together may still not give the least possible total.
 
 ## What's proved, and what's tested
-Proved, for any stamps and paths:
-- The search is given each saved path, both ways and at its saved length, and nothing else.
-- A way is a ride just if its stamp is marked and follows one in another town. A ride has no route, and earns nothing whatever the rulings.
-- Any other route from one stamp to the next is a real one, and no other is shorter. There's said to be no path only if there's none. Noticing and breaking ties is only tested.
-- The days are in order of date, and stamps of one date keep their order. Each stamp gives just one leg, which starts where the last one ended.
-- A day is doubtful just when NOTES.md says so, including after dates with no stamps. Whatever the dates and the rides, over 60 km on foot from one stamp to the next is doubtful, and so is over 40 km between two of one date, or in the rest of a day after a ride. The stays picked for keepers are at each end of a doubtful day, or of its ways on foot if it has a ride.
-- A way is only left out by a ruling on that very day, which leaves out the whole day or names that way. A day's only ruling is followed.
-- No saved path is credited twice, in either direction, though two paths may lie on the same ground. What's credited is just what lies on the ways on foot that aren't left out, and the distance is the sum of those paths.
-- The stamps that are picked as a walk's ends on foot are where its first walked way begins and its last one ends, and there are none only if nothing was walked. No credited day is outside them.
-- The breaks that are found are just the places where a walked way doesn't begin in the town where the last ended, in order. That the page and the certificate word them rightly is only tested.
-- If a keeper has no record of a stamp that's in a walk, that stay is among those found for the walk, and among those picked for the stamp's day. That the page shows it is only tested.
-- A loop that's asked about is close, and goes by a shortest other way. The function that saves a path unasked refuses just when such a loop is found, and none is found only if the length is unchanged, there's no other way, or a shortest one isn't close. That every tied way is tried, and that each mutation uses that function, is only tested.
-- A choice is only saved for the loop that came with it, and changes no path but the one entered and, on the same ground, the longest.
-- A merge gives the kept town the duplicate's path to each town that it had none to, and changes no path but the duplicate's. It gives it the duplicate's keepers, and someone who keeps both has the kept town's hostel name. Of a keeper's answers in both, a "no record" prevails, and otherwise the kept town's. The function that does it changes no town's name or position, and no credential. That it does what the volunteer was shown, and is refused if that's out of date or makes a close loop, is only tested.
-- Reading stamps through the merges changes only the town of each one that's in a duplicate, to its kept town. That every screen reads them so, and that a certified walk is shown in the towns that it was granted with, is only tested.
+A *way* goes from one stamp to the next, and it's *walked* if it's on foot, follows known paths and isn't left out. NOTES.md explains the other terms.
 
-Proved, for every mutation, and also checked on every change:
-- A new certificate is for the walk that its stamps make in their kept towns, on the saved paths, and has that walk's distance, its ends on foot and all of its breaks.
+These gaps apply to every rule below:
+- The proofs are about what the server works out and saves. What the pages show and print is only tested.
+- A walker, a keeper or a volunteer means one account. Nothing notices a person who has two.
+- The proofs say what can't be saved, and not that a fair request is accepted. That's tested, also by comparing generated walks with a plain model.
+- They trust Stet's store, and don't cover a request that panics, which saves nothing.
+
+### Proved of how a walk is worked out
+This holds for any stamps and paths.
+- Routes use just the saved paths, in either direction and at their saved lengths.
+- The days are in order of date, and stamps of one date keep their order. Each stamp gives one way, which starts where the last one ended.
+- A stamp in a duplicate town is read as one in the kept town, and nothing else about it changes. That every screen reads it so, and that a certified walk keeps the towns that it was granted with, is only tested.
+- A way is a ride just if its stamp is marked and follows one in another town. A ride earns nothing, whatever the rulings.
+- Any other way takes a real route, and none is shorter. There's said to be no path only if there's none. Noticing and breaking ties is only tested.
+- A day is doubtful just when NOTES.md says so. Whatever the dates and the rides, that includes over 60 km on foot between two stamps, over 40 km between two of one date, and over 40 km in the rest of a day after a ride.
+- A way is left out only by a ruling on its own day, for the whole day or for that way. That ruling is followed.
+- The distance is the sum of the paths on the walked ways. No path counts twice, in either direction, though two paths may lie on the same ground.
+- A walk starts where its first walked way begins, and ends where its last one does. No credited day is outside those dates.
+- It has a break just where a walked way doesn't begin in the town where the last one ended, and the breaks are in order.
+- The stays in doubt are at each end of a doubtful day, or of its ways on foot if it has a ride. That their keepers are then asked is only tested.
+- A keeper's "no record" of a stamp is in the evidence for any walk that has that stamp, and for its day.
+
+### Proved of every change that's saved
+These are also checked as each change is made.
+
+Certificates:
+- A new certificate has the distance, the start, the end and all the breaks that its stamps give on the saved paths.
 - It isn't granted until every doubtful day has a ruling, or if it shares a date with another of its walker's.
 - It has the names on its walker's and its volunteer's accounts, and the time of the grant.
 - It takes the next number, and the count of certificates changes with nothing else.
 - A certified credential never changes, down to its breaks and its stamps' marks, and isn't deleted.
-- Only its walker changes a credential's stamps or their marks, and never while it's at the desk.
-- Only a volunteer other than its walker rules on a day, sends a credential back or certifies it, and it's never sent back without an explanation.
-- Nobody rules on, sends back or certifies a disabled walker's credential.
+
+Who can do what:
+- Only its walker changes a credential's stamps or their marks, and never while it's at the desk. A merge can still change the town that a stamp counts for, until it's certified.
+- Only a volunteer other than its walker rules on a day, sends a credential back or certifies it. Nobody does while the walker is disabled.
+- A credential is never sent back without an explanation.
 - A new ruling is on a doubtful day, is the only one for its date, and has a reason if it leaves anything out. Any ways that it names are that day's, and on foot. That the day has several is only tested.
-- A keeper answers only for other people's stays, in their own towns. The only other way that an answer is written is by a merge, which copies it unchanged from the duplicate to the kept town.
-- Only a volunteer changes a name, or the towns, paths and keepers, or merges towns, and no town is removed.
-- A merge leaves no path to its duplicate. Every "no record" is still there, and each in the duplicate is now in the kept town.
-- A merge is never undone, and a duplicate is never merged again or merged into. It only follows its kept town.
+- A keeper answers only for other people's stays, in their own towns. Nothing else writes an answer, except that a merge copies one unchanged to the kept town.
+- Only a volunteer changes a person's name, or the towns, paths and keepers, or merges towns. No town is removed.
 
-It's also proved that no mutation can give two certificates the same number, and that the function that draws one up only gives it the name, distance, towns, dates and breaks that came with the request as what the volunteer saw. That the page sends what it showed is only tested.
+Merges:
+- A merge leaves no path to its duplicate. No "no record" is lost, and each in the duplicate is now in the kept town.
+- A merge is never undone, and a duplicate takes no part in another, except to follow its kept town.
 
-No rule guards a credential's title or history until it's certified, or makes its revision go up, which is how a stale screen is noticed.
+### Also proved
+- No two certificates get the same number.
+- A certificate has the name, distance, towns, dates and breaks that the page sent as what the volunteer saw. That the page sends what it showed is only tested.
+- A merge gives the kept town the duplicate's path to each town that it had none to. It changes no other path, no town's name or position, and no credential. Of a keeper's answers in both towns, a "no record" prevails, and otherwise the kept town's.
+- The step that passes on a duplicate's keepers gives them all to the kept town, and someone who keeps both has the kept town's hostel name. That a merge takes that step is only tested.
+- The search for a close loop only finds one that's close and goes by a shortest other way. It finds none only if there's no other way, or a shortest one isn't close. That it tries every tied way, and that it's run on each new, changed or moved path, is only tested. So "a close loop is never saved unasked" isn't proved.
+- A volunteer's answer about a loop is only saved if the loop that the page sent with it is still the one that's found. It changes just the path that they entered and, for the same ground, the longest.
+- There are only three ways for a request to read a credential. A walker's gives only their own, a volunteer's never gives a draft, and a keeper's gives only stays in their own towns. Looking up a stranger's walk, or a draft at the desk, gets the same refusal as for no walk at all. That no reply then gives away a draft, or the rest of a walk to a keeper, is only tested.
 
-Those proofs are about this build's changes, and say nothing of what an earlier one saved. No test in the project opens an earlier build's data folder, so try that by hand when a saved type changes. A new build does check as it starts that the saved certificates are numbered from 1 to their count, and won't start otherwise. The proofs take the store on trust, and don't cover a call that panics, which saves nothing. Nor do they say that a fair request is accepted. That's tested, also by taking generated walks through the server beside a plain model.
+### Checked on every change, but not proved
+A change that breaks one of these isn't saved.
+- A new path joins two listed towns, so never a duplicate, and isn't also saved the other way round.
+- A town's new name can be seen, and is no other town's. Only its kept town takes a duplicate's.
+- A walk isn't sent if its walker would then have over 1,000 stamps waiting.
 
-Checked on every change, which isn't saved otherwise, but not proved: a new path joins two listed towns, so never a duplicate, and isn't also saved the other way round. A town's new name isn't blank to look at, or another's, and only its kept town takes a duplicate's. A walk isn't sent if its walker would then have over 1,000 stamps waiting.
+### Only tested
+Everything else is only tested, including:
+- that a merge does what the volunteer was shown, and is refused, changing nothing, if that's out of date or makes a close loop;
+- that a change from any other out-of-date screen is refused, and that a credential's title and history are safe before it's certified;
+- that a disabled walker's walks leave the lists and can't be answered for, and that a keeper can change a "no record";
+- that a stamp keeps its mark when it's moved or put back;
+- that a walk needs a way on foot to be sent, and that counting a disputed day needs a reason;
+- the limits on stamps, which characters are invisible, the mail and the wording of refusals;
+- races, lost replies and crashes.
 
-Only three functions and the store's rules can look inside a saved credential. It's proved that one gives it only to its walker, that the volunteers' never gives a draft, and that the keepers' gives only stays in their own towns. Looking up a stranger's walk, or a draft at the desk, is proved to get the same refusal as for no walk at all. That no reply gives away a draft in another way, or the rest of a walk to a keeper, is only tested.
-
-Everything else is only tested, including what the pages show, that a disabled walker's walks leave the lists and can't be answered for, that a keeper can change a denial, that a mark stays with a stamp that's moved or put back, that a walk needs a way on foot to be sent, that a refused merge changes nothing, which characters are invisible, the limits on stamps, the reason that a disputed day needs, the mail, the wording of refusals, other stale screens, races, lost replies and crashes.
+Nothing is proved of what an earlier build saved, and no test opens an earlier build's data folder. So try that by hand when a saved type changes. A new build does check that the saved certificates are numbered from 1 to their count, and won't start otherwise.
 
 ## Reading the code
 - share/ has the plain types and sums that both sides use. Start with days.stet and walk.stet.
