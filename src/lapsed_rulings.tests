@@ -1,10 +1,16 @@
 // What the desk is told of a ruling that left something out, once its day has changed.
+import random
 import test_tabs { BrowserTab, css }
 import server/scenarios { TestClient, kill, start }
+import ../share/geography { Km, Path }
 import ../share/walk { Verdict }
 import ./account { joined }
-import ./credentials { may, play_on_the_camino, town_id, version }
+import ./atlas { add_towns }
+import ./certificates { basis, certify }
+import ./credentials { may, play_on_the_camino, sheet_for, town_id, version }
 import ./desk { case_dated }
+import ./loops { change }
+import ./merges { merge_towns }
 import ./people { invited }
 import ./rides { stamp_id, submitted }
 import ./stamps { figures }
@@ -27,9 +33,9 @@ fn decide(volunteer: TestClient, id: Str, day: Int, verdict: Verdict, reason: St
 }
 
 // Takes a walk back, changes it, and sends it again.
-fn amend(walker: TestClient, id: Str, change: fn()) {
+fn amend(walker: TestClient, id: Str, make_change: fn()) {
   walker.send(Server.credentials.take_back(id))
-  change()
+  make_change()
   walker.send(Server.credentials.send(version(walker, id)))
 }
 
@@ -62,5 +68,115 @@ test "whoever grants a walk is told of a day that was left out, and has since be
     printed = desk.screen()
     expect printed.contains("66.0 km")
     expect not ["bus", "ruling", "left out", "Roncesvalles"].any(word => printed.contains(word))
+  })
+}
+
+// The merge changes no distance, end, break or stay, and leaves no day to rule on.
+test "a grant is refused if a ruling has lapsed since the volunteer saw the walk" {
+  play_on_the_camino(admin => {
+    add_towns(admin, ["Palas"])
+    id = submitted(joined("ana"), "Sarria 1, Palas de Rei 2, Palas 3, Palas de Rei 3, O Pedrouzo 4")
+    for day in [2, 4] { decide(admin, id, day, :counted, "") }
+    decide(admin, id, 3, :left_out, "By taxi")
+    stale = Server.certificates.grant(basis(admin, id))
+    merge_towns(admin, "Palas", "Palas de Rei")
+    expect admin.send(stale) fails e and e.code == "changed_elsewhere"
+    certify(admin, id)
+  })
+}
+
+// ## Any change to any walk
+
+// A date's latest ruling. `ways` names those that it left out.
+data Decision { reason: Text, ways: List<Text> }
+
+// No path leads to Melid until it's merged into Melide.
+const towns_ahead: [Str] = ["Portomarín", "Palas de Rei", "Melid", "Arzúa", "O Pedrouzo"]
+
+fn draw_decision(
+  edit rng: random.Rng,
+  admin: TestClient,
+  id: Str,
+  day: Int,
+  reason: Str,
+) -> Decision {
+  legs = copy case_dated(admin, id, may(day)).value.day.legs
+  on_foot = List.filled_by(legs.size, at => at).filter(at => {
+    not legs[at].is_ride and legs[at].from.town != legs[at].to.town
+  })
+
+  one = on_foot[rng.below(on_foot.size)]
+  (verdict, left_out): (Verdict, List<Int>) = match rng.below(4) {
+    0 => (:counted, [])
+    1 if on_foot.size > 1 => (:left_out_in_part([one]), [one])
+    else => (:left_out, on_foot)
+  }
+
+  decide(admin, id, day, verdict, reason)
+  towns = admin.send(Server.atlas.whole()).towns
+  ways = left_out.map(at => "{towns[legs[at].from.town].name} to {towns[legs[at].to.town].name}")
+  Decision { reason, ways }
+}
+
+// The first day is left alone, so that the walk can always be sent.
+fn draw_amendment(edit rng: random.Rng, ana: TestClient, id: Str) {
+  stamps = sheet_for(ana, id).stamps.filter(stamp => stamp.date != may(1))
+  (stamp, other) = (stamps[rng.below(stamps.size)], stamps[rng.below(stamps.size)])
+  (kind, date, place) =
+    (rng.below(4), may(2 + rng.below(5)), "Bar {version(ana, id).value.revision}")
+  amend(ana, id, () => {
+    if kind == 0 { _ = ana.send(Server.stamps.remove(id, stamp.id)) }
+    match kind {
+      0 | 1 => ana.send(Server.stamps.add(id, stamp.town, date, place))
+      2 => ana.send(Server.stamps.mark(id, stamp.id, not stamp.is_by_ride))
+      else => ana.send(Server.stamps.move(id, stamp.id, other.id))
+    }
+  })
+}
+
+// Each date's latest ruling that left anything out is in its day, or else in a notice.
+fn check_nothing_is_forgotten(desk: BrowserTab, decisions: Map<Int, Decision>) {
+  in_force = desk.texts(css(".ruling"))
+  expect notices(desk) == decisions.keys().sorted().flat_map(day => {
+    Decision { reason, ways } = decisions[day]
+    if ways.is_empty() or in_force.any(it => it.contains(reason)) { return List<Text>() }
+    [
+      "May {day}, 2026: this ruling no longer applies",
+      "Admin left out {ways.join(", and ")}.",
+      "“{reason}”",
+    ]
+  })
+}
+
+test "whatever changes, the desk is shown all that was left out and not ruled on since" (
+  seed: u32,
+) {
+  set_time_limit(2m)
+  play_on_the_camino(admin => {
+    var rng = random.new(seed), decisions = Map<Int, Decision>(), is_merged = false
+    add_towns(admin, ["Melid"])
+    ana = joined("ana")
+    ahead = List.filled_by(6, i => "{towns_ahead[(i * 2 + rng.below(2)) % 5]} {2 + i / 2}")
+    id = submitted(ana, "Triacastela 1, Sarria 1, {ahead.join(", ")}")
+    desk = admin.open_tab("/desk/{id}")
+    for turn in 0..6 {
+      for day in reverse sheet_for(ana, id).walk.open_days() {
+        if turn > 0 and rng.below(2) == 0 { continue }
+        reason = "Reason {turn}, for {day.date}."
+        decisions[Int(day.date.day)] = draw_decision(edit rng, admin, id, day.date.day, reason)
+      }
+
+      match rng.below(4) {
+        0 => change(admin, "Palas de Rei", "Melide", Path { length: Km(14 + rng.below(2)) })
+        1 if not is_merged => {
+          merge_towns(admin, "Melid", "Melide")
+          is_merged = true
+        }
+        else => draw_amendment(edit rng, ana, id)
+      }
+
+      desk.reload()
+      check_nothing_is_forgotten(desk, decisions)
+    }
   })
 }
