@@ -18,6 +18,7 @@ The walk:
 - No stretch of path counts twice within a certificate, in either direction. Someone who walks the same way on other dates gets another.
 - A ride never earns a kilometer, whatever a volunteer rules.
 - A day that's implausibly fast on foot always goes to a person, whatever rides it has: no certificate is granted until a volunteer has ruled on every doubtful day.
+- Whoever grants a certificate is shown each lapsed ruling that left out part of that walk, unless its date has been ruled on since.
 - A new certificate names as its start and end only stamps that the walker set out from and arrived at on foot, by ways that count. It records every break between them.
 - Once a certificate is granted, neither it nor its stamps ever change, even if the paths do or its towns are merged. That includes its breaks and its stamps' marks. It can't be corrected or revoked.
 - No certificate is granted to a disabled walker.
@@ -71,7 +72,9 @@ The desk:
 - Leaving out a day or a way needs a reason, and so does counting a day that a keeper disputes. The walker sees reasons, the ways that were left out, and keepers' notes.
 - A day that's too large to rule on, with hundreds of stamps far apart, has to be sent back.
 - A ruling lapses if a change to the stamps, their marks or the paths, or a merge, alters that day, as another day's stamp can by settling a tie. It holds again if the day is put back as it was.
-- A ruling or a grant is refused if the evidence has changed since the volunteer saw it. So is a grant whose name, distance, towns, dates or breaks have, even a break past the third.
+- A lapsed ruling that left anything out is shown just above the Grant button, in order of date, until it holds again or its date is ruled on anew. The notice has the date, the ways on foot that were left out, who ruled and why. It names the towns that were ruled on, even one that has since been merged.
+- That notice changes no distance, blocks no grant, and never reaches a keeper or a certificate.
+- A ruling or a grant is refused if the evidence has changed since the volunteer saw it. So is a grant whose name, distance, towns, dates, notices or breaks have, even a break past the third.
 - A volunteer can correct the name on a walker's account before a certificate is granted, but the walker can't.
 - A disabled walker's waiting walks are off the desk's list, its count and the keepers' lists, and nobody can rule on them, answer for them or send them back. A volunteer's link to one still opens it, and says why. Enabling the walker brings them back as they were.
 - A disabled walker's certified and sent-back walks stay in those lists.

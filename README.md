@@ -10,6 +10,8 @@ Open http://127.0.0.1:8081 and sign in as that admin. Under Paths, enter your to
 
 Volunteers are trusted with the paths. One can change a path or merge a town that their own waiting walk uses, and the colleague who grants it isn't told.
 
+A ruling lapses when its day changes. If it left anything out, whoever grants the walk is shown it, with its reason. That record belongs to the one credential, so a walk that's entered afresh has none.
+
     stet prove --thorough              # proves the claims
     stet test --thorough --scripts     # needs Node 22.15 or later, Python 3 and Chromium
     stet accept                        # records the saved types, after they change

@@ -56,6 +56,20 @@ pub fn Walk.verdict_on(self, day: Day) -> Verdict {
   @ruling_on(day)?.verdict else :counted
 }
 
+// The rulings that left something out of a day that has since changed or gone, in order of date.
+pub fn Walk.lapsed_exclusions(self) -> List<Ruling> {
+  claim every ruling: Ruling {
+    result.has(ruling)
+      == (@rulings.has(ruling) and ruling.verdict is not :counted and not @days.has(ruling.day))
+  }
+
+  claim every i in 1..result.size { result[i - 1].day.date <= result[i].day.date }
+
+  @rulings
+    .filter(ruling => ruling.verdict is not :counted and not @days.has(ruling.day))
+    .sorted_by(ruling => ruling.day.date)
+}
+
 // Going back over a stretch is walked too, though it isn't credited again.
 pub spec fn Walk.was_walked(self, day: Day, at: Int) -> Bool {
   opaque

@@ -1,5 +1,6 @@
 // Granting a certificate, which is final.
 import calls { Seen }
+import time { Date }
 import server/backend { Staff, Tx }
 import ../share/certificate { Break, Certificate, Extent }
 import ../share/geography { Km }
@@ -10,8 +11,9 @@ import ./duplicates { in_kept_towns }
 import ./notices
 import ./state { Grant, State }
 
-// All that the decision depends on. The name, the distance, the extent and the breaks are here
-// since they can change with no change to the credential.
+// All that the decision depends on. What follows the version is here since it can change with no
+// change to the credential. Lapsed rulings go by their dates, since whole ones could make a grant
+// too large to send.
 pub data Basis {
   version: Version,
   walker: Text,
@@ -19,11 +21,13 @@ pub data Basis {
   extent: Extent?,
   breaks: List<Break>,
   stays: List<Stay>,
+  lapsed: List<Date>,
 }
 
 pub fn Basis.new(sheet: Sheet) -> Basis {
   Summary { version, walker, distance, extent, .. } = sheet.summary
-  Basis { version, walker, distance, extent, breaks: sheet.breaks, stays: sheet.stays }
+  lapsed = sheet.walk.lapsed_exclusions().map(ruling => ruling.day.date)
+  Basis { version, walker, distance, extent, breaks: sheet.breaks, stays: sheet.stays, lapsed }
 }
 
 // Says what stands between this walk and its certificate. `others` are the same walker's.
@@ -73,6 +77,15 @@ fn draw_up(edit db: State, staff: Staff, tx: Tx, found: access.Found, seen: Seen
       and result.certificate.extent == seen.value.extent
       and result.certificate.breaks == seen.value.breaks
       and found.credential.revision == seen.value.version.revision
+  }
+
+  // Whatever a volunteer left out is still left out, or else this one saw that it no longer is.
+  claim if succeeds {
+    every ruling in found.credential.rulings {
+      ruling.verdict is :counted
+        or result.walk.days.has(ruling.day)
+        or seen.value.lapsed.has(ruling.day.date)
+    }
   }
 
   claim if succeeds {

@@ -3,7 +3,8 @@ import calls
 import locale
 import widgets/dialog
 import ../../share/days { Day }
-import ../../src/atlas
+import ../../share/walk { Ruling }
+import ../../src/atlas { Atlas }
 import ../../src/credentials { Summary }
 import ../../src/desk { Review }
 import ./history { History }
@@ -11,7 +12,7 @@ import ./itinerary { Itinerary, WalkFigures }
 import ./ruling { RulingControls }
 import ./shell { Shell }
 import ./stage_badge { StageBadge }
-import ./wording { describe, km }
+import ./wording { describe, km, towns_of }
 import ../../src/certificates
 
 view ReviewScreen(id: Text) at "/desk/{id}" in Shell {
@@ -36,7 +37,7 @@ view ReviewScreen(id: Text) at "/desk/{id}" in Shell {
       if @review.refusal is some(reason) {
         <p class="alert">{reason}</p>
       } else {
-        <Granting review={@review}/>
+        <Granting review={@review} known={@known}/>
         <SendBack summary={@summary}/>
       }
       <History events={@sheet.history}/>
@@ -51,7 +52,7 @@ view ReviewScreen(id: Text) at "/desk/{id}" in Shell {
   </div>
 }
 
-view Granting(review: Review) {
+view Granting(review: Review, known: Atlas) {
   live decision = calls.deciding_on(review.basis)
   live summary = review.sheet.summary
   live disputed = review.sheet.stays.count(stay => stay.is_disputed())
@@ -70,6 +71,7 @@ view Granting(review: Review) {
         "Keepers have yet to answer about {@summary.unanswered.with_noun("stay", "stays")}."
       </p>
     }
+    <LapsedRulings rulings={review.sheet.walk.lapsed_exclusions()} known={known}/>
     <button
       class="primary"
       disabled={review.obstacle is not none}
@@ -96,6 +98,22 @@ view OpenDays(days: List<Day>) {
       <a href="#day-{day.date.day_number()}">{locale.date(day.date, :month_and_day)}</a>
     }
   </nav>
+}
+
+view LapsedRulings(rulings: List<Ruling>, known: Atlas) {
+  if rulings.is_empty() { return }
+  <ul class="lapsed" aria-label="Rulings that no longer apply">
+    for ruling in rulings key ruling.day.date {
+      ways = ruling.day.ways_on_foot()
+        .filter(at => ruling.verdict.leaves_out(at))
+        .map(at => towns_of(known, ruling.day.legs[at]))
+      <li>
+        <strong>"{locale.date(ruling.day.date)}: this ruling no longer applies"</strong>
+        <p>"{ruling.by} left out {ways.join(", and ")}."</p>
+        <p class="typed">"“{ruling.note}”"</p>
+      </li>
+    }
+  </ul>
 }
 
 view SendBack(summary: Summary) {
