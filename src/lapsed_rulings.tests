@@ -9,6 +9,7 @@ import ./atlas { add_towns }
 import ./certificates { basis, certify }
 import ./credentials { may, play_on_the_camino, sheet_for, town_id, version }
 import ./desk { case_dated }
+import ./keepers { keeper_in }
 import ./loops { change }
 import ./merges { merge_towns }
 import ./people { invited }
@@ -68,6 +69,75 @@ test "whoever grants a walk is told of a day that was left out, and has since be
     printed = desk.screen()
     expect printed.contains("66.0 km")
     expect not ["bus", "ruling", "left out", "Roncesvalles"].any(word => printed.contains(word))
+  })
+}
+
+test "a ruling that lapses with a path's length has a notice until the length is put back" {
+  play_on_the_camino(admin => {
+    (id, (vera, _)) = (submitted(joined("ana"), over_the_pass), invited("vera", :volunteer))
+    decide(vera, id, 3, :left_out, by_bus)
+    change(admin, "Zubiri", "Pamplona", Path { length: 18.5 })
+    desk = admin.open_tab("/desk/{id}")
+    expect figures(desk)[0] == "64.1 km" and notices(desk) == bus_notice.map(line => Text(line))
+    change(admin, "Zubiri", "Pamplona", Path { length: 20.4 })
+    desk.reload()
+    expect figures(desk)[0] == "24.2 km" and notices(desk).is_empty()
+  })
+}
+
+test "a notice names only the ways that were left out, and a day that was counted has none" {
+  play_on_the_camino(admin => {
+    ana = joined("ana")
+    id = submitted(ana, "San Juan de Ortega 1, Burgos 2, León 2, San Martín del Camino 3")
+    (verdict, said): (Verdict, Str?) = each(
+      (:left_out_in_part([1]), "Admin left out Burgos to León."),
+      (:left_out, "Admin left out San Juan de Ortega to Burgos, and Burgos to León."),
+      (:counted, none),
+    )
+    decide(admin, id, 2, verdict, "By bus")
+    amend(ana, id, () => ana.send(Server.stamps.mark(id, stamp_id(ana, id, "León"), true)))
+    desk = admin.open_tab("/desk/{id}")
+    expect figures(desk)[0] == "50.4 km" and notices(desk).get(1) == said.map(it => Text(it))
+  })
+}
+
+test "a notice goes once its date is ruled on anew, and a keeper is never sent it" {
+  play_on_the_camino(admin => {
+    (ana, (kike, _)) = (joined("ana"), keeper_in(admin, "kike", "Sarria"))
+    id = submitted(ana, "Sarria 1, Palas de Rei 2")
+    decide(admin, id, 2, :left_out, "By taxi")
+    amend(ana, id, () => ana.send(Server.stamps.add(id, town_id(ana, "Melide"), may(2), "")))
+    (desk, hostel) = (admin.open_tab("/desk/{id}"), kike.open_tab("/stays"))
+    expect figures(desk) == ["61.4 km", "2", "3", "1"]
+    expect notices(desk)[1..] == ["Admin left out Sarria to Palas de Rei.", "“By taxi”"]
+    expect hostel.screen().contains("ana") and not hostel.received_text().contains("By taxi")
+
+    desk.type("Reason for May 2", "I asked.")
+    desk.click(each("Count May 2", "Leave out May 2"))
+    expect figures(desk)[3] == "0" and notices(desk).is_empty()
+  })
+}
+
+test "a ruling that lapses with a merge names the towns that were ruled on" {
+  play_on_the_camino(admin => {
+    add_towns(admin, ["Finisterre"])
+    id = submitted(joined("ana"), "Olveiroa 1, Corcubión 2, Finisterre 3")
+    decide(admin, id, 3, :left_out, "No such path")
+    merge_towns(admin)
+    expect notices(admin.open_tab("/desk/{id}"))[1] == "Admin left out Corcubión to Finisterre."
+  })
+}
+
+test "a notice is just above the Grant button, and fits a phone" {
+  play_on_the_camino(admin => {
+    id = submitted(joined("ana"), over_the_pass)
+    decide(admin, id, 3, :left_out, "{by_bus}: {"https://example.com/".repeat(5)}")
+    change(admin, "Zubiri", "Pamplona", Path { length: 18.5 })
+    desk = admin.open_tab("/desk/{id}")
+    desk.resize(360, 800)
+    (notice, button) = (desk.bounding_box(css(".lapsed li")), desk.bounding_box("Grant 64.1 km"))
+    expect 0.0 <= button.y - (notice.y + notice.height) <= 24.0
+    expect notice.x + notice.width <= 360.0 and not desk.overflows_horizontally(css(".lapsed li"))
   })
 }
 
