@@ -67,6 +67,10 @@ fn add_ruling(
     state.are_sound_after(old found.credential.rulings, found.credential.rulings)
   }
 
+  claim every ruling in old found.credential.rulings {
+    any later in found.credential.rulings { later.day.date == ruling.day.date }
+  }
+
   claim if succeeds {
     found.credential.rulings.has(Ruling { day: seen.value.day, verdict, note, by })
   }

@@ -137,6 +137,11 @@ pub State is saved_state.Stored {
     )
     proved require kept_sound
 
+    // The desk's notice of a lapsed ruling relies on this.
+    remembered = every_change(before, after, change => change.forgets_no_ruling())
+    kept_remembered = tx.keeps_rule("a ruling stays until its date is ruled on anew", remembered)
+    proved require kept_remembered
+
     explained = every_change(before, after, change => change.explains_a_return())
     kept_explained =
       tx.keeps_rule("a credential is never sent back without an explanation", explained)
@@ -258,6 +263,13 @@ fn Change.adds_sound_rulings(self) -> Bool {
   now = @now else return true
   earlier = @was?.rulings else []
   earlier == now.rulings or has_sound_rulings(earlier, now.rulings)
+}
+
+fn Change.forgets_no_ruling(self) -> Bool {
+  now = @now else return true
+  earlier = @was?.rulings else []
+  earlier == now.rulings
+    or earlier.all(ruling => now.rulings.any(later => later.day.date == ruling.day.date))
 }
 
 fn Change.explains_a_return(self) -> Bool {

@@ -297,6 +297,23 @@ test "a ruling is on a doubtful day, is its date's only one, and has a reason if
   expect not may_rule([ruled(fast, :counted), left_out])
 }
 
+test "a ruling stays until its date is ruled on anew" {
+  [_, there, back] = days_from([(1, 1), (5, 2), (1, 3)]) else panic("there are three dates")
+  left_out = Ruling { ..ruled(there, :left_out), note: "By bus." }
+  waiting = Credential { ..sample_credential(:at_desk), rulings: [left_out] }
+  var before = sample_state()
+  before.credentials.put("at_desk", Private("ana", waiting))
+
+  (rulings, broken): (List<Ruling>, Str) = each(
+    ([ruled(there, :counted)], ""),
+    ([left_out, ruled(back, :counted)], ""),
+    ([ruled(back, :counted)], "a ruling stays until its date is ruled on anew"),
+    ([], "a ruling stays until its date is ruled on anew"),
+  )
+  changed = Private("ana", Credential { ..waiting, rulings })
+  expect broken_rule("vera", before: before, db => db.credentials.put("at_desk", changed)) == broken
+}
+
 // The day has a way on foot, a rest, a ride, and another way on foot.
 fn may_leave_out(ways: List<Int>, note: Str) -> Bool {
   day = copy days_from([(1, 1), (5, 2), (5, 2), (2, 2), (3, 2)], marked: [3])[1]
