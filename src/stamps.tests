@@ -103,7 +103,7 @@ test "a stamp can be removed, put back, and moved within its day" {
   })
 }
 
-fn undo_removal(tab: BrowserTab, town: Str) {
+pub fn undo_removal(tab: BrowserTab, town: Str) {
   tab.click(css(".toast:nth-child({toast_number(tab, town)}) button", text: "Undo"))
 }
 
