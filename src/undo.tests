@@ -1,9 +1,10 @@
 // Where Undo puts a stamp, when the walk has changed since it was removed.
+import random
 import test_tabs { BrowserTab, css }
 import server/scenarios
 import ./account { joined }
-import ./credentials { play_on_the_camino }
-import ./rides { draft }
+import ./credentials { may, play_on_the_camino, sheet_for, town_id }
+import ./rides { draft, stamp_id }
 import ./stamps { figures, type_stamp, undo_removal }
 
 with scenarios, test_tabs
@@ -36,5 +37,54 @@ test "two stamps go back ahead of one that was added since, in either order" {
     for town in each(["Samos", "Sarria"], ["Sarria", "Samos"]) { undo_removal(tab, town) }
     expect towns_in(tab) == ["Triacastela", "Samos", "Sarria", "Portomarín"]
     expect figures(tab) == ["47.1 km", "2", "4", "1"]
+  })
+}
+
+// ## Any changes, from any tab
+
+// In the model, a removed stamp never leaves the list. It's only hidden, with the tab that can undo
+// that.
+data Entry { town: Text, removed_in: Int? = none }
+
+const towns: [Str] = ["Samos", "Sarria", "Portomarín", "Melide", "Arzúa", "Negreira", "Muxía"]
+
+fn present(model: [Entry]) -> List<Text> {
+  model.filter(entry => entry.removed_in is none).map(entry => entry.town)
+}
+
+test "a stamp that's put back is where it would be if it had never been removed" (seed: u32) {
+  set_time_limit(2m)
+  play_on_the_camino(_ => {
+    var rng = random.new(seed), model = towns[..3].map(town => Entry { town })
+    ana = joined("ana")
+    id = draft(ana, "Samos 2, Sarria 2, Portomarín 2")
+    tabs = [ana.open_tab("/walks/{id}"), ana.open_tab("/walks/{id}")]
+    for turn in 0..24 {
+      // The last turns put back all that's still removed.
+      is_ending = turn >= 24 - towns.size
+      at = if is_ending { (23 - turn) % model.size } else { rng.below(model.size) }
+      (town, kind, tab) = (copy model[at].town, rng.below(5), rng.below(2))
+      if kind == 0 and not is_ending and model.size < towns.size {
+        ana.send(Server.stamps.add(id, town_id(ana, towns[model.size]), may(2), ""))
+        model.push(Entry { town: towns[model.size] })
+      } else if model[at].removed_in is some(undoing) {
+        undo_removal(tabs[undoing], town)
+        model[at].removed_in = none
+      } else if is_ending {
+        continue
+      } else if kind == 1 {
+        moved = model.remove(at)
+        next = present(model).get(rng.below(model.size + 1))
+        before = next.map(it => stamp_id(ana, id, it))
+        ana.send(Server.stamps.move(id, stamp_id(ana, id, town), before))
+        model.insert(model.find_where(it => next == it.town) else model.size, moved)
+      } else if towns_in(tabs[tab]).has(town) {
+        tabs[tab].click("Remove {town}, May 2, 2026")
+        model[at].removed_in = tab
+      }
+
+      expect sheet_for(ana, id).stamps.map(stamp => stamp.town)
+        == present(model).map(it => town_id(ana, it))
+    }
   })
 }
