@@ -14,6 +14,7 @@ Who may see and do what:
 - An **admin** is a volunteer who also gives out roles.
 
 The walk:
+- Removing stamps and undoing that never changes their order, whatever is added meanwhile.
 - Where the stamps fit several routes, the shortest is credited.
 - No stretch of path counts twice within a certificate, in either direction. Someone who walks the same way on other dates gets another.
 - A ride never earns a kilometer, whatever a volunteer rules.
@@ -38,7 +39,8 @@ Merging a *duplicate* town into a *kept* one:
 
 ## Other rules that people will notice
 Routes and days:
-- Stamps go in order of date. Those of one date stay in the order that the walker gives, and can be dragged. Undo puts a removed one back in its place.
+- Stamps go in order of date. Those of one date stay in the order that the walker gives, and can be dragged.
+- Undo puts a removed stamp where it would be if it had never been removed, so ahead of any that were added to its date since, from any tab. A credential remembers the places of its latest 400 removals, and refuses to undo an earlier one.
 - Where shortest routes tie, every way of the walk that has just one counts as walked, whether it's earlier or later. Tied ways are then settled in order, each by the route with the least that's new. Ways that are left out take part, and rides don't.
 - More than 40 km in a day is too fast. Cyclists and horse riders have no limit of their own.
 - A day runs from the last stamp of the date before it to its own last stamp. Its pace includes stretches that aren't credited again.

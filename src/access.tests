@@ -154,6 +154,6 @@ fn set_up_walks(name: Str, walker: TestClient, admin: TestClient) -> TestClient 
   removed = copy sheet_for(walker, draft).stamps[0]
   walker.send(Server.stamps.mark(draft, removed.id, true))
   _ = walker.send(Server.stamps.remove(draft, removed.id))
-  walker.send(Server.stamps.put_back(draft, removed, []))
+  walker.send(Server.stamps.put_back(draft, removed))
   keeper
 }

@@ -119,7 +119,7 @@ test "nothing about a certified walk can be changed" {
     for call in [
       Server.stamps.add(id, 1, february(9), ""),
       Server.stamps.mark(id, 2, true),
-      Server.stamps.put_back(id, sheet_for(ana, id).stamps[0], []),
+      Server.stamps.put_back(id, sheet_for(ana, id).stamps[0]),
       Server.stamps.move(id, 1, none),
       Server.credentials.delete(version(ana, id)),
       Server.credentials.send(version(ana, id)),

@@ -112,10 +112,10 @@ test "a stamp that's put back is checked like a new one, and can't take another'
         "That day hasn't come yet in Spain.",
       ),
     ] {
-      expect ana.send(Server.stamps.put_back(id, forged, [])) fails e and e.message == refusal
+      expect ana.send(Server.stamps.put_back(id, forged)) fails e and e.message == refusal
     }
 
-    ana.send(Server.stamps.put_back(id, removed, []))
+    ana.send(Server.stamps.put_back(id, removed))
     expect sheet_for(ana, id).stamps == [kept, removed]
   })
 }

@@ -117,7 +117,7 @@ test "a page that was opened before the merge can still add a stamp, or undo a r
     removed =
       ana.send(Server.stamps.remove(id, stamp_id(ana, id, "Finisterre"))) else panic("it was there")
     merge_towns(admin)
-    ana.send(Server.stamps.put_back(id, removed, []))
+    ana.send(Server.stamps.put_back(id, removed))
     ana.send(Server.stamps.add(id, duplicate, may(3), ""))
     expect shown_stamps(ana, id) == "Corcubión 1, Fisterra 2, Fisterra 3"
 

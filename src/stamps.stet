@@ -53,22 +53,13 @@ export mutation mark(user: User, edit db: State, id: Text, stamp_id: Int, is_by_
 // Returns the stamp as it was saved, for Undo, since the screen may not have had its latest mark.
 export mutation remove(user: User, edit db: State, id: Text, stamp_id: Int) -> Stamp? {
   var found = access.editable(db, user, id)
-  removed = copy found.credential.stamps.first_where(stamp => stamp.id == stamp_id)
-  found.credential.stamps.retain(stamp => stamp.id != stamp_id)
+  removed = found.credential.order.remove(edit found.credential.stamps, stamp_id)
   found.save(edit db)
   removed
 }
 
-// Undoes a removal. The stamp keeps its id, and goes ahead of any of the `later` ones that are
-// there.
-export mutation put_back(
-  user: User,
-  edit db: State,
-  now: Now,
-  id: Text,
-  stamp: Stamp,
-  later: List<Int>,
-) {
+// Undoes a removal. The stamp keeps its id, and goes where it would be if it had stayed.
+export mutation put_back(user: User, edit db: State, now: Now, id: Text, stamp: Stamp) {
   var found = access.editable(db, user, id)
   was_given_out = 1 <= stamp.id < found.credential.revision
   edit stamps = found.credential.stamps
@@ -76,9 +67,12 @@ export mutation put_back(
     fail calls.invalid("That stamp hasn't been removed.")
   }
 
+  if not found.credential.order.removed.has(stamp.id) {
+    fail calls.invalid("It's too late to put that stamp back. Add it again.")
+  }
+
   check_can_add(db, stamps, stamp, now)
-  later_ids = Set.of(later)
-  insert(edit stamps, stamp, stamps.first_where(it => later_ids.has(it.id))?.id)
+  found.credential.order.put_back(edit stamps, stamp)
   found.save(edit db)
 }
 
@@ -86,17 +80,13 @@ export mutation put_back(
 export mutation move(user: User, edit db: State, id: Text, stamp_id: Int, before: Int?) {
   var found = access.editable(db, user, id)
   edit stamps = found.credential.stamps
-  stamp = stamps.remove(position_of(stamps, stamp_id))
-  insert(edit stamps, stamp, before)
+  _ = position_of(stamps, stamp_id)
+  found.credential.order.move(edit stamps, stamp_id, before)
   found.save(edit db)
 }
 
 fn position_of(stamps: [Stamp], stamp_id: Int) -> Int {
   stamps.find_where(it => it.id == stamp_id) else fail calls.invalid("That stamp has been removed.")
-}
-
-fn insert(edit stamps: List<Stamp>, take stamp: Stamp, before: Int?) {
-  stamps.insert(stamps.find_where(it => before == it.id) else stamps.size, stamp)
 }
 
 fn check_can_add(db: State, stamps: [Stamp], stamp: Stamp, now: Moment) {

@@ -21,6 +21,7 @@ import ./duplicates { Duplicates, in_kept_towns, kept_town }
 import ./network { Network }
 import ./rebuild
 import ./roles { Role }
+import ./stamp_order { StampOrder }
 import ./visible_text { as_seen, looks_blank }
 
 // A form shows the message that follows each `where`.
@@ -44,6 +45,7 @@ pub data Grant { certificate: Certificate, walk: Walk }
 pub data Credential {
   title: Title,
   stamps: List<Stamp> = [],
+  order: StampOrder = StampOrder {},
   stage: Stage = :draft,
   rulings: List<Ruling> = [],
   history: List<Event> = [],

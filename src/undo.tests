@@ -1,7 +1,7 @@
 // Where Undo puts a stamp, when the walk has changed since it was removed.
 import random
 import test_tabs { BrowserTab, css }
-import server/scenarios
+import server/scenarios { kill, start }
 import ./account { joined }
 import ./credentials { may, play_on_the_camino, sheet_for, town_id }
 import ./rides { draft, stamp_id }
@@ -12,6 +12,7 @@ with scenarios, test_tabs
 fn towns_in(tab: BrowserTab) -> List<Text> { tab.texts(css(".ink strong")) }
 
 test "a stamp goes back ahead of one that was added to its date since, from any tab" {
+  set_time_limit(2m)
   play_on_the_camino(_ => {
     ana = joined("ana")
     id = draft(ana, "Triacastela 1, Samos 2")
@@ -26,6 +27,7 @@ test "a stamp goes back ahead of one that was added to its date since, from any 
 }
 
 test "two stamps go back ahead of one that was added since, in either order" {
+  set_time_limit(2m)
   play_on_the_camino(_ => {
     ana = joined("ana")
     tab = ana.open_tab("/walks/{draft(ana, "Triacastela 1, Samos 2, Sarria 2")}")
@@ -37,6 +39,26 @@ test "two stamps go back ahead of one that was added since, in either order" {
     for town in each(["Samos", "Sarria"], ["Sarria", "Samos"]) { undo_removal(tab, town) }
     expect towns_in(tab) == ["Triacastela", "Samos", "Sarria", "Portomarín"]
     expect figures(tab) == ["47.1 km", "2", "4", "1"]
+  })
+}
+
+test "the latest 400 removals can be undone, even after a restart" {
+  set_time_limit(2m)
+  play_on_the_camino(_ => {
+    ana = joined("ana")
+    id = draft(ana, "Triacastela 1")
+    removed = List.filled_by(401, i => {
+      ana.send(Server.stamps.add(id, 1, may(2), "Bar {i}"))
+      latest = sheet_for(ana, id).stamps[1].id
+      ana.send(Server.stamps.remove(id, latest)) else panic("it was there")
+    })
+
+    kill()
+    start([])
+    expect ana.send(Server.stamps.put_back(id, removed[0])) fails e
+      and e.message.contains("too late")
+    for at in [400, 1, 200] { ana.send(Server.stamps.put_back(id, removed[at])) }
+    expect sheet_for(ana, id).stamps[1..] == [removed[1], removed[200], removed[400]]
   })
 }
 

@@ -50,8 +50,6 @@ fn next_date(sheet: Sheet, today: Date?) -> Date? {
 }
 
 pub view DayStamps(id: Text, stamps: List<Stamp>, known: Atlas, may_edit: Bool) {
-  live order = stamps.map(stamp => stamp.id)
-
   if may_edit and stamps.size > 1 {
     <Sortable
       class="stamps"
@@ -63,21 +61,21 @@ pub view DayStamps(id: Text, stamps: List<Stamp>, known: Atlas, may_edit: Bool) 
       on.move={await Server.stamps.move(id, value.id, value.before)}
     >
       view row(stamp) {
-        <InkStamp id={id} stamp={stamp} order={@order} known={known} may_edit={true}/>
+        <InkStamp id={id} stamp={stamp} known={known} may_edit={true}/>
       }
     </Sortable>
   } else {
     <ul class="stamps">
       for stamp in stamps {
         <li>
-          <InkStamp id={id} stamp={stamp} order={@order} known={known} may_edit={may_edit}/>
+          <InkStamp id={id} stamp={stamp} known={known} may_edit={may_edit}/>
         </li>
       }
     </ul>
   }
 }
 
-view InkStamp(id: Text, stamp: Stamp, order: List<Int>, known: Atlas, may_edit: Bool) {
+view InkStamp(id: Text, stamp: Stamp, known: Atlas, may_edit: Bool) {
   live town = town_name(known, stamp.town)
 
   <div class="ink ink-{stamp.town % 4}">
@@ -99,7 +97,7 @@ view InkStamp(id: Text, stamp: Stamp, order: List<Int>, known: Atlas, may_edit: 
       <button
         class="plain"
         aria-label="Remove {@town}, {locale.date(stamp.date)}"
-        on.click={remove(id, stamp, order, @town)}
+        on.click={remove(id, stamp, @town)}
       >
         <Icon name={icons.x}/>
       </button>
@@ -107,31 +105,12 @@ view InkStamp(id: Text, stamp: Stamp, order: List<Int>, known: Atlas, may_edit: 
   </div>
 }
 
-// The ids of each walk's stamps on one date, in order. A removed one keeps its place here, so that
-// several can be put back in any order.
-var orders = Map<(Text, Date), List<Int>>()
-
 // This is outside the view, so that Undo outlasts the stamp.
-action remove(id: Text, stamp: Stamp, shown: List<Int>, town: Text) {
+action remove(id: Text, stamp: Stamp, town: Text) {
   skip if running for stamp
 
-  day = (copy id, stamp.date)
-  @orders[day] = with_removed(shown, @orders.get(day) else [])
   saved = await Server.stamps.remove(id, stamp.id)
   if await toasts.show_with_button("Removed the stamp from {town}.", "Undo") {
-    order = @orders[day]
-    at = order.find(stamp.id) else panic("a removed stamp keeps its place")
-    await Server.stamps.put_back(id, saved else stamp, order[at + 1..])
+    await Server.stamps.put_back(id, saved else stamp)
   }
-}
-
-// Adds each earlier id that's no longer shown, just ahead of the one that followed it.
-fn with_removed(shown: [Int], earlier: [Int]) -> List<Int> {
-  var order = copy shown
-  for i, id in reverse earlier {
-    if order.has(id) { continue }
-    order.insert(order.find_where(it => earlier.get(i + 1) == it) else order.size, id)
-  }
-
-  order
 }
