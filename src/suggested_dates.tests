@@ -1,8 +1,9 @@
 // The date that's suggested for a stamp, on a page that has been left open.
 import test_tabs { css }
 import server/scenarios { wait }
-import ./account { joined }
+import ./account { joined, tab_in }
 import ./credentials { play_on_the_camino, start_walk }
+import ./rides { draft }
 import ./stamps { figures, type_stamp }
 
 with scenarios, test_tabs
@@ -18,5 +19,63 @@ test "a walk that's left open overnight suggests the new day" {
     type_stamp(tab, "Portomarín")
     expect figures(tab)[0] == "22.2 km"
     expect tab.texts(css("hgroup p")) == ["Sarria to Portomarín · Mar 1, 2027 – Mar 2, 2027"]
+  })
+}
+
+// Midnight in Spain is just under 14 hours after a scene starts.
+test "an empty walk's suggestion changes at midnight in Spain, wherever it's read" {
+  play_on_the_camino(_ => {
+    id = start_walk(joined("ana"), "Spring", [])
+    wait(13h + 58m)
+    tab = tab_in(each("Asia/Seoul", "America/Lima"), "ana", "/walks/{id}")
+    wait(1m)
+    expect tab.value("Date") == "2027-03-01"
+    wait(1m + 1s)
+    expect tab.value("Date") == "2027-03-02"
+  })
+}
+
+test "the night doesn't replace a date that was entered, even if it was the one suggested" {
+  play_on_the_camino(_ => {
+    ana = joined("ana")
+    tab = ana.open_tab("/walks/{start_walk(ana, "Spring", [])}")
+    entered: Str = each("2027-02-27", "2027-03-01")
+    for date in ["2027-02-20", entered] { tab.type("Date", date) }
+    if each(false, true) { tab.focus("Town") }
+    wait(24h, jumps: 4)
+    expect tab.value("Date") == entered
+  })
+}
+
+test "a walk from long ago suggests the day after its last stamp, on any day" {
+  play_on_the_camino(_ => {
+    ana = joined("ana")
+    tab = ana.open_tab("/walks/{draft(ana, "Sarria 1")}")
+    expect tab.value("Date") == "2026-05-02"
+    wait(24h, jumps: 4)
+    expect tab.value("Date") == "2026-05-02"
+  })
+}
+
+// `adds` says whether a stamp is then added, on the suggested date.
+data Pause { hours: Hours, is_hidden: Bool, adds: Bool }
+type Hours = Int where 1 <= it <= 60
+type Pauses = List<Pause> where it.size <= 3
+
+test "however long a page is left open, it suggests what a fresh one does" (pauses: Pauses) {
+  set_time_limit(2m)
+  play_on_the_camino(_ => {
+    ana = joined("ana")
+    address = "/walks/{start_walk(ana, "Spring", [])}"
+    tab = ana.open_tab(address)
+    for i, pause in pauses + [Pause { hours: 24, is_hidden: true, adds: false }] {
+      if pause.is_hidden { tab.hide() }
+      wait(1h * pause.hours, jumps: 4)
+      tab.show()
+      fresh = ana.open_tab(address)
+      expect tab.value("Date") == fresh.value("Date")
+      fresh.close()
+      if pause.adds { type_stamp(tab, ["Sarria", "Portomarín"][i % 2]) }
+    }
   })
 }
