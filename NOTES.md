@@ -47,6 +47,7 @@ Routes and days:
 - Dates with no stamps allow 40 km each, but two stamps of one date are never allowed more than 40 km between them.
 - A day is also doubtful if no path joins the towns of a way on foot, which earns nothing for that jump, or if it follows dates with no stamps and over 60 km without one.
 - A stamp's date can't be later than today in Spain, or before 1950. The same stamp can't be entered twice in a row.
+- The date that's suggested for a stamp is the day after the last one, but never later than today in Spain, or today on an empty walk. It keeps up while the page is open, and never replaces a date that the walker has entered.
 - A walker can have 50 credentials of 400 stamps, and send each to the desk 20 times. They can have 1,000 stamps waiting there at once.
 
 Rides:

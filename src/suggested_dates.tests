@@ -1,6 +1,6 @@
 // The date that's suggested for a stamp, on a page that has been left open.
 import test_tabs { css }
-import server/scenarios { wait }
+import server/scenarios { move_clock, wait }
 import ./account { joined, tab_in }
 import ./credentials { play_on_the_camino, start_walk }
 import ./rides { draft }
@@ -31,6 +31,19 @@ test "an empty walk's suggestion changes at midnight in Spain, wherever it's rea
     wait(1m)
     expect tab.value("Date") == "2027-03-01"
     wait(1m + 1s)
+    expect tab.value("Date") == "2027-03-02"
+  })
+}
+
+// No timer runs while the clock is moved.
+test "a device that slept all night suggests the new day once it's looked at or typed in" {
+  play_on_the_camino(_ => {
+    ana = joined("ana")
+    tab = ana.open_tab("/walks/{start_walk(ana, "Spring", [])}")
+    was_hidden = each(true, false)
+    if was_hidden { tab.hide() }
+    move_clock(24h)
+    if was_hidden { tab.show() } else { tab.type("Town", "Sarria") }
     expect tab.value("Date") == "2027-03-02"
   })
 }

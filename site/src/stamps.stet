@@ -1,6 +1,7 @@
 // The form that adds a stamp, and the row of stamps on one day.
 import icons { Icon }
 import locale
+import tab
 import time { Date }
 import extra/sortable { Sortable }
 import widgets/toasts
@@ -14,11 +15,23 @@ import ./wording { town_name }
 import ../../src/stamps
 
 pub view NewStamp(sheet: Sheet, known: Atlas) {
-  var today = locale.local_date(Clock.now(), zone: time_zone)
+  var today = today_in_spain()
+
+  // Timers stop while a device is asleep, so one that's set for midnight would run late. The date
+  // is read again on each minute, on coming back into view, and as the form is filled in.
+  task follow_the_date {
+    run while tab.visible
+
+    loop {
+      @today = today_in_spain()
+      await sleep(1m - Duration.from_ms(Clock.now().ms() % 1m.ms()))
+    }
+  }
 
   // allow(unchecked-edit): the date is only a suggestion.
   <form
     class="card new-stamp"
+    on.input={@today = today_in_spain()}
     on.submit={
       await Server.stamps.add(sheet.summary.id, form)
       form.reset()
@@ -42,6 +55,8 @@ pub view NewStamp(sheet: Sheet, known: Atlas) {
     </small>
   </form>
 }
+
+fn today_in_spain() -> Date? { locale.local_date(Clock.now(), zone: time_zone) }
 
 // Most people copy out one stamp a day, in order.
 fn next_date(sheet: Sheet, today: Date?) -> Date? {
