@@ -1,8 +1,10 @@
 // Choosing a town or a person, by typing or from the list.
+import random
 import test_tabs { BrowserTab, css }
 import server/scenarios
 import ./account { joined }
-import ./credentials { play_on_the_camino }
+import ./atlas { add_towns }
+import ./credentials { play_on_the_camino, sheet_for }
 import ./merges { merge_towns, play_with_finisterre }
 import ./rides { draft }
 
@@ -50,5 +52,41 @@ test "a keeper and their town are found, whatever spaces are typed" {
     tab.type("Their hostel", "Casa")
     tab.click("Appoint")
     expect tab.texts(css("tbody td"))[..3] == ["Sarria", "Casa", "kike"]
+  })
+}
+
+const gaps: [Str] = [" ", "  ", "\u{a0}", " \u{a0} "]
+
+// Puts one or more spaces between the words, and perhaps some at each end.
+fn respaced(edit rng: random.Rng, words: [Str]) -> Text {
+  var typed = if rng.below(2) == 0 { "" } else { Text(gaps[rng.below(gaps.size)]) }
+  for i, word in words {
+    typed.add(word)
+    if i + 1 < words.size or rng.below(2) == 0 { typed.add(gaps[rng.below(gaps.size)]) }
+  }
+
+  typed
+}
+
+test "spaces make no difference to what's offered for any name or its start" (seed: u32) {
+  set_time_limit(2m)
+  play_on_the_camino(admin => {
+    var rng = random.new(seed)
+    add_towns(admin, ["Vila  Nova"])
+    towns = admin.send(Server.atlas.whole()).towns
+    id = draft(admin, "Sarria 1")
+    tab = admin.open_tab("/walks/{id}")
+    for town in [towns.size, 1 + rng.below(towns.size), 1 + rng.below(towns.size)] {
+      words = towns[town].name.words().list()
+      start = words[..1 + rng.below(words.size)]
+      tab.type("Town", start.join(" "))
+      plainly = offered(tab)
+      tab.type("Town", respaced(edit rng, start))
+      expect offered(tab) == plainly and plainly.has(words.join(" "))
+
+      tab.type("Town", respaced(edit rng, words))
+      tab.click("Add stamp")
+      expect sheet_for(admin, id).stamps.last()?.town == town and tab.value("Town") == ""
+    }
   })
 }
