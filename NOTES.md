@@ -97,6 +97,7 @@ Towns and paths:
 - "Separate ways" keeps every path, and each is credited. Either choice is refused if the loop's towns or lengths, or the path that was entered, have changed since it was shown.
 - A map names as many towns as fit, at a readable size whatever the window's width. The Paths page starts with the town where most ways meet, which on the main Caminos is Santiago de Compostela, and always names it if it has a position.
 - A town can be renamed or merged, but not removed. Names have to differ by more than case, accents, repeated spaces and invisible marks. A saved name that doesn't can stay, even when its town's position is changed.
+- Wherever a town or a person is chosen, case, accents and extra spaces make no difference to what's offered. Typing a whole name chooses it, and anything less has to be picked from the list.
 - A town's name with nothing visible in it is refused as blank, and so is such an explanation or reason at the desk.
 
 Merges:

@@ -55,6 +55,27 @@ test "a keeper and their town are found, whatever spaces are typed" {
   })
 }
 
+test "part of a name isn't taken for a choice, and Escape goes back to the one that was picked" {
+  play_on_the_camino(admin => {
+    tab = admin.open_tab("/walks/{draft(admin, "Triacastela 1")}")
+    tab.type("Town", "samo")
+    tab.press("enter")
+    tab.type("Town", "sarri")
+    tab.click("Add stamp")
+    expect tab.is_visible("Choose one of the listed towns.") and tab.count(css(".ink")) == 1
+    tab.click("Town")
+    for _ in 0..2 { tab.press("escape") }
+    expect tab.value("Town") == "Samos"
+    tab.click("Add stamp")
+    expect tab.texts(css(".ink strong")) == ["Triacastela", "Samos"]
+
+    tab.type("Town", " ")
+    tab.press("escape")
+    tab.click("Add stamp")
+    expect tab.is_visible("This is required.") and tab.count(css(".ink")) == 2
+  })
+}
+
 const gaps: [Str] = [" ", "  ", "\u{a0}", " \u{a0} "]
 
 // Puts one or more spaces between the words, and perhaps some at each end.

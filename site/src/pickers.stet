@@ -1,6 +1,7 @@
 // Form fields for choosing one of many, by typing any part of its name.
 import text_search
-import widgets/combobox { Option, SearchableSelect }
+import unicode
+import widgets/combobox { Combobox, Option }
 import ../../src/atlas { Atlas }
 
 const most_offered = 50
@@ -22,6 +23,7 @@ pub view TownPicker(label: Str, name: HtmlName, known: Atlas) {
   <Picker label={label} name={name} options={@towns} aliases={@aliases} noun="towns"/>
 }
 
+// This isn't a SearchableSelect, which refuses a name that's typed with other spaces or accents.
 pub view Picker(
   label: Str,
   name: HtmlName,
@@ -29,35 +31,74 @@ pub view Picker(
   aliases: List<Alias> = [],
   noun: Str,
 ) {
-  var typed = ""
+  var text = ""
+  var picked: Option? = none
+  live is_as_picked = @picked?.label == @text
+  live search = if @is_as_picked { "" } else { search_key(@text) }
+  live chosen = if @is_as_picked { @picked } else { named(options, @text) }
   live labels = options.map(option => Alias { name: option.label, option })
 
   // Until something is typed, the options go in the order of their own labels.
-  live names = if @typed.is_blank() { @labels } else { @labels + aliases }
+  live names = if @search.is_empty() { @labels } else { @labels + aliases }
 
-  <div>
+  fn show(option: Option?) {
+    @picked = option
+    @text = option?.label else ""
+  }
+
+  // Once the list is closed, Escape takes back what was typed, and only then closes a dialog.
+  <div
+    on.keydown.escape={
+      if @text == (@picked?.label else "") { return }
+      event.prevent_default()
+      show(@picked)
+    }
+  >
     <label>
       {label}
-      <SearchableSelect
+      <Combobox
         name={name}
-        options={matches(@names, @typed)}
+        text={@text}
+        options={matches(@names, @search)}
         mode={:auto_highlight}
         no_options="No listed {noun} match."
-        not_an_option="Choose one of the listed {noun}."
-        on.search={@typed = value}
+        form-value={@chosen?.value else ""}
+        form-problem={
+          if @chosen is none and not @search.is_empty() { "Choose one of the listed {noun}." }
+        }
+        on.input={@text = value}
+        on.pick={show(value)}
+        on.reset={show(none)}
         required
-      />
+      >
+        view row(option) { {option.label} }
+      </Combobox>
     </label>
   </div>
 }
 
+// Case, accents and extra spaces make no difference.
+fn search_key(text: Str) -> Text { text_search.fold(single_spaced(text)) }
+
+fn single_spaced(text: Str) -> Text { unicode.words(text).join(" ") }
+
+// The one option whose whole label was typed. Old towns' names may differ only by their accents.
+fn named(options: [Option], typed: Str) -> Option? {
+  wanted = search_key(typed)
+  var alike = options.filter(option => search_key(option.label) == wanted)
+  if alike.size > 1 {
+    alike.retain(it => text_search.equals_no_case(single_spaced(it.label), single_spaced(typed)))
+  }
+
+  if alike.size == 1 { alike[0] } else { none }
+}
+
 // Names that begin with what was typed come first.
-fn matches(names: [Alias], typed: Str) -> List<Option> {
-  start = text_search.fold(typed)
-  var found = names.filter(alias => text_search.contains(alias.name, typed))
+fn matches(names: [Alias], search: Str) -> List<Option> {
+  var found = names.filter(alias => search_key(alias.name).contains(search))
   found.sort_by(alias => {
-    folded = text_search.fold(alias.name)
-    (not folded.starts_with(start), folded)
+    key = search_key(alias.name)
+    (not key.starts_with(search), key)
   })
 
   var offered = Map.of(found, alias => (alias.option.value, alias.option)).values()
