@@ -4,7 +4,7 @@ import test_tabs { BrowserTab, css }
 import server/scenarios
 import ./account { joined }
 import ./atlas { add_towns }
-import ./credentials { play_on_the_camino, sheet_for }
+import ./credentials { play_on_the_camino, sheet_for, start_walk }
 import ./merges { merge_towns, play_with_finisterre }
 import ./rides { draft }
 
@@ -109,5 +109,19 @@ test "spaces make no difference to what's offered for any name or its start" (se
       tab.click("Add stamp")
       expect sheet_for(admin, id).stamps.last()?.town == town and tab.value("Town") == ""
     }
+  })
+}
+
+// ## Long lists
+
+test "with nothing typed, all of the main Caminos' towns are offered" {
+  play_on_the_camino(admin => {
+    tab = admin.open_tab("/walks/{start_walk(admin, "Spring", [])}")
+    tab.click("Town")
+    towns = offered(tab)
+    expect towns.size == 63 and (towns[0], towns[62]) == ("A Fonsagrada", "Zubiri")
+    tab.click(css("[role=option]", text: "Santiago de Compostela"))
+    tab.click("Add stamp")
+    expect tab.texts(css(".ink strong")) == ["Santiago de Compostela"]
   })
 }
