@@ -6,6 +6,7 @@ import ./account { joined }
 import ./atlas { add_towns }
 import ./credentials { play_on_the_camino, sheet_for, start_walk }
 import ./merges { merge_towns, play_with_finisterre }
+import ./people
 import ./rides { draft }
 
 with scenarios, test_tabs
@@ -123,5 +124,51 @@ test "with nothing typed, all of the main Caminos' towns are offered" {
     tab.click(css("[role=option]", text: "Santiago de Compostela"))
     tab.click("Add stamp")
     expect tab.texts(css(".ink strong")) == ["Santiago de Compostela"]
+  })
+}
+
+fn check_nothing_is_hidden(tab: BrowserTab, matching: Int, noun: Str) {
+  shown = offered(tab).size
+  expect tab.texts(css(".cut-short"))
+    == if shown == matching {
+      List<Text>()
+    } else {
+      ["Showing {shown} of {matching} {noun}. Type to find more."]
+    }
+}
+
+test "however many towns match, all are offered, or the list says that typing finds more" {
+  set_time_limit(2m)
+  play_on_the_camino(admin => {
+    id = start_walk(admin, "Spring", [])
+    var villages = 0
+    for towns in [63, 64, 99, 100, 101, 163, 164, 300] {
+      while 63 + villages < towns {
+        villages += 1
+        add_towns(admin, ["Zz {villages}"])
+      }
+
+      tab = admin.open_tab("/walks/{id}")
+      tab.click("Town")
+      check_nothing_is_hidden(tab, towns, "towns")
+      tab.type("Town", "zz ")
+      check_nothing_is_hidden(tab, villages, "towns")
+      tab.type("Town", "zz {villages}")
+      expect villages == 0 or offered(tab).first() == "Zz {villages}"
+      tab.close()
+    }
+  })
+}
+
+test "a long list of people says that there are more" {
+  set_time_limit(2m)
+  play_on_the_camino(admin => {
+    for i in 0..120 {
+      admin.send(Server.people.invite("P{i}", "p{i}@example.com", :walker))
+    }
+
+    tab = admin.open_tab("/keepers")
+    tab.click("Person")
+    check_nothing_is_hidden(tab, 121, "people")
   })
 }
