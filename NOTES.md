@@ -29,6 +29,7 @@ The walk:
 - A credential is never sent back without an explanation.
 
 The paths:
+- A form never passes off a listed town as missing because of extra spaces or a long list.
 - A path that makes a *close loop* is never saved unasked. That's a loop with a shortest other way between its towns, whose longest path differs from the rest by no more than a tenth of that longest path.
 
 Merging a *duplicate* town into a *kept* one:
@@ -98,6 +99,7 @@ Towns and paths:
 - A map names as many towns as fit, at a readable size whatever the window's width. The Paths page starts with the town where most ways meet, which on the main Caminos is Santiago de Compostela, and always names it if it has a position.
 - A town can be renamed or merged, but not removed. Names have to differ by more than case, accents, repeated spaces and invisible marks. A saved name that doesn't can stay, even when its town's position is changed.
 - Wherever a town or a person is chosen, case, accents and extra spaces make no difference to what's offered. Typing a whole name chooses it, and anything less has to be picked from the list.
+- That list has up to 100. If more match, it says how many, and that typing finds them.
 - A town's name with nothing visible in it is refused as blank, and so is such an explanation or reason at the desk.
 
 Merges:

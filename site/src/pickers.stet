@@ -1,10 +1,12 @@
 // Form fields for choosing one of many, by typing any part of its name.
+import locale
 import text_search
 import unicode
 import widgets/combobox { Combobox, Option }
 import ../../src/atlas { Atlas }
 
-const most_offered = 50
+// A combobox draws every option that it's given.
+const most_offered = 100
 
 // A name by which an option is found.
 pub data Alias { name: Text, option: Option }
@@ -40,6 +42,7 @@ pub view Picker(
 
   // Until something is typed, the options go in the order of their own labels.
   live names = if @search.is_empty() { @labels } else { @labels + aliases }
+  live found = matches(@names, @search)
 
   fn show(option: Option?) {
     @picked = option
@@ -59,7 +62,7 @@ pub view Picker(
       <Combobox
         name={name}
         text={@text}
-        options={matches(@names, @search)}
+        options={@found[..min(@found.size, most_offered)]}
         mode={:auto_highlight}
         no_options="No listed {noun} match."
         form-value={@chosen?.value else ""}
@@ -71,6 +74,13 @@ pub view Picker(
         on.reset={show(none)}
         required
       >
+        view heading(_, at) {
+          if at == 0 and @found.size > most_offered {
+            <small class="cut-short">
+              "Showing {most_offered} of {locale.number(@found.size)} {noun}. Type to find more."
+            </small>
+          }
+        }
         view row(option) { {option.label} }
       </Combobox>
     </label>
@@ -101,7 +111,5 @@ fn matches(names: [Alias], search: Str) -> List<Option> {
     (not key.starts_with(search), key)
   })
 
-  var offered = Map.of(found, alias => (alias.option.value, alias.option)).values()
-  offered.truncate(most_offered)
-  offered
+  Map.of(found, alias => (alias.option.value, alias.option)).values()
 }
