@@ -1,7 +1,7 @@
 # Notes
 
 ## Open questions
-- Should a certified walk's stamps follow a merge? The ticket says that a stamp in the duplicate shows as one in the kept town, but a certificate's stamps never change. That rule is kept, so a walk that was certified before the merge still shows the duplicate.
+None.
 
 ## Rules that always hold
 Who may see and do what:
