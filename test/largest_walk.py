@@ -1,8 +1,9 @@
 #!/usr/bin/env python3
 """Takes the largest walk there can be through the built server: 400 stamps that go back and forth
 between the two ends of the main Caminos. It checks the total, and that no reply is slow. It does
-the same with a ride to every other stamp. Then it sends the desk all that one walker may, along a
-way with a town in every village, and merges the town where those walks turn."""
+the same with a ride to every other stamp, and removes and puts back all of a walk's stamps. Then it
+sends the desk all that one walker may, along a way with a town in every village, and merges the
+town where those walks turn."""
 import datetime
 import json
 import os
@@ -84,6 +85,19 @@ def ride_back_each_time():
     assert len(call("credentials/sheet", id=walk)["breaks"]) == 198
 
 
+def undo_every_removal():
+    walk = call("credentials/start", title="All in one day")
+    for at in range(400):
+        add_stamp(walk, 1 + at % 2, 0)
+    call("stamps/move", id=walk, stamp_id=400, before=1)
+
+    stamps = call("credentials/sheet", id=walk)["stamps"]
+    removed = [call("stamps/remove", id=walk, stamp_id=stamp["id"]) for stamp in stamps]
+    for stamp in removed[1::2] + removed[-2::-2]:
+        call("stamps/put_back", id=walk, stamp=stamp)
+    assert call("credentials/sheet", id=walk)["stamps"] == stamps
+
+
 def fill_the_desk():
     villages = [call("atlas/add_town", town={"name": f"Village {n}"}) for n in range(280)]
     for here, there in zip(villages, villages[1:]):
@@ -126,6 +140,7 @@ try:
     sign_in_when_ready()
     walk_back_and_forth()
     ride_back_each_time()
+    undo_every_removal()
     merge_a_hub(fill_the_desk())
 finally:
     server.terminate()
