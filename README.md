@@ -66,6 +66,7 @@ Who can do what:
 - Only a volunteer other than its walker rules on a day, sends a credential back or certifies it. Nobody does while the walker is disabled.
 - A credential is never sent back without an explanation.
 - A new ruling is on a doubtful day, is the only one for its date, and has a reason if it leaves anything out. Any ways that it names are that day's, and on foot. That the day has several is only tested.
+- A ruling stays with its credential, even once it has lapsed, until its date is ruled on anew.
 - A keeper answers only for other people's stays, in their own towns. Nothing else writes an answer, except that a merge copies one unchanged to the kept town.
 - Only a volunteer changes a person's name, or the towns, paths and keepers, or merges towns. No town is removed.
 
@@ -76,6 +77,7 @@ Merges:
 ### Also proved
 - No two certificates get the same number.
 - A certificate has the name, distance, towns, dates and breaks that the page sent as what the volunteer saw. That the page sends what it showed is only tested.
+- The lapsed rulings that are listed for the desk are just those that left something out of a day that the walk no longer has, in order of date. A certificate is only granted if the page sent the date of each as one that the volunteer saw. That the page shows them, with their towns and reasons, is only tested.
 - A merge gives the kept town the duplicate's path to each town that it had none to. It changes no other path, no town's name or position, and no credential. Of a keeper's answers in both towns, a "no record" prevails, and otherwise the kept town's.
 - The step that passes on a duplicate's keepers gives them all to the kept town, and someone who keeps both has the kept town's hostel name. That a merge takes that step is only tested.
 - The search for a close loop only finds one that's close and goes by a shortest other way. It finds none only if there's no other way, or a shortest one isn't close. That it tries every tied way, and that it's run on each new, changed or moved path, is only tested. So "a close loop is never saved unasked" isn't proved.
@@ -93,7 +95,8 @@ Everything else is only tested, including:
 - that a merge does what the volunteer was shown, and is refused, changing nothing, if that's out of date or makes a close loop;
 - that a change from any other out-of-date screen is refused, and that a credential's title and history are safe before it's certified;
 - that a disabled walker's walks leave the lists and can't be answered for, and that a keeper can change a "no record";
-- that a stamp keeps its mark when it's moved or put back;
+- that Undo puts a stamp back in its place, and that a stamp keeps its mark when it's moved or put back;
+- the date that's suggested for a stamp, and which towns and people are offered;
 - that a walk needs a way on foot to be sent, and that counting a disputed day needs a reason;
 - the limits on stamps, which characters are invisible, the mail and the wording of refusals;
 - races, lost replies and crashes.
