@@ -83,8 +83,8 @@ test "however long a page is left open, it suggests what a fresh one does" (paus
     tab = ana.open_tab(address)
     for i, pause in pauses + [Pause { hours: 24, is_hidden: true, adds: false }] {
       if pause.is_hidden { tab.hide() }
-      wait(1h * pause.hours, jumps: 4)
-      tab.show()
+      move_clock(1h * pause.hours)
+      if pause.is_hidden { tab.show() } else { wait(1m) }
       fresh = ana.open_tab(address)
       expect tab.value("Date") == fresh.value("Date")
       fresh.close()

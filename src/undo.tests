@@ -101,7 +101,8 @@ test "a stamp that's put back is where it would be if it had never been removed"
         ana.send(Server.stamps.move(id, stamp_id(ana, id, town), before))
         model.insert(model.find_where(it => next == it.town) else model.size, moved)
       } else if towns_in(tabs[tab]).has(town) {
-        tabs[tab].click("Remove {town}, May 2, 2026")
+        // A page drops a click on a control that another tab's change has just moved.
+        tabs[tab].press_in("Remove {town}, May 2, 2026", "enter")
         model[at].removed_in = tab
       }
 
