@@ -10,6 +10,8 @@ const most_undone = 400
 pub data StampOrder { ids: List<Int> = [], removed: List<Int> = [] }
 
 pub fn StampOrder.remove(edit self, edit stamps: List<Stamp>, id: Int) -> Stamp? {
+  claim result == (old stamps).first_where(stamp => stamp.id == id)
+
   at = try stamps.find_where(stamp => stamp.id == id)
   @catch_up(stamps)
   @removed.push(id)
@@ -23,6 +25,7 @@ pub fn StampOrder.remove(edit self, edit stamps: List<Stamp>, id: Int) -> Stamp?
 
 pub fn StampOrder.put_back(edit self, edit stamps: List<Stamp>, take stamp: Stamp) {
   require @removed.has(stamp.id)
+  claim is_permutation(stamps, old stamps + [stamp]) and @ids == old @ids
 
   @removed.retain(it => it != stamp.id)
   stamps.push(stamp)
@@ -31,6 +34,8 @@ pub fn StampOrder.put_back(edit self, edit stamps: List<Stamp>, take stamp: Stam
 
 // Puts a stamp just before another, or else last.
 pub fn StampOrder.move(edit self, edit stamps: List<Stamp>, id: Int, before: Int?) {
+  claim is_permutation(stamps, old stamps)
+
   @catch_up(stamps)
   @ids.retain(it => it != id)
   @ids.insert(@ids.find_where(it => before == it) else @ids.size, id)

@@ -7,7 +7,7 @@ import ../share/credential { Place, Stamp }
 import ../share/geography { TownId, time_zone }
 import ./access
 import ./atlas
-import ./state { State }
+import ./state { Credential, State }
 
 // Two stamps a day, for over half a year.
 pub const most_stamps = 400
@@ -61,19 +61,25 @@ export mutation remove(user: User, edit db: State, id: Text, stamp_id: Int) -> S
 // Undoes a removal. The stamp keeps its id, and goes where it would be if it had stayed.
 export mutation put_back(user: User, edit db: State, now: Now, id: Text, stamp: Stamp) {
   var found = access.editable(db, user, id)
-  was_given_out = 1 <= stamp.id < found.credential.revision
-  edit stamps = found.credential.stamps
-  if not was_given_out or stamps.any(it => it.id == stamp.id) {
+  restore(db, edit found.credential, stamp, now)
+  found.save(edit db)
+}
+
+fn restore(db: State, edit credential: Credential, stamp: Stamp, now: Moment) {
+  claim credential
+    == Credential { ..old credential, stamps: credential.stamps, order: credential.order }
+
+  was_given_out = 1 <= stamp.id < credential.revision
+  if not was_given_out or credential.stamps.any(it => it.id == stamp.id) {
     fail calls.invalid("That stamp hasn't been removed.")
   }
 
-  if not found.credential.order.removed.has(stamp.id) {
+  if not credential.order.removed.has(stamp.id) {
     fail calls.invalid("It's too late to put that stamp back. Add it again.")
   }
 
-  check_can_add(db, stamps, stamp, now)
-  found.credential.order.put_back(edit stamps, stamp)
-  found.save(edit db)
+  check_can_add(db, credential.stamps, stamp, now)
+  credential.order.put_back(edit credential.stamps, stamp)
 }
 
 // Puts a stamp just before another of the same date, or else last on its date.
