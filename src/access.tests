@@ -3,18 +3,18 @@ import server/access_test { Customer }
 import server/scenarios { TestClient, anonymous }
 import server/two_worlds
 import ../share/geography { Path, Town }
-import ./account { joined, signed_in }
-import ./certificates { certify }
-import ./credentials { sheet_for, start_walk, version }
-import ./desk { case_for, sent_walk }
-import ./keepers { keeper_in }
-import ./main { play }
-import ./merges { merge_towns }
-import ./people { invited }
-import ./rebuild { february }
 import ./atlas
+import ./credentials
+import ./main { play }
+import ./people
 import ./stamps
-import ./vouching { first_question }
+import ./vouching
+import ./helpers/accounts { invited, joined, keeper_in, signed_in }
+import ./helpers/decisions { case_for, certify, first_question }
+import ./helpers/maps { merge_towns }
+import ./helpers/samples { february }
+import ./helpers/walks { sent_walk, sheet_for, start_walk, version }
+import ./desk
 
 // This fails if a user can see or change what's another's, or use what's only for staff. It finds
 // each export by itself. What the app is meant to share is listed here.
@@ -142,13 +142,13 @@ fn set_up_walks(name: Str, walker: TestClient, admin: TestClient) -> TestClient 
   draft = start_walk(walker, "Draft of {name}", [(east, 3), (west, 4)])
   fast = sent_walk(walker, "Fast walk of {name}", [(east, 1), (west, 2)])
   _ = sent_walk(walker, "Slow walk of {name}", [(east, 20), (west, 22)])
-  steady = sent_walk(walker, "Certified walk of {name}", [(east, 10), (west, 12)])
+  certified = sent_walk(walker, "Certified walk of {name}", [(east, 10), (west, 12)])
   (keeper, _) = keeper_in(admin, "keeper-{name}", east)
   keeper.send(Server.vouching.answer(first_question(keeper), :vouched, "I remember {name}."))
 
   // These only work once, so they come last, and the test has the walker and the keeper try first.
   admin.send(Server.desk.rule(case_for(admin, fast, 2), :counted, "{name} is a runner."))
-  certify(admin, steady)
+  certify(admin, certified)
   merge_towns(admin, "Old {west}", west)
   admin.send(Server.atlas.settle_loop(entry, shown, :separate_ways))
   removed = copy sheet_for(walker, draft).stamps[0]

@@ -1,8 +1,8 @@
 import test_tabs { css }
 import server/scenarios { TestClient }
-import ./account { joined, signed_in }
-import ./keepers { keeper_in }
 import ./main { play }
+import ./helpers/accounts { joined, keeper_in, signed_in }
+import ./helpers/maps { add_towns }
 
 with scenarios
 
@@ -152,10 +152,6 @@ test "a path's form doesn't overwrite a colleague's change unseen" with test_tab
     tab.click("Save")
     expect admin.send(Server.atlas.whole()).paths[0].path == Path { ..named, length: 23 }
   })
-}
-
-pub fn add_towns(volunteer: TestClient, names: [Str]) {
-  for name in names { _ = volunteer.send(Server.atlas.add_town(Town { name })) }
 }
 
 test "a volunteer can fill an empty map with the main Caminos, once" with test_tabs {

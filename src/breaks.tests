@@ -1,13 +1,12 @@
 // Where the walking stopped in one town and began again in another.
 import test_tabs { css }
 import server/scenarios { kill, start }
-import ./account { joined }
-import ./atlas { add_towns }
-import ./certificates { basis, certify, rename }
-import ./credentials { play_on_the_camino, sheet_for }
-import ./extents { rule_on }
-import ./rides { breaks, bus_to_leon, submitted }
-import ./stamps { figures }
+import ./certificates
+import ./helpers/accounts { joined }
+import ./helpers/decisions { basis, certify, rule_on }
+import ./helpers/maps { add_towns, play_on_the_camino, rename }
+import ./helpers/pages { figures }
+import ./helpers/walks { breaks, bus_to_leon, sheet_for, submitted }
 
 with scenarios
 

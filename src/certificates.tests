@@ -2,43 +2,19 @@ import calls { Edit }
 import tasks
 import test_tabs { css }
 import server/scenarios { TestClient, becomes_true, kill, start, wait }
-import ../share/geography { Length, Path, Town, TownName }
-import ./account { joined, tab_in }
-import ./credentials { play_on_the_camino, sheet_for, town_id, version }
-import ./desk { case_for, hasty, sent_walk, steady }
-import ./keepers { keeper_in }
-import ./people { invited }
-import ./rebuild { february }
-import ./stamps { figures }
-import ./vouching { first_question }
 import ./atlas
+import ./desk
+import ./people
+import ./stamps
+import ./vouching
+import ./helpers/accounts { invited, joined, keeper_in, tab_in }
+import ./helpers/decisions { basis, case_for, certify, first_question }
+import ./helpers/maps { play_on_the_camino, remeasure, rename, town_id }
+import ./helpers/pages { figures }
+import ./helpers/samples { february }
+import ./helpers/walks { hasty, sent_walk, sheet_for, steady, version }
 
 with scenarios
-
-pub fn basis(volunteer: TestClient, id: Str) -> Seen<Basis> {
-  Seen.of(volunteer.send(Server.desk.review(id)).basis)
-}
-
-pub fn certify(volunteer: TestClient, id: Str) {
-  volunteer.send(Server.certificates.grant(basis(volunteer, id)))
-}
-
-// The path from Sarria to Portomarín starts out as 22.2 km.
-pub fn remeasure(admin: TestClient, length: Length) {
-  ends = (town_id(admin, "Sarria"), town_id(admin, "Portomarín"))
-  _ = admin.send(
-    Server.atlas.change_path(
-      ends,
-      Edit.of(Path { length: 22.2, way: "Camino Francés" }, Path { length }),
-    )
-  )
-}
-
-pub fn rename(admin: TestClient, from: Str, to: TownName) {
-  id = town_id(admin, from)
-  town = copy admin.send(Server.atlas.whole()).towns[id]
-  _ = admin.send(Server.atlas.change_town(id, Edit.of(town, Town { ..town, name: to })))
-}
 
 test "a volunteer rules on the fast day and grants a certificate, which the walker opens"
     with test_tabs {

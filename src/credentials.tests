@@ -1,57 +1,13 @@
 import time { Date }
 import server/scenarios { TestClient, anonymous, kill, start, wait }
-import ../share/geography { TownId }
-import ./account { joined, signed_in }
-import ./desk { sent_walk, steady }
-import ./main { play }
-import ./rebuild { february }
-import ./atlas { add_towns }
-import ./loops { join }
+import ./desk
 import ./stamps
+import ./helpers/accounts { joined }
+import ./helpers/maps { add_towns, join, play_on_the_camino }
+import ./helpers/samples { february }
+import ./helpers/walks { sent_walk, sheet_for, start_walk, steady, version, walk_in_may }
 
 with scenarios
-
-// Starts a server that has the main Caminos, and gives the scene its admin.
-pub fn play_on_the_camino(scene: fn(TestClient)) {
-  play(() => {
-    admin = signed_in("admin")
-    admin.send(Server.atlas.load_main_caminos())
-    scene(admin)
-  })
-}
-
-pub fn town_id(client: TestClient, name: Str) -> TownId {
-  towns = client.send(Server.atlas.whole()).towns
-  towns.keys().first_where(id => towns[id].name == name) else panic("there's no {name}")
-}
-
-// Each stamp is a town and a day in February.
-pub fn start_walk(walker: TestClient, title: Str, stamps: [(Str, Int)]) -> Text {
-  id = walker.send(Server.credentials.start(title))
-  for (town, day) in stamps {
-    walker.send(Server.stamps.add(id, town_id(walker, town), february(day), ""))
-  }
-
-  id
-}
-
-pub fn may(day: Int) -> Date { Date.of(2026, 5, day) else panic("no such day") }
-
-// Its stamps are a day apart.
-pub fn walk_in_may(walker: TestClient, towns: [Str], first_day: Int = 1) -> Text {
-  id = walker.send(Server.credentials.start("May"))
-  for i, town in towns {
-    walker.send(Server.stamps.add(id, town_id(walker, town), may(first_day + i), ""))
-  }
-
-  id
-}
-
-pub fn sheet_for(walker: TestClient, id: Str) -> Sheet { walker.send(Server.credentials.sheet(id)) }
-
-pub fn version(walker: TestClient, id: Str) -> Seen<Version> {
-  Seen.of(sheet_for(walker, id).summary.version)
-}
 
 test "the direct way is credited, unless a stamp shows the longer one" {
   play_on_the_camino(_ => {

@@ -1,30 +1,16 @@
 import test_tabs { css }
 import server/scenarios { TestClient, becomes_true, checkpoint, wait }
-import ./account { joined }
-import ./certificates { basis, certify }
-import ./credentials {
-  may, play_on_the_camino, sheet_for, start_walk, town_id, version, walk_in_may,
-}
-import ./keepers { keeper_in }
-import ./people { invited }
-import ./rebuild { february }
-import ./stamps { figures }
-import ./vouching { first_question }
+import ./account
+import ./people
 import ./stamps
+import ./helpers/accounts { invited, joined, keeper_in }
+import ./helpers/decisions { basis, case_dated, case_for, certify, first_question }
+import ./helpers/maps { play_on_the_camino, town_id }
+import ./helpers/pages { figures }
+import ./helpers/samples { february, may }
+import ./helpers/walks { hasty, sent_in_may, sent_walk, sheet_for, start_walk, steady, version }
 
 with scenarios
-
-// Two ordinary days, of 22.2 and 24.8 km.
-pub const steady: [(Str, Int)] = [("Sarria", 1), ("Portomarín", 2), ("Palas de Rei", 3)]
-
-// 47.0 km on the 2nd, and then 14.4.
-pub const hasty: [(Str, Int)] = [("Sarria", 1), ("Palas de Rei", 2), ("Melide", 3)]
-
-pub fn sent_walk(walker: TestClient, title: Str, stamps: [(Str, Int)]) -> Text {
-  id = start_walk(walker, title, stamps)
-  walker.send(Server.credentials.send(version(walker, id)))
-  id
-}
 
 test "a volunteer explains what's missing, and the walker sends it again" with test_tabs {
   play_on_the_camino(_ => {
@@ -102,15 +88,6 @@ test "a volunteer can't send back their own walk, or one that has changed since 
 }
 
 // ## Doubtful days
-
-pub fn case_for(volunteer: TestClient, id: Str, day: Int) -> Seen<Case> {
-  case_dated(volunteer, id, february(day))
-}
-
-pub fn case_dated(volunteer: TestClient, id: Str, date: Date) -> Seen<Case> {
-  sheet = volunteer.send(Server.desk.review(id)).sheet
-  Seen.of(case_on(id, sheet.walk, sheet.stays, date) else panic("that day is in no doubt"))
-}
 
 test "a volunteer leaves a fast day out, and then counts it after all" with test_tabs {
   play_on_the_camino(admin => {
@@ -193,12 +170,6 @@ test "each tab of the desk lists its own stage, and a walk that's sent back wait
 }
 
 // ## Disabled walkers
-
-pub fn sent_in_may(walker: TestClient, towns: [Str], first_day: Int) -> Text {
-  id = walk_in_may(walker, towns, first_day: first_day)
-  walker.send(Server.credentials.send(version(walker, id)))
-  id
-}
 
 test "a disabled walker's waiting walks leave the desk, and come back as they were" with test_tabs {
   play_on_the_camino(admin => {

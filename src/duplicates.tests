@@ -1,7 +1,7 @@
 import ../share/certificate { Certificate, Extent }
-import ./credentials { may }
 import ./network { Network }
 import ./state { Credential, Grant }
+import ./helpers/samples { may }
 
 fn table_of(pairs: [(TownId, TownId)]) -> Duplicates {
   var duplicates: Duplicates = store.Table()

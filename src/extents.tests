@@ -1,31 +1,23 @@
 // Where and when a certificate says that a walk began and ended. These walks are in May 2026.
 import calls { Seen }
 import test_tabs { css }
-import time { Date }
 import server/scenarios { TestClient }
 import ../share/certificate { Break, Certificate, Extent }
 import ../share/credential { Stamp }
 import ../share/geography { Km, Path, Town }
-import ../share/testimony { stays_of }
-import ../share/walk { Verdict }
 import ./access { Found }
-import ./account { joined }
-import ./certificates { certify }
-import ./credentials { overlap, play_on_the_camino, sheet_for, sheet_of, town_id, version }
-import ./desk { Case }
-import ./rebuild { ruled }
-import ./state { Credential, Grant, State }
 import ./atlas
+import ./credentials { overlap, sheet_of }
 import ./main_caminos
 import ./stamps
+import ./state { Credential, Grant, State }
+import ./helpers/accounts { joined }
+import ./helpers/decisions { certify, granted, rule_on }
+import ./helpers/maps { play_on_the_camino, town_id }
+import ./helpers/samples { extent, may, ruled }
+import ./helpers/walks { sheet_for, version }
 
 with scenarios
-
-fn may(day: Int) -> Date { Date.of(2026, 5, day) else panic("no such day") }
-
-pub fn extent(from: Str, first: Int, to: Str, last: Int) -> Extent {
-  Extent { from, to, first: may(first), last: may(last) }
-}
 
 // Sends the desk a walk with one stamp a day, from the `first` of May.
 fn sent(walker: TestClient, towns: [Str], first: Int = 1) -> Text {
@@ -36,23 +28,6 @@ fn sent(walker: TestClient, towns: [Str], first: Int = 1) -> Text {
 
   walker.send(Server.credentials.send(version(walker, id)))
   id
-}
-
-pub fn rule_on(volunteer: TestClient, id: Str, date: Int, verdict: Verdict) {
-  sheet = volunteer.send(Server.desk.review(id)).sheet
-  day = sheet.walk.days.first_where(it => it.date == may(date)) else panic("no stamp that day")
-  case = Case { id, day, stays: stays_of(day, sheet.stays), ruling: sheet.walk.ruling_on(day) }
-  volunteer.send(Server.desk.rule(Seen.of(case), verdict, "I asked."))
-}
-
-// Grants the certificate, which has to say what the desk showed both before and after.
-pub fn granted(volunteer: TestClient, id: Str) -> (Km, Extent) {
-  before = copy volunteer.send(Server.desk.review(id)).sheet.summary.extent
-  certify(volunteer, id)
-  sheet = volunteer.send(Server.desk.review(id)).sheet
-  certificate = sheet.certificate else panic("it was just granted")
-  expect before == certificate.extent and sheet.summary.extent == certificate.extent
-  (certificate.distance, certificate.extent)
 }
 
 const santiago = "Santiago de Compostela"

@@ -1,16 +1,10 @@
 import test_tabs { css }
 import server/scenarios { TestClient }
-import ./credentials { play_on_the_camino, town_id }
-import ./people { invited }
+import ./people
+import ./helpers/accounts { invited, keeper_in }
+import ./helpers/maps { play_on_the_camino }
 
 with scenarios
-
-// Returns a new keeper, and their account's id.
-pub fn keeper_in(admin: TestClient, name: Str, town: Str) -> (TestClient, Text) {
-  (keeper, id) = invited(name)
-  admin.send(Server.keepers.appoint(id, town_id(admin, town), "Casa {name}"))
-  (keeper, id)
-}
 
 test "a volunteer appoints a keeper, and removes them" with test_tabs {
   play_on_the_camino(admin => {

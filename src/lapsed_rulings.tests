@@ -4,17 +4,17 @@ import test_tabs { BrowserTab, css }
 import server/scenarios { TestClient, kill, start }
 import ../share/geography { Km, Path }
 import ../share/walk { Verdict }
-import ./account { joined }
-import ./atlas { add_towns }
-import ./certificates { basis, certify }
-import ./credentials { may, play_on_the_camino, sheet_for, town_id, version }
-import ./desk { case_dated }
-import ./keepers { keeper_in }
-import ./loops { change }
-import ./merges { merge_towns }
-import ./people { invited }
-import ./rides { stamp_id, submitted }
-import ./stamps { figures }
+import ./atlas
+import ./certificates
+import ./credentials
+import ./desk
+import ./stamps
+import ./helpers/accounts { invited, joined, keeper_in }
+import ./helpers/decisions { basis, case_dated, certify }
+import ./helpers/maps { add_towns, change, merge_towns, play_on_the_camino, town_id }
+import ./helpers/pages { figures }
+import ./helpers/samples { may }
+import ./helpers/walks { sheet_for, stamp_id, submitted, version }
 
 with scenarios, test_tabs
 

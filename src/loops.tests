@@ -5,21 +5,18 @@ import test_tabs { BrowserTab, css }
 import server/scenarios { TestClient, wait }
 import server/store
 import ../share/geography { Path }
-import ./account { joined, signed_in }
+import ./atlas { Choice, Entry, ListedPath }
+import ./credentials
 import ./main { play }
 import ./main_caminos
-import ./people { invited }
-import ./atlas { Choice, Entry, ListedPath, add_towns }
-import ./certificates { certify }
-import ./credentials { play_on_the_camino, sheet_for, town_id, version, walk_in_may }
+import ./helpers/accounts { invited, joined, signed_in }
+import ./helpers/decisions { certify }
+import ./helpers/maps {
+  add_towns, ask, change, ends_of, join, path_between, play_on_the_camino, settle, town_id,
+}
+import ./helpers/walks { sheet_for, version, walk_in_may }
 
 with scenarios
-
-pub fn join(volunteer: TestClient, from: Str, to: Str, length: Length) {
-  volunteer.send(
-    Server.atlas.add_path(town_id(volunteer, from), town_id(volunteer, to), length, "")
-  )
-}
 
 // Ferreiros lies on the path from Sarria to Portomarín, and is only joined to Sarria so far.
 fn play_with_ferreiros(scene: fn(TestClient)) {
@@ -36,20 +33,6 @@ test "the second half of a path that's already listed isn't saved unasked" {
     expect join(admin, "Ferreiros", "Portomarín", 9.3) fails e and e.code == "close_loop"
     expect admin.send(Server.atlas.whole()) == known
   })
-}
-
-pub fn ends_of(client: TestClient, from: Str, to: Str) -> Stretch {
-  geography.stretch(town_id(client, from), town_id(client, to))
-}
-
-pub fn path_between(client: TestClient, from: Str, to: Str) -> Path? {
-  ends = ends_of(client, from, to)
-  client.send(Server.atlas.whole()).paths.first_where(it => it.ends == ends)?.path
-}
-
-pub fn change(volunteer: TestClient, from: Str, to: Str, path: Path) {
-  was = path_between(volunteer, from, to) else panic("no path joins them")
-  _ = volunteer.send(Server.atlas.change_path(ends_of(volunteer, from, to), Edit.of(was, path)))
 }
 
 // P is 20 km from Q, and 10 km from R.
@@ -96,24 +79,6 @@ test "no path of the main Caminos makes a close loop" {
 }
 
 // ## Answering
-
-// Returns what the page would hold while it asks.
-fn ask(volunteer: TestClient, from: Str, to: Str, length: Length) -> (Entry, Loop) {
-  entry = Entry {
-    from: town_id(volunteer, from),
-    to: town_id(volunteer, to),
-    was: path_between(volunteer, from, to),
-    path: Path { length },
-  }
-
-  shown = volunteer.send(Server.atlas.loop_made_by(entry))
-  (entry, shown else panic("it makes no close loop"))
-}
-
-pub fn settle(volunteer: TestClient, from: Str, to: Str, length: Length, choice: Choice) {
-  (entry, shown) = ask(volunteer, from, to, length)
-  volunteer.send(Server.atlas.settle_loop(entry, shown, choice))
-}
 
 test "the same ground is credited once, separate ways each count, and a certificate stays" {
   play_with_ferreiros(admin => {

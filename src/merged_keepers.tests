@@ -2,14 +2,12 @@
 import test_tabs { css }
 import server/scenarios { TestClient, checkpoint, wait }
 import ../share/testimony { Reply }
-import ./account { joined }
-import ./certificates { certify }
-import ./credentials { sheet_for, town_id }
-import ./extents { rule_on }
-import ./keepers { keeper_in }
-import ./merges { merge_towns, play_with_finisterre }
-import ./rides { distances, submitted }
-import ./vouching { first_question }
+import ./keepers
+import ./vouching
+import ./helpers/accounts { joined, keeper_in }
+import ./helpers/decisions { certify, first_question, rule_on }
+import ./helpers/maps { merge_towns, play_with_finisterre, town_id }
+import ./helpers/walks { distances, sheet_for, submitted }
 
 with scenarios
 

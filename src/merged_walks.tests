@@ -3,14 +3,16 @@ import calls { Edit }
 import test_tabs { css }
 import server/scenarios { TestClient, kill, start }
 import ../share/geography { Town }
-import ./account { joined }
-import ./atlas { add_towns }
-import ./certificates { basis, certify, rename }
-import ./credentials { may, sheet_for, town_id, version }
-import ./extents { extent, granted, rule_on }
-import ./merges { merge_towns, play_with_finisterre }
-import ./rides { breaks, distances, draft, stamp_id, submitted }
-import ./stamps { figures }
+import ./atlas
+import ./certificates
+import ./credentials
+import ./stamps
+import ./helpers/accounts { joined }
+import ./helpers/decisions { basis, certify, granted, rule_on }
+import ./helpers/maps { add_towns, merge_towns, play_with_finisterre, town_id }
+import ./helpers/pages { figures }
+import ./helpers/samples { extent, may }
+import ./helpers/walks { breaks, distances, draft, sheet_for, stamp_id, submitted, version }
 
 with scenarios
 

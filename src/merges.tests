@@ -6,41 +6,16 @@ import test_tabs { BrowserTab, css }
 import server/scenarios { TestClient, wait }
 import ../share/geography { Length, Town }
 import ../share/testimony { Reply }
-import ./account { joined }
-import ./atlas { ListedPath, add_towns }
-import ./certificates { basis, certify, rename }
-import ./credentials { may, play_on_the_camino, sheet_for, town_id }
-import ./keepers { keeper_in }
-import ./people { invited }
+import ./atlas { ListedPath }
 import ./state { Answer, AnswerKey, Post }
-import ./loops { change, ends_of, join, path_between, settle }
+import ./helpers/accounts { invited, joined, keeper_in }
+import ./helpers/maps {
+  add_towns, change, ends_of, join, merge_towns, path_between, play_with_finisterre, previewed,
+  remove_path, rename, settle, town_id,
+}
+import ./helpers/samples { may }
 
 with scenarios
-
-// Fisterra is also listed as Finisterre, which has a path on to Lires.
-pub fn play_with_finisterre(scene: fn(TestClient)) {
-  play_on_the_camino(admin => {
-    add_towns(admin, ["Finisterre", "Lires"])
-    join(admin, "Corcubión", "Finisterre", 11.5)
-    join(admin, "Finisterre", "Lires", 13.5)
-    scene(admin)
-  })
-}
-
-pub fn previewed(volunteer: TestClient, duplicate: Str, kept: Str) -> Seen<Merge> {
-  ids = (town_id(volunteer, duplicate), town_id(volunteer, kept))
-  Seen.of(volunteer.send(Server.merges.preview(ids.0, ids.1)))
-}
-
-pub fn merge_towns(volunteer: TestClient, duplicate: Str = "Finisterre", kept: Str = "Fisterra") {
-  volunteer.send(Server.merges.merge(previewed(volunteer, duplicate, kept)))
-}
-
-pub fn remove_path(volunteer: TestClient, from: Str, to: Str) {
-  path = path_between(volunteer, from, to) else panic("no path joins them")
-  listed = ListedPath { ends: ends_of(volunteer, from, to), path }
-  volunteer.send(Server.atlas.remove_path(Seen.of(listed)))
-}
 
 // ## Towns and paths
 

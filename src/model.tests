@@ -6,16 +6,17 @@ import server/scenarios { TestClient, kill, start }
 import ../share/certificate { Break, Extent }
 import ../share/geography { Km, Path, Town }
 import ../share/walk { Verdict }
-import ./account { signed_in }
-import ./certificates { certify }
-import ./credentials { sheet_for, version }
-import ./desk { case_for }
-import ./main { play }
-import ./merges { merge_towns }
-import ./people { invited }
-import ./rebuild { february }
 import ./atlas
+import ./credentials
+import ./desk
+import ./main { play }
+import ./people
 import ./stamps
+import ./helpers/accounts { invited, signed_in }
+import ./helpers/decisions { case_for, certify }
+import ./helpers/maps { merge_towns }
+import ./helpers/samples { february }
+import ./helpers/walks { sheet_for, version }
 
 with scenarios
 

@@ -1,8 +1,4 @@
-pub fn network_of(paths: [(TownId, TownId, Length)]) -> Network {
-  var network = Network()
-  for (from, to, length) in paths { network.add(from, to, length) }
-  network
-}
+import ./helpers/samples { network_of }
 
 fn towns_on(found: List<Step>?) -> List<TownId>? { found.map(steps => steps.map(step => step.to)) }
 

@@ -3,17 +3,18 @@ import server/scenarios { Checkpoint, TestClient, checkpoint, kill, last_as_repl
 import ../share/days { Visit }
 import ../share/geography { Length, Path, Town }
 import ./access { Question }
-import ./account { joined, signed_in }
-import ./certificates { certify, remeasure }
-import ./credentials { play_on_the_camino, start_walk, version }
-import ./desk { hasty, sent_walk, steady }
-import ./keepers { keeper_in }
-import ./loops { join, settle }
-import ./main { play }
-import ./merges { merge_towns }
-import ./people { invited }
+import ./account
 import ./atlas
+import ./credentials
+import ./desk
+import ./keepers
+import ./main { play }
+import ./people
 import ./vouching
+import ./helpers/accounts { invited, joined, keeper_in, signed_in }
+import ./helpers/decisions { certify }
+import ./helpers/maps { join, merge_towns, play_on_the_camino, remeasure, settle }
+import ./helpers/walks { hasty, sent_walk, start_walk, steady, version }
 
 with scenarios
 

@@ -3,14 +3,15 @@ import tasks
 import test_tabs { css }
 import server/scenarios
 import ../share/walk { Verdict }
-import ./account { joined }
-import ./atlas { add_towns }
-import ./credentials { may, play_on_the_camino, sheet_for, version }
-import ./desk { case_dated }
-import ./extents { extent, granted, rule_on }
-import ./people { invited }
-import ./rides { breaks, distances, stamp_id, submitted }
-import ./stamps { figures }
+import ./credentials
+import ./desk
+import ./stamps
+import ./helpers/accounts { invited, joined }
+import ./helpers/decisions { case_dated, granted, rule_on }
+import ./helpers/maps { add_towns, play_on_the_camino }
+import ./helpers/pages { figures }
+import ./helpers/samples { extent, may }
+import ./helpers/walks { breaks, distances, sheet_for, stamp_id, submitted, version }
 
 with scenarios
 

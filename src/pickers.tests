@@ -2,12 +2,11 @@
 import random
 import test_tabs { BrowserTab, css }
 import server/scenarios
-import ./account { joined }
-import ./atlas { add_towns }
-import ./credentials { play_on_the_camino, sheet_for, start_walk }
-import ./merges { merge_towns, play_with_finisterre }
+import ./atlas
 import ./people
-import ./rides { draft }
+import ./helpers/accounts { joined }
+import ./helpers/maps { add_towns, merge_towns, play_on_the_camino, play_with_finisterre }
+import ./helpers/walks { draft, sheet_for, start_walk }
 
 with scenarios, test_tabs
 

@@ -1,21 +1,10 @@
 import random
-import time { Date }
 import ../share/days { Doubt }
 import ../share/geography { Km, TownId }
 import ../share/route { Step }
 import ../share/walk { Ruling, Verdict, Walk }
-import ./network { cost, every_route, network_of }
-
-// Towns 1 to 6 lie along one way, and nothing leads to town 9. The stamps at the `marked` positions
-// were reached by a ride.
-pub fn days_from(stamps: [(TownId, Int)], marked: [Int] = []) -> List<Day> {
-  network = network_of([(1, 2, 20), (2, 3, 20), (3, 4, 0.1), (4, 5, 19.9), (5, 6, 25)])
-  days_of(network, List.filled_by(stamps.size, id => {
-    Stamp { id, town: stamps[id].0, date: february(stamps[id].1), is_by_ride: marked.has(id) }
-  }))
-}
-
-pub fn february(day: Int) -> Date { Date.of(2027, 2, day) else panic("no such day") }
+import ./network { cost, every_route }
+import ./helpers/samples { days_from, february, network_of, ruled }
 
 fn last_doubts(stamps: [(TownId, Int)], marked: [Int] = []) -> List<Doubt> {
   days = days_from(stamps, marked: marked)
@@ -144,8 +133,6 @@ test "on a day with a ride, keepers are asked about the ends of its ways on foot
 }
 
 // ## Adding up
-
-pub fn ruled(day: Day, verdict: Verdict) -> Ruling { Ruling { day, verdict, note: "", by: "Vera" } }
 
 test "a stretch that's walked again counts once, for the first day" {
   walk = Walk { days: days_from([(1, 1), (3, 1), (2, 2), (4, 3)]) }

@@ -2,54 +2,19 @@
 import test_tabs { css }
 import server/scenarios { TestClient, becomes_true, checkpoint, wait }
 import ../share/geography { Town }
-import ./account { joined }
-import ./atlas { add_towns }
-import ./credentials { may, play_on_the_camino, sheet_for, town_id, version }
-import ./certificates { certify }
-import ./extents { extent, granted, rule_on }
-import ./keepers { keeper_in }
-import ./loops { join }
-import ./stamps { figures, type_stamp }
+import ./atlas
+import ./credentials
+import ./stamps
 import ./vouching
+import ./helpers/accounts { joined, keeper_in }
+import ./helpers/decisions { certify, granted, rule_on }
+import ./helpers/maps { add_towns, join, play_on_the_camino, town_id }
+import ./helpers/pages { figures, type_stamp }
+import ./helpers/samples { extent, may }
+import ./helpers/walks { breaks, bus_to_leon, distances, draft, sheet_for, stamp_id, submitted }
 
 with scenarios
 
-// In "Burgos 1, León* 5", each number is a day of May, and a star marks a ride.
-pub fn draft(walker: TestClient, stamps: Str) -> Text {
-  id = walker.send(Server.credentials.start("May"))
-  for stamp in stamps.split_text(", ") {
-    (name, some(day)) = stamp.cut_last(' ') else panic("{stamp} has no day")
-    town = town_id(walker, name.replace("*", ""))
-    date = may(day.to_int() else panic("{day} isn't a day"))
-    walker.send(Server.stamps.add(id, town, date, "", name.ends_with("*")))
-  }
-
-  id
-}
-
-pub fn submitted(walker: TestClient, stamps: Str) -> Text {
-  id = draft(walker, stamps)
-  walker.send(Server.credentials.send(version(walker, id)))
-  id
-}
-
-pub fn stamp_id(walker: TestClient, id: Str, town: Str) -> Int {
-  wanted = town_id(walker, town)
-  sheet_for(walker, id).stamps.first_where(it => it.town == wanted)?.id else panic("no such stamp")
-}
-
-// The total, and then each day's distance, with a question mark if it's doubtful.
-pub fn distances(walker: TestClient, id: Str) -> Text {
-  sheet = sheet_for(walker, id)
-  days = sheet.walk.days.map(day => "{day.walked()}{if day.is_doubtful() { "?" } else { "" }}")
-  "{sheet.summary.distance}: {days.join(" ")}"
-}
-
-pub fn breaks(walker: TestClient, id: Str) -> List<Text> {
-  sheet_for(walker, id).breaks.map(it => "{it.from} to {it.to}")
-}
-
-pub const bus_to_leon = "San Juan de Ortega 1, Burgos 2, León* 2, San Martín del Camino 3"
 const taxi_to_a_bed = "Sarria 1, Portomarín 2, Palas de Rei* 2, Portomarín* 3, Palas de Rei 3"
 
 test "an afternoon's bus earns nothing, and its mark is locked at the desk and for good" {

@@ -1,4 +1,4 @@
-import ./rebuild { february }
+import ./helpers/samples { february }
 
 fn stamp(id: Int) -> Stamp { Stamp { id, town: 1, date: february(1) } }
 

@@ -2,18 +2,12 @@
 import test_tabs { BrowserTab, css }
 import server/scenarios
 import ../share/geography { Town }
-import ./account { joined, tab_in }
-import ./credentials { play_on_the_camino, sheet_for, start_walk, town_id }
-import ./desk { sent_walk }
+import ./helpers/accounts { joined, tab_in }
+import ./helpers/maps { play_on_the_camino, town_id }
+import ./helpers/pages { figures, type_stamp, undo_removal }
+import ./helpers/walks { sent_walk, sheet_for, start_walk }
 
 with scenarios, test_tabs
-
-pub fn figures(tab: BrowserTab) -> List<Text> { tab.texts(css(".stats dd")) }
-
-pub fn type_stamp(tab: BrowserTab, town: Str) {
-  tab.type("Town", town)
-  tab.click("Add stamp")
-}
 
 test "a walker starts a walk, and each stamp suggests the next day's date" {
   play_on_the_camino(_ => {
@@ -101,14 +95,6 @@ test "a stamp can be removed, put back, and moved within its day" {
     tab.click("Undo")
     expect tab.texts(css(".ink strong")) == ["Palas de Rei", "Melide", "Arzúa"]
   })
-}
-
-pub fn undo_removal(tab: BrowserTab, town: Str) {
-  tab.click(css(".toast:nth-child({toast_number(tab, town)}) button", text: "Undo"))
-}
-
-fn toast_number(tab: BrowserTab, town: Str) -> Int {
-  1 + (tab.texts(css(".toast")).find_where(text => text.contains(town)) else panic("no toast"))
 }
 
 test "undoing two removals, the latest first, puts both stamps back in their order" {

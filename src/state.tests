@@ -1,8 +1,7 @@
 // These tests break each rule on purpose. The mutations never do, so nothing else would notice if
 // one were weakened.
 import ../share/geography { Km, Length }
-import ./network { network_of }
-import ./rebuild { days_from, february, ruled }
+import ./helpers/samples { days_from, february, network_of, ruled }
 
 fn sample_state() -> State {
   var sample = State { certificates_granted: 1 }

@@ -1,10 +1,10 @@
 // The date that's suggested for a stamp, on a page that has been left open.
 import test_tabs { css }
 import server/scenarios { move_clock, wait }
-import ./account { joined, tab_in }
-import ./credentials { play_on_the_camino, start_walk }
-import ./rides { draft }
-import ./stamps { figures, type_stamp }
+import ./helpers/accounts { joined, tab_in }
+import ./helpers/maps { play_on_the_camino }
+import ./helpers/pages { figures, type_stamp }
+import ./helpers/walks { draft, start_walk }
 
 with scenarios, test_tabs
 

@@ -2,10 +2,12 @@
 import random
 import test_tabs { BrowserTab, css }
 import server/scenarios { kill, start }
-import ./account { joined }
-import ./credentials { may, play_on_the_camino, sheet_for, town_id }
-import ./rides { draft, stamp_id }
-import ./stamps { figures, type_stamp, undo_removal }
+import ./stamps
+import ./helpers/accounts { joined }
+import ./helpers/maps { play_on_the_camino, town_id }
+import ./helpers/pages { figures, type_stamp, undo_removal }
+import ./helpers/samples { may }
+import ./helpers/walks { draft, sheet_for, stamp_id }
 
 with scenarios, test_tabs
 

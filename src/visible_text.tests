@@ -2,13 +2,14 @@ import calls { Edit }
 import test_tabs
 import server/scenarios
 import ../share/geography { Town }
-import ./account { joined, signed_in }
-import ./credentials { play_on_the_camino, version }
-import ./desk { case_for, hasty, sent_walk }
-import ./keepers { keeper_in }
+import ./atlas
+import ./desk
 import ./main { play }
-import ./vouching { first_question }
-import ./atlas { add_towns }
+import ./vouching
+import ./helpers/accounts { joined, keeper_in, signed_in }
+import ./helpers/decisions { case_for, first_question }
+import ./helpers/maps { add_towns, play_on_the_camino }
+import ./helpers/walks { hasty, sent_walk, version }
 
 with scenarios
 

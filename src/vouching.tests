@@ -1,18 +1,17 @@
 import calls { Seen }
 import test_tabs { css }
 import server/scenarios { TestClient, becomes_true }
-import ./account { joined }
-import ./credentials { may, play_on_the_camino, sheet_for, start_walk, town_id, version }
-import ./desk { Case, hasty, sent_in_may, sent_walk, steady }
-import ./keepers { keeper_in }
-import ./rebuild { february }
+import ./credentials
+import ./desk { Case }
+import ./keepers
 import ./stamps
+import ./helpers/accounts { joined, keeper_in }
+import ./helpers/decisions { first_question }
+import ./helpers/maps { play_on_the_camino, town_id }
+import ./helpers/samples { february, may }
+import ./helpers/walks { hasty, sent_in_may, sent_walk, sheet_for, start_walk, steady, version }
 
 with scenarios
-
-pub fn first_question(keeper: TestClient) -> Question {
-  copy keeper.send(Server.vouching.requests())[0].question
-}
 
 test "a keeper is asked about a doubtful stay, and the walker and the desk see the answer"
     with test_tabs {
