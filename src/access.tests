@@ -4,7 +4,7 @@ import server/scenarios { TestClient, anonymous }
 import server/two_worlds
 import ../share/geography { Path, Town }
 import ./atlas
-import ./credentials
+import ./desk
 import ./main { play }
 import ./people
 import ./stamps
@@ -12,9 +12,8 @@ import ./vouching
 import ./helpers/accounts { invited, joined, keeper_in, signed_in }
 import ./helpers/decisions { case_for, certify, first_question }
 import ./helpers/maps { merge_towns }
-import ./helpers/samples { february }
-import ./helpers/walks { sent_walk, sheet_for, start_walk, version }
-import ./desk
+import ./helpers/samples { may }
+import ./helpers/walks { draft_walk, send_to_desk, sent_walk, sheet_for }
 
 // This fails if a user can see or change what's another's, or use what's only for staff. It finds
 // each export by itself. What the app is meant to share is listed here.
@@ -50,8 +49,8 @@ test "nobody can tell where a walker is while their credential is a draft" with 
     (admin, ana) = (signed_in("admin"), joined("ana"))
     (kike, _) = keeper_in(admin, "kike", "Sarria")
     _ = worlds.secretly(owner: ana, outsiders: [admin, kike, joined("bo"), anonymous()], () => {
-      id = start_walk(ana, "Spring", [("Sarria", 1)])
-      ana.post_call(Server.stamps.add(id, 2, february(2), "Casa Cruz"))
+      id = draft_walk(ana, "Sarria 1")
+      ana.post_call(Server.stamps.add(id, 2, may(2), "Casa Cruz"))
     })
   })
 }
@@ -60,14 +59,14 @@ test "a keeper can't tell where else a walker has been" with scenarios {
   set_time_limit(5m)
   two_worlds.run(play_with_towns, worlds => {
     (ana, (kike, _)) = (joined("ana"), keeper_in(signed_in("admin"), "kike", "Sarria"))
-    id = start_walk(ana, "Spring", [("Sarria", 1), ("Portomarín", 2)])
+    id = draft_walk(ana, "Sarria 1, Portomarín 2")
     _ = worlds.secretly_either(
       owner: ana,
       outsiders: [kike],
-      () => ana.post_call(Server.stamps.add(id, 3, february(3), "Casa Cruz")),
-      () => ana.post_call(Server.stamps.add(id, 1, february(9), "Bar Sol")),
+      () => ana.post_call(Server.stamps.add(id, 3, may(3), "Casa Cruz")),
+      () => ana.post_call(Server.stamps.add(id, 1, may(9), "Bar Sol")),
     )
-    ana.send(Server.credentials.send(version(ana, id)))
+    send_to_desk(ana, id)
     expect kike.send(Server.vouching.requests()).size == 1
   })
 }
@@ -139,10 +138,10 @@ fn set_up_walks(name: Str, walker: TestClient, admin: TestClient) -> TestClient 
   unplaced = Edit.of(Town { name: east, latitude: 42.8, longitude: -7.5 }, Town { name: east })
   _ = admin.send(Server.atlas.change_town(ends[0], unplaced))
   _ = admin.send(Server.atlas.add_town(Town { name: "Old {west}" }))
-  draft = start_walk(walker, "Draft of {name}", [(east, 3), (west, 4)])
-  fast = sent_walk(walker, "Fast walk of {name}", [(east, 1), (west, 2)])
-  _ = sent_walk(walker, "Slow walk of {name}", [(east, 20), (west, 22)])
-  certified = sent_walk(walker, "Certified walk of {name}", [(east, 10), (west, 12)])
+  draft = draft_walk(walker, "{east} 3, {west} 4", title: "Draft of {name}")
+  fast = sent_walk(walker, "{east} 1, {west} 2", title: "Fast walk of {name}")
+  _ = sent_walk(walker, "{east} 20, {west} 22", title: "Slow walk of {name}")
+  certified = sent_walk(walker, "{east} 10, {west} 12", title: "Certified walk of {name}")
   (keeper, _) = keeper_in(admin, "keeper-{name}", east)
   keeper.send(Server.vouching.answer(first_question(keeper), :vouched, "I remember {name}."))
 

@@ -6,7 +6,7 @@ import ./helpers/accounts { joined }
 import ./helpers/decisions { basis, certify, rule_on }
 import ./helpers/maps { add_towns, play_on_the_camino, rename }
 import ./helpers/pages { figures }
-import ./helpers/walks { breaks, bus_to_leon, sheet_for, submitted }
+import ./helpers/walks { breaks, bus_to_leon, sent_walk, sheet_for }
 
 with scenarios
 
@@ -18,7 +18,7 @@ test "a ride, a rest, a jump and a day that's left out make one break together" 
   play_on_the_camino(admin => {
     add_towns(admin, ["Madrid"])
     ana = joined("ana")
-    id = submitted(
+    id = sent_walk(
       ana,
       "Belorado 1, Burgos 3, Madrid* 4, Madrid 5, León 6, Astorga 7, Foncebadón 8",
     )
@@ -31,7 +31,7 @@ test "a ride, a rest, a jump and a day that's left out make one break together" 
 test "a grant is refused if any break's town has been renamed since the volunteer saw it" {
   play_on_the_camino(admin => {
     ana = joined("ana")
-    id = submitted(ana, four_buses)
+    id = sent_walk(ana, four_buses)
     stale = basis(admin, id)
     rename(admin, each("Sahagún", "El Burgo Ranero"), "Elsewhere")
     expect admin.send(Server.certificates.grant(stale)) fails e and e.code == "changed_elsewhere"
@@ -45,7 +45,7 @@ test "a grant is refused if any break's town has been renamed since the voluntee
 test "a certificate names its break, and keeps it through a renaming and a restart" with test_tabs {
   play_on_the_camino(admin => {
     ana = joined("ana")
-    id = submitted(ana, bus_to_leon)
+    id = sent_walk(ana, bus_to_leon)
     certify(admin, id)
     rename(admin, "León", "Llión")
     kill()
@@ -65,7 +65,7 @@ test "a certificate names its break, and keeps it through a renaming and a resta
 test "a walk's page lists every break, and its certificate names the first three" with test_tabs {
   play_on_the_camino(admin => {
     ana = joined("ana")
-    id = submitted(ana, four_buses)
+    id = sent_walk(ana, four_buses)
     listed: List<Text> = [
       "From Hontanas to Castrojeriz",
       "From Frómista to Carrión de los Condes",
@@ -88,7 +88,7 @@ test "a walk's page lists every break, and its certificate names the first three
 test "a certificate with just three breaks has no more to mention" with test_tabs {
   play_on_the_camino(admin => {
     ana = joined("ana")
-    id = submitted(ana, four_buses.replace(", León 10", ""))
+    id = sent_walk(ana, four_buses.replace(", León 10", ""))
     certify(admin, id)
     expect ana.open_tab("/walks/{id}/certificate").texts(css(".breaks")) == [
       "with breaks from Hontanas to Castrojeriz, from Frómista to Carrión de los Condes, and from Terradillos de los Templarios to Sahagún.",

@@ -11,7 +11,7 @@ import ./helpers/accounts { invited, joined, keeper_in, tab_in }
 import ./helpers/decisions { basis, case_for, certify, first_question }
 import ./helpers/maps { play_on_the_camino, remeasure, rename, town_id }
 import ./helpers/pages { figures }
-import ./helpers/samples { february }
+import ./helpers/samples { may }
 import ./helpers/walks { hasty, sent_walk, sheet_for, steady, version }
 
 with scenarios
@@ -20,10 +20,10 @@ test "a volunteer rules on the fast day and grants a certificate, which the walk
     with test_tabs {
   play_on_the_camino(_ => {
     (ana, (vera, _)) = (joined("ana"), invited("vera", :volunteer))
-    id = sent_walk(ana, "Spring", hasty)
+    id = sent_walk(ana, hasty)
     (home, desk) = (ana.open_tab("/walks/{id}"), vera.open_tab("/desk/{id}"))
     expect desk.is_visible("Rule on 1 doubtful day first.") and desk.is_disabled("Grant 61.4 km")
-    desk.click("Count Feb 2")
+    desk.click("Count May 2")
     desk.click("Grant 61.4 km")
     desk.click("Grant it")
     desk.click("Open the certificate")
@@ -37,7 +37,7 @@ test "a volunteer rules on the fast day and grants a certificate, which the walk
     expect home.texts(css(".walker, .distance, .extent, .parchment footer p")) == [
       "ana",
       "61.4 km",
-      "setting out from Sarria on February 1, 2027, and reaching Melide on February 3, 2027.",
+      "setting out from Sarria on May 1, 2026, and reaching Melide on May 3, 2026.",
       "No. 00001",
       "Granted by vera on March 1, 2027",
     ]
@@ -46,7 +46,11 @@ test "a volunteer rules on the fast day and grants a certificate, which the walk
 
 test "no date on a certificate is split across lines, at any width or on paper" with test_tabs {
   play_on_the_camino(admin => {
-    id = sent_walk(joined("ana"), "Spring", steady)
+    // February's long name is likelier than May's to reach the end of a line.
+    id = sent_walk(
+      joined("ana"),
+      "Sarria 2027-02-01, Portomarín 2027-02-02, Palas de Rei 2027-02-03",
+    )
     certify(admin, id)
     tab = admin.open_tab("/desk/{id}/certificate")
     tab.set_printing(each(false, true))
@@ -62,7 +66,7 @@ test "no date on a certificate is split across lines, at any width or on paper" 
 
 test "a fast day needs a ruling, even when keepers vouch for both of its ends" {
   play_on_the_camino(admin => {
-    id = sent_walk(joined("ana"), "Spring", hasty)
+    id = sent_walk(joined("ana"), hasty)
     for (name, town) in [("kike", "Sarria"), ("pia", "Palas de Rei")] {
       (keeper, _) = keeper_in(admin, name, town)
       keeper.send(Server.vouching.answer(first_question(keeper), :vouched, ""))
@@ -75,7 +79,7 @@ test "a fast day needs a ruling, even when keepers vouch for both of its ends" {
 test "a volunteer is warned if a keeper disputes a day that was already counted" with test_tabs {
   play_on_the_camino(admin => {
     (kike, _) = keeper_in(admin, "kike", "Sarria")
-    id = sent_walk(joined("ana"), "Spring", hasty)
+    id = sent_walk(joined("ana"), hasty)
     admin.send(Server.desk.rule(case_for(admin, id, 2), :counted, ""))
     expect admin.open_tab("/desk/{id}").is_visible("Keepers have yet to answer about 1 stay.")
     stale = basis(admin, id)
@@ -88,12 +92,12 @@ test "a volunteer is warned if a keeper disputes a day that was already counted"
 test "nothing about a certified walk can be changed" {
   play_on_the_camino(admin => {
     ana = joined("ana")
-    id = sent_walk(ana, "Spring", steady)
+    id = sent_walk(ana, steady)
     certify(admin, id)
     refusal = "This walk has its certificate, so it can't be changed."
     expect ana.send(Server.stamps.remove(id, 1)) fails e and e.message == refusal
     for call in [
-      Server.stamps.add(id, 1, february(9), ""),
+      Server.stamps.add(id, 1, may(9), ""),
       Server.stamps.mark(id, 2, true),
       Server.stamps.put_back(id, sheet_for(ana, id).stamps[0]),
       Server.stamps.move(id, 1, none),
@@ -113,7 +117,7 @@ test "nothing about a certified walk can be changed" {
 test "a certificate outlasts changed paths, new names and a restart" with test_tabs {
   play_on_the_camino(admin => {
     ana = joined("ana")
-    id = sent_walk(ana, "Spring", steady)
+    id = sent_walk(ana, steady)
     certify(admin, id)
     remeasure(admin, 50)
     sarria = town_id(admin, "Sarria")
@@ -127,13 +131,13 @@ test "a certificate outlasts changed paths, new names and a restart" with test_t
     tab = ana.open_tab("/walks/{id}")
     expect figures(tab) == ["47.0 km", "3", "3", "0"] and tab.count(css("line.credited")) == 2
     expect sheet_for(ana, id).certificate?.extent.from == "Sarria"
-    expect tab.texts(css("hgroup p")) == ["Sarria to Palas de Rei · Feb 1, 2027 – Feb 3, 2027"]
+    expect tab.texts(css("hgroup p")) == ["Sarria to Palas de Rei · May 1, 2026 – May 3, 2026"]
   })
 }
 
 test "a distance that the volunteer didn't see isn't granted" {
   play_on_the_camino(admin => {
-    id = sent_walk(joined("ana"), "Spring", steady)
+    id = sent_walk(joined("ana"), steady)
     stale = basis(admin, id)
     remeasure(admin, 30)
     expect admin.send(Server.certificates.grant(stale)) fails e and e.code == "changed_elsewhere"
@@ -142,7 +146,7 @@ test "a distance that the volunteer didn't see isn't granted" {
 
 test "a town that the volunteer didn't see isn't put on a certificate" {
   play_on_the_camino(admin => {
-    id = sent_walk(joined("ana"), "Spring", steady)
+    id = sent_walk(joined("ana"), steady)
     stale = basis(admin, id)
     rename(admin, "Sarria", "Barbadelo")
     expect admin.send(Server.certificates.grant(stale)) fails e and e.code == "changed_elsewhere"
@@ -152,7 +156,7 @@ test "a town that the volunteer didn't see isn't put on a certificate" {
 test "a name that the volunteer didn't see isn't put on a certificate" {
   play_on_the_camino(admin => {
     ((ana, ana_id), (vera, _)) = (invited("ana"), invited("vera", :volunteer))
-    id = sent_walk(ana, "Spring", steady)
+    id = sent_walk(ana, steady)
     stale = basis(vera, id)
     _ = admin.send(Server.people.rename(ana_id, Edit.of("ana", "Someone Else")))
     expect vera.send(Server.certificates.grant(stale)) fails e and e.code == "changed_elsewhere"
@@ -167,7 +171,7 @@ test "a walker who's renamed while the volunteer is confirming has to be confirm
     with test_tabs {
   play_on_the_camino(admin => {
     ((ana, ana_id), (vera, _)) = (invited("ana"), invited("vera", :volunteer))
-    id = sent_walk(ana, "Spring", steady)
+    id = sent_walk(ana, steady)
     desk = vera.open_tab("/desk/{id}")
     desk.click("Grant 47.0 km")
     expect desk.is_visible("Certify that ana walked 47.0 km?")
@@ -186,26 +190,25 @@ test "a walker who's renamed while the volunteer is confirming has to be confirm
 test "there's no certificate for no distance, or for one's own walk" {
   play_on_the_camino(admin => {
     ana = joined("ana")
-    id = sent_walk(ana, "Spring", hasty[..2])
+    id = sent_walk(ana, "Sarria 1, Palas de Rei 2")
     admin.send(Server.desk.rule(case_for(admin, id, 2), :left_out, "By bus."))
     expect certify(admin, id) fails e and e.message == "None of this walk can be credited."
     expect ana.send(Server.certificates.grant(basis(admin, id))) fails e and e.kind is :forbidden
-    expect certify(admin, sent_walk(admin, "Mine", steady)) fails e
-      and e.message.contains("your own walk")
+    expect certify(admin, sent_walk(admin, steady)) fails e and e.message.contains("your own walk")
   })
 }
 
 test "nobody gets two certificates for the same day" {
   play_on_the_camino(admin => {
     ana = joined("ana")
-    (first, twin) = (sent_walk(ana, "Spring", steady), sent_walk(ana, "Twin", steady))
+    (first, twin) = (sent_walk(ana, steady), sent_walk(ana, steady))
     certify(admin, first)
     expect certify(admin, twin) fails e and e.message.contains("Certificate no. 1")
-    expect sent_walk(ana, "Onward", [("Palas de Rei", 3), ("Melide", 4)]) fails e
+    expect sent_walk(ana, "Palas de Rei 3, Melide 4") fails e
       and e.message.contains("Certificate no. 1")
 
-    certify(admin, sent_walk(joined("bo"), "Together", steady))
-    onward = sent_walk(ana, "Onward", [("Palas de Rei", 4), ("Melide", 4)])
+    certify(admin, sent_walk(joined("bo"), steady))
+    onward = sent_walk(ana, "Palas de Rei 4, Melide 4")
     certify(admin, onward)
     expect sheet_for(ana, onward).certificate?.number == 3
   })
@@ -214,7 +217,7 @@ test "nobody gets two certificates for the same day" {
 test "of two volunteers granting and a walker taking it back at once, exactly one succeeds" {
   play_on_the_camino(admin => {
     (ana, (vera, _)) = (joined("ana"), invited("vera", :volunteer))
-    id = sent_walk(ana, "Spring", steady)
+    id = sent_walk(ana, steady)
     granting = Server.certificates.grant(basis(admin, id))
     simulate(only: [], () => {
       replies = tasks.map_index(3, i => match i {
@@ -232,11 +235,7 @@ test "of two volunteers granting and a walker taking it back at once, exactly on
 test "grants that are made at once get different numbers, and don't certify a day twice" {
   play_on_the_camino(admin => {
     (ana, bo) = (joined("ana"), joined("bo"))
-    ids = [
-      sent_walk(ana, "Spring", steady),
-      sent_walk(ana, "Twin", steady),
-      sent_walk(bo, "Mine", steady),
-    ]
+    ids = [sent_walk(ana, steady), sent_walk(ana, steady), sent_walk(bo, steady)]
     grants = ids.map(id => Server.certificates.grant(basis(admin, id)))
     simulate(only: [], () => {
       statuses = tasks.map_index(3, i => admin.post_call(grants[i]).status())
@@ -251,7 +250,7 @@ test "grants that are made at once get different numbers, and don't certify a da
 test "a grant that races a renaming is in the name that was seen, or is refused" {
   play_on_the_camino(admin => {
     ((ana, ana_id), (vera, _)) = (invited("ana"), invited("vera", :volunteer))
-    id = sent_walk(ana, "Spring", steady)
+    id = sent_walk(ana, steady)
     granting = Server.certificates.grant(basis(vera, id))
     renaming = Server.people.rename(ana_id, Edit.of("ana", "Someone Else"))
     simulate(only: [], () => {
@@ -274,7 +273,7 @@ test "a grant that races a renaming is in the name that was seen, or is refused"
 test "a grant that races its walker's disabling comes first, or is refused" {
   play_on_the_camino(admin => {
     ((di, di_id), (vera, _)) = (invited("di"), invited("vera", :volunteer))
-    id = sent_walk(di, "Spring", steady)
+    id = sent_walk(di, steady)
     granting = Server.certificates.grant(basis(vera, id))
     simulate(only: [], () => {
       was_granted = tasks.map_index(2, i => if i == 0 {
@@ -294,7 +293,7 @@ test "a grant that races its walker's disabling comes first, or is refused" {
 test "a certificate is granted once, even if the server crashes or its disk fails" {
   play_on_the_camino(admin => {
     ana = joined("ana")
-    id = sent_walk(ana, "Spring", steady)
+    id = sent_walk(ana, steady)
     (same_call, granting) =
       (admin.with_header("idempotency-key", "k1"), Server.certificates.grant(basis(admin, id)))
     _ = simulate(() => same_call.post_call(granting))
@@ -306,13 +305,13 @@ test "a certificate is granted once, even if the server crashes or its disk fail
 // A scene begins at 10:00 on March 1 in Spain, which is still February in Honolulu.
 test "a certificate has the same dates wherever it's read" with test_tabs {
   play_on_the_camino(admin => {
-    id = sent_walk(joined("ana"), "Spring", steady)
+    id = sent_walk(joined("ana"), steady)
     (delay, date) = each((0h, "March 1"), (14h, "March 2"))
     wait(delay)
     certify(admin, id)
     tab = tab_in(each("Pacific/Honolulu", "UTC", "Asia/Seoul"), "ana", "/walks/{id}/certificate")
     expect tab.texts(css(".extent, .parchment footer p")) == [
-      "setting out from Sarria on February 1, 2027, and reaching Palas de Rei on February 3, 2027.",
+      "setting out from Sarria on May 1, 2026, and reaching Palas de Rei on May 3, 2026.",
       "No. 00001",
       "Granted by Admin on {date}, 2027",
     ]

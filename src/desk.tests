@@ -7,15 +7,15 @@ import ./helpers/accounts { invited, joined, keeper_in }
 import ./helpers/decisions { basis, case_dated, case_for, certify, first_question }
 import ./helpers/maps { play_on_the_camino, town_id }
 import ./helpers/pages { figures }
-import ./helpers/samples { february, may }
-import ./helpers/walks { hasty, sent_in_may, sent_walk, sheet_for, start_walk, steady, version }
+import ./helpers/samples { may }
+import ./helpers/walks { draft_walk, hasty, send_to_desk, sent_walk, sheet_for, steady, version }
 
 with scenarios
 
 test "a volunteer explains what's missing, and the walker sends it again" with test_tabs {
   play_on_the_camino(_ => {
     (ana, (vera, _)) = (joined("ana"), invited("vera", :volunteer))
-    id = start_walk(ana, "Spring", steady)
+    id = draft_walk(ana, steady)
     (home, desk) = (ana.open_tab("/walks/{id}"), vera.open_tab("/desk"))
     expect desk.is_visible("There are none here.")
     home.click("Send to the desk")
@@ -39,10 +39,10 @@ test "a volunteer explains what's missing, and the walker sends it again" with t
 test "the queue has what's waiting, oldest first, and no drafts" with test_tabs {
   play_on_the_camino(admin => {
     (ana, bo) = (joined("ana"), joined("bo"))
-    (later, draft) = (start_walk(ana, "Spring", steady), start_walk(ana, "Draft", steady))
-    _ = sent_walk(bo, "Rush", hasty)
+    (later, draft) = (draft_walk(ana, steady), draft_walk(ana, steady))
+    _ = sent_walk(bo, hasty)
     wait(1h)
-    ana.send(Server.credentials.send(version(ana, later)))
+    send_to_desk(ana, later)
 
     tab = admin.open_tab("/desk")
     expect tab.texts(css("tbody td"))
@@ -61,10 +61,9 @@ test "the queue has what's waiting, oldest first, and no drafts" with test_tabs 
 test "a walk needs two towns to be sent, and is locked while it's at the desk" {
   play_on_the_camino(_ => {
     ana = joined("ana")
-    expect sent_walk(ana, "Rest", [("Sarria", 1), ("Sarria", 2)]) fails e
-      and e.message.contains("two towns")
-    id = sent_walk(ana, "Spring", steady)
-    expect ana.send(Server.stamps.add(id, 1, february(9), "")) fails e
+    expect sent_walk(ana, "Sarria 1, Sarria 2") fails e and e.message.contains("two towns")
+    id = sent_walk(ana, steady)
+    expect ana.send(Server.stamps.add(id, 1, may(9), "")) fails e
       and e.message.contains("Take it back")
     expect ana.send(Server.credentials.delete(version(ana, id))) fails e and e.kind is :forbidden
   })
@@ -72,16 +71,16 @@ test "a walk needs two towns to be sent, and is locked while it's at the desk" {
 
 test "a volunteer can't send back their own walk, or one that has changed since they read it" {
   play_on_the_camino(admin => {
-    own = sent_walk(admin, "Mine", steady)
+    own = sent_walk(admin, steady)
     expect admin.send(Server.desk.send_back(version(admin, own), "Hm.")) fails e
       and e.message.contains("your own walk")
 
     ana = joined("ana")
-    id = sent_walk(ana, "Spring", steady)
+    id = sent_walk(ana, steady)
     stale = Server.desk.send_back(version(ana, id), "Hm.")
     ana.send(Server.credentials.take_back(id))
     expect admin.send(stale) fails e and e.message.contains("taken it back")
-    ana.send(Server.credentials.send(version(ana, id)))
+    send_to_desk(ana, id)
     expect admin.send(stale) fails e and e.code == "changed_elsewhere"
     expect sheet_for(ana, id).summary.stage is :at_desk
   })
@@ -92,21 +91,21 @@ test "a volunteer can't send back their own walk, or one that has changed since 
 test "a volunteer leaves a fast day out, and then counts it after all" with test_tabs {
   play_on_the_camino(admin => {
     ana = joined("ana")
-    id = sent_walk(ana, "Spring", hasty)
+    id = sent_walk(ana, hasty)
     tab = admin.open_tab("/desk/{id}")
     expect figures(tab) == ["61.4 km", "3", "3", "1"]
-    tab.click("Leave out Feb 2")
+    tab.click("Leave out May 2")
     expect tab.is_visible("Tell the walker why this day is left out.")
-    tab.type("Reason for Feb 2", "By bus.")
-    tab.click("Leave out Feb 2")
+    tab.type("Reason for May 2", "By bus.")
+    tab.click("Leave out May 2")
 
     home = ana.open_tab("/walks/{id}")
     expect figures(home) == ["14.4 km", "3", "3", "0"] and home.count(css("line.uncredited")) == 2
     expect home.texts(css(".ruling")) == ["Left out by Admin “By bus.”"]
-    expect not home.is_visible("Reconsider Feb 2")
+    expect not home.is_visible("Reconsider May 2")
 
-    tab.click("Reconsider Feb 2")
-    tab.click("Count Feb 2")
+    tab.click("Reconsider May 2")
+    tab.click("Count May 2")
     expect figures(tab) == ["61.4 km", "3", "3", "0"] and tab.is_visible("Counted by Admin")
   })
 }
@@ -114,7 +113,7 @@ test "a volunteer leaves a fast day out, and then counts it after all" with test
 test "a ruling is refused if a keeper or a colleague got in first" {
   play_on_the_camino(admin => {
     ((kike, _), (vera, _)) = (keeper_in(admin, "kike", "Sarria"), invited("vera", :volunteer))
-    id = sent_walk(joined("ana"), "Spring", hasty)
+    id = sent_walk(joined("ana"), hasty)
     unanswered = case_for(vera, id, 2)
     kike.send(Server.vouching.answer(first_question(kike), :no_record, ""))
     expect vera.send(Server.desk.rule(unanswered, :counted, "Fine.")) fails e
@@ -134,19 +133,19 @@ test "a ruling is refused if a keeper or a colleague got in first" {
 test "a ruling doesn't carry over to a day that the walker has since made longer" {
   play_on_the_camino(admin => {
     ana = joined("ana")
-    id = sent_walk(ana, "Spring", hasty)
+    id = sent_walk(ana, hasty)
     admin.send(Server.desk.rule(case_for(admin, id, 2), :counted, ""))
     ana.send(Server.credentials.take_back(id))
-    ana.send(Server.stamps.add(id, town_id(ana, "Arzúa"), february(4), ""))
+    ana.send(Server.stamps.add(id, town_id(ana, "Arzúa"), may(4), ""))
     expect sheet_for(ana, id).summary.open_days == 0
-    ana.send(Server.stamps.add(id, town_id(ana, "Melide"), february(2), ""))
+    ana.send(Server.stamps.add(id, town_id(ana, "Melide"), may(2), ""))
     expect sheet_for(ana, id).summary.open_days == 1
   })
 }
 
 test "a day that's in no doubt can't be left out" {
   play_on_the_camino(admin => {
-    id = sent_walk(joined("ana"), "Spring", steady)
+    id = sent_walk(joined("ana"), steady)
     day = copy admin.send(Server.desk.review(id)).sheet.walk.days[1]
     ruling = Server.desk.rule(Seen.of(Case { id, day, stays: [], ruling: none }), :left_out, "Hm.")
     expect admin.send(ruling) fails e and e.message == "That day is no longer in doubt."
@@ -158,8 +157,8 @@ test "each tab of the desk lists its own stage, and a walk that's sent back wait
   play_on_the_camino(admin => {
     _ = keeper_in(admin, "kike", "Sarria")
     (ana, bo) = (joined("ana"), joined("bo"))
-    admin.send(Server.desk.send_back(version(ana, sent_walk(ana, "Spring", hasty)), "Hm."))
-    certify(admin, sent_walk(bo, "Spring", steady))
+    admin.send(Server.desk.send_back(version(ana, sent_walk(ana, hasty)), "Hm."))
+    certify(admin, sent_walk(bo, steady))
     tab = admin.open_tab("/desk")
     expect tab.is_visible("There are none here.")
     tab.click("Sent back")
@@ -174,8 +173,8 @@ test "each tab of the desk lists its own stage, and a walk that's sent back wait
 test "a disabled walker's waiting walks leave the desk, and come back as they were" with test_tabs {
   play_on_the_camino(admin => {
     ((di, di_id), (kike, _)) = (invited("di"), keeper_in(admin, "kike", "Arzúa"))
-    fast = sent_in_may(di, ["Portomarín", "Arzúa"], 1)
-    slow = sent_in_may(di, ["Palas de Rei", "Arzúa"], 10)
+    fast = sent_walk(di, "Portomarín 1, Arzúa 2")
+    slow = sent_walk(di, "Palas de Rei 10, Arzúa 11")
     admin.send(Server.desk.rule(case_dated(admin, fast, may(2)), :counted, ""))
     wait(11m)
     listed = admin.send(Server.desk.list(:at_desk))
@@ -213,7 +212,7 @@ test "a disabled walker's waiting walks leave the desk, and come back as they we
 test "a disabled walker's certificate stays" {
   play_on_the_camino(admin => {
     (di, di_id) = invited("di")
-    id = sent_walk(di, "Spring", steady)
+    id = sent_walk(di, steady)
     certify(admin, id)
     as_granted = sheet_for(di, id)
     admin.send(Server.people.set_disabled(di_id, true))

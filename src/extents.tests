@@ -1,4 +1,4 @@
-// Where and when a certificate says that a walk began and ended. These walks are in May 2026.
+// Where and when a certificate says that a walk began and ended.
 import calls { Seen }
 import test_tabs { css }
 import server/scenarios { TestClient }
@@ -9,35 +9,25 @@ import ./access { Found }
 import ./atlas
 import ./credentials { overlap, sheet_of }
 import ./main_caminos
-import ./stamps
 import ./state { Credential, Grant, State }
 import ./helpers/accounts { joined }
 import ./helpers/decisions { certify, granted, rule_on }
-import ./helpers/maps { play_on_the_camino, town_id }
-import ./helpers/samples { extent, may, ruled }
-import ./helpers/walks { sheet_for, version }
+import ./helpers/maps { play_on_the_camino }
+import ./helpers/samples { extent, may, ruled, stamps_in }
+import ./helpers/walks { sent_walk, sheet_for }
 
 with scenarios
 
-// Sends the desk a walk with one stamp a day, from the `first` of May.
-fn sent(walker: TestClient, towns: [Str], first: Int = 1) -> Text {
-  id = walker.send(Server.credentials.start("May"))
-  for i, town in towns {
-    walker.send(Server.stamps.add(id, town_id(walker, town), may(first + i), ""))
-  }
-
-  walker.send(Server.credentials.send(version(walker, id)))
-  id
-}
-
 const santiago = "Santiago de Compostela"
-const last_stages: [Str] = ["Sarria", "Portomarín", "Palas de Rei", "Arzúa", "O Pedrouzo", santiago]
+const bus_to_fisterra = """
+  Sarria 1, Portomarín 2, Palas de Rei 3, Arzúa 4, O Pedrouzo 5, Santiago de Compostela 6, Fisterra 7
+  """
 
 test "a bus trip after the walk is on no screen's heading or list, nor on the certificate"
     with test_tabs {
   play_on_the_camino(admin => {
     ana = joined("ana")
-    id = sent(ana, last_stages + ["Fisterra"])
+    id = sent_walk(ana, bus_to_fisterra)
     desk = admin.open_tab("/desk/{id}")
     expect desk.texts(css("hgroup p")) == ["Sarria to Fisterra · May 1, 2026 – May 7, 2026"]
     desk.type("Reason for May 7", "By bus.")
@@ -62,7 +52,7 @@ test "a bus trip after the walk is on no screen's heading or list, nor on the ce
 
 test "a doubtful last day that's counted ends the walk" {
   play_on_the_camino(admin => {
-    id = sent(joined("ana"), last_stages + ["Fisterra"])
+    id = sent_walk(joined("ana"), bus_to_fisterra)
     rule_on(admin, id, 7, :counted)
     expect granted(admin, id) == (200.2, extent("Sarria", 1, "Fisterra", 7))
   })
@@ -71,37 +61,35 @@ test "a doubtful last day that's counted ends the walk" {
 test "the day of a bus trip is free for another certificate, and the last day on foot isn't" {
   play_on_the_camino(admin => {
     ana = joined("ana")
-    id = sent(ana, last_stages + ["Fisterra"])
+    id = sent_walk(ana, bus_to_fisterra)
     rule_on(admin, id, 7, :left_out)
     certify(admin, id)
-    expect sent(ana, [santiago, "Negreira"], first: 6) fails e
+    expect sent_walk(ana, "{santiago} 6, Negreira 7") fails e
       and e.message.contains("Certificate no. 1")
-    onward = sent(ana, ["Fisterra", "Muxía"], first: 7)
+    onward = sent_walk(ana, "Fisterra 7, Muxía 8")
     expect granted(admin, onward) == (27.8, extent("Fisterra", 7, "Muxía", 8))
   })
 }
 
 test "a walk sets out from where the train arrived" {
   play_on_the_camino(admin => {
-    id = sent(joined("ana"), ["Pamplona"] + last_stages)
+    id = sent_walk(
+      joined("ana"),
+      "Pamplona 1, Sarria 2, Portomarín 3, Palas de Rei 4, Arzúa 5, O Pedrouzo 6, {santiago} 7",
+    )
     rule_on(admin, id, 2, :left_out)
     expect granted(admin, id) == (114.2, extent("Sarria", 2, santiago, 7))
   })
 }
 
-const across_the_meseta: [Str] = [
-  "Belorado",
-  "San Juan de Ortega",
-  "Burgos",
-  "León",
-  "San Martín del Camino",
-  "Astorga",
-]
+const across_the_meseta = """
+  Belorado 1, San Juan de Ortega 2, Burgos 3, León 4, San Martín del Camino 5, Astorga 6
+  """
 
 test "a day that's left out in the middle moves neither end, and makes a break" {
   play_on_the_camino(admin => {
     ana = joined("ana")
-    id = sent(ana, across_the_meseta)
+    id = sent_walk(ana, across_the_meseta)
     rule_on(admin, id, 4, :left_out)
     expect granted(admin, id) == (98.0, extent("Belorado", 1, "Astorga", 6))
     expect sheet_for(ana, id).certificate?.breaks == [Break { from: "Burgos", to: "León" }]
@@ -111,7 +99,7 @@ test "a day that's left out in the middle moves neither end, and makes a break" 
 test "a jump with no path isn't walked, even on a day that's counted" {
   play_on_the_camino(admin => {
     _ = admin.send(Server.atlas.add_town(Town { name: "Madrid" }))
-    id = sent(joined("ana"), ["Madrid", "Sarria", "Portomarín"])
+    id = sent_walk(joined("ana"), "Madrid 1, Sarria 2, Portomarín 3")
     rule_on(admin, id, 2, :counted)
     expect granted(admin, id) == (22.2, extent("Sarria", 2, "Portomarín", 3))
   })
@@ -119,14 +107,14 @@ test "a jump with no path isn't walked, even on a day that's counted" {
 
 test "days of rest before and after aren't part of the walk" {
   play_on_the_camino(admin => {
-    id = sent(joined("ana"), ["Sarria", "Sarria", "Portomarín", "Portomarín"])
+    id = sent_walk(joined("ana"), "Sarria 1, Sarria 2, Portomarín 3, Portomarín 4")
     expect granted(admin, id) == (22.2, extent("Sarria", 2, "Portomarín", 3))
   })
 }
 
 test "the way back is walked, though it isn't credited again" {
   play_on_the_camino(admin => {
-    id = sent(joined("ana"), [santiago, "Negreira", santiago])
+    id = sent_walk(joined("ana"), "{santiago} 1, Negreira 2, {santiago} 3")
     expect granted(admin, id) == (20.6, extent(santiago, 1, santiago, 3))
   })
 }
@@ -134,28 +122,23 @@ test "the way back is walked, though it isn't credited again" {
 test "with nothing walked, the first and last stamps are shown" {
   play_on_the_camino(admin => {
     ana = joined("ana")
-    id = sent(ana, [santiago, santiago, "Fisterra"])
+    id = sent_walk(ana, "{santiago} 1, {santiago} 2, Fisterra 3")
     rule_on(admin, id, 3, :left_out)
     expect sheet_for(ana, id).summary.extent == extent(santiago, 1, "Fisterra", 3)
     expect certify(admin, id) fails e and e.message == "None of this walk can be credited."
   })
 }
 
-fn stamped(db: State, towns: [Str], first: Int) -> Credential {
-  var credential = Credential { title: "May" }
-  for id, name in towns {
-    town = db.towns_named(name).first() else panic("there's no {name}")
-    credential.stamps.push(Stamp { id, town, date: may(first + id) })
-  }
-
-  credential
+fn stamped(db: State, written: Str) -> Credential {
+  stamps = stamps_in(written, name => db.towns_named(name).first() else panic("there's no {name}"))
+  Credential { title: "May", stamps }
 }
 
 // Saved data has such certificates, though no new one would be granted.
 test "a certificate that runs to its last stamp keeps its words and its dates" {
   var db = State {}
   main_caminos.add_to(edit db)
-  var credential = stamped(db, last_stages + ["Fisterra"], 1)
+  var credential = stamped(db, bus_to_fisterra)
   credential.rulings.push(ruled(credential.walk(db.network(), db.duplicates).days[6], :left_out))
   certificate = Certificate {
     number: 1,
@@ -171,7 +154,7 @@ test "a certificate that runs to its last stamp keeps its words and its dates" {
   sheet = sheet_of(db, db.network(), earlier)
   expect sheet.certificate == certificate and sheet.summary.extent == certificate.extent
 
-  onward = Found { id: "onward", owner: "ana", credential: stamped(db, ["Fisterra", "Muxía"], 7) }
+  onward = Found { id: "onward", owner: "ana", credential: stamped(db, "Fisterra 7, Muxía 8") }
   expect overlap(sheet_of(db, db.network(), onward), [earlier]) is some(reason)
     and reason.contains("Certificate no. 1")
 }
@@ -180,7 +163,7 @@ test "a certificate that runs to its last stamp keeps its words and its dates" {
 test "a certificate from before breaks were recorded shows none, though the same walk now has one" {
   var db = State {}
   main_caminos.add_to(edit db)
-  var credential = stamped(db, across_the_meseta, 1)
+  var credential = stamped(db, across_the_meseta)
   credential.rulings.push(ruled(credential.walk(db.network(), db.duplicates).days[3], :left_out))
   waiting = sheet_of(db, db.network(), Found { id: "waiting", owner: "bo", credential })
   expect waiting.breaks == [Break { from: "Burgos", to: "León" }]

@@ -14,7 +14,7 @@ import ./helpers/decisions { basis, case_dated, certify }
 import ./helpers/maps { add_towns, change, merge_towns, play_on_the_camino, town_id }
 import ./helpers/pages { figures }
 import ./helpers/samples { may }
-import ./helpers/walks { sheet_for, stamp_id, submitted, version }
+import ./helpers/walks { send_to_desk, sent_walk, sheet_for, stamp_id, version }
 
 with scenarios, test_tabs
 
@@ -37,7 +37,7 @@ fn decide(volunteer: TestClient, id: Str, day: Int, verdict: Verdict, reason: St
 fn amend(walker: TestClient, id: Str, make_change: fn()) {
   walker.send(Server.credentials.take_back(id))
   make_change()
-  walker.send(Server.credentials.send(version(walker, id)))
+  send_to_desk(walker, id)
 }
 
 fn redate(walker: TestClient, id: Str, town: Str, day: Int) {
@@ -48,7 +48,7 @@ fn redate(walker: TestClient, id: Str, town: Str, day: Int) {
 test "whoever grants a walk is told of a day that was left out, and has since been redated" {
   play_on_the_camino(admin => {
     (ana, (vera, _)) = (joined("ana"), invited("vera", :volunteer))
-    id = submitted(ana, over_the_pass)
+    id = sent_walk(ana, over_the_pass)
     decide(vera, id, 3, :left_out, by_bus)
     desk = vera.open_tab("/desk/{id}")
     expect figures(desk) == ["24.2 km", "3", "3", "0"] and notices(desk).is_empty()
@@ -74,7 +74,7 @@ test "whoever grants a walk is told of a day that was left out, and has since be
 
 test "a ruling that lapses with a path's length has a notice until the length is put back" {
   play_on_the_camino(admin => {
-    (id, (vera, _)) = (submitted(joined("ana"), over_the_pass), invited("vera", :volunteer))
+    (id, (vera, _)) = (sent_walk(joined("ana"), over_the_pass), invited("vera", :volunteer))
     decide(vera, id, 3, :left_out, by_bus)
     change(admin, "Zubiri", "Pamplona", Path { length: 18.5 })
     desk = admin.open_tab("/desk/{id}")
@@ -88,7 +88,7 @@ test "a ruling that lapses with a path's length has a notice until the length is
 test "a notice names only the ways that were left out, and a day that was counted has none" {
   play_on_the_camino(admin => {
     ana = joined("ana")
-    id = submitted(ana, "San Juan de Ortega 1, Burgos 2, León 2, San Martín del Camino 3")
+    id = sent_walk(ana, "San Juan de Ortega 1, Burgos 2, León 2, San Martín del Camino 3")
     (verdict, said): (Verdict, Str?) = each(
       (:left_out_in_part([1]), "Admin left out Burgos to León."),
       (:left_out, "Admin left out San Juan de Ortega to Burgos, and Burgos to León."),
@@ -104,7 +104,7 @@ test "a notice names only the ways that were left out, and a day that was counte
 test "a notice goes once its date is ruled on anew, and a keeper is never sent it" {
   play_on_the_camino(admin => {
     (ana, (kike, _)) = (joined("ana"), keeper_in(admin, "kike", "Sarria"))
-    id = submitted(ana, "Sarria 1, Palas de Rei 2")
+    id = sent_walk(ana, "Sarria 1, Palas de Rei 2")
     decide(admin, id, 2, :left_out, "By taxi")
     amend(ana, id, () => ana.send(Server.stamps.add(id, town_id(ana, "Melide"), may(2), "")))
     (desk, hostel) = (admin.open_tab("/desk/{id}"), kike.open_tab("/stays"))
@@ -121,7 +121,7 @@ test "a notice goes once its date is ruled on anew, and a keeper is never sent i
 test "a ruling that lapses with a merge names the towns that were ruled on" {
   play_on_the_camino(admin => {
     add_towns(admin, ["Finisterre"])
-    id = submitted(joined("ana"), "Olveiroa 1, Corcubión 2, Finisterre 3")
+    id = sent_walk(joined("ana"), "Olveiroa 1, Corcubión 2, Finisterre 3")
     decide(admin, id, 3, :left_out, "No such path")
     merge_towns(admin)
     expect notices(admin.open_tab("/desk/{id}"))[1] == "Admin left out Corcubión to Finisterre."
@@ -130,7 +130,7 @@ test "a ruling that lapses with a merge names the towns that were ruled on" {
 
 test "a notice is just above the Grant button, and fits a phone" {
   play_on_the_camino(admin => {
-    id = submitted(joined("ana"), over_the_pass)
+    id = sent_walk(joined("ana"), over_the_pass)
     decide(admin, id, 3, :left_out, "{by_bus}: {"https://example.com/".repeat(5)}")
     change(admin, "Zubiri", "Pamplona", Path { length: 18.5 })
     desk = admin.open_tab("/desk/{id}")
@@ -145,7 +145,7 @@ test "a notice is just above the Grant button, and fits a phone" {
 test "a grant is refused if a ruling has lapsed since the volunteer saw the walk" {
   play_on_the_camino(admin => {
     add_towns(admin, ["Palas"])
-    id = submitted(joined("ana"), "Sarria 1, Palas de Rei 2, Palas 3, Palas de Rei 3, O Pedrouzo 4")
+    id = sent_walk(joined("ana"), "Sarria 1, Palas de Rei 2, Palas 3, Palas de Rei 3, O Pedrouzo 4")
     for day in [2, 4] { decide(admin, id, day, :counted, "") }
     decide(admin, id, 3, :left_out, "By taxi")
     stale = Server.certificates.grant(basis(admin, id))
@@ -227,7 +227,7 @@ test "whatever changes, the desk is shown all that was left out and not ruled on
     add_towns(admin, ["Melid"])
     ana = joined("ana")
     ahead = List.filled_by(6, i => "{towns_ahead[(i * 2 + rng.below(2)) % 5]} {2 + i / 2}")
-    id = submitted(ana, "Triacastela 1, Sarria 1, {ahead.join(", ")}")
+    id = sent_walk(ana, "Triacastela 1, Sarria 1, {ahead.join(", ")}")
     desk = admin.open_tab("/desk/{id}")
     for turn in 0..6 {
       for day in reverse sheet_for(ana, id).walk.open_days() {

@@ -6,7 +6,6 @@ import server/scenarios { TestClient, wait }
 import server/store
 import ../share/geography { Path }
 import ./atlas { Choice, Entry, ListedPath }
-import ./credentials
 import ./main { play }
 import ./main_caminos
 import ./helpers/accounts { invited, joined, signed_in }
@@ -14,7 +13,7 @@ import ./helpers/decisions { certify }
 import ./helpers/maps {
   add_towns, ask, change, ends_of, join, path_between, play_on_the_camino, settle, town_id,
 }
-import ./helpers/walks { sheet_for, version, walk_in_may }
+import ./helpers/walks { draft_walk, send_to_desk, sheet_for }
 
 with scenarios
 
@@ -83,8 +82,8 @@ test "no path of the main Caminos makes a close loop" {
 test "the same ground is credited once, separate ways each count, and a certificate stays" {
   play_with_ferreiros(admin => {
     (ana, bo) = (joined("ana"), joined("bo"))
-    granted = walk_in_may(ana, ["Sarria", "Portomarín"])
-    ana.send(Server.credentials.send(version(ana, granted)))
+    granted = draft_walk(ana, "Sarria 1, Portomarín 2")
+    send_to_desk(ana, granted)
     certify(admin, granted)
     as_granted = sheet_for(ana, granted)
 
@@ -93,7 +92,7 @@ test "the same ground is credited once, separate ways each count, and a certific
     expect path_between(admin, "Sarria", "Ferreiros")?.length == 13.1
     expect path_between(admin, "Ferreiros", "Portomarín")?.length == 9.3
     expect (path_between(admin, "Sarria", "Portomarín") is none) == (choice is :same_ground)
-    id = walk_in_may(bo, ["Sarria", "Portomarín", "Ferreiros", "Sarria"])
+    id = draft_walk(bo, "Sarria 1, Portomarín 2, Ferreiros 3, Sarria 4")
     expect sheet_for(bo, id).summary.distance == earned
     expect sheet_for(ana, granted) == as_granted and as_granted.certificate?.distance == 22.2
   })

@@ -1,4 +1,4 @@
-// What a merge does to keepers and their answers. The walks are in May 2026.
+// What a merge does to keepers and their answers.
 import test_tabs { css }
 import server/scenarios { TestClient, checkpoint, wait }
 import ../share/testimony { Reply }
@@ -7,7 +7,7 @@ import ./vouching
 import ./helpers/accounts { joined, keeper_in }
 import ./helpers/decisions { certify, first_question, rule_on }
 import ./helpers/maps { merge_towns, play_with_finisterre, town_id }
-import ./helpers/walks { distances, sheet_for, submitted }
+import ./helpers/walks { distances, sent_walk, sheet_for }
 
 with scenarios
 
@@ -28,7 +28,7 @@ test "a keeper and his denial pass to the kept town, whose own keeper is asked a
     ((kike, _), (flor, _)) =
       (keeper_in(admin, "kike", "Finisterre"), keeper_in(admin, "flor", "Fisterra"))
     ana = joined("ana")
-    id = submitted(ana, "Negreira 1, Finisterre 2")
+    id = sent_walk(ana, "Negreira 1, Finisterre 2")
     answer_in(kike, "Finisterre", :no_record)
     rule_on(admin, id, 2, :counted)
     expect distances(ana, id) == "66.0: 0.0 66.0?" and sheet_for(ana, id).summary.open_days == 0
@@ -59,7 +59,7 @@ test "a keeper and his denial pass to the kept town, whose own keeper is asked a
 test "a keeper who was already asked about a stay in the duplicate isn't mailed again" {
   play_with_finisterre(admin => {
     (kike, _) = keeper_in(admin, "kike", "Finisterre")
-    _ = submitted(joined("ana"), "Negreira 1, Finisterre 2")
+    _ = sent_walk(joined("ana"), "Negreira 1, Finisterre 2")
     wait(11m)
     since = checkpoint()
     merge_towns(admin)
@@ -74,7 +74,7 @@ test "of a keeper's answers in both towns, a denial prevails, and otherwise the 
     (kike, kike_id) = keeper_in(admin, "kike", "Finisterre")
     admin.send(Server.keepers.appoint(kike_id, town_id(admin, "Fisterra"), "O Faro"))
     ana = joined("ana")
-    ids = ["Finisterre", "Fisterra"].map(town => submitted(ana, "Negreira 1, {town} 2"))
+    ids = ["Finisterre", "Fisterra"].map(town => sent_walk(ana, "Negreira 1, {town} 2"))
     (in_duplicate, in_kept, expected): (Reply, Reply, Str) = each(
       (:vouched, :vouched, "vouched in Fisterra at O Faro"),
       (:vouched, :no_record, "no_record in Fisterra at O Faro"),
@@ -97,7 +97,7 @@ test "of a keeper's answers in both towns, a denial prevails, and otherwise the 
 test "a denial passes on after its keeper has left, and shows on a day that's no longer doubtful" {
   play_with_finisterre(admin => {
     (ana, (kike, kike_id)) = (joined("ana"), keeper_in(admin, "kike", "Finisterre"))
-    id = submitted(ana, "Finisterre 1, Muxía 2")
+    id = sent_walk(ana, "Finisterre 1, Muxía 2")
     answer_in(kike, "Finisterre", :no_record)
     has_left = each(false, true)
     if has_left {
@@ -115,7 +115,7 @@ test "a denial passes on after its keeper has left, and shows on a day that's no
 test "a certified walk still shows what the duplicate's keepers said" {
   play_with_finisterre(admin => {
     (ana, (kike, _)) = (joined("ana"), keeper_in(admin, "kike", "Finisterre"))
-    id = submitted(ana, "Negreira 1, Finisterre 2")
+    id = sent_walk(ana, "Negreira 1, Finisterre 2")
     if each(false, true) { answer_in(kike, "Finisterre", :no_record) }
     rule_on(admin, id, 2, :counted)
     certify(admin, id)
@@ -128,7 +128,7 @@ test "a certified walk still shows what the duplicate's keepers said" {
 test "a page that was opened before the merge can't answer, appoint or remove in the duplicate" {
   play_with_finisterre(admin => {
     (kike, kike_id) = keeper_in(admin, "kike", "Finisterre")
-    _ = submitted(joined("ana"), "Negreira 1, Finisterre 2")
+    _ = sent_walk(joined("ana"), "Negreira 1, Finisterre 2")
     question = first_question(kike)
     merge_towns(admin)
     for reply in [

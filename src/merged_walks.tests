@@ -1,22 +1,23 @@
-// What a merge does to walks. They're in May 2026.
+// What a merge does to walks.
 import calls { Edit }
 import test_tabs { css }
 import server/scenarios { TestClient, kill, start }
 import ../share/geography { Town }
 import ./atlas
 import ./certificates
-import ./credentials
 import ./stamps
 import ./helpers/accounts { joined }
 import ./helpers/decisions { basis, certify, granted, rule_on }
 import ./helpers/maps { add_towns, merge_towns, play_with_finisterre, town_id }
 import ./helpers/pages { figures }
 import ./helpers/samples { extent, may }
-import ./helpers/walks { breaks, distances, draft, sheet_for, stamp_id, submitted, version }
+import ./helpers/walks {
+  breaks, distances, draft_walk, send_to_desk, sent_walk, sheet_for, stamp_id,
+}
 
 with scenarios
 
-// Writes out a walk's stamps as `draft` reads them.
+// Writes out a walk's stamps as `draft_walk` reads them.
 fn shown_stamps(walker: TestClient, id: Str) -> Text {
   known = walker.send(Server.atlas.whole())
   written = sheet_for(walker, id).stamps.map(stamp => {
@@ -30,7 +31,7 @@ fn shown_stamps(walker: TestClient, id: Str) -> Text {
 test "a walk from the duplicate to the kept town becomes a rest" {
   play_with_finisterre(admin => {
     ana = joined("ana")
-    id = draft(ana, "Corcubión 1, Finisterre 2, Fisterra 3, Muxía 4")
+    id = draft_walk(ana, "Corcubión 1, Finisterre 2, Fisterra 3, Muxía 4")
     expect distances(ana, id) == "50.2: 0.0 11.5 22.4 27.8"
     merge_towns(admin)
     expect shown_stamps(ana, id) == "Corcubión 1, Fisterra 2, Fisterra 3, Muxía 4"
@@ -41,7 +42,7 @@ test "a walk from the duplicate to the kept town becomes a rest" {
 test "a ride from the duplicate to the kept town is no ride and no break, and keeps its mark" {
   play_with_finisterre(admin => {
     ana = joined("ana")
-    id = draft(ana, "Corcubión 1, Finisterre 2, Fisterra* 2, Muxía 3")
+    id = draft_walk(ana, "Corcubión 1, Finisterre 2, Fisterra* 2, Muxía 3")
     expect distances(ana, id) == "39.3: 0.0 11.5 27.8"
     expect breaks(ana, id) == ["Finisterre to Fisterra"]
     merge_towns(admin)
@@ -54,7 +55,7 @@ test "a ride from the duplicate to the kept town is no ride and no break, and ke
 test "a waiting walk stays at the desk, and a grant from before the merge is refused" {
   play_with_finisterre(admin => {
     ana = joined("ana")
-    id = submitted(ana, "Corcubión 1, Finisterre 2, Muxía 3")
+    id = sent_walk(ana, "Corcubión 1, Finisterre 2, Muxía 3")
     expect distances(ana, id) == "50.2: 0.0 11.5 50.2?"
     rule_on(admin, id, 3, :counted)
     stale = basis(admin, id)
@@ -70,7 +71,7 @@ test "a waiting walk stays at the desk, and a grant from before the merge is ref
 test "a ruling on a day that the merge doesn't alter still holds" {
   play_with_finisterre(admin => {
     ana = joined("ana")
-    id = submitted(ana, "Negreira 1, Corcubión 2, Finisterre 3")
+    id = sent_walk(ana, "Negreira 1, Corcubión 2, Finisterre 3")
     rule_on(admin, id, 2, :left_out)
     merge_towns(admin)
     expect granted(admin, id) == (10.9, extent("Corcubión", 2, "Fisterra", 3))
@@ -81,7 +82,7 @@ test "a stamp follows its kept town into another, even across a restart" {
   play_with_finisterre(admin => {
     add_towns(admin, ["Fisterre"])
     ana = joined("ana")
-    id = draft(ana, "Corcubión 1, Fisterre 2")
+    id = draft_walk(ana, "Corcubión 1, Fisterre 2")
     expect distances(ana, id) == "0.0: 0.0 0.0?"
     merge_towns(admin, "Fisterre", "Finisterre")
     expect distances(ana, id) == "11.5: 0.0 11.5"
@@ -102,7 +103,7 @@ test "a certified walk is just as it was after any merge" {
   play_with_finisterre(admin => {
     add_towns(admin, ["Fisterre"])
     ana = joined("ana")
-    id = submitted(ana, "Fisterra 3, Corcubión 1, Fisterre 2, Muxía 4")
+    id = sent_walk(ana, "Fisterra 3, Corcubión 1, Fisterre 2, Muxía 4")
     merge_towns(admin, "Fisterre", "Finisterre")
     certify(admin, id)
     as_granted = sheet_for(ana, id)
@@ -115,7 +116,7 @@ test "a certified walk is just as it was after any merge" {
 test "a page that was opened before the merge can still add a stamp, or undo a removal" {
   play_with_finisterre(admin => {
     ana = joined("ana")
-    (id, duplicate) = (draft(ana, "Corcubión 1, Finisterre 2"), town_id(ana, "Finisterre"))
+    (id, duplicate) = (draft_walk(ana, "Corcubión 1, Finisterre 2"), town_id(ana, "Finisterre"))
     removed =
       ana.send(Server.stamps.remove(id, stamp_id(ana, id, "Finisterre"))) else panic("it was there")
     merge_towns(admin)
@@ -132,9 +133,9 @@ test "a page that was opened before the merge can still add a stamp, or undo a r
 test "a walk that a merge has left in one town can't be sent or certified" {
   play_with_finisterre(admin => {
     (ana, stamps) = (joined("ana"), "Finisterre 1, Fisterra 2")
-    (waiting, id) = (submitted(ana, stamps), draft(ana, stamps))
+    (waiting, id) = (sent_walk(ana, stamps), draft_walk(ana, stamps))
     merge_towns(admin)
-    expect ana.send(Server.credentials.send(version(ana, id))) fails e
+    expect send_to_desk(ana, id) fails e
       and e.message == "Add stamps from at least two towns first."
     expect certify(admin, waiting) fails e and e.message == "None of this walk can be credited."
   })
@@ -148,7 +149,7 @@ test "typing a duplicate's name for a stamp offers the kept town, just once" wit
     merge_towns(admin, "Fisterre", "Finisterre")
     merge_towns(admin)
     ana = joined("ana")
-    id = draft(ana, "Corcubión 1")
+    id = draft_walk(ana, "Corcubión 1")
     tab = ana.open_tab("/walks/{id}")
     tab.type("Town", each("Finisterre", "fisterre", "sterr"))
     expect tab.texts(css("[role=option]")) == ["Fisterra"]
@@ -164,7 +165,7 @@ test "a duplicate leaves the maps, but for that of a walk that was certified the
     placing = Edit.of(Town { name: "Finisterre" }, placed)
     _ = admin.send(Server.atlas.change_town(town_id(admin, "Finisterre"), placing))
     (ana, stamps) = (joined("ana"), "Corcubión 1, Finisterre 2")
-    (certified, open) = (submitted(ana, stamps), draft(ana, stamps))
+    (certified, open) = (sent_walk(ana, stamps), draft_walk(ana, stamps))
     certify(admin, certified)
     merge_towns(admin)
 

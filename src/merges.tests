@@ -1,4 +1,4 @@
-// Merging a town that was entered twice. The walks are in May 2026.
+// Merging a town that was entered twice.
 import calls { Edit }
 import random
 import tasks

@@ -15,7 +15,7 @@ import ./stamps
 import ./helpers/accounts { invited, signed_in }
 import ./helpers/decisions { case_for, certify }
 import ./helpers/maps { merge_towns }
-import ./helpers/samples { february }
+import ./helpers/samples { may }
 import ./helpers/walks { sheet_for, version }
 
 with scenarios
@@ -154,9 +154,9 @@ fn take_through(
     is_suspect: trip.suspect.has(i),
   })
 
-  id = walker.send(Server.credentials.start("February"))
+  id = walker.send(Server.credentials.start("May"))
   for i, stop in typed {
-    walker.send(Server.stamps.add(id, stop.town, february(stop.day), "Bar {i}", stop.is_marked))
+    walker.send(Server.stamps.add(id, stop.town, may(stop.day), "Bar {i}", stop.is_marked))
   }
 
   stops = typed
@@ -254,8 +254,8 @@ fn compare(actions: [Action]) {
         expect certificate.extent == Extent {
           from: "{first.town}",
           to: "{last.town}",
-          first: february(first.day),
-          last: february(last.day),
+          first: may(first.day),
+          last: may(last.day),
         }
       }
     }

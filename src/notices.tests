@@ -14,7 +14,7 @@ import ./vouching
 import ./helpers/accounts { invited, joined, keeper_in, signed_in }
 import ./helpers/decisions { certify }
 import ./helpers/maps { join, merge_towns, play_on_the_camino, remeasure, settle }
-import ./helpers/walks { hasty, sent_walk, start_walk, steady, version }
+import ./helpers/walks { draft_walk, hasty, send_to_desk, sent_walk, steady, version }
 
 with scenarios
 
@@ -26,9 +26,9 @@ test "a keeper gets one mail for several doubtful stays, even across a restart" 
   play_on_the_camino(admin => {
     _ = (keeper_in(admin, "kike", "Sarria"), keeper_in(admin, "mel", "Melide"))
     (ana, bo, since) = (joined("ana"), joined("bo"), checkpoint())
-    _ = sent_walk(ana, "Spring", hasty)
+    _ = sent_walk(ana, hasty)
     wait(5m)
-    _ = sent_walk(bo, "Spring", hasty)
+    _ = sent_walk(bo, hasty)
     kill()
     start([])
     wait(30m)
@@ -41,11 +41,11 @@ test "a keeper gets one mail for several doubtful stays, even across a restart" 
 test "a walker is mailed when their walk is sent back, and when it's certified" {
   play_on_the_camino(admin => {
     (ana, since) = (joined("ana"), checkpoint())
-    id = sent_walk(ana, "Spring", steady)
+    id = sent_walk(ana, steady)
     admin.send(Server.desk.send_back(version(ana, id), "One more stamp."))
     wait(1m)
     expect newest_link(since, "ana") == "https://app.example/walks/{id}"
-    ana.send(Server.credentials.send(version(ana, id)))
+    send_to_desk(ana, id)
     certify(admin, id)
     wait(1m)
     expect newest_link(since, "ana") == "https://app.example/walks/{id}/certificate"
@@ -54,7 +54,7 @@ test "a walker is mailed when their walk is sent back, and when it's certified" 
 
 test "a keeper who's appointed while a stay is waiting is mailed about it" {
   play_on_the_camino(admin => {
-    _ = sent_walk(joined("ana"), "Spring", hasty)
+    _ = sent_walk(joined("ana"), hasty)
     _ = keeper_in(admin, "kike", "Sarria")
     since = checkpoint()
     wait(11m)
@@ -65,7 +65,7 @@ test "a keeper who's appointed while a stay is waiting is mailed about it" {
 test "a keeper is mailed when a corrected path puts a stay in doubt" {
   play_on_the_camino(admin => {
     _ = keeper_in(admin, "kike", "Sarria")
-    _ = sent_walk(joined("ana"), "Spring", steady)
+    _ = sent_walk(joined("ana"), steady)
     since = checkpoint()
     remeasure(admin, 45)
     wait(11m)
@@ -108,8 +108,8 @@ fn check_lists_and_mail(actions: [Action]) {
     var walkers = accounts.map(account => copy account.0)
     var is_sent = [false, false], is_disabled = [false, false]
     walks = [
-      start_walk(walkers[0], "Fast", [("sarria", 1), ("palas", 2)]),
-      start_walk(walkers[1], "Steady", [("sarria", 1), ("portomarin", 2), ("palas", 3)]),
+      draft_walk(walkers[0], "sarria 1, palas 2"),
+      draft_walk(walkers[1], "sarria 1, portomarin 2, palas 3"),
     ]
 
     for turn, action in actions {
@@ -121,7 +121,7 @@ fn check_lists_and_mail(actions: [Action]) {
           (walker, id) = (walkers[Int(who)], walks[Int(who)])
           if not is_disabled[Int(who)] and not is_sent[Int(who)] {
             is_sent[Int(who)] = true
-            walker.send(Server.credentials.send(version(walker, id)))
+            send_to_desk(walker, id)
           }
         }
         :take_back(who) => {

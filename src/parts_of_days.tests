@@ -11,7 +11,7 @@ import ./helpers/decisions { case_dated, granted, rule_on }
 import ./helpers/maps { add_towns, play_on_the_camino }
 import ./helpers/pages { figures }
 import ./helpers/samples { extent, may }
-import ./helpers/walks { breaks, distances, sheet_for, stamp_id, submitted, version }
+import ./helpers/walks { breaks, distances, send_to_desk, sent_walk, sheet_for, stamp_id, version }
 
 with scenarios
 
@@ -21,7 +21,7 @@ test "a volunteer leaves out a bus that wasn't marked, and the walker sees which
     with test_tabs {
   play_on_the_camino(admin => {
     ana = joined("ana")
-    id = submitted(ana, unmarked_bus)
+    id = sent_walk(ana, unmarked_bus)
     desk = admin.open_tab("/desk/{id}")
     expect figures(desk) == ["228.6 km", "3", "4", "1"]
     expect desk.texts(css("fieldset label"))
@@ -47,7 +47,7 @@ test "a volunteer leaves out a bus that wasn't marked, and the walker sees which
 
 test "each doubtful day has its own ticks, and several can be left out at once" with test_tabs {
   play_on_the_camino(admin => {
-    id = submitted(joined("ana"), "Burgos 1, Frómista 2, Sahagún 2, León 2, Astorga 3, Sarria 3")
+    id = sent_walk(joined("ana"), "Burgos 1, Frómista 2, Sahagún 2, León 2, Astorga 3, Sarria 3")
     desk = admin.open_tab("/desk/{id}")
     for way in [
       "Burgos to Frómista, 65.1 km",
@@ -68,7 +68,7 @@ test "each doubtful day has its own ticks, and several can be left out at once" 
 test "ticks count for nothing once the whole day is counted or left out instead" with test_tabs {
   play_on_the_camino(admin => {
     ana = joined("ana")
-    id = submitted(ana, unmarked_bus)
+    id = sent_walk(ana, unmarked_bus)
     rule_on(admin, id, 2, :left_out_in_part([1]))
     desk = admin.open_tab("/desk/{id}")
     for (button, total) in [("Count May 2", "228.6 km"), ("Leave out May 2", "24.6 km")] {
@@ -88,7 +88,7 @@ test "only ways on foot are offered, with or without a path, and only if there a
     with test_tabs {
   play_on_the_camino(admin => {
     add_towns(admin, ["Madrid"])
-    id = submitted(joined("ana"), "Madrid 1, Burgos 2, León* 2, Astorga 2, Astorga 3, Sarria 3")
+    id = sent_walk(joined("ana"), "Madrid 1, Burgos 2, León* 2, Astorga 2, Astorga 3, Sarria 3")
     expect admin.open_tab("/desk/{id}").texts(css("fieldset label"))
       == ["Madrid to Burgos, no known path", "León to Astorga, 48.3 km"]
     for (day, way) in [(2, 1), (2, 3), (3, 1)] {
@@ -100,7 +100,7 @@ test "only ways on foot are offered, with or without a path, and only if there a
 
 test "leaving out a way settles its day however fast the rest is, and moves the walk's end" {
   play_on_the_camino(admin => {
-    id = submitted(joined("ana"), unmarked_bus)
+    id = sent_walk(joined("ana"), unmarked_bus)
     rule_on(admin, id, 2, :left_out_in_part([0]))
     expect granted(admin, id) == (202.8, extent("Burgos", 2, "San Martín del Camino", 3))
   })
@@ -108,7 +108,7 @@ test "leaving out a way settles its day however fast the rest is, and moves the 
 
 test "a way that's left out is still credited if it's walked again that day" {
   play_on_the_camino(admin => {
-    id = submitted(joined("ana"), "Sarria 1, Portomarín 1, Sarria 1, Portomarín 1")
+    id = sent_walk(joined("ana"), "Sarria 1, Portomarín 1, Sarria 1, Portomarín 1")
     rule_on(admin, id, 1, :left_out_in_part([1, 2]))
     expect granted(admin, id) == (22.2, extent("Sarria", 1, "Portomarín", 1))
   })
@@ -117,7 +117,7 @@ test "a way that's left out is still credited if it's walked again that day" {
 test "a ruling on some or all of a day lapses when the walker marks the ride" {
   play_on_the_camino(admin => {
     ana = joined("ana")
-    id = submitted(ana, unmarked_bus)
+    id = sent_walk(ana, unmarked_bus)
     rule_on(admin, id, 2, each(Verdict.left_out, :left_out_in_part([1])))
     admin.send(Server.desk.send_back(version(ana, id), "Please mark your bus."))
     ana.send(Server.stamps.mark(id, stamp_id(ana, id, "León"), true))
@@ -129,11 +129,11 @@ test "a ruling on some or all of a day lapses when the walker marks the ride" {
 test "ways aren't left out of a day that has been reordered since the volunteer saw it" {
   play_on_the_camino(admin => {
     ana = joined("ana")
-    id = submitted(ana, unmarked_bus)
+    id = sent_walk(ana, unmarked_bus)
     stale = Server.desk.rule(case_dated(admin, id, may(2)), :left_out_in_part([1]), "By bus.")
     ana.send(Server.credentials.take_back(id))
     ana.send(Server.stamps.move(id, stamp_id(ana, id, "Burgos"), none))
-    ana.send(Server.credentials.send(version(ana, id)))
+    send_to_desk(ana, id)
     expect admin.send(stale) fails e and e.code == "changed_elsewhere"
   })
 }
@@ -141,7 +141,7 @@ test "ways aren't left out of a day that has been reordered since the volunteer 
 test "of two volunteers who leave out different ways at once, just one succeeds" {
   play_on_the_camino(admin => {
     (ana, volunteers) = (joined("ana"), [copy admin, invited("vera", :volunteer).0])
-    id = submitted(ana, unmarked_bus)
+    id = sent_walk(ana, unmarked_bus)
     case = case_dated(admin, id, may(2))
     simulate(only: [], () => {
       replies = tasks.map_index(2, i => {

@@ -6,7 +6,7 @@ import ./atlas
 import ./people
 import ./helpers/accounts { joined }
 import ./helpers/maps { add_towns, merge_towns, play_on_the_camino, play_with_finisterre }
-import ./helpers/walks { draft, sheet_for, start_walk }
+import ./helpers/walks { draft_walk, sheet_for }
 
 with scenarios, test_tabs
 
@@ -15,7 +15,7 @@ fn offered(tab: BrowserTab) -> List<Text> { tab.texts(css("[role=option]")) }
 test "a town is offered and added, whatever spaces are typed with it" {
   play_on_the_camino(_ => {
     ana = joined("ana")
-    tab = ana.open_tab("/walks/{draft(ana, "Sarria 1")}")
+    tab = ana.open_tab("/walks/{draft_walk(ana, "Sarria 1")}")
     (typed, town): (Str, Text) = each(
       ("Portomarín ", "Portomarín"),
       ("  portomarin  ", "Portomarín"),
@@ -31,7 +31,7 @@ test "a town is offered and added, whatever spaces are typed with it" {
 test "with a space after it, a duplicate's name offers the kept town, and an unlisted one nothing" {
   play_with_finisterre(admin => {
     merge_towns(admin)
-    tab = admin.open_tab("/walks/{draft(admin, "Sarria 1")}")
+    tab = admin.open_tab("/walks/{draft_walk(admin, "Sarria 1")}")
     tab.type("Town", "Finisterre ")
     expect offered(tab) == ["Fisterra"]
     tab.type("Town", "Atlantis ")
@@ -57,7 +57,7 @@ test "a keeper and their town are found, whatever spaces are typed" {
 
 test "part of a name isn't taken for a choice, and Escape goes back to the one that was picked" {
   play_on_the_camino(admin => {
-    tab = admin.open_tab("/walks/{draft(admin, "Triacastela 1")}")
+    tab = admin.open_tab("/walks/{draft_walk(admin, "Triacastela 1")}")
     tab.type("Town", "samo")
     tab.press("enter")
     tab.type("Town", "sarri")
@@ -95,7 +95,7 @@ test "spaces make no difference to what's offered for any name or its start" (se
     var rng = random.new(seed)
     add_towns(admin, ["Vila  Nova"])
     towns = admin.send(Server.atlas.whole()).towns
-    id = draft(admin, "Sarria 1")
+    id = draft_walk(admin, "Sarria 1")
     tab = admin.open_tab("/walks/{id}")
     for town in [towns.size, 1 + rng.below(towns.size), 1 + rng.below(towns.size)] {
       words = towns[town].name.words().list()
@@ -116,7 +116,7 @@ test "spaces make no difference to what's offered for any name or its start" (se
 
 test "with nothing typed, all of the main Caminos' towns are offered" {
   play_on_the_camino(admin => {
-    tab = admin.open_tab("/walks/{start_walk(admin, "Spring", [])}")
+    tab = admin.open_tab("/walks/{draft_walk(admin)}")
     tab.click("Town")
     towns = offered(tab)
     expect towns.size == 63 and (towns[0], towns[62]) == ("A Fonsagrada", "Zubiri")
@@ -139,7 +139,7 @@ fn check_nothing_is_hidden(tab: BrowserTab, matching: Int, noun: Str) {
 test "however many towns match, all are offered, or the list says that typing finds more" {
   set_time_limit(2m)
   play_on_the_camino(admin => {
-    id = start_walk(admin, "Spring", [])
+    id = draft_walk(admin)
     var villages = 0
     for towns in [63, 64, 99, 100, 101, 163, 164, 300] {
       while 63 + villages < towns {

@@ -4,7 +4,7 @@ import ../share/geography { Km, TownId }
 import ../share/route { Step }
 import ../share/walk { Ruling, Verdict, Walk }
 import ./network { cost, every_route }
-import ./helpers/samples { days_from, february, network_of, ruled }
+import ./helpers/samples { days_from, may, network_of, ruled }
 
 fn last_doubts(stamps: [(TownId, Int)], marked: [Int] = []) -> List<Doubt> {
   days = days_from(stamps, marked: marked)
@@ -13,7 +13,7 @@ fn last_doubts(stamps: [(TownId, Int)], marked: [Int] = []) -> List<Doubt> {
 
 test "stamps are put in order of date, and keep their order within one" {
   days = days_from([(5, 3), (2, 1), (4, 3), (1, 1)])
-  expect days.map(day => day.date) == [february(1), february(3)]
+  expect days.map(day => day.date) == [may(1), may(3)]
   expect days.map(day => day.legs.map(leg => leg.to.town)) == [[2, 1], [5, 4]]
   expect days.map(day => day.walked().units) == [200, 799]
 }
@@ -47,12 +47,12 @@ test "a long way with no stamps is doubtful at any pace, and so is a jump" {
 test "keepers are asked about each end of a doubtful day, and about no other" {
   days = days_from([(1, 1), (2, 2), (3, 3), (6, 3)])
   expect days.flat_map(day => day.doubtful_stays())
-    == [Visit { town: 2, date: february(2) }, Visit { town: 6, date: february(3) }]
+    == [Visit { town: 2, date: may(2) }, Visit { town: 6, date: may(3) }]
 }
 
 test "coming back round a loop with equal sides is taken to retrace the way out" {
   network = network_of([(1, 2, 5), (2, 4, 15), (1, 3, 15), (3, 4, 5)])
-  stamps = [1, 4, 1].map(town => Stamp { id: 0, town, date: february(1) })
+  stamps = [1, 4, 1].map(town => Stamp { id: 0, town, date: may(1) })
   expect Set.of(days_of(network, stamps)[0].steps().map(step => step.stretch())).size == 2
 }
 
@@ -78,7 +78,7 @@ test "a tie goes to the least that's new after every untied way on foot, and the
   stamps = List.filled_by(8, id => Stamp {
     id,
     town: 1 + rng.below(6),
-    date: february(1 + rng.below(4)),
+    date: may(1 + rng.below(4)),
     is_by_ride: rng.below(4) == 0,
   })
 
@@ -124,12 +124,12 @@ test "dates with no stamps allow nothing extra after a ride, but do before one" 
 test "on a day with a ride, keepers are asked about the ends of its ways on foot" {
   stamps = [(9, 1), (1, 2), (3, 2), (5, 2), (6, 2), (2, 2)]
   expect days_from(stamps, marked: [1, 3, 5])[1].doubtful_stays()
-    == [Visit { town: 1, date: february(2) }, Visit { town: 6, date: february(2) }]
+    == [Visit { town: 1, date: may(2) }, Visit { town: 6, date: may(2) }]
 
   // A rest isn't a way on foot, though it begins a day that has no ride.
   rested = [(1, 1), (1, 2), (5, 2), (6, 2)]
-  expect days_from(rested, marked: [3])[1].doubtful_stays()[0].date == february(2)
-  expect days_from(rested)[1].doubtful_stays()[0].date == february(1)
+  expect days_from(rested, marked: [3])[1].doubtful_stays()[0].date == may(2)
+  expect days_from(rested)[1].doubtful_stays()[0].date == may(1)
 }
 
 // ## Adding up

@@ -1,4 +1,4 @@
-// Walks that have rides, from the first stamp to the certificate. They're in May 2026.
+// Walks that have rides, from the first stamp to the certificate.
 import test_tabs { css }
 import server/scenarios { TestClient, becomes_true, checkpoint, wait }
 import ../share/geography { Town }
@@ -11,7 +11,9 @@ import ./helpers/decisions { certify, granted, rule_on }
 import ./helpers/maps { add_towns, join, play_on_the_camino, town_id }
 import ./helpers/pages { figures, type_stamp }
 import ./helpers/samples { extent, may }
-import ./helpers/walks { breaks, bus_to_leon, distances, draft, sheet_for, stamp_id, submitted }
+import ./helpers/walks {
+  breaks, bus_to_leon, distances, draft_walk, sent_walk, sheet_for, stamp_id,
+}
 
 with scenarios
 
@@ -20,7 +22,7 @@ const taxi_to_a_bed = "Sarria 1, Portomarín 2, Palas de Rei* 2, Portomarín* 3,
 test "an afternoon's bus earns nothing, and its mark is locked at the desk and for good" {
   play_on_the_camino(admin => {
     ana = joined("ana")
-    id = submitted(ana, bus_to_leon)
+    id = sent_walk(ana, bus_to_leon)
     expect distances(ana, id) == "50.4: 0.0 25.8 24.6"
     unmarking = Server.stamps.mark(id, stamp_id(ana, id, "León"), false)
     expect ana.send(unmarking) fails e and e.message.contains("Take it back")
@@ -34,7 +36,7 @@ test "an afternoon's bus earns nothing, and its mark is locked at the desk and f
 test "ground that's both ridden and walked is credited once, for the walking" {
   play_on_the_camino(_ => {
     ana = joined("ana")
-    id = draft(ana, taxi_to_a_bed)
+    id = draft_walk(ana, taxi_to_a_bed)
     expect distances(ana, id) == "47.0: 0.0 22.2 24.8" and breaks(ana, id).is_empty()
     expect sheet_for(ana, id).walk.credits().map(it => (it.date, it.step.length.units))
       == [(may(2), 222), (may(3), 248)]
@@ -46,7 +48,7 @@ test "a fast day after a ride goes to a person, and to the keepers at each end o
     towns = [("bea", "Burgos"), ("leo", "León"), ("asun", "Astorga")]
     keepers = towns.map(((name, town)) => keeper_in(admin, name, town).0)
     (ana, since) = (joined("ana"), checkpoint())
-    id = submitted(ana, "Burgos 1, León* 5, Astorga 5")
+    id = sent_walk(ana, "Burgos 1, León* 5, Astorga 5")
     expect distances(ana, id) == "48.3: 0.0 48.3?"
     expect keepers.map(keeper => {
       keeper.send(Server.vouching.requests()).map(it => "{it.town} {it.question.visit.date}")
@@ -66,8 +68,8 @@ test "a fast day after a ride goes to a person, and to the keepers at each end o
 test "a ride can lead away from a day that's certified" {
   play_on_the_camino(admin => {
     ana = joined("ana")
-    certify(admin, submitted(ana, "O Pedrouzo 5, Santiago de Compostela 6"))
-    onward = submitted(ana, "Santiago de Compostela 6, Fisterra* 7, Muxía 8")
+    certify(admin, sent_walk(ana, "O Pedrouzo 5, Santiago de Compostela 6"))
+    onward = sent_walk(ana, "Santiago de Compostela 6, Fisterra* 7, Muxía 8")
     expect granted(admin, onward) == (27.8, extent("Fisterra", 7, "Muxía", 8))
   })
 }
@@ -76,13 +78,14 @@ test "a ride needs no path" {
   play_on_the_camino(admin => {
     _ = admin.send(Server.atlas.add_town(Town { name: "Madrid" }))
     bo = joined("bo")
-    expect distances(bo, draft(bo, "Madrid 1, Sarria* 2, Portomarín 3")) == "22.2: 0.0 0.0 22.2"
+    expect distances(bo, draft_walk(bo, "Madrid 1, Sarria* 2, Portomarín 3"))
+      == "22.2: 0.0 0.0 22.2"
   })
 }
 
 test "a walk with no way on foot can't be sent" {
   play_on_the_camino(_ => {
-    expect submitted(
+    expect sent_walk(
       joined("cy"),
       each("Sarria 1, Portomarín* 2", "Sarria 1, Sarria 2, Melide* 3, Melide 4"),
     ) fails e
@@ -96,7 +99,7 @@ test "a ride takes no part in breaking ties" {
     add_towns(admin, ["A", "B", "C", "D"])
     for (from, to) in [("A", "B"), ("B", "D"), ("A", "C"), ("C", "D")] { join(admin, from, to, 10) }
     ana = joined("ana")
-    id = draft(ana, each("A 1, D 2, B* 3, A* 4, C 5, D 6", "A 1, D 2, C* 3, A* 4, B 5, D 6"))
+    id = draft_walk(ana, each("A 1, D 2, B* 3, A* 4, C 5, D 6", "A 1, D 2, C* 3, A* 4, B 5, D 6"))
     expect distances(ana, id) == "20.0: 0.0 20.0 0.0 0.0 10.0 10.0"
       and breaks(ana, id) == ["D to A"]
   })
@@ -105,7 +108,7 @@ test "a ride takes no part in breaking ties" {
 test "a ruling lapses if a mark alters its day, and not if the mark has no effect" {
   play_on_the_camino(admin => {
     ana = joined("ana")
-    id = submitted(ana, "Burgos 1, León 2, Astorga 2")
+    id = sent_walk(ana, "Burgos 1, León 2, Astorga 2")
     rule_on(admin, id, 2, :counted)
     ana.send(Server.credentials.take_back(id))
     ana.send(Server.stamps.mark(id, stamp_id(ana, id, "Burgos"), true))
@@ -118,7 +121,7 @@ test "a ruling lapses if a mark alters its day, and not if the mark has no effec
 test "a stamp that has been removed can't be marked" {
   play_on_the_camino(_ => {
     ana = joined("ana")
-    id = draft(ana, "Sarria 1, Portomarín 2")
+    id = draft_walk(ana, "Sarria 1, Portomarín 2")
     gone = stamp_id(ana, id, "Portomarín")
     _ = ana.send(Server.stamps.remove(id, gone))
     expect ana.send(Server.stamps.mark(id, gone, true)) fails e
@@ -131,7 +134,7 @@ test "a stamp that has been removed can't be marked" {
 test "the walker and the desk see a ride in its day, and on the map" with test_tabs {
   play_on_the_camino(admin => {
     ana = joined("ana")
-    id = submitted(ana, bus_to_leon)
+    id = sent_walk(ana, bus_to_leon)
     for tab in [ana.open_tab("/walks/{id}"), admin.open_tab("/desk/{id}")] {
       expect figures(tab) == ["50.4 km", "3", "4", "0"]
       expect tab.texts(css(".distance strong")) == ["0.0 km", "25.8 km", "24.6 km"]
@@ -153,7 +156,7 @@ test "a ride with no path isn't named among a day's doubts" with test_tabs {
   play_on_the_camino(admin => {
     add_towns(admin, ["Madrid", "Irún"])
     ana = joined("ana")
-    tab = ana.open_tab("/walks/{draft(ana, "Madrid 1, Sarria* 4, Irún 4")}")
+    tab = ana.open_tab("/walks/{draft_walk(ana, "Madrid 1, Sarria* 4, Irún 4")}")
     expect tab.texts(css(".doubt"))
       == ["No known path leads from Sarria to Irún, so that part isn't credited."]
     expect tab.texts(css(".days .ride")) == ["Ride from Madrid to Sarria"]
@@ -165,7 +168,7 @@ test "a stamp is marked as it's added, counts once one comes before it, and is u
     with test_tabs {
   play_on_the_camino(_ => {
     ana = joined("ana")
-    tab = ana.open_tab("/walks/{draft(ana, "Portomarín 3")}")
+    tab = ana.open_tab("/walks/{draft_walk(ana, "Portomarín 3")}")
     tab.type("Date", "2026-05-02")
     tab.click("I got here by a ride, such as a bus or taxi")
     type_stamp(tab, "Sarria")
@@ -185,7 +188,7 @@ test "a stamp is marked as it's added, counts once one comes before it, and is u
 test "a mark stays with its stamp when that's dragged, or removed and put back" with test_tabs {
   play_on_the_camino(_ => {
     ana = joined("ana")
-    tab = ana.open_tab("/walks/{draft(ana, "Sarria 1, Portomarín 2, Palas de Rei 2")}")
+    tab = ana.open_tab("/walks/{draft_walk(ana, "Sarria 1, Portomarín 2, Palas de Rei 2")}")
     tab.click("Reached Palas de Rei by a ride, May 2, 2026")
     expect figures(tab)[0] == "22.2 km" and tab.texts(css(".mark")) == ["By a ride"]
     tab.focus("Move Palas de Rei")
@@ -202,7 +205,7 @@ test "a mark stays with its stamp when that's dragged, or removed and put back" 
 test "undoing a removal keeps a mark that the screen hadn't shown yet" with test_tabs {
   play_on_the_camino(_ => {
     ana = joined("ana")
-    id = draft(ana, "Sarria 1, Portomarín 2")
+    id = draft_walk(ana, "Sarria 1, Portomarín 2")
     tab = ana.open_tab("/walks/{id}")
     tab.set_network(:offline)
     tab.click("Remove Portomarín, May 2, 2026")

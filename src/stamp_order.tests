@@ -1,6 +1,6 @@
-import ./helpers/samples { february }
+import ./helpers/samples { may }
 
-fn stamp(id: Int) -> Stamp { Stamp { id, town: 1, date: february(1) } }
+fn stamp(id: Int) -> Stamp { Stamp { id, town: 1, date: may(1) } }
 
 type Id = Int where 1 <= it <= 6
 

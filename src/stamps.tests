@@ -5,7 +5,7 @@ import ../share/geography { Town }
 import ./helpers/accounts { joined, tab_in }
 import ./helpers/maps { play_on_the_camino, town_id }
 import ./helpers/pages { figures, type_stamp, undo_removal }
-import ./helpers/walks { sent_walk, sheet_for, start_walk }
+import ./helpers/walks { draft_walk, sent_walk, sheet_for }
 
 with scenarios, test_tabs
 
@@ -34,7 +34,7 @@ test "a walker starts a walk, and each stamp suggests the next day's date" {
 
 test "the date that's suggested is one that has come in Spain" {
   play_on_the_camino(_ => {
-    id = start_walk(joined("ana"), "Spring", [])
+    id = draft_walk(joined("ana"))
     scenarios.wait(8h)  // It's then March 2 in Seoul.
     expect tab_in("Asia/Seoul", "ana", "/walks/{id}").value("Date") == "2027-03-01"
   })
@@ -43,9 +43,7 @@ test "the date that's suggested is one that has come in Spain" {
 test "each day shows its route, its distance and its doubts, and the map agrees" {
   play_on_the_camino(_ => {
     ana = joined("ana")
-    id = start_walk(ana, "Spring", [
-      ("Sarria", 1), ("Palas de Rei", 2), ("Portomarín", 3), ("Melide", 5),
-    ])
+    id = draft_walk(ana, "Sarria 1, Palas de Rei 2, Portomarín 3, Melide 5")
     tab = ana.open_tab("/walks/{id}")
     expect figures(tab) == ["61.4 km", "4", "4", "1"]
     expect tab.texts(css(".days h3"))
@@ -67,7 +65,7 @@ test "a jump and a long way with no stamps are each explained" {
   play_on_the_camino(admin => {
     _ = admin.send(Server.atlas.add_town(Town { name: "Irún" }))
     ana = joined("ana")
-    id = start_walk(ana, "Spring", [("Irún", 1), ("Sarria", 2), ("Melide", 6)])
+    id = draft_walk(ana, "Irún 1, Sarria 2, Melide 6")
     expect ana.open_tab("/walks/{id}").texts(css(".doubt")) == [
       "No known path leads from Irún to Sarria, so that part isn't credited.",
       "There's no stamp for 61.4 km. Over 60.0 km needs a second look.",
@@ -78,10 +76,10 @@ test "a jump and a long way with no stamps are each explained" {
 test "a stamp can be removed, put back, and moved within its day" {
   play_on_the_camino(_ => {
     ana = joined("ana")
-    id = start_walk(ana, "Spring", [("Palas de Rei", 1), ("Arzúa", 2), ("Melide", 2)])
+    id = draft_walk(ana, "Palas de Rei 1, Arzúa 2, Melide 2")
     tab = ana.open_tab("/walks/{id}")
     expect figures(tab) == ["28.5 km", "2", "3", "1"]
-    tab.click("Remove Melide, Feb 2, 2027")
+    tab.click("Remove Melide, May 2, 2026")
     expect figures(tab) == ["28.5 km", "2", "2", "0"]
     tab.click("Undo")
     expect figures(tab) == ["28.5 km", "2", "3", "1"]
@@ -91,7 +89,7 @@ test "a stamp can be removed, put back, and moved within its day" {
     expect tab.texts(css(".ink strong")) == ["Palas de Rei", "Melide", "Arzúa"]
     expect figures(tab) == ["28.5 km", "2", "3", "0"]
 
-    tab.click("Remove Melide, Feb 2, 2027")
+    tab.click("Remove Melide, May 2, 2026")
     tab.click("Undo")
     expect tab.texts(css(".ink strong")) == ["Palas de Rei", "Melide", "Arzúa"]
   })
@@ -100,9 +98,9 @@ test "a stamp can be removed, put back, and moved within its day" {
 test "undoing two removals, the latest first, puts both stamps back in their order" {
   play_on_the_camino(_ => {
     ana = joined("ana")
-    id = start_walk(ana, "Spring", [("Palas de Rei", 1), ("Melide", 2), ("Arzúa", 2)])
+    id = draft_walk(ana, "Palas de Rei 1, Melide 2, Arzúa 2")
     tab = ana.open_tab("/walks/{id}")
-    for town in ["Melide", "Arzúa"] { tab.click("Remove {town}, Feb 2, 2027") }
+    for town in ["Melide", "Arzúa"] { tab.click("Remove {town}, May 2, 2026") }
     for town in ["Arzúa", "Melide"] { undo_removal(tab, town) }
     expect tab.texts(css(".ink strong")) == ["Palas de Rei", "Melide", "Arzúa"]
     expect figures(tab) == ["28.5 km", "2", "3", "0"]
@@ -119,14 +117,14 @@ type Presses = List<Position> where it.size <= 8
 fn check_undoing(presses: [Position]) {
   play_on_the_camino(_ => {
     ana = joined("ana")
-    tab = ana.open_tab("/walks/{start_walk(ana, "Spring", one_day.map(town => (town, 2)))}")
+    tab = ana.open_tab("/walks/{draft_walk(ana, "Sarria 2, Portomarín 2, Melide 2, Arzúa 2")}")
     var gone = List<Int>()
     for at in presses {
       if gone.has(at) {
         undo_removal(tab, one_day[at])
         gone.retain(other => other != at)
       } else {
-        tab.click("Remove {one_day[at]}, Feb 2, 2027")
+        tab.click("Remove {one_day[at]}, May 2, 2026")
         gone.push(at)
       }
 
@@ -147,7 +145,7 @@ test "stamps keep their order through any removals and undos" (presses: Presses)
 test "a stamp is added once, whatever the network does" {
   play_on_the_camino(_ => {
     ana = joined("ana")
-    id = start_walk(ana, "Spring", [])
+    id = draft_walk(ana)
     tab = ana.open_tab("/walks/{id}")
     tab.set_network(each(:lost_request(1), :lost_reply(1), :repeat(5s)))
     type_stamp(tab, "Sarria")
@@ -159,7 +157,7 @@ test "a stamp is added once, whatever the network does" {
 test "a walker renames a walk, and deletes it" {
   play_on_the_camino(_ => {
     ana = joined("ana")
-    tab = ana.open_tab("/walks/{start_walk(ana, "Spring", [("Sarria", 1)])}")
+    tab = ana.open_tab("/walks/{draft_walk(ana, "Sarria 1")}")
     tab.click("Rename")
     tab.type("Name of this walk", "Winter")
     tab.click("Save")
@@ -173,7 +171,7 @@ test "a walker renames a walk, and deletes it" {
 test "the map's line runs from one stamp to the other" {
   play_on_the_camino(_ => {
     ana = joined("ana")
-    tab = ana.open_tab("/walks/{start_walk(ana, "Spring", [("Sarria", 1), ("Portomarín", 2)])}")
+    tab = ana.open_tab("/walks/{draft_walk(ana, "Sarria 1, Portomarín 2")}")
     for (town, end) in [("Sarria", 1), ("Portomarín", 2)] {
       for axis in ["x", "y"] {
         center = tab.attribute(css("circle.stamped:nth-of-type({town_id(ana, town)})"), "c{axis}")
@@ -192,7 +190,7 @@ fn has_readable_names(tab: BrowserTab) -> Bool {
 test "a walk's map stays readable when the window is narrowed to a phone's width" {
   play_on_the_camino(_ => {
     ana = joined("ana")
-    tab = ana.open_tab("/walks/{start_walk(ana, "Spring", [("Sarria", 1), ("Portomarín", 2)])}")
+    tab = ana.open_tab("/walks/{draft_walk(ana, "Sarria 1, Portomarín 2")}")
     expect has_readable_names(tab)
     tab.resize(390, 800)
     expect has_readable_names(tab)
@@ -203,7 +201,7 @@ test "a walk's map stays readable when the window is narrowed to a phone's width
 test "every map is readable at any width, whether it was opened or resized to it" {
   set_time_limit(120s)
   play_on_the_camino(admin => {
-    id = sent_walk(admin, "Spring", [("Sarria", 1), ("Santiago de Compostela", 6)])
+    id = sent_walk(admin, "Sarria 1, Santiago de Compostela 6")
     tab = admin.open_tab(each("/paths", "/walks/{id}", "/desk/{id}"))
     for width in [1920, 1200, 1100, 960, 959, 768, 767, 640, 390, 320, 1280] {
       tab.resize(width, 800)

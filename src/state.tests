@@ -1,7 +1,7 @@
 // These tests break each rule on purpose. The mutations never do, so nothing else would notice if
 // one were weakened.
 import ../share/geography { Km, Length }
-import ./helpers/samples { days_from, february, network_of, ruled }
+import ./helpers/samples { days_from, may, network_of, ruled }
 
 fn sample_state() -> State {
   var sample = State { certificates_granted: 1 }
@@ -12,7 +12,7 @@ fn sample_state() -> State {
   sample.towns.insert(3, Town { name: "Melide" })
   sample.paths.insert((1, 2), Path { length: 22.2 })
   sample.keepers.insert(("kike", 1), Post { hostel: "Casa" })
-  sample.answers.insert(("ana", 1, february(1), "kike"), Answer {
+  sample.answers.insert(("ana", 1, may(1), "kike"), Answer {
     hostel: "Casa",
     reply: :no_record,
     note: "",
@@ -37,7 +37,7 @@ fn sample_credential(stage: Stage) -> Credential {
 }
 
 fn stamps_on(first: Int, last: Int) -> List<Stamp> {
-  [Stamp { id: 1, town: 1, date: february(first) }, Stamp { id: 2, town: 2, date: february(last) }]
+  [Stamp { id: 1, town: 1, date: may(first) }, Stamp { id: 2, town: 2, date: may(last) }]
 }
 
 // Grants a certificate without any of the mutation's checks.
@@ -195,15 +195,12 @@ test "a credential is never sent back without an explanation" {
 }
 
 test "a keeper answers only for others' stays in their own town" {
-  (answer, date) = (Answer { hostel: "Casa", reply: :vouched, note: "" }, february(2))
+  (answer, date) = (Answer { hostel: "Casa", reply: :vouched, note: "" }, may(2))
   expect is_allowed("kike", db => db.answers.put(("ana", 1, date, "kike"), answer))
   expect not is_allowed("kike", db => db.answers.put(("ana", 2, date, "kike"), answer))
   expect not is_allowed("kike", db => db.answers.put(("kike", 1, date, "kike"), answer))
   expect not is_allowed(each("ana", "vera"), db => db.answers.put(("ana", 1, date, "kike"), answer))
-  expect not is_allowed(
-    each("ana", "kike"),
-    db => db.answers.remove(("ana", 1, february(1), "kike")),
-  )
+  expect not is_allowed(each("ana", "kike"), db => db.answers.remove(("ana", 1, may(1), "kike")))
 }
 
 // Kike has no record of Ana in town 1 on the 1st.
@@ -214,7 +211,7 @@ fn merging(before: State = sample_state(), make_edit: fn(edit State)) -> Text {
   broken_rule("vera", before: before, db => {
     db.duplicates.put(1, 3)
     db.paths.remove((1, 2))
-    db.answers.put(("ana", 3, february(1), "kike"), denial)
+    db.answers.put(("ana", 3, may(1), "kike"), denial)
     make_edit(edit db)
   })
 }
@@ -228,7 +225,7 @@ test "after a merge, no path leads to the duplicate" {
 
 test "a merge never loses a keeper's denial" {
   (rule, vouched) = ("a merge never loses a keeper's denial", Answer { ..denial, reply: :vouched })
-  key: AnswerKey = ("ana", 3, february(1), "kike")
+  key: AnswerKey = ("ana", 3, may(1), "kike")
   expect merging(db => db.answers.remove(key)) == rule
   expect merging(db => db.answers.put(key, vouched)) == rule
 
@@ -259,10 +256,10 @@ test "a merge only passes on the answers that were given in its duplicate" {
   for key in [
     ("bo", 3, 1, "kike"), ("ana", 2, 1, "kike"), ("ana", 3, 2, "kike"), ("ana", 3, 1, "pia"),
   ] {
-    expect merging(db => db.answers.put((key.0, key.1, february(key.2), key.3), denial)) == rule
+    expect merging(db => db.answers.put((key.0, key.1, may(key.2), key.3), denial)) == rule
   }
 
-  key: AnswerKey = ("ana", 3, february(1), "kike")
+  key: AnswerKey = ("ana", 3, may(1), "kike")
   expect merging(db => db.answers.put(key, Answer { ..denial, note: "Forged." })) == rule
 
   var merged_before = sample_state()
@@ -456,17 +453,14 @@ test may_start {
 // Tries to certify this of a walk from Sarria on the 2nd to Portomarín on the 3rd, which has a day
 // of rest at each end.
 fn naming(from: Str, first: Int, to: Str, last: Int) -> Text {
-  stamps = [(1, 1), (1, 2), (2, 3), (2, 4)].map(((town, day)) => Stamp {
-    id: day,
-    town,
-    date: february(day),
-  })
+  stamps =
+    [(1, 1), (1, 2), (2, 3), (2, 4)].map(((town, day)) => Stamp { id: day, town, date: may(day) })
 
   var before = sample_state(), credential = Credential { title: "Spring", stamps, stage: :at_desk }
   before.credentials.put("at_desk", Private("ana", credential))
   certify(edit credential, 22.2)
   if edit credential.grant is some(grant) {
-    grant.certificate.extent = Extent { from, to, first: february(first), last: february(last) }
+    grant.certificate.extent = Extent { from, to, first: may(first), last: may(last) }
   }
 
   granting(credential, before: before)
@@ -484,12 +478,12 @@ test "a certificate starts and ends where the walking did" {
 // again.
 fn recording(breaks: [(Str, Str)]) -> Text {
   stamps =
-    [1, 2, 3, 4].map(id => Stamp { id, town: 2 - id % 2, date: february(id), is_by_ride: id == 3 })
+    [1, 2, 3, 4].map(id => Stamp { id, town: 2 - id % 2, date: may(id), is_by_ride: id == 3 })
   var before = sample_state(), credential = Credential { title: "Spring", stamps, stage: :at_desk }
   before.credentials.put("at_desk", Private("ana", credential))
   certify(edit credential, 22.2)
   if edit credential.grant is some(grant) {
-    grant.certificate.extent.last = february(4)
+    grant.certificate.extent.last = may(4)
     grant.certificate.breaks = breaks.map(((from, to)) => Break { from, to })
   }
 

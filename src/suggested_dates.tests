@@ -4,14 +4,14 @@ import server/scenarios { move_clock, wait }
 import ./helpers/accounts { joined, tab_in }
 import ./helpers/maps { play_on_the_camino }
 import ./helpers/pages { figures, type_stamp }
-import ./helpers/walks { draft, start_walk }
+import ./helpers/walks { draft_walk }
 
 with scenarios, test_tabs
 
 test "a walk that's left open overnight suggests the new day" {
   play_on_the_camino(_ => {
     ana = joined("ana")
-    tab = ana.open_tab("/walks/{start_walk(ana, "Spring", [])}")
+    tab = ana.open_tab("/walks/{draft_walk(ana)}")
     type_stamp(tab, "Sarria")
     expect tab.value("Date") == "2027-03-01"
     wait(24h, jumps: 4)
@@ -25,7 +25,7 @@ test "a walk that's left open overnight suggests the new day" {
 // Midnight in Spain is just under 14 hours after a scene starts.
 test "an empty walk's suggestion changes at midnight in Spain, wherever it's read" {
   play_on_the_camino(_ => {
-    id = start_walk(joined("ana"), "Spring", [])
+    id = draft_walk(joined("ana"))
     wait(13h + 58m)
     tab = tab_in(each("Asia/Seoul", "America/Lima"), "ana", "/walks/{id}")
     wait(1m)
@@ -39,7 +39,7 @@ test "an empty walk's suggestion changes at midnight in Spain, wherever it's rea
 test "a device that slept all night suggests the new day once it's looked at or typed in" {
   play_on_the_camino(_ => {
     ana = joined("ana")
-    tab = ana.open_tab("/walks/{start_walk(ana, "Spring", [])}")
+    tab = ana.open_tab("/walks/{draft_walk(ana)}")
     was_hidden = each(true, false)
     if was_hidden { tab.hide() }
     move_clock(24h)
@@ -51,7 +51,7 @@ test "a device that slept all night suggests the new day once it's looked at or 
 test "the night doesn't replace a date that was entered, even if it was the one suggested" {
   play_on_the_camino(_ => {
     ana = joined("ana")
-    tab = ana.open_tab("/walks/{start_walk(ana, "Spring", [])}")
+    tab = ana.open_tab("/walks/{draft_walk(ana)}")
     entered: Str = each("2027-02-27", "2027-03-01")
     for date in ["2027-02-20", entered] { tab.type("Date", date) }
     if each(false, true) { tab.focus("Town") }
@@ -63,7 +63,7 @@ test "the night doesn't replace a date that was entered, even if it was the one 
 test "a walk from long ago suggests the day after its last stamp, on any day" {
   play_on_the_camino(_ => {
     ana = joined("ana")
-    tab = ana.open_tab("/walks/{draft(ana, "Sarria 1")}")
+    tab = ana.open_tab("/walks/{draft_walk(ana, "Sarria 1")}")
     expect tab.value("Date") == "2026-05-02"
     wait(24h, jumps: 4)
     expect tab.value("Date") == "2026-05-02"
@@ -79,7 +79,7 @@ test "however long a page is left open, it suggests what a fresh one does" (paus
   set_time_limit(2m)
   play_on_the_camino(_ => {
     ana = joined("ana")
-    address = "/walks/{start_walk(ana, "Spring", [])}"
+    address = "/walks/{draft_walk(ana)}"
     tab = ana.open_tab(address)
     for i, pause in pauses + [Pause { hours: 24, is_hidden: true, adds: false }] {
       if pause.is_hidden { tab.hide() }

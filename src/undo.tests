@@ -7,7 +7,7 @@ import ./helpers/accounts { joined }
 import ./helpers/maps { play_on_the_camino, town_id }
 import ./helpers/pages { figures, type_stamp, undo_removal }
 import ./helpers/samples { may }
-import ./helpers/walks { draft, sheet_for, stamp_id }
+import ./helpers/walks { draft_walk, sheet_for, stamp_id }
 
 with scenarios, test_tabs
 
@@ -17,7 +17,7 @@ test "a stamp goes back ahead of one that was added to its date since, from any 
   set_time_limit(2m)
   play_on_the_camino(_ => {
     ana = joined("ana")
-    id = draft(ana, "Triacastela 1, Samos 2")
+    id = draft_walk(ana, "Triacastela 1, Samos 2")
     (tab, other) = (ana.open_tab("/walks/{id}"), ana.open_tab("/walks/{id}"))
     tab.click("Remove Samos, May 2, 2026")
     adding = if each(false, true) { other } else { tab }
@@ -32,7 +32,7 @@ test "two stamps go back ahead of one that was added since, in either order" {
   set_time_limit(2m)
   play_on_the_camino(_ => {
     ana = joined("ana")
-    tab = ana.open_tab("/walks/{draft(ana, "Triacastela 1, Samos 2, Sarria 2")}")
+    tab = ana.open_tab("/walks/{draft_walk(ana, "Triacastela 1, Samos 2, Sarria 2")}")
     for town in each(["Samos", "Sarria"], ["Sarria", "Samos"]) {
       tab.click("Remove {town}, May 2, 2026")
     }
@@ -48,7 +48,7 @@ test "the latest 400 removals can be undone, even after a restart" {
   set_time_limit(2m)
   play_on_the_camino(_ => {
     ana = joined("ana")
-    id = draft(ana, "Triacastela 1")
+    id = draft_walk(ana, "Triacastela 1")
     removed = List.filled_by(401, i => {
       ana.send(Server.stamps.add(id, 1, may(2), "Bar {i}"))
       latest = sheet_for(ana, id).stamps[1].id
@@ -81,7 +81,7 @@ test "a stamp that's put back is where it would be if it had never been removed"
   play_on_the_camino(_ => {
     var rng = random.new(seed), model = towns[..3].map(town => Entry { town })
     ana = joined("ana")
-    id = draft(ana, "Samos 2, Sarria 2, Portomarín 2")
+    id = draft_walk(ana, "Samos 2, Sarria 2, Portomarín 2")
     tabs = [ana.open_tab("/walks/{id}"), ana.open_tab("/walks/{id}")]
     for turn in 0..24 {
       // The last turns put back all that's still removed.

@@ -24,7 +24,7 @@ test as_seen {
 test "an explanation, a reason or a town's name that's only a direction mark is refused as blank" {
   play_on_the_camino(admin => {
     ana = joined("ana")
-    id = sent_walk(ana, "Spring", hasty)
+    id = sent_walk(ana, hasty)
     expect admin.send(Server.desk.send_back(version(ana, id), "\u{200e}")) fails e
       and e.message == "Tell the walker what's missing, in up to 1,000 characters."
     expect admin.send(Server.desk.rule(case_for(admin, id, 2), :left_out, "\u{200e}")) fails e
@@ -79,14 +79,14 @@ test "text with nothing visible is refused as blank in every form" (mark: Mark, 
     admin = signed_in("admin")
     add_towns(admin, ["Sarria", "Melide"])
     (kike, _) = keeper_in(admin, "kike", "Sarria")
-    id = sent_walk(joined("ana"), "Spring", [("Sarria", 1), ("Melide", 2)])
+    id = sent_walk(joined("ana"), "Sarria 1, Melide 2")
     kike.send(Server.vouching.answer(first_question(kike), :no_record, ""))
 
     tab = admin.open_tab("/desk/{id}")
-    tab.type("Reason for Feb 2", nothing)
-    tab.click("Leave out Feb 2")
+    tab.type("Reason for May 2", nothing)
+    tab.click("Leave out May 2")
     expect tab.is_visible("Tell the walker why this day is left out.")
-    tab.click("Count Feb 2")
+    tab.click("Count May 2")
     expect tab.is_visible("A keeper has no record of a stay, so say why this day counts.")
     tab.type("What's missing?", nothing)
     tab.click("Send back")

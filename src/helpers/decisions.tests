@@ -10,14 +10,14 @@ import ../access { Question }
 import ../certificates { Basis }
 import ../desk { Case }
 import ../vouching
-import ./samples { february, may }
+import ./samples { may }
 
 pub fn first_question(keeper: TestClient) -> Question {
   copy keeper.send(Server.vouching.requests())[0].question
 }
 
 pub fn case_for(volunteer: TestClient, id: Str, day: Int) -> Seen<Case> {
-  case_dated(volunteer, id, february(day))
+  case_dated(volunteer, id, may(day))
 }
 
 pub fn case_dated(volunteer: TestClient, id: Str, date: Date) -> Seen<Case> {
