@@ -4,13 +4,12 @@ import server/scenarios { TestClient, anonymous }
 import server/two_worlds
 import ../share/geography { Path, Town }
 import ./atlas
-import ./desk
 import ./main { play }
 import ./people
 import ./stamps
 import ./vouching
 import ./helpers/accounts { invited, joined, keeper_in, signed_in }
-import ./helpers/decisions { case_for, certify, first_question }
+import ./helpers/decisions { certify, first_question, rule_on }
 import ./helpers/maps { merge_towns }
 import ./helpers/samples { may }
 import ./helpers/walks { draft_walk, send_to_desk, sent_walk, sheet_for }
@@ -146,7 +145,7 @@ fn set_up_walks(name: Str, walker: TestClient, admin: TestClient) -> TestClient 
   keeper.send(Server.vouching.answer(first_question(keeper), :vouched, "I remember {name}."))
 
   // These only work once, so they come last, and the test has the walker and the keeper try first.
-  admin.send(Server.desk.rule(case_for(admin, fast, 2), :counted, "{name} is a runner."))
+  rule_on(admin, fast, 2, :counted, reason: "{name} is a runner.")
   certify(admin, certified)
   merge_towns(admin, "Old {west}", west)
   admin.send(Server.atlas.settle_loop(entry, shown, :separate_ways))

@@ -4,7 +4,7 @@ import server/scenarios { kill, start }
 import ./certificates
 import ./helpers/accounts { joined }
 import ./helpers/decisions { basis, certify, rule_on }
-import ./helpers/maps { add_towns, play_on_the_camino, rename }
+import ./helpers/maps { add_towns, play_on_the_camino, rename_town }
 import ./helpers/pages { figures }
 import ./helpers/walks { breaks, bus_to_leon, sent_walk, sheet_for }
 
@@ -33,7 +33,7 @@ test "a grant is refused if any break's town has been renamed since the voluntee
     ana = joined("ana")
     id = sent_walk(ana, four_buses)
     stale = basis(admin, id)
-    rename(admin, each("Sahagún", "El Burgo Ranero"), "Elsewhere")
+    rename_town(admin, each("Sahagún", "El Burgo Ranero"), "Elsewhere")
     expect admin.send(Server.certificates.grant(stale)) fails e and e.code == "changed_elsewhere"
 
     certify(admin, id)
@@ -47,7 +47,7 @@ test "a certificate names its break, and keeps it through a renaming and a resta
     ana = joined("ana")
     id = sent_walk(ana, bus_to_leon)
     certify(admin, id)
-    rename(admin, "León", "Llión")
+    rename_town(admin, "León", "Llión")
     kill()
     start([])
     tab = ana.open_tab("/walks/{id}")

@@ -2,14 +2,15 @@ import calls { Edit }
 import tasks
 import test_tabs { css }
 import server/scenarios { TestClient, becomes_true, kill, start, wait }
+import ../share/geography { Path }
 import ./atlas
 import ./desk
 import ./people
 import ./stamps
 import ./vouching
 import ./helpers/accounts { invited, joined, keeper_in, tab_in }
-import ./helpers/decisions { basis, case_for, certify, first_question }
-import ./helpers/maps { play_on_the_camino, remeasure, rename, town_id }
+import ./helpers/decisions { basis, certify, first_question, rule_on }
+import ./helpers/maps { change_path, play_on_the_camino, rename_town, town_id }
 import ./helpers/pages { figures }
 import ./helpers/samples { may }
 import ./helpers/walks { hasty, sent_walk, sheet_for, steady, version }
@@ -80,7 +81,7 @@ test "a volunteer is warned if a keeper disputes a day that was already counted"
   play_on_the_camino(admin => {
     (kike, _) = keeper_in(admin, "kike", "Sarria")
     id = sent_walk(joined("ana"), hasty)
-    admin.send(Server.desk.rule(case_for(admin, id, 2), :counted, ""))
+    rule_on(admin, id, 2, :counted, reason: "")
     expect admin.open_tab("/desk/{id}").is_visible("Keepers have yet to answer about 1 stay.")
     stale = basis(admin, id)
     kike.send(Server.vouching.answer(first_question(kike), :no_record, ""))
@@ -119,9 +120,9 @@ test "a certificate outlasts changed paths, new names and a restart" with test_t
     ana = joined("ana")
     id = sent_walk(ana, steady)
     certify(admin, id)
-    remeasure(admin, 50)
+    change_path(admin, "Sarria", "Portomarín", Path { length: 50 })
     sarria = town_id(admin, "Sarria")
-    rename(admin, "Sarria", "Sárria")
+    rename_town(admin, "Sarria", "Sárria")
     for listed in admin.send(Server.atlas.whole()).paths.filter(it => it.ends.0 == sarria) {
       admin.send(Server.atlas.remove_path(Seen.of(listed)))
     }
@@ -139,7 +140,7 @@ test "a distance that the volunteer didn't see isn't granted" {
   play_on_the_camino(admin => {
     id = sent_walk(joined("ana"), steady)
     stale = basis(admin, id)
-    remeasure(admin, 30)
+    change_path(admin, "Sarria", "Portomarín", Path { length: 30 })
     expect admin.send(Server.certificates.grant(stale)) fails e and e.code == "changed_elsewhere"
   })
 }
@@ -148,7 +149,7 @@ test "a town that the volunteer didn't see isn't put on a certificate" {
   play_on_the_camino(admin => {
     id = sent_walk(joined("ana"), steady)
     stale = basis(admin, id)
-    rename(admin, "Sarria", "Barbadelo")
+    rename_town(admin, "Sarria", "Barbadelo")
     expect admin.send(Server.certificates.grant(stale)) fails e and e.code == "changed_elsewhere"
   })
 }
@@ -191,7 +192,7 @@ test "there's no certificate for no distance, or for one's own walk" {
   play_on_the_camino(admin => {
     ana = joined("ana")
     id = sent_walk(ana, "Sarria 1, Palas de Rei 2")
-    admin.send(Server.desk.rule(case_for(admin, id, 2), :left_out, "By bus."))
+    rule_on(admin, id, 2, :left_out, reason: "By bus.")
     expect certify(admin, id) fails e and e.message == "None of this walk can be credited."
     expect ana.send(Server.certificates.grant(basis(admin, id))) fails e and e.kind is :forbidden
     expect certify(admin, sent_walk(admin, steady)) fails e and e.message.contains("your own walk")

@@ -3,7 +3,7 @@ import server/scenarios { TestClient, anonymous, kill, start, wait }
 import ./desk
 import ./stamps
 import ./helpers/accounts { joined }
-import ./helpers/maps { add_towns, join, play_on_the_camino }
+import ./helpers/maps { add_path, add_towns, play_on_the_camino }
 import ./helpers/samples { may }
 import ./helpers/walks { draft_walk, send_to_desk, sent_walk, sheet_for, steady, version }
 
@@ -22,7 +22,10 @@ test "the direct way is credited, unless a stamp shows the longer one" {
 test "mirror-image walks earn the same" {
   play_on_the_camino(admin => {
     add_towns(admin, ["A", "B", "C", "D"])
-    for (from, to) in [("A", "B"), ("B", "D"), ("A", "C"), ("C", "D")] { join(admin, from, to, 10) }
+    for (from, to) in [("A", "B"), ("B", "D"), ("A", "C"), ("C", "D")] {
+      add_path(admin, from, to, 10)
+    }
+
     ana = joined("ana")
     earned = [
       "A 1, D 2, B 3, A 4",

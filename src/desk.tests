@@ -4,7 +4,7 @@ import ./account
 import ./people
 import ./stamps
 import ./helpers/accounts { invited, joined, keeper_in }
-import ./helpers/decisions { basis, case_dated, case_for, certify, first_question }
+import ./helpers/decisions { basis, case_for, certify, first_question, rule_on }
 import ./helpers/maps { play_on_the_camino, town_id }
 import ./helpers/pages { figures }
 import ./helpers/samples { may }
@@ -134,7 +134,7 @@ test "a ruling doesn't carry over to a day that the walker has since made longer
   play_on_the_camino(admin => {
     ana = joined("ana")
     id = sent_walk(ana, hasty)
-    admin.send(Server.desk.rule(case_for(admin, id, 2), :counted, ""))
+    rule_on(admin, id, 2, :counted, reason: "")
     ana.send(Server.credentials.take_back(id))
     ana.send(Server.stamps.add(id, town_id(ana, "Arzúa"), may(4), ""))
     expect sheet_for(ana, id).summary.open_days == 0
@@ -175,7 +175,7 @@ test "a disabled walker's waiting walks leave the desk, and come back as they we
     ((di, di_id), (kike, _)) = (invited("di"), keeper_in(admin, "kike", "Arzúa"))
     fast = sent_walk(di, "Portomarín 1, Arzúa 2")
     slow = sent_walk(di, "Palas de Rei 10, Arzúa 11")
-    admin.send(Server.desk.rule(case_dated(admin, fast, may(2)), :counted, ""))
+    rule_on(admin, fast, 2, :counted, reason: "")
     wait(11m)
     listed = admin.send(Server.desk.list(:at_desk))
     expect listed.map(it => "{it.distance}, {it.open_days} open")
@@ -183,7 +183,7 @@ test "a disabled walker's waiting walks leave the desk, and come back as they we
     (question, since) = (first_question(kike), checkpoint())
     decisions = [
       Server.certificates.grant(basis(admin, slow)),
-      Server.desk.rule(case_dated(admin, fast, may(2)), :left_out, "By bus."),
+      Server.desk.rule(case_for(admin, fast, 2), :left_out, "By bus."),
       Server.desk.send_back(version(di, slow), "Hm."),
     ]
 

@@ -1,18 +1,16 @@
 // Where and when a certificate says that a walk began and ended.
-import calls { Seen }
 import test_tabs { css }
 import server/scenarios { TestClient }
 import ../share/certificate { Break, Certificate, Extent }
 import ../share/credential { Stamp }
 import ../share/geography { Km, Path, Town }
 import ./access { Found }
-import ./atlas
 import ./credentials { overlap, sheet_of }
 import ./main_caminos
 import ./state { Credential, Grant, State }
 import ./helpers/accounts { joined }
 import ./helpers/decisions { certify, granted, rule_on }
-import ./helpers/maps { play_on_the_camino }
+import ./helpers/maps { add_towns, play_on_the_camino }
 import ./helpers/samples { extent, may, ruled, stamps_in }
 import ./helpers/walks { sent_walk, sheet_for }
 
@@ -98,7 +96,7 @@ test "a day that's left out in the middle moves neither end, and makes a break" 
 
 test "a jump with no path isn't walked, even on a day that's counted" {
   play_on_the_camino(admin => {
-    _ = admin.send(Server.atlas.add_town(Town { name: "Madrid" }))
+    add_towns(admin, ["Madrid"])
     id = sent_walk(joined("ana"), "Madrid 1, Sarria 2, Portomarín 3")
     rule_on(admin, id, 2, :counted)
     expect granted(admin, id) == (22.2, extent("Sarria", 2, "Portomarín", 3))

@@ -7,11 +7,10 @@ import ../share/walk { Verdict }
 import ./atlas
 import ./certificates
 import ./credentials
-import ./desk
 import ./stamps
 import ./helpers/accounts { invited, joined, keeper_in }
-import ./helpers/decisions { basis, case_dated, certify }
-import ./helpers/maps { add_towns, change, merge_towns, play_on_the_camino, town_id }
+import ./helpers/decisions { basis, case_for, certify, rule_on }
+import ./helpers/maps { add_towns, change_path, merge_towns, play_on_the_camino, town_id }
 import ./helpers/pages { figures }
 import ./helpers/samples { may }
 import ./helpers/walks { send_to_desk, sent_walk, sheet_for, stamp_id, version }
@@ -29,10 +28,6 @@ const bus_notice: [Str] = [
 
 fn notices(tab: BrowserTab) -> List<Text> { tab.texts(css(".lapsed li > *")) }
 
-fn decide(volunteer: TestClient, id: Str, day: Int, verdict: Verdict, reason: Str) {
-  volunteer.send(Server.desk.rule(case_dated(volunteer, id, may(day)), verdict, reason))
-}
-
 // Takes a walk back, changes it, and sends it again.
 fn amend(walker: TestClient, id: Str, make_change: fn()) {
   walker.send(Server.credentials.take_back(id))
@@ -49,7 +44,7 @@ test "whoever grants a walk is told of a day that was left out, and has since be
   play_on_the_camino(admin => {
     (ana, (vera, _)) = (joined("ana"), invited("vera", :volunteer))
     id = sent_walk(ana, over_the_pass)
-    decide(vera, id, 3, :left_out, by_bus)
+    rule_on(vera, id, 3, :left_out, reason: by_bus)
     desk = vera.open_tab("/desk/{id}")
     expect figures(desk) == ["24.2 km", "3", "3", "0"] and notices(desk).is_empty()
 
@@ -75,11 +70,11 @@ test "whoever grants a walk is told of a day that was left out, and has since be
 test "a ruling that lapses with a path's length has a notice until the length is put back" {
   play_on_the_camino(admin => {
     (id, (vera, _)) = (sent_walk(joined("ana"), over_the_pass), invited("vera", :volunteer))
-    decide(vera, id, 3, :left_out, by_bus)
-    change(admin, "Zubiri", "Pamplona", Path { length: 18.5 })
+    rule_on(vera, id, 3, :left_out, reason: by_bus)
+    change_path(admin, "Zubiri", "Pamplona", Path { length: 18.5 })
     desk = admin.open_tab("/desk/{id}")
     expect figures(desk)[0] == "64.1 km" and notices(desk) == bus_notice.map(line => Text(line))
-    change(admin, "Zubiri", "Pamplona", Path { length: 20.4 })
+    change_path(admin, "Zubiri", "Pamplona", Path { length: 20.4 })
     desk.reload()
     expect figures(desk)[0] == "24.2 km" and notices(desk).is_empty()
   })
@@ -94,7 +89,7 @@ test "a notice names only the ways that were left out, and a day that was counte
       (:left_out, "Admin left out San Juan de Ortega to Burgos, and Burgos to León."),
       (:counted, none),
     )
-    decide(admin, id, 2, verdict, "By bus")
+    rule_on(admin, id, 2, verdict, reason: "By bus")
     amend(ana, id, () => ana.send(Server.stamps.mark(id, stamp_id(ana, id, "León"), true)))
     desk = admin.open_tab("/desk/{id}")
     expect figures(desk)[0] == "50.4 km" and notices(desk).get(1) == said.map(it => Text(it))
@@ -105,7 +100,7 @@ test "a notice goes once its date is ruled on anew, and a keeper is never sent i
   play_on_the_camino(admin => {
     (ana, (kike, _)) = (joined("ana"), keeper_in(admin, "kike", "Sarria"))
     id = sent_walk(ana, "Sarria 1, Palas de Rei 2")
-    decide(admin, id, 2, :left_out, "By taxi")
+    rule_on(admin, id, 2, :left_out, reason: "By taxi")
     amend(ana, id, () => ana.send(Server.stamps.add(id, town_id(ana, "Melide"), may(2), "")))
     (desk, hostel) = (admin.open_tab("/desk/{id}"), kike.open_tab("/stays"))
     expect figures(desk) == ["61.4 km", "2", "3", "1"]
@@ -122,7 +117,7 @@ test "a ruling that lapses with a merge names the towns that were ruled on" {
   play_on_the_camino(admin => {
     add_towns(admin, ["Finisterre"])
     id = sent_walk(joined("ana"), "Olveiroa 1, Corcubión 2, Finisterre 3")
-    decide(admin, id, 3, :left_out, "No such path")
+    rule_on(admin, id, 3, :left_out, reason: "No such path")
     merge_towns(admin)
     expect notices(admin.open_tab("/desk/{id}"))[1] == "Admin left out Corcubión to Finisterre."
   })
@@ -131,8 +126,8 @@ test "a ruling that lapses with a merge names the towns that were ruled on" {
 test "a notice is just above the Grant button, and fits a phone" {
   play_on_the_camino(admin => {
     id = sent_walk(joined("ana"), over_the_pass)
-    decide(admin, id, 3, :left_out, "{by_bus}: {"https://example.com/".repeat(5)}")
-    change(admin, "Zubiri", "Pamplona", Path { length: 18.5 })
+    rule_on(admin, id, 3, :left_out, reason: "{by_bus}: {"https://example.com/".repeat(5)}")
+    change_path(admin, "Zubiri", "Pamplona", Path { length: 18.5 })
     desk = admin.open_tab("/desk/{id}")
     desk.resize(360, 800)
     (notice, button) = (desk.bounding_box(css(".lapsed li")), desk.bounding_box("Grant 64.1 km"))
@@ -146,8 +141,8 @@ test "a grant is refused if a ruling has lapsed since the volunteer saw the walk
   play_on_the_camino(admin => {
     add_towns(admin, ["Palas"])
     id = sent_walk(joined("ana"), "Sarria 1, Palas de Rei 2, Palas 3, Palas de Rei 3, O Pedrouzo 4")
-    for day in [2, 4] { decide(admin, id, day, :counted, "") }
-    decide(admin, id, 3, :left_out, "By taxi")
+    for day in [2, 4] { rule_on(admin, id, day, :counted, reason: "") }
+    rule_on(admin, id, 3, :left_out, reason: "By taxi")
     stale = Server.certificates.grant(basis(admin, id))
     merge_towns(admin, "Palas", "Palas de Rei")
     expect admin.send(stale) fails e and e.code == "changed_elsewhere"
@@ -170,7 +165,7 @@ fn draw_decision(
   day: Int,
   reason: Str,
 ) -> Decision {
-  legs = copy case_dated(admin, id, may(day)).value.day.legs
+  legs = copy case_for(admin, id, day).value.day.legs
   on_foot = List.filled_by(legs.size, at => at).filter(at => {
     not legs[at].is_ride and legs[at].from.town != legs[at].to.town
   })
@@ -182,7 +177,7 @@ fn draw_decision(
     else => (:left_out, on_foot)
   }
 
-  decide(admin, id, day, verdict, reason)
+  rule_on(admin, id, day, verdict, reason: reason)
   towns = admin.send(Server.atlas.whole()).towns
   ways = left_out.map(at => "{towns[legs[at].from.town].name} to {towns[legs[at].to.town].name}")
   Decision { reason, ways }
@@ -237,7 +232,7 @@ test "whatever changes, the desk is shown all that was left out and not ruled on
       }
 
       match rng.below(4) {
-        0 => change(admin, "Palas de Rei", "Melide", Path { length: Km(14 + rng.below(2)) })
+        0 => change_path(admin, "Palas de Rei", "Melide", Path { length: Km(14 + rng.below(2)) })
         1 if not is_merged => {
           merge_towns(admin, "Melid", "Melide")
           is_merged = true

@@ -11,7 +11,8 @@ import ./main_caminos
 import ./helpers/accounts { invited, joined, signed_in }
 import ./helpers/decisions { certify }
 import ./helpers/maps {
-  add_towns, ask, change, ends_of, join, path_between, play_on_the_camino, settle, town_id,
+  add_path, add_towns, change_path, loop_made_by, path_between, play_on_the_camino, remove_path,
+  settle_loop, town_id,
 }
 import ./helpers/walks { draft_walk, send_to_desk, sheet_for }
 
@@ -21,7 +22,7 @@ with scenarios
 fn play_with_ferreiros(scene: fn(TestClient)) {
   play_on_the_camino(admin => {
     add_towns(admin, ["Ferreiros"])
-    join(admin, "Sarria", "Ferreiros", 13.1)
+    add_path(admin, "Sarria", "Ferreiros", 13.1)
     scene(admin)
   })
 }
@@ -29,7 +30,7 @@ fn play_with_ferreiros(scene: fn(TestClient)) {
 test "the second half of a path that's already listed isn't saved unasked" {
   play_with_ferreiros(admin => {
     known = admin.send(Server.atlas.whole())
-    expect join(admin, "Ferreiros", "Portomarín", 9.3) fails e and e.code == "close_loop"
+    expect add_path(admin, "Ferreiros", "Portomarín", 9.3) fails e and e.code == "close_loop"
     expect admin.send(Server.atlas.whole()) == known
   })
 }
@@ -38,19 +39,19 @@ test "the second half of a path that's already listed isn't saved unasked" {
 fn play_with_a_fork(scene: fn(TestClient)) {
   play_on_the_camino(admin => {
     add_towns(admin, ["P", "Q", "R"])
-    join(admin, "P", "Q", 20)
-    join(admin, "P", "R", 10)
+    add_path(admin, "P", "Q", 20)
+    add_path(admin, "P", "R", 10)
     scene(admin)
   })
 }
 
 test "a loop is close if the rest is within a tenth of its longest path" {
   play_with_a_fork(admin => {
-    expect join(admin, "R", "Q", 8) fails e and e.code == "close_loop"
-    expect join(admin, "R", "Q", 12) fails e and e.code == "close_loop"
+    expect add_path(admin, "R", "Q", 8) fails e and e.code == "close_loop"
+    expect add_path(admin, "R", "Q", 12) fails e and e.code == "close_loop"
     length: Length = each(7.9, 12.1)
-    join(admin, "R", "Q", length)
-    expect change(admin, "R", "Q", Path { length: 12 }) fails e and e.code == "close_loop"
+    add_path(admin, "R", "Q", length)
+    expect change_path(admin, "R", "Q", Path { length: 12 }) fails e and e.code == "close_loop"
     expect path_between(admin, "R", "Q")?.length == length
   })
 }
@@ -88,7 +89,7 @@ test "the same ground is credited once, separate ways each count, and a certific
     as_granted = sheet_for(ana, granted)
 
     (choice, earned): (Choice, Length) = each((:same_ground, 22.4), (:separate_ways, 44.6))
-    settle(admin, "Ferreiros", "Portomarín", 9.3, choice)
+    settle_loop(admin, "Ferreiros", "Portomarín", 9.3, choice)
     expect path_between(admin, "Sarria", "Ferreiros")?.length == 13.1
     expect path_between(admin, "Ferreiros", "Portomarín")?.length == 9.3
     expect (path_between(admin, "Sarria", "Portomarín") is none) == (choice is :same_ground)
@@ -100,20 +101,20 @@ test "the same ground is credited once, separate ways each count, and a certific
 
 test "a new path that's the longest, or as long as any, isn't added to the same ground" {
   play_with_a_fork(admin => {
-    change(admin, "P", "R", Path { length: 1 })
+    change_path(admin, "P", "R", Path { length: 1 })
     known = admin.send(Server.atlas.whole())
-    settle(admin, "Palas de Rei", "Arzúa", 28.5, :same_ground)
-    settle(admin, "R", "Q", 20, :same_ground)
+    settle_loop(admin, "Palas de Rei", "Arzúa", 28.5, :same_ground)
+    settle_loop(admin, "R", "Q", 20, :same_ground)
     expect admin.send(Server.atlas.whole()) == known
   })
 }
 
 test "a saved loop is left alone until a length in it changes" {
   play_with_a_fork(admin => {
-    settle(admin, "R", "Q", 12, :separate_ways)
-    change(admin, "R", "Q", Path { length: 12, way: "High road" })
-    expect change(admin, "P", "Q", Path { length: 21 }) fails e and e.code == "close_loop"
-    settle(admin, "P", "Q", 21, :same_ground)
+    settle_loop(admin, "R", "Q", 12, :separate_ways)
+    change_path(admin, "R", "Q", Path { length: 12, way: "High road" })
+    expect change_path(admin, "P", "Q", Path { length: 21 }) fails e and e.code == "close_loop"
+    settle_loop(admin, "P", "Q", 21, :same_ground)
     expect path_between(admin, "P", "Q") is none
     expect path_between(admin, "R", "Q") == Path { length: 12, way: "High road" }
   })
@@ -123,20 +124,16 @@ type Meanwhile = remeasured | removed | shortcut | entered_too
 
 test "a choice is refused if its loop, or its own path, has changed since it was shown" {
   play_on_the_camino(admin => {
-    (entry, shown) = ask(admin, "Palas de Rei", "Arzúa", 28.5)
+    (entry, shown) = loop_made_by(admin, "Palas de Rei", "Arzúa", 28.5)
     match each(Meanwhile.remeasured, :removed, :shortcut, :entered_too) {
-      :remeasured => change(admin, "Melide", "Arzúa", Path { length: 14.2 })
-      :removed => {
-        path = path_between(admin, "Melide", "Arzúa") else panic("it's on the Francés")
-        listed = ListedPath { ends: ends_of(admin, "Melide", "Arzúa"), path }
-        admin.send(Server.atlas.remove_path(Seen.of(listed)))
-      }
+      :remeasured => change_path(admin, "Melide", "Arzúa", Path { length: 14.2 })
+      :removed => remove_path(admin, "Melide", "Arzúa")
       :shortcut => {
         add_towns(admin, ["Boente"])
-        join(admin, "Palas de Rei", "Boente", 14)
-        join(admin, "Boente", "Arzúa", 14)
+        add_path(admin, "Palas de Rei", "Boente", 14)
+        add_path(admin, "Boente", "Arzúa", 14)
       }
-      :entered_too => settle(admin, "Palas de Rei", "Arzúa", 29, :separate_ways)
+      :entered_too => settle_loop(admin, "Palas de Rei", "Arzúa", 29, :separate_ways)
     }
 
     known = admin.send(Server.atlas.whole())
@@ -166,7 +163,7 @@ test "of two halves that are entered at once, just one is saved unasked" {
 
 test "of two opposite choices that are made at once, just one is saved" {
   play_with_ferreiros(admin => {
-    (entry, shown) = ask(admin, "Ferreiros", "Portomarín", 9.3)
+    (entry, shown) = loop_made_by(admin, "Ferreiros", "Portomarín", 9.3)
     simulate(only: [], () => {
       statuses = tasks.map_index(2, i => {
         admin.post_call(Server.atlas.settle_loop(entry, shown, Choice.all[i])).status()
@@ -224,7 +221,7 @@ test "a question that's open while a colleague changes its loop can't be answere
       == ["Palas de Rei → Arzúa", "28.5 km", "Palas de Rei → Melide → Arzúa", "28.5 km"]
     expect tab.texts(css(".outcome"))[0].contains("your new path isn't added")
 
-    change(admin, "Melide", "Arzúa", Path { length: 14.2 })
+    change_path(admin, "Melide", "Arzúa", Path { length: 14.2 })
     known = admin.send(Server.atlas.whole())
     wait(each(0s, 15s))  // The screen behind the question may have caught up, or not.
     for choice in ["The same ground", "Separate ways"] {
@@ -241,10 +238,10 @@ test "a changed length brings the question too, and other refusals stay in the f
   play(() => {
     admin = signed_in("admin")
     add_towns(admin, ["P", "Q", "R", "S"])
-    join(admin, "P", "Q", 20)
-    join(admin, "P", "S", 4)
-    join(admin, "S", "R", 6)
-    join(admin, "R", "Q", 12.1)
+    add_path(admin, "P", "Q", 20)
+    add_path(admin, "P", "S", 4)
+    add_path(admin, "S", "R", 6)
+    add_path(admin, "R", "Q", 12.1)
     tab = admin.open_tab("/paths")
     tab.click("Edit Q to R")
     tab.type("Length in km", "12")

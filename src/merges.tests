@@ -10,8 +10,8 @@ import ./atlas { ListedPath }
 import ./state { Answer, AnswerKey, Post }
 import ./helpers/accounts { invited, joined, keeper_in }
 import ./helpers/maps {
-  add_towns, change, ends_of, join, merge_towns, path_between, play_with_finisterre, previewed,
-  remove_path, rename, settle, town_id,
+  add_path, add_towns, change_path, ends_of, merge_towns, path_between, play_with_finisterre,
+  previewed, remove_path, rename_town, settle_loop, town_id,
 }
 import ./helpers/samples { may }
 
@@ -21,8 +21,8 @@ with scenarios
 
 test "a duplicate leaves the list, and each of its paths moves or goes" {
   play_with_finisterre(admin => {
-    join(admin, "Finisterre", "Fisterra", 3)
-    change(admin, "Finisterre", "Lires", Path { length: 13.5, way: "Costa" })
+    add_path(admin, "Finisterre", "Fisterra", 3)
+    change_path(admin, "Finisterre", "Lires", Path { length: 13.5, way: "Costa" })
     (duplicate, kept) = (town_id(admin, "Finisterre"), town_id(admin, "Fisterra"))
     var expected = admin.send(Server.atlas.whole())
     merge_towns(admin)
@@ -46,15 +46,15 @@ test "only the kept town can take a duplicate's name" {
     merge_towns(admin)
     refusal = "Finisterre has been merged into Fisterra."
     expect add_towns(admin, ["finisterre"]) fails e and e.message == refusal
-    expect rename(admin, "Lires", "Finisterre") fails e and e.message == refusal
-    rename(admin, "Fisterra", "Finisterre")
+    expect rename_town(admin, "Lires", "Finisterre") fails e and e.message == refusal
+    rename_town(admin, "Fisterra", "Finisterre")
     expect add_towns(admin, ["finisterre"]) fails e and e.message == "Finisterre is already listed."
   })
 }
 
 test "a merge is refused if a moved path would make a close loop" {
   play_with_finisterre(admin => {
-    join(admin, "Lires", "Muxía", 14.5)
+    add_path(admin, "Lires", "Muxía", 14.5)
     known = admin.send(Server.atlas.whole())
     expect merge_towns(admin) fails e
       and e.message.starts_with("The path to Lires would make two ways from Fisterra to Muxía")
@@ -67,8 +67,8 @@ test "a merge is refused if a moved path would make a close loop" {
 test "two moved paths that make a close loop together are refused too" {
   play_with_finisterre(admin => {
     add_towns(admin, ["Duio"])
-    join(admin, "Finisterre", "Duio", 4)
-    settle(admin, "Duio", "Lires", 9.5, :separate_ways)
+    add_path(admin, "Finisterre", "Duio", 4)
+    settle_loop(admin, "Duio", "Lires", 9.5, :separate_ways)
     expect merge_towns(admin) fails e and e.code == "close_loop"
   })
 }
@@ -91,11 +91,11 @@ test "a merge is refused if either town, or one of their paths, has changed sinc
   play_with_finisterre(admin => {
     seen = previewed(admin, "Finisterre", "Fisterra")
     match each(0..6) {
-      0 => change(admin, "Finisterre", "Lires", Path { length: 14 })
-      1 => change(admin, "Fisterra", "Muxía", Path { length: 27.8, way: "Costa" })
-      2 => join(admin, "Fisterra", "Lires", 12)
+      0 => change_path(admin, "Finisterre", "Lires", Path { length: 14 })
+      1 => change_path(admin, "Fisterra", "Muxía", Path { length: 27.8, way: "Costa" })
+      2 => add_path(admin, "Fisterra", "Lires", 12)
       3 => remove_path(admin, "Corcubión", "Finisterre")
-      4 => rename(admin, "Finisterre", "Cape Finisterre")
+      4 => rename_town(admin, "Finisterre", "Cape Finisterre")
       else => {
         unplaced = Edit.of(seen.value.kept.town, Town { name: "Fisterra" })
         _ = admin.send(Server.atlas.change_town(seen.value.kept.id, unplaced))
@@ -114,7 +114,7 @@ test "a page that was opened before a merge can't change the duplicate, or merge
       (previewed(admin, "Finisterre", "Fisterra"), previewed(admin, "Fisterra", "Finisterre"))
     (Side { id, town, .. }, muxia) = (seen.value.duplicate, town_id(admin, "Muxía"))
     moved = ListedPath { ends: ends_of(admin, "Finisterre", "Lires"), path: Path { length: 13.5 } }
-    change(admin, "Sarria", "Portomarín", Path { length: 23 })  // This stops nothing.
+    change_path(admin, "Sarria", "Portomarín", Path { length: 23 })  // This stops nothing.
     admin.send(Server.merges.merge(seen))
 
     known = admin.send(Server.atlas.whole())
@@ -264,7 +264,7 @@ fn fates(tab: BrowserTab) -> List<Text> { tab.texts(css(".fates :is(span, small,
 
 test "a volunteer sees which paths will move or go, and then merges" with test_tabs {
   play_with_finisterre(admin => {
-    join(admin, "Finisterre", "Fisterra", 3)
+    add_path(admin, "Finisterre", "Fisterra", 3)
     tab = begin_merge(admin, "Finisterre", "Fisterra")
     expect tab.is_visible("Merge Finisterre into Fisterra?")
       and tab.is_visible("This can't be undone.")
@@ -292,7 +292,7 @@ test "a volunteer sees which paths will move or go, and then merges" with test_t
 test "a volunteer whose merge is out of date is shown it afresh" with test_tabs {
   play_with_finisterre(admin => {
     tab = begin_merge(admin, "Finisterre", "Fisterra")
-    change(admin, "Finisterre", "Lires", Path { length: 14 })
+    change_path(admin, "Finisterre", "Lires", Path { length: 14 })
     wait(each(0s, 15s))
     tab.click("Merge")
     expect tab.screen().contains("nothing was merged") and fates(tab).last() == "14.0 km"
@@ -305,7 +305,7 @@ test "a volunteer whose merge is out of date is shown it afresh" with test_tabs 
 test "the page says why a merge is refused, and offers a walker none" with test_tabs {
   play_with_finisterre(admin => {
     expect begin_merge(admin, "Fisterra", "Fisterra").is_visible("Choose two different towns.")
-    join(admin, "Lires", "Muxía", 14.5)
+    add_path(admin, "Lires", "Muxía", 14.5)
     tab = begin_merge(admin, "Finisterre", "Fisterra")
     tab.click("Merge")
     expect tab.screen().contains("The path to Lires would make two ways from Fisterra to Muxía")

@@ -13,7 +13,7 @@ import ./main { play }
 import ./people
 import ./stamps
 import ./helpers/accounts { invited, signed_in }
-import ./helpers/decisions { case_for, certify }
+import ./helpers/decisions { certify, rule_on }
 import ./helpers/maps { merge_towns }
 import ./helpers/samples { may }
 import ./helpers/walks { sheet_for, version }
@@ -192,7 +192,7 @@ fn take_through(
       left_out.extend(suspect)
     }
 
-    admin.send(Server.desk.rule(case_for(admin, id, day), verdict, "I asked."))
+    rule_on(admin, id, day, verdict)
   }
 
   (distance, first, last, breaks) = reckon(lengths, stops, left_out)

@@ -13,7 +13,9 @@ import ./people
 import ./vouching
 import ./helpers/accounts { invited, joined, keeper_in, signed_in }
 import ./helpers/decisions { certify }
-import ./helpers/maps { join, merge_towns, play_on_the_camino, remeasure, settle }
+import ./helpers/maps {
+  add_path, add_towns, change_path, merge_towns, play_on_the_camino, settle_loop,
+}
 import ./helpers/walks { draft_walk, hasty, send_to_desk, sent_walk, steady, version }
 
 with scenarios
@@ -67,7 +69,7 @@ test "a keeper is mailed when a corrected path puts a stay in doubt" {
     _ = keeper_in(admin, "kike", "Sarria")
     _ = sent_walk(joined("ana"), steady)
     since = checkpoint()
-    remeasure(admin, 45)
+    change_path(admin, "Sarria", "Portomarín", Path { length: 45 })
     wait(11m)
     expect since.outgoing_calls("MAIL kike@example.com").size == 1
   })
@@ -199,12 +201,10 @@ fn town_for(stop: Stop, is_merged: Bool) -> Int {
 
 // Its halves come to just over a day's walk.
 fn split_second_path(admin: TestClient) {
-  _ = admin.send(
-    Server.atlas.change_path((2, 3), Edit.of(Path { length: 25 }, Path { length: 40 }))
-  )
-  _ = admin.send(Server.atlas.add_town(Town { name: "gonzar" }))
-  join(admin, "portomarin", "gonzar", 20)
-  settle(admin, "gonzar", "palas", 21, :same_ground)
+  change_path(admin, "portomarin", "palas", Path { length: 40 })
+  add_towns(admin, ["gonzar"])
+  add_path(admin, "portomarin", "gonzar", 20)
+  settle_loop(admin, "gonzar", "palas", 21, :same_ground)
 }
 
 // Each walker and stay that this keeper is shown to deny, in the towns that they still keep.

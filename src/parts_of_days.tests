@@ -7,10 +7,10 @@ import ./credentials
 import ./desk
 import ./stamps
 import ./helpers/accounts { invited, joined }
-import ./helpers/decisions { case_dated, granted, rule_on }
+import ./helpers/decisions { case_for, granted, rule_on }
 import ./helpers/maps { add_towns, play_on_the_camino }
 import ./helpers/pages { figures }
-import ./helpers/samples { extent, may }
+import ./helpers/samples { extent }
 import ./helpers/walks { breaks, distances, send_to_desk, sent_walk, sheet_for, stamp_id, version }
 
 with scenarios
@@ -130,7 +130,7 @@ test "ways aren't left out of a day that has been reordered since the volunteer 
   play_on_the_camino(admin => {
     ana = joined("ana")
     id = sent_walk(ana, unmarked_bus)
-    stale = Server.desk.rule(case_dated(admin, id, may(2)), :left_out_in_part([1]), "By bus.")
+    stale = Server.desk.rule(case_for(admin, id, 2), :left_out_in_part([1]), "By bus.")
     ana.send(Server.credentials.take_back(id))
     ana.send(Server.stamps.move(id, stamp_id(ana, id, "Burgos"), none))
     send_to_desk(ana, id)
@@ -142,7 +142,7 @@ test "of two volunteers who leave out different ways at once, just one succeeds"
   play_on_the_camino(admin => {
     (ana, volunteers) = (joined("ana"), [copy admin, invited("vera", :volunteer).0])
     id = sent_walk(ana, unmarked_bus)
-    case = case_dated(admin, id, may(2))
+    case = case_for(admin, id, 2)
     simulate(only: [], () => {
       replies = tasks.map_index(2, i => {
         volunteers[i].post_call(Server.desk.rule(case, :left_out_in_part([i]), "By bus."))

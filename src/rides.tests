@@ -1,14 +1,12 @@
 // Walks that have rides, from the first stamp to the certificate.
 import test_tabs { css }
 import server/scenarios { TestClient, becomes_true, checkpoint, wait }
-import ../share/geography { Town }
-import ./atlas
 import ./credentials
 import ./stamps
 import ./vouching
 import ./helpers/accounts { joined, keeper_in }
 import ./helpers/decisions { certify, granted, rule_on }
-import ./helpers/maps { add_towns, join, play_on_the_camino, town_id }
+import ./helpers/maps { add_path, add_towns, play_on_the_camino, town_id }
 import ./helpers/pages { figures, type_stamp }
 import ./helpers/samples { extent, may }
 import ./helpers/walks {
@@ -76,7 +74,7 @@ test "a ride can lead away from a day that's certified" {
 
 test "a ride needs no path" {
   play_on_the_camino(admin => {
-    _ = admin.send(Server.atlas.add_town(Town { name: "Madrid" }))
+    add_towns(admin, ["Madrid"])
     bo = joined("bo")
     expect distances(bo, draft_walk(bo, "Madrid 1, Sarria* 2, Portomarín 3"))
       == "22.2: 0.0 0.0 22.2"
@@ -97,7 +95,10 @@ test "a walk with no way on foot can't be sent" {
 test "a ride takes no part in breaking ties" {
   play_on_the_camino(admin => {
     add_towns(admin, ["A", "B", "C", "D"])
-    for (from, to) in [("A", "B"), ("B", "D"), ("A", "C"), ("C", "D")] { join(admin, from, to, 10) }
+    for (from, to) in [("A", "B"), ("B", "D"), ("A", "C"), ("C", "D")] {
+      add_path(admin, from, to, 10)
+    }
+
     ana = joined("ana")
     id = draft_walk(ana, each("A 1, D 2, B* 3, A* 4, C 5, D 6", "A 1, D 2, C* 3, A* 4, B 5, D 6"))
     expect distances(ana, id) == "20.0: 0.0 20.0 0.0 0.0 10.0 10.0"

@@ -1,9 +1,8 @@
 // What a walker sees as they type in their stamps.
 import test_tabs { BrowserTab, css }
 import server/scenarios
-import ../share/geography { Town }
 import ./helpers/accounts { joined, tab_in }
-import ./helpers/maps { play_on_the_camino, town_id }
+import ./helpers/maps { add_towns, play_on_the_camino, town_id }
 import ./helpers/pages { figures, type_stamp, undo_removal }
 import ./helpers/walks { draft_walk, sent_walk, sheet_for }
 
@@ -63,7 +62,7 @@ test "each day shows its route, its distance and its doubts, and the map agrees"
 
 test "a jump and a long way with no stamps are each explained" {
   play_on_the_camino(admin => {
-    _ = admin.send(Server.atlas.add_town(Town { name: "Irún" }))
+    add_towns(admin, ["Irún"])
     ana = joined("ana")
     id = draft_walk(ana, "Irún 1, Sarria 2, Melide 6")
     expect ana.open_tab("/walks/{id}").texts(css(".doubt")) == [

@@ -7,7 +7,7 @@ import ./desk
 import ./main { play }
 import ./vouching
 import ./helpers/accounts { joined, keeper_in, signed_in }
-import ./helpers/decisions { case_for, first_question }
+import ./helpers/decisions { first_question, rule_on }
 import ./helpers/maps { add_towns, play_on_the_camino }
 import ./helpers/walks { hasty, sent_walk, version }
 
@@ -27,7 +27,7 @@ test "an explanation, a reason or a town's name that's only a direction mark is 
     id = sent_walk(ana, hasty)
     expect admin.send(Server.desk.send_back(version(ana, id), "\u{200e}")) fails e
       and e.message == "Tell the walker what's missing, in up to 1,000 characters."
-    expect admin.send(Server.desk.rule(case_for(admin, id, 2), :left_out, "\u{200e}")) fails e
+    expect rule_on(admin, id, 2, :left_out, reason: "\u{200e}") fails e
       and e.message == "Tell the walker why this day is left out."
     expect admin.send(Server.atlas.add_town(Town { name: "\u{200e}" })) fails e
       and e.message == "Enter a name of up to 60 characters."

@@ -1,10 +1,9 @@
 // What keepers and volunteers make of a walk that has been sent.
 import calls { Seen }
-import time { Date }
 import server/scenarios { TestClient }
 import ../../share/certificate { Extent }
 import ../../share/geography { Km }
-import ../../share/testimony { stays_of }
+import ../../share/testimony { Note, stays_of }
 import ../../share/walk { Verdict }
 import ../access { Question }
 import ../certificates { Basis }
@@ -16,24 +15,25 @@ pub fn first_question(keeper: TestClient) -> Question {
   copy keeper.send(Server.vouching.requests())[0].question
 }
 
-pub fn case_for(volunteer: TestClient, id: Str, day: Int) -> Seen<Case> {
-  case_dated(volunteer, id, may(day))
-}
-
-pub fn case_dated(volunteer: TestClient, id: Str, date: Date) -> Seen<Case> {
+// What the page would send with a ruling on this day of May.
+pub fn case_for(volunteer: TestClient, id: Str, day_of_may: Int) -> Seen<Case> {
   sheet = volunteer.send(Server.desk.review(id)).sheet
-  day = sheet.walk.days.first_where(it => it.date == date and it.is_doubtful())
+  day = sheet.walk.days.first_where(it => it.date == may(day_of_may) and it.is_doubtful())
     else panic("that day is in no doubt")
   Seen.of(Case { id, day, stays: stays_of(day, sheet.stays), ruling: sheet.walk.ruling_on(day) })
 }
 
-pub fn rule_on(volunteer: TestClient, id: Str, date: Int, verdict: Verdict) {
-  sheet = volunteer.send(Server.desk.review(id)).sheet
-  day = sheet.walk.days.first_where(it => it.date == may(date)) else panic("no stamp that day")
-  case = Case { id, day, stays: stays_of(day, sheet.stays), ruling: sheet.walk.ruling_on(day) }
-  volunteer.send(Server.desk.rule(Seen.of(case), verdict, "I asked."))
+pub fn rule_on(
+  volunteer: TestClient,
+  id: Str,
+  day_of_may: Int,
+  verdict: Verdict,
+  reason: Note = "I asked.",
+) {
+  volunteer.send(Server.desk.rule(case_for(volunteer, id, day_of_may), verdict, reason))
 }
 
+// What the page would send with a grant.
 pub fn basis(volunteer: TestClient, id: Str) -> Seen<Basis> {
   Seen.of(volunteer.send(Server.desk.review(id)).basis)
 }

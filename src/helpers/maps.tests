@@ -22,8 +22,8 @@ pub fn play_on_the_camino(scene: fn(TestClient)) {
 pub fn play_with_finisterre(scene: fn(TestClient)) {
   play_on_the_camino(admin => {
     add_towns(admin, ["Finisterre", "Lires"])
-    join(admin, "Corcubión", "Finisterre", 11.5)
-    join(admin, "Finisterre", "Lires", 13.5)
+    add_path(admin, "Corcubión", "Finisterre", 11.5)
+    add_path(admin, "Finisterre", "Lires", 13.5)
     scene(admin)
   })
 }
@@ -39,7 +39,7 @@ pub fn add_towns(volunteer: TestClient, names: [Str]) {
   for name in names { _ = volunteer.send(Server.atlas.add_town(Town { name })) }
 }
 
-pub fn rename(admin: TestClient, from: Str, to: TownName) {
+pub fn rename_town(admin: TestClient, from: Str, to: TownName) {
   id = town_id(admin, from)
   town = copy admin.send(Server.atlas.whole()).towns[id]
   _ = admin.send(Server.atlas.change_town(id, Edit.of(town, Town { ..town, name: to })))
@@ -65,26 +65,15 @@ pub fn path_between(client: TestClient, from: Str, to: Str) -> Path? {
   client.send(Server.atlas.whole()).paths.first_where(it => it.ends == ends)?.path
 }
 
-pub fn join(volunteer: TestClient, from: Str, to: Str, length: Length) {
+pub fn add_path(volunteer: TestClient, from: Str, to: Str, length: Length) {
   volunteer.send(
     Server.atlas.add_path(town_id(volunteer, from), town_id(volunteer, to), length, "")
   )
 }
 
-pub fn change(volunteer: TestClient, from: Str, to: Str, path: Path) {
+pub fn change_path(volunteer: TestClient, from: Str, to: Str, path: Path) {
   was = path_between(volunteer, from, to) else panic("no path joins them")
   _ = volunteer.send(Server.atlas.change_path(ends_of(volunteer, from, to), Edit.of(was, path)))
-}
-
-// The path from Sarria to Portomarín starts out as 22.2 km.
-pub fn remeasure(admin: TestClient, length: Length) {
-  ends = (town_id(admin, "Sarria"), town_id(admin, "Portomarín"))
-  _ = admin.send(
-    Server.atlas.change_path(
-      ends,
-      Edit.of(Path { length: 22.2, way: "Camino Francés" }, Path { length }),
-    )
-  )
 }
 
 pub fn remove_path(volunteer: TestClient, from: Str, to: Str) {
@@ -94,7 +83,7 @@ pub fn remove_path(volunteer: TestClient, from: Str, to: Str) {
 }
 
 // Returns what the page would hold while it asks.
-pub fn ask(volunteer: TestClient, from: Str, to: Str, length: Length) -> (Entry, Loop) {
+pub fn loop_made_by(volunteer: TestClient, from: Str, to: Str, length: Length) -> (Entry, Loop) {
   entry = Entry {
     from: town_id(volunteer, from),
     to: town_id(volunteer, to),
@@ -106,7 +95,7 @@ pub fn ask(volunteer: TestClient, from: Str, to: Str, length: Length) -> (Entry,
   (entry, shown else panic("it makes no close loop"))
 }
 
-pub fn settle(volunteer: TestClient, from: Str, to: Str, length: Length, choice: Choice) {
-  (entry, shown) = ask(volunteer, from, to, length)
+pub fn settle_loop(volunteer: TestClient, from: Str, to: Str, length: Length, choice: Choice) {
+  (entry, shown) = loop_made_by(volunteer, from, to, length)
   volunteer.send(Server.atlas.settle_loop(entry, shown, choice))
 }
