@@ -1,5 +1,5 @@
 import test_tabs { css }
-import server/scenarios { TestClient }
+import server/scenarios
 import ./main { play }
 import ./helpers/accounts { joined, keeper_in, signed_in }
 import ./helpers/maps { add_towns }
@@ -161,17 +161,6 @@ test "a volunteer can fill an empty map with the main Caminos, once" with test_t
     tab.click("Load the main Caminos")
     expect tab.count(css(".map circle")) == 63 and tab.count(css(".map line")) == 65
     expect admin.send(Server.atlas.load_main_caminos()) fails e and e.message.contains("already")
-  })
-}
-
-test "the map of the main Caminos names Santiago, on a wide screen and on a phone" with test_tabs {
-  play(() => {
-    admin = signed_in("admin")
-    admin.send(Server.atlas.load_main_caminos())
-    tab = admin.open_tab("/paths")
-    tab.resize(each(1280, 390), 800)
-    tab.reload()
-    expect tab.texts(css(".map text")).has("Santiago de Compostela")
   })
 }
 

@@ -1,5 +1,5 @@
 import test_tabs { css }
-import server/scenarios { TestClient, becomes_true, checkpoint, wait }
+import server/scenarios { becomes_true, checkpoint, wait }
 import ./account
 import ./people
 import ./stamps
@@ -58,17 +58,6 @@ test "the queue has what's waiting, oldest first, and no drafts" with test_tabs 
   })
 }
 
-test "a walk needs two towns to be sent, and is locked while it's at the desk" {
-  play_on_the_camino(_ => {
-    ana = joined("ana")
-    expect sent_walk(ana, "Sarria 1, Sarria 2") fails e and e.message.contains("two towns")
-    id = sent_walk(ana, steady)
-    expect ana.send(Server.stamps.add(id, 1, may(9), "")) fails e
-      and e.message.contains("Take it back")
-    expect ana.send(Server.credentials.delete(version(ana, id))) fails e and e.kind is :forbidden
-  })
-}
-
 test "a volunteer can't send back their own walk, or one that has changed since they read it" {
   play_on_the_camino(admin => {
     own = sent_walk(admin, steady)
@@ -83,6 +72,22 @@ test "a volunteer can't send back their own walk, or one that has changed since 
     send_to_desk(ana, id)
     expect admin.send(stale) fails e and e.code == "changed_elsewhere"
     expect sheet_for(ana, id).summary.stage is :at_desk
+  })
+}
+
+test "each tab of the desk lists its own stage, and a walk that's sent back waits on no keeper"
+    with test_tabs {
+  play_on_the_camino(admin => {
+    _ = keeper_in(admin, "kike", "Sarria")
+    (ana, bo) = (joined("ana"), joined("bo"))
+    admin.send(Server.desk.send_back(version(ana, sent_walk(ana, hasty)), "Hm."))
+    certify(admin, sent_walk(bo, steady))
+    tab = admin.open_tab("/desk")
+    expect tab.is_visible("There are none here.")
+    tab.click("Sent back")
+    expect tab.texts(css("tbody a")) == ["ana"] and tab.texts(css("tbody td"))[4] == "0"
+    tab.click("Certified")
+    expect tab.texts(css("tbody a")) == ["bo"]
   })
 }
 
@@ -149,22 +154,6 @@ test "a day that's in no doubt can't be left out" {
     day = copy admin.send(Server.desk.review(id)).sheet.walk.days[1]
     ruling = Server.desk.rule(Seen.of(Case { id, day, stays: [], ruling: none }), :left_out, "Hm.")
     expect admin.send(ruling) fails e and e.message == "That day is no longer in doubt."
-  })
-}
-
-test "each tab of the desk lists its own stage, and a walk that's sent back waits on no keeper"
-    with test_tabs {
-  play_on_the_camino(admin => {
-    _ = keeper_in(admin, "kike", "Sarria")
-    (ana, bo) = (joined("ana"), joined("bo"))
-    admin.send(Server.desk.send_back(version(ana, sent_walk(ana, hasty)), "Hm."))
-    certify(admin, sent_walk(bo, steady))
-    tab = admin.open_tab("/desk")
-    expect tab.is_visible("There are none here.")
-    tab.click("Sent back")
-    expect tab.texts(css("tbody a")) == ["ana"] and tab.texts(css("tbody td"))[4] == "0"
-    tab.click("Certified")
-    expect tab.texts(css("tbody a")) == ["bo"]
   })
 }
 

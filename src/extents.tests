@@ -1,9 +1,9 @@
 // Where and when a certificate says that a walk began and ended.
 import test_tabs { css }
-import server/scenarios { TestClient }
+import server/scenarios
 import ../share/certificate { Break, Certificate, Extent }
 import ../share/credential { Stamp }
-import ../share/geography { Km, Path, Town }
+import ../share/geography { Path, Town }
 import ./access { Found }
 import ./credentials { overlap, sheet_of }
 import ./main_caminos

@@ -1,5 +1,5 @@
 import test_tabs { css }
-import server/scenarios { TestClient }
+import server/scenarios
 import ./people
 import ./helpers/accounts { invited, keeper_in }
 import ./helpers/maps { play_on_the_camino }

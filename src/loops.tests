@@ -1,11 +1,11 @@
-import calls { Edit, Seen }
+import calls { Edit }
 import random
 import tasks
 import test_tabs { BrowserTab, css }
 import server/scenarios { TestClient, wait }
 import server/store
 import ../share/geography { Path }
-import ./atlas { Choice, Entry, ListedPath }
+import ./atlas { Choice }
 import ./main { play }
 import ./main_caminos
 import ./helpers/accounts { invited, joined, signed_in }

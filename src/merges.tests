@@ -7,7 +7,7 @@ import server/scenarios { TestClient, wait }
 import ../share/geography { Length, Town }
 import ../share/testimony { Reply }
 import ./atlas { ListedPath }
-import ./state { Answer, AnswerKey, Post }
+import ./state { Answer, Post }
 import ./helpers/accounts { invited, joined, keeper_in }
 import ./helpers/maps {
   add_path, add_towns, change_path, ends_of, merge_towns, path_between, play_with_finisterre,

@@ -1,8 +1,8 @@
 import random
 import ../share/days { Doubt }
-import ../share/geography { Km, TownId }
+import ../share/geography { TownId }
 import ../share/route { Step }
-import ../share/walk { Ruling, Verdict, Walk }
+import ../share/walk { Walk }
 import ./network { cost, every_route }
 import ./helpers/samples { days_from, may, network_of, ruled }
 

@@ -1,6 +1,6 @@
 // Walks that have rides, from the first stamp to the certificate.
 import test_tabs { css }
-import server/scenarios { TestClient, becomes_true, checkpoint, wait }
+import server/scenarios { becomes_true, checkpoint, wait }
 import ./credentials
 import ./stamps
 import ./vouching

@@ -1,4 +1,4 @@
-// The date that's suggested for a stamp, on a page that has been left open.
+// The date that's suggested for a stamp.
 import test_tabs { css }
 import server/scenarios { move_clock, wait }
 import ./helpers/accounts { joined, tab_in }
@@ -7,6 +7,39 @@ import ./helpers/pages { figures, type_stamp }
 import ./helpers/walks { draft_walk }
 
 with scenarios, test_tabs
+
+test "a walker starts a walk, and each stamp suggests the next day's date" {
+  play_on_the_camino(_ => {
+    tab = joined("ana").open_tab("/")
+    tab.type("Name of a new walk", "Spring")
+    tab.click("Start")
+    expect figures(tab) == ["0.0 km", "0", "0", "0"] and tab.value("Date") == "2027-03-01"
+    tab.type("Date", "2027-02-27")
+    type_stamp(tab, "Sarria")
+    expect tab.value("Date") == "2027-02-28" and tab.is_focused("Town")
+    type_stamp(tab, "Portomarín")
+    type_stamp(tab, "Palas de Rei")
+    expect figures(tab) == ["47.0 km", "3", "3", "0"] and tab.value("Date") == "2027-03-01"
+
+    expect tab.is_visible("Last added: Palas de Rei, Mar 1, 2027.")
+
+    type_stamp(tab, "Atlantis")
+    expect tab.is_visible("Choose one of the listed towns.")
+    tab.click("My walks")
+    expect tab.texts(css(".walks p"))
+      == ["47.0 km", "Sarria to Palas de Rei", "Feb 27, 2027 – Mar 1, 2027"]
+  })
+}
+
+test "the date that's suggested is one that has come in Spain" {
+  play_on_the_camino(_ => {
+    id = draft_walk(joined("ana"))
+    wait(8h)  // It's then March 2 in Seoul.
+    expect tab_in("Asia/Seoul", "ana", "/walks/{id}").value("Date") == "2027-03-01"
+  })
+}
+
+// ## On a page that has been left open
 
 test "a walk that's left open overnight suggests the new day" {
   play_on_the_camino(_ => {

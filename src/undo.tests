@@ -1,17 +1,85 @@
-// Where Undo puts a stamp, when the walk has changed since it was removed.
+// Removing a stamp, and where Undo puts it back.
 import random
 import test_tabs { BrowserTab, css }
+import time { Date }
 import server/scenarios { kill, start }
+import ../share/credential { Stamp }
 import ./stamps
 import ./helpers/accounts { joined }
 import ./helpers/maps { play_on_the_camino, town_id }
-import ./helpers/pages { figures, type_stamp, undo_removal }
+import ./helpers/pages { figures, type_stamp }
 import ./helpers/samples { may }
-import ./helpers/walks { draft_walk, sheet_for, stamp_id }
+import ./helpers/walks { draft_walk, sheet_for, stamp_id, version }
 
 with scenarios, test_tabs
 
 fn towns_in(tab: BrowserTab) -> List<Text> { tab.texts(css(".ink strong")) }
+
+fn undo_removal(tab: BrowserTab, town: Str) {
+  tab.click(css(".toast:nth-child({toast_number(tab, town)}) button", text: "Undo"))
+}
+
+fn toast_number(tab: BrowserTab, town: Str) -> Int {
+  1 + (tab.texts(css(".toast")).find_where(text => text.contains(town)) else panic("no toast"))
+}
+
+test "a stamp can be removed, put back, and moved within its day" {
+  play_on_the_camino(_ => {
+    ana = joined("ana")
+    id = draft_walk(ana, "Palas de Rei 1, Arzúa 2, Melide 2")
+    tab = ana.open_tab("/walks/{id}")
+    expect figures(tab) == ["28.5 km", "2", "3", "1"]
+    tab.click("Remove Melide, May 2, 2026")
+    expect figures(tab) == ["28.5 km", "2", "2", "0"]
+    tab.click("Undo")
+    expect figures(tab) == ["28.5 km", "2", "3", "1"]
+
+    tab.focus("Move Melide")
+    for key in ["enter", "left", "enter"] { tab.press(key) }
+    expect towns_in(tab) == ["Palas de Rei", "Melide", "Arzúa"]
+    expect figures(tab) == ["28.5 km", "2", "3", "0"]
+
+    tab.click("Remove Melide, May 2, 2026")
+    tab.click("Undo")
+    expect towns_in(tab) == ["Palas de Rei", "Melide", "Arzúa"]
+  })
+}
+
+test "undoing two removals, the latest first, puts both stamps back in their order" {
+  play_on_the_camino(_ => {
+    ana = joined("ana")
+    id = draft_walk(ana, "Palas de Rei 1, Melide 2, Arzúa 2")
+    tab = ana.open_tab("/walks/{id}")
+    for town in ["Melide", "Arzúa"] { tab.click("Remove {town}, May 2, 2026") }
+    for town in ["Arzúa", "Melide"] { undo_removal(tab, town) }
+    expect towns_in(tab) == ["Palas de Rei", "Melide", "Arzúa"]
+    expect figures(tab) == ["28.5 km", "2", "3", "0"]
+  })
+}
+
+test "a stamp that's put back is checked like a new one, and can't take another's id" {
+  play_on_the_camino(_ => {
+    ana = joined("ana")
+    id = draft_walk(ana, "Sarria 1, Portomarín 2")
+    [kept, removed] = sheet_for(ana, id).stamps else panic("there are two")
+    _ = ana.send(Server.stamps.remove(id, removed.id))
+    next_id = version(ana, id).value.revision
+    for (forged, refusal) in [
+      (Stamp { ..removed, id: kept.id }, "That stamp hasn't been removed."),
+      (Stamp { ..removed, id: next_id }, "That stamp hasn't been removed."),
+      (Stamp { ..removed, town: 999 }, "Choose one of the listed towns."),
+      (
+        Stamp { ..removed, date: Date { year: 2027, month: 3, day: 2 } },
+        "That day hasn't come yet in Spain.",
+      ),
+    ] {
+      expect ana.send(Server.stamps.put_back(id, forged)) fails e and e.message == refusal
+    }
+
+    ana.send(Server.stamps.put_back(id, removed))
+    expect sheet_for(ana, id).stamps == [kept, removed]
+  })
+}
 
 test "a stamp goes back ahead of one that was added to its date since, from any tab" {
   set_time_limit(2m)
@@ -62,6 +130,43 @@ test "the latest 400 removals can be undone, even after a restart" {
     for at in [400, 1, 200] { ana.send(Server.stamps.put_back(id, removed[at])) }
     expect sheet_for(ana, id).stamps[1..] == [removed[1], removed[200], removed[400]]
   })
+}
+
+// ## Any removals
+
+const one_day: [Str] = ["Sarria", "Portomarín", "Melide", "Arzúa"]
+
+type Position = Int where 0 <= it < 4
+type Presses = List<Position> where it.size <= 8
+
+// Each press removes that stamp, or undoes its removal. Those that are still gone are then put
+// back.
+fn check_undoing(presses: [Position]) {
+  play_on_the_camino(_ => {
+    ana = joined("ana")
+    tab = ana.open_tab("/walks/{draft_walk(ana, "Sarria 2, Portomarín 2, Melide 2, Arzúa 2")}")
+    var gone = List<Int>()
+    for at in presses {
+      if gone.has(at) {
+        undo_removal(tab, one_day[at])
+        gone.retain(other => other != at)
+      } else {
+        tab.click("Remove {one_day[at]}, May 2, 2026")
+        gone.push(at)
+      }
+
+      left = [0, 1, 2, 3].filter(it => not gone.has(it)).map(it => Text(one_day[it]))
+      expect towns_in(tab) == left
+    }
+
+    for at in gone { undo_removal(tab, one_day[at]) }
+    expect towns_in(tab) == one_day.map(town => Text(town))
+  })
+}
+
+test "stamps keep their order through any removals and undos" (presses: Presses) {
+  set_time_limit(2m)
+  check_undoing([1, 0] + presses)
 }
 
 // ## Any changes, from any tab
