@@ -91,6 +91,29 @@ test "each tab of the desk lists its own stage, and a walk that's sent back wait
   })
 }
 
+test "the desk sees a walk that it sent back, with later changes, until its walker deletes it"
+    with test_tabs {
+  play_on_the_camino(admin => {
+    ana = joined("ana")
+    id = sent_walk(ana, "Sarria 1, Portomarín 2")
+    admin.send(Server.desk.send_back(version(ana, id), "Where did you go next?"))
+    tab = admin.open_tab("/desk")
+    tab.click("Sent back")
+    expect tab.texts(css("tbody a")) == ["ana"] and tab.texts(css("tbody td"))[5] == "22.2 km"
+
+    ana.send(Server.stamps.add(id, town_id(ana, "Palas de Rei"), may(3), ""))
+    tab.reload()
+    expect tab.texts(css("tbody td"))[5] == "47.0 km"
+    expect certify(admin, id) fails e and e.message == "This walk is back with its walker."
+
+    ana.send(Server.credentials.delete(version(ana, id)))
+    tab.reload()
+    expect tab.is_visible("There are none here.")
+    tab.visit("/desk/{id}")
+    expect tab.is_visible("That walk isn't at the desk. Its walker may have taken it back.")
+  })
+}
+
 // ## Doubtful days
 
 test "a volunteer leaves a fast day out, and then counts it after all" with test_tabs {

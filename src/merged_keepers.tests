@@ -4,16 +4,12 @@ import server/scenarios { TestClient, checkpoint, wait }
 import ../share/testimony { Reply }
 import ./keepers
 import ./vouching
-import ./helpers/accounts { joined, keeper_in }
+import ./helpers/accounts { joined, keeper_in, posts }
 import ./helpers/decisions { certify, first_question, rule_on }
 import ./helpers/maps { merge_towns, play_with_finisterre, town_id }
 import ./helpers/walks { distances, sent_walk, sheet_for }
 
 with scenarios
-
-fn posts(admin: TestClient) -> List<Text> {
-  admin.send(Server.keepers.list()).map(it => "{it.name}, {it.town}, {it.hostel}").sorted()
-}
 
 // The note is the town's name.
 fn answer_in(keeper: TestClient, town: Str, reply: Reply) {

@@ -3,7 +3,10 @@ import server/scenarios { anonymous, checkpoint }
 import ./main { play }
 import ./people
 import ./reset
-import ./helpers/accounts { id_of, invited, mailed_code, signed_in }
+import ./helpers/accounts { id_of, invited, joined, mailed_code, posts, signed_in }
+import ./helpers/maps { play_on_the_camino, town_id }
+import ./helpers/walks { sent_walk }
+import ./desk
 
 test "an admin invites a volunteer, demotes them, and disables them" with scenarios, test_tabs {
   play(() => {
@@ -59,5 +62,23 @@ test "a volunteer corrects a walker's name, but not their own" with scenarios, t
     expect admin.send(Server.people.rename(id_of(admin, "admin"), Edit.of("Admin", "Xan"))) == "Xan"
     expect vera.send(Server.people.rename(vera_id, Edit.of("vera", "Ana Ruiz"))) fails e
       and e.kind is :forbidden
+  })
+}
+
+test "withdrawing an invitation ends its link, and any appointment as a keeper" with scenarios {
+  play_on_the_camino(admin => {
+    since = checkpoint()
+    admin.send(Server.people.invite("pia", "pia@example.com", :walker))
+    (pia_id, code) = (id_of(admin, "pia"), mailed_code("pia", since))
+    admin.send(Server.keepers.appoint(pia_id, town_id(admin, "Palas de Rei"), "Casa pia"))
+    _ = sent_walk(joined("ana"), "Sarria 1, Palas de Rei 2")
+    expect admin.send(Server.desk.list(:at_desk)).map(it => it.unanswered) == [1]
+
+    admin.send(Server.people.withdraw(pia_id))
+    expect admin.send(Server.people.list()).map(it => it.name).sorted() == ["Admin", "ana"]
+    expect posts(admin).is_empty()
+    expect admin.send(Server.desk.list(:at_desk)).map(it => it.unanswered) == [0]
+    expect anonymous().send(Server.reset.set_password(code, "a-password")) fails e
+      and e.message == "This link has been used or has expired."
   })
 }

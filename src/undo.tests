@@ -9,7 +9,8 @@ import ./helpers/accounts { joined }
 import ./helpers/maps { play_on_the_camino, town_id }
 import ./helpers/pages { figures, type_stamp }
 import ./helpers/samples { may }
-import ./helpers/walks { draft_walk, sheet_for, stamp_id, version }
+import ./helpers/walks { draft_walk, send_to_desk, sheet_for, stamp_id, steady, version }
+import ./credentials
 
 with scenarios, test_tabs
 
@@ -78,6 +79,43 @@ test "a stamp that's put back is checked like a new one, and can't take another'
 
     ana.send(Server.stamps.put_back(id, removed))
     expect sheet_for(ana, id).stamps == [kept, removed]
+  })
+}
+
+test "a removed stamp can't be moved, and is put back just once, while its walker has the walk" {
+  play_on_the_camino(_ => {
+    ana = joined("ana")
+    id = draft_walk(ana, steady)
+    removed = ana.send(Server.stamps.remove(id, stamp_id(ana, id, "Palas de Rei")))
+      else panic("it was there")
+    expect ana.send(Server.stamps.move(id, removed.id, none)) fails e
+      and e.message == "That stamp has been removed."
+
+    send_to_desk(ana, id)
+    undoing = Server.stamps.put_back(id, removed)
+    expect ana.send(undoing) fails e
+      and e.message == "This walk is at the desk. Take it back to change it."
+    expect sheet_for(ana, id).summary.distance == 22.2
+
+    ana.send(Server.credentials.take_back(id))
+    ana.send(undoing)
+    expect sheet_for(ana, id).summary.distance == 47
+    expect ana.send(undoing) fails e and e.message == "That stamp hasn't been removed."
+  })
+}
+
+test "a stamp isn't put back once another has filled the credential" {
+  set_time_limit(2m)
+  play_on_the_camino(_ => {
+    ana = joined("ana")
+    id = draft_walk(ana)
+    for i in 0..400 { ana.send(Server.stamps.add(id, 1, may(1), "Bar {i}")) }
+    first = sheet_for(ana, id).stamps[0].id
+    removed = ana.send(Server.stamps.remove(id, first)) else panic("it was there")
+    ana.send(Server.stamps.add(id, 1, may(1), "Another bar"))
+    expect ana.send(Server.stamps.put_back(id, removed)) fails e
+      and e.message == "A credential holds 400 stamps. Start another walk for the rest."
+    expect sheet_for(ana, id).stamps.size == 400
   })
 }
 

@@ -59,6 +59,11 @@ pub fn keeper_in(admin: TestClient, name: Str, town: Str) -> (TestClient, Text) 
   (keeper, id)
 }
 
+// Each appointment, as Keepers lists it.
+pub fn posts(admin: TestClient) -> List<Text> {
+  admin.send(Server.keepers.list()).map(it => "{it.name}, {it.town}, {it.hostel}").sorted()
+}
+
 // Opens a page for someone whose device is set to this time zone.
 pub fn tab_in(zone: Str, name: Str, address: Str) -> BrowserTab {
   tab = open_blank_tab(browser: zone)
