@@ -105,7 +105,7 @@ Nothing is proved of what an earlier build saved, and no test opens an earlier b
 
 ## Reading the code
 - share/ has the plain types and sums that both sides use. Start with days.stet and walk.stet.
-- src/network.stet and src/rebuild.stet turn stamps into days. src/state.stet has the saved data, src/rules.stet, src/fair_grants.stet and src/fair_merges.stet its rules, and src/access.stet who may see what. Most of the other files in src/ export what the screens call.
+- src/network.stet and src/rebuild.stet turn stamps into days. src/state.stet has the saved data, src/rules/ its rules, and src/access.stet who may see what. Most of the other files in src/ export what the screens call.
 - site/src/ is the page. It uses Stet's data table, combobox, tabs, dialog, menus, toasts, sortable list and zoomable frame. A walk's days are a plain list and not a data table, since each holds stamps and forms, and they have only one order. A town or a person is chosen with a plain combobox and not a SearchableSelect, which refuses a whole name that's typed with other spaces or accents.
 
 ## Putting it online

@@ -1,8 +1,15 @@
 // What the server saves. Rows are held in memory, and each change is synced to a log on disk before
 // the reply is sent.
-part fair_grants
-part fair_merges
 part rules
+part rules/answers
+part rules/atlas
+part rules/certificates
+part rules/credentials
+part rules/desk
+part rules/merges
+part rules/names
+part rules/register
+part rules/rulings
 
 import text_search
 import time { Date }
@@ -155,8 +162,6 @@ pub fn State.towns_named(self, name: Str) -> List<TownId> {
 pub fn State.town_name(self, id: TownId) -> Text {
   @towns.get(id)?.name else panic("towns are never removed")
 }
-
-fn State.is_listed(self, id: TownId) -> Bool { @towns.has(id) and not @duplicates.has(id) }
 
 pub fn State.kept_town(self, id: TownId) -> TownId { kept_town(@duplicates, id) }
 

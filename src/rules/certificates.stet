@@ -1,7 +1,51 @@
-// What has to be true of a new certificate. Each spec function says one thing for the proofs, and
-// the function below it tests that for the rules. They take tables and not the State, so that a
-// proof can tell that saving the certificate doesn't alter them.
+// The rules for what a certificate says. The spec functions take tables and not the State, so that
+// a proof can tell that saving the certificate doesn't alter them.
 part of state
+
+fn certificate_rules(before: State, after: State, actor: Actor, edit tx: saved_state.Tx) {
+  final = every_change(before, after, change => change.was?.stage != :certified)
+  kept_final = tx.keeps_rule("a certified credential never changes", final)
+  proved require kept_final
+
+  reviewed = every_change(before, after, change => change.leaves_no_doubt())
+  kept_reviewed =
+    tx.keeps_rule("no certificate is granted until every doubtful day has been ruled on", reviewed)
+  proved require kept_reviewed
+
+  earned = every_change(before, after, change => change.certifies_the_stamps(after))
+  kept_earned = tx.keeps_rule("a certificate is for the distance that its stamps show", earned)
+  proved require kept_earned
+
+  on_foot = every_change(before, after, change => change.certifies_walked_ends(after))
+  kept_on_foot = tx.keeps_rule("a certificate starts and ends where the walking did", on_foot)
+  proved require kept_on_foot
+
+  with_breaks = every_change(before, after, change => change.certifies_every_break(after))
+  kept_breaks = tx.keeps_rule("a certificate records just its walk's breaks", with_breaks)
+  proved require kept_breaks
+
+  named = every_change(before, after, change => change.certifies_its_walker(after, actor, tx.now))
+  kept_named = tx.keeps_rule("a certificate names its walker, and who granted it and when", named)
+  proved require kept_named
+}
+
+fn Change.leaves_no_doubt(self) -> Bool {
+  grant = @now?.grant else return true
+  grant.walk.is_settled()
+}
+
+fn Change.certifies_its_walker(self, after: State, actor: Actor, now: Moment) -> Bool {
+  Certificate { walker, by, at, .. } = @now?.grant?.certificate else return true
+  walker == after.name_of(@owner) and by == after.name_of(actor.id) and at == now
+}
+
+// ## Its distance
+
+fn Change.certifies_the_stamps(self, after: State) -> Bool {
+  now = @now else return true
+  grant = now.grant else return true
+  has_earned_distance(grant, in_kept_towns(now.stamps, after.duplicates), now.rulings, after.paths)
+}
 
 // Its walk is what these stamps make on the saved paths, and its distance is that walk's credits.
 pub spec fn Grant.is_earned_by(self, stamps: [Stamp], rulings: [Ruling], paths: Paths) -> Bool {
@@ -26,6 +70,13 @@ fn has_earned_distance(grant: Grant, stamps: [Stamp], rulings: [Ruling], paths: 
     and grant.certificate.distance == distance
 }
 
+// ## Its ends
+
+fn Change.certifies_walked_ends(self, after: State) -> Bool {
+  grant = @now?.grant else return true
+  has_walked_ends(grant, after.towns)
+}
+
 // It has the towns' saved names and the dates of its walk's ends on foot.
 pub spec fn Grant.names_walked_ends(self, towns: Towns) -> Bool {
   opaque
@@ -44,6 +95,13 @@ fn has_walked_ends(grant: Grant, towns: Towns) -> Bool {
   towns.get(start.town)?.name == from
     and towns.get(end.town)?.name == to
     and (first, last) == (start.date, end.date)
+}
+
+// ## Its breaks
+
+fn Change.certifies_every_break(self, after: State) -> Bool {
+  grant = @now?.grant else return true
+  names_breaks(grant.certificate.breaks, grant.walk, after.towns)
 }
 
 // These are all of the walk's breaks, in order, with the towns' saved names.
@@ -71,39 +129,4 @@ fn names_breaks(named: [Break], walk: Walk, towns: Towns) -> Bool {
   }
 
   true
-}
-
-// These dates run forward, and none of them is on a certificate that this walker has.
-pub spec fn are_free(credentials: Credentials, walker_id: Str, dates: Extent) -> Bool {
-  opaque
-  dates.first <= dates.last and every id: Text {
-    if credentials.row(id) is some(row)
-        and row.owner == walker_id
-        and certificate_of(row) is some(held) {
-      held.extent.last < dates.first or dates.last < held.extent.first
-    }
-  }
-}
-
-fn has_free_dates(credentials: Credentials, walker_id: Str, dates: Extent) -> Bool {
-  claim result == are_free(credentials, walker_id, dates)
-
-  ids = credentials.all_with_key(it => it.owner, walker_id).keys()
-  for at, id in ids {
-    // This also keeps the rules' proofs from reading the index.
-    invariant every i in 0..at { not covers_any(credentials.row(ids[i]), dates) }
-
-    if covers_any(credentials.get(id), dates) { return false }
-  }
-
-  dates.first <= dates.last
-}
-
-fn covers_any(row: Private<Credential>?, dates: Extent) -> Bool {
-  grant = opened(row)?.grant else return false
-  grant.certificate.extent.shares_a_date(dates)
-}
-
-pub spec fn certificate_of(row: Private<Credential>) -> Certificate? {
-  row.read(private_rows.read_as(row.owner))?.grant?.certificate
 }
