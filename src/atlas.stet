@@ -4,11 +4,11 @@ import unicode
 import server/backend { Staff, Tx, User }
 import ../share/geography { Length, Path, Stretch, Town, TownId, TownName, WayName, stretch }
 import ../share/loop_of_paths { Loop }
+import ./ask_keepers
 import ./loops
 import ./main_caminos
 import ./state { Paths, State }
 import ./visible_text { looks_blank }
-import ./vouching
 
 pub data ListedPath { key ends: Stretch, path: Path }
 pub data Duplicate { town: Town, kept: TownId }
@@ -115,7 +115,7 @@ export mutation change_path(
   path = change.over(db.paths.get(ends) else fail calls.not_found("That path has been removed."))
   before = copy db
   save_unasked(edit db.paths, ends, path)
-  vouching.ask_newly_needed(before, db, staff, edit tx)
+  ask_keepers.about_atlas_change(before, db, staff, edit tx)
   path
 }
 
@@ -140,7 +140,7 @@ export mutation remove_path(staff: Staff, edit db: State, edit tx: Tx, seen: See
   seen.check_unchanged(ListedPath { ends, path })
   before = copy db
   db.paths.remove(ends)
-  vouching.ask_newly_needed(before, db, staff, edit tx)
+  ask_keepers.about_atlas_change(before, db, staff, edit tx)
 }
 
 // ## Close loops
@@ -171,7 +171,7 @@ export mutation settle_loop(
 ) {
   before = copy db
   save_as_chosen(edit db.paths, entry, shown, choice)
-  vouching.ask_newly_needed(before, db, staff, edit tx)
+  ask_keepers.about_atlas_change(before, db, staff, edit tx)
 }
 
 fn save_as_chosen(edit paths: Paths, entry: Entry, shown: Loop, choice: Choice) {

@@ -9,9 +9,10 @@ import ../share/geography { Km }
 import ../share/testimony { Stay }
 import ../share/walk { Walk }
 import ./access
+import ./ask_keepers
+import ./evidence
 import ./network { Network }
 import ./state { Credential, State, most_stamps_waiting }
-import ./vouching
 
 // These are far more than anyone needs, and keep one account from filling the server.
 const most_credentials = 50
@@ -63,7 +64,7 @@ export query sheet(user: User, db: State, id: Text) -> Sheet {
 pub fn sheet_of(db: State, network: Network, found: access.Found) -> Sheet {
   credential = found.credential
   walk = credential.walk(network, db.duplicates)
-  stays = vouching.stays_on(db, found.owner, walk)
+  stays = evidence.stays_on(db, found.owner, walk)
   summary = Summary {
     id: found.id,
     title: credential.title,
@@ -165,7 +166,7 @@ export mutation send(user: User, edit db: State, edit tx: Tx, now: Now, seen: Se
   var found = access.editable(db, user, seen.value.id)
   in_doubt = hand_in(db, user, now, edit found, seen)
   found.save(edit db)
-  vouching.ask_keepers(db, edit tx, user.id, in_doubt)
+  ask_keepers.about_sent_walk(db, edit tx, user.id, in_doubt)
 }
 
 // Returns the stays that are in doubt.

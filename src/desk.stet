@@ -9,10 +9,10 @@ import ../share/walk { Ruling, Verdict, Walk }
 import ./access
 import ./certificates { Basis }
 import ./credentials { Sheet, Summary, Version }
+import ./evidence
 import ./notices
 import ./state { Credential, State, database }
 import ./visible_text { looks_blank }
-import ./vouching
 
 export query list(staff: Staff, stage: Stage) -> List<Summary> {
   (db, everyone) = (database.state(), database.members())
@@ -97,7 +97,7 @@ fn replacing(rulings: [Ruling], latest: Ruling) -> List<Ruling> {
 
 fn check_is_current(db: State, found: access.Found, seen: Seen<Case>) {
   walk = found.credential.walk(db.network(), db.duplicates)
-  case = case_on(found.id, walk, vouching.stays_on(db, found.owner, walk), seen.value.day.date)
+  case = case_on(found.id, walk, evidence.stays_on(db, found.owner, walk), seen.value.day.date)
     else fail calls.invalid("That day is no longer in doubt.")
   seen.check_unchanged(case)
 }

@@ -9,6 +9,7 @@ import ./helpers/maps { play_on_the_camino, town_id }
 import ./helpers/pages { figures }
 import ./helpers/samples { may }
 import ./helpers/walks { draft_walk, hasty, send_to_desk, sent_walk, sheet_for, steady, version }
+import ./vouching
 
 with scenarios
 

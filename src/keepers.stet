@@ -4,9 +4,9 @@ import calls
 import fields
 import server/backend { Staff, Tx }
 import ../share/geography { TownId }
+import ./ask_keepers
 import ./atlas
 import ./state { Post, State }
-import ./vouching
 
 pub type HostelName = state.HostelName
 
@@ -43,7 +43,7 @@ export mutation appoint(
 
   before = copy db
   db.keepers.put((person_id, town), Post { hostel })
-  vouching.ask_newly_needed(before, db, staff, edit tx)
+  ask_keepers.about_atlas_change(before, db, staff, edit tx)
 }
 
 export mutation dismiss(_: Staff, edit db: State, person_id: Text, town: TownId) {

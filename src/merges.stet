@@ -3,11 +3,11 @@ import calls { Seen }
 import server/backend { Staff, Tx }
 import ../share/geography { Path, Stretch, TownId, stretch }
 import ../share/merge { Merge, Side }
+import ./ask_keepers
 import ./atlas
 import ./duplicates { Duplicates }
 import ./loops
 import ./state { Answer, AnswerKey, Answers, Keepers, Paths, State, in_town }
-import ./vouching
 
 export query preview(_: Staff, db: State, duplicate: TownId, kept: TownId) -> Merge {
   merge_of(db, duplicate, kept)
@@ -37,7 +37,7 @@ fn side_of(db: State, id: TownId) -> Side {
 export mutation merge(staff: Staff, edit db: State, edit tx: Tx, seen: Seen<Merge>) {
   before = copy db
   carry_out(edit db, seen)
-  vouching.ask_newly_needed(before, db, staff, edit tx)
+  ask_keepers.about_atlas_change(before, db, staff, edit tx)
 }
 
 // The rules' proofs go by these claims, and don't read the code.

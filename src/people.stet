@@ -11,11 +11,11 @@ import server/members
 import server/password_reset
 import ./account { UserName }
 import ./account_mail
+import ./ask_keepers
 import ./keepers
 import ./roles
 import ./roles { Role }
 import ./state { database, State }
-import ./vouching
 
 // If the role went to whoever joined first, a stranger could take over a new server. If no admin
 // can sign in, a new ADMIN_EMAIL adds another, who can then disable the old ones.
@@ -127,6 +127,6 @@ export mutation set_disabled(
   } else {
     was_disabled = state.is_disabled(tx.members, id)
     members.enable(edit tx, id, members.as_staff(staff), database)
-    if was_disabled { vouching.ask_again(db, staff, edit tx, id) }
+    if was_disabled { ask_keepers.about_enabled_walker(db, staff, edit tx, id) }
   }
 }

@@ -171,6 +171,11 @@ pub fn State.add_town(edit self, take town: Town) -> TownId {
   id
 }
 
+// A town's keepers, apart from the walker, who can't vouch for their own stay.
+pub fn State.keepers_to_ask(self, walker_id: Str, town: TownId) -> List<Text> {
+  @keepers.all_with_key(it => it.town, town).map(row => row.key().0).filter(id => id != walker_id)
+}
+
 pub fn State.network(self) -> Network { network_from(@paths) }
 
 // It takes only the paths, so that a proof can tell that no other change alters the result.
