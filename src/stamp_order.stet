@@ -2,18 +2,29 @@
 // holds it, since any of a walker's tabs may add, move or remove a stamp meanwhile.
 import ../share/credential { Stamp }
 
-// Enough to undo emptying a full credential. It keeps a walker from growing one without end.
-const most_undone = 400
+// Two stamps a day, for over half a year.
+pub const most_stamps = 400
 
-// `ids` has the stamps and the removed ones together, in order. A stamp that isn't there yet comes
-// after them all. `removed` goes from the earliest removal to the latest.
+// Enough to undo emptying a full credential. It keeps a walker from growing one without end.
+const most_undone = most_stamps
+
+// `ids` has the stamps and the removed ones together, in order. `removed` goes from the earliest
+// removal to the latest.
 pub data StampOrder { ids: List<Int> = [], removed: List<Int> = [] }
+
+pub fn StampOrder.add(edit self, edit stamps: List<Stamp>, take stamp: Stamp) {
+  claim stamps == old stamps + [stamp]
+
+  @adopt_older(stamps)
+  @ids.push(stamp.id)
+  stamps.push(stamp)
+}
 
 pub fn StampOrder.remove(edit self, edit stamps: List<Stamp>, id: Int) -> Stamp? {
   claim result == (old stamps).first_where(stamp => stamp.id == id)
 
   at = try stamps.find_where(stamp => stamp.id == id)
-  @catch_up(stamps)
+  @adopt_older(stamps)
   @removed.push(id)
   if @removed.size > most_undone {
     forgotten = @removed.remove(0)
@@ -23,8 +34,10 @@ pub fn StampOrder.remove(edit self, edit stamps: List<Stamp>, id: Int) -> Stamp?
   stamps.remove(at)
 }
 
+pub fn StampOrder.can_put_back(self, id: Int) -> Bool { @removed.has(id) }
+
 pub fn StampOrder.put_back(edit self, edit stamps: List<Stamp>, take stamp: Stamp) {
-  require @removed.has(stamp.id)
+  require @can_put_back(stamp.id)
   claim is_permutation(stamps, old stamps + [stamp]) and @ids == old @ids
 
   @removed.retain(it => it != stamp.id)
@@ -32,21 +45,26 @@ pub fn StampOrder.put_back(edit self, edit stamps: List<Stamp>, take stamp: Stam
   @arrange(edit stamps)
 }
 
-// Puts a stamp just before another, or else last.
-pub fn StampOrder.move(edit self, edit stamps: List<Stamp>, id: Int, before: Int?) {
+// Puts a stamp just before another, or else last. Returns false if there's no such stamp.
+pub fn StampOrder.move(edit self, edit stamps: List<Stamp>, id: Int, before: Int?) -> Bool {
   claim is_permutation(stamps, old stamps)
 
-  @catch_up(stamps)
+  if not stamps.any(stamp => stamp.id == id) { return false }
+  @adopt_older(stamps)
   @ids.retain(it => it != id)
   @ids.insert(@ids.find_where(it => before == it) else @ids.size, id)
   @arrange(edit stamps)
+  true
 }
 
-fn StampOrder.catch_up(edit self, stamps: [Stamp]) {
-  listed = Set.of(@ids)
-  @ids.extend(stamps.map(stamp => stamp.id).filter(id => not listed.has(id)))
+// Saved credentials may end with stamps that aren't in `ids`, since older builds added stamps
+// without listing them. Otherwise this does nothing.
+fn StampOrder.adopt_older(edit self, stamps: [Stamp]) {
+  listed = @ids.size - @removed.size
+  @ids.extend(stamps[listed..].map(stamp => stamp.id))
 }
 
+// Stamps that haven't been adopted yet stay last.
 fn StampOrder.arrange(self, edit stamps: List<Stamp>) {
   stamps.sort_by(stamp => @ids.find(stamp.id) else @ids.size)
 }

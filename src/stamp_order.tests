@@ -4,8 +4,8 @@ fn stamp(id: Int) -> Stamp { Stamp { id, town: 1, date: may(1) } }
 
 type Id = Int where 1 <= it <= 6
 
-// `toggle` removes a stamp, or puts it back.
-type Step = add | toggle(Id) | move(Id, before: Id?)
+// `toggle` removes a stamp, or puts it back. `push` adds one as older builds did.
+type Step = add | push | toggle(Id) | move(Id, before: Id?)
 
 // It starts as an earlier build would have saved it, with stamps that were moved and no order.
 test "the stamps are those of a list in which a removed one is only hidden" (steps: List<Step>) {
@@ -14,6 +14,10 @@ test "the stamps are those of a list in which a removed one is only hidden" (ste
   for step in steps {
     match step {
       :add => {
+        model.push(model.size + 1)
+        order.add(edit stamps, stamp(model.size))
+      }
+      :push => {
         model.push(model.size + 1)
         stamps.push(stamp(model.size))
       }
@@ -26,10 +30,12 @@ test "the stamps are those of a list in which a removed one is only hidden" (ste
         if model.has(id) { hidden.add(id) }
       }
       :move(id, before) => {
-        if not model.has(id) or hidden.has(id) { continue }
-        model.retain(it => it != id)
-        model.insert(model.find_where(it => before == it) else model.size, id)
-        order.move(edit stamps, id, before)
+        is_there = model.has(id) and not hidden.has(id)
+        expect order.move(edit stamps, id, before) == is_there
+        if is_there {
+          model.retain(it => it != id)
+          model.insert(model.find_where(it => before == it) else model.size, id)
+        }
       }
     }
 

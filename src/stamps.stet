@@ -7,10 +7,8 @@ import ../share/credential { Place, Stamp }
 import ../share/geography { TownId, time_zone }
 import ./access
 import ./atlas
+import ./stamp_order { most_stamps }
 import ./state { Credential, State }
-
-// Two stamps a day, for over half a year.
-pub const most_stamps = 400
 
 // This catches a year that was typed with two digits.
 const earliest_year = 1950
@@ -37,7 +35,7 @@ export mutation add(
     fail calls.invalid("You've just entered that stamp.")
   }
 
-  found.credential.stamps.push(stamp)
+  found.credential.order.add(edit found.credential.stamps, stamp)
   found.save(edit db)
 }
 
@@ -45,7 +43,7 @@ export mutation add(
 export mutation mark(user: User, edit db: State, id: Text, stamp_id: Int, is_by_ride: Bool) {
   var found = access.editable(db, user, id)
   edit stamps = found.credential.stamps
-  at = position_of(stamps, stamp_id)
+  at = stamps.find_where(it => it.id == stamp_id) else fail no_such_stamp()
   stamps[at].is_by_ride = is_by_ride
   found.save(edit db)
 }
@@ -65,35 +63,37 @@ export mutation put_back(user: User, edit db: State, now: Now, id: Text, stamp: 
   found.save(edit db)
 }
 
+// This is apart from `put_back` for its claim. The rules' proofs go by that, and don't read the
+// code. Without it, they didn't show that Undo leaves the count of certificates alone.
 fn restore(db: State, edit credential: Credential, stamp: Stamp, now: Moment) {
   claim credential
     == Credential { ..old credential, stamps: credential.stamps, order: credential.order }
 
-  was_given_out = 1 <= stamp.id < credential.revision
-  if not was_given_out or credential.stamps.any(it => it.id == stamp.id) {
-    fail calls.invalid("That stamp hasn't been removed.")
-  }
-
-  if not credential.order.removed.has(stamp.id) {
-    fail calls.invalid("It's too late to put that stamp back. Add it again.")
-  }
-
+  if not credential.order.can_put_back(stamp.id) { fail undo_refusal(credential, stamp.id) }
   check_can_add(db, credential.stamps, stamp, now)
   credential.order.put_back(edit credential.stamps, stamp)
+}
+
+// The order forgets its earliest removals. So only the revision, from which stamps get their ids,
+// tells one of those from a stamp that never was.
+fn undo_refusal(credential: Credential, stamp_id: Int) -> calls.CallError {
+  was_given_out = 1 <= stamp_id < credential.revision
+  if was_given_out and not credential.stamps.any(it => it.id == stamp_id) {
+    calls.invalid("It's too late to put that stamp back. Add it again.")
+  } else {
+    calls.invalid("That stamp hasn't been removed.")
+  }
 }
 
 // Puts a stamp just before another of the same date, or else last on its date.
 export mutation move(user: User, edit db: State, id: Text, stamp_id: Int, before: Int?) {
   var found = access.editable(db, user, id)
-  edit stamps = found.credential.stamps
-  _ = position_of(stamps, stamp_id)
-  found.credential.order.move(edit stamps, stamp_id, before)
+  was_there = found.credential.order.move(edit found.credential.stamps, stamp_id, before)
+  if not was_there { fail no_such_stamp() }
   found.save(edit db)
 }
 
-fn position_of(stamps: [Stamp], stamp_id: Int) -> Int {
-  stamps.find_where(it => it.id == stamp_id) else fail calls.invalid("That stamp has been removed.")
-}
+fn no_such_stamp() -> calls.CallError { calls.invalid("That stamp has been removed.") }
 
 fn check_can_add(db: State, stamps: [Stamp], stamp: Stamp, now: Moment) {
   _ = atlas.find_town(db, db.kept_town(stamp.town), field: "town")
