@@ -6,9 +6,7 @@ import server/backend { Staff, Tx }
 import ../share/geography { TownId }
 import ./ask_keepers
 import ./atlas
-import ./state { Post, State }
-
-pub type HostelName = state.HostelName
+import ./state { HostelName, Post, State }
 
 pub data Keeper { person_id: Text, town_id: TownId, name: Text, town: Text, hostel: Text }
 

@@ -9,13 +9,11 @@ import fields
 import server/backend { After, Staff, Tx }
 import server/members
 import server/password_reset
-import ./account { UserName }
 import ./account_mail
 import ./ask_keepers
 import ./keepers
-import ./roles
 import ./roles { Role }
-import ./state { database, State }
+import ./state { State, UserName, database }
 
 // If the role went to whoever joined first, a stranger could take over a new server. If no admin
 // can sign in, a new ADMIN_EMAIL adds another, who can then disable the old ones.

@@ -7,6 +7,7 @@ import ./helpers/accounts { id_of, invited, joined, mailed_code, posts, signed_i
 import ./helpers/maps { play_on_the_camino, town_id }
 import ./helpers/walks { sent_walk }
 import ./desk
+import ./account
 
 test "an admin invites a volunteer, demotes them, and disables them" with scenarios, test_tabs {
   play(() => {
