@@ -7,6 +7,7 @@ import ../share/loop_of_paths { Loop }
 import ./ask_keepers
 import ./loops
 import ./main_caminos
+import ./refusals
 import ./state { Paths, State }
 import ./visible_text { looks_blank }
 
@@ -66,7 +67,7 @@ pub fn check_not_merged(db: State, id: TownId, field: Str? = none) {
 // Trims a new name, and refuses one that's blank or that another town has. A saved one may stay.
 fn checked(db: State, id: TownId?, town: Town) -> Town {
   if id is some(own) and db.town_name(own) == town.name { return town }
-  blank = calls.invalid("Enter a name of up to 60 characters.", field: "name")
+  blank = calls.invalid(refusals.town_name, field: "name")
   name = TownName.of(unicode.trim(town.name)) else fail blank
   if looks_blank(name) { fail blank }
   others = db.towns_named(name).filter(it => id != db.kept_town(it))

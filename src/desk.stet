@@ -11,6 +11,7 @@ import ./certificates { Basis }
 import ./credentials { Sheet, Summary, Version }
 import ./evidence
 import ./notices
+import ./refusals
 import ./state { Credential, State, database }
 import ./visible_text { looks_blank }
 
@@ -137,10 +138,7 @@ export mutation send_back(
   explanation: Explanation,
 ) {
   if looks_blank(explanation) {
-    fail calls.invalid(
-      "Tell the walker what's missing, in up to 1,000 characters.",
-      field: "explanation",
-    )
+    fail calls.invalid(refusals.explanation, field: "explanation")
   }
 
   var found = access.to_decide(db, staff, edit tx, seen.value.id)

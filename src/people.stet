@@ -12,6 +12,7 @@ import server/password_reset
 import ./account_mail
 import ./ask_keepers
 import ./keepers
+import ./refusals
 import ./roles { Role }
 import ./state { State, UserName, database }
 
@@ -73,8 +74,7 @@ export mutation rename(
 ) -> Text {
   member = tx.members.get(id) else fail calls.not_found()
   if not may_rename(staff, member) { fail calls.forbidden("Ask an admin to change that name.") }
-  name = UserName.of(change.over(db.name_of(id)))
-    else fail calls.invalid("Enter a name of up to 100 characters.")
+  name = UserName.of(change.over(db.name_of(id))) else fail calls.invalid(refusals.user_name)
   db.names.put(id, name)
   name
 }

@@ -66,6 +66,14 @@ test "a volunteer corrects a walker's name, but not their own" with scenarios, t
   })
 }
 
+test "a corrected name can't be blank, or over 100 characters" with scenarios {
+  play(() => {
+    ((_, ana_id), name) = (invited("ana"), each(Text(" "), "a".repeat(101)))
+    expect signed_in("admin").send(Server.people.rename(ana_id, Edit.of("ana", name))) fails e
+      and e.message == "Enter a name of up to 100 characters."
+  })
+}
+
 test "withdrawing an invitation ends its link, and any appointment as a keeper" with scenarios {
   play_on_the_camino(admin => {
     since = checkpoint()
