@@ -31,8 +31,8 @@ export query me(user: User) -> Me {
 export query is_admin(user: User) -> Bool { user.role >= Role.admin.rank() }
 
 // The page calls this twice: the first call mails a code, and the second brings it. Without that, a
-// stranger could take someone's address, and be given their records by staff who go by it. Their
-// name is saved in the transaction that adds them.
+// stranger could take someone's address, and be given their records by volunteers who go by it.
+// Their name is saved in the transaction that adds them.
 export mutation join(
   edit session: Session,
   name: UserName,

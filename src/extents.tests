@@ -157,7 +157,7 @@ test "a certificate that runs to its last stamp keeps its words and its dates" {
     and reason.contains("Certificate no. 1")
 }
 
-// The last release saved no marks and no breaks, so both are read as their defaults.
+// Builds from before rides saved no marks and no breaks, so both are read as their defaults.
 test "a certificate from before breaks were recorded shows none, though the same walk now has one" {
   var db = State {}
   main_caminos.add_to(edit db)

@@ -4,7 +4,7 @@ import calls
 
 pub type Role = walker | volunteer | admin
 
-// The gap is for roles that you add later, since a saved rank can't change its meaning.
+// Ranks are saved, so none can change its meaning. The gap leaves room for another role.
 pub table Role.rank(self) -> Int {
   :walker    => 0
   :volunteer => 1
