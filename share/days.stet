@@ -12,7 +12,7 @@ pub const unstamped_limit: Km = 60
 // What a stamp shows: that the walker was in this town on this date.
 pub data Visit { town: TownId, date: Date }
 
-// The way from one stamp to the next. `route` is none if no paths join them. A ride has none
+// From one stamp to the next. `route` is none if no paths join them. A ride has none
 // either, so it has no length, and nothing to credit. The first stamp's leg starts and ends at that
 // stamp.
 pub data Leg { from: Visit, to: Visit, route: List<Step>?, is_ride: Bool = false }
@@ -42,7 +42,7 @@ pub fn Day.end(self) -> Visit { @legs[@legs.size - 1].to }
 pub fn Day.rides(self) -> List<Leg> { @legs.filter(leg => leg.is_ride) }
 
 // The positions of its legs that are on foot.
-pub fn Day.ways_on_foot(self) -> List<Int> {
+pub fn Day.legs_on_foot(self) -> List<Int> {
   List.filled_by(@legs.size, at => at).filter(at => @legs[at].is_on_foot())
 }
 
@@ -158,7 +158,7 @@ pub proof fn a_ride_buys_no_time(day: Day, at: Int) {
     <= day.legs.filter(leg => leg.from.date == day.date).sum(leg => leg.span())
 }
 
-// The stays that keepers are asked about. They're at each end of a doubtful day, or of its ways on
+// The stays that keepers are asked about. They're at each end of a doubtful day, or of its legs on
 // foot if it has a ride.
 pub fn Day.doubtful_stays(self) -> List<Visit> {
   spec has_a_ride = any leg in @legs { leg.is_ride }

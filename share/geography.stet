@@ -27,10 +27,10 @@ pub Town is Json
 
 pub type Km = Decimal(1)
 pub type Length = Km where 0.1 <= it <= 200, "Enter a length from 0.1 to 200 km, such as 22.4."
-pub type WayName = Text where it.char_count() <= 60, "Keep the name to 60 characters."
+pub type CaminoName = Text where it.char_count() <= 60, "Keep the name to 60 characters."
 
-// `way` is the named route that the path belongs to, such as the Camino Francés.
-pub data Path { length: Length, way: WayName = "" }
+// `way` is the Camino that the path is part of, such as the Camino Francés.
+pub data Path { length: Length, way: CaminoName = "" }
 
 // So is all of a path.
 pub Path is Json

@@ -1,9 +1,9 @@
 // A loop that a path makes with others. It's *close* if its longest path is about as long as the
-// rest, since those two ways may then be the same ground.
+// rest, since those two routes may then be the same ground.
 import ./geography { Km }
 import ./route { Step, length_of, span }
 
-// The path that was entered comes first, and then the way back to where it starts.
+// The path that was entered comes first, and then the route back to where it starts.
 pub data Loop { steps: List<Step> } where steps.size > 0
 
 // Of several that are equally long, this is the first.
@@ -13,7 +13,7 @@ pub fn Loop.longest(self) -> Step {
   @steps.min_by(step => -step.length.units) else panic("a loop has steps")
 }
 
-// The other way between the longest path's towns, from its end round to its start.
+// The other route between the longest path's towns, from its end round to its start.
 pub fn Loop.rest(self) -> List<Step> {
   at = @steps.find(@longest()) else panic("it's one of them")
   @steps[at + 1..] + @steps[..at]

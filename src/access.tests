@@ -149,7 +149,7 @@ fn set_up_walks(name: Str, walker: TestClient, admin: TestClient) -> TestClient 
   rule_on(admin, fast, 2, :counted, reason: "{name} is a runner.")
   certify(admin, certified)
   merge_towns(admin, "Old {west}", west)
-  admin.send(Server.atlas.settle_loop(entry, shown, :separate_ways))
+  admin.send(Server.atlas.settle_loop(entry, shown, :separate_routes))
   removed = copy sheet_for(walker, draft).stamps[0]
   walker.send(Server.stamps.mark(draft, removed.id, true))
   _ = walker.send(Server.stamps.remove(draft, removed.id))

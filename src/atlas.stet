@@ -1,8 +1,9 @@
 // The towns and paths, which everyone reads and volunteers keep up to date.
 import calls { Edit, Seen }
+import json { Json }
 import unicode
 import server/backend { Staff, Tx, User }
-import ../share/geography { Length, Path, Stretch, Town, TownId, TownName, WayName, stretch }
+import ../share/geography { Length, Path, Stretch, Town, TownId, TownName, CaminoName, stretch }
 import ../share/loop_of_paths { Loop }
 import ./ask_keepers
 import ./loops
@@ -89,7 +90,7 @@ export mutation add_path(
   from: TownId,
   to: TownId,
   length: Length,
-  way: WayName,
+  way: CaminoName,
 ) {
   (start, end) = (find_town(db, from, field: "from"), find_town(db, to, field: "to"))
   if from == to {
@@ -149,7 +150,10 @@ export mutation remove_path(staff: Staff, edit db: State, edit tx: Tx, seen: See
 // A path that a volunteer has entered, and what they saw between those towns before.
 pub data Entry { from: TownId, to: TownId, was: Path?, path: Path }
 
-pub type Choice = same_ground | separate_ways
+pub type Choice = same_ground | separate_routes
+
+// A request still names it as its button does.
+pub Choice is Json { separate_routes as "separate_ways" }
 
 // allow(mass-assignment): nothing is saved.
 export query loop_made_by(_: Staff, db: State, entry: Entry) -> Loop? { entry.loop_in(db.paths) }

@@ -110,7 +110,7 @@ test "days of rest before and after aren't part of the walk" {
   })
 }
 
-test "the way back is walked, though it isn't credited again" {
+test "the leg back is walked, though it isn't credited again" {
   play_on_the_camino(admin => {
     id = sent_walk(joined("ana"), "{santiago} 1, Negreira 2, {santiago} 3")
     expect granted(admin, id) == (20.6, extent(santiago, 1, santiago, 3))
@@ -183,7 +183,7 @@ test "a certificate from before breaks were recorded shows none, though the same
 
 // ## Any walk
 
-// Towns 1 to 4 lie along one way, 30 km apart, and nothing leads to town 5.
+// Towns 1 to 4 lie along one road, 30 km apart, and nothing leads to town 5.
 type TownNumber = Int where 1 <= it <= 5
 type DayOfMay = Int where 1 <= it <= 6
 

@@ -9,7 +9,7 @@ import ./helpers/walks { draft_walk, sheet_for }
 
 with scenarios
 
-test "the direct way is credited, unless a stamp shows the longer one" {
+test "the direct route is credited, unless a stamp shows the longer one" {
   play_on_the_camino(_ => {
     ana = joined("ana")
     _ = draft_walk(ana, "Triacastela 1, Sarria 2", title: "Direct")
@@ -60,7 +60,7 @@ test "each day shows its route, its distance and its doubts, and the map agrees"
   })
 }
 
-test "a jump and a long way with no stamps are each explained" with test_tabs {
+test "a jump and a long leg with no stamps are each explained" with test_tabs {
   play_on_the_camino(admin => {
     add_towns(admin, ["Irún"])
     ana = joined("ana")

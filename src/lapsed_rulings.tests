@@ -80,7 +80,7 @@ test "a ruling that lapses with a path's length has a notice until the length is
   })
 }
 
-test "a notice names only the ways that were left out, and a day that was counted has none" {
+test "a notice names only the legs that were left out, and a day that was counted has none" {
   play_on_the_camino(admin => {
     ana = joined("ana")
     id = sent_walk(ana, "San Juan de Ortega 1, Burgos 2, León 2, San Martín del Camino 3")
@@ -152,8 +152,8 @@ test "a grant is refused if a ruling has lapsed since the volunteer saw the walk
 
 // ## Any change to any walk
 
-// A date's latest ruling. `ways` names those that it left out.
-data Decision { reason: Text, ways: List<Text> }
+// A date's latest ruling. `named` has the legs that it left out.
+data Decision { reason: Text, named: List<Text> }
 
 // No path leads to Melid until it's merged into Melide.
 const towns_ahead: [Str] = ["Portomarín", "Palas de Rei", "Melid", "Arzúa", "O Pedrouzo"]
@@ -179,8 +179,8 @@ fn draw_decision(
 
   rule_on(admin, id, day, verdict, reason: reason)
   towns = admin.send(Server.atlas.whole()).towns
-  ways = left_out.map(at => "{towns[legs[at].from.town].name} to {towns[legs[at].to.town].name}")
-  Decision { reason, ways }
+  named = left_out.map(at => "{towns[legs[at].from.town].name} to {towns[legs[at].to.town].name}")
+  Decision { reason, named }
 }
 
 // The first day is left alone, so that the walk can always be sent.
@@ -203,11 +203,11 @@ fn draw_amendment(edit rng: random.Rng, ana: TestClient, id: Str) {
 fn check_nothing_is_forgotten(desk: BrowserTab, decisions: Map<Int, Decision>) {
   in_force = desk.texts(css(".ruling"))
   expect notices(desk) == decisions.keys().sorted().flat_map(day => {
-    Decision { reason, ways } = decisions[day]
-    if ways.is_empty() or in_force.any(it => it.contains(reason)) { return List<Text>() }
+    Decision { reason, named } = decisions[day]
+    if named.is_empty() or in_force.any(it => it.contains(reason)) { return List<Text>() }
     [
       "May {day}, 2026: this ruling no longer applies",
-      "Admin left out {ways.join(", and ")}.",
+      "Admin left out {named.join(", and ")}.",
       "“{reason}”",
     ]
   })

@@ -24,7 +24,7 @@ fn close_loop_among(others: Paths, entered: Step) -> Loop? {
       and known.is_shortest(found.steps[1..], entered.to, entered.from)
   }
 
-  // A path is only let by if there's no other way, or a shortest one makes no close loop.
+  // A path is only let by if there's no other route, or a shortest one makes no close loop.
   claim if result is none {
     known.is_shortest(none, entered.to, entered.from) or any found: Loop {
       not found.is_close()
@@ -37,13 +37,13 @@ fn close_loop_among(others: Paths, entered: Step) -> Loop? {
   first = try shortest_loop(network, entered, Set())
   if first.is_close() { return first }
 
-  // Another way back may be just as short. It's close if it has a path of about half the loop.
+  // Another route back may be just as short. It's close if it has a path of about half the loop.
   halves = others.all().to_list().filter(((_, path)) => first.is_about_half(path.length))
   second = try shortest_loop(network, entered, Set.of(halves.map(half => half.0)))
   if second.is_close() { second } else { none }
 }
 
 fn shortest_loop(network: Network, entered: Step, preferred: Set<Stretch>) -> Loop? {
-  way_back = try network.shortest(entered.to, entered.from, preferred)
-  Loop { steps: [entered] + way_back }
+  route_back = try network.shortest(entered.to, entered.from, preferred)
+  Loop { steps: [entered] + route_back }
 }

@@ -56,7 +56,7 @@ test "a loop is close if the rest is within a tenth of its longest path" {
   })
 }
 
-test "if two other ways are equally short, either one's loop is enough" {
+test "if two other routes are equally short, either one's loop is enough" {
   (near, far): (Int, Int) = each((2, 3), (3, 2))
   var paths: Paths = store.Table()
   paths.put((1, near), Path { length: 2 })
@@ -80,7 +80,7 @@ test "no path of the main Caminos makes a close loop" {
 
 // ## Answering
 
-test "the same ground is credited once, separate ways each count, and a certificate stays" {
+test "the same ground is credited once, separate routes each count, and a certificate stays" {
   play_with_ferreiros(admin => {
     (ana, bo) = (joined("ana"), joined("bo"))
     granted = draft_walk(ana, "Sarria 1, Portomarín 2")
@@ -88,7 +88,7 @@ test "the same ground is credited once, separate ways each count, and a certific
     certify(admin, granted)
     as_granted = sheet_for(ana, granted)
 
-    (choice, earned): (Choice, Length) = each((:same_ground, 22.4), (:separate_ways, 44.6))
+    (choice, earned): (Choice, Length) = each((:same_ground, 22.4), (:separate_routes, 44.6))
     settle_loop(admin, "Ferreiros", "Portomarín", 9.3, choice)
     expect path_between(admin, "Sarria", "Ferreiros")?.length == 13.1
     expect path_between(admin, "Ferreiros", "Portomarín")?.length == 9.3
@@ -111,7 +111,7 @@ test "a new path that's the longest, or as long as any, isn't added to the same 
 
 test "a saved loop is left alone until a length in it changes" {
   play_with_a_fork(admin => {
-    settle_loop(admin, "R", "Q", 12, :separate_ways)
+    settle_loop(admin, "R", "Q", 12, :separate_routes)
     change_path(admin, "R", "Q", Path { length: 12, way: "High road" })
     expect change_path(admin, "P", "Q", Path { length: 21 }) fails e and e.code == "close_loop"
     settle_loop(admin, "P", "Q", 21, :same_ground)
@@ -133,7 +133,7 @@ test "a choice is refused if its loop, or its own path, has changed since it was
         add_path(admin, "Palas de Rei", "Boente", 14)
         add_path(admin, "Boente", "Arzúa", 14)
       }
-      :entered_too => settle_loop(admin, "Palas de Rei", "Arzúa", 29, :separate_ways)
+      :entered_too => settle_loop(admin, "Palas de Rei", "Arzúa", 29, :separate_routes)
     }
 
     known = admin.send(Server.atlas.whole())
@@ -186,19 +186,19 @@ fn enter(tab: BrowserTab, from: Str, to: Str, length: Str) {
   tab.click("Save")
 }
 
-fn ways(tab: BrowserTab) -> List<Text> { tab.texts(css(".ways li > *")) }
+fn routes(tab: BrowserTab) -> List<Text> { tab.texts(css(".routes li > *")) }
 
 // Neither the form nor the question is left, and no typing is reported as lost.
 fn is_clear(tab: BrowserTab) -> Bool {
   tab.count(css("dialog")) == 0 and not tab.screen().contains("You had typed")
 }
 
-test "a volunteer is shown both ways, cancels, and then enters it again and chooses"
+test "a volunteer is shown both routes, cancels, and then enters it again and chooses"
     with test_tabs {
   play_with_ferreiros(admin => {
     (known, tab) = (admin.send(Server.atlas.whole()), admin.open_tab("/paths"))
     enter(tab, "Ferreiros", "Portomarín", "9.3")
-    expect ways(tab)
+    expect routes(tab)
       == ["Sarria → Portomarín", "22.2 km", "Sarria → Ferreiros → Portomarín", "22.4 km"]
     expect tab.texts(css(".outcome"))[0].contains("the direct path is removed")
     tab.click("Cancel")
@@ -217,7 +217,7 @@ test "a question that's open while a colleague changes its loop can't be answere
   play_on_the_camino(admin => {
     tab = invited("vera", :volunteer).0.open_tab("/paths")
     enter(tab, "Palas de Rei", "Arzúa", "28.5")
-    expect ways(tab)
+    expect routes(tab)
       == ["Palas de Rei → Arzúa", "28.5 km", "Palas de Rei → Melide → Arzúa", "28.5 km"]
     expect tab.texts(css(".outcome"))[0].contains("your new path isn't added")
 
@@ -247,7 +247,7 @@ test "a changed length brings the question too, and other refusals stay in the f
     tab.type("Length in km", "12")
     tab.type("Part of", "High road")
     tab.click("Save")
-    expect ways(tab) == ["P → Q", "20.0 km", "P → S → R → Q", "22.0 km"]
+    expect routes(tab) == ["P → Q", "20.0 km", "P → S → R → Q", "22.0 km"]
     expect path_between(admin, "R", "Q") == Path { length: 12.1 }
     tab.click("Separate ways")
     expect path_between(admin, "R", "Q") == Path { length: 12, way: "High road" }
@@ -261,11 +261,11 @@ test "a changed length brings the question too, and other refusals stay in the f
     expect is_clear(tab) and not tab.is_visible("Edit P to Q")
 
     enter(tab, "P", "S", "21")
-    expect tab.texts(css(".form-error"))[0].contains("already joins") and ways(tab).is_empty()
+    expect tab.texts(css(".form-error"))[0].contains("already joins") and routes(tab).is_empty()
   })
 }
 
-// ## Against a plain model, which tries every way round
+// ## Against a plain model, which tries every route round
 
 // These often tie, and often come to just a tenth more or less than one another.
 const lengths: [Length] = [10, 20, 8, 12, 2, 7.9, 12.1]
@@ -273,29 +273,29 @@ const lengths: [Length] = [10, 20, 8, 12, 2, 7.9, 12.1]
 // The lengths of the paths, in tenths of a kilometer, by their two towns in order.
 type ModelMap = Map<(Int, Int), Int>
 
-// The lengths along each way to the goal that passes no town twice.
-fn every_way(map: ModelMap, passed: [Int], goal: Int) -> List<List<Int>> {
+// The lengths along each route to the goal that passes no town twice.
+fn every_route(map: ModelMap, passed: [Int], goal: Int) -> List<List<Int>> {
   here = passed[passed.size - 1]
   if here == goal { return [[]] }
-  var ways = List<List<Int>>()
+  var routes = List<List<Int>>()
   for next in 1..=5 {
     length = map.get((min(here, next), max(here, next))) else continue
     if passed.has(next) { continue }
-    for rest in every_way(map, passed + [next], goal) { ways.push(rest + [length]) }
+    for rest in every_route(map, passed + [next], goal) { routes.push(rest + [length]) }
   }
 
-  ways
+  routes
 }
 
 fn should_ask(map: ModelMap, ends: (Int, Int), length: Int) -> Bool {
   var others = copy map
   if others.swap_remove(ends) == length { return false }
-  ways = every_way(others, [ends.0], ends.1)
-  least = ways.map(way => way.sum()).min()
-  ways.any(way => {
-    longest = max(length, way.max() else 0)
-    rest = way.sum() + length - longest
-    least == way.sum() and 9 * longest <= 10 * rest <= 11 * longest
+  routes = every_route(others, [ends.0], ends.1)
+  least = routes.map(route => route.sum()).min()
+  routes.any(route => {
+    longest = max(length, route.max() else 0)
+    rest = route.sum() + length - longest
+    least == route.sum() and 9 * longest <= 10 * rest <= 11 * longest
   })
 }
 

@@ -1,4 +1,4 @@
-way,town,latitude,longitude,length
+camino,town,latitude,longitude,length
 Camino Francés,Saint-Jean-Pied-de-Port,43.163,-1.238,
 Camino Francés,Roncesvalles,43.009,-1.320,24.2
 Camino Francés,Zubiri,42.930,-1.504,21.4

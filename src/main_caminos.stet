@@ -1,14 +1,14 @@
 // The stages of the best-known Caminos, so that a new desk needn't start from an empty map.
 import csv
 import ../share/geography {
-  Latitude, Length, Longitude, Path, Town, TownId, TownName, WayName, stretch,
+  Latitude, Length, Longitude, Path, Town, TownId, TownName, CaminoName, stretch,
 }
 import ./state { State }
 
-// `length` is from the town in the row above, and is blank where a way begins. A town's position is
-// given the first time that it's named.
+// `length` is from the town in the row above, and is blank where a Camino begins. A town's position
+// is given the first time that it's named.
 data Stop {
-  way: WayName,
+  camino: CaminoName,
   town: TownName,
   latitude: Latitude?,
   longitude: Longitude?,
@@ -25,7 +25,7 @@ pub fn add_to(edit db: State) {
   for stop in stops {
     id = town_for(edit db, stop)
     if stop.length is some(length) {
-      db.paths.put(stretch(previous, id), Path { length, way: stop.way })
+      db.paths.put(stretch(previous, id), Path { length, way: stop.camino })
     }
 
     previous = id

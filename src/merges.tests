@@ -68,7 +68,7 @@ test "two moved paths that make a close loop together are refused too" {
   play_with_finisterre(admin => {
     add_towns(admin, ["Duio"])
     add_path(admin, "Finisterre", "Duio", 4)
-    settle_loop(admin, "Duio", "Lires", 9.5, :separate_ways)
+    settle_loop(admin, "Duio", "Lires", 9.5, :separate_routes)
     expect merge_towns(admin) fails e and e.code == "close_loop"
   })
 }

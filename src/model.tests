@@ -21,7 +21,7 @@ import ./helpers/walks { sheet_for, version }
 with scenarios
 
 // Towns 1 to 4 lie in a ring, and nothing leads to town 5. Path 0 joins towns 1 and 2, and so on.
-// Town 5 may be merged into town 3. Lengths are in tenths of a kilometer, and the two ways round
+// Town 5 may be merged into town 3. Lengths are in tenths of a kilometer, and the two routes round
 // never tie.
 const ring = [160, 250, 310, 390]
 const remeasured_ring = [440, 250, 310, 390]
@@ -31,7 +31,7 @@ type Offset = Int where 0 <= it <= 4
 type FewStamps = List<(TownNumber, Offset)> where it.size <= 9
 
 // Its stamps are dated from the start of the first or the second week. `marked` has the positions
-// of those that were reached by a ride, and `suspect` of those whose ways a volunteer would leave
+// of those that were reached by a ride, and `suspect` of those whose legs a volunteer would leave
 // out of a day that isn't `left_out`.
 data Trip {
   is_bos: Bool,
@@ -61,7 +61,7 @@ type Actions = List<Action> where it.size <= 6
 
 data Stop { town: Int, day: Int, is_marked: Bool, is_suspect: Bool }
 
-// Each of these is about the way that leads to the stop at position `i`.
+// Each of these is about the leg that leads to the stop at position `i`.
 fn is_ride(stops: [Stop], i: Int) -> Bool { changes_town(stops, i) and stops[i].is_marked }
 fn is_on_foot(stops: [Stop], i: Int) -> Bool { changes_town(stops, i) and not stops[i].is_marked }
 fn changes_town(stops: [Stop], i: Int) -> Bool { i > 0 and stops[i - 1].town != stops[i].town }
@@ -70,8 +70,8 @@ fn positions_on(stops: [Stop], day: Int) -> List<Int> {
   List.filled_by(stops.size, i => i).filter(i => stops[i].day == day)
 }
 
-// The paths on the shorter way round, or none if there's no way.
-fn way(lengths: [Int], from: Int, to: Int) -> List<Int>? {
+// The paths on the shorter route round, or none if there's no route.
+fn route(lengths: [Int], from: Int, to: Int) -> List<Int>? {
   if from == to { return [] }
   if from == 5 or to == 5 { return none }
   inner = [0, 1, 2, 3].filter(path => min(from, to) <= path + 1 < max(from, to))
@@ -84,7 +84,7 @@ fn is_doubtful(lengths: [Int], stops: [Stop], day: Int) -> Bool {
   for i in 1..stops.size {
     (from, to) = (stops[i - 1], stops[i])
     if to.day != day or is_ride(stops, i) { continue }
-    paths = way(lengths, from.town, to.town) else return true
+    paths = route(lengths, from.town, to.town) else return true
     length = paths.sum(path => lengths[path])
     if length > 600 { return true }
     in_all += length
@@ -97,16 +97,16 @@ fn is_doubtful(lengths: [Int], stops: [Stop], day: Int) -> Bool {
 // The towns and days that keepers are asked about for a doubtful day.
 fn in_question(stops: [Stop], day: Int) -> List<(Int, Int)> {
   all = positions_on(stops, day)
-  ways = if all.any(i => is_ride(stops, i)) { all.filter(i => is_on_foot(stops, i)) } else { all }
-  [max(0, ways[0] - 1), ways[ways.size - 1]].map(i => (stops[i].town, stops[i].day))
+  legs = if all.any(i => is_ride(stops, i)) { all.filter(i => is_on_foot(stops, i)) } else { all }
+  [max(0, legs[0] - 1), legs[legs.size - 1]].map(i => (stops[i].town, stops[i].day))
 }
 
 // The distance, the first and last stops on foot, or else the first and last of all, and the
-// breaks. `left_out` has the positions of the stops whose ways are.
+// breaks. `left_out` has the positions of the stops whose legs are.
 fn reckon(lengths: [Int], stops: [Stop], left_out: [Int]) -> (Int, Stop, Stop, List<Break>) {
   var credited = Set<Int>(), on_foot = List<Stop>(), breaks = List<Break>()
   for i in 1..stops.size {
-    paths = way(lengths, stops[i - 1].town, stops[i].town) else continue
+    paths = route(lengths, stops[i - 1].town, stops[i].town) else continue
     if not is_on_foot(stops, i) or left_out.has(i) { continue }
     for path in paths { credited.add(path) }
     if on_foot.last() is some(last) and last.town != stops[i - 1].town {

@@ -1,4 +1,4 @@
-// A volunteer leaves out some of a doubtful day's ways, and counts the rest.
+// A volunteer leaves out some of a doubtful day's legs, and counts the rest.
 import tasks
 import test_tabs { css }
 import server/scenarios
@@ -17,7 +17,7 @@ with scenarios
 
 const unmarked_bus = "San Juan de Ortega 1, Burgos 2, León 2, San Martín del Camino 3"
 
-test "a volunteer leaves out a bus that wasn't marked, and the walker sees which way and why"
+test "a volunteer leaves out a bus that wasn't marked, and the walker sees which leg and why"
     with test_tabs {
   play_on_the_camino(admin => {
     ana = joined("ana")
@@ -49,12 +49,12 @@ test "each doubtful day has its own ticks, and several can be left out at once" 
   play_on_the_camino(admin => {
     id = sent_walk(joined("ana"), "Burgos 1, Frómista 2, Sahagún 2, León 2, Astorga 3, Sarria 3")
     desk = admin.open_tab("/desk/{id}")
-    for way in [
+    for leg in [
       "Burgos to Frómista, 65.1 km",
       "León to Astorga, 48.3 km",
       "Sahagún to León, 55.1 km",
     ] {
-      desk.click(way)
+      desk.click(leg)
     }
 
     desk.type("Reason for May 2", "Two buses.")
@@ -84,21 +84,21 @@ test "ticks count for nothing once the whole day is counted or left out instead"
   })
 }
 
-test "only ways on foot are offered, with or without a path, and only if there are several"
+test "only legs on foot are offered, with or without a path, and only if there are several"
     with test_tabs {
   play_on_the_camino(admin => {
     add_towns(admin, ["Madrid"])
     id = sent_walk(joined("ana"), "Madrid 1, Burgos 2, León* 2, Astorga 2, Astorga 3, Sarria 3")
     expect admin.open_tab("/desk/{id}").texts(css("fieldset label"))
       == ["Madrid to Burgos, no known path", "León to Astorga, 48.3 km"]
-    for (day, way) in [(2, 1), (2, 3), (3, 1)] {
-      expect rule_on(admin, id, day, :left_out_in_part([way])) fails e
+    for (day, leg) in [(2, 1), (2, 3), (3, 1)] {
+      expect rule_on(admin, id, day, :left_out_in_part([leg])) fails e
         and e.message == "Choose which of this day's ways on foot to leave out."
     }
   })
 }
 
-test "leaving out a way settles its day however fast the rest is, and moves the walk's end" {
+test "leaving out a leg settles its day however fast the rest is, and moves the walk's end" {
   play_on_the_camino(admin => {
     id = sent_walk(joined("ana"), unmarked_bus)
     rule_on(admin, id, 2, :left_out_in_part([0]))
@@ -106,7 +106,7 @@ test "leaving out a way settles its day however fast the rest is, and moves the 
   })
 }
 
-test "a way that's left out is still credited if it's walked again that day" {
+test "a leg that's left out is still credited if it's walked again that day" {
   play_on_the_camino(admin => {
     id = sent_walk(joined("ana"), "Sarria 1, Portomarín 1, Sarria 1, Portomarín 1")
     rule_on(admin, id, 1, :left_out_in_part([1, 2]))
@@ -126,7 +126,7 @@ test "a ruling on some or all of a day lapses when the walker marks the ride" {
   })
 }
 
-test "ways aren't left out of a day that has been reordered since the volunteer saw it" {
+test "legs aren't left out of a day that has been reordered since the volunteer saw it" {
   play_on_the_camino(admin => {
     ana = joined("ana")
     id = sent_walk(ana, unmarked_bus)
@@ -138,7 +138,7 @@ test "ways aren't left out of a day that has been reordered since the volunteer 
   })
 }
 
-test "of two volunteers who leave out different ways at once, just one succeeds" {
+test "of two volunteers who leave out different legs at once, just one succeeds" {
   play_on_the_camino(admin => {
     (ana, volunteers) = (joined("ana"), [copy admin, invited("vera", :volunteer).0])
     id = sent_walk(ana, unmarked_bus)

@@ -102,7 +102,7 @@ fn legs_between(network: Network, stamps: [Stamp]) -> List<Leg> {
     mark(edit walked, legs[i])
   }
 
-  // So the shortest way to stay put has no length.
+  // So the shortest route from a town to itself has no length.
   prove every leg in legs { network.leads([], leg.to.town, leg.to.town) }
   legs
 }

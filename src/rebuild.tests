@@ -39,7 +39,7 @@ test "dates with no stamps give more time, but not between two stamps of one dat
   expect last_doubts([(1, 1), (1, 20), (4, 20)]) == [:too_fast]
 }
 
-test "a long way with no stamps is doubtful at any pace, and so is a jump" {
+test "a long leg with no stamps is doubtful at any pace, and so is a jump" {
   expect last_doubts([(1, 1), (6, 20)]) == [:few_stamps]
   expect last_doubts([(1, 1), (9, 2)]) == [:no_path]
 }
@@ -50,7 +50,7 @@ test "keepers are asked about each end of a doubtful day, and about no other" {
     == [Visit { town: 2, date: may(2) }, Visit { town: 6, date: may(3) }]
 }
 
-test "coming back round a loop with equal sides is taken to retrace the way out" {
+test "coming back round a loop with equal sides is taken to retrace the route out" {
   network = network_of([(1, 2, 5), (2, 4, 15), (1, 3, 15), (3, 4, 5)])
   stamps = [1, 4, 1].map(town => Stamp { id: 0, town, date: may(1) })
   expect Set.of(days_of(network, stamps)[0].steps().map(step => step.stretch())).size == 2
@@ -62,7 +62,7 @@ fn every_shortest_route(network: Network, leg: Leg) -> List<List<Step>> {
   routes.filter(steps => least == cost(steps, Set()))
 }
 
-test "a tie goes to the least that's new after every untied way on foot, and the ties before it" (
+test "a tie goes to the least that's new after every untied leg on foot, and the ties before it" (
   seed: u32,
 ) {
   // With only two lengths, many routes tie.
@@ -107,7 +107,7 @@ test "a ride is no part of a day's distance, and raises no doubt even with no pa
   expect last_doubts([(1, 1), (6, 20)], marked: [1]).is_empty()
 }
 
-test "the ways on foot are added up across a ride, and judged as on any day" {
+test "the legs on foot are added up across a ride, and judged as on any day" {
   expect last_doubts([(1, 1), (2, 2), (4, 2), (5, 2)], marked: [2]).is_empty()
   expect last_doubts([(1, 1), (2, 2), (5, 2), (6, 2)], marked: [2]) == [:too_fast]
   expect last_doubts([(1, 1), (2, 2), (9, 2)], marked: [1]) == [:no_path]
@@ -121,12 +121,12 @@ test "dates with no stamps allow nothing extra after a ride, but do before one" 
   expect last_doubts([(1, 1), (5, 3), (9, 3)], marked: [2]).is_empty()
 }
 
-test "on a day with a ride, keepers are asked about the ends of its ways on foot" {
+test "on a day with a ride, keepers are asked about the ends of its legs on foot" {
   stamps = [(9, 1), (1, 2), (3, 2), (5, 2), (6, 2), (2, 2)]
   expect days_from(stamps, marked: [1, 3, 5])[1].doubtful_stays()
     == [Visit { town: 1, date: may(2) }, Visit { town: 6, date: may(2) }]
 
-  // A rest isn't a way on foot, though it begins a day that has no ride.
+  // A rest isn't a leg on foot, though it begins a day that has no ride.
   rested = [(1, 1), (1, 2), (5, 2), (6, 2)]
   expect days_from(rested, marked: [3])[1].doubtful_stays()[0].date == may(2)
   expect days_from(rested)[1].doubtful_stays()[0].date == may(1)
@@ -156,7 +156,7 @@ test "a ruling lapses if its own day changes, and not if another does" {
 type Town = Int where 1 <= it <= 6
 type DayOfMonth = Int where 1 <= it <= 9
 
-test "along one way, the distance is that between the furthest stamps" (
+test "along one road, the distance is that between the furthest stamps" (
   stamps: List<(Town, DayOfMonth)>,
 ) {
   milestones = stamps.map(((town, _)) => [0, 200, 400, 401, 600, 850][town - 1])

@@ -81,7 +81,7 @@ test "a ride needs no path" {
   })
 }
 
-test "a walk with no way on foot can't be sent" {
+test "a walk with no leg on foot can't be sent" {
   play_on_the_camino(_ => {
     expect sent_walk(
       joined("cy"),

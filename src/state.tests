@@ -310,10 +310,10 @@ test "a ruling stays until its date is ruled on anew" {
   expect broken_rule("vera", before: before, db => db.credentials.put("at_desk", changed)) == broken
 }
 
-// The day has a way on foot, a rest, a ride, and another way on foot.
-fn may_leave_out(ways: List<Int>, note: Str) -> Bool {
+// The day has a leg on foot, a rest, a ride, and another leg on foot.
+fn may_leave_out(legs: List<Int>, note: Str) -> Bool {
   day = copy days_from([(1, 1), (5, 2), (5, 2), (2, 2), (3, 2)], marked: [3])[1]
-  may_rule([Ruling { ..ruled(day, :left_out_in_part(ways)), note }])
+  may_rule([Ruling { ..ruled(day, :left_out_in_part(legs)), note }])
 }
 
 test may_leave_out {

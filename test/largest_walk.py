@@ -2,7 +2,7 @@
 """Takes the largest walk there can be through the built server: 400 stamps that go back and forth
 between the two ends of the main Caminos. It checks the total, and that no reply is slow. It does
 the same with a ride to every other stamp, and removes and puts back all of a walk's stamps. Then it
-sends the desk all that one walker may, along a way with a town in every village, and merges the
+sends the desk all that one walker may, along a road with a town in every village, and merges the
 town where those walks turn."""
 import datetime
 import json

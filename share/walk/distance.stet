@@ -50,7 +50,7 @@ pub spec fn Walk.earned(self, credit: Credit) -> Bool {
   }
 }
 
-// Whatever the rulings, all that's credited lies on a way that wasn't a ride.
+// Whatever the rulings, all that's credited lies on a leg that wasn't a ride.
 pub proof fn Walk.rides_earn_nothing(self) {
   claim every credit in @credits() {
     any day in @days {
@@ -89,7 +89,7 @@ pub fn total(credits: [Credit]) -> Km {
 pub fn Walk.distance(self) -> Km {
   claim result.units == @credits().sum(credit => credit.step.length.units)
 
-  // A walk earns something just if a step was taken on a way that counts.
+  // A walk earns something just if a step was taken on a leg that counts.
   claim (result > 0) == (any day in @days {
     any at, leg in day.legs { @was_walked(day, at) and leg.steps().size > 0 }
   })

@@ -1,31 +1,31 @@
 // What volunteers decide about a walk's doubtful days, and which days still need them.
 part of walk
 
-// `ways` are positions among the day's legs, since a day may go the same way twice.
+// `ways` are positions among the day's legs, since a day may go between the same towns twice.
 pub type Verdict = counted | left_out | left_out_in_part(ways: List<Int>)
 
 pub fn Verdict.leaves_out(self, at: Int) -> Bool {
-  claim result == (self is :left_out or (self is :left_out_in_part(ways) and ways.has(at)))
+  claim result == (self is :left_out or (self is :left_out_in_part(chosen) and chosen.has(at)))
 
   match self {
     :counted => false
     :left_out => true
-    :left_out_in_part(ways) => ways.has(at)
+    :left_out_in_part(chosen) => chosen.has(at)
   }
 }
 
-// Leaving out part of a day takes a choice from among several ways on foot, with none named twice.
+// Leaving out part of a day takes a choice from among several legs on foot, with none named twice.
 pub fn Verdict.suits(self, day: Day) -> Bool {
   claim if result and self is :left_out_in_part(named) {
     named.size > 0 and every at in named { 0 <= at < day.legs.size and day.legs[at].is_on_foot() }
   }
 
-  :left_out_in_part(ways) = self else return true
-  on_foot = day.ways_on_foot()
+  :left_out_in_part(chosen) = self else return true
+  on_foot = day.legs_on_foot()
   on_foot.size > 1
-    and ways.size > 0
-    and ways.all(at => on_foot.has(at))
-    and Set.of(ways).size == ways.size
+    and chosen.size > 0
+    and chosen.all(at => on_foot.has(at))
+    and Set.of(chosen).size == chosen.size
 }
 
 // A volunteer's decision on a doubtful day. It holds the whole day as they saw it, so it lapses if

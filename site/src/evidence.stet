@@ -4,7 +4,7 @@ import ../../share/days { Day }
 import ../../share/testimony { Stay, stays_of }
 import ../../src/atlas { Atlas }
 import ../../src/credentials { Sheet }
-import ./wording { town_name, way_on_foot }
+import ./wording { town_name, describe_leg }
 
 pub view Evidence(sheet: Sheet, day: Day, known: Atlas) {
   <dl class="evidence">
@@ -42,7 +42,7 @@ pub view Evidence(sheet: Sheet, day: Day, known: Atlas) {
     if ruling.verdict is :left_out_in_part(_) {
       <ul class="left-out" aria-label="Ways left out">
         for at, leg in day.legs key at {
-          if ruling.verdict.leaves_out(at) { <li>{way_on_foot(known, leg)}</li> }
+          if ruling.verdict.leaves_out(at) { <li>{describe_leg(known, leg)}</li> }
         }
       </ul>
     }

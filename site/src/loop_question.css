@@ -1,2 +1,2 @@
-.ways li { justify-content: space-between; flex-wrap: nowrap }
-.ways strong { white-space: nowrap }
+.routes li { justify-content: space-between; flex-wrap: nowrap }
+.routes strong { white-space: nowrap }

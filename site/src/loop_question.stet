@@ -1,4 +1,4 @@
-// Asks whether the two ways round a close loop are the same ground.
+// Asks whether the two routes round a close loop are the same ground.
 import widgets/dialog
 import ../../share/loop_of_paths { Loop }
 import ../../share/route { length_of }
@@ -17,7 +17,7 @@ pub view LoopQuestion(question: Question, known: Atlas, on.close) {
   (longest, rest) = (shown.longest(), shown.rest())
   towns = ([longest] + rest).map(step => step.to)
 
-  // Both ways are named in the direction that the list of paths has.
+  // Both routes are named in the direction that the list of paths has.
   in_order = if longest.to < longest.from { towns } else { towns.reversed() }
   names = in_order.map(town => town_name(known, town))
   (start, end) = (names[0], names[names.size - 1])
@@ -33,7 +33,7 @@ pub view LoopQuestion(question: Question, known: Atlas, on.close) {
       <p class="muted">
         "Nothing is saved yet. There would be two ways from {start} to {end}, of about the same length."
       </p>
-      <ul class="list ways">
+      <ul class="list routes">
         <li><span>"{start} → {end}"</span><strong>{km(longest.length)}</strong></li>
         <li><span>{names.join(" → ")}</span><strong>{km(length_of(rest))}</strong></li>
       </ul>
@@ -47,7 +47,7 @@ pub view LoopQuestion(question: Question, known: Atlas, on.close) {
       </p>
       <footer>
         <button type="button" on.click={on.close()}>"Cancel"</button>
-        <button name="choice" value="separate_ways">"Separate ways"</button>
+        <button name="choice" value="separate_routes">"Separate ways"</button>
         <button name="choice" value="same_ground">"The same ground"</button>
       </footer>
     </form>

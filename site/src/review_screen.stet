@@ -104,12 +104,12 @@ view LapsedRulings(rulings: List<Ruling>, known: Atlas) {
   if rulings.is_empty() { return }
   <ul class="lapsed" aria-label="Rulings that no longer apply">
     for ruling in rulings key ruling.day.date {
-      ways = ruling.day.ways_on_foot()
+      legs = ruling.day.legs_on_foot()
         .filter(at => ruling.verdict.leaves_out(at))
         .map(at => towns_of(known, ruling.day.legs[at]))
       <li>
         <strong>"{locale.date(ruling.day.date)}: this ruling no longer applies"</strong>
-        <p>"{ruling.by} left out {ways.join(", and ")}."</p>
+        <p>"{ruling.by} left out {legs.join(", and ")}."</p>
         <p class="typed">"“{ruling.note}”"</p>
       </li>
     }

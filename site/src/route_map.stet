@@ -88,12 +88,14 @@ fn ends_first(stamped: [TownId]) -> List<TownId> {
   [stamped.first(), stamped.last()].filter_map(id => id) + stamped
 }
 
-// The towns where ways meet or end are the ones that people know, and the more ways the better.
+// The towns where Caminos meet or end are the ones that people know, and the more the better.
 fn landmarks_first(known: Atlas) -> List<TownId> {
-  var ways_at = Map.of(known.towns.keys(), id => (id, List<Text>()))
+  var caminos_at = Map.of(known.towns.keys(), id => (id, List<Text>()))
   for listed in known.paths {
-    for id in [listed.ends.0, listed.ends.1] { ways_at.get_or_insert(id, []).push(listed.path.way) }
+    for id in [listed.ends.0, listed.ends.1] {
+      caminos_at.get_or_insert(id, []).push(listed.path.way)
+    }
   }
 
-  known.towns.keys().sorted_by(id => (ways_at[id].size == 2, -Set.of(ways_at[id]).size))
+  known.towns.keys().sorted_by(id => (caminos_at[id].size == 2, -Set.of(caminos_at[id]).size))
 }

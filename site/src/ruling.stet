@@ -7,7 +7,7 @@ import ../../src/atlas { Atlas }
 import ../../src/credentials { Sheet }
 import ../../src/desk { Case }
 import ./layout { Field, NoDefaultButton }
-import ./wording { way_on_foot }
+import ./wording { describe_leg }
 
 pub view RulingControls(sheet: Sheet, day: Day, known: Atlas) {
   var is_changing = false
@@ -43,19 +43,19 @@ pub view RulingControls(sheet: Sheet, day: Day, known: Atlas) {
           "Leave it out"
         </button>
       </div>
-      if day.ways_on_foot().size > 1 { <ChooseWays day={day} date={@date} known={known}/> }
+      if day.legs_on_foot().size > 1 { <ChooseLegs day={day} date={@date} known={known}/> }
     </form>
   }
 }
 
-view ChooseWays(day: Day, date: Text, known: Atlas) {
+view ChooseLegs(day: Day, date: Text, known: Atlas) {
   <fieldset>
     <legend>"Or leave out only some ways, and count the rest"</legend>
-    // A tick mustn't pass to another way if the day changes.
-    for at in day.ways_on_foot() key (at, day.legs[at].from.town, day.legs[at].to.town) {
+    // A tick mustn't pass to another leg if the day changes.
+    for at in day.legs_on_foot() key (at, day.legs[at].from.town, day.legs[at].to.town) {
       <label>
         <input type="checkbox" name="verdict.left_out_in_part" value={at}/>
-        {way_on_foot(known, day.legs[at])}
+        {describe_leg(known, day.legs[at])}
       </label>
     }
     <div>

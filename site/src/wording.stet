@@ -18,7 +18,7 @@ pub fn towns_of(known: Atlas, leg: Leg) -> Text {
   "{town_name(known, leg.from.town)} to {town_name(known, leg.to.town)}"
 }
 
-pub fn way_on_foot(known: Atlas, leg: Leg) -> Text {
+pub fn describe_leg(known: Atlas, leg: Leg) -> Text {
   "{towns_of(known, leg)}, {if leg.lacks_a_path() { "no known path" } else { km(leg.length()) }}"
 }
 

@@ -36,8 +36,8 @@ pub fn network_of(paths: [(TownId, TownId, Length)]) -> Network {
   network
 }
 
-// Towns 1 to 6 lie along one way, and nothing leads to town 9. The stamps at the `marked` positions
-// were reached by a ride.
+// Towns 1 to 6 lie along one road, and nothing leads to town 9. The stamps at the `marked`
+// positions were reached by a ride.
 pub fn days_from(stamps: [(TownId, Int)], marked: [Int] = []) -> List<Day> {
   network = network_of([(1, 2, 20), (2, 3, 20), (3, 4, 0.1), (4, 5, 19.9), (5, 6, 25)])
   days_of(network, List.filled_by(stamps.size, id => {
