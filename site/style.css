@@ -25,8 +25,8 @@
 .pair { display: grid; grid-template-columns: 1fr 1fr; gap: 1rem }
 h1 .badge { font-family: var(--font-sans); letter-spacing: 0; vertical-align: middle }
 label input[role=combobox] { width: 100% }
-.notice { display: flex; flex-wrap: wrap; align-items: center; gap: .75rem 1rem }
-.notice > div { flex: 1 1 12rem }
+.banner { display: flex; flex-wrap: wrap; align-items: center; gap: .75rem 1rem }
+.banner > div { flex: 1 1 12rem }
 .typed { white-space: pre-line; overflow-wrap: anywhere }
 .waiting { padding: 0 .4rem; border-radius: 1rem; background: var(--waymark-yellow); color: #222; font-size: .75rem; font-weight: 700 }
 .row-buttons { display: flex; justify-content: end }

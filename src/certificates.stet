@@ -26,7 +26,7 @@ pub data Basis {
 
 pub fn Basis.new(sheet: Sheet) -> Basis {
   Summary { version, walker, distance, extent, .. } = sheet.summary
-  lapsed = sheet.walk.lapsed_exclusions().map(ruling => ruling.day.date)
+  lapsed = sheet.walk.lapsed_rulings().map(ruling => ruling.day.date)
   Basis { version, walker, distance, extent, breaks: sheet.breaks, stays: sheet.stays, lapsed }
 }
 

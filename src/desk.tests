@@ -30,7 +30,7 @@ test "a volunteer explains what's missing, and the walker sends it again" with t
     desk.click("Send back")
     expect desk.is_visible("This walk is back with its walker.")
 
-    expect becomes_true(15s, () => home.texts(css(".notice p")) == ["Your last stamp."])
+    expect becomes_true(15s, () => home.texts(css(".banner p")) == ["Your last stamp."])
     home.click("Send to the desk")
     home.click("Take it back")
     expect home.count(css(".history li")) == 4 and home.is_visible("Add stamp")

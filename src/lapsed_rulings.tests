@@ -20,13 +20,13 @@ with scenarios, test_tabs
 const over_the_pass = "Saint-Jean-Pied-de-Port 1, Roncesvalles 2, Pamplona 3"
 const by_bus = "You told us that you took the bus"
 
-const bus_notice: [Str] = [
+const bus_ruling: [Str] = [
   "May 3, 2026: this ruling no longer applies",
   "vera left out Roncesvalles to Pamplona.",
   "“You told us that you took the bus”",
 ]
 
-fn notices(tab: BrowserTab) -> List<Text> { tab.texts(css(".lapsed li > *")) }
+fn lapsed(tab: BrowserTab) -> List<Text> { tab.texts(css(".lapsed li > *")) }
 
 // Takes a walk back, changes it, and sends it again.
 fn amend(walker: TestClient, id: Str, make_change: fn()) {
@@ -46,7 +46,7 @@ test "whoever grants a walk is told of a day that was left out, and has since be
     id = sent_walk(ana, over_the_pass)
     rule_on(vera, id, 3, :left_out, reason: by_bus)
     desk = vera.open_tab("/desk/{id}")
-    expect figures(desk) == ["24.2 km", "3", "3", "0"] and notices(desk).is_empty()
+    expect figures(desk) == ["24.2 km", "3", "3", "0"] and lapsed(desk).is_empty()
 
     amend(ana, id, () => redate(ana, id, "Pamplona", 4))
     kill()
@@ -54,12 +54,12 @@ test "whoever grants a walk is told of a day that was left out, and has since be
     desk.reload()
     for tab in [copy desk, admin.open_tab("/desk/{id}")] {
       expect figures(tab) == ["66.0 km", "3", "3", "0"]
-      expect notices(tab) == bus_notice.map(line => Text(line))
+      expect lapsed(tab) == bus_ruling.map(line => Text(line))
     }
 
     desk.click("Grant 66.0 km")
     desk.click("Grant it")
-    expect notices(desk).is_empty()
+    expect lapsed(desk).is_empty()
     desk.click("Open the certificate")
     printed = desk.screen()
     expect printed.contains("66.0 km")
@@ -67,20 +67,20 @@ test "whoever grants a walk is told of a day that was left out, and has since be
   })
 }
 
-test "a ruling that lapses with a path's length has a notice until the length is put back" {
+test "a ruling that lapses with a path's length is shown until the length is put back" {
   play_on_the_camino(admin => {
     (id, (vera, _)) = (sent_walk(joined("ana"), over_the_pass), invited("vera", :volunteer))
     rule_on(vera, id, 3, :left_out, reason: by_bus)
     change_path(admin, "Zubiri", "Pamplona", Path { length: 18.5 })
     desk = admin.open_tab("/desk/{id}")
-    expect figures(desk)[0] == "64.1 km" and notices(desk) == bus_notice.map(line => Text(line))
+    expect figures(desk)[0] == "64.1 km" and lapsed(desk) == bus_ruling.map(line => Text(line))
     change_path(admin, "Zubiri", "Pamplona", Path { length: 20.4 })
     desk.reload()
-    expect figures(desk)[0] == "24.2 km" and notices(desk).is_empty()
+    expect figures(desk)[0] == "24.2 km" and lapsed(desk).is_empty()
   })
 }
 
-test "a notice names only the legs that were left out, and a day that was counted has none" {
+test "a lapsed ruling names only the legs that were left out, and one that counted its day isn't shown" {
   play_on_the_camino(admin => {
     ana = joined("ana")
     id = sent_walk(ana, "San Juan de Ortega 1, Burgos 2, León 2, San Martín del Camino 3")
@@ -92,11 +92,11 @@ test "a notice names only the legs that were left out, and a day that was counte
     rule_on(admin, id, 2, verdict, reason: "By bus")
     amend(ana, id, () => ana.send(Server.stamps.mark(id, stamp_id(ana, id, "León"), true)))
     desk = admin.open_tab("/desk/{id}")
-    expect figures(desk)[0] == "50.4 km" and notices(desk).get(1) == said.map(it => Text(it))
+    expect figures(desk)[0] == "50.4 km" and lapsed(desk).get(1) == said.map(it => Text(it))
   })
 }
 
-test "a notice goes once its date is ruled on anew, and a keeper is never sent it" {
+test "a lapsed ruling goes once its date is ruled on anew, and a keeper is never sent it" {
   play_on_the_camino(admin => {
     (ana, (kike, _)) = (joined("ana"), keeper_in(admin, "kike", "Sarria"))
     id = sent_walk(ana, "Sarria 1, Palas de Rei 2")
@@ -104,12 +104,12 @@ test "a notice goes once its date is ruled on anew, and a keeper is never sent i
     amend(ana, id, () => ana.send(Server.stamps.add(id, town_id(ana, "Melide"), may(2), "")))
     (desk, hostel) = (admin.open_tab("/desk/{id}"), kike.open_tab("/stays"))
     expect figures(desk) == ["61.4 km", "2", "3", "1"]
-    expect notices(desk)[1..] == ["Admin left out Sarria to Palas de Rei.", "“By taxi”"]
+    expect lapsed(desk)[1..] == ["Admin left out Sarria to Palas de Rei.", "“By taxi”"]
     expect hostel.screen().contains("ana") and not hostel.received_text().contains("By taxi")
 
     desk.type("Reason for May 2", "I asked.")
     desk.click(each("Count May 2", "Leave out May 2"))
-    expect figures(desk)[3] == "0" and notices(desk).is_empty()
+    expect figures(desk)[3] == "0" and lapsed(desk).is_empty()
   })
 }
 
@@ -119,20 +119,20 @@ test "a ruling that lapses with a merge names the towns that were ruled on" {
     id = sent_walk(joined("ana"), "Olveiroa 1, Corcubión 2, Finisterre 3")
     rule_on(admin, id, 3, :left_out, reason: "No such path")
     merge_towns(admin)
-    expect notices(admin.open_tab("/desk/{id}"))[1] == "Admin left out Corcubión to Finisterre."
+    expect lapsed(admin.open_tab("/desk/{id}"))[1] == "Admin left out Corcubión to Finisterre."
   })
 }
 
-test "a notice is just above the Grant button, and fits a phone" {
+test "a lapsed ruling is just above the Grant button, and fits a phone" {
   play_on_the_camino(admin => {
     id = sent_walk(joined("ana"), over_the_pass)
     rule_on(admin, id, 3, :left_out, reason: "{by_bus}: {"https://example.com/".repeat(5)}")
     change_path(admin, "Zubiri", "Pamplona", Path { length: 18.5 })
     desk = admin.open_tab("/desk/{id}")
     desk.resize(360, 800)
-    (notice, button) = (desk.bounding_box(css(".lapsed li")), desk.bounding_box("Grant 64.1 km"))
-    expect 0.0 <= button.y - (notice.y + notice.height) <= 24.0
-    expect notice.x + notice.width <= 360.0 and not desk.overflows_horizontally(css(".lapsed li"))
+    (shown, button) = (desk.bounding_box(css(".lapsed li")), desk.bounding_box("Grant 64.1 km"))
+    expect 0.0 <= button.y - (shown.y + shown.height) <= 24.0
+    expect shown.x + shown.width <= 360.0 and not desk.overflows_horizontally(css(".lapsed li"))
   })
 }
 
@@ -199,10 +199,10 @@ fn draw_amendment(edit rng: random.Rng, ana: TestClient, id: Str) {
   })
 }
 
-// Each date's latest ruling that left anything out is in its day, or else in a notice.
+// Each date's latest ruling that left anything out is in its day, or else among the lapsed ones.
 fn check_nothing_is_forgotten(desk: BrowserTab, decisions: Map<Int, Decision>) {
   in_force = desk.texts(css(".ruling"))
-  expect notices(desk) == decisions.keys().sorted().flat_map(day => {
+  expect lapsed(desk) == decisions.keys().sorted().flat_map(day => {
     Decision { reason, named } = decisions[day]
     if named.is_empty() or in_force.any(it => it.contains(reason)) { return List<Text>() }
     [

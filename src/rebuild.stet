@@ -83,7 +83,7 @@ fn legs_between(network: Network, stamps: [Stamp]) -> List<Leg> {
 
     found = network.find(from.town, to.town, Set())
     leg = Leg { from, to, route: found.route }
-    if found.is_tied { tied.push(i) } else { mark(edit walked, leg) }
+    if found.is_tied { tied.push(i) } else { add_stretches(edit walked, leg) }
     legs.push(leg)
   }
 
@@ -99,7 +99,7 @@ fn legs_between(network: Network, stamps: [Stamp]) -> List<Leg> {
     }
 
     legs[i].route = network.shortest(legs[i].from.town, legs[i].to.town, walked)
-    mark(edit walked, legs[i])
+    add_stretches(edit walked, legs[i])
   }
 
   // So the shortest route from a town to itself has no length.
@@ -107,7 +107,7 @@ fn legs_between(network: Network, stamps: [Stamp]) -> List<Leg> {
   legs
 }
 
-fn mark(edit walked: Set<Stretch>, leg: Leg) {
+fn add_stretches(edit walked: Set<Stretch>, leg: Leg) {
   for step in leg.steps() { walked.add(step.stretch()) }
 }
 

@@ -4,7 +4,7 @@ import unicode
 
 pub fn looks_blank(text: Str) -> Bool { as_seen(text).is_blank() }
 
-// Drops invisible marks, and leaves just one space between words.
+// Drops invisible characters, and leaves just one space between words.
 pub fn as_seen(text: Str) -> Text {
   var seen = ""
   for char in text.chars {

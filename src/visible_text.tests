@@ -21,7 +21,7 @@ test as_seen {
   "\u{200b}\u{200c}\u{200d}\u{2060}\u{feff}" => ""
 }
 
-test "an explanation, a reason or a town's name that's only a direction mark is refused as blank" {
+test "an explanation, a reason or a town's name that's invisible is refused as blank" {
   play_on_the_camino(admin => {
     ana = joined("ana")
     id = sent_walk(ana, hasty)
@@ -43,9 +43,9 @@ test "a doubled space or a zero-width one doesn't make a new town" {
   })
 }
 
-// ## Any mix of marks and spaces
+// ## Any mix of invisible characters and spaces
 
-table Mark           | text: Str {
+table Invisible      | text: Str {
   left_to_right      | "\u{200e}"
   zero_width_space   | "\u{200b}"
   soft_hyphen        | "\u{ad}"
@@ -65,16 +65,16 @@ table Space | text: Str {
   braille   | "\u{2800}"
 }
 
-type Gap = List<(Space, Mark?)> where it.size <= 4
+type Gap = List<(Space, Invisible?)> where it.size <= 4
 
 fn text_of(gap: Gap) -> Text {
-  gap.map(((space, mark)) => "{space.text}{mark?.text else ""}").join("")
+  gap.map(((space, invisible)) => "{space.text}{invisible?.text else ""}").join("")
 }
 
-test "text with nothing visible is refused as blank in every form" (mark: Mark, gap: Gap)
+test "text with nothing visible is refused as blank in every form" (invisible: Invisible, gap: Gap)
     with test_tabs {
   set_time_limit(2m)
-  nothing = "{mark.text}{text_of(gap)}"
+  nothing = "{invisible.text}{text_of(gap)}"
   play(() => {
     admin = signed_in("admin")
     add_towns(admin, ["Sarria", "Melide"])
@@ -103,8 +103,12 @@ test "text with nothing visible is refused as blank in every form" (mark: Mark, 
   })
 }
 
-test "a name is the same with any marks or more spaces" (mark: Mark?, before: Gap, between: Gap) {
-  name = "{text_of(before)}Pa{mark?.text else ""}las {text_of(between)}de Rei{text_of(before)}"
+test "a name is the same with any invisible characters or more spaces" (
+  invisible: Invisible?,
+  before: Gap,
+  between: Gap,
+) {
+  name = "{text_of(before)}Pa{invisible?.text else ""}las {text_of(between)}de Rei{text_of(before)}"
   play(() => {
     admin = signed_in("admin")
     add_towns(admin, ["Palas de Rei", "Palasde Rei"])

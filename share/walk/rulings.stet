@@ -51,8 +51,9 @@ pub fn Walk.verdict_on(self, day: Day) -> Verdict {
   @ruling_on(day)?.verdict else :counted
 }
 
-// The rulings that left something out of a day that has since changed or gone, in order of date.
-pub fn Walk.lapsed_exclusions(self) -> List<Ruling> {
+// The rulings whose days have since changed or gone, in order of date. One that counted its day
+// isn't listed, since it left nothing out.
+pub fn Walk.lapsed_rulings(self) -> List<Ruling> {
   claim every ruling: Ruling {
     result.has(ruling)
       == (@rulings.has(ruling) and ruling.verdict is not :counted and not @days.has(ruling.day))

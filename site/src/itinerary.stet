@@ -112,7 +112,7 @@ view DayRoute(day: Day, known: Atlas) {
   </div>
 }
 
-// The bar shows the daily pace. Its mark, two thirds of the way along, is the limit.
+// The bar shows the daily pace. Its tick, two thirds of the way along, is the limit.
 view DayDistance(day: Day, credited: Km) {
   live pace = max(F64(day.walked()) / F64(day.days_taken()), F64(day.walked_on_the_day()))
 

@@ -9,7 +9,7 @@ import widgets/dialog
 import ../../share/geography { Km, Path, TownId }
 import ../../src/atlas { Atlas, Entry, ListedPath }
 import ./layout { Field, FormButtons }
-import ./loop_question { LoopQuestion, Question, question_about }
+import ./loop_dialog { LoopDialog, UnsettledLoop, unsettled_loop }
 import ./pickers { TownPicker }
 import ./wording { km, town_name }
 
@@ -88,11 +88,11 @@ view PathButtons(listed: ListedPath, title: Str, known: Atlas) {
 }
 
 view NewPath(known: Atlas, on.close) {
-  var question: Question? = none
+  var unsettled: UnsettledLoop? = none
 
   fn add(from: TownId, to: TownId, path: Path) {
-    @question = await question_about(Entry { from, to, was: none, path })
-    if @question is not none { return }
+    @unsettled = await unsettled_loop(Entry { from, to, was: none, path })
+    if @unsettled is not none { return }
     await Server.atlas.add_path(from, to, path.length, path.way)
     on.close()
   }
@@ -113,19 +113,19 @@ view NewPath(known: Atlas, on.close) {
       <FormButtons on.cancel={on.close()}/>
     </form>
   </dialog.Dialog>
-  if @question is some(question) {
-    <LoopQuestion question={question} known={known} on.close={on.close()}/>
+  if @unsettled is some(unsettled) {
+    <LoopDialog unsettled={unsettled} known={known} on.close={on.close()}/>
   }
 }
 
 view PathEditor(listed: ListedPath, title: Str, known: Atlas, on.close) {
   var draft = Draft.of(listed.path)
-  var question: Question? = none
+  var unsettled: UnsettledLoop? = none
 
   fn save(change: Edit<Path>) {
     ((from, to), path) = (listed.ends, form_state.typed(change))
-    @question = await question_about(Entry { from, to, was: listed.path, path })
-    if @question is not none { return }
+    @unsettled = await unsettled_loop(Entry { from, to, was: listed.path, path })
+    if @unsettled is not none { return }
     await Server.atlas.change_path(listed.ends, change)
     on.close()
   }
@@ -140,7 +140,7 @@ view PathEditor(listed: ListedPath, title: Str, known: Atlas, on.close) {
       <FormButtons on.cancel={on.close()}/>
     </form>
   </dialog.Dialog>
-  if @question is some(question) {
-    <LoopQuestion question={question} known={known} on.close={on.close()}/>
+  if @unsettled is some(unsettled) {
+    <LoopDialog unsettled={unsettled} known={known} on.close={on.close()}/>
   }
 }

@@ -71,7 +71,7 @@ view Granting(review: Review, known: Atlas) {
         "Keepers have yet to answer about {@summary.unanswered.with_noun("stay", "stays")}."
       </p>
     }
-    <LapsedRulings rulings={review.sheet.walk.lapsed_exclusions()} known={known}/>
+    <LapsedRulings rulings={review.sheet.walk.lapsed_rulings()} known={known}/>
     <button
       class="primary"
       disabled={review.obstacle is not none}

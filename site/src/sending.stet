@@ -3,16 +3,16 @@ import calls
 import icons { Icon }
 import ../../src/credentials { Sheet, Summary }
 
-pub view StageNotice(sheet: Sheet) {
+pub view StageBanner(sheet: Sheet) {
   last = sheet.history.last() else return
 
   match last.kind {
     :sent => <AtTheDesk summary={sheet.summary}/>
-    :sent_back(explanation) => <div class="alert warning notice">
+    :sent_back(explanation) => <div class="alert warning banner">
       <Icon name={icons.message_square_warning}/>
       <div><strong>"{last.by} needs something more"</strong><p class="typed">{explanation}</p></div>
     </div>
-    :granted => <div class="alert success notice">
+    :granted => <div class="alert success banner">
       <Icon name={icons.award}/>
       <div>
         <strong>"Your certificate has been granted"</strong>
@@ -27,7 +27,7 @@ pub view StageNotice(sheet: Sheet) {
 }
 
 view AtTheDesk(summary: Summary) {
-  <div class="alert primary notice">
+  <div class="alert primary banner">
     <Icon name={icons.hourglass}/>
     <div>
       <strong>"Waiting for a volunteer"</strong>

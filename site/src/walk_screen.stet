@@ -8,7 +8,7 @@ import ../../src/credentials { Summary }
 import ./history { History }
 import ./itinerary { Itinerary, WalkFigures }
 import ./layout { Field, FormButtons }
-import ./sending { SendToDesk, StageNotice }
+import ./sending { SendToDesk, StageBanner }
 import ./shell { Shell }
 import ./stage_badge { StageBadge }
 import ./stamps { NewStamp }
@@ -28,7 +28,7 @@ view WalkScreen(id: Text) at "/walks/{id}" in Shell {
     </hgroup>
     if @is_editable { <WalkButtons summary={@summary}/> }
   </header>
-  <StageNotice sheet={@sheet}/>
+  <StageBanner sheet={@sheet}/>
   <WalkFigures sheet={@sheet}/>
   <div class="with-aside">
     <aside class="stack">

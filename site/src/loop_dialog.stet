@@ -5,15 +5,16 @@ import ../../share/route { length_of }
 import ../../src/atlas { Atlas, Entry }
 import ./wording { km, town_name }
 
-pub data Question { entry: Entry, shown: Loop }
+// A path that has been entered but not saved, and the close loop that it would make.
+pub data UnsettledLoop { entry: Entry, shown: Loop }
 
-// Returns none if the path can be saved with no question.
-pub fn question_about(entry: Entry) -> Question? {
-  Question { entry, shown: try await Server.atlas.loop_made_by(entry) }
+// Returns none if the path can be saved without asking.
+pub fn unsettled_loop(entry: Entry) -> UnsettledLoop? {
+  UnsettledLoop { entry, shown: try await Server.atlas.loop_made_by(entry) }
 }
 
-pub view LoopQuestion(question: Question, known: Atlas, on.close) {
-  Question { entry, shown } = question
+pub view LoopDialog(unsettled: UnsettledLoop, known: Atlas, on.close) {
+  UnsettledLoop { entry, shown } = unsettled
   (longest, rest) = (shown.longest(), shown.rest())
   towns = ([longest] + rest).map(step => step.to)
 
